@@ -10,8 +10,12 @@
 .brand { font-family: var(--font-heading); font-size: 1.3rem }
 .my-name { max-width: 40vw; overflow: hidden; text-overflow: ellipsis; white-space: nowrap }
 
+.slim { max-width: 30rem }
+
 .porch { padding-block: 10vh 2rem }
 .sign-in { width: 100%; max-width: 24rem; margin-inline: auto }
+.sign-in hgroup { display: grid; justify-items: center; text-align: center }
+.sign-in hgroup svg { width: 2.5rem; height: 2.5rem; color: var(--primary-text) }
 .signed-out { visibility: hidden }
 .sign-in-again { width: 26rem; border: 0; background: none; box-shadow: none }
 .sign-in-again[open] { display: grid; gap: 1rem }

@@ -11,14 +11,14 @@ fn is_allowed(user_id: Str, role: Int = 0, make_edit: fn(edit State)) -> Bool {
   tx.broken_rule is none  // It's an Error, whose text() is the rule's message, or else its name.
 }
 
-test "only staff can set someone else's name" {
+test "only the secretary can set someone else's name" {
   expect is_allowed("ann", current => current.names.put("ann", "Ann"))
   expect not is_allowed("bo", current => current.names.put("ann", "Ann"))
-  expect is_allowed("bo", Role.staff.rank(), current => current.names.put("ann", "Ann"))
+  expect is_allowed("bo", Role.secretary.rank(), current => current.names.put("ann", "Ann"))
 }
 
 test "only the secretary keeps the roll" {
   monk = Monk { particulars: particulars("Bede") }
-  expect is_allowed("ann", Role.staff.rank(), current => current.monks.put("1", monk))
+  expect is_allowed("ann", Role.secretary.rank(), current => current.monks.put("1", monk))
   expect not is_allowed("bo", current => current.monks.put("1", monk))
 }

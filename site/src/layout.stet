@@ -28,6 +28,7 @@ pub view Porch(children: view()) in Layout { <main class="flow narrow porch">chi
 // Goes around the screens that need one.
 pub view Shell(children: view()) in Layout {
   live name = await Server.account.my_name()
+  live is_secretary = await Server.account.is_secretary()
 
   task live { await Server.follow_changes() }
 
@@ -36,6 +37,11 @@ pub view Shell(children: view()) in Layout {
       <a class="brand" href="/"><Icon name={icons.church}/>"Scrutiny"</a>
       <nav>
         <a href="/roll" aria-current={current("roll")}><Icon name={icons.users}/>"Roll"</a>
+        if @is_secretary {
+          <a href="/people" aria-current={current("people")}>
+            <Icon name={icons.key_round}/>"Accounts"
+          </a>
+        }
       </nav>
       <div class="row">
         <a class="my-name" href="/account">{@name}</a>

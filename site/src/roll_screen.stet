@@ -35,7 +35,7 @@ fn Line.new(entry: Entry) -> Line {
 
 view RollScreen() at "/roll" in Shell {
   live entries = await Server.roll.list()
-  live is_secretary = await Server.account.is_staff()
+  live is_secretary = await Server.account.is_secretary()
   live columns = [
     data_table.column("name", "Name"),
     data_table.column("standing", "Standing"),
