@@ -41,4 +41,4 @@
 - A count that's set aside is never announced, and its scrutiny is held again under the same rule.
 - If everyone eligible declines, the election ends with no abbot.
 - During an election tellers can be added but not removed, and the account of an elector or an eligible name can't be disabled or withdrawn.
-- No two monks on the roll share a name or an account.
+- No two monks on the roll share a name or an account. A monk whose account is disabled or withdrawn has none, until the secretary gives him one again.

@@ -11,6 +11,7 @@
 .my-name { max-width: 40vw; overflow: hidden; text-overflow: ellipsis; white-space: nowrap }
 
 .slim { max-width: 30rem }
+.pair { display: grid; grid-template-columns: repeat(auto-fit, minmax(10rem, 1fr)); gap: 1rem; align-items: start }
 
 .porch { padding-block: 10vh 2rem }
 .sign-in { width: 100%; max-width: 24rem; margin-inline: auto }

@@ -41,7 +41,10 @@ fn set_up_users(name: Str) -> Customer {
   Customer {
     people: [user],
     staff: [copy admin],  // They may see every user's data.
-    staff_only: ["/_calls/people/*", "/_calls/roll/add"],
+    staff_only: [
+      "/_calls/people/*", "/_calls/roll/add", "/_calls/roll/update", "/_calls/roll/remove",
+      "/_calls/roll/give_account",
+    ],
     refused: [(signed_out, "/_calls/account/my_name")],
     leavers: [(leaver, admin.new_call(Server.people.set_disabled(leaver_id, true)))],
   }

@@ -1,17 +1,28 @@
 // The roll of the community, from which the electors and the eligible names are drawn.
-import calls
+import calls { Edit, Seen }
 import time
 import unicode
-import server/backend { Now, Staff, Tx, User }
+import server/backend { After, Now, Staff, Tx, User }
+import server/members
+import server/password_reset
 import ../share/monks { Particulars }
-import ./state { Monk, State }
+import ./account_mail
+import ./state { database, Monk, State }
 
-pub data Entry { key id: Text, particulars: Particulars }
+pub data Entry { key id: Text, particulars: Particulars, has_account: Bool }
+
+fn Entry.new(id: Str, monk: Monk) -> Entry {
+  Entry { id, particulars: monk.particulars, has_account: monk.account is not none }
+}
+
+fn monk_with_id(db: State, id: Str) -> Monk {
+  db.monks.get(id) else fail calls.not_found("He's no longer on the roll.")
+}
 
 // Gives the monks in order of profession, as they sit in choir.
 export query list(_user: User, db: State) -> List<Entry> {
   db.monks.all()
-    .map(row => Entry { id: row.key(), particulars: row.value().particulars })
+    .map(row => Entry(row.key(), row.value()))
     .sorted_by(entry => entry.particulars.professed.day_number())
 }
 
@@ -25,6 +36,66 @@ export mutation add(
   id = tx.new_id()
   check_particulars(db, id, particulars, now)
   db.monks.insert(id, Monk { particulars })
+}
+
+export mutation update(
+  _staff: Staff,
+  edit db: State,
+  now: Now,
+  id: Text,
+  change: Edit<Particulars>,
+) -> Particulars {
+  monk = monk_with_id(db, id)
+  particulars = change.over(monk.particulars)
+  check_particulars(db, id, particulars, now)
+  save_monk(edit db, id, Monk { ..monk, particulars })
+  particulars
+}
+
+export mutation remove(_staff: Staff, edit db: State, seen: Seen<Entry>) {
+  id = seen.value.id
+  monk = db.monks.get(id) else return
+  seen.check_unchanged(Entry(id, monk))
+  db.monks.remove(id)
+}
+
+// Gives a monk the account that has this address. If there's none, or its invitation hasn't been
+// accepted yet, he's mailed one.
+export mutation give_account(_: Staff, id: Text, email: Text) -> After<NewAccount, ()> {
+  account_mail.check_can_send()
+  After(NewAccount { monk_id: id, email })
+}
+
+data NewAccount { monk_id: Text, email: Text }
+
+NewAccount is backend.Change {
+  fn save(self, staff: Staff, edit db: State, edit tx: Tx) {
+    monk = monk_with_id(db, @monk_id)
+    member = match tx.members.by_name(@email) {
+      some(known) if known.disabled =>
+        fail calls.invalid("That account is disabled. Enable it first.", field: "email")
+      some(known) if not known.invited => known
+      else => password_reset.invite(edit tx, @email, members.as_staff(staff), database)
+    }
+
+    if db.monks.find(it => it.account, member.id) is some((id, holder)) and id != @monk_id {
+      fail calls.invalid("{holder.particulars.name} signs in with that address.", field: "email")
+    }
+
+    save_monk(edit db, @monk_id, Monk { ..monk, account: member.id })
+  }
+}
+
+// Nobody can sign in with an account that's been disabled or withdrawn, so the roll shows that its
+// monk has none.
+pub fn release_account(edit db: State, account: Str) {
+  (id, monk) = db.monks.find(it => it.account, account) else return
+  db.monks.put(id, Monk { ..monk, account: none })
+}
+
+fn save_monk(edit db: State, id: Str, monk: Monk) {
+  db.monks.put(id, monk)
+  if monk.account is some(account) { db.names.put(account, monk.particulars.name) }
 }
 
 fn check_particulars(db: State, id: Str, particulars: Particulars, now: Moment) {

@@ -1,9 +1,11 @@
 import test_tabs { css }
 import time
-import server/scenarios { anonymous }
+import server/scenarios { TestClient, anonymous, checkpoint }
 import ../share/monks { Standing }
-import ./account { joined, signed_in }
+import ./account { mailed_code, signed_in }
 import ./main { play }
+import ./people { id_of }
+import ./reset
 
 pub fn day(text: Str) -> time.Date { time.Date.parse(text) else panic("that isn't a date") }
 
@@ -15,6 +17,22 @@ pub fn particulars(
   is_priest: Bool = true,
 ) -> Particulars {
   Particulars { name, standing, born: day(born), professed: day(professed), is_priest }
+}
+
+pub fn entry_for(reader: TestClient, name: Str) -> Entry {
+  entries = reader.send(Server.roll.list())
+  copy (entries.first_where(entry => entry.particulars.name == name) else panic("not on the roll"))
+}
+
+// Puts a monk on the roll, invites him, and signs him in.
+pub fn enrolled(secretary: TestClient, monk: Particulars) -> TestClient {
+  secretary.send(Server.roll.add(monk))
+  (login, since) = (monk.name.lower_ascii(), checkpoint())
+  secretary.send(
+    Server.roll.give_account(entry_for(secretary, monk.name).id, "{login}@example.com")
+  )
+  anonymous().send(Server.reset.set_password(mailed_code(login, since), "a-password"))
+  signed_in(login)
 }
 
 test "the secretary adds a monk, and the roll is in order of profession" with scenarios, test_tabs {
@@ -30,8 +48,8 @@ test "the secretary adds a monk, and the roll is in order of profession" with sc
     tab.type("Professed", "1985-07-11")
     tab.click("Save")
     expect tab.texts(css("tbody td")).filter(text => not text.is_empty()) == [
-      "Bede", "In chapter, not voting", "Jul 11, 1985", "Feb 3, 1961", "No",
-      "Anselm", "Elector", "Mar 21, 2001", "May 6, 1950", "Yes",
+      "Bede", "In chapter, not voting", "Jul 11, 1985", "Feb 3, 1961", "No", "Invite",
+      "Anselm", "Elector", "Mar 21, 2001", "May 6, 1950", "Yes", "Invite",
     ]
   })
 }
@@ -49,12 +67,72 @@ test "a name that's taken, or a date that can't be right, is explained" with sce
   })
 }
 
-test "a brother reads the roll but can't add to it, and a visitor can do neither"
+test "the secretary invites a monk, corrects his name, and removes him" with scenarios, test_tabs {
+  play(() => {
+    (secretary, since) = (signed_in("admin"), checkpoint())
+    secretary.send(Server.roll.add(particulars("Bead")))
+    tab = secretary.open_tab("/roll")
+    tab.click("Invite Bead")
+    tab.type("His email", "bede@example.com")
+    tab.click("Save")
+    anonymous().send(Server.reset.set_password(mailed_code("bede", since), "a-password"))
+
+    tab.click("Change Bead")
+    tab.click("Edit")
+    tab.type("Name", "Bede")
+    tab.click("Save")
+    expect signed_in("bede").send(Server.account.my_name()) == "Bede"
+
+    tab.click("Change Bede")
+    tab.click("Take off the roll")
+    tab.click("Remove")
+    expect tab.is_visible("Nobody is on the roll yet.")
+  })
+}
+
+test "an account belongs to one monk, however its address is typed" with scenarios {
+  play(() => {
+    secretary = signed_in("admin")
+    _ = enrolled(secretary, particulars("Bede"))
+    secretary.send(Server.roll.add(particulars("Odo")))
+    odo = entry_for(secretary, "Odo").id
+    for email in ["bede@example.com", "Bede@Example.com"] {
+      expect secretary.send(Server.roll.give_account(odo, email)) fails e
+        and e.message == "Bede signs in with that address."
+    }
+
+    secretary.send(Server.roll.give_account(odo, "admin@example.com"))
+    expect secretary.send(Server.account.my_name()) == "Odo"
+  })
+}
+
+test "a monk whose account is disabled is shown as having none" with scenarios {
+  play(() => {
+    secretary = signed_in("admin")
+    _ = enrolled(secretary, particulars("Bede"))
+    secretary.send(Server.people.set_disabled(id_of(secretary, "bede"), true))
+    bede = entry_for(secretary, "Bede")
+    expect not bede.has_account
+    expect secretary.send(Server.roll.give_account(bede.id, "bede@example.com")) fails e
+      and e.message.contains("is disabled")
+  })
+}
+
+test "a brother reads the roll but can't change it, and a visitor can do neither"
     with scenarios, test_tabs {
   play(() => {
-    bede = joined("bede")
-    expect not bede.open_tab("/roll").is_visible("Add a monk")
+    bede = enrolled(signed_in("admin"), particulars("Bede"))
+    tab = bede.open_tab("/roll")
+    expect tab.has_text(css("tbody"), "Bede")
+    expect not tab.is_visible("Add a monk") and not tab.is_visible("Change Bede")
+
+    entry = entry_for(bede, "Bede")
+    change = Edit.of(entry.particulars, particulars("Odo"))
     expect bede.send(Server.roll.add(particulars("Odo"))) fails e and e.kind is :forbidden
+    expect bede.send(Server.roll.update(entry.id, change)) fails e and e.kind is :forbidden
+    expect bede.send(Server.roll.remove(Seen.of(entry))) fails e and e.kind is :forbidden
+    expect bede.send(Server.roll.give_account(entry.id, "odo@example.com")) fails e
+      and e.kind is :forbidden
     expect anonymous().send(Server.roll.list()) fails e and e.kind is :signed_out
   })
 }

@@ -10,12 +10,24 @@ import ./roles { Role }
 pub type UserName = Text
   where not it.is_blank() and it.char_count() <= 100, "Enter a name of up to 100 characters."
 
-pub data Monk { particulars: Particulars }
+// `account` is the id of the account that he signs in with.
+pub data Monk { particulars: Particulars, account: Text? = none }
+
+pub data MonkIndexes { account: store.Index<Text> }
+
+pub MonkIndexes is store.Indexes<Text, Monk> {
+  fn add_keys(edit self, _id: Text, monk: Monk) {
+    // With two places on the roll, one person would have two votes.
+    if monk.account is some(account) { @account.add_unique(account) }
+  }
+}
 
 pub type State {
   // By user id. Show these to others, and not email addresses.
   pub names: store.Table<Text, UserName> = store.Table(),
-  pub monks: store.Table<Text, Monk> = store.Table(),  // by id, in the order that they were added
+
+  // By id, which is the order that they were added in.
+  pub monks: store.Table<Text, Monk, store.InMemory, MonkIndexes> = store.Table(),
 }
 
 pub State is store.Tables

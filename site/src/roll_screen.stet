@@ -1,14 +1,16 @@
 // The roll of the community. Everyone reads it, and the secretary keeps it.
+import calls
 import fields
 import icons { Icon }
 import locale
 import time
 import extra/data_table
 import widgets/dialog
-import ../../share/monks { Standing }
+import widgets/menus { Menu, MenuItem }
 import ../../src/account
 import ../../src/roll { Entry }
-import ./layout { Field, Shell }
+import ./layout { Shell }
+import ./monk_dialogs { AccountDialog, EditMonkDialog, NewMonkDialog }
 
 data Line {
   id: Text,
@@ -17,6 +19,7 @@ data Line {
   professed: time.Date,
   born: time.Date,
   priest: Text,
+  account: Text,
 }
 
 Line is fields.Fields
@@ -30,8 +33,11 @@ fn Line.new(entry: Entry) -> Line {
     professed: monk.professed,
     born: monk.born,
     priest: if monk.is_priest { "Yes" } else { "No" },
+    account: if entry.has_account { "Yes" } else { "No" },
   }
 }
+
+type OpenDialog = adding | editing(Text) | inviting(Text)
 
 view RollScreen() at "/roll" in Shell {
   live entries = await Server.roll.list()
@@ -42,15 +48,19 @@ view RollScreen() at "/roll" in Shell {
     data_table.column("professed", "Professed"),
     data_table.column("born", "Born"),
     data_table.column("priest", "Priest"),
+    data_table.column("account", "Account"),
+    data_table.actions_column("Change"),
   ]
   live lines = data_table.table(@entries.map(entry => Line(entry)), line => line.id, @columns)
-  var is_adding = false
+  var open_dialog: OpenDialog? = none
+
+  fn entry_with_id(id: Str) -> Entry? { @entries.first_where(entry => entry.id == id) }
 
   <title>"The roll"</title>
   <header>
     <hgroup><h1>"The roll"</h1><p>"The professed, in order of profession."</p></hgroup>
     if @is_secretary {
-      <button class="primary" on.click={@is_adding = true}>
+      <button class="primary" on.click={@open_dialog = :adding}>
         <Icon name={icons.plus}/>"Add a monk"
       </button>
     }
@@ -60,37 +70,60 @@ view RollScreen() at "/roll" in Shell {
       match field {
         "professed" => "{locale.date(line.professed)}"
         "born" => "{locale.date(line.born)}"
+        "account" if @is_secretary and line.account == "No" => <button
+          class="small"
+          aria-label="Invite {line.name}"
+          on.click={@open_dialog = :inviting(line.id)}
+        >
+          "Invite"
+        </button>
+        "actions" => {
+          if @is_secretary and entry_with_id(line.id) is some(entry) {
+            <MonkMenu
+              entry={entry}
+              on.edit={@open_dialog = :editing(line.id)}
+              on.invite={@open_dialog = :inviting(line.id)}
+            />
+          }
+        }
         else => "{@lines.cell_text(line, field)}"
       }
     }
   </data_table.Table>
   <data_table.Footer table={@lines}/>
-  if @is_adding { <NewMonkDialog on.close={@is_adding = false}/> }
+  if @open_dialog is some(:adding) { <NewMonkDialog on.close={@open_dialog = none}/> }
+  if @open_dialog is some(:editing(id)) and entry_with_id(id) is some(entry) {
+    <EditMonkDialog entry={entry} on.close={@open_dialog = none}/>
+  }
+  if @open_dialog is some(:inviting(id)) and entry_with_id(id) is some(entry) {
+    <AccountDialog entry={entry} on.close={@open_dialog = none}/>
+  }
 }
 
-view NewMonkDialog(on.close) {
-  <dialog.Dialog aria-label="A new monk" on.close={on.close()}>
-    <h2>"A new monk"</h2>
-    <form
-      on.submit={
-        await Server.roll.add(form)
-        on.close()
+view MonkMenu(entry: Entry, on.edit, on.invite) {
+  live name = entry.particulars.name
+  live decision = calls.deciding_on(entry)
+
+  <Menu class="ghost icon" aria-label="Change {@name}">
+    view label() { <Icon name={icons.ellipsis}/> }
+    <MenuItem on.click={on.edit()}>"Edit"</MenuItem>
+    if entry.has_account {
+      <MenuItem on.click={on.invite()}>"Change his account"</MenuItem>
+    }
+    <MenuItem
+      on.click={
+        detail = "Elections that have begun keep his name, and any account of his stays."
+        if await dialog.confirm(
+          "Take {@name} off the roll?",
+          detail: detail,
+          accept: "Remove",
+          is_destructive: true,
+        ) {
+          await Server.roll.remove(@decision.seen)
+        }
       }
     >
-      <Field label="Name" name="name" required autofocus autocomplete="off"/>
-      <label>
-        "Standing"
-        <select name="standing">
-          for standing in Standing.all { <option value={standing.name}>{standing.label}</option> }
-        </select>
-      </label>
-      <Field label="Born" name="born" type="date" required/>
-      <Field label="Professed" name="professed" type="date" required/>
-      <label><input type="checkbox" name="is_priest"/> "Ordained priest"</label>
-      <footer>
-        <button type="button" on.click={on.close()}>"Cancel"</button>
-        <button class="primary">"Save"</button>
-      </footer>
-    </form>
-  </dialog.Dialog>
+      "Take off the roll"
+    </MenuItem>
+  </Menu>
 }
