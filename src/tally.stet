@@ -1,0 +1,115 @@
+// The count of one scrutiny, and whom it elects. A name is known here by its place on the ballot,
+// which lists the most senior first.
+import ../share/majority { Basis, Majority }
+
+// No ballot is kept, only these totals. They're the same whatever order the votes came in.
+pub data Tally { votes: List<Size>, blank: Size = 0 }
+
+pub type Choice = name(Size) | blank
+
+pub fn Tally.empty(names: Size) -> Tally {
+  claim result.votes.size == names and result.ballots() == 0
+
+  Tally { votes: List.filled(names, Size(0)) }
+}
+
+pub fn Tally.ballots(self) -> Int { @votes.sum() + @blank }
+
+pub fn Tally.add(edit self, choice: Choice) {
+  require if choice is :name(place) { place < @votes.size }
+  claim @ballots() == old @ballots() + 1
+  claim @votes.size == old @votes.size
+  claim every place, before in old @votes {
+    @votes[place] == before + (if choice == :name(place) { 1 } else { 0 })
+  }
+
+  match choice {
+    :name(place) => @votes[place] += 1
+    :blank => @blank += 1
+  }
+}
+
+// Returns the number that the majority is a share of.
+pub fn Tally.out_of(self, basis: Basis, voters: Size) -> Size {
+  claim if basis is :ballots { result == @votes.sum() + @blank }
+  claim if basis is :named_ballots { result == @votes.sum() }
+  claim if basis is :voters { result == voters }
+
+  match basis {
+    :ballots => Size(@ballots())
+    :named_ballots => Size(@votes.sum())
+    :voters => voters
+  }
+}
+
+// Returns the place of the name that's elected, if one is.
+pub fn Tally.winner(self, majority: Majority, out_of: Size) -> Size? {
+  require @votes.sum() <= out_of
+
+  // Nobody is elected with too few votes, or ahead of someone who has more.
+  claim if result is some(place) {
+    place < @votes.size
+      and majority.is_reached(@votes[place], out_of)
+      and every votes in @votes { votes <= @votes[place] }
+  }
+
+  // A tie elects nobody, unless the rule gives it to the senior.
+  claim if result is some(place) {
+    every rival, votes in @votes {
+      if rival != place and votes == @votes[place] {
+        majority is :most_votes_or_senior and place < rival
+      }
+    }
+  }
+
+  // Nobody who has enough is passed over.
+  claim every place, votes in @votes {
+    if majority.is_reached(votes, out_of) {
+      match majority {
+        :most_votes => result == place
+          or any rival, theirs in @votes { rival != place and theirs >= votes }
+        :most_votes_or_senior => result is not none
+        else => result == place
+      }
+    }
+  }
+
+  most = try @votes.max()
+  if most < majority.votes_needed(out_of) { return none }
+  first = try @votes.find(most)
+  is_tied = @votes[first + 1..].has(most)
+  if is_tied and majority is not :most_votes_or_senior { none } else { first }
+}
+
+// Says whether a name got a vote, and is among the first `limit`. A tie goes to the senior.
+pub fn Tally.is_leader(self, place: Size, limit: Int) -> Bool {
+  require place < @votes.size
+
+  @votes[place] > 0 and @names_ahead_of(place) < limit
+}
+
+fn Tally.names_ahead_of(self, place: Size) -> Int {
+  require place < @votes.size
+
+  own = @votes[place]
+  @votes.count(votes => votes > own) + @votes[..place].count(votes => votes == own)
+}
+
+// Narrowing the field never drops someone while keeping a name that got fewer votes.
+pub proof fn leaders_have_the_most_votes(tally: Tally, kept: Size, other: Size, limit: Int) {
+  require kept < tally.votes.size and other < tally.votes.size
+  claim if tally.is_leader(kept, limit) and tally.votes[other] > tally.votes[kept] {
+    tally.is_leader(other, limit)
+  }
+
+  (high, low) = (tally.votes[other], tally.votes[kept])
+  if low < high { level_names_are_ahead_of_less(tally.votes, high, low) }
+}
+
+proof fn level_names_are_ahead_of_less(counts: [Size], high: Size, low: Size) {
+  require low < high
+  claim counts.count(votes => votes > high) + counts.count(votes => votes == high)
+    <= counts.count(votes => votes > low)
+
+  if counts.size > 0 { level_names_are_ahead_of_less(counts[1..], high, low) }
+}
