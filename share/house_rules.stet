@@ -1,7 +1,7 @@
 // The rules that a house elects by.
 import time
 import ./majority { Basis, Majority }
-import ./monks { Particulars }
+import ./monks { Name, Particulars }
 
 // With fewer ballots than this in the urn, a voter could subtract his own and read another's.
 pub const fewest_ballots = 3
@@ -11,19 +11,19 @@ pub const most_rounds = 12
 pub type Years = Int where 0 <= it <= 99, "Enter a number of years from 0 to 99."
 
 // Who stays on the ballot, going by the scrutiny before.
-pub table Narrowing | label: Str | leaders: Int? {
-  everyone  | "All who are eligible" | none
-  voted_for | "All who got a vote"   | none
-  five      | "The five leaders"     | 5
-  four      | "The four leaders"     | 4
-  three     | "The three leaders"    | 3
-  two       | "The two leaders"      | 2
+pub table Narrowing | label: Str             | leaders: Int? {
+  everyone          | "All who are eligible" | none
+  voted_for         | "All who got a vote"   | none
+  five              | "The five leaders"     | 5
+  four              | "The four leaders"     | 4
+  three             | "The three leaders"    | 3
+  two               | "The two leaders"      | 2
 }
 
-pub table Quorum | label: Str { 
-  over_half  | "More than half"
-  two_thirds | "Two thirds"
-  everyone   | "All"
+pub table Quorum | label: Str {
+  over_half      | "More than half"
+  two_thirds     | "Two thirds"
+  everyone       | "All"
 }
 
 pub type Seniority = profession | age
@@ -47,6 +47,9 @@ pub data Rules {
   may_vote_for_self: Bool = false,
   finalists_vote: Bool = false,
 }
+
+// All that the secretary enters for one election. `tellers` has their ids on the roll.
+pub data Setup { house: Name, day: time.Date, rules: Rules, tellers: List<Text> = [] }
 
 pub const two_thirds_then_runoff: List<Round> = [
   Round { majority: :two_thirds },

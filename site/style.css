@@ -23,3 +23,21 @@
 .sign-in-again > .row { order: -1 }
 .sign-in-again::backdrop { background: var(--background) }
 fieldset[name=code] { display: contents }
+
+.numeral {
+  display: inline-grid; place-items: center; flex: none; width: 2rem; height: 2rem;
+  border: 1px solid var(--border); border-radius: 50%;
+  font-family: var(--font-heading); font-weight: 600; color: var(--primary-text);
+}
+
+/* The rules */
+.rules-form > section { display: grid; grid-template-columns: 14rem minmax(0, 38rem); gap: 1rem 2rem; padding-block: 1.5rem .5rem; border-top: 1px solid var(--border) }
+.rules-form > footer { max-width: 54rem }
+.labeled { display: grid; gap: .375rem }
+.round-row { display: grid; grid-template-columns: auto 1fr 1fr; gap: .5rem; align-items: center }
+.round-row select { min-width: 0 }
+.provisions { display: grid; gap: .375rem; padding-inline-start: 1.25rem }
+.ineligible { list-style: none; padding: 0 }
+@media (max-width: 50rem) {
+  .rules-form > section { grid-template-columns: minmax(0, 1fr) }
+}

@@ -1,12 +1,12 @@
 // The roll of the community, from which the electors and the eligible names are drawn.
 import calls { Edit, Seen }
-import time
 import unicode
 import server/backend { After, Now, Staff, Tx, User }
 import server/members
 import server/password_reset
 import ../share/monks { Particulars }
 import ./account_mail
+import ./days
 import ./state { database, Monk, State }
 
 pub data Entry { key id: Text, particulars: Particulars, has_account: Bool }
@@ -103,8 +103,7 @@ fn check_particulars(db: State, id: Str, particulars: Particulars, now: Moment) 
     fail calls.invalid("His profession has to come after his birth.", field: "professed")
   }
 
-  // The first time zone is 14 hours ahead of UTC.
-  if particulars.professed > time.date(now + 14h) {
+  if not days.has_come(particulars.professed, now) {
     fail calls.invalid("That day hasn't come yet.", field: "professed")
   }
 

@@ -3,6 +3,7 @@
 import server/members
 import server/saved_state
 import server/store
+import ../share/house_rules { Setup }
 import ../share/monks { Particulars }
 import ./roles { Role }
 
@@ -22,12 +23,17 @@ pub MonkIndexes is store.Indexes<Text, Monk> {
   }
 }
 
+pub data Upcoming { setup: Setup }
+
 pub type State {
   // By user id. Show these to others, and not email addresses.
   pub names: store.Table<Text, UserName> = store.Table(),
 
   // By id, which is the order that they were added in.
   pub monks: store.Table<Text, Monk, store.InMemory, MonkIndexes> = store.Table(),
+
+  // The next election's rules, until they're frozen.
+  pub upcoming: Upcoming? = none,
 }
 
 pub State is store.Tables
@@ -53,7 +59,7 @@ pub State is saved_state.Stored {
   // nothing is saved. To add a rule, copy one of these, and test it in state.tests.
   fn rules(before: State, after: State, edit tx: saved_state.Tx) {
     // A new table won't compile until it's listed here. Give it a rule, or write `name: _`.
-    State { names, monks } = after
+    State { names, monks, upcoming } = after
 
     only_own_name = names.all_changes(before.names, (member_id, _, _) => member_id == tx.user_id)
     tx.guard_rule(
@@ -64,5 +70,9 @@ pub State is saved_state.Stored {
     is_secretary = tx.role >= Role.secretary.rank()
     roll_is_untouched = monks.all_changes(before.monks, (_, _, _) => false)
     tx.guard_rule("only the secretary keeps the roll", is_secretary or roll_is_untouched)
+    tx.guard_rule(
+      "only the secretary enters the rules",
+      is_secretary or upcoming == before.upcoming,
+    )
   }
 }

@@ -8,6 +8,7 @@ import ./chapter_screen
 import ./people_screen
 import ./reset_screens
 import ./roll_screen
+import ./rules_form
 import ./sign_in { SignInForm }
 
 // The page's settings, which an ordinary app leaves as they are.

@@ -36,6 +36,7 @@ pub view Shell(children: view()) in Layout {
     <header>
       <a class="brand" href="/"><Icon name={icons.church}/>"Scrutiny"</a>
       <nav>
+        <a href="/" aria-current={current("")}><Icon name={icons.vote}/>"Chapter"</a>
         <a href="/roll" aria-current={current("roll")}><Icon name={icons.users}/>"Roll"</a>
         if @is_secretary {
           <a href="/people" aria-current={current("people")}>

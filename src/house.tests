@@ -1,0 +1,47 @@
+// The community that the scenes share.
+import calls { Edit }
+import server/scenarios { TestClient }
+import ../share/house_rules { Rules, Setup }
+import ./account { signed_in }
+import ./preparing
+import ./roll { day, enrolled, entry_for, particulars }
+
+// The secretary isn't a monk. Five electors are listed by profession, and by age it's the reverse.
+// Dunstan isn't a priest, so there are four eligible names, and Wilfrid if other houses count.
+pub data House {
+  secretary: TestClient,
+  anselm: TestClient,
+  bede: TestClient,
+  cuthbert: TestClient,
+  dunstan: TestClient,
+  egbert: TestClient,
+}
+
+pub fn founded() -> House {
+  secretary = signed_in("admin")
+  secretary.send(Server.roll.add(particulars("Wilfrid", standing: :other_house)))
+
+  // They aren't added in order of seniority, so that a missing sort would show.
+  House {
+    egbert: enrolled(secretary, particulars("Egbert", "1951-01-01", "1995-01-01")),
+    bede: enrolled(secretary, particulars("Bede", "1954-01-01", "1992-01-01")),
+    anselm: enrolled(secretary, particulars("Anselm", "1955-01-01", "1991-01-01")),
+    dunstan: enrolled(
+      secretary,
+      particulars("Dunstan", "1952-01-01", "1994-01-01", is_priest: false),
+    ),
+    cuthbert: enrolled(secretary, particulars("Cuthbert", "1953-01-01", "1993-01-01")),
+    secretary,
+  }
+}
+
+pub fn House.id_of(self, name: Str) -> Text { copy entry_for(@secretary, name).id }
+
+// Enters the rules, with Dunstan and Egbert as tellers.
+pub fn House.propose(self, rules: Rules = Rules {}, on: Str = "2027-03-01") {
+  tellers = [@id_of("Dunstan"), @id_of("Egbert")]
+  setup = Setup { house: "Wearmouth Abbey", day: day(on), rules, tellers }
+  _ = @secretary.send(
+    Server.preparing.save(Edit.of(@secretary.send(Server.preparing.setup()), setup))
+  )
+}

@@ -1,0 +1,85 @@
+import test_tabs { css }
+import server/scenarios
+import ./account { signed_in }
+import ./house { founded }
+import ./main { play }
+import ./roll { particulars }
+
+test "the secretary enters the rules, and a brother reads them back" with scenarios, test_tabs {
+  play(() => {
+    abbey = founded()
+    tab = abbey.secretary.open_tab("/")
+    tab.click("Enter the rules")
+    tab.type("House", "Wearmouth Abbey")
+    for name in ["Egbert", "Bede"] {
+      tab.type("Tellers", name)
+      tab.click(css("[role=option]", text: name))
+    }
+
+    tab.type("Least years professed", "33")
+    tab.click("Canon 119")
+    tab.type("Majority in scrutiny 1", "two_thirds")
+    tab.click("Remove the last")
+    tab.click("Add a scrutiny")
+    tab.type("Names in scrutiny 3", "three")
+    tab.type("Seniority goes by", "age")
+    tab.click("Save the rules")
+
+    reader = abbey.anselm.open_tab("/")
+    expect reader.is_visible("Rules proposed for the election of March 1, 2027")
+    expect reader.texts(css(".rounds > li > .muted")) == ["4 of 5", "3 of 5", "3 of 5"]
+    expect reader.texts(css(".rounds small")) == [
+      "All who are eligible",
+      "All who are eligible",
+      "The three leaders, repeated until someone is elected",
+    ]
+    expect reader.texts(css(".provisions li")) == [
+      "The abbot is a priest of this house, at least 30 years old and 33 years professed.",
+      "A majority is a share of the ballots cast, blank ones included.",
+      "Two thirds of the voters have to vote before a scrutiny closes.",
+      "A tie for a place among the leaders goes to the senior by age.",
+      "Nobody votes for himself.",
+      "In a runoff between two, those two don't vote.",
+    ]
+    expect reader.texts(css(".names"))
+      == ["Cuthbert, Bede, Anselm", "Egbert, Dunstan, Cuthbert, Bede, Anselm", "Egbert, Bede"]
+    expect reader.texts(css(".ineligible li")) == [
+      "Egbert Professed for less than 33 years",
+      "Dunstan Not a priest",
+      "Wilfrid Of another house",
+    ]
+    expect not reader.is_visible("Change the rules")
+  })
+}
+
+test "the secretary is told what's missing, and what doesn't fit" with scenarios, test_tabs {
+  play(() => {
+    secretary = signed_in("admin")
+    secretary.send(Server.roll.add(particulars("Odo", is_priest: false)))
+    tab = secretary.open_tab("/rules/edit")
+    tab.type("Day of the election", "2027-02-27")
+    tab.type("Least age", "350")
+    tab.click("Save the rules")
+    expect tab.is_visible("Enter a number of years from 0 to 99.")
+    tab.type("Least age", "35")
+    tab.click("Save the rules")
+    expect tab.texts(css(".obstacles li")) == [
+      "A secret ballot needs at least three electors.",
+      "Odo needs an account to vote.",
+      "Nobody on the roll can be chosen under these rules.",
+      "Two electors have to be named as tellers.",
+      "The day of the election has passed.",
+    ]
+  })
+}
+
+test "only the secretary enters rules, and not over a change that he hasn't seen" with scenarios {
+  play(() => {
+    abbey = founded()
+    blank = abbey.secretary.send(Server.preparing.setup())
+    saving = Server.preparing.save(Edit.of(blank, Setup { ..blank, house: "Jarrow" }))
+    expect abbey.bede.send(saving) fails e and e.kind is :forbidden
+    abbey.propose()
+    expect abbey.secretary.send(saving) fails e and e.code == "changed_elsewhere"
+  })
+}
