@@ -1,0 +1,139 @@
+// One secret ballot, from its opening to its announcement. People are known here by their accounts.
+import calls
+import ../share/house_rules { Quorum }
+import ../share/majority { Basis }
+import ./charter { Candidate, Charter, Plan }
+import ./tally { Tally }
+
+// The first teller to confirm and the first to object. A second of either kind settles the count.
+pub data Review { confirmed_by: Text? = none, objected_by: Text? = none }
+
+// `winner` is a place in the plan's field.
+pub data Announcement { tally: Tally, winner: Size?, first_teller: Text, second_teller: Text }
+  where first_teller != second_teller
+
+pub type Stage = ready | open | counting(Review) | announced(Announcement) | set_aside
+
+// `voted` says who has voted. How they voted is added up in the urn, which is saved apart.
+pub data Scrutiny { plan: Plan, stage: Stage = :ready, voted: List<Text> = [] }
+
+pub fn Scrutiny.calls_on(self, account: Str) -> Bool {
+  @plan.voters.any(voter => voter.account == account)
+}
+
+// Returns the place of the name that this count would elect.
+pub fn Scrutiny.winner_by(self, tally: Tally, basis: Basis) -> Size? {
+  tally.winner(@plan.majority, tally.out_of(basis, @plan.voters.size))
+}
+
+pub fn Scrutiny.elected(self) -> Candidate? {
+  :announced(announcement) = @stage else return none
+  @plan.field[try announcement.winner]
+}
+
+// Returns the plan for the scrutiny after this one, or none while this one isn't over. If it
+// elected someone, that's the plan for if he declines.
+pub fn Scrutiny.sequel(self, charter: Charter) -> Plan? {
+  // Someone who declines isn't on the next ballot.
+  claim if @elected() is some(elect) {
+    result is some(plan)
+      and plan.declined.has(elect.id)
+      and every name in plan.field { not plan.declined.has(name.id) }
+  }
+
+  if @elected() is some(elect) { return charter.first_plan(@plan.declined + [copy elect.id]) }
+  match @stage {
+    :announced(announcement) => charter.next_plan(@plan, announcement.tally)
+    :set_aside => @plan
+    else => none
+  }
+}
+
+pub fn Scrutiny.open(edit self) {
+  if @stage is not :ready { fail calls.invalid("That scrutiny has already been opened.") }
+  @stage = :open
+}
+
+// The scrutiny closes by itself when the last voter has voted.
+pub fn Scrutiny.mark_voted(edit self, account: Str) {
+  // An elector who is called can always vote once, and never twice.
+  claim succeeds == old (@stage is :open and @calls_on(account) and not @voted.has(account))
+  claim if succeeds { @voted.has(account) }
+
+  if not @calls_on(account) { fail calls.forbidden("You have no vote in this scrutiny.") }
+  if @voted.has(account) {
+    fail calls.invalid("You have already voted in that scrutiny.")
+  }
+
+  @check_open()
+  @voted.push(account)
+  if @plan.voters.all(voter => @voted.has(voter.account)) { @stage = :counting(Review {}) }
+}
+
+pub fn Scrutiny.close(edit self, quorum: Quorum) {
+  // The secretary can't expose a voter by closing an urn that's nearly empty.
+  claim if succeeds { @voted.size >= 3 and 2 * @voted.size > @plan.voters.size }
+
+  @check_open()
+  needed = quorum.ballots_needed(@plan.voters.size)
+  if @voted.size < needed {
+    fail calls.invalid(
+      "It can't close until {needed} have voted. The urn has {@voted.size} so far."
+    )
+  }
+
+  @stage = :counting(Review {})
+}
+
+// A teller who had objected takes that back by confirming.
+pub fn Scrutiny.confirm(edit self, teller: Str, tally: Tally, basis: Basis) {
+  review = @review()
+  if review.confirmed_by == teller {
+    fail calls.invalid("You have already confirmed this count. A second teller has to as well.")
+  }
+
+  @stage = if review.confirmed_by is some(first_teller) {
+    winner = @winner_by(tally, basis)
+    :announced(Announcement { tally, winner, first_teller, second_teller: teller })
+  } else {
+    :counting(Review {
+      confirmed_by: Text(teller),
+      objected_by: unless(review.objected_by, teller),
+    })
+  }
+}
+
+// A teller who had confirmed takes that back by objecting.
+pub fn Scrutiny.object(edit self, teller: Str) {
+  review = @review()
+  if review.objected_by == teller {
+    fail calls.invalid("You have already objected to this count.")
+  }
+
+  @stage = if review.objected_by is none {
+    :counting(Review {
+      confirmed_by: unless(review.confirmed_by, teller),
+      objected_by: Text(teller),
+    })
+  } else {
+    :set_aside
+  }
+}
+
+fn unless(signed_by: Text?, teller: Str) -> Text? {
+  if signed_by == teller { none } else { signed_by }
+}
+
+fn Scrutiny.check_open(self) {
+  if @stage is :ready { fail calls.invalid("That scrutiny hasn't been opened yet.") }
+  if @stage is not :open { fail calls.invalid("That scrutiny has closed.") }
+}
+
+pub fn Scrutiny.review(self) -> Review {
+  match @stage {
+    :counting(review) => review
+    :ready | :open => fail calls.invalid("There's no count until the scrutiny has closed.")
+    :announced(_) => fail calls.invalid("That count has already been announced.")
+    :set_aside => fail calls.invalid("That count has been set aside.")
+  }
+}
