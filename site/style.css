@@ -41,3 +41,9 @@ fieldset[name=code] { display: contents }
 @media (max-width: 50rem) {
   .rules-form > section { grid-template-columns: minmax(0, 1fr) }
 }
+
+/* The chapter room */
+.panel > header { display: flex; align-items: center; justify-content: space-between; gap: 1rem }
+.panel h2 { font-size: 1.5rem }
+.terms { color: var(--muted-foreground) }
+.field-names { columns: 13rem; padding: 0; list-style: none; font-family: var(--font-heading); font-size: 1.125rem; line-height: 1.8 }

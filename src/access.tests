@@ -13,6 +13,7 @@ test "each route keeps users apart" with scenarios {
     :shared("/_calls/account/join"),
     :shared("/_calls/reset/*"),
     :shared("/_calls/roll/list"),
+    :shared("/_calls/room/*"),
     :shared("/_calls/preparing/proposed"),
   ])
 }
@@ -43,8 +44,9 @@ fn set_up_users(name: Str) -> Customer {
     people: [user],
     staff: [copy admin],  // They may see every user's data.
     staff_only: [
-      "/_calls/people/*", "/_calls/preparing/setup", "/_calls/preparing/save", "/_calls/roll/add",
-      "/_calls/roll/update", "/_calls/roll/remove", "/_calls/roll/give_account",
+      "/_calls/people/*", "/_calls/presiding/*", "/_calls/preparing/setup",
+      "/_calls/preparing/save", "/_calls/roll/add", "/_calls/roll/update", "/_calls/roll/remove",
+      "/_calls/roll/give_account",
     ],
     refused: [(signed_out, "/_calls/account/my_name")],
     leavers: [(leaver, admin.new_call(Server.people.set_disabled(leaver_id, true)))],

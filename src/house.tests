@@ -1,10 +1,14 @@
 // The community that the scenes share.
-import calls { Edit }
+import calls { Edit, Seen }
 import server/scenarios { TestClient }
 import ../share/house_rules { Rules, Setup }
 import ./account { signed_in }
+import ./election { ScrutinyId }
 import ./preparing
+import ./presiding
+import ./proposal { Proposal }
 import ./roll { day, enrolled, entry_for, particulars }
+import ./room { Room }
 
 // The secretary isn't a monk. Five electors are listed by profession, and by age it's the reverse.
 // Dunstan isn't a priest, so there are four eligible names, and Wilfrid if other houses count.
@@ -45,3 +49,19 @@ pub fn House.propose(self, rules: Rules = Rules {}, on: Str = "2027-03-01") {
     Server.preparing.save(Edit.of(@secretary.send(Server.preparing.setup()), setup))
   )
 }
+
+pub fn House.proposal(self) -> Proposal {
+  @secretary.send(Server.preparing.proposed()) else panic("no rules have been entered")
+}
+
+pub fn House.freeze(self) {
+  @secretary.send(Server.presiding.freeze(Seen.of(@proposal())))
+}
+
+pub fn House.room(self) -> Room { room_for(@secretary) }
+
+pub fn room_for(reader: TestClient) -> Room {
+  reader.send(Server.room.latest()) else panic("no rules have been frozen")
+}
+
+pub fn scrutiny_number(number: Int) -> ScrutinyId { ScrutinyId { election: 1, number } }

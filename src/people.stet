@@ -6,6 +6,7 @@
 import server/backend { After, Staff, Tx }
 import server/members
 import server/password_reset
+import ./access
 import ./account
 import ./account { UserName }
 import ./account_mail
@@ -68,6 +69,7 @@ Invitation is backend.Change {
 
 // Removes someone who hasn't accepted, which ends their link and frees their address.
 export mutation withdraw(staff: Staff, edit db: State, edit tx: Tx, id: Text) {
+  access.check_may_shut_out(db, id)
   members.withdraw_invitation(edit tx, id, members.as_staff(staff), database)
   roll.release_account(edit db, id)
   db.names.remove(id)
@@ -86,6 +88,7 @@ export mutation set_disabled(
   is_disabled: Bool,
 ) {
   if is_disabled {
+    access.check_may_shut_out(db, id)
     members.disable(edit tx, id, members.as_staff(staff), database)
     roll.release_account(edit db, id)
   } else {

@@ -19,6 +19,17 @@ export mutation save(_staff: Staff, edit db: State, now: Now, change: Edit<Setup
   saved
 }
 
+// A house's rules seldom change, so each election's start as a copy of the last one's.
 fn setup_to_edit(db: State, now: Moment) -> Setup {
-  db.upcoming?.setup else Setup { house: "Our abbey", day: time.date(now), rules: Rules {} }
+  if db.under_way() is not none {
+    fail calls.forbidden("The rules are frozen until this election has ended.")
+  }
+
+  if db.upcoming is some(upcoming) { return upcoming.setup }
+  last = db.elections.get(db.elections.size())?.charter
+  Setup {
+    house: last?.house else "Our abbey",
+    day: time.date(now),
+    rules: last?.rules else Rules {},
+  }
 }

@@ -5,7 +5,10 @@ import server/saved_state
 import server/store
 import ../share/house_rules { Setup }
 import ../share/monks { Particulars }
+import ./election { Election }
 import ./roles { Role }
+import ./safeguards
+import ./scrutiny { Scrutiny }
 
 // A form shows the message that follows each `where`.
 pub type UserName = Text
@@ -25,6 +28,8 @@ pub MonkIndexes is store.Indexes<Text, Monk> {
 
 pub data Upcoming { setup: Setup }
 
+pub data Minute { at: Moment, text: Text }
+
 pub type State {
   // By user id. Show these to others, and not email addresses.
   pub names: store.Table<Text, UserName> = store.Table(),
@@ -34,9 +39,20 @@ pub type State {
 
   // The next election's rules, until they're frozen.
   pub upcoming: Upcoming? = none,
+  pub elections: store.Table<Int, Election> = store.Table(),
+
+  // These are by the election's number, and then their own.
+  pub scrutinies: store.Table<(Int, Int), Scrutiny> = store.Table(),
+  pub minutes: store.Table<(Int, Int), Minute> = store.Table(),
 }
 
 pub State is store.Tables
+
+// Only the latest election can be under way.
+pub fn State.under_way(self) -> Election? {
+  latest = try @elections.get(@elections.size())
+  if latest.ending is none { latest } else { none }
+}
 
 pub const database = saved_state.Database<State>.new()
 
@@ -58,21 +74,34 @@ pub State is saved_state.Stored {
   // This runs after every change, whichever mutation, job or sign-up made it. If a rule is broken,
   // nothing is saved. To add a rule, copy one of these, and test it in state.tests.
   fn rules(before: State, after: State, edit tx: saved_state.Tx) {
-    // A new table won't compile until it's listed here. Give it a rule, or write `name: _`.
-    State { names, monks, upcoming } = after
+    State { names, monks, upcoming, elections, scrutinies, minutes } = after
+    is_secretary = tx.role >= Role.secretary.rank()
 
     only_own_name = names.all_changes(before.names, (member_id, _, _) => member_id == tx.user_id)
-    tx.guard_rule(
-      "only the secretary can set someone else's name",
-      only_own_name or tx.role >= Role.secretary.rank(),
-    )
+    tx.guard_rule("only the secretary can set someone else's name", is_secretary or only_own_name)
 
-    is_secretary = tx.role >= Role.secretary.rank()
     roll_is_untouched = monks.all_changes(before.monks, (_, _, _) => false)
     tx.guard_rule("only the secretary keeps the roll", is_secretary or roll_is_untouched)
     tx.guard_rule(
       "only the secretary enters the rules",
       is_secretary or upcoming == before.upcoming,
     )
+
+    is_frozen =
+      elections.all_changes(before.elections, (_, was, now) => safeguards.keeps_charter(was, now))
+    tx.guard_rule("frozen rules and names never change", is_frozen)
+
+    is_planned = scrutinies.all_changes(
+      before.scrutinies,
+      (key, was, now) => safeguards.follows_charter(after, key, was, now),
+    )
+    tx.guard_rule("each scrutiny follows from the frozen rules", is_planned)
+
+    is_in_order =
+      scrutinies.all_changes(before.scrutinies, (_, was, now) => safeguards.moves_forward(was, now))
+    tx.guard_rule("a scrutiny never goes back", is_in_order)
+
+    minutes_stay = minutes.all_old_rows(before.minutes, _ => false)
+    tx.guard_rule("a line of the minutes never changes", minutes_stay)
   }
 }

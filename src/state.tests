@@ -1,30 +1,90 @@
 // These tests break each rule in `State.rules` on purpose. The mutations never do, so nothing else
 // would notice if a rule were weakened or removed.
+import ./charter { charter_of }
 import ./roll { day, particulars }
+import ./scrutiny { Review, Stage }
 
-// Returns whether the rules let `user_id` make this edit, starting from an empty State.
-fn is_allowed(user_id: Str, role: Int = 0, make_edit: fn(edit State)) -> Bool {
-  before = State {}
-  var after = copy before, tx = saved_state.fake_tx(user_id, Moment.epoch(), role)
+const first = (1, 1)
+
+// Five monks, "a" to "e", are at their first scrutiny. The tellers are "d" and "e".
+fn at_stage(stage: Stage) -> State {
+  charter = charter_of(["a", "b", "c", "d", "e"])
+  var sample = State {}
+  sample.scrutinies.put(first, Scrutiny { plan: charter.first_plan([]), stage })
+  sample.elections.put(1, Election { tellers: charter.electors[3..], charter })
+  sample.minutes.put(first, Minute { at: Moment.epoch(), text: "The rules were frozen." })
+  sample
+}
+
+// Returns the name of a rule that this edit breaks, or "" if it's allowed.
+fn broken_by(user_id: Str, before: State, make_edit: fn(edit State)) -> Text {
+  role = if user_id == "secretary" { Role.secretary } else { Role.member }
+  var after = copy before, tx = saved_state.fake_tx(user_id, Moment.epoch(), role.rank())
   make_edit(edit after)
   saved_state.run_rules(before, after, edit tx)
-  tx.broken_rule is none  // It's an Error, whose text() is the rule's message, or else its name.
+  if tx.broken_rule is some(rule) { "{rule.text()}" } else { "" }
 }
+
+fn edit_scrutiny(edit db: State, change: fn(edit Scrutiny)) {
+  _ = db.scrutinies.update(first, change)
+}
+
+fn edit_election(edit db: State, change: fn(edit Election)) { _ = db.elections.update(1, change) }
 
 test "only the secretary can set someone else's name" {
-  expect is_allowed("ann", current => current.names.put("ann", "Ann"))
-  expect not is_allowed("bo", current => current.names.put("ann", "Ann"))
-  expect is_allowed("bo", Role.secretary.rank(), current => current.names.put("ann", "Ann"))
+  expect broken_by(each("a", "secretary"), State {}, db => db.names.put("a", "Ann")) == ""
+  expect broken_by("b", State {}, db => db.names.put("a", "Ann")).contains("someone else's name")
 }
 
-test "only the secretary keeps the roll" {
+test "only the secretary keeps the roll and enters the rules" {
   monk = Monk { particulars: particulars("Bede") }
-  expect is_allowed("ann", Role.secretary.rank(), current => current.monks.put("1", monk))
-  expect not is_allowed("bo", current => current.monks.put("1", monk))
+  expect broken_by("secretary", State {}, db => db.monks.put("1", monk)) == ""
+  expect broken_by("a", State {}, db => db.monks.put("1", monk)).contains("keeps the roll")
+
+  setup = Setup { house: "Jarrow", day: day("2027-03-01"), rules: house_rules.Rules {} }
+  expect broken_by("secretary", State {}, db => db.upcoming = Upcoming { setup }) == ""
+  expect broken_by("a", State {}, db => db.upcoming = Upcoming { setup })
+    .contains("enters the rules")
 }
 
-test "only the secretary enters the rules" {
-  setup = Setup { house: "Jarrow", day: day("2027-03-01"), rules: house_rules.Rules {} }
-  expect is_allowed("ann", Role.secretary.rank(), current => current.upcoming = Upcoming { setup })
-  expect not is_allowed("bo", current => current.upcoming = Upcoming { setup })
+test "frozen rules and names never change" {
+  ready = at_stage(:ready)
+  rule = "frozen rules and names never change"
+  expect broken_by("secretary", ready, db => db.elections.remove(1)) == rule
+  expect broken_by(
+    "secretary",
+    ready,
+    db => edit_election(edit db, it => it.charter.rules.basis = :voters),
+  ) == rule
+  expect broken_by(
+    "secretary",
+    ready,
+    db => edit_election(edit db, it => it.charter.electors.truncate(3)),
+  ) == rule
+}
+
+test "each scrutiny follows from the frozen rules" {
+  aside = at_stage(:set_aside)
+  again = Scrutiny { plan: (aside.scrutinies.get(first) else never).plan }
+  easier = Scrutiny { plan: charter.Plan { ..again.plan, majority: :most_votes } }
+  rule = "each scrutiny follows from the frozen rules"
+  expect broken_by("d", aside, db => db.scrutinies.put((1, 2), again)) == ""
+  expect broken_by("d", aside, db => db.scrutinies.put((1, 2), easier)) == rule
+  expect broken_by("d", aside, db => db.scrutinies.put((1, 2), Scrutiny { ..again, stage: :open }))
+    == rule
+  expect broken_by("d", aside, db => db.scrutinies.put(each((1, 3), (2, 1)), again)) == rule
+  expect broken_by("d", at_stage(:open), db => db.scrutinies.put((1, 2), again)) == rule
+  expect broken_by("secretary", at_stage(:ready), db => db.scrutinies.put(first, easier)) == rule
+  expect broken_by("secretary", at_stage(:ready), db => db.scrutinies.remove(first)) == rule
+}
+
+test "a scrutiny never goes back" {
+  closed = at_stage(each(Stage.counting(Review {}), Stage.set_aside))
+  expect broken_by("secretary", closed, db => edit_scrutiny(edit db, it => it.stage = :open))
+    == "a scrutiny never goes back"
+}
+
+test "a line of the minutes never changes" {
+  expect broken_by("secretary", at_stage(:open), db => db.minutes.remove(first))
+    == "a line of the minutes never changes"
 }

@@ -9,6 +9,7 @@ import ./people_screen
 import ./reset_screens
 import ./roll_screen
 import ./rules_form
+import ./rules_screen
 import ./sign_in { SignInForm }
 
 // The page's settings, which an ordinary app leaves as they are.

@@ -37,6 +37,7 @@ pub view Shell(children: view()) in Layout {
       <a class="brand" href="/"><Icon name={icons.church}/>"Scrutiny"</a>
       <nav>
         <a href="/" aria-current={current("")}><Icon name={icons.vote}/>"Chapter"</a>
+        <a href="/rules" aria-current={current("rules")}><Icon name={icons.scale}/>"Rules"</a>
         <a href="/roll" aria-current={current("roll")}><Icon name={icons.users}/>"Roll"</a>
         if @is_secretary {
           <a href="/people" aria-current={current("people")}>

@@ -1,5 +1,9 @@
 // What the chapter room shows before the rules are frozen.
+import calls
+import icons { Icon }
 import locale
+import widgets/dialog
+import ../../src/presiding
 import ../../src/proposal { Proposal }
 import ./rules_sheet { RulesSheet }
 
@@ -41,7 +45,10 @@ pub view Preparation(proposal: Proposal, is_secretary: Bool) {
       <h1>{proposal.sheet.house}</h1>
       <p>"Rules proposed for the election of {locale.date(proposal.sheet.day, style: :long)}"</p>
     </hgroup>
-    if is_secretary { <a class="button" href="/rules/edit">"Change the rules"</a> }
+    if is_secretary {
+      <a class="button" href="/rules/edit">"Change the rules"</a>
+      <FreezeButton proposal={proposal}/>
+    }
   </header>
   if not proposal.obstacles.is_empty() {
     <div class="alert warning obstacles">
@@ -54,4 +61,22 @@ pub view Preparation(proposal: Proposal, is_secretary: Bool) {
     </div>
   }
   <RulesSheet sheet={proposal.sheet} ineligible={proposal.ineligible}/>
+}
+
+view FreezeButton(proposal: Proposal) {
+  live decision = calls.deciding_on(proposal)
+
+  <button
+    class="primary"
+    disabled={not proposal.obstacles.is_empty()}
+    on.click={
+      detail = "From then on nobody can change the rules, the electors or the eligible names."
+      if await dialog.confirm("Freeze the rules?", detail: detail, accept: "Freeze") {
+        await Server.presiding.freeze(@decision.seen)
+      }
+    }
+  >
+    <Icon name={icons.lock}/>
+    "Freeze the rules"
+  </button>
 }

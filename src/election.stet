@@ -1,0 +1,16 @@
+// An election whose rules have been frozen.
+import ./charter { Charter, Elector }
+
+pub type Ending = accepted(abbot: Text) | all_declined | dissolved(reason: Text)
+
+pub data Election { charter: Charter, tellers: List<Elector>, ending: Ending? = none }
+
+// Elections are numbered from 1, and so are the scrutinies in each.
+pub data ScrutinyId { election: Int, number: Int }
+
+pub fn ScrutinyId.key(self) -> (Int, Int) { (@election, @number) }
+
+pub fn Election.involves(self, account: Str) -> Bool {
+  @charter.electors.any(elector => elector.account == account)
+    or @charter.candidates.any(candidate => candidate.account == account)
+}

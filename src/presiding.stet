@@ -1,0 +1,39 @@
+// What the secretary does to move an election along.
+import calls { Seen }
+import server/backend { Now, Staff, Tx }
+import ./access
+import ./days
+import ./election { Election, ScrutinyId }
+import ./minutes
+import ./proposal { Proposal }
+import ./scrutiny { Scrutiny }
+import ./state { State }
+
+// `seen` has the names as well as the rules, so a change to the roll is noticed too.
+export mutation freeze(_staff: Staff, edit db: State, edit tx: Tx, now: Now, seen: Seen<Proposal>) {
+  setup =
+    copy (db.upcoming?.setup else fail calls.invalid("There are no rules waiting to be frozen."))
+  proposed = Proposal(db, setup, now)
+  seen.check_unchanged(proposed)
+  if proposed.obstacles.first() is some(obstacle) { fail calls.invalid(obstacle) }
+
+  charter = proposal.draw_up(db, setup)
+  id = db.elections.size() + 1
+  db.scrutinies.insert((id, 1), Scrutiny { plan: charter.first_plan([]) })
+  db.elections.insert(id, Election { tellers: proposal.tellers(charter, setup), charter })
+  db.upcoming = none
+  tellers = proposed.sheet.tellers.join(", ")
+  minutes.record_act(edit db, tx, id, "froze the rules. The tellers are {tellers}.")
+}
+
+export mutation open(_staff: Staff, edit db: State, edit tx: Tx, now: Now, id: ScrutinyId) {
+  (held_in, found) = access.scrutiny(db, id)
+  if not days.has_come(held_in.charter.day, now) {
+    fail calls.invalid("The day of the election hasn't come yet.")
+  }
+
+  var opened = found
+  opened.open()
+  db.scrutinies.put(id.key(), opened)
+  minutes.record_act(edit db, tx, id.election, "opened scrutiny {id.number}.")
+}

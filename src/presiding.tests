@@ -1,0 +1,91 @@
+import calls { Edit }
+import test_tabs { css }
+import server/scenarios { wait }
+import ../share/house_rules { Setup }
+import ./house { founded, scrutiny_number }
+import ./main { play }
+import ./people { id_of }
+import ./preparing
+import ./roll { entry_for, particulars }
+
+test "the secretary freezes the rules and opens the first scrutiny" with scenarios, test_tabs {
+  play(() => {
+    abbey = founded()
+    abbey.propose()
+    (office, stall) = (abbey.secretary.open_tab("/"), abbey.bede.open_tab("/"))
+    expect not stall.is_visible("Freeze the rules")
+    office.click("Freeze the rules")
+    office.click("Freeze")
+    wait(1s)
+    expect stall.is_visible("Two thirds elects. That's 4 votes if every voter names someone.")
+    expect stall.texts(css(".field-names li")) == ["Anselm", "Bede", "Cuthbert", "Egbert"]
+    expect not stall.is_visible("Open scrutiny 1")
+    office.click("Open scrutiny 1")
+    wait(1s)
+    expect stall.is_visible("Open")
+  })
+}
+
+test "once frozen, neither the rules nor the names can be changed" with scenarios {
+  play(() => {
+    abbey = founded()
+    abbey.propose()
+    (secretary, setup) = (abbey.secretary, abbey.secretary.send(Server.preparing.setup()))
+    abbey.freeze()
+    frozen = abbey.room()
+
+    expect secretary.send(Server.preparing.save(Edit.of(setup, Setup {
+      ..setup,
+      house: "Jarrow",
+    }))) fails e and e.message.contains("are frozen")
+
+    secretary.send(Server.roll.add(particulars("Odo")))
+    secretary.send(Server.roll.remove(Seen.of(entry_for(secretary, "Bede"))))
+    expect secretary.send(Server.people.set_disabled(id_of(secretary, "bede"), true)) fails e
+      and e.message.contains("has a part in the election")
+    expect abbey.room() == frozen
+  })
+}
+
+test "rules aren't frozen by a brother, twice, or after an unseen change to the roll"
+    with scenarios {
+  play(() => {
+    abbey = founded()
+    abbey.propose()
+    stale = Server.presiding.freeze(Seen.of(abbey.proposal()))
+    expect abbey.bede.send(stale) fails e and e.kind is :forbidden
+    abbey.secretary.send(Server.roll.add(particulars("Odo", standing: :not_voting)))
+    expect abbey.secretary.send(stale) fails e and e.code == "changed_elsewhere"
+
+    fresh = Server.presiding.freeze(Seen.of(abbey.proposal()))
+    abbey.secretary.send(fresh)
+    expect abbey.secretary.send(fresh) fails e and e.message.contains("no rules waiting")
+  })
+}
+
+test "rules aren't frozen once their day has passed" with scenarios {
+  play(() => {
+    abbey = founded()
+    abbey.propose()
+    wait(26h)
+    expect abbey.proposal().obstacles.is_empty()  // It's still Monday in Pago Pago.
+    wait(2h)
+    expect abbey.freeze() fails e and e.message == "The day of the election has passed."
+  })
+}
+
+test "only the secretary opens a scrutiny, once, and not before its day" with scenarios {
+  play(() => {
+    abbey = founded()
+    abbey.propose(on: "2027-03-03")
+    abbey.freeze()
+    opening = Server.presiding.open(scrutiny_number(1))
+    expect abbey.secretary.send(opening) fails e and e.message.contains("hasn't come yet")
+    wait(48h)
+    expect abbey.bede.send(opening) fails e and e.kind is :forbidden
+    abbey.secretary.send(opening)
+    expect abbey.secretary.send(opening) fails e and e.message.contains("already been opened")
+    expect abbey.secretary.send(Server.presiding.open(scrutiny_number(2))) fails e
+      and e.kind is :not_found
+  })
+}
