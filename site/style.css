@@ -47,3 +47,35 @@ fieldset[name=code] { display: contents }
 .panel h2 { font-size: 1.5rem }
 .terms { color: var(--muted-foreground) }
 .field-names { columns: 13rem; padding: 0; list-style: none; font-family: var(--font-heading); font-size: 1.125rem; line-height: 1.8 }
+.chapter { display: grid; grid-template-columns: minmax(0, 3fr) minmax(0, 2fr); gap: 2rem; align-items: start }
+.closing { padding-top: 1rem; border-top: 1px solid var(--border) }
+.notice { display: grid; justify-items: center; gap: .5rem; padding: 2rem 1rem; text-align: center }
+.notice > svg { width: 2.5rem; height: 2.5rem; color: var(--primary-text); stroke-width: 1.25 }
+.notice h3 { font-size: 1.25rem }
+@media (max-width: 55rem) {
+  .chapter { grid-template-columns: minmax(0, 1fr) }
+}
+
+.ballot fieldset { border: 0; padding: 0 }
+.ballot legend { margin-bottom: .75rem; padding: 0; font: italic 1.25rem var(--font-heading) }
+.ballot-names { display: grid; grid-template-columns: repeat(auto-fill, minmax(15rem, 1fr)); gap: .5rem }
+.ballot-names label {
+  display: flex; align-items: center; gap: .75rem; padding: .75rem 1rem; cursor: pointer;
+  border: 1px solid var(--border); border-radius: var(--radius); font: 1.125rem var(--font-heading);
+}
+.ballot-names label:has(:checked) { border-color: var(--primary); background: color-mix(in srgb, var(--primary) 10%, transparent) }
+.ballot-names label:has(:disabled) { color: var(--muted-foreground); cursor: not-allowed }
+.ballot-names .blank { border-style: dashed; font-style: italic }
+
+/* Two rows face each other across an aisle, with the seniors at the top. */
+.choir > header { display: flex; align-items: baseline; justify-content: space-between; gap: 1rem }
+.stalls { display: grid; grid-template-columns: 1fr 1fr; gap: .375rem 1.5rem; padding: 0; list-style: none }
+.stalls li {
+  display: flex; align-items: center; gap: .5rem; min-height: 2.5rem; padding: .25rem .75rem;
+  border: 1px solid var(--border); border-radius: 1.25rem 3px 3px 1.25rem;
+  color: var(--muted-foreground); font-size: .875rem; line-height: 1.2; overflow-wrap: anywhere;
+  transition: background .4s, color .4s;
+}
+.stalls li:nth-child(even) { flex-direction: row-reverse; text-align: end; border-radius: 3px 1.25rem 1.25rem 3px }
+.stalls svg { flex: none }
+.stalls .voted { border-color: transparent; background: color-mix(in srgb, var(--primary) 12%, transparent); color: var(--primary-text) }

@@ -1,5 +1,6 @@
 // Who may see and do what in an election. Mutations get their rows from these functions.
 import calls
+import ./charter { Candidate }
 import ./election { Election, ScrutinyId }
 import ./scrutiny { Scrutiny }
 import ./state { State }
@@ -15,6 +16,10 @@ pub fn scrutiny(db: State, id: ScrutinyId) -> (Election, Scrutiny) {
   held_in = election(db, id.election)
   found = db.scrutinies.get(id.key()) else fail calls.not_found("There's no such scrutiny.")
   (held_in, found)
+}
+
+pub fn may_name(held: Election, account: Str, candidate: Candidate) -> Bool {
+  held.charter.rules.may_vote_for_self or candidate.account != account
 }
 
 // The secretary could otherwise take away a vote, or keep the one elected from answering.

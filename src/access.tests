@@ -15,6 +15,9 @@ test "each route keeps users apart" with scenarios {
     :shared("/_calls/roll/list"),
     :shared("/_calls/room/*"),
     :shared("/_calls/preparing/proposed"),
+
+    // This takes a part in an election, and not a role, so its own scenes try everyone else.
+    :untested("POST /_calls/voting/cast"),
   ])
 }
 

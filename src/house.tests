@@ -1,5 +1,5 @@
 // The community that the scenes share.
-import calls { Edit, Seen }
+import calls { Edit, ExportCall, Seen }
 import server/scenarios { TestClient }
 import ../share/house_rules { Rules, Setup }
 import ./account { signed_in }
@@ -8,7 +8,8 @@ import ./preparing
 import ./presiding
 import ./proposal { Proposal }
 import ./roll { day, enrolled, entry_for, particulars }
-import ./room { Room }
+import ./room { Room, Sitting }
+import ./voting
 
 // The secretary isn't a monk. Five electors are listed by profession, and by age it's the reverse.
 // Dunstan isn't a priest, so there are four eligible names, and Wilfrid if other houses count.
@@ -65,3 +66,25 @@ pub fn room_for(reader: TestClient) -> Room {
 }
 
 pub fn scrutiny_number(number: Int) -> ScrutinyId { ScrutinyId { election: 1, number } }
+
+pub fn at_first_scrutiny(rules: Rules = Rules {}) -> House {
+  abbey = founded()
+  abbey.propose(rules: rules)
+  abbey.freeze()
+  abbey.secretary.send(Server.presiding.open(scrutiny_number(1)))
+  abbey
+}
+
+pub fn House.electors(self) -> List<TestClient> { [@anselm, @bede, @cuthbert, @dunstan, @egbert] }
+
+pub fn House.sitting(self) -> Sitting {
+  :sitting(sitting) = @room().status else panic("no scrutiny is being held")
+  sitting
+}
+
+pub fn House.turnout(self) -> Int { @sitting().stalls.count(stall => stall.has_voted) }
+
+// Returns the call that votes for this name, or casts a blank ballot if it's "".
+pub fn House.ballot(self, name: Str, number: Int = 1) -> ExportCall<()> {
+  Server.voting.cast(scrutiny_number(number), if name.is_empty() { none } else { @id_of(name) })
+}

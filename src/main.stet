@@ -10,10 +10,15 @@ import server/compression
 import server/config
 import server/earlier_pages
 import server/http
+import server/private_rows
 import server/saved_state
 import ./people
 import ./routes
 import ./state { database }
+import ./voting
+
+// Nothing else can look inside an urn, and neither of these returns what it saw.
+claim never uses private_rows.read_as except [voting.drop_in_urn, state.State.rules]
 
 fn main() {
   system.private_file_modes()  // so that this machine's other users can't read what it saves

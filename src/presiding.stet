@@ -37,3 +37,12 @@ export mutation open(_staff: Staff, edit db: State, edit tx: Tx, now: Now, id: S
   db.scrutinies.put(id.key(), opened)
   minutes.record_act(edit db, tx, id.election, "opened scrutiny {id.number}.")
 }
+
+export mutation close(_staff: Staff, edit db: State, edit tx: Tx, id: ScrutinyId) {
+  (held_in, found) = access.scrutiny(db, id)
+  var closed = found
+  closed.close(held_in.charter.rules.quorum)
+  db.scrutinies.put(id.key(), closed)
+  turnout = "{closed.voted.size} of {closed.plan.voters.size} had voted"
+  minutes.record_act(edit db, tx, id.election, "closed scrutiny {id.number}, when {turnout}.")
+}

@@ -1,6 +1,7 @@
 // What the chapter room shows of the latest election.
 import server/backend { User }
 import ../share/majority { Majority }
+import ./access
 import ./election { Election, ScrutinyId }
 import ./proposal { Sheet }
 import ./scrutiny { Scrutiny }
@@ -12,7 +13,11 @@ pub type Status = sitting(Sitting)
 
 pub type Phase = ready | open | counting
 
-pub data BallotName { key id: Text, name: Text }
+pub data BallotName { key id: Text, name: Text, may_be_named: Bool }
+
+pub data Stall { key name: Text, has_voted: Bool }
+
+pub type OwnVote = not_called | to_cast | cast
 
 // The scrutiny that's being held. `needed` is how many votes elect if every voter names someone.
 pub data Sitting {
@@ -22,19 +27,21 @@ pub data Sitting {
   needed: Int,
   quorum: Int,
   names: List<BallotName>,
+  stalls: List<Stall>,
   standing_aside: List<Text>,
+  own_vote: OwnVote,
 }
 
-export query latest(_user: User, db: State) -> Room? {
+export query latest(user: User, db: State) -> Room? {
   id = db.elections.size()
   held = try db.elections.get(id)
   number = db.scrutinies.count_under(id)
   last = db.scrutinies.get((id, number)) else panic("an election begins with a scrutiny")
-  status = Status.sitting(Sitting(held, ScrutinyId { election: id, number }, last))
+  status = Status.sitting(Sitting(held, ScrutinyId { election: id, number }, last, user.id))
   Room { id, sheet: Sheet(held.charter, held.tellers), status }
 }
 
-fn Sitting.new(held: Election, id: ScrutinyId, current: Scrutiny) -> Sitting {
+fn Sitting.new(held: Election, id: ScrutinyId, current: Scrutiny, account: Str) -> Sitting {
   plan = current.plan
   Sitting {
     id,
@@ -46,7 +53,21 @@ fn Sitting.new(held: Election, id: ScrutinyId, current: Scrutiny) -> Sitting {
     majority: plan.majority,
     needed: plan.majority.votes_needed(plan.voters.size),
     quorum: held.charter.rules.quorum.ballots_needed(plan.voters.size),
-    names: plan.field.map(candidate => BallotName { id: candidate.id, name: candidate.name }),
+    names: plan.field.map(candidate => BallotName {
+      id: candidate.id,
+      name: candidate.name,
+      may_be_named: access.may_name(held, account, candidate),
+    }),
+    stalls: plan.voters.map(voter => Stall {
+      name: voter.name,
+      has_voted: current.voted.has(voter.account),
+    }),
     standing_aside: held.charter.electors.filter(it => not plan.voters.has(it)).map(it => it.name),
+    own_vote: own_vote(current, account),
   }
+}
+
+fn own_vote(current: Scrutiny, account: Str) -> OwnVote {
+  if current.voted.has(account) { return :cast }
+  if current.calls_on(account) { :to_cast } else { :not_called }
 }

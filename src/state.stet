@@ -1,6 +1,7 @@
 // What the server saves, and the rules that it follows. Rows are held in memory, and each change is
 // synced to a log on disk before the reply is sent.
 import server/members
+import server/private_rows { Private, Reader }
 import server/saved_state
 import server/store
 import ../share/house_rules { Setup }
@@ -9,6 +10,7 @@ import ./election { Election }
 import ./roles { Role }
 import ./safeguards
 import ./scrutiny { Scrutiny }
+import ./tally { Tally }
 
 // A form shows the message that follows each `where`.
 pub type UserName = Text
@@ -43,6 +45,7 @@ pub type State {
 
   // These are by the election's number, and then their own.
   pub scrutinies: store.Table<(Int, Int), Scrutiny> = store.Table(),
+  pub urns: store.Table<(Int, Int), Private<Tally>> = store.Table(),
   pub minutes: store.Table<(Int, Int), Minute> = store.Table(),
 }
 
@@ -52,6 +55,15 @@ pub State is store.Tables
 pub fn State.under_way(self) -> Election? {
   latest = try @elections.get(@elections.size())
   if latest.ending is none { latest } else { none }
+}
+
+// No person owns an urn. A claim in main.stet lists the functions that may look inside one.
+pub const urn_owner = "chapter"
+
+// A scrutiny has no urn until its first ballot.
+pub fn State.urn(self, key: (Int, Int), reader: Reader) -> Tally? {
+  stored = try @urns.get(key)
+  copy try stored.read(reader)
 }
 
 pub const database = saved_state.Database<State>.new()
@@ -74,7 +86,7 @@ pub State is saved_state.Stored {
   // This runs after every change, whichever mutation, job or sign-up made it. If a rule is broken,
   // nothing is saved. To add a rule, copy one of these, and test it in state.tests.
   fn rules(before: State, after: State, edit tx: saved_state.Tx) {
-    State { names, monks, upcoming, elections, scrutinies, minutes } = after
+    State { names, monks, upcoming, elections, scrutinies, urns, minutes } = after
     is_secretary = tx.role >= Role.secretary.rank()
 
     only_own_name = names.all_changes(before.names, (member_id, _, _) => member_id == tx.user_id)
@@ -100,6 +112,23 @@ pub State is saved_state.Stored {
     is_in_order =
       scrutinies.all_changes(before.scrutinies, (_, was, now) => safeguards.moves_forward(was, now))
     tx.guard_rule("a scrutiny never goes back", is_in_order)
+
+    votes_once = scrutinies.all_changes(
+      before.scrutinies,
+      (_, was, now) => safeguards.votes_once(tx.user_id, was, now),
+    )
+    tx.guard_rule("an elector votes once, in person, while the scrutiny is open", votes_once)
+
+    reader = private_rows.read_as(urn_owner)
+    urns_match = urns.all_changes(
+      before.urns,
+      (key, _, _) => safeguards.fills_urn(before, after, key, reader),
+    )
+      and scrutinies.all_changes(
+        before.scrutinies,
+        (key, _, _) => safeguards.fills_urn(before, after, key, reader),
+      )
+    tx.guard_rule("the urn has one ballot for each who has voted", urns_match)
 
     minutes_stay = minutes.all_old_rows(before.minutes, _ => false)
     tx.guard_rule("a line of the minutes never changes", minutes_stay)

@@ -84,6 +84,42 @@ test "a scrutiny never goes back" {
     == "a scrutiny never goes back"
 }
 
+// Marks someone as having voted, and leaves the urn with these totals.
+fn vote(edit db: State, voter: Str, votes: List<Size>) {
+  edit_scrutiny(edit db, it => it.voted.push(voter))
+  fill_urn(edit db, votes)
+}
+
+fn fill_urn(edit db: State, votes: List<Size>) {
+  db.urns.put(first, Private(urn_owner, Tally { votes }))
+}
+
+test "an elector votes once, in person, while the scrutiny is open" {
+  var open = at_stage(:open)
+  rule = "an elector votes once, in person, while the scrutiny is open"
+  expect broken_by("a", open, db => vote(edit db, "a", [0, 1])) == ""
+  expect broken_by("b", open, db => vote(edit db, "a", [0, 1])) == rule
+  expect broken_by("secretary", open, db => vote(edit db, "secretary", [0, 1])) == rule
+  expect broken_by("a", at_stage(:ready), db => vote(edit db, "a", [0, 1])) == rule
+
+  vote(edit open, "a", [0, 1])
+  expect broken_by("a", open, db => vote(edit db, "a", [0, 2])) == rule
+  expect broken_by("a", open, db => edit_scrutiny(edit db, it => it.voted.clear())) == rule
+}
+
+test "the urn has one ballot for each who has voted" {
+  var open = at_stage(:open)
+  rule = "the urn has one ballot for each who has voted"
+  expect broken_by("a", open, db => vote(edit db, "a", [0, 2])) == rule
+
+  vote(edit open, "a", [0, 1])
+  expect broken_by("b", open, db => vote(edit db, "b", [1, 1])) == ""
+  expect broken_by("b", open, db => vote(edit db, "b", [2, 0])) == rule
+  expect broken_by("b", open, db => edit_scrutiny(edit db, it => it.voted.push("b"))) == rule
+  expect broken_by("secretary", open, db => fill_urn(edit db, [1, 0])) == rule
+  expect broken_by("secretary", open, db => db.urns.remove(first)) == rule
+}
+
 test "a line of the minutes never changes" {
   expect broken_by("secretary", at_stage(:open), db => db.minutes.remove(first))
     == "a line of the minutes never changes"

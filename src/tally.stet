@@ -29,6 +29,16 @@ pub fn Tally.add(edit self, choice: Choice) {
   }
 }
 
+// Says whether no total is lower than it was.
+pub fn Tally.has_all_of(self, earlier: Tally) -> Bool {
+  if @votes.size != earlier.votes.size or @blank < earlier.blank { return false }
+  for place, votes in @votes {
+    if votes < earlier.votes[place] { return false }
+  }
+
+  true
+}
+
 // Returns the number that the majority is a share of.
 pub fn Tally.out_of(self, basis: Basis, voters: Size) -> Size {
   claim if basis is :ballots { result == @votes.sum() + @blank }

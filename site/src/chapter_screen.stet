@@ -3,6 +3,7 @@ import locale
 import ../../src/account
 import ../../src/preparing
 import ../../src/room { Room }
+import ./choir { Choir }
 import ./layout { Shell }
 import ./preparation { NoElection, Preparation }
 import ./sitting_panel { SittingPanel }
@@ -30,10 +31,9 @@ view ElectionRoom(shown: Room, is_secretary: Bool) {
     </hgroup>
   </header>
   match shown.status {
-    :sitting(sitting) => <SittingPanel
-      sitting={sitting}
-      is_secretary={is_secretary}
-      key={sitting.id.number}
-    />
+    :sitting(sitting) => <div class="chapter">
+      <SittingPanel sitting={sitting} is_secretary={is_secretary} key={sitting.id.number}/>
+      <Choir sitting={sitting}/>
+    </div>
   }
 }

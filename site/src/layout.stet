@@ -69,3 +69,12 @@ pub view DialogButtons(accept: Str = "Save", on.cancel) {
     <button class="primary">{accept}</button>
   </footer>
 }
+
+// Says what the chapter is waiting for.
+pub view Notice(icon: icons.Drawing, title: Str, children: view()) {
+  <div class="notice" role="status">
+    <Icon name={icon}/>
+    <h3>{title}</h3>
+    <p class="muted">children()</p>
+  </div>
+}

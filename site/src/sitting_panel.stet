@@ -1,6 +1,10 @@
 // The scrutiny that's being held.
+import icons
+import widgets/dialog
 import ../../src/presiding
 import ../../src/room { Sitting }
+import ./ballot { Ballot }
+import ./layout { Notice }
 
 pub view SittingPanel(sitting: Sitting, is_secretary: Bool) {
   <article class="card stack panel">
@@ -14,6 +18,10 @@ pub view SittingPanel(sitting: Sitting, is_secretary: Bool) {
     </header>
     <p class="terms">{terms(sitting)}</p>
     if sitting.phase is :ready { <Ready sitting={sitting} is_secretary={is_secretary}/> }
+    if sitting.phase is :open {
+      <OwnVote sitting={sitting}/>
+      if is_secretary { <Closing sitting={sitting}/> }
+    }
   </article>
 }
 
@@ -44,4 +52,38 @@ view Ready(sitting: Sitting, is_secretary: Bool) {
   } else {
     <p class="muted">"The secretary will open it when the chapter is ready."</p>
   }
+}
+
+view OwnVote(sitting: Sitting) {
+  match sitting.own_vote {
+    :to_cast => <Ballot sitting={sitting}/>
+    :cast => <Notice icon={icons.vote} title="Your ballot is in the urn.">
+      "The result will appear here once two tellers have confirmed it."
+    </Notice>
+    :not_called => <Notice icon={icons.hourglass} title="The electors are voting.">
+      "You have no vote in this scrutiny."
+    </Notice>
+  }
+}
+
+view Closing(sitting: Sitting) {
+  live absent = sitting.stalls.filter(stall => not stall.has_voted).map(stall => stall.name)
+
+  <div class="row closing">
+    <button
+      disabled={sitting.stalls.size - @absent.size < sitting.quorum}
+      on.click={
+        verb = if @absent.size == 1 { "hasn't" } else { "haven't" }
+        detail = "{@absent.join(", ")} {verb} voted, and a scrutiny can't be opened again."
+        if await dialog.confirm("Close it now?", detail: detail, accept: "Close it") {
+          await Server.presiding.close(sitting.id)
+        }
+      }
+    >
+      "Close the scrutiny"
+    </button>
+    <small class="muted">
+      "It closes by itself when all have voted. The quorum is {sitting.quorum}."
+    </small>
+  </div>
 }

@@ -1,0 +1,122 @@
+import tasks
+import test_tabs { css }
+import server/scenarios { anonymous, wait }
+import ../share/house_rules { Rules }
+import ./house { at_first_scrutiny, founded, scrutiny_number }
+import ./main { play }
+import ./presiding
+
+test "an elector votes, and his screen keeps no trace of his choice" with scenarios, test_tabs {
+  play(() => {
+    abbey = at_first_scrutiny()
+    (tab, office) = (abbey.bede.open_tab("/"), abbey.secretary.open_tab("/"))
+    expect tab.texts(css("label:has(:disabled)")) == ["Bede"]
+    expect not office.is_visible("Cast my ballot")
+    tab.click("Cast my ballot")
+    expect not tab.is_visible("Put it in the urn")
+    tab.click("Cuthbert")
+    tab.click("Cast my ballot")
+    expect tab.is_visible("Vote for Cuthbert?")
+    tab.click("Put it in the urn")
+    expect tab.is_visible("Your ballot is in the urn.") and not tab.is_visible("Cast my ballot")
+
+    other = abbey.anselm.open_tab("/")
+    other.click("A blank ballot")
+    other.click("Cast my ballot")
+    other.click("Put it in the urn")
+    wait(1s)
+    expect office.is_visible("2 of 5 have voted")
+    expect office.texts(css(".stalls .voted span:not(.sr-only)")) == ["Anselm", "Bede"]
+    expect tab.screen().replace("Bede", "Anselm") == other.screen().replace("Bede", "Anselm")
+  })
+}
+
+test "a choice that wasn't cast isn't kept on the device" with scenarios, test_tabs {
+  play(() => {
+    tab = at_first_scrutiny().bede.open_tab("/")
+    tab.click("Cuthbert")
+    wait(5s)
+    tab.reload()
+    expect not tab.is_checked("Cuthbert")
+  })
+}
+
+test "a ballot that isn't allowed is explained, and doesn't use up the vote" with scenarios {
+  play(() => {
+    abbey = at_first_scrutiny()
+    expect anonymous().send(abbey.ballot("Bede")) fails e and e.kind is :signed_out
+    expect abbey.secretary.send(abbey.ballot("Bede")) fails e
+      and e.message == "You have no vote in this scrutiny."
+    expect abbey.bede.send(abbey.ballot("Bede")) fails e and e.message.contains("for yourself")
+    expect abbey.bede.send(abbey.ballot("Dunstan")) fails e
+      and e.message.contains("isn't on this ballot")
+    abbey.bede.send(abbey.ballot("Anselm"))
+    expect abbey.bede.send(abbey.ballot("Egbert")) fails e and e.message.contains("already voted")
+    expect abbey.turnout() == 1
+  })
+}
+
+test "nobody votes before the scrutiny opens, and the rules may allow a vote for oneself"
+    with scenarios {
+  play(() => {
+    abbey = founded()
+    abbey.propose(rules: Rules { may_vote_for_self: true })
+    abbey.freeze()
+    expect abbey.bede.send(abbey.ballot("Bede")) fails e
+      and e.message.contains("hasn't been opened")
+    abbey.secretary.send(Server.presiding.open(scrutiny_number(1)))
+    abbey.bede.send(abbey.ballot("Bede"))
+  })
+}
+
+test "the secretary closes the urn once the quorum has voted, and a late ballot is refused"
+    with scenarios, test_tabs {
+  play(() => {
+    abbey = at_first_scrutiny()
+    closing = Server.presiding.close(scrutiny_number(1))
+    for voter in abbey.electors()[..3] { voter.send(abbey.ballot("Egbert")) }
+    office = abbey.secretary.open_tab("/")
+    expect office.is_disabled("Close the scrutiny")
+    expect abbey.secretary.send(closing) fails e and e.message.contains("until 4 have voted")
+    abbey.dunstan.send(abbey.ballot("Egbert"))
+    expect abbey.dunstan.send(closing) fails e and e.kind is :forbidden
+
+    late = abbey.egbert.open_tab("/")
+    late.click("Bede")
+    late.click("Cast my ballot")
+    late.set_network(:late_request(5s))
+    late.click("Put it in the urn")
+    wait(1s)
+    office.click("Close the scrutiny")
+    expect office.has_text(css("dialog"), "Egbert hasn't voted")
+    office.click("Close it")
+    wait(15s)
+    expect late.has_text(css("body"), "That scrutiny has closed.") and abbey.turnout() == 4
+  })
+}
+
+test "a vote is cast once, whatever the network does" with scenarios, test_tabs {
+  play(() => {
+    abbey = at_first_scrutiny()
+    tab = abbey.bede.open_tab("/")
+    tab.click("Anselm")
+    tab.click("Cast my ballot")
+    tab.set_network(each(:lost_request(1), :lost_reply(1), :repeat(5s)))
+    tab.click("Put it in the urn")
+    wait(45s)
+    expect abbey.turnout() == 1 and tab.is_visible("Your ballot is in the urn.")
+    expect not tab.has_text(css("body"), "already voted")
+  })
+}
+
+test "when everyone votes twice at the same moment, each is counted once" with scenarios {
+  play(() => {
+    abbey = at_first_scrutiny()
+    (voters, blank) = (abbey.electors(), abbey.ballot(""))
+    simulate(only: [], () => {
+      replies = tasks.map_index(10, i => voters[i % 5].post_call(blank))
+      expect replies.count(reply => reply.status() == 200) == 5
+      expect abbey.turnout() == 5 and abbey.sitting().phase is :counting
+    })
+  })
+}
