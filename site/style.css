@@ -79,3 +79,20 @@ fieldset[name=code] { display: contents }
 .stalls li:nth-child(even) { flex-direction: row-reverse; text-align: end; border-radius: 3px 1.25rem 1.25rem 3px }
 .stalls svg { flex: none }
 .stalls .voted { border-color: transparent; background: color-mix(in srgb, var(--primary) 12%, transparent); color: var(--primary-text) }
+
+/* Counts */
+.results { display: grid; grid-template-columns: repeat(auto-fill, minmax(min(100%, 26rem), 1fr)); gap: 1rem; align-items: start }
+.result > header { display: flex; align-items: center; justify-content: start; gap: .75rem }
+.count { display: grid; gap: .25rem }
+.count p { font-size: .875rem }
+.bars { display: grid; grid-template-columns: minmax(0, 2fr) minmax(0, 3fr) 2ch; column-gap: .75rem; margin-bottom: .5rem; padding: 0; list-style: none }
+.bars li { display: grid; grid-column: 1 / -1; grid-template-columns: subgrid; align-items: center; min-height: 2rem; line-height: 1.2 }
+.bars .votes { text-align: end; font-weight: 600; font-variant-numeric: tabular-nums }
+.bars .track { position: relative; align-self: stretch; display: grid; align-items: center; background: linear-gradient(var(--muted) 0 0) center / 100% .75rem no-repeat }
+.bars .fill { height: .75rem; background: color-mix(in srgb, var(--primary) 45%, var(--background)) }
+.bars .mark { position: absolute; inset-block: 0; margin-inline-start: -1px; border-inline-start: 2px solid var(--foreground) }
+.bars .winner .name { font-weight: 600 }
+.bars .winner .fill { background: var(--primary) }
+.bars .blank .name { color: var(--muted-foreground); font-style: italic }
+.bars .blank .fill { background: var(--input) }
+.bars * { print-color-adjust: exact }

@@ -1,9 +1,11 @@
 // Who may see and do what in an election. Mutations get their rows from these functions.
 import calls
-import ./charter { Candidate }
+import server/private_rows
+import ./charter { Candidate, Elector }
 import ./election { Election, ScrutinyId }
 import ./scrutiny { Scrutiny }
-import ./state { State }
+import ./state { State, urn_owner }
+import ./tally { Tally }
 
 // Refuses an election that has ended, since nobody may change that.
 pub fn election(db: State, id: Int) -> Election {
@@ -20,6 +22,27 @@ pub fn scrutiny(db: State, id: ScrutinyId) -> (Election, Scrutiny) {
 
 pub fn may_name(held: Election, account: Str, candidate: Candidate) -> Bool {
   held.charter.rules.may_vote_for_self or candidate.account != account
+}
+
+pub fn teller(held: Election, account: Str) -> Elector {
+  copy (held.tellers.first_where(it => it.account == account)
+    else fail calls.forbidden("Only a teller can confirm a count or object to it."))
+}
+
+// This is the only way that a count leaves its urn.
+pub fn unannounced_count(db: State, account: Str, id: ScrutinyId) -> Tally? {
+  // It's shown only to a teller, and only while the tellers are checking it.
+  claim if result is not none {
+    db.scrutinies.row(id.key()) is some(closed)
+      and closed.stage is :counting(_)
+      and db.elections.row(id.election) is some(held)
+      and any appointed in held.tellers { appointed.account == account }
+  }
+
+  held_in = try db.elections.get(id.election)
+  found = try db.scrutinies.get(id.key())
+  if not held_in.has_teller(account) or found.stage is not :counting(_) { return none }
+  db.urn(id.key(), private_rows.read_as(urn_owner))
 }
 
 // The secretary could otherwise take away a vote, or keep the one elected from answering.

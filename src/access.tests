@@ -16,7 +16,9 @@ test "each route keeps users apart" with scenarios {
     :shared("/_calls/room/*"),
     :shared("/_calls/preparing/proposed"),
 
-    // This takes a part in an election, and not a role, so its own scenes try everyone else.
+    // These take a part in an election, and not a role, so their own scenes try everyone else.
+    :untested("POST /_calls/tellers/confirm"),
+    :untested("POST /_calls/tellers/object"),
     :untested("POST /_calls/voting/cast"),
   ])
 }

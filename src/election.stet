@@ -1,6 +1,9 @@
 // An election whose rules have been frozen.
 import ./charter { Charter, Elector }
 
+pub type Reason = Text
+  where not it.is_blank() and it.char_count() <= 500, "Give a reason, in up to 500 characters."
+
 pub type Ending = accepted(abbot: Text) | all_declined | dissolved(reason: Text)
 
 pub data Election { charter: Charter, tellers: List<Elector>, ending: Ending? = none }
@@ -13,4 +16,8 @@ pub fn ScrutinyId.key(self) -> (Int, Int) { (@election, @number) }
 pub fn Election.involves(self, account: Str) -> Bool {
   @charter.electors.any(elector => elector.account == account)
     or @charter.candidates.any(candidate => candidate.account == account)
+}
+
+pub fn Election.has_teller(self, account: Str) -> Bool {
+  @tellers.any(teller => teller.account == account)
 }

@@ -9,6 +9,7 @@ import ./presiding
 import ./proposal { Proposal }
 import ./roll { day, enrolled, entry_for, particulars }
 import ./room { Room, Sitting }
+import ./tellers
 import ./voting
 
 // The secretary isn't a monk. Five electors are listed by profession, and by age it's the reverse.
@@ -87,4 +88,21 @@ pub fn House.turnout(self) -> Int { @sitting().stalls.count(stall => stall.has_v
 // Returns the call that votes for this name, or casts a blank ballot if it's "".
 pub fn House.ballot(self, name: Str, number: Int = 1) -> ExportCall<()> {
   Server.voting.cast(scrutiny_number(number), if name.is_empty() { none } else { @id_of(name) })
+}
+
+// Has those who are called to the current scrutiny vote for these names, in order of profession.
+pub fn House.vote(self, names: [Str]) {
+  current = @sitting()
+  if current.phase is :ready { @secretary.send(Server.presiding.open(current.id)) }
+  called = @electors().filter(elector => {
+    room_for(elector).status is :sitting(own) and own.own_vote is :to_cast
+  })
+
+  for i, name in names { called[i].send(@ballot(name, number: current.id.number)) }
+}
+
+pub fn House.confirm(self) {
+  confirming = Server.tellers.confirm(@sitting().id)
+  @dunstan.send(confirming)
+  @egbert.send(confirming)
 }

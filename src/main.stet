@@ -12,13 +12,18 @@ import server/earlier_pages
 import server/http
 import server/private_rows
 import server/saved_state
+import ./access
 import ./people
 import ./routes
 import ./state { database }
 import ./voting
 
-// Nothing else can look inside an urn, and neither of these returns what it saw.
-claim never uses private_rows.read_as except [voting.drop_in_urn, state.State.rules]
+// Nothing else can look inside an urn, and only the first of these returns what it saw.
+claim never uses private_rows.read_as except [
+  access.unannounced_count,
+  voting.drop_in_urn,
+  state.State.rules,
+]
 
 fn main() {
   system.private_file_modes()  // so that this machine's other users can't read what it saves

@@ -46,3 +46,20 @@ export mutation close(_staff: Staff, edit db: State, edit tx: Tx, id: ScrutinyId
   turnout = "{closed.voted.size} of {closed.plan.voters.size} had voted"
   minutes.record_act(edit db, tx, id.election, "closed scrutiny {id.number}, when {turnout}.")
 }
+
+// This is for when a teller has been called away, or two can't agree. No two electors share a name.
+export mutation appoint_teller(
+  _staff: Staff,
+  edit db: State,
+  edit tx: Tx,
+  election_id: Int,
+  name: Text,
+) {
+  var held = access.election(db, election_id)
+  elector = copy (held.charter.electors.first_where(it => it.name == name)
+    else fail calls.invalid("A teller has to be one of the electors."))
+  if held.has_teller(elector.account) { fail calls.invalid("{name} is already a teller.") }
+  held.tellers.push(elector)
+  db.elections.put(election_id, held)
+  minutes.record_act(edit db, tx, election_id, "appointed {name} as a teller.")
+}

@@ -2,14 +2,19 @@
 import server/backend { User }
 import ../share/majority { Majority }
 import ./access
+import ./counts { Count, Result }
 import ./election { Election, ScrutinyId }
 import ./proposal { Sheet }
-import ./scrutiny { Scrutiny }
+import ./scrutiny { Review, Scrutiny }
 import ./state { State }
+import ./tally { Tally }
 
-pub data Room { id: Int, sheet: Sheet, status: Status }
+pub data Room { id: Int, sheet: Sheet, status: Status, results: List<Result> }
 
-pub type Status = sitting(Sitting)
+pub type Status = sitting(Sitting) | awaiting(Elect)
+
+// The one who has been elected, and hasn't answered yet.
+pub data Elect { name: Text }
 
 pub type Phase = ready | open | counting
 
@@ -18,6 +23,10 @@ pub data BallotName { key id: Text, name: Text, may_be_named: Bool }
 pub data Stall { key name: Text, has_voted: Bool }
 
 pub type OwnVote = not_called | to_cast | cast
+
+pub type Verdict = undecided | confirmed | objected
+
+pub data Teller { key name: Text, verdict: Verdict, is_reader: Bool }
 
 // The scrutiny that's being held. `needed` is how many votes elect if every voter names someone.
 pub data Sitting {
@@ -30,6 +39,9 @@ pub data Sitting {
   stalls: List<Stall>,
   standing_aside: List<Text>,
   own_vote: OwnVote,
+  tellers: List<Teller>,
+  possible_tellers: List<Text>,
+  count_to_check: Count?,
 }
 
 export query latest(user: User, db: State) -> Room? {
@@ -37,11 +49,30 @@ export query latest(user: User, db: State) -> Room? {
   held = try db.elections.get(id)
   number = db.scrutinies.count_under(id)
   last = db.scrutinies.get((id, number)) else panic("an election begins with a scrutiny")
-  status = Status.sitting(Sitting(held, ScrutinyId { election: id, number }, last, user.id))
-  Room { id, sheet: Sheet(held.charter, held.tellers), status }
+  status = status_of(db, held, ScrutinyId { election: id, number }, last, user.id)
+  Room { id, sheet: Sheet(held.charter, held.tellers), status, results: results(db, id, held) }
 }
 
-fn Sitting.new(held: Election, id: ScrutinyId, current: Scrutiny, account: Str) -> Sitting {
+fn status_of(db: State, held: Election, id: ScrutinyId, last: Scrutiny, account: Str) -> Status {
+  if last.elected() is some(elect) { return :awaiting(Elect { name: elect.name }) }
+  :sitting(Sitting(held, id, last, account, access.unannounced_count(db, account, id)))
+}
+
+fn results(db: State, id: Int, held: Election) -> List<Result> {
+  db.scrutinies.all()
+    .under(id)
+    .to_list()
+    .filter_map(((key, past)) => counts.result_of(held, key.1, past))
+}
+
+fn Sitting.new(
+  held: Election,
+  id: ScrutinyId,
+  current: Scrutiny,
+  account: Str,
+  tally: Tally?,
+) -> Sitting {
+  review = if current.stage is :counting(so_far) { copy so_far } else { Review {} }
   plan = current.plan
   Sitting {
     id,
@@ -64,10 +95,24 @@ fn Sitting.new(held: Election, id: ScrutinyId, current: Scrutiny, account: Str) 
     }),
     standing_aside: held.charter.electors.filter(it => not plan.voters.has(it)).map(it => it.name),
     own_vote: own_vote(current, account),
+    tellers: held.tellers.map(teller => Teller {
+      name: teller.name,
+      verdict: verdict_of(review, teller.account),
+      is_reader: teller.account == account,
+    }),
+    possible_tellers: held.charter.electors
+      .filter(it => not held.has_teller(it.account))
+      .map(it => it.name),
+    count_to_check: tally.map(counted => Count(current, counted, held.charter.rules.basis)),
   }
 }
 
 fn own_vote(current: Scrutiny, account: Str) -> OwnVote {
   if current.voted.has(account) { return :cast }
   if current.calls_on(account) { :to_cast } else { :not_called }
+}
+
+fn verdict_of(review: Review, teller: Str) -> Verdict {
+  if review.confirmed_by == teller { return :confirmed }
+  if review.objected_by == teller { :objected } else { :undecided }
 }

@@ -10,6 +10,7 @@ import ./reset
 import ./roll
 import ./room
 import ./state { database }
+import ./tellers
 import ./voting
 
 // To keep one user from filling the server, add `calls_per_tenant` (`stet doc OVERLOAD`).
@@ -28,6 +29,7 @@ pub fn add(edit router: backend.Router) {
   reset.add_routes(edit router)
   roll.add_routes(edit router)
   room.add_routes(edit router)
+  tellers.add_routes(edit router)
   voting.add_routes(edit router)
   backend.add_sign_out(edit router, database)
   router.background(() => account_mail.send_codes(database))

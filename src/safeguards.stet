@@ -2,7 +2,7 @@
 // and after it's removed.
 import server/private_rows { Reader }
 import ./election { Election }
-import ./scrutiny { Scrutiny }
+import ./scrutiny { Review, Scrutiny }
 import ./state { State }
 
 pub fn keeps_charter(was: Election?, now: Election?) -> Bool {
@@ -54,4 +54,53 @@ pub fn fills_urn(before: State, after: State, key: (Int, Int), reader: Reader) -
 
 fn turnout(db: State, key: (Int, Int)) -> Size {
   if db.scrutinies.get(key) is some(found) { found.voted.size } else { 0 }
+}
+
+// A count is announced or set aside only by a teller who joins another that's already on that side.
+pub fn has_two_tellers(
+  db: State,
+  user_id: Str,
+  key: (Int, Int),
+  was: Scrutiny?,
+  now: Scrutiny?,
+) -> Bool {
+  (some(before), some(after)) = (was, now) else return true
+  if after.stage == before.stage { return true }
+  :counting(review) =
+    before.stage else return after.stage is :open or after.stage == :counting(Review {})
+  is_teller = db.elections.get(key.0) is some(held) and held.has_teller(user_id)
+  is_teller and match after.stage {
+    :counting(revised) => signs_for_self(user_id, review.confirmed_by, revised.confirmed_by)
+      and signs_for_self(user_id, review.objected_by, revised.objected_by)
+    :announced(announcement) =>
+      review.confirmed_by == announcement.first_teller and announcement.second_teller == user_id
+    :set_aside => review.objected_by is some(first) and first != user_id
+    :ready | :open => false
+  }
+}
+
+fn signs_for_self(user_id: Str, was: Text?, now: Text?) -> Bool {
+  now == was or (was is none and now == user_id) or (was == user_id and now is none)
+}
+
+pub fn announces_urn(
+  db: State,
+  key: (Int, Int),
+  was: Scrutiny?,
+  now: Scrutiny?,
+  reader: Reader,
+) -> Bool {
+  after = now else return true
+  :announced(announcement) = after.stage else return true
+  if was == after { return true }
+  held = db.elections.get(key.0) else return false
+  db.urn(key, reader) == announcement.tally
+    and announcement.winner == after.winner_by(announcement.tally, held.charter.rules.basis)
+}
+
+pub fn closes_with_quorum(db: State, key: (Int, Int), was: Scrutiny?, now: Scrutiny?) -> Bool {
+  (some(before), some(after)) = (was, now) else return true
+  if before.stage is not :open or after.stage is :open or after.has_every_vote() { return true }
+  held = db.elections.get(key.0) else return false
+  after.voted.size >= held.charter.rules.quorum.ballots_needed(after.plan.voters.size)
 }

@@ -21,6 +21,10 @@ pub fn Scrutiny.calls_on(self, account: Str) -> Bool {
   @plan.voters.any(voter => voter.account == account)
 }
 
+pub fn Scrutiny.has_every_vote(self) -> Bool {
+  @plan.voters.all(voter => @voted.has(voter.account))
+}
+
 // Returns the place of the name that this count would elect.
 pub fn Scrutiny.winner_by(self, tally: Tally, basis: Basis) -> Size? {
   tally.winner(@plan.majority, tally.out_of(basis, @plan.voters.size))
@@ -67,7 +71,7 @@ pub fn Scrutiny.mark_voted(edit self, account: Str) {
 
   @check_open()
   @voted.push(account)
-  if @plan.voters.all(voter => @voted.has(voter.account)) { @stage = :counting(Review {}) }
+  if @has_every_vote() { @stage = :counting(Review {}) }
 }
 
 pub fn Scrutiny.close(edit self, quorum: Quorum) {

@@ -130,6 +130,24 @@ pub State is saved_state.Stored {
       )
     tx.guard_rule("the urn has one ballot for each who has voted", urns_match)
 
+    has_quorum = scrutinies.all_changes(
+      before.scrutinies,
+      (key, was, now) => safeguards.closes_with_quorum(before, key, was, now),
+    )
+    tx.guard_rule("a scrutiny closes only with its quorum", has_quorum)
+
+    is_confirmed = scrutinies.all_changes(
+      before.scrutinies,
+      (key, was, now) => safeguards.has_two_tellers(before, tx.user_id, key, was, now),
+    )
+    tx.guard_rule("it takes two different tellers to settle a count", is_confirmed)
+
+    is_true_count = scrutinies.all_changes(
+      before.scrutinies,
+      (key, was, now) => safeguards.announces_urn(before, key, was, now, reader),
+    )
+    tx.guard_rule("what's announced is the urn's count, and its winner", is_true_count)
+
     minutes_stay = minutes.all_old_rows(before.minutes, _ => false)
     tx.guard_rule("a line of the minutes never changes", minutes_stay)
   }

@@ -2,7 +2,7 @@
 // would notice if a rule were weakened or removed.
 import ./charter { charter_of }
 import ./roll { day, particulars }
-import ./scrutiny { Review, Stage }
+import ./scrutiny { Announcement, Review, Stage }
 
 const first = (1, 1)
 
@@ -28,6 +28,8 @@ fn broken_by(user_id: Str, before: State, make_edit: fn(edit State)) -> Text {
 fn edit_scrutiny(edit db: State, change: fn(edit Scrutiny)) {
   _ = db.scrutinies.update(first, change)
 }
+
+fn set_stage(edit db: State, stage: Stage) { edit_scrutiny(edit db, it => it.stage = stage) }
 
 fn edit_election(edit db: State, change: fn(edit Election)) { _ = db.elections.update(1, change) }
 
@@ -80,7 +82,7 @@ test "each scrutiny follows from the frozen rules" {
 
 test "a scrutiny never goes back" {
   closed = at_stage(each(Stage.counting(Review {}), Stage.set_aside))
-  expect broken_by("secretary", closed, db => edit_scrutiny(edit db, it => it.stage = :open))
+  expect broken_by("secretary", closed, db => set_stage(edit db, :open))
     == "a scrutiny never goes back"
 }
 
@@ -118,6 +120,61 @@ test "the urn has one ballot for each who has voted" {
   expect broken_by("b", open, db => edit_scrutiny(edit db, it => it.voted.push("b"))) == rule
   expect broken_by("secretary", open, db => fill_urn(edit db, [1, 0])) == rule
   expect broken_by("secretary", open, db => db.urns.remove(first)) == rule
+}
+
+test "a scrutiny closes only with its quorum" {
+  var open = at_stage(:open)
+  for voter in ["a", "b", "c"] { vote(edit open, voter, [1]) }
+  expect broken_by("secretary", open, db => set_stage(edit db, :counting(Review {})))
+    == "a scrutiny closes only with its quorum"
+  vote(edit open, "d", [1])
+  expect broken_by("secretary", open, db => set_stage(edit db, :counting(Review {}))) == ""
+}
+
+const b_wins: List<Size> = [1, 4, 0, 0, 0]
+
+fn being_counted(review: Review) -> State {
+  var sample = at_stage(:counting(review))
+  fill_urn(edit sample, b_wins)
+  sample
+}
+
+fn announce(edit db: State, second_teller: Str, votes: List<Size> = b_wins, winner: Size? = 1) {
+  set_stage(edit db, :announced(Announcement {
+    tally: Tally { votes },
+    winner,
+    first_teller: "d",
+    second_teller,
+  }))
+}
+
+test "it takes two different tellers to settle a count" {
+  (fresh, split) =
+    (being_counted(Review {}), being_counted(Review { confirmed_by: "d", objected_by: "e" }))
+  rule = "it takes two different tellers to settle a count"
+  expect broken_by("e", split, db => announce(edit db, "e")) == ""
+  expect broken_by("e", fresh, db => announce(edit db, "e")) == rule
+  expect broken_by("d", split, db => announce(edit db, "e")) == rule
+  expect broken_by("a", split, db => announce(edit db, "a")) == rule
+
+  expect broken_by("d", split, db => set_stage(edit db, :set_aside)) == ""
+  expect broken_by("e", each(fresh, split), db => set_stage(edit db, :set_aside)) == rule
+}
+
+test "a teller signs only for himself" {
+  (fresh, signed) = (being_counted(Review {}), Review { confirmed_by: "d" })
+  expect broken_by("d", fresh, db => set_stage(edit db, :counting(signed))) == ""
+  expect broken_by("e", fresh, db => set_stage(edit db, :counting(signed)))
+    .contains("two different")
+  expect broken_by("e", being_counted(signed), db => set_stage(edit db, :counting(Review {})))
+    .contains("two different")
+}
+
+test "what's announced is the urn's count, and its winner" {
+  signed = being_counted(Review { confirmed_by: "d" })
+  rule = "what's announced is the urn's count, and its winner"
+  expect broken_by("e", signed, db => announce(edit db, "e", votes: [0, 5, 0, 0, 0])) == rule
+  expect broken_by("e", signed, db => announce(edit db, "e", winner: each<Size?>(0, none))) == rule
 }
 
 test "a line of the minutes never changes" {

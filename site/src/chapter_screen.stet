@@ -4,6 +4,7 @@ import ../../src/account
 import ../../src/preparing
 import ../../src/room { Room }
 import ./choir { Choir }
+import ./count_chart { ResultCard }
 import ./layout { Shell }
 import ./preparation { NoElection, Preparation }
 import ./sitting_panel { SittingPanel }
@@ -35,5 +36,14 @@ view ElectionRoom(shown: Room, is_secretary: Bool) {
       <SittingPanel sitting={sitting} is_secretary={is_secretary} key={sitting.id.number}/>
       <Choir sitting={sitting}/>
     </div>
+    :awaiting(elect) => <h2>"{elect.name} is elected"</h2>
+  }
+  if not shown.results.is_empty() {
+    <section>
+      <h2>"Results, the latest first"</h2>
+      <div class="results">
+        for past in shown.results.reversed() { <ResultCard past={past}/> }
+      </div>
+    </section>
   }
 }

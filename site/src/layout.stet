@@ -4,6 +4,7 @@ import router
 import widgets/dialog
 import widgets/toasts
 import ../../src/account
+import ../../src/tellers { Reason }
 import ./sign_in { SignInAgain }
 
 // Goes around every screen.
@@ -77,4 +78,21 @@ pub view Notice(icon: icons.Drawing, title: Str, children: view()) {
     <h3>{title}</h3>
     <p class="muted">children()</p>
   </div>
+}
+
+// Asks for a reason to put in the minutes.
+pub view ReasonDialog(title: Str, accept: Str, children: view(), on.accept: Reason, on.close) {
+  <dialog.Dialog aria-label={title} on.close={on.close()}>
+    <h2>{title}</h2>
+    <form
+      on.submit={
+        await on.accept(form)
+        on.close()
+      }
+    >
+      <p class="muted">children()</p>
+      <div><label>"Reason" <textarea name="value" required autofocus></textarea></label></div>
+      <DialogButtons accept={accept} on.cancel={on.close()}/>
+    </form>
+  </dialog.Dialog>
 }

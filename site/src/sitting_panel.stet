@@ -5,6 +5,7 @@ import ../../src/presiding
 import ../../src/room { Sitting }
 import ./ballot { Ballot }
 import ./layout { Notice }
+import ./tellers_desk { Counting }
 
 pub view SittingPanel(sitting: Sitting, is_secretary: Bool) {
   <article class="card stack panel">
@@ -17,10 +18,13 @@ pub view SittingPanel(sitting: Sitting, is_secretary: Bool) {
       }
     </header>
     <p class="terms">{terms(sitting)}</p>
-    if sitting.phase is :ready { <Ready sitting={sitting} is_secretary={is_secretary}/> }
-    if sitting.phase is :open {
-      <OwnVote sitting={sitting}/>
-      if is_secretary { <Closing sitting={sitting}/> }
+    match sitting.phase {
+      :ready => <Ready sitting={sitting} is_secretary={is_secretary}/>
+      :open => {
+        <OwnVote sitting={sitting}/>
+        if is_secretary { <Closing sitting={sitting}/> }
+      }
+      :counting => <Counting sitting={sitting} is_secretary={is_secretary}/>
     }
   </article>
 }
