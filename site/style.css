@@ -96,3 +96,8 @@ fieldset[name=code] { display: contents }
 .bars .blank .name { color: var(--muted-foreground); font-style: italic }
 .bars .blank .fill { background: var(--input) }
 .bars * { print-color-adjust: exact }
+
+.proclamation { display: grid; justify-items: center; gap: .75rem; padding: 3rem 1.5rem; text-align: center; outline: 1px solid var(--border); outline-offset: -.6rem; overflow-wrap: anywhere }
+.proclamation > svg { width: 3rem; height: 3rem; color: var(--primary-text); stroke-width: 1.25 }
+.proclamation h2 { font-size: clamp(1.75rem, 5vw, 2.75rem); color: var(--primary-text) }
+.proclamation p { font: 1.125rem var(--font-heading) }

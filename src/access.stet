@@ -1,8 +1,10 @@
 // Who may see and do what in an election. Mutations get their rows from these functions.
 import calls
+import server/backend { Tx }
 import server/private_rows
 import ./charter { Candidate, Elector }
 import ./election { Election, ScrutinyId }
+import ./roles { Role }
 import ./scrutiny { Scrutiny }
 import ./state { State, urn_owner }
 import ./tally { Tally }
@@ -43,6 +45,28 @@ pub fn unannounced_count(db: State, account: Str, id: ScrutinyId) -> Tally? {
   found = try db.scrutinies.get(id.key())
   if not held_in.has_teller(account) or found.stage is not :counting(_) { return none }
   db.urn(id.key(), private_rows.read_as(urn_owner))
+}
+
+pub fn may_answer(account: Str, rank: Int, elect: Candidate) -> Bool {
+  // Nobody can decline in the name of someone who could answer for himself.
+  claim if elect.account is some(his_own) { result == (account == his_own) }
+
+  if elect.account is some(his_own) { account == his_own } else { rank >= Role.secretary.rank() }
+}
+
+// Returns the election, the scrutiny that was won, and who won it.
+pub fn election_to_answer(db: State, tx: Tx, id: ScrutinyId) -> (Election, Scrutiny, Candidate) {
+  (held_in, won) = scrutiny(db, id)
+  elect = won.elected() else fail calls.invalid("That scrutiny hasn't elected anyone.")
+  if not may_answer(tx.user_id, tx.role, elect) {
+    fail calls.forbidden("You can't answer for {elect.name}.")
+  }
+
+  if id.number != db.scrutinies.count_under(id.election) {
+    fail calls.invalid("He has already declined.")
+  }
+
+  (held_in, won, elect)
 }
 
 // The secretary could otherwise take away a vote, or keep the one elected from answering.

@@ -17,6 +17,8 @@ test "each route keeps users apart" with scenarios {
     :shared("/_calls/preparing/proposed"),
 
     // These take a part in an election, and not a role, so their own scenes try everyone else.
+    :untested("POST /_calls/answering/accept"),
+    :untested("POST /_calls/answering/decline"),
     :untested("POST /_calls/tellers/confirm"),
     :untested("POST /_calls/tellers/object"),
     :untested("POST /_calls/voting/cast"),

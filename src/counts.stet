@@ -1,7 +1,8 @@
 // A count as it's shown, with names in place of places on the ballot.
 import ../share/majority { Basis, Majority }
 import ./election { Election }
-import ./scrutiny { Scrutiny }
+import ./scrutiny { Announcement, Scrutiny }
+import ./state { State }
 import ./tally { Tally }
 
 pub data Line { key name: Text, votes: Int }
@@ -40,21 +41,34 @@ pub fn Count.new(counted: Scrutiny, tally: Tally, basis: Basis) -> Count {
 }
 
 // A scrutiny that's over. One that was set aside has no count.
-pub data Result { key number: Int, count: Count?, confirmed_by: List<Text> = [] }
+pub data Result {
+  key number: Int,
+  count: Count?,
+  confirmed_by: List<Text> = [],
+  was_declined: Bool = false,
+}
 
-// Returns none for a scrutiny that isn't over.
-pub fn result_of(held: Election, number: Int, past: Scrutiny) -> Result? {
-  match past.stage {
-    :announced(announcement) => Result {
+// Gives the scrutinies that are over, in order.
+pub fn results(db: State, id: Int, held: Election) -> List<Result> {
+  scrutinies = db.scrutinies.all().under(id).values()
+  var found = List<Result>()
+  for i, past in scrutinies {
+    number = i + 1
+    if past.stage is :set_aside { found.push(Result { number, count: none }) }
+    :announced(announcement) = past.stage else continue
+    was_followed = number < scrutinies.size or held.ending is some(:all_declined)
+    found.push(Result {
       number,
       count: Count(past, announcement.tally, held.charter.rules.basis),
-      confirmed_by: held.tellers
-        .filter(
-          it => it.account == announcement.first_teller or it.account == announcement.second_teller
-        )
-        .map(it => it.name),
-    }
-    :set_aside => Result { number, count: none }
-    else => none
+      confirmed_by: signatures(held, announcement),
+      was_declined: announcement.winner is not none and was_followed,
+    })
   }
+
+  found
+}
+
+fn signatures(held: Election, announcement: Announcement) -> List<Text> {
+  accounts = [copy announcement.first_teller, copy announcement.second_teller]
+  held.tellers.filter(teller => accounts.has(teller.account)).map(teller => teller.name)
 }

@@ -2,8 +2,9 @@
 import calls { Seen }
 import server/backend { Now, Staff, Tx }
 import ./access
+import ./counts
 import ./days
-import ./election { Election, ScrutinyId }
+import ./election { Election, Reason, ScrutinyId }
 import ./minutes
 import ./proposal { Proposal }
 import ./scrutiny { Scrutiny }
@@ -62,4 +63,21 @@ export mutation appoint_teller(
   held.tellers.push(elector)
   db.elections.put(election_id, held)
   minutes.record_act(edit db, tx, election_id, "appointed {name} as a teller.")
+}
+
+// How far an election had got when the secretary chose to dissolve it.
+pub data Progress { election: Int, results: Int }
+
+export mutation dissolve(
+  _staff: Staff,
+  edit db: State,
+  edit tx: Tx,
+  seen: Seen<Progress>,
+  reason: Reason,
+) {
+  id = seen.value.election
+  held = access.election(db, id)
+  seen.check_unchanged(Progress { election: id, results: counts.results(db, id, held).size })
+  db.elections.put(id, Election { ..held, ending: :dissolved(reason) })
+  minutes.record_act(edit db, tx, id, "dissolved the election: {reason}")
 }

@@ -2,11 +2,12 @@ import calls { Edit }
 import test_tabs { css }
 import server/scenarios { wait }
 import ../share/house_rules { Setup }
-import ./house { founded, scrutiny_number }
+import ./house { at_first_scrutiny, founded, scrutiny_number }
 import ./main { play }
 import ./people { id_of }
 import ./preparing
 import ./roll { entry_for, particulars }
+import ./tellers
 
 test "the secretary freezes the rules and opens the first scrutiny" with scenarios, test_tabs {
   play(() => {
@@ -71,6 +72,40 @@ test "rules aren't frozen once their day has passed" with scenarios {
     expect abbey.proposal().obstacles.is_empty()  // It's still Monday in Pago Pago.
     wait(2h)
     expect abbey.freeze() fails e and e.message == "The day of the election has passed."
+  })
+}
+
+test "the secretary dissolves an election, and nothing more can be done in it"
+    with scenarios, test_tabs {
+  play(() => {
+    abbey = at_first_scrutiny()
+    abbey.vote(["Bede", "", "Bede", "Bede", "Bede"])
+    office = abbey.secretary.open_tab("/")
+    office.click("Dissolve the election")
+    office.type("Reason", "The notice was sent late.")
+    office.click("Dissolve it")
+
+    tab = abbey.dunstan.open_tab("/")
+    expect tab.is_visible("The notice was sent late.") and tab.count(css(".bars")) == 0
+    expect abbey.dunstan.send(Server.tellers.confirm(scrutiny_number(1))) fails e
+      and e.message == "That election has ended."
+
+    abbey.propose()
+    abbey.freeze()
+    expect abbey.sitting().id == ScrutinyId { election: 2, number: 1 } and abbey.turnout() == 0
+  })
+}
+
+test "an election isn't dissolved by a brother, or over a result that the secretary hasn't seen"
+    with scenarios {
+  play(() => {
+    abbey = at_first_scrutiny()
+    dissolving =
+      Server.presiding.dissolve(Seen.of(Progress { election: 1, results: 0 }), "We're stuck.")
+    expect abbey.bede.send(dissolving) fails e and e.kind is :forbidden
+    abbey.vote(["Bede", "", "Bede", "Bede", "Bede"])
+    abbey.confirm()
+    expect abbey.secretary.send(dissolving) fails e and e.code == "changed_elsewhere"
   })
 }
 

@@ -2,6 +2,7 @@
 import server/backend { User }
 import ../share/majority { Majority }
 import ./access
+import ./charter { Candidate }
 import ./counts { Count, Result }
 import ./election { Election, ScrutinyId }
 import ./proposal { Sheet }
@@ -11,10 +12,14 @@ import ./tally { Tally }
 
 pub data Room { id: Int, sheet: Sheet, status: Status, results: List<Result> }
 
-pub type Status = sitting(Sitting) | awaiting(Elect)
+pub type Status = sitting(Sitting) | awaiting(Elect) | ended(Outcome)
 
 // The one who has been elected, and hasn't answered yet.
-pub data Elect { name: Text }
+pub data Elect { name: Text, won: ScrutinyId, answerer: Answerer }
+
+pub type Answerer = reader | reader_as_secretary | someone_else
+
+pub type Outcome = election.Ending
 
 pub type Phase = ready | open | counting
 
@@ -49,20 +54,27 @@ export query latest(user: User, db: State) -> Room? {
   held = try db.elections.get(id)
   number = db.scrutinies.count_under(id)
   last = db.scrutinies.get((id, number)) else panic("an election begins with a scrutiny")
-  status = status_of(db, held, ScrutinyId { election: id, number }, last, user.id)
-  Room { id, sheet: Sheet(held.charter, held.tellers), status, results: results(db, id, held) }
+  status = status_of(db, held, ScrutinyId { election: id, number }, last, user)
+  Room {
+    id,
+    sheet: Sheet(held.charter, held.tellers),
+    status,
+    results: counts.results(db, id, held),
+  }
 }
 
-fn status_of(db: State, held: Election, id: ScrutinyId, last: Scrutiny, account: Str) -> Status {
-  if last.elected() is some(elect) { return :awaiting(Elect { name: elect.name }) }
-  :sitting(Sitting(held, id, last, account, access.unannounced_count(db, account, id)))
+fn status_of(db: State, held: Election, id: ScrutinyId, last: Scrutiny, user: User) -> Status {
+  if held.ending is some(ending) { return :ended(ending) }
+  if last.elected() is some(elect) {
+    return :awaiting(Elect { name: elect.name, won: id, answerer: answerer(user, elect) })
+  }
+
+  :sitting(Sitting(held, id, last, user.id, access.unannounced_count(db, user.id, id)))
 }
 
-fn results(db: State, id: Int, held: Election) -> List<Result> {
-  db.scrutinies.all()
-    .under(id)
-    .to_list()
-    .filter_map(((key, past)) => counts.result_of(held, key.1, past))
+fn answerer(user: User, elect: Candidate) -> Answerer {
+  if not access.may_answer(user.id, user.role, elect) { return :someone_else }
+  if elect.account is none { :reader_as_secretary } else { :reader }
 }
 
 fn Sitting.new(

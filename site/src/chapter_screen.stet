@@ -1,11 +1,14 @@
 // The first screen, which shows where the election stands.
+import calls
 import locale
 import ../../src/account
 import ../../src/preparing
+import ../../src/presiding
 import ../../src/room { Room }
 import ./choir { Choir }
 import ./count_chart { ResultCard }
-import ./layout { Shell }
+import ./layout { ReasonDialog, Shell }
+import ./outcome_panels { ElectPanel, OutcomePanel }
 import ./preparation { NoElection, Preparation }
 import ./sitting_panel { SittingPanel }
 
@@ -18,7 +21,7 @@ view ChapterScreen() at "/" in Shell {
   if @proposed is some(proposal) {
     <Preparation proposal={proposal} is_secretary={@is_secretary}/>
   } else if @latest is some(shown) {
-    <ElectionRoom shown={shown} is_secretary={@is_secretary}/>
+    <ElectionRoom shown={shown} is_secretary={@is_secretary} key={shown.id}/>
   } else {
     <NoElection is_secretary={@is_secretary}/>
   }
@@ -30,13 +33,19 @@ view ElectionRoom(shown: Room, is_secretary: Bool) {
       <h1>{shown.sheet.house}</h1>
       <p>"Election of an abbot, {locale.date(shown.sheet.day, style: :long)}"</p>
     </hgroup>
+    if is_secretary and shown.status is :ended(_) {
+      <a class="button" href="/rules/edit">"Prepare another election"</a>
+    } else if is_secretary {
+      <DissolveButton shown={shown}/>
+    }
   </header>
   match shown.status {
     :sitting(sitting) => <div class="chapter">
       <SittingPanel sitting={sitting} is_secretary={is_secretary} key={sitting.id.number}/>
       <Choir sitting={sitting}/>
     </div>
-    :awaiting(elect) => <h2>"{elect.name} is elected"</h2>
+    :awaiting(elect) => <ElectPanel elect={elect} key={elect.won.number}/>
+    :ended(outcome) => <OutcomePanel outcome={outcome}/>
   }
   if not shown.results.is_empty() {
     <section>
@@ -45,5 +54,23 @@ view ElectionRoom(shown: Room, is_secretary: Bool) {
         for past in shown.results.reversed() { <ResultCard past={past}/> }
       </div>
     </section>
+  }
+}
+
+view DissolveButton(shown: Room) {
+  live decision =
+    calls.deciding_on(presiding.Progress { election: shown.id, results: shown.results.size })
+  var is_asking = false
+
+  <button class="ghost" on.click={@is_asking = true}>"Dissolve the election"</button>
+  if @is_asking {
+    <ReasonDialog
+      title="Dissolve the election?"
+      accept="Dissolve it"
+      on.accept={await Server.presiding.dissolve(@decision.seen, value)}
+      on.close={@is_asking = false}
+    >
+      "It ends with no abbot, and can't be resumed. What has been announced stays on record, with your reason."
+    </ReasonDialog>
   }
 }

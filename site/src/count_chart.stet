@@ -53,13 +53,20 @@ pub fn verdict(count: Count) -> Text {
   if count.winner is some(name) { "{name} is elected" } else { "Nobody is elected" }
 }
 
+pub fn headline(past: Result) -> Text {
+  count = past.count else return "Set aside"
+  if past.was_declined and count.winner is some(name) {
+    "{name} was elected, and declined"
+  } else {
+    verdict(count)
+  }
+}
+
 pub view ResultCard(past: Result) {
   <article class="card stack result" aria-label="Scrutiny {past.number}">
     <header>
       <span class="numeral">"{past.number}"</span>
-      <h3>
-        if past.count is some(count) { {verdict(count)} } else { "Set aside" }
-      </h3>
+      <h3>{headline(past)}</h3>
     </header>
     if past.count is some(count) {
       <CountChart count={count}/>

@@ -1,0 +1,38 @@
+// The one who has been elected accepts or declines.
+import server/backend { Tx, User }
+import ./access
+import ./account
+import ./charter { Candidate }
+import ./election { Election, ScrutinyId }
+import ./minutes
+import ./scrutiny { Scrutiny }
+import ./state { State }
+
+export mutation accept(_user: User, edit db: State, edit tx: Tx, id: ScrutinyId) {
+  (held_in, _, elect) = access.election_to_answer(db, tx, id)
+  db.elections.put(id.election, Election { ..held_in, ending: :accepted(elect.name) })
+  record_answer(edit db, tx, id, elect, "accepted")
+}
+
+// Voting starts again from the first rule, without his name.
+export mutation decline(_user: User, edit db: State, edit tx: Tx, id: ScrutinyId) {
+  (held_in, won, elect) = access.election_to_answer(db, tx, id)
+  plan = won.sequel(held_in.charter) else panic("a scrutiny that elected someone is over")
+  record_answer(edit db, tx, id, elect, "declined")
+  if plan.field.is_empty() {
+    db.elections.put(id.election, Election { ..held_in, ending: :all_declined })
+    minutes.record(edit db, tx, id.election, "The election ended, since no eligible name was left.")
+  } else {
+    db.scrutinies.insert((id.election, id.number + 1), Scrutiny { plan })
+  }
+}
+
+fn record_answer(edit db: State, tx: Tx, id: ScrutinyId, elect: Candidate, answer: Str) {
+  witness = if elect.account is none {
+    ", as {account.name_of(db, tx.user_id)} recorded"
+  } else {
+    ""
+  }
+
+  minutes.record(edit db, tx, id.election, "{elect.name} {answer}{witness}.")
+}

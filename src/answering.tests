@@ -1,0 +1,139 @@
+import tasks
+import test_tabs { css }
+import server/scenarios { wait }
+import ../share/house_rules { Rules }
+import ./house { at_first_scrutiny, House, scrutiny_number }
+import ./main { play }
+
+// Everyone else votes for him, and he casts a blank ballot.
+fn elect(abbey: House, name: Str) {
+  abbey.vote(["Anselm", "Bede", "Cuthbert", "Dunstan", "Egbert"].map(voter => if voter == name {
+    ""
+  } else {
+    name
+  }))
+
+  abbey.confirm()
+}
+
+test "the field narrows to a runoff, whose winner accepts" with scenarios, test_tabs {
+  play(() => {
+    abbey = at_first_scrutiny(rules: Rules { rounds: house_rules.canon_119 })
+    for _ in 1..=2 {
+      abbey.vote(["Egbert", "Egbert", "Bede", "Cuthbert", ""])
+      abbey.confirm()
+    }
+
+    // Bede and Cuthbert had one vote each, and Bede is the senior.
+    tab = abbey.bede.open_tab("/")
+    expect tab.texts(css(".field-names li")) == ["Bede", "Egbert"]
+    expect tab.is_visible(
+      "The most votes elect. A tie goes to the senior. Bede and Egbert don't vote in this runoff."
+    )
+    abbey.vote(["Egbert", "Bede"])
+    expect abbey.bede.send(abbey.ballot("", number: 3)) fails e and e.message.contains("no vote in")
+    expect abbey.dunstan.send(abbey.ballot("", number: 2)) fails e
+      and e.message.contains("already voted")
+    abbey.vote([""])
+    abbey.confirm()
+
+    wait(2s)
+    expect tab.texts(css(".result h3"))
+      == ["Bede is elected", "Nobody is elected", "Nobody is elected"]
+    other = abbey.egbert.open_tab("/")
+    expect other.is_visible("The chapter is waiting for his answer.")
+      and not other.is_visible("I accept")
+    tab.click("I accept")
+    tab.click("Accept")
+    wait(2s)
+    expect other.texts(css(".proclamation h2")) == ["Bede"] and other.is_visible("Habemus abbatem")
+  })
+}
+
+test "when the winner declines, voting starts again from the first rule without him"
+    with scenarios, test_tabs {
+  play(() => {
+    abbey = at_first_scrutiny(rules: Rules { rounds: house_rules.canon_119 })
+    for _ in 1..=2 {
+      abbey.vote(["Egbert", "Egbert", "Bede", "Bede", ""])
+      abbey.confirm()
+    }
+
+    abbey.vote(["Egbert", "Egbert", "Bede"])
+    abbey.confirm()
+    tab = abbey.egbert.open_tab("/")
+    tab.click("I decline")
+    tab.click("Decline")
+    expect tab.is_visible("Scrutiny 4") and tab.is_visible("Egbert was elected, and declined")
+    expect tab.is_visible("More than half elects. That's 3 votes if every voter names someone.")
+    expect tab.texts(css(".field-names li")) == ["Anselm", "Bede", "Cuthbert"]
+    expect abbey.egbert.send(Server.answering.accept(scrutiny_number(3))) fails e
+      and e.message == "He has already declined."
+  })
+}
+
+test "nobody answers for a monk who has an account, or before he's elected" with scenarios {
+  play(() => {
+    abbey = at_first_scrutiny()
+    answers = [
+      Server.answering.accept(scrutiny_number(1)),
+      Server.answering.decline(scrutiny_number(1)),
+    ]
+    for answer in answers {
+      expect abbey.bede.send(answer) fails e and e.message.contains("hasn't elected")
+    }
+
+    elect(abbey, "Bede")
+    for answer in answers {
+      expect abbey.secretary.send(answer) fails e and e.kind is :forbidden
+      expect abbey.dunstan.send(answer) fails e and e.kind is :forbidden
+    }
+  })
+}
+
+test "the secretary records the answer of a monk from another house" with scenarios, test_tabs {
+  play(() => {
+    abbey = at_first_scrutiny(rules: Rules { other_houses: true })
+    elect(abbey, "Wilfrid")
+    expect abbey.bede.send(Server.answering.accept(scrutiny_number(1))) fails e
+      and e.kind is :forbidden
+    office = abbey.secretary.open_tab("/")
+    office.click("He accepts")
+    office.click("Accept")
+    expect abbey.room().status == :ended(:accepted("Wilfrid"))
+
+    office.click("Prepare another election")
+    expect office.value("House") == "Wearmouth Abbey"
+      and office.is_checked("He may be of another house")
+  })
+}
+
+test "if everyone declines, the election ends with no abbot" with scenarios, test_tabs {
+  play(() => {
+    abbey = at_first_scrutiny(rules: Rules { least_years_professed: 35 })
+    elect(abbey, "Bede")
+    abbey.bede.send(Server.answering.decline(scrutiny_number(1)))
+    elect(abbey, "Anselm")
+    abbey.anselm.send(Server.answering.decline(scrutiny_number(2)))
+    tab = abbey.egbert.open_tab("/")
+    expect tab.is_visible("No abbot was chosen")
+    expect tab.texts(css(".result h3"))
+      == ["Anselm was elected, and declined", "Bede was elected, and declined"]
+  })
+}
+
+test "of two answers that are given at the same moment, one counts" with scenarios {
+  play(() => {
+    abbey = at_first_scrutiny()
+    elect(abbey, "Bede")
+    answers = [
+      Server.answering.accept(scrutiny_number(1)),
+      Server.answering.decline(scrutiny_number(1)),
+    ]
+    simulate(only: [], () => {
+      replies = tasks.map_index(2, i => abbey.bede.post_call(answers[i]))
+      has_accepted = abbey.room().status is :ended(_)
+      expect replies.map(reply => reply.status() == 200) == [has_accepted, not has_accepted]
+    })
+  })
+}
