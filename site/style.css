@@ -101,3 +101,18 @@ fieldset[name=code] { display: contents }
 .proclamation > svg { width: 3rem; height: 3rem; color: var(--primary-text); stroke-width: 1.25 }
 .proclamation h2 { font-size: clamp(1.75rem, 5vw, 2.75rem); color: var(--primary-text) }
 .proclamation p { font: 1.125rem var(--font-heading) }
+
+/* The record */
+.record-outcome { font: 1.5rem var(--font-heading); color: var(--primary-text) }
+.votes-table tr:has(.total) { --row-background: var(--muted); color: var(--muted-foreground) }
+.minutes { display: grid; grid-template-columns: auto minmax(0, 1fr); gap: .375rem 1.5rem; padding: 0; list-style: none }
+.minutes li { display: grid; grid-column: 1 / -1; grid-template-columns: subgrid; overflow-wrap: anywhere; break-inside: avoid }
+.signatures { display: none }
+@media (max-width: 40rem) {
+  .minutes { grid-template-columns: minmax(0, 1fr) }
+}
+@media print {
+  .screen-only, .shell > header { display: none }
+  .signatures { display: grid; grid-template-columns: repeat(3, 1fr); gap: 0 2rem; break-inside: avoid }
+  .signatures p { margin-top: 4rem; border-top: 1px solid }
+}

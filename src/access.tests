@@ -12,6 +12,7 @@ test "each route keeps users apart" with scenarios {
   access_test.run(play, set_up_users, [
     :shared("/_calls/account/join"),
     :shared("/_calls/reset/*"),
+    :shared("/_calls/records/*"),
     :shared("/_calls/roll/list"),
     :shared("/_calls/room/*"),
     :shared("/_calls/preparing/proposed"),

@@ -7,6 +7,7 @@ import ./answering
 import ./people
 import ./preparing
 import ./presiding
+import ./records
 import ./reset
 import ./roll
 import ./room
@@ -28,6 +29,7 @@ pub fn add(edit router: backend.Router) {
   people.add_routes(edit router)
   preparing.add_routes(edit router)
   presiding.add_routes(edit router)
+  records.add_routes(edit router)
   reset.add_routes(edit router)
   roll.add_routes(edit router)
   room.add_routes(edit router)

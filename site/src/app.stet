@@ -6,6 +6,7 @@ import ./layout { Porch }
 import ./account_screen
 import ./chapter_screen
 import ./people_screen
+import ./records_screens
 import ./reset_screens
 import ./roll_screen
 import ./rules_form

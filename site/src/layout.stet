@@ -40,6 +40,9 @@ pub view Shell(children: view()) in Layout {
         <a href="/" aria-current={current("")}><Icon name={icons.vote}/>"Chapter"</a>
         <a href="/rules" aria-current={current("rules")}><Icon name={icons.scale}/>"Rules"</a>
         <a href="/roll" aria-current={current("roll")}><Icon name={icons.users}/>"Roll"</a>
+        <a href="/records" aria-current={current("records")}>
+          <Icon name={icons.scroll_text}/>"Records"
+        </a>
         if @is_secretary {
           <a href="/people" aria-current={current("people")}>
             <Icon name={icons.key_round}/>"Accounts"

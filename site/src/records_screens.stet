@@ -1,0 +1,63 @@
+// The list of elections, and the record of one, which is laid out to be printed and signed.
+import icons { Icon }
+import locale
+import ../../src/records { MinuteLine }
+import ./layout { Shell }
+import ./rules_sheet { RulesSheet }
+import ./votes_table { VotesTable }
+
+view RecordsScreen() at "/records" in Shell {
+  live elections = await Server.records.list()
+
+  <title>"Records"</title>
+  <hgroup><h1>"Records"</h1><p>"The rules, counts and minutes of each election."</p></hgroup>
+  if @elections.is_empty() {
+    <p class="empty">"A record begins when an election's rules are frozen."</p>
+  }
+  <ul class="list">
+    for held in @elections {
+      <li>
+        <div>
+          <a href="/records/{held.id}">{held.outcome}</a>
+          <small>"{held.house}, {locale.date(held.day, style: :long)}"</small>
+        </div>
+      </li>
+    }
+  </ul>
+}
+
+view RecordScreen(id: Int) at "/records/{id}" in Shell {
+  live record = await Server.records.one(id)
+
+  <title>"Record of the election"</title>
+  <header>
+    <hgroup>
+      <h1>"Record of the election"</h1>
+      <p>"{@record.sheet.house}, {locale.date(@record.sheet.day, style: :long)}"</p>
+    </hgroup>
+    <button class="screen-only" on.click={Window.print()}>
+      <Icon name={icons.printer}/>"Print"
+    </button>
+  </header>
+  <p class="record-outcome">"{@record.outcome}."</p>
+  if not @record.results.is_empty() {
+    <section><h2>"The votes in each scrutiny"</h2><VotesTable results={@record.results}/></section>
+  }
+  <RulesSheet sheet={@record.sheet}/>
+  <Minutes lines={@record.minutes}/>
+  <div class="signatures">
+    <p>"Secretary"</p>
+    for teller in @record.sheet.tellers { <p>"{teller}, teller"</p> }
+  </div>
+}
+
+view Minutes(lines: List<MinuteLine>) {
+  <section>
+    <h2>"Minutes"</h2>
+    <ol class="minutes">
+      for i, line in lines key i {
+        <li><span class="muted">{locale.date_time(line.at)}</span><p>{line.text}</p></li>
+      }
+    </ol>
+  </section>
+}

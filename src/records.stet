@@ -1,0 +1,46 @@
+// The record of each election, for the archive of the house.
+import calls
+import time
+import server/backend { User }
+import ./counts { Result }
+import ./election { Election, Ending }
+import ./proposal { Sheet }
+import ./state { State }
+
+pub data Summary { key id: Int, house: Text, day: time.Date, outcome: Text }
+
+pub data MinuteLine { at: Moment, text: Text }
+
+pub data Record { sheet: Sheet, outcome: Text, results: List<Result>, minutes: List<MinuteLine> }
+
+// Gives the latest first.
+export query list(_user: User, db: State) -> List<Summary> {
+  db.elections.all().reversed().to_list().map(((id, held)) => Summary {
+    id,
+    house: held.charter.house,
+    day: held.charter.day,
+    outcome: outcome(held.ending),
+  })
+}
+
+export query one(_user: User, db: State, id: Int) -> Record {
+  held = db.elections.get(id) else fail calls.not_found("There's no such election.")
+  Record {
+    sheet: Sheet(held.charter, held.tellers),
+    outcome: outcome(held.ending),
+    results: counts.results(db, id, held),
+    minutes: db.minutes.all()
+      .under(id)
+      .values()
+      .map(line => MinuteLine { at: line.at, text: line.text }),
+  }
+}
+
+fn outcome(ending: Ending?) -> Text {
+  match ending {
+    none => "Under way"
+    some(:accepted(abbot)) => "{abbot} was elected, and accepted"
+    some(:all_declined) => "Everyone who was eligible declined"
+    some(:dissolved(_)) => "Dissolved with no abbot"
+  }
+}

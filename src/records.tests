@@ -1,0 +1,71 @@
+import test_tabs { css }
+import server/scenarios { anonymous }
+import ../share/house_rules { Rules }
+import ./answering
+import ./house { at_first_scrutiny, founded, scrutiny_number }
+import ./main { play }
+import ./presiding
+import ./tellers
+
+test "the record has every announced count, and minutes that name no voter"
+    with scenarios, test_tabs {
+  play(() => {
+    abbey = at_first_scrutiny(rules: Rules { rounds: house_rules.canon_119 })
+    abbey.vote(["Egbert", "Egbert", "Bede", "Cuthbert", ""])
+    abbey.confirm()
+    abbey.vote(["Bede", "Anselm", "Anselm", "Anselm", "Anselm"])
+    abbey.dunstan.send(Server.tellers.object(scrutiny_number(2), "The door was open."))
+    abbey.egbert.send(Server.tellers.object(scrutiny_number(2), "So it was."))
+    abbey.vote(["Egbert", "Egbert", "Bede", "Bede"])
+    abbey.secretary.send(Server.presiding.close(scrutiny_number(3)))
+    abbey.confirm()
+    abbey.vote(["Egbert", "Egbert", "Bede"])
+    abbey.confirm()
+    abbey.egbert.send(Server.answering.accept(scrutiny_number(4)))
+
+    tab = abbey.anselm.open_tab("/records")
+    tab.click("Egbert was elected, and accepted")
+    expect tab.texts(css("tbody td")).chunks(5).map(row => row.join("|")) == [
+      "Egbert|2||2|2",
+      "Bede|1||2|1",
+      "Cuthbert|1||0|–",
+      "Blank|1||0|0",
+      "Ballots cast|5||4|3",
+      "Needed to elect|3||3|Most",
+    ]
+    expect tab.texts(css(".minutes p")) == [
+      "The secretary froze the rules. The tellers are Dunstan, Egbert.",
+      "The secretary opened scrutiny 1.",
+      "Scrutiny 1 closed, since everyone had voted.",
+      "Dunstan confirmed the count of scrutiny 1.",
+      "Egbert confirmed the count of scrutiny 1.",
+      "Scrutiny 1 elected nobody.",
+      "The secretary opened scrutiny 2.",
+      "Scrutiny 2 closed, since everyone had voted.",
+      "Dunstan objected to the count of scrutiny 2: The door was open.",
+      "Egbert objected to the count of scrutiny 2: So it was.",
+      "Scrutiny 2 was set aside, to be held again.",
+      "The secretary opened scrutiny 3.",
+      "The secretary closed scrutiny 3, when 4 of 5 had voted.",
+      "Dunstan confirmed the count of scrutiny 3.",
+      "Egbert confirmed the count of scrutiny 3.",
+      "Scrutiny 3 elected nobody.",
+      "The secretary opened scrutiny 4.",
+      "Scrutiny 4 closed, since everyone had voted.",
+      "Dunstan confirmed the count of scrutiny 4.",
+      "Egbert confirmed the count of scrutiny 4.",
+      "Scrutiny 4 elected Egbert.",
+      "Egbert accepted.",
+    ]
+  })
+}
+
+test "there's no record before an election, or for a visitor" with scenarios, test_tabs {
+  play(() => {
+    tab = founded().bede.open_tab("/records")
+    expect tab.is_visible("A record begins when an election's rules are frozen.")
+    tab.visit("/records/1")
+    expect tab.is_visible("There's no such election.")
+    expect anonymous().send(Server.records.list()) fails e and e.kind is :signed_out
+  })
+}
