@@ -4,8 +4,12 @@
 
 :root {
   --font-heading: "Iowan Old Style", "Palatino Linotype", Palatino, Georgia, "Liberation Serif", serif;
+  --font-size: 1rem;
   --radius: 6px;
 }
+
+h2, h3 { font-family: var(--font-heading); font-size: 1.25rem }
+h2 small { font-weight: 400 }
 
 .brand { font-family: var(--font-heading); font-size: 1.3rem }
 .my-name { max-width: 40vw; overflow: hidden; text-overflow: ellipsis; white-space: nowrap }
@@ -37,7 +41,9 @@ fieldset[name=code] { display: contents }
 .round-row { display: grid; grid-template-columns: auto 1fr 1fr; gap: .5rem; align-items: center }
 .round-row select { min-width: 0 }
 .provisions { display: grid; gap: .375rem; padding-inline-start: 1.25rem }
-.ineligible { list-style: none; padding: 0 }
+.name-lists { --column-width: 13rem }
+.names, .ineligible { display: grid; gap: .25rem; padding: 0; list-style: none }
+.ineligible small { display: block }
 @media (max-width: 50rem) {
   .rules-form > section { grid-template-columns: minmax(0, 1fr) }
 }
@@ -45,7 +51,6 @@ fieldset[name=code] { display: contents }
 /* The chapter room */
 .panel > header { display: flex; align-items: center; justify-content: space-between; gap: 1rem }
 .panel h2 { font-size: 1.5rem }
-.terms { color: var(--muted-foreground) }
 .field-names { columns: 13rem; padding: 0; list-style: none; font-family: var(--font-heading); font-size: 1.125rem; line-height: 1.8 }
 .chapter { display: grid; grid-template-columns: minmax(0, 3fr) minmax(0, 2fr); gap: 2rem; align-items: start }
 .closing { padding-top: 1rem; border-top: 1px solid var(--border) }
@@ -56,6 +61,7 @@ fieldset[name=code] { display: contents }
   .chapter { grid-template-columns: minmax(0, 1fr) }
 }
 
+.ballot { max-width: none }
 .ballot fieldset { border: 0; padding: 0 }
 .ballot legend { margin-bottom: .75rem; padding: 0; font: italic 1.25rem var(--font-heading) }
 .ballot-names { display: grid; grid-template-columns: repeat(auto-fill, minmax(15rem, 1fr)); gap: .5rem }
@@ -69,9 +75,9 @@ fieldset[name=code] { display: contents }
 
 /* Two rows face each other across an aisle, with the seniors at the top. */
 .choir > header { display: flex; align-items: baseline; justify-content: space-between; gap: 1rem }
-.stalls { display: grid; grid-template-columns: 1fr 1fr; gap: .375rem 1.5rem; padding: 0; list-style: none }
+.stalls { display: grid; grid-template-columns: 1fr 1fr; gap: .375rem min(1.5rem, 2vw); padding: 0; list-style: none }
 .stalls li {
-  display: flex; align-items: center; gap: .5rem; min-height: 2.5rem; padding: .25rem .75rem;
+  display: flex; align-items: center; gap: .5rem; min-height: 2.5rem; padding: .25rem .5rem;
   border: 1px solid var(--border); border-radius: 1.25rem 3px 3px 1.25rem;
   color: var(--muted-foreground); font-size: .875rem; line-height: 1.2; overflow-wrap: anywhere;
   transition: background .4s, color .4s;
@@ -82,11 +88,12 @@ fieldset[name=code] { display: contents }
 
 /* Counts */
 .results { display: grid; grid-template-columns: repeat(auto-fill, minmax(min(100%, 26rem), 1fr)); gap: 1rem; align-items: start }
-.result > header { display: flex; align-items: center; justify-content: start; gap: .75rem }
+.result > header { display: grid; justify-content: start; gap: 0 }
 .count { display: grid; gap: .25rem }
 .count p { font-size: .875rem }
-.bars { display: grid; grid-template-columns: minmax(0, 2fr) minmax(0, 3fr) 2ch; column-gap: .75rem; margin-bottom: .5rem; padding: 0; list-style: none }
+.bars { display: grid; grid-template-columns: minmax(0, 1fr) minmax(0, 1fr) 3ch; column-gap: .75rem; margin-bottom: .5rem; padding: 0; list-style: none }
 .bars li { display: grid; grid-column: 1 / -1; grid-template-columns: subgrid; align-items: center; min-height: 2rem; line-height: 1.2 }
+.bars .name { padding-block: .25rem; overflow-wrap: anywhere }
 .bars .votes { text-align: end; font-weight: 600; font-variant-numeric: tabular-nums }
 .bars .track { position: relative; align-self: stretch; display: grid; align-items: center; background: linear-gradient(var(--muted) 0 0) center / 100% .75rem no-repeat }
 .bars .fill { height: .75rem; background: color-mix(in srgb, var(--primary) 45%, var(--background)) }

@@ -66,6 +66,9 @@ test "when the winner declines, voting starts again from the first rule without 
     tab.click("Decline")
     expect tab.is_visible("Scrutiny 4") and tab.is_visible("Egbert was elected, and declined")
     expect tab.is_visible("More than half elects. That's 3 votes if every voter names someone.")
+    expect tab.is_visible(
+      "If nobody is elected, the next is among all who are eligible, by more than half."
+    )
     expect tab.texts(css(".field-names li")) == ["Anselm", "Bede", "Cuthbert"]
     expect abbey.egbert.send(Server.answering.accept(scrutiny_number(3))) fails e
       and e.message == "He has already declined."

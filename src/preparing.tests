@@ -16,7 +16,7 @@ test "the secretary enters the rules, and a brother reads them back" with scenar
       tab.click(css("[role=option]", text: name))
     }
 
-    tab.type("Least years professed", "33")
+    tab.type("Minimum years professed", "33")
     tab.click("Canon 119")
     tab.type("Majority in scrutiny 1", "two_thirds")
     tab.click("Remove the last")
@@ -41,8 +41,10 @@ test "the secretary enters the rules, and a brother reads them back" with scenar
       "Nobody votes for himself.",
       "In a runoff between two, those two don't vote.",
     ]
-    expect reader.texts(css(".names"))
-      == ["Cuthbert, Bede, Anselm", "Egbert, Dunstan, Cuthbert, Bede, Anselm", "Egbert, Bede"]
+    expect reader.texts(css(`[aria-label="May be chosen"] li`)) == ["Cuthbert", "Bede", "Anselm"]
+    expect reader.texts(css("[aria-label=Electors] li"))
+      == ["Egbert", "Dunstan", "Cuthbert", "Bede", "Anselm"]
+    expect reader.texts(css("[aria-label=Tellers] li")) == ["Egbert", "Bede"]
     expect reader.texts(css(".ineligible li")) == [
       "Egbert Professed for less than 33 years",
       "Dunstan Not a priest",
@@ -58,10 +60,10 @@ test "the secretary is told what's missing, and what doesn't fit" with scenarios
     secretary.send(Server.roll.add(particulars("Odo", is_priest: false)))
     tab = secretary.open_tab("/rules/edit")
     tab.type("Day of the election", "2027-02-27")
-    tab.type("Least age", "350")
+    tab.type("Minimum age", "350")
     tab.click("Save the rules")
     expect tab.is_visible("Enter a number of years from 0 to 99.")
-    tab.type("Least age", "35")
+    tab.type("Minimum age", "35")
     tab.click("Save the rules")
     expect tab.texts(css(".obstacles li")) == [
       "A secret ballot needs at least three electors.",

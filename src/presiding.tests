@@ -1,7 +1,7 @@
 import calls { Edit }
 import test_tabs { css }
 import server/scenarios { wait }
-import ../share/house_rules { Setup }
+import ../share/house_rules { Rules, Setup }
 import ./house { at_first_scrutiny, founded, scrutiny_number }
 import ./main { play }
 import ./people { id_of }
@@ -24,6 +24,13 @@ test "the secretary freezes the rules and opens the first scrutiny" with scenari
     office.click("Open scrutiny 1")
     wait(1s)
     expect stall.is_visible("Open")
+  })
+}
+
+test "the electors are told when the field is about to narrow" with scenarios, test_tabs {
+  play(() => {
+    tab = at_first_scrutiny(rules: Rules { rounds: house_rules.canon_119[1..] }).bede.open_tab("/")
+    expect tab.has_text(css(".terms"), "the next is among the two leaders, by most votes")
   })
 }
 

@@ -1,5 +1,6 @@
 // What the chapter room shows of the latest election.
 import server/backend { User }
+import ../share/house_rules { Round }
 import ../share/majority { Majority }
 import ./access
 import ./charter { Candidate }
@@ -40,6 +41,7 @@ pub data Sitting {
   majority: Majority,
   needed: Int,
   quorum: Int,
+  next_round: Round,
   names: List<BallotName>,
   stalls: List<Stall>,
   standing_aside: List<Text>,
@@ -96,6 +98,7 @@ fn Sitting.new(
     majority: plan.majority,
     needed: plan.majority.votes_needed(plan.voters.size),
     quorum: held.charter.rules.quorum.ballots_needed(plan.voters.size),
+    next_round: held.charter.rules.round(plan.step + 1),
     names: plan.field.map(candidate => BallotName {
       id: candidate.id,
       name: candidate.name,

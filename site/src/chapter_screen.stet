@@ -28,6 +28,15 @@ view ChapterScreen() at "/" in Shell {
 }
 
 view ElectionRoom(shown: Room, is_secretary: Bool) {
+  // Between scrutinies, the result that has just been announced takes the choir's place.
+  live fresh = if shown.status is :sitting(sitting) and sitting.phase is :ready {
+    shown.results.last()
+  } else {
+    none
+  }
+
+  live earlier = shown.results.filter(past => past != @fresh).reversed()
+
   <header>
     <hgroup>
       <h1>{shown.sheet.house}</h1>
@@ -42,16 +51,16 @@ view ElectionRoom(shown: Room, is_secretary: Bool) {
   match shown.status {
     :sitting(sitting) => <div class="chapter">
       <SittingPanel sitting={sitting} is_secretary={is_secretary} key={sitting.id.number}/>
-      <Choir sitting={sitting}/>
+      if @fresh is some(past) { <ResultCard past={past}/> } else { <Choir sitting={sitting}/> }
     </div>
     :awaiting(elect) => <ElectPanel elect={elect} key={elect.won.number}/>
     :ended(outcome) => <OutcomePanel outcome={outcome}/>
   }
-  if not shown.results.is_empty() {
+  if not @earlier.is_empty() {
     <section>
-      <h2>"Results, the latest first"</h2>
+      <h2>"The scrutinies so far"</h2>
       <div class="results">
-        for past in shown.results.reversed() { <ResultCard past={past}/> }
+        for past in @earlier { <ResultCard past={past}/> }
       </div>
     </section>
   }

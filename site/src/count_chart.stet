@@ -63,9 +63,9 @@ pub fn headline(past: Result) -> Text {
 }
 
 pub view ResultCard(past: Result) {
-  <article class="card stack result" aria-label="Scrutiny {past.number}">
+  <div class="card stack result">
     <header>
-      <span class="numeral">"{past.number}"</span>
+      <small class="muted">"Result of scrutiny {past.number}"</small>
       <h3>{headline(past)}</h3>
     </header>
     if past.count is some(count) {
@@ -74,5 +74,5 @@ pub view ResultCard(past: Result) {
     } else {
       <p class="muted">"Two tellers objected, so its count was never announced."</p>
     }
-  </article>
+  </div>
 }

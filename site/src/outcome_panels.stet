@@ -5,7 +5,7 @@ import ../../src/answering
 import ../../src/room { Elect, Outcome }
 
 pub view ElectPanel(elect: Elect) {
-  <article class="card proclamation">
+  <div class="card proclamation">
     <Icon name={icons.bell_ring}/>
     <p>"Elected in scrutiny {elect.won.number}"</p>
     <h2>{elect.name}</h2>
@@ -18,7 +18,7 @@ pub view ElectPanel(elect: Elect) {
       </Question>
       :someone_else => <p>"The chapter is waiting for his answer."</p>
     }
-  </article>
+  </div>
 }
 
 view Question(elect: Elect, yes: Str, no: Str, children: view()) {
@@ -54,7 +54,7 @@ view Question(elect: Elect, yes: Str, no: Str, children: view()) {
 }
 
 pub view OutcomePanel(outcome: Outcome) {
-  <article class="card proclamation">
+  <div class="card proclamation">
     match outcome {
       :accepted(abbot) => {
         <Icon name={icons.church}/>
@@ -71,5 +71,5 @@ pub view OutcomePanel(outcome: Outcome) {
         <p>{reason}</p>
       }
     }
-  </article>
+  </div>
 }

@@ -68,9 +68,9 @@ view TellersField(monks: List<Entry>, edit tellers: Draft<List<Text>>) {
 view EligibilityFields(edit rules: Draft<Rules>) {
   <div class="stack">
     <div class="pair">
-      <Field label="Least age" inputmode="numeric" value={edit @rules.least_age} required/>
+      <Field label="Minimum age" inputmode="numeric" value={edit @rules.least_age} required/>
       <Field
-        label="Least years professed"
+        label="Minimum years professed"
         inputmode="numeric"
         value={edit @rules.least_years_professed}
         required

@@ -6,7 +6,7 @@ pub view RulesSheet(sheet: Sheet, ineligible: List<Ineligible> = []) {
   live rules = sheet.rules
 
   <div class="columns">
-    <section class="wide">
+    <section>
       <h2>"The scrutinies"</h2>
       <ol class="list rounds">
         for i, round in @rules.rounds key i {
@@ -18,23 +18,28 @@ pub view RulesSheet(sheet: Sheet, ineligible: List<Ineligible> = []) {
           />
         }
       </ol>
+    </section>
+    <section>
+      <h2>"The provisions"</h2>
       <ul class="provisions">
         for sentence in provisions(@rules) { <li>{sentence}</li> }
       </ul>
     </section>
-    <section>
-      <Names title="May be chosen" names={sheet.eligible}/>
-      <Names title="Electors" names={sheet.electors}/>
-      <Names title="Tellers" names={sheet.tellers}/>
-      if not ineligible.is_empty() {
+  </div>
+  <div class="columns name-lists">
+    <Names title="May be chosen" names={sheet.eligible}/>
+    if not ineligible.is_empty() {
+      <section>
         <h2>"May not be chosen"</h2>
         <ul class="ineligible">
           for monk in ineligible {
             <li>{monk.name} " " <small class="muted">{monk.reason}</small></li>
           }
         </ul>
-      }
-    </section>
+      </section>
+    }
+    <Names title="Electors" names={sheet.electors}/>
+    <Names title="Tellers" names={sheet.tellers}/>
   </div>
 }
 
@@ -56,10 +61,13 @@ view RoundLine(number: Int, round: Round, is_last: Bool, electors: Size) {
 }
 
 view Names(title: Str, names: List<Text>) {
-  <h2>{title} " " <small class="muted">"({names.size})"</small></h2>
-  <p class="names">
-    if names.is_empty() { "Nobody yet" } else { {names.join(", ")} }
-  </p>
+  <section>
+    <h2>{title} " " <small class="muted">"({names.size})"</small></h2>
+    <ul class="names" aria-label={title}>
+      for name in names { <li>{name}</li> }
+    </ul>
+    if names.is_empty() { <p class="muted">"Nobody yet"</p> }
+  </section>
 }
 
 fn provisions(rules: Rules) -> List<Text> {

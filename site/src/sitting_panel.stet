@@ -1,6 +1,7 @@
 // The scrutiny that's being held.
 import icons
 import widgets/dialog
+import ../../share/house_rules { Round }
 import ../../src/presiding
 import ../../src/room { Sitting }
 import ./ballot { Ballot }
@@ -8,7 +9,7 @@ import ./layout { Notice }
 import ./tellers_desk { Counting }
 
 pub view SittingPanel(sitting: Sitting, is_secretary: Bool) {
-  <article class="card stack panel">
+  <div class="card stack panel">
     <header>
       <h2>"Scrutiny {sitting.id.number}"</h2>
       match sitting.phase {
@@ -17,7 +18,11 @@ pub view SittingPanel(sitting: Sitting, is_secretary: Bool) {
         :counting => <span class="badge warning">"With the tellers"</span>
       }
     </header>
-    <p class="terms">{terms(sitting)}</p>
+    if sitting.phase is not :counting {
+      <div class="terms">
+        <p>{terms(sitting)}</p><p class="muted">{outlook(sitting.next_round)}</p>
+      </div>
+    }
     match sitting.phase {
       :ready => <Ready sitting={sitting} is_secretary={is_secretary}/>
       :open => {
@@ -26,7 +31,7 @@ pub view SittingPanel(sitting: Sitting, is_secretary: Bool) {
       }
       :counting => <Counting sitting={sitting} is_secretary={is_secretary}/>
     }
-  </article>
+  </div>
 }
 
 fn terms(sitting: Sitting) -> Text {
@@ -40,6 +45,11 @@ fn terms(sitting: Sitting) -> Text {
   if sitting.standing_aside.is_empty() { return rule }
   verb = if sitting.standing_aside.size == 1 { "doesn't" } else { "don't" }
   "{rule} {sitting.standing_aside.join(" and ")} {verb} vote in this runoff."
+}
+
+fn outlook(next: Round) -> Text {
+  (names, majority) = (next.narrowing.label.lower_ascii(), next.majority.label.lower_ascii())
+  "If nobody is elected, the next is among {names}, by {majority}."
 }
 
 view Ready(sitting: Sitting, is_secretary: Bool) {
