@@ -1,106 +1,164 @@
-// The tests that `State.rules` applies to each row that changes. A row is none before it's added,
-// and after it's removed.
+// The tests behind `State.rules`. Each is given the State as it was before a change and after it,
+// and looks only at the rows that differ. A row is none before it's added, and after it's removed.
 import server/private_rows { Reader }
-import ./election { Election }
-import ./scrutiny { Review, Scrutiny }
+import ./access
+import ./charter { Plan }
+import ./scrutiny { Review, Stage }
 import ./state { State }
 
-pub fn keeps_charter(was: Election?, now: Election?) -> Bool {
-  before = was else return true
-  now is some(after) and after.charter == before.charter
+// ## Elections
+
+pub fn charters_are_frozen(before: State, after: State) -> Bool {
+  after.elections.all_changes(before.elections, (_, was, now) => {
+    was is none or now?.charter == was?.charter
+  })
 }
 
-pub fn follows_charter(db: State, key: (Int, Int), was: Scrutiny?, now: Scrutiny?) -> Bool {
-  after = now else return false
-  if was is some(before) { return after.plan == before.plan }
-
-  (election_id, number) = key
-  charter = db.elections.get(election_id)?.charter else return false
-  is_planned = if number <= 1 {
-    after.plan == charter.first_plan([])
-  } else {
-    db.scrutinies.get((election_id, number - 1)) is some(last)
-      and last.sequel(charter) == after.plan
-  }
-
-  is_planned and after.stage is :ready and after.voted.is_empty()
+pub fn ended_elections_stay(before: State, after: State) -> Bool {
+  after.elections.all_old_rows(before.elections, was => was.ending is none)
+    and after.scrutinies.all_changes(before.scrutinies, (key, _, _) => {
+      before.elections.get(key.0)?.ending is none
+    })
 }
 
-pub fn moves_forward(was: Scrutiny?, now: Scrutiny?) -> Bool {
-  (some(before), some(after)) = (was, now) else return true
-  match before.stage {
-    :ready => after.stage is :ready | :open
-    :open => after.stage is :open | :counting(_)
-    :counting(_) => after.stage is not (:ready | :open)
-    :announced(_) | :set_aside => after == before
-  }
+// All that anyone else may do to an election's row is end it by his answer.
+pub fn members_do_not_preside(before: State, after: State) -> Bool {
+  after.elections.all_changes(before.elections, (_, was, now) => {
+    (some(earlier), some(later)) = (was, now) else return false
+    later.tellers == earlier.tellers and later.ending is not some(:dissolved(_))
+  })
+    and after.scrutinies.all_changes(before.scrutinies, (_, was, now) => {
+      (some(earlier), some(later)) = (was, now) else return true
+      match earlier.stage {
+        :ready => later.stage is :ready
+        :open => later.stage is :open or later.has_every_vote()
+        else => true
+      }
+    })
 }
 
-pub fn votes_once(user_id: Str, was: Scrutiny?, now: Scrutiny?) -> Bool {
-  (some(before), some(after)) = (was, now) else return true
-  may_vote = before.stage is :open and before.calls_on(user_id) and not before.voted.has(user_id)
-  after.voted == before.voted or (may_vote and after.voted == before.voted + [Text(user_id)])
+// He accepts by ending the election. He declines by adding a scrutiny, unless he was the last name.
+pub fn elect_answers(before: State, after: State, user_id: Str, rank: Int) -> Bool {
+  after.elections.all_changes(before.elections, (id, _, now) => {
+    ending = now?.ending else return true
+    if ending is :dissolved(_) { return true }
+    elect =
+      before.scrutinies.get((id, before.scrutinies.count_under(id)))?.elected() else return false
+    access.may_answer(user_id, rank, elect)
+      and (ending is :all_declined or ending == :accepted(elect.name))
+  })
+    and after.scrutinies.all_changes(before.scrutinies, (key, was, _) => {
+      if was is not none or key.1 <= 1 { return true }
+      elect = after.scrutinies.get((key.0, key.1 - 1))?.elected() else return true
+      access.may_answer(user_id, rank, elect)
+    })
+}
+
+// ## Scrutinies
+
+pub fn plans_follow_charter(before: State, after: State) -> Bool {
+  after.scrutinies.all_changes(before.scrutinies, (key, was, now) => {
+    later = now else return false
+    if was is some(earlier) { return later.plan == earlier.plan }
+    later.stage is :ready and later.voted.is_empty() and plan_for(after, key) == later.plan
+  })
+}
+
+fn plan_for(db: State, key: (Int, Int)) -> Plan? {
+  held_in = try db.elections.get(key.0)
+  if key.1 <= 1 { return held_in.charter.first_plan([]) }
+  last = try db.scrutinies.get((key.0, key.1 - 1))
+  last.sequel(held_in.charter)
+}
+
+pub fn scrutinies_move_forward(before: State, after: State) -> Bool {
+  after.scrutinies.all_changes(before.scrutinies, (_, was, now) => {
+    (some(earlier), some(later)) = (was, now) else return true
+    match earlier.stage {
+      :ready => later.stage is :ready | :open
+      :open => later.stage is :open | :counting(_)
+      :counting(_) => later.stage is not (:ready | :open)
+      :announced(_) | :set_aside => later == earlier
+    }
+  })
+}
+
+pub fn closing_has_quorum(before: State, after: State) -> Bool {
+  after.scrutinies.all_changes(before.scrutinies, (key, was, now) => {
+    (some(earlier), some(later)) = (was, now) else return true
+    if earlier.stage is not :open or later.stage is :open or later.has_every_vote() { return true }
+    held_in = before.elections.get(key.0) else return false
+    later.voted.size >= held_in.charter.rules.quorum.ballots_needed(later.plan.voters.size)
+  })
+}
+
+// ## Votes
+
+pub fn electors_vote_once(before: State, after: State, user_id: Str) -> Bool {
+  after.scrutinies.all_changes(before.scrutinies, (_, was, now) => {
+    (some(earlier), some(later)) = (was, now) else return true
+    may_vote =
+      earlier.stage is :open and earlier.calls_on(user_id) and not earlier.voted.has(user_id)
+    later.voted == earlier.voted or (may_vote and later.voted == earlier.voted + [Text(user_id)])
+  })
+}
+
+pub fn urns_match_voters(before: State, after: State, reader: Reader) -> Bool {
+  after.urns.all_changes(before.urns, (key, _, _) => urn_matches(before, after, key, reader))
+    and after.scrutinies.all_changes(
+      before.scrutinies,
+      (key, _, _) => urn_matches(before, after, key, reader),
+    )
 }
 
 // An urn only changes when someone is marked as having voted, and then it gains one ballot.
-pub fn fills_urn(before: State, after: State, key: (Int, Int), reader: Reader) -> Bool {
+fn urn_matches(before: State, after: State, key: (Int, Int), reader: Reader) -> Bool {
   (was, now) = (before.urn(key, reader), after.urn(key, reader))
   if turnout(after, key) == turnout(before, key) { return now == was }
 
-  filled = now else return false
-  earlier = was else return filled.ballots() == 1
-  filled.ballots() == earlier.ballots() + 1 and filled.has_all_of(earlier)
+  later = now else return false
+  earlier = was else return later.ballots() == 1
+  later.ballots() == earlier.ballots() + 1 and later.has_all_of(earlier)
 }
 
 fn turnout(db: State, key: (Int, Int)) -> Size {
   if db.scrutinies.get(key) is some(found) { found.voted.size } else { 0 }
 }
 
-// A count is announced or set aside only by a teller who joins another that's already on that side.
-pub fn has_two_tellers(
-  db: State,
-  user_id: Str,
-  key: (Int, Int),
-  was: Scrutiny?,
-  now: Scrutiny?,
-) -> Bool {
-  (some(before), some(after)) = (was, now) else return true
-  if after.stage == before.stage { return true }
-  :counting(review) =
-    before.stage else return after.stage is :open or after.stage == :counting(Review {})
-  is_teller = db.elections.get(key.0) is some(held) and held.has_teller(user_id)
-  is_teller and match after.stage {
-    :counting(revised) => signs_for_self(user_id, review.confirmed_by, revised.confirmed_by)
-      and signs_for_self(user_id, review.objected_by, revised.objected_by)
+// ## Counts
+
+// A count is announced or set aside only by a teller who joins another on that side.
+pub fn two_tellers_settle(before: State, after: State, user_id: Str) -> Bool {
+  after.scrutinies.all_changes(before.scrutinies, (key, was, now) => {
+    (some(earlier), some(later)) = (was, now) else return true
+    :counting(review) =
+      earlier.stage else return later.stage is :open or later.stage == :counting(Review {})
+    is_teller = before.elections.get(key.0) is some(held_in) and held_in.has_teller(user_id)
+    is_teller and is_own_verdict(user_id, review, later.stage)
+  })
+}
+
+fn is_own_verdict(teller: Str, review: Review, next: Stage) -> Bool {
+  match next {
+    :counting(revised) => signs_for_self(teller, review.confirmed_by, revised.confirmed_by)
+      and signs_for_self(teller, review.objected_by, revised.objected_by)
     :announced(announcement) =>
-      review.confirmed_by == announcement.first_teller and announcement.second_teller == user_id
-    :set_aside => review.objected_by is some(first) and first != user_id
+      review.confirmed_by == announcement.first_teller and announcement.second_teller == teller
+    :set_aside => review.objected_by is some(first) and first != teller
     :ready | :open => false
   }
 }
 
-fn signs_for_self(user_id: Str, was: Text?, now: Text?) -> Bool {
-  now == was or (was is none and now == user_id) or (was == user_id and now is none)
+fn signs_for_self(teller: Str, was: Text?, now: Text?) -> Bool {
+  now == was or (was is none and now == teller) or (was == teller and now is none)
 }
 
-pub fn announces_urn(
-  db: State,
-  key: (Int, Int),
-  was: Scrutiny?,
-  now: Scrutiny?,
-  reader: Reader,
-) -> Bool {
-  after = now else return true
-  :announced(announcement) = after.stage else return true
-  if was == after { return true }
-  held = db.elections.get(key.0) else return false
-  db.urn(key, reader) == announcement.tally
-    and announcement.winner == after.winner_by(announcement.tally, held.charter.rules.basis)
-}
-
-pub fn closes_with_quorum(db: State, key: (Int, Int), was: Scrutiny?, now: Scrutiny?) -> Bool {
-  (some(before), some(after)) = (was, now) else return true
-  if before.stage is not :open or after.stage is :open or after.has_every_vote() { return true }
-  held = db.elections.get(key.0) else return false
-  after.voted.size >= held.charter.rules.quorum.ballots_needed(after.plan.voters.size)
+pub fn announcements_are_true(before: State, after: State, reader: Reader) -> Bool {
+  after.scrutinies.all_changes(before.scrutinies, (key, _, now) => {
+    later = now else return true
+    :announced(announcement) = later.stage else return true
+    held_in = before.elections.get(key.0) else return false
+    before.urn(key, reader) == announcement.tally
+      and announcement.winner == later.winner_by(announcement.tally, held_in.charter.rules.basis)
+  })
 }

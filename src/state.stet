@@ -84,9 +84,10 @@ pub State is saved_state.Stored {
   staff_role = Role.secretary.rank()  // The lowest rank for an export that takes `Staff`.
 
   // This runs after every change, whichever mutation, job or sign-up made it. If a rule is broken,
-  // nothing is saved. To add a rule, copy one of these, and test it in state.tests.
+  // nothing is saved. state.tests breaks each one on purpose.
   fn rules(before: State, after: State, edit tx: saved_state.Tx) {
-    State { names, monks, upcoming, elections, scrutinies, urns, minutes } = after
+    // A new table won't compile until it's listed here.
+    State { names, monks, upcoming, minutes, elections: _, scrutinies: _, urns: _ } = after
     is_secretary = tx.role >= Role.secretary.rank()
 
     only_own_name = names.all_changes(before.names, (member_id, _, _) => member_id == tx.user_id)
@@ -99,56 +100,50 @@ pub State is saved_state.Stored {
       is_secretary or upcoming == before.upcoming,
     )
 
-    is_frozen =
-      elections.all_changes(before.elections, (_, was, now) => safeguards.keeps_charter(was, now))
-    tx.guard_rule("frozen rules and names never change", is_frozen)
-
-    is_planned = scrutinies.all_changes(
-      before.scrutinies,
-      (key, was, now) => safeguards.follows_charter(after, key, was, now),
-    )
-    tx.guard_rule("each scrutiny follows from the frozen rules", is_planned)
-
-    is_in_order =
-      scrutinies.all_changes(before.scrutinies, (_, was, now) => safeguards.moves_forward(was, now))
-    tx.guard_rule("a scrutiny never goes back", is_in_order)
-
-    votes_once = scrutinies.all_changes(
-      before.scrutinies,
-      (_, was, now) => safeguards.votes_once(tx.user_id, was, now),
-    )
-    tx.guard_rule("an elector votes once, in person, while the scrutiny is open", votes_once)
-
-    reader = private_rows.read_as(urn_owner)
-    urns_match = urns.all_changes(
-      before.urns,
-      (key, _, _) => safeguards.fills_urn(before, after, key, reader),
-    )
-      and scrutinies.all_changes(
-        before.scrutinies,
-        (key, _, _) => safeguards.fills_urn(before, after, key, reader),
-      )
-    tx.guard_rule("the urn has one ballot for each who has voted", urns_match)
-
-    has_quorum = scrutinies.all_changes(
-      before.scrutinies,
-      (key, was, now) => safeguards.closes_with_quorum(before, key, was, now),
-    )
-    tx.guard_rule("a scrutiny closes only with its quorum", has_quorum)
-
-    is_confirmed = scrutinies.all_changes(
-      before.scrutinies,
-      (key, was, now) => safeguards.has_two_tellers(before, tx.user_id, key, was, now),
-    )
-    tx.guard_rule("it takes two different tellers to settle a count", is_confirmed)
-
-    is_true_count = scrutinies.all_changes(
-      before.scrutinies,
-      (key, was, now) => safeguards.announces_urn(before, key, was, now, reader),
-    )
-    tx.guard_rule("what's announced is the urn's count, and its winner", is_true_count)
-
     minutes_stay = minutes.all_old_rows(before.minutes, _ => false)
     tx.guard_rule("a line of the minutes never changes", minutes_stay)
+
+    reader = private_rows.read_as(urn_owner)
+    election_rules(before, after, edit tx)
+    scrutiny_rules(before, after, edit tx)
+    counting_rules(before, after, edit tx, reader)
   }
+}
+
+fn election_rules(before: State, after: State, edit tx: saved_state.Tx) {
+  tx.guard_rule(
+    "frozen rules and names never change",
+    safeguards.charters_are_frozen(before, after),
+  )
+  tx.guard_rule(
+    "an election that has ended never changes",
+    safeguards.ended_elections_stay(before, after),
+  )
+  may_preside = tx.role >= Role.secretary.rank() or safeguards.members_do_not_preside(before, after)
+  tx.guard_rule("only the secretary presides", may_preside)
+  is_own_answer = safeguards.elect_answers(before, after, tx.user_id, tx.role)
+  tx.guard_rule("the one elected answers for himself", is_own_answer)
+}
+
+fn scrutiny_rules(before: State, after: State, edit tx: saved_state.Tx) {
+  tx.guard_rule(
+    "each scrutiny follows from the frozen rules",
+    safeguards.plans_follow_charter(before, after),
+  )
+  tx.guard_rule("a scrutiny never goes back", safeguards.scrutinies_move_forward(before, after))
+  tx.guard_rule(
+    "a scrutiny closes only with its quorum",
+    safeguards.closing_has_quorum(before, after),
+  )
+  votes_once = safeguards.electors_vote_once(before, after, tx.user_id)
+  tx.guard_rule("an elector votes once, in person, while the scrutiny is open", votes_once)
+}
+
+fn counting_rules(before: State, after: State, edit tx: saved_state.Tx, reader: Reader) {
+  urns_match = safeguards.urns_match_voters(before, after, reader)
+  tx.guard_rule("the urn has one ballot for each who has voted", urns_match)
+  is_confirmed = safeguards.two_tellers_settle(before, after, tx.user_id)
+  tx.guard_rule("it takes two different tellers to settle a count", is_confirmed)
+  is_true_count = safeguards.announcements_are_true(before, after, reader)
+  tx.guard_rule("what's announced is the urn's count, and its winner", is_true_count)
 }

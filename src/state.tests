@@ -1,6 +1,7 @@
 // These tests break each rule in `State.rules` on purpose. The mutations never do, so nothing else
 // would notice if a rule were weakened or removed.
 import ./charter { charter_of }
+import ./election { Ending }
 import ./roll { day, particulars }
 import ./scrutiny { Announcement, Review, Stage }
 
@@ -175,6 +176,43 @@ test "what's announced is the urn's count, and its winner" {
   rule = "what's announced is the urn's count, and its winner"
   expect broken_by("e", signed, db => announce(edit db, "e", votes: [0, 5, 0, 0, 0])) == rule
   expect broken_by("e", signed, db => announce(edit db, "e", winner: each<Size?>(0, none))) == rule
+}
+
+test "only the secretary presides" {
+  (ready, rule) = (at_stage(:ready), "only the secretary presides")
+  expect broken_by("secretary", ready, db => set_stage(edit db, :open)) == ""
+  expect broken_by("a", ready, db => set_stage(edit db, :open)) == rule
+  expect broken_by("a", ready, db => edit_election(edit db, it => it.tellers.clear())) == rule
+  expect broken_by("a", ready, db => end_with(edit db, :dissolved("Why not?"))) == rule
+  expect broken_by("a", ready, db => db.elections.put(2, ready.elections.get(1) else never)) == rule
+
+  var open = at_stage(:open)
+  for voter in ["a", "b", "c", "d"] { vote(edit open, voter, [1]) }
+  expect broken_by("a", open, db => set_stage(edit db, :counting(Review {}))) == rule
+}
+
+fn end_with(edit db: State, ending: Ending) { edit_election(edit db, it => it.ending = ending) }
+
+test "the one elected answers for himself" {
+  var won = being_counted(Review {})
+  announce(edit won, "e")
+  rule = "the one elected answers for himself"
+  expect broken_by("b", won, db => end_with(edit db, :accepted("b"))) == ""
+  expect broken_by("b", won, db => end_with(edit db, :accepted("a"))) == rule
+  expect broken_by("secretary", won, db => end_with(edit db, :accepted("b"))) == rule
+  expect broken_by("b", at_stage(:open), db => end_with(edit db, :accepted("b"))) == rule
+
+  without_him = Scrutiny { plan: (won.elections.get(1) else never).charter.first_plan(["b"]) }
+  expect broken_by("b", won, db => db.scrutinies.put((1, 2), without_him)) == ""
+  expect broken_by("secretary", won, db => db.scrutinies.put((1, 2), without_him)) == rule
+}
+
+test "an election that has ended never changes" {
+  var ended = at_stage(:open)
+  end_with(edit ended, :dissolved("The notice was late."))
+  rule = "an election that has ended never changes"
+  expect broken_by("a", ended, db => vote(edit db, "a", [0, 1])) == rule
+  expect broken_by("secretary", ended, db => edit_election(edit db, it => it.ending = none)) == rule
 }
 
 test "a line of the minutes never changes" {
