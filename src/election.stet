@@ -9,7 +9,7 @@ pub type Ending = accepted(abbot: Text) | all_declined | dissolved(reason: Text)
 pub data Election { charter: Charter, tellers: List<Elector>, ending: Ending? = none }
 
 // Elections are numbered from 1, and so are the scrutinies in each.
-pub data ScrutinyId { election: Int, number: Int }
+pub data ScrutinyId { election: Int, number: Int } where number >= 1
 
 pub fn ScrutinyId.key(self) -> (Int, Int) { (@election, @number) }
 

@@ -84,66 +84,82 @@ pub State is saved_state.Stored {
   staff_role = Role.secretary.rank()  // The lowest rank for an export that takes `Staff`.
 
   // This runs after every change, whichever mutation, job or sign-up made it. If a rule is broken,
-  // nothing is saved. state.tests breaks each one on purpose.
+  // nothing is saved. Each `proved require` also has `stet prove` show that no mutation breaks it.
   fn rules(before: State, after: State, edit tx: saved_state.Tx) {
-    // A new table won't compile until it's listed here.
-    State { names, monks, upcoming, minutes, elections: _, scrutinies: _, urns: _ } = after
+    // A new table won't compile until it's listed here, so that it isn't left without a rule.
+    State { names: _, monks: _, upcoming: _, elections: _, scrutinies: _, urns: _, minutes: _ } =
+      after
     is_secretary = tx.role >= Role.secretary.rank()
 
-    only_own_name = names.all_changes(before.names, (member_id, _, _) => member_id == tx.user_id)
-    tx.guard_rule("only the secretary can set someone else's name", is_secretary or only_own_name)
+    only_own_name = after.names.all_changes(before.names, (id, _, _) => id == tx.user_id)
+    kept_names =
+      tx.keeps_rule("only the secretary can set someone else's name", is_secretary or only_own_name)
+    proved require kept_names
 
-    roll_is_untouched = monks.all_changes(before.monks, (_, _, _) => false)
-    tx.guard_rule("only the secretary keeps the roll", is_secretary or roll_is_untouched)
-    tx.guard_rule(
-      "only the secretary enters the rules",
-      is_secretary or upcoming == before.upcoming,
-    )
+    same_roll = after.monks.all_changes(before.monks, (_, _, _) => false)
+    kept_roll = tx.keeps_rule("only the secretary keeps the roll", is_secretary or same_roll)
+    proved require kept_roll
 
-    minutes_stay = minutes.all_old_rows(before.minutes, _ => false)
-    tx.guard_rule("a line of the minutes never changes", minutes_stay)
+    same_setup = after.upcoming == before.upcoming
+    kept_setup = tx.keeps_rule("only the secretary enters the rules", is_secretary or same_setup)
+    proved require kept_setup
 
-    reader = private_rows.read_as(urn_owner)
+    may_preside = is_secretary or safeguards.members_do_not_preside(before, after)
+    kept_chair = tx.keeps_rule("only the secretary presides", may_preside)
+    proved require kept_chair
+
     election_rules(before, after, edit tx)
     scrutiny_rules(before, after, edit tx)
-    counting_rules(before, after, edit tx, reader)
+    counting_rules(before, after, edit tx, private_rows.read_as(urn_owner))
   }
 }
 
 fn election_rules(before: State, after: State, edit tx: saved_state.Tx) {
-  tx.guard_rule(
-    "frozen rules and names never change",
-    safeguards.charters_are_frozen(before, after),
-  )
-  tx.guard_rule(
-    "an election that has ended never changes",
-    safeguards.ended_elections_stay(before, after),
-  )
-  may_preside = tx.role >= Role.secretary.rank() or safeguards.members_do_not_preside(before, after)
-  tx.guard_rule("only the secretary presides", may_preside)
+  is_frozen = safeguards.charters_are_frozen(before, after)
+  kept_frozen = tx.keeps_rule("frozen rules and names never change", is_frozen)
+  proved require kept_frozen
+
   is_own_answer = safeguards.elect_answers(before, after, tx.user_id, tx.role)
-  tx.guard_rule("the one elected answers for himself", is_own_answer)
+  kept_answer = tx.keeps_rule("the one elected answers for himself", is_own_answer)
+  proved require kept_answer
+
+  endings_stay = safeguards.ended_elections_stay(before, after)
+  kept_endings = tx.keeps_rule("an election that has ended never changes", endings_stay)
+  proved require kept_endings
+
+  minutes_stay = after.minutes.all_old_rows(before.minutes, _ => false)
+  kept_minutes = tx.keeps_rule("a line of the minutes never changes", minutes_stay)
+  proved require kept_minutes
 }
 
 fn scrutiny_rules(before: State, after: State, edit tx: saved_state.Tx) {
-  tx.guard_rule(
-    "each scrutiny follows from the frozen rules",
-    safeguards.plans_follow_charter(before, after),
-  )
-  tx.guard_rule("a scrutiny never goes back", safeguards.scrutinies_move_forward(before, after))
-  tx.guard_rule(
-    "a scrutiny closes only with its quorum",
-    safeguards.closing_has_quorum(before, after),
-  )
-  votes_once = safeguards.electors_vote_once(before, after, tx.user_id)
-  tx.guard_rule("an elector votes once, in person, while the scrutiny is open", votes_once)
+  is_planned = safeguards.plans_follow_charter(before, after)
+  kept_plans = tx.keeps_rule("each scrutiny follows from the frozen rules", is_planned)
+  proved require kept_plans
+
+  is_in_order = safeguards.scrutinies_move_forward(before, after)
+  kept_order = tx.keeps_rule("a scrutiny never goes back", is_in_order)
+  proved require kept_order
+
+  has_quorum = safeguards.closing_has_quorum(before, after)
+  kept_quorum = tx.keeps_rule("a scrutiny closes only with its quorum", has_quorum)
+  proved require kept_quorum
+
+  once = safeguards.electors_vote_once(before, after, tx.user_id)
+  kept_votes = tx.keeps_rule("an elector votes once, in person, while the scrutiny is open", once)
+  proved require kept_votes
 }
 
 fn counting_rules(before: State, after: State, edit tx: saved_state.Tx, reader: Reader) {
   urns_match = safeguards.urns_match_voters(before, after, reader)
-  tx.guard_rule("the urn has one ballot for each who has voted", urns_match)
+  kept_urns = tx.keeps_rule("the urn has one ballot for each who has voted", urns_match)
+  proved require kept_urns
+
   is_confirmed = safeguards.two_tellers_settle(before, after, tx.user_id)
-  tx.guard_rule("it takes two different tellers to settle a count", is_confirmed)
-  is_true_count = safeguards.announcements_are_true(before, after, reader)
-  tx.guard_rule("what's announced is the urn's count, and its winner", is_true_count)
+  kept_tellers = tx.keeps_rule("it takes two different tellers to settle a count", is_confirmed)
+  proved require kept_tellers
+
+  is_true = safeguards.announcements_are_true(before, after, reader)
+  kept_counts = tx.keeps_rule("what's announced is the urn's count, and its winner", is_true)
+  proved require kept_counts
 }

@@ -19,6 +19,7 @@ pub fn Tally.add(edit self, choice: Choice) {
   require if choice is :name(place) { place < @votes.size }
   claim @ballots() == old @ballots() + 1
   claim @votes.size == old @votes.size
+  claim @blank == old @blank + (if choice is :blank { 1 } else { 0 })
   claim every place, before in old @votes {
     @votes[place] == before + (if choice == :name(place) { 1 } else { 0 })
   }
@@ -31,6 +32,11 @@ pub fn Tally.add(edit self, choice: Choice) {
 
 // Says whether no total is lower than it was.
 pub fn Tally.has_all_of(self, earlier: Tally) -> Bool {
+  claim result
+    == (@votes.size == earlier.votes.size
+      and @blank >= earlier.blank
+      and every place, votes in @votes { votes >= earlier.votes[place] })
+
   if @votes.size != earlier.votes.size or @blank < earlier.blank { return false }
   for place, votes in @votes {
     if votes < earlier.votes[place] { return false }

@@ -51,6 +51,14 @@ fn named(held_in: Election, current: Scrutiny, account: Str, candidate: Str) -> 
 
 // This looks inside the urn, so it mustn't return anything.
 pub fn drop_in_urn(edit db: State, id: ScrutinyId, names: Size, choice: Choice) {
+  spec was = old db.urn(id.key(), private_rows.read_as(urn_owner))
+  claim db.urn(id.key(), private_rows.read_as(urn_owner)) is some(now)
+    and if was is some(earlier) {
+      now.ballots() == earlier.ballots() + 1 and now.has_all_of(earlier)
+    } else {
+      now.ballots() == 1
+    }
+
   var tally = db.urn(id.key(), private_rows.read_as(urn_owner)) else Tally.empty(names)
   tally.add(choice)
   db.urns.put(id.key(), Private(urn_owner, tally))
