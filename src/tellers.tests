@@ -1,6 +1,6 @@
 import tasks
 import test_tabs { css }
-import server/scenarios { anonymous, wait }
+import server/scenarios { anonymous, kill, start, wait }
 import ../share/house_rules { Rules }
 import ../share/majority { Basis }
 import ./house { at_first_scrutiny, room_for, scrutiny_number }
@@ -130,5 +130,21 @@ test "three tellers who confirm at the same moment announce it once" with scenar
       expect replies.count(reply => reply.status() == 200) == 2
       expect abbey.room().results.size == 1 and abbey.sitting().id.number == 2
     })
+  })
+}
+
+test "votes and a first confirmation last through a restart" with scenarios {
+  play(() => {
+    abbey = at_first_scrutiny()
+    abbey.vote(["Bede", ""])
+    kill()
+    start([])
+    expect abbey.anselm.send(abbey.ballot("Bede")) fails e and e.message.contains("already voted")
+    abbey.vote(["Bede", "Bede", "Bede"])
+    abbey.dunstan.send(Server.tellers.confirm(scrutiny_number(1)))
+    kill()
+    start([])
+    abbey.egbert.send(Server.tellers.confirm(scrutiny_number(1)))
+    expect abbey.room().status is :awaiting(elect) and elect.name == "Bede"
   })
 }

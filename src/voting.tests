@@ -120,3 +120,18 @@ test "when everyone votes twice at the same moment, each is counted once" with s
     })
   })
 }
+
+test "a ballot is counted once, even if the server crashes or its disk fails" with scenarios {
+  set_time_limit(3m)
+  play(() => {
+    abbey = at_first_scrutiny()
+    (same_call, ballot) =
+      (abbey.anselm.with_header("idempotency-key", "first"), abbey.ballot("Bede"))
+    _ = simulate(() => same_call.post_call(ballot))
+    same_call.send(ballot)
+    abbey.vote(["", "", "", ""])
+    abbey.confirm()
+    count = abbey.room().results[0].count else never
+    expect (count.lines[0].name, count.lines[0].votes, count.blank) == ("Bede", 1, 4)
+  })
+}
