@@ -3,13 +3,27 @@
 import server/scenarios { Reply, TestClient, anonymous }
 import server/two_worlds
 import ./account { signed_in }
-import ./house { at_first_scrutiny }
+import ./answering
+import ./house { at_first_scrutiny, scrutiny_number }
 import ./main { play }
+import ./presiding
 import ./tellers
 
 // `two_worlds` checks that the secret's owner can tell the worlds apart, and not even a voter can
 // read his vote back. So in one world he signs out of his tablet.
 fn sign_out(tablet: TestClient) -> Reply { tablet.post("/_calls/sign_out", "") }
+
+// `two_worlds` can't make up these calls by itself. Their refusals are compared like any reply.
+fn try_to_settle(outsider: TestClient) {
+  id = scrutiny_number(1)
+  calls = [
+    Server.answering.accept(id),
+    Server.answering.decline(id),
+    Server.presiding.close(id),
+    Server.tellers.object(id, "I doubt it."),
+  ]
+  for call in calls { expect outsider.send(call) fails _ }
+}
 
 test "while a scrutiny is open, neither the secretary nor a teller can tell how a vote went"
     with scenarios {
@@ -25,6 +39,8 @@ test "while a scrutiny is open, neither the secretary nor a teller can tell how 
         sign_out(tablet)
       },
     )
+
+    for outsider in [copy abbey.secretary, copy abbey.dunstan] { try_to_settle(outsider) }
   })
 }
 
@@ -42,6 +58,7 @@ test "until two tellers have confirmed a count, another elector can't tell what 
 
     abbey.vote(["Bede", "", "Bede", "Bede"])
     abbey.dunstan.send(Server.tellers.confirm(abbey.sitting().id))
+    try_to_settle(abbey.bede)
   })
 }
 
@@ -66,5 +83,6 @@ test "once a count is announced, nobody can tell which of two voters chose which
 
     abbey.vote(["Bede", "Bede", ""])
     abbey.confirm()
+    for outsider in [copy abbey.secretary, copy abbey.dunstan] { try_to_settle(outsider) }
   })
 }
