@@ -53,8 +53,8 @@ fn set_up_users(name: Str) -> Customer {
     staff: [copy admin],  // They may see every user's data.
     staff_only: [
       "/_calls/people/*", "/_calls/presiding/*", "/_calls/preparing/setup",
-      "/_calls/preparing/save", "/_calls/roll/add", "/_calls/roll/update", "/_calls/roll/remove",
-      "/_calls/roll/give_account",
+      "/_calls/preparing/save", "/_calls/preparing/discard", "/_calls/roll/add",
+      "/_calls/roll/update", "/_calls/roll/remove", "/_calls/roll/give_account",
     ],
     refused: [(signed_out, "/_calls/account/my_name")],
     leavers: [(leaver, admin.new_call(Server.people.set_disabled(leaver_id, true)))],

@@ -1,5 +1,5 @@
 // Entering the rules for the next election.
-import calls { Edit }
+import calls { Edit, Seen }
 import time
 import server/backend { Now, Staff, User }
 import ../share/house_rules { Rules, Setup }
@@ -17,6 +17,13 @@ export mutation save(_staff: Staff, edit db: State, now: Now, change: Edit<Setup
   saved = change.over(setup_to_edit(db, now))
   db.upcoming = Upcoming { setup: saved }
   saved
+}
+
+export mutation discard(_staff: Staff, edit db: State, now: Now, seen: Seen<Proposal>) {
+  upcoming =
+    db.upcoming else fail calls.invalid("Those rules have already been frozen or discarded.")
+  seen.check_unchanged(Proposal(db, upcoming.setup, now))
+  db.upcoming = none
 }
 
 // A house's rules seldom change, so each election's start as a copy of the last one's.

@@ -85,3 +85,25 @@ test "only the secretary enters rules, and not over a change that he hasn't seen
     expect abbey.secretary.send(saving) fails e and e.code == "changed_elsewhere"
   })
 }
+
+test "the secretary can discard rules that haven't been frozen" with scenarios, test_tabs {
+  play(() => {
+    abbey = founded()
+    abbey.propose()
+    discarding = Server.preparing.discard(Seen.of(abbey.proposal()))
+    expect abbey.bede.send(discarding) fails e and e.kind is :forbidden
+    tab = abbey.secretary.open_tab("/")
+    tab.click("Discard")
+    tab.click("Discard them")
+    expect tab.is_visible("Make up the roll")
+    tab.click("Rules")
+    expect tab.is_visible("The secretary hasn't entered any yet.")
+
+    abbey.propose()
+    abbey.freeze()
+    expect abbey.secretary.send(discarding) fails e and e.message.contains("already been frozen")
+    tab.reload()
+    expect tab.is_visible("These were frozen before the first scrutiny.")
+    expect tab.texts(css("[aria-label=Tellers] li")) == ["Dunstan", "Egbert"]
+  })
+}

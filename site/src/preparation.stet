@@ -3,6 +3,7 @@ import calls
 import icons { Icon }
 import locale
 import widgets/dialog
+import ../../src/preparing
 import ../../src/presiding
 import ../../src/proposal { Proposal }
 import ./rules_sheet { RulesSheet }
@@ -46,6 +47,7 @@ pub view Preparation(proposal: Proposal, is_secretary: Bool) {
       <p>"Rules proposed for the election of {locale.date(proposal.sheet.day, style: :long)}"</p>
     </hgroup>
     if is_secretary {
+      <DiscardButton proposal={proposal}/>
       <a class="button" href="/rules/edit">"Change the rules"</a>
       <FreezeButton proposal={proposal}/>
     }
@@ -78,5 +80,20 @@ view FreezeButton(proposal: Proposal) {
   >
     <Icon name={icons.lock}/>
     "Freeze the rules"
+  </button>
+}
+
+view DiscardButton(proposal: Proposal) {
+  live decision = calls.deciding_on(proposal)
+
+  <button
+    class="ghost"
+    on.click={
+      if await dialog.confirm("Discard these rules?", accept: "Discard them", is_destructive: true) {
+        await Server.preparing.discard(@decision.seen)
+      }
+    }
+  >
+    "Discard"
   </button>
 }
