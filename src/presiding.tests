@@ -48,7 +48,8 @@ test "once frozen, neither the rules nor the names can be changed" with scenario
     }))) fails e and e.message.contains("are frozen")
 
     secretary.send(Server.roll.add(particulars("Odo")))
-    secretary.send(Server.roll.remove(Seen.of(entry_for(secretary, "Bede"))))
+    bede = entry_for(secretary, "Bede")
+    secretary.send(Server.roll.remove(bede.id, Seen.of(bede.particulars)))
     expect secretary.send(Server.people.set_disabled(id_of(secretary, "bede"), true)) fails e
       and e.message.contains("has a part in the election")
     expect abbey.room() == frozen

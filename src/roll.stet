@@ -9,10 +9,17 @@ import ./account_mail
 import ./days
 import ./state { database, Monk, State }
 
-pub data Entry { key id: Text, particulars: Particulars, has_account: Bool }
+pub type Account = missing | invited | active
+
+pub data Entry { key id: Text, particulars: Particulars, account: Account }
 
 fn Entry.new(id: Str, monk: Monk) -> Entry {
-  Entry { id, particulars: monk.particulars, has_account: monk.account is not none }
+  Entry { id, particulars: monk.particulars, account: account_of(monk) }
+}
+
+fn account_of(monk: Monk) -> Account {
+  id = monk.account else return :missing
+  if database.members().get(id)?.invited == true { :invited } else { :active }
 }
 
 fn monk_with_id(db: State, id: Str) -> Monk {
@@ -20,8 +27,9 @@ fn monk_with_id(db: State, id: Str) -> Monk {
 }
 
 // Gives the monks in order of profession, as they sit in choir.
-export query list(_user: User, db: State) -> List<Entry> {
-  db.monks.all()
+export query list(_user: User) -> List<Entry> {
+  database.state().monks
+    .all()
     .map(row => Entry(row.key(), row.value()))
     .sorted_by(entry => entry.particulars.professed.day_number())
 }
@@ -52,10 +60,9 @@ export mutation update(
   particulars
 }
 
-export mutation remove(_staff: Staff, edit db: State, seen: Seen<Entry>) {
-  id = seen.value.id
+export mutation remove(_staff: Staff, edit db: State, id: Text, seen: Seen<Particulars>) {
   monk = db.monks.get(id) else return
-  seen.check_unchanged(Entry(id, monk))
+  seen.check_unchanged(monk.particulars)
   db.monks.remove(id)
 }
 

@@ -1,6 +1,6 @@
 import test_tabs { css }
 import time
-import server/scenarios { TestClient, anonymous, checkpoint }
+import server/scenarios { TestClient, anonymous, becomes_true, checkpoint }
 import ../share/monks { Standing }
 import ./account { mailed_code, signed_in }
 import ./main { play }
@@ -75,7 +75,9 @@ test "the secretary invites a monk, corrects his name, and removes him" with sce
     tab.click("Invite Bead")
     tab.type("His email", "bede@example.com")
     tab.click("Save")
+    expect tab.is_visible("Invited")
     anonymous().send(Server.reset.set_password(mailed_code("bede", since), "a-password"))
+    expect becomes_true(5s, () => not tab.is_visible("Invited"))
 
     tab.click("Change Bead")
     tab.click("Edit")
@@ -112,7 +114,7 @@ test "a monk whose account is disabled is shown as having none" with scenarios {
     _ = enrolled(secretary, particulars("Bede"))
     secretary.send(Server.people.set_disabled(id_of(secretary, "bede"), true))
     bede = entry_for(secretary, "Bede")
-    expect not bede.has_account
+    expect bede.account is :missing
     expect secretary.send(Server.roll.give_account(bede.id, "bede@example.com")) fails e
       and e.message.contains("is disabled")
   })
@@ -130,7 +132,8 @@ test "a brother reads the roll but can't change it, and a visitor can do neither
     change = Edit.of(entry.particulars, particulars("Odo"))
     expect bede.send(Server.roll.add(particulars("Odo"))) fails e and e.kind is :forbidden
     expect bede.send(Server.roll.update(entry.id, change)) fails e and e.kind is :forbidden
-    expect bede.send(Server.roll.remove(Seen.of(entry))) fails e and e.kind is :forbidden
+    expect bede.send(Server.roll.remove(entry.id, Seen.of(entry.particulars))) fails e
+      and e.kind is :forbidden
     expect bede.send(Server.roll.give_account(entry.id, "odo@example.com")) fails e
       and e.kind is :forbidden
     expect anonymous().send(Server.roll.list()) fails e and e.kind is :signed_out

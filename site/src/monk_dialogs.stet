@@ -1,6 +1,7 @@
 // The dialogs in which the secretary keeps the roll.
 import editing { Draft }
 import widgets/dialog { Dialog }
+import widgets/toasts
 import ../../share/monks { Particulars, Standing }
 import ../../src/roll { Entry }
 import ./layout { DialogButtons, Field }
@@ -64,6 +65,7 @@ pub view AccountDialog(entry: Entry, on.close) {
     <form
       on.submit={
         await Server.roll.give_account(entry.id, form)
+        toasts.show("{entry.particulars.name} has an account.", kind: :success)
         on.close()
       }
     >

@@ -89,7 +89,11 @@ view DiscardButton(proposal: Proposal) {
   <button
     class="ghost"
     on.click={
-      if await dialog.confirm("Discard these rules?", accept: "Discard them", is_destructive: true) {
+      if await dialog.confirm(
+        "Discard these rules?",
+        accept: "Discard them",
+        is_destructive: true,
+      ) {
         await Server.preparing.discard(@decision.seen)
       }
     }

@@ -33,7 +33,11 @@ fn Line.new(entry: Entry) -> Line {
     professed: monk.professed,
     born: monk.born,
     priest: if monk.is_priest { "Yes" } else { "No" },
-    account: if entry.has_account { "Yes" } else { "No" },
+    account: match entry.account {
+      :missing => "None"
+      :invited => "Invited"
+      :active => "Yes"
+    },
   }
 }
 
@@ -70,7 +74,7 @@ view RollScreen() at "/roll" in Shell {
       match field {
         "professed" => "{locale.date(line.professed)}"
         "born" => "{locale.date(line.born)}"
-        "account" if @is_secretary and line.account == "No" => <button
+        "account" if @is_secretary and entry_with_id(line.id)?.account is some(:missing) => <button
           class="small"
           aria-label="Invite {line.name}"
           on.click={@open_dialog = :inviting(line.id)}
@@ -102,12 +106,15 @@ view RollScreen() at "/roll" in Shell {
 
 view MonkMenu(entry: Entry, on.edit, on.invite) {
   live name = entry.particulars.name
-  live decision = calls.deciding_on(entry)
+  live decision = calls.deciding_on(entry.particulars)
 
   <Menu class="ghost icon" aria-label="Change {@name}">
     view label() { <Icon name={icons.ellipsis}/> }
     <MenuItem on.click={on.edit()}>"Edit"</MenuItem>
-    if entry.has_account {
+    if entry.account is :invited {
+      <MenuItem on.click={on.invite()}>"Invite him again"</MenuItem>
+    }
+    if entry.account is :active {
       <MenuItem on.click={on.invite()}>"Change his account"</MenuItem>
     }
     <MenuItem
@@ -119,7 +126,7 @@ view MonkMenu(entry: Entry, on.edit, on.invite) {
           accept: "Remove",
           is_destructive: true,
         ) {
-          await Server.roll.remove(@decision.seen)
+          await Server.roll.remove(entry.id, @decision.seen)
         }
       }
     >
