@@ -14,10 +14,11 @@ h2 small { font-weight: 400 }
 .brand { font-family: var(--font-heading); font-size: 1.3rem }
 .my-name { max-width: 40vw; overflow: hidden; text-overflow: ellipsis; white-space: nowrap }
 
+.list small { white-space: normal }
 .slim { max-width: 30rem }
-.pair { display: grid; grid-template-columns: repeat(auto-fit, minmax(10rem, 1fr)); gap: 1rem; align-items: start }
+.pair { display: grid; grid-template-columns: repeat(auto-fit, minmax(12rem, 1fr)); gap: 1rem; align-items: start }
 
-.porch { padding-block: 10vh 2rem }
+.porch { padding-block: 4rem 2rem }
 .sign-in { width: 100%; max-width: 24rem; margin-inline: auto }
 .sign-in hgroup { display: grid; justify-items: center; text-align: center }
 .sign-in hgroup svg { width: 2.5rem; height: 2.5rem; color: var(--primary-text) }
@@ -46,6 +47,8 @@ fieldset[name=code] { display: contents }
 .ineligible small { display: block }
 @media (max-width: 50rem) {
   .rules-form > section { grid-template-columns: minmax(0, 1fr) }
+  .round-row { grid-template-columns: auto 1fr }
+  .round-row .numeral { grid-row: span 2 }
 }
 
 /* The chapter room */
@@ -56,7 +59,8 @@ fieldset[name=code] { display: contents }
 .closing { padding-top: 1rem; border-top: 1px solid var(--border) }
 .notice { display: grid; justify-items: center; gap: .5rem; padding: 2rem 1rem; text-align: center }
 .notice > svg { width: 2.5rem; height: 2.5rem; color: var(--primary-text); stroke-width: 1.25 }
-.notice h3 { font-size: 1.25rem }
+.notice > * { margin: 0 }
+.terms p { margin: 0 }
 @media (max-width: 55rem) {
   .chapter { grid-template-columns: minmax(0, 1fr) }
 }
@@ -91,7 +95,7 @@ fieldset[name=code] { display: contents }
 .result > header { display: grid; justify-content: start; gap: 0 }
 .count { display: grid; gap: .25rem }
 .count p { font-size: .875rem }
-.bars { display: grid; grid-template-columns: minmax(0, 1fr) minmax(0, 1fr) 3ch; column-gap: .75rem; margin-bottom: .5rem; padding: 0; list-style: none }
+.bars { display: grid; grid-template-columns: minmax(9.5rem, 1fr) minmax(0, 1fr) 3ch; column-gap: .75rem; margin-bottom: .5rem; padding: 0; list-style: none }
 .bars li { display: grid; grid-column: 1 / -1; grid-template-columns: subgrid; align-items: center; min-height: 2rem; line-height: 1.2 }
 .bars .name { padding-block: .25rem; overflow-wrap: anywhere }
 .bars .votes { text-align: end; font-weight: 600; font-variant-numeric: tabular-nums }
@@ -107,6 +111,7 @@ fieldset[name=code] { display: contents }
 .proclamation { display: grid; justify-items: center; gap: .75rem; padding: 3rem 1.5rem; text-align: center; outline: 1px solid var(--border); outline-offset: -.6rem; overflow-wrap: anywhere }
 .proclamation > svg { width: 3rem; height: 3rem; color: var(--primary-text); stroke-width: 1.25 }
 .proclamation h2 { font-size: clamp(1.75rem, 5vw, 2.75rem); color: var(--primary-text) }
+.proclamation > * { margin: 0 }
 .proclamation p { font: 1.125rem var(--font-heading) }
 
 /* The record */

@@ -47,6 +47,8 @@ test "the field narrows to a runoff, whose winner accepts" with scenarios, test_
     tab.click("Accept")
     wait(2s)
     expect other.texts(css(".proclamation h2")) == ["Bede"] and other.is_visible("Habemus abbatem")
+    other.click("Read the record")
+    expect other.is_visible("Bede was elected, and accepted.")
   })
 }
 

@@ -28,7 +28,7 @@ test "a count is shown to the tellers, and to the house once two have confirmed 
     second.click("Confirm the count")
     wait(2s)
     expect stall.texts(css(".result .votes")) == ["3", "1", "1"]
-    expect stall.is_visible("5 of 5 voted. Two thirds of 5 takes 4 votes.")
+    expect stall.is_visible("5 of 5 voted. Two thirds of 5 takes 4 votes, where the line is.")
     expect stall.is_visible("Nobody is elected") and stall.is_visible("No votes for Bede, Egbert.")
     expect stall.is_visible("Confirmed by Dunstan and Egbert")
     expect stall.attribute(css(".bars li:first-child .fill"), "style")?.contains("60%") == true

@@ -54,11 +54,11 @@ view ElectionRoom(shown: Room, is_secretary: Bool) {
       if @fresh is some(past) { <ResultCard past={past}/> } else { <Choir sitting={sitting}/> }
     </div>
     :awaiting(elect) => <ElectPanel elect={elect} key={elect.won.number}/>
-    :ended(outcome) => <OutcomePanel outcome={outcome}/>
+    :ended(outcome) => <OutcomePanel outcome={outcome} election={shown.id}/>
   }
   if not @earlier.is_empty() {
     <section>
-      <h2>"The scrutinies so far"</h2>
+      <h2>"Results"</h2>
       <div class="results">
         for past in @earlier { <ResultCard past={past}/> }
       </div>

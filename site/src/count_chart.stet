@@ -46,7 +46,7 @@ fn arithmetic(count: Count) -> Text {
     return "{turnout} The rule was: {count.majority.label.lower_ascii()}."
   }
 
-  "{turnout} {count.majority.label} of {count.out_of} takes {count.needed.with_noun("vote", "votes")}."
+  "{turnout} {count.majority.label} of {count.out_of} takes {count.needed.with_noun("vote", "votes")}, where the line is."
 }
 
 pub fn verdict(count: Count) -> Text {

@@ -53,7 +53,7 @@ view Question(elect: Elect, yes: Str, no: Str, children: view()) {
   </div>
 }
 
-pub view OutcomePanel(outcome: Outcome) {
+pub view OutcomePanel(outcome: Outcome, election: Int) {
   <div class="card proclamation">
     match outcome {
       :accepted(abbot) => {
@@ -71,5 +71,6 @@ pub view OutcomePanel(outcome: Outcome) {
         <p>{reason}</p>
       }
     }
+    <a href="/records/{election}">"Read the record"</a>
   </div>
 }

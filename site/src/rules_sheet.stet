@@ -7,7 +7,7 @@ pub view RulesSheet(sheet: Sheet, ineligible: List<Ineligible> = []) {
 
   <div class="columns">
     <section>
-      <h2>"The scrutinies"</h2>
+      <h2>"What each scrutiny needs"</h2>
       <ol class="list rounds">
         for i, round in @rules.rounds key i {
           <RoundLine
