@@ -67,11 +67,17 @@ pub const canon_119: List<Round> = [
 ]
 
 // `step` counts from 0. The last rule is repeated until someone is elected.
-pub fn Rules.round(self, step: Size) -> Round { @rounds[min(step, @rounds.size - 1)] }
+pub fn Rules.round(self, step: Size) -> Round {
+  claim result == (@rounds.get(step) else @rounds[@rounds.size - 1])
+
+  @rounds[min(step, @rounds.size - 1)]
+}
 
 // Returns how many have to vote before the secretary may close a scrutiny.
 pub fn Quorum.ballots_needed(self, voters: Size) -> Int {
   claim result >= fewest_ballots and 2 * result > voters
+  claim if self is :two_thirds { 3 * result >= 2 * voters }
+  claim if self is :everyone { result >= voters }
   claim if voters >= fewest_ballots { result <= voters }
 
   share = match self {

@@ -19,5 +19,7 @@ pub fn Election.involves(self, account: Str) -> Bool {
 }
 
 pub fn Election.has_teller(self, account: Str) -> Bool {
+  claim result == any teller in @tellers { teller.account == account }
+
   @tellers.any(teller => teller.account == account)
 }

@@ -18,19 +18,36 @@ pub type Stage = ready | open | counting(Review) | announced(Announcement) | set
 pub data Scrutiny { plan: Plan, stage: Stage = :ready, voted: List<Text> = [] }
 
 pub fn Scrutiny.calls_on(self, account: Str) -> Bool {
+  claim result == any voter in @plan.voters { voter.account == account }
+
   @plan.voters.any(voter => voter.account == account)
 }
 
 pub fn Scrutiny.has_every_vote(self) -> Bool {
+  claim result == every voter in @plan.voters { @voted.has(voter.account) }
+
   @plan.voters.all(voter => @voted.has(voter.account))
 }
 
 // Returns the place of the name that this count would elect.
 pub fn Scrutiny.winner_by(self, tally: Tally, basis: Basis) -> Size? {
+  // The rule about announcements calls this too, so only these claims would notice a mistake in it.
+  spec out_of = tally.out_of(basis, @plan.voters.size)
+  claim if result is some(place) { @plan.majority.is_reached(tally.votes[place], out_of) }
+  claim every place, votes in tally.votes {
+    if @plan.majority.is_a_share and @plan.majority.is_reached(votes, out_of) { result == place }
+  }
+
   tally.winner(@plan.majority, tally.out_of(basis, @plan.voters.size))
 }
 
 pub fn Scrutiny.elected(self) -> Candidate? {
+  claim if @stage is :announced(announced) and announced.winner is some(place) {
+    result == @plan.field.get(place)
+  } else {
+    result is none
+  }
+
   :announced(announcement) = @stage else return none
   @plan.field[try announcement.winner]
 }
