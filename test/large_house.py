@@ -1,0 +1,119 @@
+#!/usr/bin/env python3
+# Elects an abbot in a house of 60 through the built server. Every elector sends his ballot twice at
+# once, and the server is killed before the count. Its log must never say whom anyone chose.
+import concurrent.futures, json, os, re, subprocess, tempfile, time
+import urllib.error, urllib.request, uuid
+
+SIZE = 60
+PASSWORD = "a-long-password"
+FIRST = {"election": 1, "number": 1}
+folder = tempfile.TemporaryDirectory()
+log_path = os.path.join(folder.name, "log")
+
+
+def log():
+    with open(log_path) as file:
+        return file.read()
+
+
+def wait_for(find):
+    deadline = time.monotonic() + 60
+    while not (found := find()):
+        assert time.monotonic() < deadline, "timed out:\n" + log()[-2000:]
+        time.sleep(0.02)
+    return found
+
+
+def start(times_started):
+    settings = {
+        "DATA": os.path.join(folder.name, "data"),
+        "ADMIN_EMAIL": "secretary@example.com",
+        "ADMIN_PASSWORD": PASSWORD,
+        "SMTP": "log",
+    }
+    with open(log_path, "a") as output:
+        server = subprocess.Popen(
+            [os.environ["PROGRAM"]], env=os.environ | settings, stdout=output, stderr=output
+        )
+    wait_for(lambda: log().count("listening on") >= times_started)
+    return server
+
+
+class Person:
+    def __init__(self):
+        self.browser = urllib.request.build_opener(
+            urllib.request.ProxyHandler({}), urllib.request.HTTPCookieProcessor()
+        )
+
+    def call(self, path, **arguments):
+        url = os.environ["URL"]
+        headers = {"content-type": "application/json", "origin": url, "idempotency-key": str(uuid.uuid4())}
+        request = urllib.request.Request(f"{url}/_calls/{path}", json.dumps(arguments).encode(), headers)
+        try:
+            with self.browser.open(request, timeout=60) as reply:
+                return json.loads(reply.read() or "null")
+        except urllib.error.HTTPError as refusal:
+            raise RuntimeError(f"{path}: {refusal.read().decode()}") from None
+
+
+def signed_in(email):
+    person = Person()
+    person.call("account/sign_in", email=email, password=PASSWORD)
+    return person
+
+
+def enroll(secretary):
+    for i in range(SIZE):
+        monk = {"name": f"Monk {i}", "born": "1960-01-01", "professed": "1990-01-01", "is_priest": True}
+        secretary.call("roll/add", particulars=monk)
+    ids = [entry["id"] for entry in secretary.call("roll/list")]
+    monks = []
+    for i, monk_id in enumerate(ids):
+        secretary.call("roll/give_account", id=monk_id, email=f"monk{i}@example.com")
+        codes = wait_for(lambda: re.findall(r"/reset#([\w.-]+)", log())[i:])
+        Person().call("reset/set_password", code=codes[0], password=PASSWORD)
+        monks.append(signed_in(f"monk{i}@example.com"))
+    return ids, monks
+
+
+def open_first_scrutiny(secretary, tellers):
+    setup = secretary.call("preparing/setup")
+    secretary.call("preparing/save", change={"was": setup, "now": setup | {"tellers": tellers}})
+    secretary.call("presiding/freeze", seen=secretary.call("preparing/proposed"))
+    secretary.call("presiding/open", id=FIRST)
+
+
+def is_cast(monk, candidate):
+    try:
+        monk.call("voting/cast", id=FIRST, candidate=candidate)
+        return True
+    except RuntimeError as refusal:
+        assert "already voted" in str(refusal), refusal
+        return False
+
+
+server = start(1)
+try:
+    secretary = signed_in("secretary@example.com")
+    ids, monks = enroll(secretary)
+    open_first_scrutiny(secretary, ids[:2])
+
+    # Exactly two thirds choose the last monk, and the rest choose the first.
+    choices = [ids[-1]] * 40 + [ids[0]] * 20
+    before_voting = len(log())
+    with concurrent.futures.ThreadPoolExecutor(16) as pool:
+        cast = pool.map(lambda n: is_cast(monks[n // 2], choices[n // 2]), range(2 * SIZE))
+        assert sum(cast) == SIZE
+
+    server.kill()
+    server.wait()
+    server = start(2)
+    for teller in monks[:2]:
+        teller.call("tellers/confirm", id=FIRST)
+    count = secretary.call("records/one", id=1)["results"][0]["count"]
+    assert count["lines"][:2] == [{"name": "Monk 59", "votes": 40}, {"name": "Monk 0", "votes": 20}], count
+    assert (count["needed"], count["winner"]) == (40, "Monk 59"), count
+    assert not any(choice in log()[before_voting:] for choice in choices)
+finally:
+    server.kill()
+    server.wait()
