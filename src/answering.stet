@@ -1,7 +1,6 @@
 // The one who has been elected accepts or declines.
 import server/backend { Tx, User }
 import ./access
-import ./account
 import ./charter { Candidate }
 import ./election { Election, ScrutinyId }
 import ./minutes
@@ -28,11 +27,9 @@ export mutation decline(_user: User, edit db: State, edit tx: Tx, id: ScrutinyId
 }
 
 fn record_answer(edit db: State, tx: Tx, id: ScrutinyId, elect: Candidate, answer: Str) {
-  witness = if elect.account is none {
-    ", as {account.name_of(db, tx.user_id)} recorded"
+  if elect.account is none {
+    minutes.record_act(edit db, tx, id.election, "recorded that {elect.name} {answer}.")
   } else {
-    ""
+    minutes.record(edit db, tx, id.election, "{elect.name} {answer}.")
   }
-
-  minutes.record(edit db, tx, id.election, "{elect.name} {answer}{witness}.")
 }

@@ -107,3 +107,18 @@ test "the secretary can discard rules that haven't been frozen" with scenarios, 
     expect tab.texts(css("[aria-label=Tellers] li")) == ["Dunstan", "Egbert"]
   })
 }
+
+test "of those who were professed together, the older is senior, and then the first enrolled"
+    with scenarios {
+  play(() => {
+    abbey = founded()
+    for (name, born) in [("Paul", "1962-01-01"), ("Odo", "1962-01-01"), ("Remi", "1961-01-01")] {
+      abbey.secretary.send(
+        Server.roll.add(particulars(name, born, "1980-01-01", standing: :not_voting))
+      )
+    }
+
+    abbey.propose()
+    expect abbey.proposal().sheet.eligible[..4] == ["Remi", "Paul", "Odo", "Anselm"]
+  })
+}

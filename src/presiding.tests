@@ -132,3 +132,20 @@ test "only the secretary opens a scrutiny, once, and not before its day" with sc
       and e.kind is :not_found
   })
 }
+
+test "an eligible monk's invitation can't be withdrawn until the election has ended"
+    with scenarios {
+  play(() => {
+    abbey = founded()
+    abbey.secretary.send(Server.roll.give_account(abbey.id_of("Wilfrid"), "wilfrid@example.com"))
+    abbey.propose(rules: Rules { other_houses: true })
+    abbey.freeze()
+    withdrawing = Server.people.withdraw(id_of(abbey.secretary, "wilfrid"))
+    expect abbey.secretary.send(withdrawing) fails e and e.message.contains("has a part")
+
+    progress = Seen.of(Progress { election: 1, results: 0 })
+    abbey.secretary.send(Server.presiding.dissolve(progress, "The notice was sent late."))
+    abbey.secretary.send(withdrawing)
+    expect entry_for(abbey.secretary, "Wilfrid").account is :missing
+  })
+}

@@ -1,5 +1,5 @@
 import test_tabs { css }
-import server/scenarios { anonymous }
+import server/scenarios { anonymous, wait }
 import ../share/house_rules { Rules }
 import ./answering
 import ./house { at_first_scrutiny, founded, scrutiny_number }
@@ -67,5 +67,25 @@ test "there's no record before an election, or for a visitor" with scenarios, te
     tab.visit("/records/1")
     expect tab.is_visible("There's no such election.")
     expect anonymous().send(Server.records.list()) fails e and e.kind is :signed_out
+  })
+}
+
+test "each election has its own record, and the latest is listed first" with scenarios, test_tabs {
+  play(() => {
+    abbey = at_first_scrutiny(rules: Rules { other_houses: true })
+    tab = abbey.bede.open_tab("/records/1")
+    abbey.vote(["Wilfrid", "Wilfrid", "Wilfrid", "Wilfrid", "Bede"])
+    abbey.confirm()
+    abbey.secretary.send(Server.answering.accept(scrutiny_number(1)))
+    abbey.propose(on: "2027-04-05")
+    abbey.freeze()
+
+    wait(2s)
+    expect tab.texts(css("tbody td"))[..4] == ["Wilfrid", "4", "Bede", "1"]
+    expect tab.texts(css(".minutes p")).last() == "The secretary recorded that Wilfrid accepted."
+    tab.click("Records")
+    expect tab.texts(css("main li a")) == ["Under way", "Wilfrid was elected, and accepted"]
+    tab.click("Under way")
+    expect tab.is_visible("Wearmouth Abbey, April 5, 2027") and tab.count(css("tbody td")) == 0
   })
 }

@@ -148,3 +148,17 @@ test "votes and a first confirmation last through a restart" with scenarios {
     expect abbey.room().status is :awaiting(elect) and elect.name == "Bede"
   })
 }
+
+test "with a voter absent and a ballot blank, each figure is of the right whole"
+    with scenarios, test_tabs {
+  play(() => {
+    abbey = at_first_scrutiny(rules: Rules { basis: :named_ballots })
+    abbey.vote(["Cuthbert", "Cuthbert", "Anselm", ""])
+    abbey.secretary.send(Server.presiding.close(scrutiny_number(1)))
+    tab = abbey.egbert.open_tab("/")
+    expect tab.has_text(css(".desk"), "The urn holds 4 ballots, and 4 in the choir")
+    expect tab.is_visible("4 of 5 voted. Two thirds of 3 takes 2 votes, where the line is.")
+    expect tab.texts(css(".winner .name")) == ["Cuthbert"]
+    expect tab.attribute(css(".winner .fill"), "style")?.contains("40%") == true
+  })
+}

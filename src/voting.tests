@@ -1,7 +1,7 @@
 import tasks
 import test_tabs { css }
 import server/scenarios { anonymous, wait }
-import ../share/house_rules { Rules }
+import ../share/house_rules { Round, Rules }
 import ./house { at_first_scrutiny, founded, scrutiny_number }
 import ./main { play }
 import ./presiding
@@ -133,5 +133,20 @@ test "a ballot is counted once, even if the server crashes or its disk fails" wi
     abbey.confirm()
     count = abbey.room().results[0].count else never
     expect (count.lines[0].name, count.lines[0].votes, count.blank) == ("Bede", 1, 4)
+  })
+}
+
+test "in a runoff, the majority and the quorum leave out the two who stand aside"
+    with scenarios, test_tabs {
+  play(() => {
+    rounds = [Round { majority: :two_thirds }, Round { majority: :two_thirds, narrowing: :two }]
+    abbey = at_first_scrutiny(rules: Rules { rounds })
+    abbey.vote(["Egbert", "Egbert", "Bede", "Bede", ""])
+    abbey.confirm()
+    abbey.vote(["Bede"])
+    office = abbey.secretary.open_tab("/")
+    expect office.has_text(css(".terms"), "That's 2 votes")
+      and office.is_visible("1 of 3 have voted")
+    expect office.has_text(css(".closing"), "The quorum is 3.")
   })
 }
