@@ -4,14 +4,14 @@
 1. **What happens after a refusal?** The brief says only that voting resumes. Here it starts again from the rule of the first scrutiny, with every eligible name except those who have declined. Some houses may prefer to go on from where they were.
 2. **Who may stop an election?** Something has to, if the one elected dies or can't be reached. Here the secretary may dissolve it at any time, with a reason that stays in the minutes. That could be misused against a result, so a house may want a second signature.
 3. **What if a teller won't confirm?** Here one teller can't block a count, and two who object set it aside. If two disagree, one changes his mind or the secretary appoints another.
-4. **Is a count that gives itself away acceptable?** If a scrutiny is unanimous, everyone knows how each voter voted, as they would on paper. Here such a count is announced like any other.
+4. **Is a count that gives itself away acceptable?** If a scrutiny is unanimous, everyone knows how each voter voted, as they would on paper. The same goes for a man who gets every vote but one, where nobody may vote for himself. Here such a count is announced like any other.
 
 ## Rules that must always hold
 
 ### Who may see and do what
-- **A visitor** sees only the sign-in form. Nobody gets an account without the secretary's invitation.
+- **A visitor** can only sign in or choose a password. Nobody gets an account without the secretary's invitation.
 - **Anyone with an account** sees the roll, the rules, who has voted so far, every announced result and the minutes.
-- **The secretary** keeps the roll and the accounts, enters and freezes the rules, appoints tellers, opens and closes scrutinies, and may dissolve an election. He sees no count before the others do, and votes only if he's an elector.
+- **The secretary** keeps the roll and the accounts, enters and freezes the rules, appoints tellers, opens and closes scrutinies, and may dissolve an election. He votes only if he's an elector, and sees a count early only if he's a teller.
 - **An elector** votes in each scrutiny that he's called to.
 - **A teller** is an elector who also sees a count once its scrutiny has closed, and confirms it or objects to it.
 - **The one elected** accepts or declines. The secretary records the answer only for someone who has no account.
@@ -28,6 +28,7 @@
 - An election that has ended never changes, and nor does a line of the minutes.
 
 ## Other rules
+- The electors are the monks whose standing on the roll is Elector. One who is in chapter but not voting may still be chosen, and one in temporary vows may not.
 - Only one election is under way at a time. The next one's rules start as a copy of the last one's.
 - Ages and years of profession are whole years on the day of the election. Someone born on 29 February turns a year older on 1 March in a common year.
 - The rules can't be frozen for a day that has passed, and no scrutiny opens before that day. The server has no time zone, so a day counts while it's that day anywhere on Earth.
@@ -38,6 +39,7 @@
 - Only a name that got a vote can be a leader. If fewer than two did, the field stays as it was.
 - Seniority settles a tie for the last place among the leaders. It goes by profession or by age, as the rules say, then by the other, and then by who was put on the roll first.
 - If the rules say so, the last two in a narrowed field don't vote, unless that would leave fewer than three voters.
+- A teller can change his verdict until the count is settled. An objection needs a reason, which goes in the minutes.
 - A count that's set aside is never announced, and its scrutiny is held again under the same rule.
 - If everyone eligible declines, the election ends with no abbot.
 - During an election tellers can be added but not removed, and the account of an elector or an eligible name can't be disabled or withdrawn.

@@ -12,7 +12,7 @@ pub type Reason = election.Reason
 export mutation confirm(_user: User, edit db: State, edit tx: Tx, id: ScrutinyId) {
   (held_in, found) = access.scrutiny(db, id)
   teller = access.teller(held_in, tx.user_id)
-  _ = found.review()
+  _ = found.review()  // This says why, if there's no count to confirm.
   tally = access.unannounced_count(db, tx.user_id, id) else panic("a closed urn has ballots in it")
   var current = found
   current.confirm(tx.user_id, tally, held_in.charter.rules.basis)

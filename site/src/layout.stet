@@ -67,6 +67,7 @@ fn current(section: Str) -> Literal? {
 // the div.
 pub view Field(label: Str, ...input) {<div><label>{label} <input .../></label></div>}
 
+// Cancel is inside the form, so that it can't be pressed while a save is on its way.
 pub view DialogButtons(accept: Str = "Save", on.cancel) {
   <footer>
     <button type="button" on.click={on.cancel()}>"Cancel"</button>
