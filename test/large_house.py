@@ -19,7 +19,7 @@ def log():
 def wait_for(find):
     deadline = time.monotonic() + 60
     while not (found := find()):
-        assert time.monotonic() < deadline, "timed out:\n" + log()[-2000:]
+        assert time.monotonic() < deadline, "timed out"
         time.sleep(0.02)
     return found
 
@@ -62,6 +62,13 @@ def signed_in(email):
     return person
 
 
+# A mail may be sent twice, and the log may be read halfway through a line. So this goes by the
+# address, and waits for the link's closing quote.
+def mailed_code(email):
+    link = re.compile(rf'to "{re.escape(email)}".*?/reset#(\w+)"', re.DOTALL)
+    return wait_for(lambda: link.search(log())).group(1)
+
+
 def enroll(secretary):
     for i in range(SIZE):
         monk = {"name": f"Monk {i}", "born": "1960-01-01", "professed": "1990-01-01", "is_priest": True}
@@ -69,10 +76,10 @@ def enroll(secretary):
     ids = [entry["id"] for entry in secretary.call("roll/list")]
     monks = []
     for i, monk_id in enumerate(ids):
-        secretary.call("roll/give_account", id=monk_id, email=f"monk{i}@example.com")
-        codes = wait_for(lambda: re.findall(r"/reset#([\w.-]+)", log())[i:])
-        Person().call("reset/set_password", code=codes[0], password=PASSWORD)
-        monks.append(signed_in(f"monk{i}@example.com"))
+        email = f"monk{i}@example.com"
+        secretary.call("roll/give_account", id=monk_id, email=email)
+        Person().call("reset/set_password", code=mailed_code(email), password=PASSWORD)
+        monks.append(signed_in(email))
     return ids, monks
 
 
@@ -114,6 +121,9 @@ try:
     assert count["lines"][:2] == [{"name": "Monk 59", "votes": 40}, {"name": "Monk 0", "votes": 20}], count
     assert (count["needed"], count["winner"]) == (40, "Monk 59"), count
     assert not any(choice in log()[before_voting:] for choice in choices)
+except Exception:
+    print(log()[-4000:])
+    raise
 finally:
     server.kill()
     server.wait()
