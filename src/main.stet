@@ -26,6 +26,10 @@ claim never uses private_rows.read_as except [
   state.State.rules,
 ]
 
+// Nothing else can fill an urn, so `cast`'s claims cover every ballot.
+claim never uses private_rows.Private.new except [voting.drop_in_urn]
+claim never uses voting.drop_in_urn except [voting.cast]
+
 fn main() {
   system.private_file_modes()  // so that this machine's other users can't read what it saves
   host = settings.host("HOST") else "127.0.0.1"

@@ -11,6 +11,27 @@ import ./tally { Choice, Tally }
 
 // `candidate` is an id on the roll, or none for a blank ballot.
 export mutation cast(_user: User, edit db: State, edit tx: Tx, id: ScrutinyId, candidate: Text?) {
+  spec key = id.key()
+
+  // An elector who is called can always cast a ballot that the rules allow, and nobody else can.
+  claim succeeds
+    == old (db.elections.row(id.election) is some(held)
+      and held.ending is none
+      and db.scrutinies.row(key) is some(called)
+      and may_cast(held, called, tx.user_id, candidate))
+
+  // It goes to the name that he chose, in that scrutiny's urn, and he's marked as having voted.
+  claim if succeeds {
+    old db.scrutinies.row(key) is some(called)
+      and db.scrutinies.row(key)?.voted == called.voted + [Text(old tx.user_id)]
+      and db.urns.differs_only_at(old db.urns, key)
+      and blanks_in(db, key) == blanks_in(old db, key) + Int(candidate is none)
+      and every place in 0..called.plan.field.size {
+        votes_in(db, key, place)
+          == votes_in(old db, key, place) + Int(is_chosen(called, place, candidate))
+      }
+  }
+
   (held_in, found) = access.scrutiny(db, id)
   var current = found
   current.mark_voted(tx.user_id)
@@ -30,6 +51,29 @@ export mutation cast(_user: User, edit db: State, edit tx: Tx, id: ScrutinyId, c
       "Scrutiny {id.number} closed, since everyone had voted.",
     )
   }
+}
+
+spec fn may_cast(held: Election, called: Scrutiny, account: Str, candidate: Text?) -> Bool {
+  called.stage is :open
+    and not called.voted.has(account)
+    and (any voter in called.plan.voters { voter.account == account })
+    and (candidate is none or any place, name in called.plan.field {
+      is_chosen(called, place, candidate)
+        and (held.charter.rules.may_vote_for_self or name.account != account)
+    })
+}
+
+// A ballot lists each monk once. If one were listed twice, only the first would get his vote.
+spec fn is_chosen(called: Scrutiny, place: Int, candidate: Text?) -> Bool {
+  called.plan.field.find_where(name => name.id == candidate) == place
+}
+
+spec fn votes_in(db: State, key: (Int, Int), place: Int) -> Int {
+  db.urn(key, private_rows.read_as(urn_owner))?.votes.get(place) else 0
+}
+
+spec fn blanks_in(db: State, key: (Int, Int)) -> Int {
+  db.urn(key, private_rows.read_as(urn_owner))?.blank else 0
 }
 
 fn named(held_in: Election, current: Scrutiny, account: Str, candidate: Str) -> Choice {

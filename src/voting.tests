@@ -31,6 +31,24 @@ test "an elector votes, and his screen keeps no trace of his choice" with scenar
   })
 }
 
+test "each ballot is counted for the name that was ticked on the page" with scenarios, test_tabs {
+  play(() => {
+    abbey = at_first_scrutiny()
+    for i, ticked in ["Egbert", "Egbert", "A blank ballot", "Egbert", "Bede"] {
+      tab = abbey.electors()[i].open_tab("/")
+      tab.click(ticked)
+      tab.click("Cast my ballot")
+      tab.click("Put it in the urn")
+    }
+
+    abbey.confirm()
+    count = abbey.room().results[0].count else never
+    expect count.lines.map(line => "{line.name} {line.votes}")
+      == ["Egbert 3", "Bede 1", "Anselm 0", "Cuthbert 0"]
+    expect count.blank == 1
+  })
+}
+
 test "a choice that wasn't cast isn't kept on the device" with scenarios, test_tabs {
   play(() => {
     tab = at_first_scrutiny().bede.open_tab("/")
