@@ -38,7 +38,32 @@ pub fn Scrutiny.winner_by(self, tally: Tally, basis: Basis) -> Size? {
     if @plan.majority.is_a_share and @plan.majority.is_reached(votes, out_of) { result == place }
   }
 
+  // Under every majority, the result is the one name that the count elects, or none if there's
+  // none.
+  claim if result is some(place) { place < tally.votes.size }
+  claim every place in 0..tally.votes.size { (result == place) == @elects(tally, basis, place) }
+
   tally.winner(@plan.majority, tally.out_of(basis, @plan.voters.size))
+}
+
+// A name is elected if it has the majority, and is ahead of every other. Only one rule breaks a
+// tie, and gives it to the name that's higher on the ballot.
+pub spec fn Scrutiny.elects(self, tally: Tally, basis: Basis, place: Int) -> Bool {
+  own = tally.votes.get(place) else return false
+  @plan.majority.is_reached(own, @whole(tally, basis)) and every rival, theirs in tally.votes {
+    rival == place
+      or theirs < own
+      or (theirs == own and @plan.majority is :most_votes_or_senior and place < rival)
+  }
+}
+
+// What the majority is a share of.
+pub spec fn Scrutiny.whole(self, tally: Tally, basis: Basis) -> Int {
+  match basis {
+    :ballots => tally.votes.sum() + tally.blank
+    :named_ballots => tally.votes.sum()
+    :voters => @plan.voters.size
+  }
 }
 
 pub fn Scrutiny.elected(self) -> Candidate? {
@@ -108,6 +133,12 @@ pub fn Scrutiny.close(edit self, quorum: Quorum) {
 
 // A teller who had objected takes that back by confirming.
 pub fn Scrutiny.confirm(edit self, teller: Str, tally: Tally, basis: Basis) {
+  // No teller is turned away from a count that he hasn't confirmed, and the second announces it.
+  claim succeeds == old (@stage is :counting(so_far) and so_far.confirmed_by != teller)
+  claim if succeeds {
+    (@stage is :announced(_)) == old (@stage is :counting(Review { confirmed_by: some(_), .. }))
+  }
+
   review = @review()
   if review.confirmed_by == teller {
     fail calls.invalid("You have already confirmed this count. A second teller has to as well.")

@@ -62,3 +62,12 @@ test "a teller who changes his mind is counted only on his new side" {
   other.object("e")
   expect other.stage == :counting(Review { confirmed_by: "d", objected_by: "e" })
 }
+
+test "where the most votes elect, it takes the most, and only one rule breaks a tie" {
+  var plain = closed(), by_seniority = closed()
+  plain.plan.majority = :most_votes
+  by_seniority.plan.majority = :most_votes_or_senior
+  (clear, tied) = (Tally { votes: [1, 0, 2, 1, 1] }, Tally { votes: [1, 2, 0, 2, 0] })
+  expect plain.winner_by(clear, :ballots) == 2 and by_seniority.winner_by(clear, :ballots) == 2
+  expect plain.winner_by(tied, :ballots) is none and by_seniority.winner_by(tied, :ballots) == 1
+}
