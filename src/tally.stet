@@ -1,5 +1,7 @@
 // The count of one scrutiny, and whom it elects. A name is known here by its place on the ballot,
 // which lists the most senior first.
+part tally_proofs
+
 import ../share/majority { Basis, Majority }
 
 // No ballot is kept, only these totals. They're the same whatever order the votes came in.
@@ -100,6 +102,9 @@ pub fn Tally.winner(self, majority: Majority, out_of: Size) -> Size? {
 // Says whether a name got a vote, and is among the first `limit`. A tie goes to the senior.
 pub fn Tally.is_leader(self, place: Size, limit: Int) -> Bool {
   require place < @votes.size
+  claim result == (@votes[place] > 0 and @rank(place) < limit) by {
+    rank_counts_those_ahead(self, place, @votes.size)
+  }
 
   @votes[place] > 0 and @names_ahead_of(place) < limit
 }
@@ -122,10 +127,33 @@ pub proof fn leaders_have_the_most_votes(tally: Tally, kept: Size, other: Size, 
   if low < high { level_names_are_ahead_of_less(tally.votes, high, low) }
 }
 
-proof fn level_names_are_ahead_of_less(counts: [Size], high: Size, low: Size) {
-  require low < high
-  claim counts.count(votes => votes > high) + counts.count(votes => votes == high)
-    <= counts.count(votes => votes > low)
+// More votes come first, and then the name that's higher on the ballot.
+pub spec fn Tally.is_ahead(self, place: Int, other: Int) -> Bool {
+  (own, theirs) = (@votes.get(place) else 0, @votes.get(other) else 0)
+  own > theirs or (own == theirs and place < other)
+}
 
-  if counts.size > 0 { level_names_are_ahead_of_less(counts[1..], high, low) }
+pub spec fn Tally.rank(self, place: Int) -> Int {
+  range_list(0, @votes.size).count(rival => @is_ahead(rival, place))
+}
+
+// The places of the leaders. Only one list meets these claims.
+pub spec fn Tally.leading_places(self, limit: Int) -> [Int] {
+  // Each got a vote, and they stay in the ballot's order.
+  claim every place in result { 0 <= place < @votes.size and @votes[place] > 0 }
+  claim result.strictly_sorted((a, b) => a < b)
+
+  // There are as many as the rule says, unless fewer names got a vote.
+  claim if limit >= 0 { result.size == min(limit, @votes.count(votes => votes > 0)) } by {
+    if limit >= 0 { leaders_fill_the_limit(self, limit) }
+  }
+
+  // Each is ahead of everyone who's left out.
+  claim every kept in result {
+    every other in 0..@votes.size { result.has(other) or @is_ahead(kept, other) }
+  } by {
+    ranks_follow_order(self)
+  }
+
+  range_list(0, @votes.size).filter(place => @votes.get(place) != 0 and @rank(place) < limit)
 }
