@@ -87,6 +87,20 @@ pub fn Scrutiny.sequel(self, charter: Charter) -> Plan? {
       and every name in plan.field { not plan.declined.has(name.id) }
   }
 
+  // It's planned from this scrutiny's own plan and count, and nobody who declined earlier is lost.
+  claim match @stage {
+    :announced(counted) => if counted.winner is some(place) {
+      @plan.field.get(place) is some(elect)
+        and result is some(plan)
+        and plan.declined == @plan.declined + [elect.id]
+        and plan == charter.first_plan(plan.declined)
+    } else {
+      result == charter.next_plan(@plan, counted.tally)
+    }
+    :set_aside => result == @plan
+    :ready | :open | :counting(_) => result is none
+  }
+
   if @elected() is some(elect) { return charter.first_plan(@plan.declined + [copy elect.id]) }
   match @stage {
     :announced(announcement) => charter.next_plan(@plan, announcement.tally)
