@@ -24,6 +24,11 @@ export query list(_user: User, db: State) -> List<Summary> {
 }
 
 export query one(_user: User, db: State, id: Int) -> Record {
+  claim succeeds == (db.elections.row(id) is not none)
+  claim if succeeds and db.elections.row(id) is some(asked_for) {
+    counts.are_results(result.results, db, id, asked_for, db.scrutinies.count_under(id))
+  }
+
   held = db.elections.get(id) else fail calls.not_found("There's no such election.")
   Record {
     sheet: Sheet(held.charter, held.tellers),

@@ -1,5 +1,6 @@
 // What the chapter room shows of the latest election.
 import server/backend { User }
+import server/private_rows
 import ../share/house_rules { Round }
 import ../share/majority { Majority }
 import ./access
@@ -8,7 +9,7 @@ import ./counts { Count, Result }
 import ./election { Election, ScrutinyId }
 import ./proposal { Sheet }
 import ./scrutiny { Review, Scrutiny }
-import ./state { State }
+import ./state { State, urn_owner }
 import ./tally { Tally }
 
 pub data Room { id: Int, sheet: Sheet, status: Status, results: List<Result> }
@@ -52,6 +53,14 @@ pub data Sitting {
 }
 
 export query latest(user: User, db: State) -> Room? {
+  spec newest = db.elections.size()
+  spec so_far = db.scrutinies.count_under(newest)
+  claim succeeds and (result is none) == (db.elections.row(newest) is none)
+  claim if succeeds and result is some(shown) and db.elections.row(newest) is some(current) {
+    counts.are_results(shown.results, db, newest, current, so_far)
+      and shows_status(shown.status, db, current, newest, so_far, user.id)
+  }
+
   id = db.elections.size()
   held = try db.elections.get(id)
   number = db.scrutinies.count_under(id)
@@ -66,6 +75,9 @@ export query latest(user: User, db: State) -> Room? {
 }
 
 fn status_of(db: State, held: Election, id: ScrutinyId, last: Scrutiny, user: User) -> Status {
+  proved require db.scrutinies.row(id.key()) == last and db.elections.row(id.election) == held
+  claim shows_status(result, db, held, id.election, id.number, user.id)
+
   if held.ending is some(ending) { return :ended(ending) }
   if last.elected() is some(elect) {
     return :awaiting(Elect { name: elect.name, won: id, answerer: answerer(user, elect) })
@@ -130,4 +142,58 @@ fn own_vote(current: Scrutiny, account: Str) -> OwnVote {
 fn verdict_of(review: Review, teller: Str) -> Verdict {
   if review.confirmed_by == teller { return :confirmed }
   if review.objected_by == teller { :objected } else { :undecided }
+}
+
+// ## What the claims above ask for
+
+spec fn shows_status(
+  status: Status,
+  db: State,
+  held: Election,
+  election: Int,
+  number: Int,
+  reader: Str,
+) -> Bool {
+  last = db.scrutinies.row((election, number)) else return false
+  match status {
+    :ended(outcome) => held.ending == outcome
+    :awaiting(elect) => held.ending is none and last.elected()?.name == elect.name
+    :sitting(sitting) => held.ending is none
+      and last.elected() is none
+      and sitting.id.key() == (election, number)
+      and sitting.has_ballot_of(last)
+      and sitting.has_count_for(
+        reader,
+        held,
+        last,
+        db.urn((election, number), private_rows.read_as(urn_owner)),
+      )
+  }
+}
+
+// Each name on the ballot paper carries the id that a vote for it is cast with.
+spec fn Sitting.has_ballot_of(self, current: Scrutiny) -> Bool {
+  @majority == current.plan.majority
+    and @names.size == current.plan.field.size
+    and every place, name in current.plan.field {
+      @names[place].id == name.id and @names[place].name == name.name
+    }
+}
+
+// What a teller is asked to confirm is the urn's count and its winner. Nobody else is shown one.
+spec fn Sitting.has_count_for(
+  self,
+  reader: Str,
+  held: Election,
+  current: Scrutiny,
+  urn: Tally?,
+) -> Bool {
+  basis = held.charter.rules.basis
+  if held.has_teller(reader) and current.stage is :counting(_) and urn is some(tally) {
+    @count_to_check is some(count)
+      and count.has_figures_of(current, tally, basis)
+      and count.names_winner_of(current, tally, basis)
+  } else {
+    @count_to_check is none
+  }
 }
