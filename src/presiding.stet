@@ -14,6 +14,7 @@ import ./state { State }
 export mutation freeze(_staff: Staff, edit db: State, edit tx: Tx, now: Now, seen: Seen<Proposal>) {
   setup =
     copy (db.upcoming?.setup else fail calls.invalid("There are no rules waiting to be frozen."))
+  if db.under_way() is not none { fail calls.invalid("Another election is still under way.") }
   proposed = Proposal(db, setup, now)
   seen.check_unchanged(proposed)
   if proposed.obstacles.first() is some(obstacle) { fail calls.invalid(obstacle) }

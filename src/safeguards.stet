@@ -14,9 +14,30 @@ pub fn charters_are_frozen(before: State, after: State) -> Bool {
   })
 }
 
+// A new election takes the next number, once the last has ended. So only the latest is under way.
+pub fn elections_take_turns(before: State, after: State) -> Bool {
+  latest = before.elections.size()
+  is_under_way = before.elections.get(latest) is some(last) and last.ending is none
+  after.elections.all_changes(before.elections, (id, was, _) => {
+    was is not none or (id == latest + 1 and not is_under_way)
+  })
+}
+
+pub fn tellers_are_electors_and_stay(before: State, after: State) -> Bool {
+  after.elections.all_changes(before.elections, (_, was, now) => {
+    later = now else return false
+    earlier = was?.tellers else []
+    earlier.all(teller => later.tellers.has(teller))
+      and later.tellers.all(teller => earlier.has(teller) or later.charter.electors.has(teller))
+  })
+}
+
 pub fn ended_elections_stay(before: State, after: State) -> Bool {
   after.elections.all_old_rows(before.elections, was => was.ending is none)
     and after.scrutinies.all_changes(before.scrutinies, (key, _, _) => {
+      before.elections.get(key.0)?.ending is none
+    })
+    and after.minutes.all_changes(before.minutes, (key, _, _) => {
       before.elections.get(key.0)?.ending is none
     })
 }

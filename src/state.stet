@@ -119,6 +119,14 @@ fn election_rules(before: State, after: State, edit tx: saved_state.Tx) {
   kept_frozen = tx.keeps_rule("frozen rules and names never change", is_frozen)
   proved require kept_frozen
 
+  is_in_turn = safeguards.elections_take_turns(before, after)
+  kept_turns = tx.keeps_rule("only one election is under way", is_in_turn)
+  proved require kept_turns
+
+  tellers_stay = safeguards.tellers_are_electors_and_stay(before, after)
+  kept_desk = tx.keeps_rule("tellers are electors, and are never removed", tellers_stay)
+  proved require kept_desk
+
   is_own_answer = safeguards.elect_answers(before, after, tx.user_id, tx.role)
   kept_answer = tx.keeps_rule("the one elected answers for himself", is_own_answer)
   proved require kept_answer

@@ -1,6 +1,6 @@
 // These tests break each rule in `State.rules` on purpose. The mutations never do, so nothing else
 // would notice if a rule were weakened or removed.
-import ./charter { charter_of }
+import ./charter { charter_of, Elector }
 import ./election { Ending }
 import ./roll { day, particulars }
 import ./scrutiny { Announcement, Review, Stage }
@@ -64,6 +64,30 @@ test "frozen rules and names never change" {
     ready,
     db => edit_election(edit db, it => it.charter.electors.truncate(3)),
   ) == rule
+}
+
+test "only one election is under way" {
+  var db = at_stage(:open)
+  (next, rule) = (db.elections.get(1) else never, "only one election is under way")
+  expect broken_by("secretary", db, it => it.elections.put(2, next)) == rule
+
+  end_with(edit db, :all_declined)
+  expect broken_by("secretary", db, it => it.elections.put(2, next)) == ""
+  expect broken_by("secretary", db, it => it.elections.put(each(0, 3), next)) == rule
+}
+
+test "tellers are electors, and are never removed" {
+  (open, rule) = (at_stage(:open), "tellers are electors, and are never removed")
+  elector = Elector { id: "a", name: "a", account: "a" }
+  impostor = Elector { ..elector, account: "secretary" }
+  expect broken_by("secretary", open, db => edit_election(edit db, it => it.tellers.push(elector)))
+    == ""
+  expect broken_by("secretary", open, db => edit_election(edit db, it => it.tellers.push(impostor)))
+    == rule
+  expect broken_by("secretary", open, db => edit_election(edit db, it => it.tellers.truncate(1)))
+    == rule
+  expect broken_by("secretary", open, db => edit_election(edit db, it => it.tellers[0] = elector))
+    == rule
 }
 
 test "each scrutiny follows from the frozen rules" {
@@ -213,6 +237,9 @@ test "an election that has ended never changes" {
   rule = "an election that has ended never changes"
   expect broken_by("a", ended, db => vote(edit db, "a", [0, 1])) == rule
   expect broken_by("secretary", ended, db => edit_election(edit db, it => it.ending = none)) == rule
+
+  afterthought = Minute { at: Moment.epoch(), text: "Bede accepted." }
+  expect broken_by("secretary", ended, db => db.minutes.put((1, 2), afterthought)) == rule
 }
 
 test "a line of the minutes never changes" {
