@@ -3,7 +3,7 @@
 import server/private_rows { Reader }
 import ./access
 import ./charter { Plan }
-import ./scrutiny { Review, Stage }
+import ./scrutiny { Announcement, Review, Stage }
 import ./state { State }
 
 // ## Elections
@@ -87,9 +87,26 @@ pub fn plans_follow_charter(before: State, after: State) -> Bool {
 
 fn plan_for(db: State, key: (Int, Int)) -> Plan? {
   held_in = try db.elections.get(key.0)
-  if key.1 <= 1 { return held_in.charter.first_plan([]) }
+  if key.1 < 1 { return none }
+  if key.1 == 1 { return held_in.charter.first_plan([]) }
   last = try db.scrutinies.get((key.0, key.1 - 1))
   last.sequel(held_in.charter)
+}
+
+// A count that elects nobody is followed by another scrutiny, and so is a refusal while any eligible
+// name is left.
+pub fn voting_goes_on(before: State, after: State) -> Bool {
+  after.scrutinies.all_changes(before.scrutinies, (key, _, now) => {
+    is_undecided = now?.stage is some(:set_aside | :announced(Announcement { winner: none, .. }))
+    not is_undecided or after.scrutinies.has((key.0, key.1 + 1))
+  })
+    and after.elections.all_changes(before.elections, (id, was, now) => {
+      later = now else return true
+      if was is none { return after.scrutinies.has((id, 1)) }
+      if later.ending is not some(:all_declined) { return true }
+      last = before.scrutinies.get((id, before.scrutinies.count_under(id))) else return false
+      later.charter.candidates.all(name => last.plan.declined.has(name.id) or last.elected()?.id == name.id)
+    })
 }
 
 pub fn scrutinies_move_forward(before: State, after: State) -> Bool {

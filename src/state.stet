@@ -170,4 +170,8 @@ fn counting_rules(before: State, after: State, edit tx: saved_state.Tx, reader: 
   is_true = safeguards.announcements_are_true(before, after, reader)
   kept_counts = tx.keeps_rule("what's announced is the urn's count, and its winner", is_true)
   proved require kept_counts
+
+  goes_on = safeguards.voting_goes_on(before, after)
+  kept_going = tx.keeps_rule("voting goes on while there's no abbot, and a name is left", goes_on)
+  proved require kept_going
 }

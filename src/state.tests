@@ -66,13 +66,18 @@ test "frozen rules and names never change" {
   ) == rule
 }
 
+fn begin(edit db: State, id: Int, held: Election) {
+  db.scrutinies.put((id, 1), Scrutiny { plan: held.charter.first_plan([]) })
+  db.elections.put(id, held)
+}
+
 test "only one election is under way" {
   var db = at_stage(:open)
   (next, rule) = (db.elections.get(1) else never, "only one election is under way")
   expect broken_by("secretary", db, it => it.elections.put(2, next)) == rule
 
   end_with(edit db, :all_declined)
-  expect broken_by("secretary", db, it => it.elections.put(2, next)) == ""
+  expect broken_by("secretary", db, it => begin(edit it, 2, next)) == ""
   expect broken_by("secretary", db, it => it.elections.put(each(0, 3), next)) == rule
 }
 
@@ -99,7 +104,7 @@ test "each scrutiny follows from the frozen rules" {
   expect broken_by("d", aside, db => db.scrutinies.put((1, 2), easier)) == rule
   expect broken_by("d", aside, db => db.scrutinies.put((1, 2), Scrutiny { ..again, stage: :open }))
     == rule
-  expect broken_by("d", aside, db => db.scrutinies.put(each((1, 3), (2, 1)), again)) == rule
+  expect broken_by("d", aside, db => db.scrutinies.put(each((1, 3), (2, 1), (1, 0)), again)) == rule
   expect broken_by("d", at_stage(:open), db => db.scrutinies.put((1, 2), again)) == rule
   expect broken_by("secretary", at_stage(:ready), db => db.scrutinies.put(first, easier)) == rule
   expect broken_by("secretary", at_stage(:ready), db => db.scrutinies.remove(first)) == rule
@@ -182,8 +187,28 @@ test "it takes two different tellers to settle a count" {
   expect broken_by("d", split, db => announce(edit db, "e")) == rule
   expect broken_by("a", split, db => announce(edit db, "a")) == rule
 
-  expect broken_by("d", split, db => set_stage(edit db, :set_aside)) == ""
-  expect broken_by("e", each(fresh, split), db => set_stage(edit db, :set_aside)) == rule
+  expect broken_by("d", split, db => hold_again(edit db)) == ""
+  expect broken_by("e", each(fresh, split), db => hold_again(edit db)) == rule
+}
+
+fn hold_again(edit db: State) {
+  set_stage(edit db, :set_aside)
+  db.scrutinies.put((1, 2), Scrutiny { plan: (db.scrutinies.get(first) else never).plan })
+}
+
+test "voting goes on while there's no abbot, and a name is left" {
+  var split = being_counted(Review { confirmed_by: "d", objected_by: "e" })
+  rule = "voting goes on while there's no abbot, and a name is left"
+  expect broken_by("d", split, db => set_stage(edit db, :set_aside)) == rule
+
+  scattered: List<Size> = [1, 1, 1, 1, 1]
+  fill_urn(edit split, scattered)
+  expect broken_by("e", split, db => announce(edit db, "e", votes: scattered, winner: none)) == rule
+
+  announce(edit split, "e")
+  expect broken_by("b", split, db => end_with(edit db, :all_declined)) == rule
+  edit_scrutiny(edit split, it => it.plan.declined = ["a", "c", "d", "e"])
+  expect broken_by("b", split, db => end_with(edit db, :all_declined)) == ""
 }
 
 test "a teller signs only for himself" {
