@@ -80,6 +80,13 @@ pub fn Quorum.ballots_needed(self, voters: Size) -> Int {
   claim if self is :everyone { result >= voters }
   claim if voters >= fewest_ballots { result <= voters }
 
+  // It's no more than the rule asks.
+  claim result == 3 or match self {
+    :over_half => 2 * (result - 1) <= voters
+    :two_thirds => 3 * (result - 1) < 2 * voters
+    :everyone => result == voters
+  }
+
   share = match self {
     :over_half => Majority.over_half.votes_needed(voters)
     :two_thirds => Majority.two_thirds.votes_needed(voters)
@@ -91,6 +98,8 @@ pub fn Quorum.ballots_needed(self, voters: Size) -> Int {
 
 // Returns why a monk can't be chosen on that day, or none if he can.
 pub fn Rules.impediment(self, monk: Particulars, day: time.Date) -> Text? {
+  claim (result is none) == @admits(monk, day)
+
   if monk.standing is :junior { return "In temporary vows" }
   if monk.standing is :other_house and not @other_houses { return "Of another house" }
   if @priests_only and not monk.is_priest { return "Not a priest" }
@@ -105,4 +114,18 @@ pub fn Rules.impediment(self, monk: Particulars, day: time.Date) -> Text? {
 fn whole_years(since: time.Date, day: time.Date) -> Int {
   is_before_anniversary = (day.month, day.day) < (since.month, since.day)
   Int(day.year) - Int(since.year) - (if is_before_anniversary { 1 } else { 0 })
+}
+
+pub spec fn Rules.admits(self, monk: Particulars, day: time.Date) -> Bool {
+  (monk.standing is :elector | :not_voting or (monk.standing is :other_house and @other_houses))
+    and (monk.is_priest or not @priests_only)
+    and has_anniversary_come(monk.born, @least_age, day)
+    and has_anniversary_come(monk.professed, @least_years_professed, day)
+}
+
+// In a common year, 1 March is the first day that isn't before 29 February.
+spec fn has_anniversary_come(since: time.Date, years: Int, day: time.Date) -> Bool {
+  year = since.year + years
+  year < day.year
+    or (year == day.year and (since.month < day.month or (since.month == day.month and since.day <= day.day)))
 }
