@@ -127,5 +127,6 @@ pub spec fn Rules.admits(self, monk: Particulars, day: time.Date) -> Bool {
 spec fn has_anniversary_come(since: time.Date, years: Int, day: time.Date) -> Bool {
   year = since.year + years
   year < day.year
-    or (year == day.year and (since.month < day.month or (since.month == day.month and since.day <= day.day)))
+    or (year == day.year
+      and (since.month < day.month or (since.month == day.month and since.day <= day.day)))
 }

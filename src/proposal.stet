@@ -4,6 +4,7 @@ import ../share/house_rules { fewest_ballots, Rules, Seniority, Setup }
 import ../share/monks { Particulars }
 import ./charter { Candidate, Charter, Elector }
 import ./days
+import ./freezing
 import ./state { Monk, State }
 
 // An election's rules and the names that they give, as the whole house reads them.
@@ -22,6 +23,16 @@ pub data Ineligible { key name: Text, reason: Text }
 pub data Proposal { sheet: Sheet, ineligible: List<Ineligible>, obstacles: List<Text> }
 
 pub fn Proposal.new(db: State, setup: Setup, now: Moment) -> Proposal {
+  // Rules that have no obstacle can be frozen and held.
+  claim if result.obstacles.is_empty() {
+    drawn = draw_up(db, setup)
+    all_electors_have_accounts(db)
+      and not days.has_passed(setup.day, now)
+      and drawn.electors.size >= 3
+      and drawn.candidates.size >= 1
+      and tellers(drawn, setup).size >= 2
+  }
+
   charter = draw_up(db, setup)
   monks = by_seniority(db, setup.rules.seniority).map(((_, monk)) => copy monk)
   electors = monks.filter(monk => monk.particulars.standing is :elector)
@@ -51,8 +62,52 @@ pub fn Sheet.new(charter: Charter, tellers: [Elector]) -> Sheet {
 
 // An elector with no account is left out here, and is one of the proposal's obstacles.
 pub fn draw_up(db: State, setup: Setup) -> Charter {
+  claim result.house == setup.house and result.day == setup.day and result.rules == setup.rules
+  claim if all_electors_have_accounts(db) { freezing.has_roll_electors(result, db) }
+  claim freezing.has_roll_candidates(result, db)
+  claim freezing.is_in_order_of_seniority(result, db)
+  claim result.electors.all_distinct(elector => elector.id)
+  claim result.electors.size == by_seniority(db, setup.rules.seniority)
+    .count(line => line.1.particulars.standing is :elector and line.1.account is not none)
+
   var electors = List<Elector>(), candidates = List<Candidate>()
-  for (id, monk) in by_seniority(db, setup.rules.seniority) {
+  roll = by_seniority(db, setup.rules.seniority)
+  for done, (id, monk) in roll {
+    invariant electors.size == roll[..done].count(
+      line => line.1.particulars.standing is :elector and line.1.account is not none
+    )
+    invariant every elector in electors { freezing.is_elector(db, elector) }
+    invariant every candidate in candidates {
+      freezing.is_candidate(db, setup.rules, setup.day, candidate)
+    }
+
+    invariant every (past_id, past) in roll[..done] {
+      if past.particulars.standing is :elector and past.account is not none {
+        any elector in electors { elector.id == past_id }
+      }
+    }
+
+    invariant every (past_id, past) in roll[..done] {
+      if setup.rules.admits(past.particulars, setup.day) {
+        any candidate in candidates { candidate.id == past_id }
+      }
+    }
+
+    invariant every elector in electors {
+      every later in done..roll.size { elector.id != roll[later].0 }
+    }
+
+    invariant electors.all_distinct(elector => elector.id)
+    invariant every candidate in candidates {
+      every later in done..roll.size {
+        freezing.is_senior(db, setup.rules.seniority, candidate.id, roll[later].0)
+      }
+    }
+
+    invariant every i in 1..candidates.size {
+      freezing.is_senior(db, setup.rules.seniority, candidates[i - 1].id, candidates[i].id)
+    }
+
     name = monk.particulars.name
     if monk.particulars.standing is :elector and monk.account is some(account) {
       electors.push(Elector { id, name, account })
@@ -72,6 +127,18 @@ pub fn tellers(charter: Charter, setup: Setup) -> List<Elector> {
 
 // The sort is stable, so twins who were professed together stay as they were put on the roll.
 fn by_seniority(db: State, seniority: Seniority) -> List<(Text, Monk)> {
+  claim result.all_distinct(line => line.0)
+  claim every (id, monk) in result { db.monks.row(id) == monk }
+  claim every id: Text {
+    if db.monks.row(id) is not none {
+      any line in result { line.0 == id }
+    }
+  }
+
+  claim every j in 0..result.size {
+    every i in 0..j { freezing.is_senior(db, seniority, result[i].0, result[j].0) }
+  }
+
   db.monks.all().to_list().sorted_by(((_, monk)) => rank(monk.particulars, seniority))
 }
 
@@ -81,6 +148,13 @@ fn rank(monk: Particulars, seniority: Seniority) -> (Int, Int) {
 }
 
 fn obstacles(sheet: Sheet, electors: [Monk], now: Moment) -> List<Text> {
+  claim result.is_empty()
+    == (electors.size >= 3
+      and (every monk in electors { monk.account is not none })
+      and sheet.eligible.size >= 1
+      and sheet.tellers.size >= 2
+      and not days.has_passed(sheet.day, now))
+
   var found = List<Text>()
   if electors.size < fewest_ballots { found.push("A secret ballot needs at least three electors.") }
   for monk in electors {
@@ -96,4 +170,12 @@ fn obstacles(sheet: Sheet, electors: [Monk], now: Moment) -> List<Text> {
   if sheet.tellers.size < 2 { found.push("Two electors have to be named as tellers.") }
   if days.has_passed(sheet.day, now) { found.push("The day of the election has passed.") }
   found
+}
+
+pub spec fn all_electors_have_accounts(db: State) -> Bool {
+  every id: Text {
+    if db.monks.row(id) is some(monk) and monk.particulars.standing is :elector {
+      monk.account is not none
+    }
+  }
 }

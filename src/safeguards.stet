@@ -3,10 +3,29 @@
 import server/private_rows { Reader }
 import ./access
 import ./charter { Plan }
+import ./freezing
 import ./scrutiny { Announcement, Review, Stage }
 import ./state { State }
 
 // ## Elections
+
+pub fn new_elections_follow_roll(before: State, after: State) -> Bool {
+  after.elections.all_changes(before.elections, (_, was, now) => {
+    (none, some(frozen)) = (was, now) else return true
+    before.upcoming is some(upcoming)
+      and freezing.is_as_proposed(frozen, upcoming.setup)
+      and freezing.has_roll_electors(frozen.charter, before)
+      and freezing.has_roll_candidates(frozen.charter, before)
+      and freezing.is_in_order_of_seniority(frozen.charter, before)
+  })
+}
+
+pub fn new_elections_can_be_held(before: State, after: State) -> Bool {
+  after.elections.all_changes(before.elections, (_, was, now) => {
+    (none, some(frozen)) = (was, now) else return true
+    freezing.can_be_held(frozen)
+  })
+}
 
 pub fn charters_are_frozen(before: State, after: State) -> Bool {
   after.elections.all_changes(before.elections, (_, was, now) => {
@@ -93,8 +112,8 @@ fn plan_for(db: State, key: (Int, Int)) -> Plan? {
   last.sequel(held_in.charter)
 }
 
-// A count that elects nobody is followed by another scrutiny, and so is a refusal while any eligible
-// name is left.
+// A count that elects nobody is followed by another scrutiny, and so is a refusal while any
+// eligible name is left.
 pub fn voting_goes_on(before: State, after: State) -> Bool {
   after.scrutinies.all_changes(before.scrutinies, (key, _, now) => {
     is_undecided = now?.stage is some(:set_aside | :announced(Announcement { winner: none, .. }))
@@ -105,7 +124,9 @@ pub fn voting_goes_on(before: State, after: State) -> Bool {
       if was is none { return after.scrutinies.has((id, 1)) }
       if later.ending is not some(:all_declined) { return true }
       last = before.scrutinies.get((id, before.scrutinies.count_under(id))) else return false
-      later.charter.candidates.all(name => last.plan.declined.has(name.id) or last.elected()?.id == name.id)
+      later.charter.candidates.all(
+        name => last.plan.declined.has(name.id) or last.elected()?.id == name.id
+      )
     })
 }
 

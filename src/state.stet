@@ -109,6 +109,7 @@ pub State is saved_state.Stored {
     proved require kept_chair
 
     election_rules(before, after, edit tx)
+    freezing_rules(before, after, edit tx)
     scrutiny_rules(before, after, edit tx)
     counting_rules(before, after, edit tx, private_rows.read_as(urn_owner))
   }
@@ -138,6 +139,17 @@ fn election_rules(before: State, after: State, edit tx: saved_state.Tx) {
   minutes_stay = after.minutes.all_old_rows(before.minutes, _ => false)
   kept_minutes = tx.keeps_rule("a line of the minutes never changes", minutes_stay)
   proved require kept_minutes
+}
+
+fn freezing_rules(before: State, after: State, edit tx: saved_state.Tx) {
+  is_drawn_up = safeguards.new_elections_follow_roll(before, after)
+  kept_names =
+    tx.keeps_rule("an election is drawn from the roll and the proposed rules", is_drawn_up)
+  proved require kept_names
+
+  has_enough = safeguards.new_elections_can_be_held(before, after)
+  kept_enough = tx.keeps_rule("an election has three electors, two tellers and a name", has_enough)
+  proved require kept_enough
 }
 
 fn scrutiny_rules(before: State, after: State, edit tx: saved_state.Tx) {

@@ -66,19 +66,111 @@ test "frozen rules and names never change" {
   ) == rule
 }
 
-fn begin(edit db: State, id: Int, held: Election) {
-  db.scrutinies.put((id, 1), Scrutiny { plan: held.charter.first_plan([]) })
-  db.elections.put(id, held)
+// Puts "a" to "e" on the roll, and proposes "d" and "e" as tellers. They're all of an age.
+fn propose(edit db: State) {
+  for name in ["a", "b", "c", "d", "e"] {
+    db.monks.put(name, Monk { particulars: particulars(name), account: Text(name) })
+  }
+
+  rules = house_rules.Rules {}
+  db.upcoming = Upcoming {
+    setup: Setup { house: "Wearmouth", day: day("2027-03-01"), rules, tellers: ["d", "e"] },
+  }
+}
+
+fn proposed() -> State {
+  var db = State {}
+  propose(edit db)
+  db
+}
+
+// Freezes the election that `propose` asks for, after making this change to it.
+fn freeze(edit db: State, id: Int, change: fn(edit Election)) {
+  var frozen = at_stage(:ready).elections.get(1) else never
+  change(edit frozen)
+  db.scrutinies.put((id, 1), Scrutiny { plan: frozen.charter.first_plan([]) })
+  db.elections.put(id, frozen)
+}
+
+fn broken_by_freezing(before: State, change: fn(edit Election)) -> Text {
+  broken_by("secretary", before, db => freeze(edit db, 1, change))
+}
+
+fn edit_monk(edit db: State, id: Str, change: fn(edit Monk)) { _ = db.monks.update(id, change) }
+
+const follows_roll = "an election is drawn from the roll and the proposed rules"
+
+test "an election is frozen with the rules and the tellers that were proposed" {
+  var db = proposed()
+  expect broken_by_freezing(db, _ => {}) == ""
+  expect broken_by_freezing(db, it => it.charter.rules.basis = :voters) == follows_roll
+  expect broken_by_freezing(db, it => it.charter.day = day("2027-03-02")) == follows_roll
+  expect broken_by_freezing(db, it => it.charter.house = "Jarrow") == follows_roll
+  expect broken_by_freezing(db, it => it.tellers = it.charter.electors[2..]) == follows_roll
+  expect broken_by_freezing(db, it => it.tellers.truncate(1)) == follows_roll
+  db.upcoming = none
+  expect broken_by_freezing(db, _ => {}) == follows_roll
+}
+
+test "an election is frozen with the roll's electors and eligible names, and no others" {
+  var db = proposed()
+  expect broken_by_freezing(db, it => _ = it.charter.electors.remove(0)) == follows_roll
+  expect broken_by_freezing(db, it => it.charter.electors[0].account = "secretary") == follows_roll
+  expect broken_by_freezing(db, it => it.charter.electors[0].name = "b") == follows_roll
+  expect broken_by_freezing(db, it => it.charter.candidates.truncate(4)) == follows_roll
+  expect broken_by_freezing(db, it => it.charter.candidates[0].account = none) == follows_roll
+  expect broken_by_freezing(db, it => it.charter.candidates[0].name = "b") == follows_roll
+
+  edit_monk(edit db, "a", it => it.particulars.standing = :not_voting)
+  expect broken_by_freezing(db, _ => {}) == follows_roll
+  expect broken_by_freezing(db, it => _ = it.charter.electors.remove(0)) == ""
+
+  var with_lay_brother = proposed()
+  edit_monk(edit with_lay_brother, "e", it => it.particulars.is_priest = false)
+  expect broken_by_freezing(with_lay_brother, _ => {}) == follows_roll
+  expect broken_by_freezing(with_lay_brother, it => it.charter.candidates.truncate(4)) == ""
+}
+
+test "an election is frozen with its names in order of seniority" {
+  var db = proposed()
+  expect broken_by_freezing(db, it => it.charter.candidates.swap(0, 1)) == follows_roll
+
+  edit_monk(edit db, "b", it => it.particulars.born = day("1969-12-31"))
+  expect broken_by_freezing(db, _ => {}) == follows_roll
+  expect broken_by_freezing(db, it => it.charter.candidates.swap(0, 1)) == ""
+
+  edit_monk(edit db, "a", it => it.particulars.professed = day("1999-12-31"))
+  expect broken_by_freezing(db, _ => {}) == ""
+}
+
+test "an election has three electors, two tellers and a name" {
+  rule = "an election has three electors, two tellers and a name"
+  var small = proposed(), lay = proposed(), one_teller = proposed()
+  for id in ["a", "b", "c"] {
+    edit_monk(edit small, id, it => it.particulars.standing = :not_voting)
+  }
+
+  expect broken_by_freezing(small, it => it.charter.electors.remove_range(0, 3)) == rule
+
+  for id in ["a", "b", "c", "d", "e"] {
+    edit_monk(edit lay, id, it => it.particulars.is_priest = false)
+  }
+
+  expect broken_by_freezing(lay, it => it.charter.candidates.clear()) == rule
+
+  if edit one_teller.upcoming is some(upcoming) { upcoming.setup.tellers = ["d"] }
+  expect broken_by_freezing(one_teller, it => it.tellers.truncate(1)) == rule
 }
 
 test "only one election is under way" {
   var db = at_stage(:open)
-  (next, rule) = (db.elections.get(1) else never, "only one election is under way")
-  expect broken_by("secretary", db, it => it.elections.put(2, next)) == rule
+  propose(edit db)
+  rule = "only one election is under way"
+  expect broken_by("secretary", db, it => freeze(edit it, 2, _ => {})) == rule
 
   end_with(edit db, :all_declined)
-  expect broken_by("secretary", db, it => begin(edit it, 2, next)) == ""
-  expect broken_by("secretary", db, it => it.elections.put(each(0, 3), next)) == rule
+  expect broken_by("secretary", db, it => freeze(edit it, 2, _ => {})) == ""
+  expect broken_by("secretary", db, it => freeze(edit it, each(0, 3), _ => {})) == rule
 }
 
 test "tellers are electors, and are never removed" {

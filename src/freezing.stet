@@ -1,0 +1,109 @@
+// The tests that a newly frozen election has to pass. They're part of `State.rules`, and share no
+// code with proposal.stet, which draws the election up.
+import time
+import ../share/house_rules { Rules, Seniority, Setup }
+import ./charter { Candidate, Charter, Elector }
+import ./election { Election }
+import ./state { State }
+
+pub fn is_as_proposed(frozen: Election, setup: Setup) -> Bool {
+  charter = frozen.charter
+  charter.house == setup.house
+    and charter.day == setup.day
+    and charter.rules == setup.rules
+    and frozen.tellers.all(teller => setup.tellers.has(teller.id))
+    and charter.electors.all(
+      elector => frozen.tellers.has(elector) or not setup.tellers.has(elector.id)
+    )
+    and frozen.ending is none
+}
+
+pub fn can_be_held(frozen: Election) -> Bool {
+  frozen.charter.electors.size >= 3
+    and frozen.charter.candidates.size >= 1
+    and frozen.tellers.size >= 2
+}
+
+// Each elector is on the roll as one, with that name and that account, and none is left out.
+pub fn has_roll_electors(charter: Charter, db: State) -> Bool {
+  spec has_all = every (id, monk) in db.monks.entries() {
+    if monk.particulars.standing is :elector {
+      any elector in charter.electors { elector.id == id }
+    }
+  }
+
+  claim result == (has_all and every elector in charter.electors { is_elector(db, elector) })
+
+  charter.electors.all(elector => is_elector(db, elector))
+    and db.monks.all().to_list().all(((id, monk)) => {
+      monk.particulars.standing is not :elector or charter.electors.any(elector => elector.id == id)
+    })
+}
+
+pub fn is_elector(db: State, elector: Elector) -> Bool {
+  monk = db.monks.get(elector.id) else return false
+  monk.particulars.standing is :elector
+    and monk.particulars.name == elector.name
+    and monk.account == elector.account
+}
+
+// The same goes for those whom the rules allow to be chosen.
+pub fn has_roll_candidates(charter: Charter, db: State) -> Bool {
+  spec has_all = every (id, monk) in db.monks.entries() {
+    if charter.rules.admits(monk.particulars, charter.day) {
+      any candidate in charter.candidates { candidate.id == id }
+    }
+  }
+
+  claim result
+    == (has_all and every candidate in charter.candidates {
+      is_candidate(db, charter.rules, charter.day, candidate)
+    })
+
+  charter.candidates.all(candidate => is_candidate(db, charter.rules, charter.day, candidate))
+    and db.monks.all().to_list().all(((id, monk)) => {
+      charter.rules.impediment(monk.particulars, charter.day) is not none
+        or charter.candidates.any(candidate => candidate.id == id)
+    })
+}
+
+pub fn is_candidate(db: State, rules: Rules, day: time.Date, candidate: Candidate) -> Bool {
+  monk = db.monks.get(candidate.id) else return false
+  rules.impediment(monk.particulars, day) is none
+    and monk.particulars.name == candidate.name
+    and monk.account == candidate.account
+}
+
+pub fn is_in_order_of_seniority(charter: Charter, db: State) -> Bool {
+  claim result == every i in 1..charter.candidates.size {
+    is_senior(db, charter.rules.seniority, charter.candidates[i - 1].id, charter.candidates[i].id)
+  }
+
+  names = charter.candidates
+  for i in 1..names.size {
+    if not is_senior(db, charter.rules.seniority, names[i - 1].id, names[i].id) { return false }
+  }
+
+  true
+}
+
+// The last tie goes to whoever was put on the roll first, since ids sort in that order.
+pub fn is_senior(db: State, seniority: Seniority, id: Str, other_id: Str) -> Bool {
+  (some(monk), some(other)) = (db.monks.get(id), db.monks.get(other_id)) else return false
+  older_by = Int(other.particulars.born.day_number()) - Int(monk.particulars.born.day_number())
+  earlier_by =
+    Int(other.particulars.professed.day_number()) - Int(monk.particulars.professed.day_number())
+  if seniority is :age and older_by != 0 { return older_by > 0 }
+  if earlier_by != 0 { return earlier_by > 0 }
+  if older_by != 0 { older_by > 0 } else { id < other_id }
+}
+
+pub fn has_own_accounts(electors: [Elector]) -> Bool {
+  claim result == electors.all_distinct(elector => elector.account)
+
+  for i, elector in electors {
+    if electors[..i].any(earlier => earlier.account == elector.account) { return false }
+  }
+
+  true
+}
