@@ -98,11 +98,14 @@ pub fn is_senior(db: State, seniority: Seniority, id: Str, other_id: Str) -> Boo
   if older_by != 0 { older_by > 0 } else { id < other_id }
 }
 
-pub fn has_own_accounts(electors: [Elector]) -> Bool {
-  claim result == electors.all_distinct(elector => elector.account)
+// Votes and confirmations are counted by account, and a teller is appointed by name.
+pub fn has_distinct_electors(electors: [Elector]) -> Bool {
+  claim result == (electors.all_distinct(it => it.account) and electors.all_distinct(it => it.name))
 
   for i, elector in electors {
-    if electors[..i].any(earlier => earlier.account == elector.account) { return false }
+    if electors[..i].any(it => it.account == elector.account or it.name == elector.name) {
+      return false
+    }
   }
 
   true

@@ -66,7 +66,7 @@ pub fn draw_up(db: State, setup: Setup) -> Charter {
   claim if all_electors_have_accounts(db) { freezing.has_roll_electors(result, db) }
   claim freezing.has_roll_candidates(result, db)
   claim freezing.is_in_order_of_seniority(result, db)
-  claim result.electors.all_distinct(elector => elector.id)
+  claim if db.has_distinct_monks() { freezing.has_distinct_electors(result.electors) }
   claim result.electors.size == by_seniority(db, setup.rules.seniority)
     .count(line => line.1.particulars.standing is :elector and line.1.account is not none)
 

@@ -106,6 +106,12 @@ fn save_monk(edit db: State, id: Str, monk: Monk) {
 }
 
 fn check_particulars(db: State, id: Str, particulars: Particulars, now: Moment) {
+  claim if succeeds {
+    every other_id: Text {
+      other_id == id or db.monks.row(other_id)?.particulars.name != particulars.name
+    }
+  }
+
   if particulars.professed <= particulars.born {
     fail calls.invalid("His profession has to come after his birth.", field: "professed")
   }

@@ -7,6 +7,33 @@ import ./freezing
 import ./scrutiny { Announcement, Review, Stage }
 import ./state { State }
 
+// ## The roll
+
+pub fn monks_are_distinct(db: State) -> Bool {
+  claim if result { db.has_distinct_monks() }
+
+  roll = db.monks.all().to_list()
+  var names = Set<Text>(), accounts = Set<Text>()
+  for done, (_, monk) in roll {
+    invariant every i in 0..done {
+      names.has(roll[i].1.particulars.name)
+        and if roll[i].1.account is some(account) { accounts.has(account) }
+    }
+
+    invariant every j in 0..done {
+      every i in 0..j { roll[i].1.is_unlike(roll[j].1) }
+    }
+
+    if names.has(monk.particulars.name) { return false }
+    names.add(monk.particulars.name)
+    account = monk.account else continue
+    if accounts.has(account) { return false }
+    accounts.add(account)
+  }
+
+  true
+}
+
 // ## Elections
 
 pub fn new_elections_follow_roll(before: State, after: State) -> Bool {
@@ -24,6 +51,13 @@ pub fn new_elections_can_be_held(before: State, after: State) -> Bool {
   after.elections.all_changes(before.elections, (_, was, now) => {
     (none, some(frozen)) = (was, now) else return true
     freezing.can_be_held(frozen)
+  })
+}
+
+pub fn new_electors_have_own_accounts(before: State, after: State) -> Bool {
+  after.elections.all_changes(before.elections, (_, was, now) => {
+    (none, some(frozen)) = (was, now) else return true
+    freezing.has_distinct_electors(frozen.charter.electors)
   })
 }
 

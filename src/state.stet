@@ -19,6 +19,10 @@ pub type UserName = Text
 // `account` is the id of the account that he signs in with.
 pub data Monk { particulars: Particulars, account: Text? = none }
 
+pub spec fn Monk.is_unlike(self, other: Monk) -> Bool {
+  @particulars.name != other.particulars.name and (@account is none or @account != other.account)
+}
+
 pub data MonkIndexes { account: store.Index<Text> }
 
 pub MonkIndexes is store.Indexes<Text, Monk> {
@@ -56,6 +60,19 @@ pub fn State.under_way(self) -> Election? {
   latest = try @elections.get(@elections.size())
   if latest.ending is none { latest } else { none }
 }
+
+// `State.invariants` proves this of every saved State, so other proofs can rest on it.
+pub spec fn State.has_distinct_monks(self) -> Bool {
+  every id: Text {
+    every other_id: Text {
+      if id != other_id and @monks.row(id) is some(monk) and @monks.row(other_id) is some(other) {
+        monk.is_unlike(other)
+      }
+    }
+  }
+}
+
+pub proof fn new_roll_has_distinct_monks() { claim State {}.has_distinct_monks() }
 
 // No person owns an urn. A claim in main.stet lists the functions that may look inside one.
 pub const urn_owner = "chapter"
@@ -113,6 +130,17 @@ pub State is saved_state.Stored {
     scrutiny_rules(before, after, edit tx)
     counting_rules(before, after, edit tx, private_rows.read_as(urn_owner))
   }
+
+  // This runs after every change too, and on all the rows when a new release starts.
+  fn invariants(before: State, after: State, edit checks: saved_state.Checks) {
+    same_roll = after.monks.all_changes(before.monks, (_, _, _) => false)
+    was_tested = same_roll and before.monks.size() > 0
+    are_distinct = was_tested or safeguards.monks_are_distinct(after)
+    checks.guard_rule("no two monks share a name or an account", are_distinct)
+    proved require if before.has_distinct_monks() and checks.have_passed() {
+      after.has_distinct_monks()
+    }
+  }
 }
 
 fn election_rules(before: State, after: State, edit tx: saved_state.Tx) {
@@ -150,6 +178,12 @@ fn freezing_rules(before: State, after: State, edit tx: saved_state.Tx) {
   has_enough = safeguards.new_elections_can_be_held(before, after)
   kept_enough = tx.keeps_rule("an election has three electors, two tellers and a name", has_enough)
   proved require kept_enough
+
+  are_own = safeguards.new_electors_have_own_accounts(before, after)
+  tx.guard_rule("each elector has an account and a name of his own", are_own)
+  if not tx.skips_proof {
+    proved require if before.has_distinct_monks() { are_own }
+  }
 }
 
 fn scrutiny_rules(before: State, after: State, edit tx: saved_state.Tx) {

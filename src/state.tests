@@ -162,6 +162,39 @@ test "an election has three electors, two tellers and a name" {
   expect broken_by_freezing(one_teller, it => it.tellers.truncate(1)) == rule
 }
 
+test "no two monks share a name or an account" {
+  rule = "no two monks share a name or an account"
+  expect broken_by(
+    "secretary",
+    proposed(),
+    db => edit_monk(edit db, "a", it => it.particulars.name = "f"),
+  ) == ""
+  expect broken_by(
+    "secretary",
+    proposed(),
+    db => edit_monk(edit db, "a", it => it.particulars.name = "e"),
+  ) == rule
+  expect broken_by("secretary", proposed(), db => edit_monk(edit db, "a", it => it.account = "e"))
+    == rule
+  expect broken_by(
+    "secretary",
+    proposed(),
+    db => for id in ["a", "b"] { edit_monk(edit db, id, it => it.account = none) },
+  ) == ""
+}
+
+test "each elector has an account and a name of his own" {
+  var db = proposed()
+  rule = "each elector has an account and a name of his own"
+  expect broken_by_freezing(db, it => it.charter.electors.push(copy it.charter.electors[0])) == rule
+
+  edit_monk(edit db, "a", it => it.account = "b")
+  expect broken_by_freezing(db, it => {
+    it.charter.electors[0].account = "b"
+    it.charter.candidates[0].account = "b"
+  }) == rule
+}
+
 test "only one election is under way" {
   var db = at_stage(:open)
   propose(edit db)
