@@ -14,9 +14,11 @@ import server/private_rows
 import server/saved_state
 import ./access
 import ./people
+import ./room
 import ./routes
 import ./secrecy  // so that a release proves it
 import ./state { database }
+import ./tellers
 import ./voting
 
 // Nothing else can look inside an urn, and only the first of these returns what it saw.
@@ -25,6 +27,10 @@ claim never uses private_rows.read_as except [
   voting.drop_in_urn,
   state.State.rules,
 ]
+
+// Only these two are given a count before it's announced. secrecy.stet proves what they do with it.
+claim never uses access.unannounced_count except [tellers.confirm, room.latest]
+claim never uses room.latest except [room.add_routes]
 
 // Nothing else can fill an urn, so `cast`'s claims cover every ballot.
 claim never uses private_rows.Private.new except [voting.drop_in_urn]
