@@ -1,12 +1,13 @@
 // Each of these plays a scene twice, changing only how someone voted. The outsiders then try every
 // route, including any that's added later, and the test fails if they're sent anything different.
+import calls { Seen }
 import server/scenarios { Reply, TestClient, anonymous }
-import server/two_worlds
+import server/two_worlds { Worlds }
 import ./account { signed_in }
 import ./answering
-import ./house { at_first_scrutiny, scrutiny_number }
+import ./house { at_first_scrutiny, House, scrutiny_number }
 import ./main { play }
-import ./presiding
+import ./presiding { Progress }
 import ./tellers
 
 // `two_worlds` checks that the secret's owner can tell the worlds apart, and not even a voter can
@@ -16,13 +17,13 @@ fn sign_out(tablet: TestClient) -> Reply { tablet.post("/_calls/sign_out", "") }
 // `two_worlds` can't make up these calls by itself. Their refusals are compared like any reply.
 fn try_to_settle(outsider: TestClient) {
   id = scrutiny_number(1)
-  calls = [
+  attempts = [
     Server.answering.accept(id),
     Server.answering.decline(id),
     Server.presiding.close(id),
     Server.tellers.object(id, "I doubt it."),
   ]
-  for call in calls { expect outsider.send(call) fails _ }
+  for call in attempts { expect outsider.send(call) fails _ }
 }
 
 test "while a scrutiny is open, neither the secretary nor a teller can tell how a vote went"
@@ -83,6 +84,54 @@ test "once a count is announced, nobody can tell which of two voters chose which
 
     abbey.vote(["Bede", "Bede", ""])
     abbey.confirm()
+    for outsider in [copy abbey.secretary, copy abbey.dunstan] { try_to_settle(outsider) }
+  })
+}
+
+// Anselm's vote for Bede is blank in the other world. With three more for Bede, it decides whether
+// he has two thirds. Dunstan is a teller, and an outsider as long as he doesn't look at the count.
+fn with_deciding_vote(edit worlds: Worlds) -> House {
+  (abbey, tablet) = (at_first_scrutiny(), signed_in("anselm"))
+  _ = worlds.secretly_either(
+    owner: tablet,
+    outsiders: [copy abbey.secretary, copy abbey.dunstan],
+    () => tablet.post_call(abbey.ballot("Bede")),
+    () => {
+      tablet.send(abbey.ballot(""))
+      sign_out(tablet)
+    },
+  )
+
+  abbey
+}
+
+test "a count that's set aside is never given away, even by the scrutiny that replaces it"
+    with scenarios {
+  set_time_limit(5m)
+  two_worlds.run(play, worlds => {
+    abbey = with_deciding_vote(edit worlds)
+    abbey.vote(["", "Bede", "Bede", "Bede"])
+    abbey.dunstan.send(Server.tellers.confirm(scrutiny_number(1)))
+    for teller in [copy abbey.egbert, copy abbey.dunstan] {
+      teller.send(Server.tellers.object(scrutiny_number(1), "The door was open."))
+    }
+
+    abbey.vote(["Egbert", "Egbert", "Bede", "Cuthbert", ""])
+    abbey.confirm()
+    for outsider in [copy abbey.secretary, copy abbey.dunstan] { try_to_settle(outsider) }
+  })
+}
+
+test "the ballots of an election that's dissolved are never given away" with scenarios {
+  set_time_limit(5m)
+  is_closed = each(false, true)
+  two_worlds.run(play, worlds => {
+    abbey = with_deciding_vote(edit worlds)
+    abbey.vote(["", "Bede", "Bede"])
+    if is_closed { abbey.vote(["Bede"]) }
+    progress = Seen.of(Progress { election: 1, results: 0 })
+    abbey.secretary.send(Server.presiding.dissolve(progress, "The notice was sent late."))
+    expect abbey.dunstan.send(Server.tellers.confirm(scrutiny_number(1))) fails _
     for outsider in [copy abbey.secretary, copy abbey.dunstan] { try_to_settle(outsider) }
   })
 }
