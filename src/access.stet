@@ -22,6 +22,12 @@ pub fn scrutiny(db: State, id: ScrutinyId) -> (Election, Scrutiny) {
   (held_in, found)
 }
 
+// The scrutiny that a mutation may act on, for the claims that say when one succeeds.
+pub spec fn current(db: State, id: ScrutinyId) -> (Election, Scrutiny)? {
+  held = try db.elections.row(id.election)
+  if held.ending is none { (held, try db.scrutinies.row(id.key())) } else { none }
+}
+
 pub fn may_name(held: Election, account: Str, candidate: Candidate) -> Bool {
   held.charter.rules.may_vote_for_self or candidate.account != account
 }
@@ -50,8 +56,16 @@ pub fn unannounced_count(db: State, account: Str, id: ScrutinyId) -> Tally? {
 pub fn may_answer(account: Str, rank: Int, elect: Candidate) -> Bool {
   // Nobody can decline in the name of someone who could answer for himself.
   claim if elect.account is some(his_own) { result == (account == his_own) }
+  claim if elect.account is none { result == (roles.with_rank(rank) is :secretary) }
 
   if elect.account is some(his_own) { account == his_own } else { rank >= Role.secretary.rank() }
+}
+
+pub spec fn awaits_answer_from(db: State, tx: Tx, id: ScrutinyId) -> Bool {
+  current(db, id) is some((_, won))
+    and id.number == db.scrutinies.count_under(id.election)
+    and won.elected() is some(elect)
+    and may_answer(tx.user_id, tx.role, elect)
 }
 
 // Returns the election, the scrutiny that was won, and who won it.
@@ -71,7 +85,16 @@ pub fn election_to_answer(db: State, tx: Tx, id: ScrutinyId) -> (Election, Scrut
 
 // The secretary could otherwise take away a vote, or keep the one elected from answering.
 pub fn check_may_shut_out(db: State, account: Str) {
-  if db.under_way() is some(current) and current.involves(account) {
+  claim fails == has_part(db, account)
+
+  if db.under_way() is some(held) and held.involves(account) {
     fail calls.invalid("He has a part in the election, so his account stays until it has ended.")
   }
+}
+
+pub spec fn has_part(db: State, account: Str) -> Bool {
+  latest = db.elections.row(db.elections.size()) else return false
+  is_elector = any elector in latest.charter.electors { elector.account == account }
+  is_eligible = any candidate in latest.charter.candidates { candidate.account == account }
+  latest.ending is none and (is_elector or is_eligible)
 }

@@ -8,6 +8,9 @@ import ./scrutiny { Scrutiny }
 import ./state { State }
 
 export mutation accept(_user: User, edit db: State, edit tx: Tx, id: ScrutinyId) {
+  claim succeeds == old access.awaits_answer_from(db, tx, id)
+  claim if succeeds { db.elections.row(id.election)?.ending is some(:accepted(_)) }
+
   (held_in, _, elect) = access.election_to_answer(db, tx, id)
   db.elections.put(id.election, Election { ..held_in, ending: :accepted(elect.name) })
   record_answer(edit db, tx, id, elect, "accepted")
@@ -15,6 +18,14 @@ export mutation accept(_user: User, edit db: State, edit tx: Tx, id: ScrutinyId)
 
 // Voting starts again from the first rule, without his name.
 export mutation decline(_user: User, edit db: State, edit tx: Tx, id: ScrutinyId) {
+  claim succeeds == old access.awaits_answer_from(db, tx, id)
+  claim if succeeds {
+    db.elections.row(id.election)?.ending is some(:all_declined)
+      or (db.elections.row(id.election) == old db.elections.row(id.election)
+        and db.scrutinies.row((id.election, id.number + 1)) is some(next)
+        and not next.plan.field.is_empty())
+  }
+
   (held_in, won, elect) = access.election_to_answer(db, tx, id)
   plan = won.sequel(held_in.charter) else panic("a scrutiny that elected someone is over")
   record_answer(edit db, tx, id, elect, "declined")

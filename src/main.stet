@@ -10,6 +10,7 @@ import server/compression
 import server/config
 import server/earlier_pages
 import server/http
+import server/members
 import server/private_rows
 import server/saved_state
 import ./access
@@ -35,6 +36,10 @@ claim never uses room.latest except [room.add_routes]
 // Nothing else can fill an urn, so `cast`'s claims cover every ballot.
 claim never uses private_rows.Private.new except [voting.drop_in_urn]
 claim never uses voting.drop_in_urn except [voting.cast]
+
+// Only these two can take away an account, and each claims to spare those in the election.
+claim never uses members.disable except [people.set_disabled]
+claim never uses members.withdraw_invitation except [people.withdraw]
 
 fn main() {
   system.private_file_modes()  // so that this machine's other users can't read what it saves

@@ -69,6 +69,8 @@ Invitation is backend.Change {
 
 // Removes someone who hasn't accepted, which ends their link and frees their address.
 export mutation withdraw(staff: Staff, edit db: State, edit tx: Tx, id: Text) {
+  claim if old access.has_part(db, id) { fails }
+
   access.check_may_shut_out(db, id)
   members.withdraw_invitation(edit tx, id, members.as_staff(staff), database)
   roll.release_account(edit db, id)
@@ -87,6 +89,8 @@ export mutation set_disabled(
   id: Text,
   is_disabled: Bool,
 ) {
+  claim if is_disabled and old access.has_part(db, id) { fails }
+
   if is_disabled {
     access.check_may_shut_out(db, id)
     members.disable(edit tx, id, members.as_staff(staff), database)

@@ -29,6 +29,12 @@ export mutation freeze(_staff: Staff, edit db: State, edit tx: Tx, now: Now, see
 }
 
 export mutation open(_staff: Staff, edit db: State, edit tx: Tx, now: Now, id: ScrutinyId) {
+  claim succeeds
+    == (old access.current(db, id) is some((held, waiting))
+      and waiting.stage is :ready
+      and days.has_come(held.charter.day, now))
+  claim if succeeds { db.scrutinies.row(id.key())?.stage is some(:open) }
+
   (held_in, found) = access.scrutiny(db, id)
   if not days.has_come(held_in.charter.day, now) {
     fail calls.invalid("The day of the election hasn't come yet.")
@@ -41,6 +47,12 @@ export mutation open(_staff: Staff, edit db: State, edit tx: Tx, now: Now, id: S
 }
 
 export mutation close(_staff: Staff, edit db: State, edit tx: Tx, id: ScrutinyId) {
+  claim succeeds
+    == (old access.current(db, id) is some((held, sitting))
+      and sitting.stage is :open
+      and sitting.voted.size >= held.charter.rules.quorum.ballots_needed(sitting.plan.voters.size))
+  claim if succeeds { db.scrutinies.row(id.key())?.stage is some(:counting(_)) }
+
   (held_in, found) = access.scrutiny(db, id)
   var closed = found
   closed.close(held_in.charter.rules.quorum)

@@ -3,13 +3,23 @@ import server/backend { Tx, User }
 import ./access
 import ./election { Election, ScrutinyId }
 import ./minutes
-import ./scrutiny { Scrutiny }
+import ./scrutiny { Review, Scrutiny }
 import ./state { State }
 
 pub type Reason = election.Reason
 
 // A count can't change once its scrutiny has closed, so the id says just what the teller saw.
 export mutation confirm(_user: User, edit db: State, edit tx: Tx, id: ScrutinyId) {
+  spec so_far = old review_open_to(db, tx.user_id, id)
+  claim succeeds == (so_far is not none and so_far?.confirmed_by != old tx.user_id)
+  claim if succeeds and db.scrutinies.row(id.key()) is some(saved) {
+    if so_far?.confirmed_by is none {
+      saved.stage is :counting(review) and review.confirmed_by == old tx.user_id
+    } else {
+      saved.stage is :announced(_)
+    }
+  }
+
   (held_in, found) = access.scrutiny(db, id)
   teller = access.teller(held_in, tx.user_id)
   _ = found.review()  // This says why, if there's no count to confirm.
@@ -26,6 +36,16 @@ export mutation confirm(_user: User, edit db: State, edit tx: Tx, id: ScrutinyId
 }
 
 export mutation object(_user: User, edit db: State, edit tx: Tx, id: ScrutinyId, reason: Reason) {
+  spec so_far = old review_open_to(db, tx.user_id, id)
+  claim succeeds == (so_far is not none and so_far?.objected_by != old tx.user_id)
+  claim if succeeds and db.scrutinies.row(id.key()) is some(saved) {
+    if so_far?.objected_by is none {
+      saved.stage is :counting(review) and review.objected_by == old tx.user_id
+    } else {
+      saved.stage is :set_aside
+    }
+  }
+
   (held_in, found) = access.scrutiny(db, id)
   teller = access.teller(held_in, tx.user_id)
   var current = found
@@ -37,6 +57,12 @@ export mutation object(_user: User, edit db: State, edit tx: Tx, id: ScrutinyId,
     "{teller.name} objected to the count of scrutiny {id.number}: {reason}",
   )
   settle(edit db, tx, held_in, id, current)
+}
+
+// The verdicts so far, if this is a teller and that count is being checked.
+spec fn review_open_to(db: State, account: Str, id: ScrutinyId) -> Review? {
+  (held, closed) = try access.current(db, id)
+  if held.has_teller(account) and closed.stage is :counting(review) { review } else { none }
 }
 
 // Saves the scrutiny, and sets up the next one if it's over and has elected nobody.

@@ -15,9 +15,7 @@ export mutation cast(_user: User, edit db: State, edit tx: Tx, id: ScrutinyId, c
 
   // An elector who is called can always cast a ballot that the rules allow, and nobody else can.
   claim succeeds
-    == old (db.elections.row(id.election) is some(held)
-      and held.ending is none
-      and db.scrutinies.row(key) is some(called)
+    == old (access.current(db, id) is some((held, called))
       and may_cast(held, called, tx.user_id, candidate))
 
   // It goes to the name that he chose, in that scrutiny's urn, and he's marked as having voted.
