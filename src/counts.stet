@@ -60,6 +60,7 @@ pub fn results(db: State, id: Int, held: Election) -> List<Result> {
   latest = db.scrutinies.count_under(id)
   var found = List<Result>()
   for done in 0..latest {
+    // The results so far are those of the scrutinies up to this number.
     invariant are_results(found, db, id, held, done)
 
     number = done + 1

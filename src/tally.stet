@@ -122,9 +122,6 @@ pub proof fn leaders_have_the_most_votes(tally: Tally, kept: Size, other: Size, 
   claim if tally.is_leader(kept, limit) and tally.votes[other] > tally.votes[kept] {
     tally.is_leader(other, limit)
   }
-
-  (high, low) = (tally.votes[other], tally.votes[kept])
-  if low < high { level_names_are_ahead_of_less(tally.votes, high, low) }
 }
 
 // More votes come first, and then the name that's higher on the ballot.

@@ -1,14 +1,6 @@
 // The lemmas behind tally.stet's claims about the leaders.
 part of tally
 
-proof fn level_names_are_ahead_of_less(counts: [Size], high: Size, low: Size) {
-  require low < high
-  claim counts.count(votes => votes > high) + counts.count(votes => votes == high)
-    <= counts.count(votes => votes > low)
-
-  if counts.size > 0 { level_names_are_ahead_of_less(counts[1..], high, low) }
-}
-
 proof fn rank_counts_those_ahead(tally: Tally, place: Int, upto: Int) {
   require 0 <= place < tally.votes.size and 0 <= upto <= tally.votes.size
 
@@ -20,27 +12,11 @@ proof fn rank_counts_those_ahead(tally: Tally, place: Int, upto: Int) {
   if upto > 0 { rank_counts_those_ahead(tally, place, upto - 1) }
 }
 
-proof fn ahead_has_lower_rank(tally: Tally, place: Int, other: Int, upto: Int) {
-  require 0 <= place and tally.is_ahead(place, other) and 0 <= upto
-  claim range_list(0, upto).count(rival => tally.is_ahead(rival, place)) + Int(place < upto)
-    <= range_list(0, upto).count(rival => tally.is_ahead(rival, other))
-
-  if upto > 0 { ahead_has_lower_rank(tally, place, other, upto - 1) }
-}
-
 proof fn ranks_follow_order(tally: Tally) {
   claim every place in 0..tally.votes.size {
     every other in 0..tally.votes.size {
       if tally.is_ahead(place, other) { tally.rank(place) < tally.rank(other) }
     }
-  }
-
-  prove every place in 0..tally.votes.size {
-    every other in 0..tally.votes.size {
-      if tally.is_ahead(place, other) { tally.rank(place) < tally.rank(other) }
-    }
-  } by {
-    ahead_has_lower_rank(tally, place, other, tally.votes.size)
   }
 }
 
