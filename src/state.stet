@@ -117,6 +117,11 @@ pub State is saved_state.Stored {
     kept_roll = tx.keeps_rule("only the secretary keeps the roll", is_secretary or same_roll)
     proved require kept_roll
 
+    // `invariants` guards this, so here it's only proved that no mutation runs into that guard.
+    if not tx.skips_proof {
+      proved require if before.has_distinct_monks() { after.has_distinct_monks() }
+    }
+
     same_setup = after.upcoming == before.upcoming
     kept_setup = tx.keeps_rule("only the secretary enters the rules", is_secretary or same_setup)
     proved require kept_setup
