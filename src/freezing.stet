@@ -1,5 +1,6 @@
-// The tests that a newly frozen election has to pass. They're part of `State.rules`, and share no
-// code with proposal.stet, which draws the election up.
+// The tests that a newly frozen election has to pass. They're part of `State.rules`, and are
+// written apart from proposal.stet, which draws the election up. Both call `impediment`, which has
+// a claim.
 import time
 import ../share/house_rules { Rules, Seniority, Setup }
 import ./charter { Candidate, Charter, Elector }

@@ -67,46 +67,14 @@ pub fn draw_up(db: State, setup: Setup) -> Charter {
   claim freezing.has_roll_candidates(result, db)
   claim freezing.is_in_order_of_seniority(result, db)
   claim if db.has_distinct_monks() { freezing.has_distinct_electors(result.electors) }
-  claim result.electors.size == by_seniority(db, setup.rules.seniority)
-    .count(line => line.1.particulars.standing is :elector and line.1.account is not none)
+  claim result.electors.size
+    == by_seniority(db, setup.rules.seniority).count(line => can_vote(line.1))
 
   var electors = List<Elector>(), candidates = List<Candidate>()
   roll = by_seniority(db, setup.rules.seniority)
   for done, (id, monk) in roll {
-    invariant electors.size == roll[..done].count(
-      line => line.1.particulars.standing is :elector and line.1.account is not none
-    )
-    invariant every elector in electors { freezing.is_elector(db, elector) }
-    invariant every candidate in candidates {
-      freezing.is_candidate(db, setup.rules, setup.day, candidate)
-    }
-
-    invariant every (past_id, past) in roll[..done] {
-      if past.particulars.standing is :elector and past.account is not none {
-        any elector in electors { elector.id == past_id }
-      }
-    }
-
-    invariant every (past_id, past) in roll[..done] {
-      if setup.rules.admits(past.particulars, setup.day) {
-        any candidate in candidates { candidate.id == past_id }
-      }
-    }
-
-    invariant every elector in electors {
-      every later in done..roll.size { elector.id != roll[later].0 }
-    }
-
-    invariant electors.all_distinct(elector => elector.id)
-    invariant every candidate in candidates {
-      every later in done..roll.size {
-        freezing.is_senior(db, setup.rules.seniority, candidate.id, roll[later].0)
-      }
-    }
-
-    invariant every i in 1..candidates.size {
-      freezing.is_senior(db, setup.rules.seniority, candidates[i - 1].id, candidates[i].id)
-    }
+    invariant electors_so_far(electors, db, roll, done)
+    invariant candidates_so_far(candidates, db, setup, roll, done)
 
     name = monk.particulars.name
     if monk.particulars.standing is :elector and monk.account is some(account) {
@@ -172,7 +140,50 @@ fn obstacles(sheet: Sheet, electors: [Monk], now: Moment) -> List<Text> {
   found
 }
 
-pub spec fn all_electors_have_accounts(db: State) -> Bool {
+// ## What the claims above ask for
+
+spec fn can_vote(monk: Monk) -> Bool {
+  monk.particulars.standing is :elector and monk.account is not none
+}
+
+// These two say what `draw_up` has collected from the first `done` monks of the roll.
+spec fn electors_so_far(electors: [Elector], db: State, roll: [(Text, Monk)], done: Int) -> Bool {
+  require 0 <= done <= roll.size
+
+  electors.size == roll[..done].count(line => can_vote(line.1))
+    and electors.all_distinct(it => it.id)
+    and (every elector in electors { freezing.is_elector(db, elector) })
+    and (every (id, monk) in roll[..done] { not can_vote(monk) or electors.any(it => it.id == id) })
+    and every elector in electors {
+      every later in done..roll.size { elector.id != roll[later].0 }
+    }
+}
+
+spec fn candidates_so_far(
+  names: [Candidate],
+  db: State,
+  setup: Setup,
+  roll: [(Text, Monk)],
+  done: Int,
+) -> Bool {
+  require 0 <= done <= roll.size
+
+  (rules, day) = (setup.rules, setup.day)
+  (every name in names { freezing.is_candidate(db, rules, day, name) })
+    and (every (id, monk) in roll[..done] {
+      not rules.admits(monk.particulars, day) or names.any(it => it.id == id)
+    })
+    and (every i in 1..names.size {
+      freezing.is_senior(db, rules.seniority, names[i - 1].id, names[i].id)
+    })
+    and every name in names {
+      every later in done..roll.size {
+        freezing.is_senior(db, rules.seniority, name.id, roll[later].0)
+      }
+    }
+}
+
+spec fn all_electors_have_accounts(db: State) -> Bool {
   every id: Text {
     if db.monks.row(id) is some(monk) and monk.particulars.standing is :elector {
       monk.account is not none
