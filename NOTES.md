@@ -14,22 +14,23 @@
 - **The secretary** keeps the roll and the accounts, enters and freezes the rules, appoints tellers, opens and closes scrutinies, and may dissolve an election. He votes only if he's an elector, and sees a count early only if he's a teller.
 - **An elector** votes in each scrutiny that he's called to.
 - **A teller** is an elector who also sees a count once its scrutiny has closed, and confirms it or objects to it.
-- **The one elected** accepts or declines. The secretary records the answer only for someone who has no account.
+- **The one elected** accepts or declines. The secretary records the answer only for someone who had no account when the rules were frozen.
 
 ### The election
 - Each elector votes at most once in a scrutiny, in person, and only while it's open. A vote is never changed or taken back.
-- The urn holds exactly one ballot for each elector who has voted.
+- The urn holds exactly one ballot for each elector who has voted, and it counts for the name that he chose.
 - No screen links a name to a vote. Nobody sees a count while its scrutiny is open, and a closed scrutiny never opens again.
-- A result stands only after two different tellers have confirmed it. Until then only tellers see it, and afterwards it never changes.
+- A result stands only after two different tellers have confirmed it. Until then only tellers see it, and afterwards it never changes. The house reads it as it was announced.
 - Majorities are computed exactly, in whole votes. Nobody is elected with fewer than the rule asks, and nobody who has enough is passed over.
-- The rules, the electors and the eligible names are frozen before the first scrutiny, and never change afterwards.
-- Each scrutiny's majority and names follow from the frozen rules and the scrutiny before it.
+- The rules, the electors and the eligible names are frozen before the first scrutiny, from what was proposed and the roll, and never change afterwards. Each elector has an account of his own.
+- Only one election is under way at a time. Its tellers are electors, and can be added but not removed.
+- Each scrutiny's majority and names follow from the frozen rules and the scrutiny before it. Voting goes on until someone accepts, everyone eligible has declined, or the election is dissolved.
 - Someone who has declined isn't on a later ballot of that election.
 - An election that has ended never changes, and nor does a line of the minutes.
 
 ## Other rules
 - The electors are the monks whose standing on the roll is Elector. One who is in chapter but not voting may still be chosen, and one in temporary vows may not.
-- Only one election is under way at a time. The next one's rules start as a copy of the last one's.
+- The next election's rules start as a copy of the last one's.
 - Ages and years of profession are whole years on the day of the election. Someone born on 29 February turns a year older on 1 March in a common year.
 - The rules can't be frozen for a day that has passed, and no scrutiny opens before that day. The server has no time zone, so a day counts while it's that day anywhere on Earth.
 - Freezing needs at least three electors, each with an account, at least one eligible name, and at least two tellers.
@@ -42,5 +43,5 @@
 - A teller can change his verdict until the count is settled. An objection needs a reason, which goes in the minutes.
 - A count that's set aside is never announced, and its scrutiny is held again under the same rule.
 - If everyone eligible declines, the election ends with no abbot.
-- During an election tellers can be added but not removed, and the account of an elector or an eligible name can't be disabled or withdrawn.
+- During an election, the account of an elector or an eligible name can't be disabled or withdrawn.
 - No two monks on the roll share a name or an account. A monk whose account is disabled or withdrawn has none, until the secretary gives him one again.

@@ -15,28 +15,50 @@ Open http://127.0.0.1:8081 and sign in with those, as the secretary. Everyone el
     stet prove           # proves the claims
     stet accept          # records the saved types, after they change
 
-In src/, start at state.stet, which has the data and its rules. tally, charter and scrutiny.stet are the election itself, with no server in them. site/ is the page, and share/ has what both use.
+In src/, start at state.stet, which has the data and its rules, with their tests in safeguards and freezing.stet. tally, charter and scrutiny.stet are the election itself, with no server in them. site/ is the page, and share/ has what both use.
 
 ## What's proved
 For every mutation, including any that's added later, and checked again as each is saved:
+- An election is frozen with the rules that were proposed, and with just the roll's electors and eligible names. Those names are in order of seniority, and its tellers are the electors who were proposed. It has at least three electors, two tellers and one name.
+- No two monks on the roll have the same account or exactly the same name, and nor do two electors. So one account is one elector.
+- Frozen rules, electors and eligible names never change. Tellers are electors, and are never removed. No election begins while the last is under way.
 - An elector votes at most once in a scrutiny, from his own account, while it's open. Each vote adds one ballot to the urn, and nothing else changes an urn.
-- A count is announced only when a teller confirms what a different teller has confirmed. It's the urn's count, and it never changes afterwards.
-- Frozen rules, electors and eligible names never change. Each scrutiny's majority, names and voters are those that the planning code gives for them.
 - A scrutiny closes only with its quorum or with every vote, and never opens again.
+- A count is announced only when a teller confirms what a different teller has confirmed. It's the urn's count, with that count's winner, and it never changes afterwards.
+- Each scrutiny's majority, names and voters follow from the frozen rules and the scrutiny before it. A count that elects nobody or is set aside is followed by another scrutiny, and a refusal ends the election only if no eligible name is left.
 - Only the secretary keeps the roll, enters and freezes rules, appoints tellers, opens a scrutiny, closes it early or dissolves an election. Only the one elected answers, unless he has no account.
-- An election that has ended never changes, and nor does a line of the minutes.
+- An election that has ended never changes, and its minutes aren't added to. No line of the minutes ever changes.
 
-For every count and every set of rules:
-- Each majority is exact in whole votes. Nobody is elected with too few, and whoever reaches a share such as two thirds is elected. A tie elects nobody, unless the rule gives it to the name that's first on the ballot.
-- Each scrutiny is planned with the majority that the rules give it, and without anyone who has declined. Nobody counts as a leader while someone with more votes doesn't.
-- What's in an urn makes no difference to the data for the chapter room or a record, except for a teller while he checks that count. After that they show the announced copy. The compiler checks that only three named functions can look inside an urn.
+Those rules call the code that counts and plans, so that has its own proofs, for every count and every set of rules:
+- A monk may be chosen exactly when his standing, orders, age and years of profession meet the rules.
+- Each majority is exact in whole votes, and so is the quorum, which is never under three. A name is elected exactly when it has the majority and more votes than any other, or wins a tie as the senior where the rule allows that.
+- A narrowed field is the leaders, in the order that they had. There are as many as the rule says, unless fewer got a vote, and each is ahead of everyone who's dropped. If fewer than two got a vote, the field stays as it was.
+- Nobody who has declined is on a later ballot. Every elector votes, but for the last two where the rules say so and three others are left.
 
-The proofs take Stet's store and accounts on trust, and say nothing about a call that panics.
+For today's mutations and queries:
+- A ballot goes to the name that was chosen, or counts as blank, and no other total moves.
+- Opening, voting, closing, confirming, objecting, accepting and declining are each refused exactly when the rules say so.
+- The data for the chapter room and a record has one result for each scrutiny that's over. It gives each name its own votes, with the votes that were needed and the winner that was announced. A teller is shown the urn's count and its winner, and each name on the ballot paper has the id that a vote for it is sent with.
+- The account of an elector or an eligible name can't be disabled or withdrawn during the election.
+
+About secrecy:
+- Whichever allowed ballot a voter casts, all that's saved outside the urns is the same, including the minutes.
+- What's in an urn makes no difference to a vote's or a confirmation's reply, or to what it saves outside the urns, until the second confirmation announces that count.
+- It makes no difference to the data for the chapter room or a record, except for a teller while he checks that count. After that they show the announced copy.
+- The compiler checks that an urn is read only by a vote, a confirmation, the chapter room and `State.rules`, and made only by a vote. So objecting, dissolving and any route that's added later can't read one.
+
+### Where the proofs stop
+- They take Stet's store, accounts and calendar on trust, including that the caller is who the server says. They stop at what a query returns, and don't cover the page.
+- They say nothing about a call that panics, or about how long one takes.
+- They're about this release's changes. Of the rows that another release saved, only the roll's names and accounts are checked, at the first start.
 
 ## What's only tested
-- Who is eligible and who is an elector, the order of seniority, and how many leaders stay in.
-- That a ballot is added to the name that was chosen, and that allowed actions succeed.
-- That other routes and refusals give no vote away, and that the log doesn't.
+- That the secretary can keep the roll, enter and freeze sound rules, appoint a teller and dissolve an election. That two names which differ only in case or spacing count as the same.
+- When a day begins and ends, which decides whether rules may be frozen or a scrutiny opened.
+- The rest of the chapter room's data, such as who has voted and the quorum, and the lists of names beside the rules.
+- That no step panics. Whole elections under generated rules go through the server, and are compared with a plain model.
+- That no route or refusal gives a vote away while a scrutiny is open, being checked, announced, set aside or dissolved, and that the log doesn't.
+- Who may sign in, and that a visitor sees nothing.
 - Everything on the page, the wording of the minutes, lost replies, races, crashes and restarts. The printed layout hasn't been tested.
 
 ## Whom you have to trust
