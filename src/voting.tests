@@ -59,6 +59,20 @@ test "a choice that wasn't cast isn't kept on the device" with scenarios, test_t
   })
 }
 
+test "a tablet that was left asking about a ballot doesn't go on showing whom it named"
+    with scenarios, test_tabs {
+  play(() => {
+    abbey = at_first_scrutiny()
+    tablet = abbey.bede.open_tab("/")
+    tablet.click("Cuthbert")
+    tablet.click("Cast my ballot")
+    abbey.bede.send(abbey.ballot("Cuthbert"))
+    wait(1m)
+    expect tablet.is_visible("Your ballot is in the urn.")
+    expect not tablet.screen().contains("for Cuthbert")
+  })
+}
+
 test "a ballot that isn't allowed is explained, and doesn't use up the vote" with scenarios {
   play(() => {
     abbey = at_first_scrutiny()
