@@ -1,10 +1,12 @@
+import calls { Seen }
 import tasks
 import test_tabs { css }
 import server/scenarios { anonymous, wait }
 import ../share/house_rules { Round, Rules }
-import ./house { at_first_scrutiny, founded, scrutiny_number }
+import ./house { at_first_scrutiny, founded, House, scrutiny_number }
 import ./main { play }
-import ./presiding
+import ./presiding { Progress }
+import ./tellers
 
 test "an elector votes, and his screen keeps no trace of his choice" with scenarios, test_tabs {
   play(() => {
@@ -70,6 +72,51 @@ test "a tablet that was left asking about a ballot doesn't go on showing whom it
     wait(1m)
     expect tablet.is_visible("Your ballot is in the urn.")
     expect not tablet.screen().contains("for Cuthbert")
+  })
+}
+
+type Reached = ticked | asked | sent
+type Interruption = voted_elsewhere | closed | announced | held_again | dissolved
+
+fn interrupt(abbey: House, interruption: Interruption) {
+  id = scrutiny_number(1)
+  match interruption {
+    :voted_elsewhere => abbey.bede.send(abbey.ballot("Anselm"))
+    :dissolved => abbey.secretary.send(
+      Server.presiding.dissolve(Seen.of(Progress { election: 1, results: 0 }), "It's late.")
+    )
+    :closed | :announced | :held_again => abbey.secretary.send(Server.presiding.close(id))
+  }
+
+  if interruption is :announced { abbey.confirm() }
+  if interruption is :held_again {
+    for teller in abbey.electors()[3..] { teller.send(Server.tellers.object(id, "I doubt it.")) }
+    abbey.secretary.send(Server.presiding.open(scrutiny_number(2)))
+  }
+}
+
+test "however his ballot paper is taken away, a voter's screen is the same whatever he chose"
+    with scenarios, test_tabs {
+  set_time_limit(3m)
+  (reached, interruption) = (each(Reached.all), each(Interruption.all))
+  play(() => {
+    abbey = at_first_scrutiny()
+    for voter in [copy abbey.anselm] + abbey.electors()[2..] { voter.send(abbey.ballot("")) }
+    tablets = ["Cuthbert", "Egbert", "A blank ballot"].map(choice => {
+      tablet = abbey.bede.open_tab("/", browser: choice)
+      tablet.click(choice)
+      if reached is not :ticked { tablet.click("Cast my ballot") }
+      if reached is :sent {
+        tablet.set_network(:late_request(20s))
+        tablet.click("Put it in the urn")
+      }
+
+      tablet
+    })
+
+    interrupt(abbey, interruption)
+    wait(1m)
+    for tablet in tablets[1..] { expect tablet.screen() == tablets[0].screen() }
   })
 }
 
