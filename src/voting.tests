@@ -18,13 +18,14 @@ test "an elector votes, and his screen keeps no trace of his choice" with scenar
     expect not tab.is_visible("Put it in the urn")
     tab.click("Cuthbert")
     tab.click("Cast my ballot")
-    expect tab.is_visible("Vote for Cuthbert?")
+    expect tab.has_text(css("dialog"), "It's for Cuthbert.")
     tab.click("Put it in the urn")
     expect tab.is_visible("Your ballot is in the urn.") and not tab.is_visible("Cast my ballot")
 
     other = abbey.anselm.open_tab("/")
     other.click("A blank ballot")
     other.click("Cast my ballot")
+    expect other.has_text(css("dialog"), "It's blank.")
     other.click("Put it in the urn")
     wait(1s)
     expect office.is_visible("2 of 5 have voted")

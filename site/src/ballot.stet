@@ -37,14 +37,11 @@ pub view Ballot(sitting: Sitting) {
 
 fn cast(sitting: Sitting, choice: Text) {
   chosen = sitting.names.first_where(candidate => candidate.id == choice)
-  question = if chosen is some(candidate) {
-    "Vote for {candidate.name}?"
-  } else {
-    "Cast a blank ballot?"
-  }
+  ballot = if chosen is some(candidate) { "It's for {candidate.name}." } else { "It's blank." }
 
-  detail = "Once it's in the urn, it can't be changed or shown again."
-  if await dialog.confirm(question, detail: detail, accept: "Put it in the urn") {
+  // If the paper goes before he answers, a notice quotes the question. So that mustn't name anyone.
+  detail = "{ballot} Once it's in the urn, it can't be changed or shown again."
+  if await dialog.confirm("Cast this ballot?", detail: detail, accept: "Put it in the urn") {
     await Server.voting.cast(sitting.id, chosen?.id)
   }
 }
