@@ -1,10 +1,12 @@
 import test_tabs { css }
 import server/scenarios { anonymous, wait }
 import ../share/house_rules { Rules }
+import ./account
 import ./answering
 import ./house { at_first_scrutiny, founded, scrutiny_number }
 import ./main { play }
 import ./presiding
+import ./roll
 import ./tellers
 
 test "the record has every announced count, and minutes that name no voter"
@@ -57,6 +59,22 @@ test "the record has every announced count, and minutes that name no voter"
       "Scrutiny 4 elected Egbert.",
       "Egbert accepted.",
     ]
+  })
+}
+
+test "a secretary who gave a monk his own address by mistake isn't minuted as that monk"
+    with scenarios {
+  play(() => {
+    abbey = founded()
+    for email in ["admin@example.com", "bede@example.com"] {
+      abbey.secretary.send(Server.roll.give_account(abbey.id_of("Bede"), email))
+    }
+
+    abbey.propose()
+    abbey.freeze()
+    expect abbey.bede.send(Server.records.one(1)).minutes[0].text
+      == "The secretary froze the rules. The tellers are Dunstan, Egbert."
+    expect abbey.secretary.send(Server.account.my_name()) == "The secretary"
   })
 }
 
