@@ -1,11 +1,31 @@
 // The minutes say who did what in an election, apart from voting.
 import server/backend { Tx }
 import ./account
+import ./election { Election }
 import ./state { Minute, State }
 
-// Adds a line that begins with the caller's name, as in "Bede opened scrutiny 2."
+// Adds a line that begins with the secretary's name, as in "Bede opened scrutiny 2."
 pub fn record_act(edit db: State, tx: Tx, election: Int, act: Str) {
-  record(edit db, tx, election, "{account.name_of(db, tx.user_id)} {act}")
+  held = db.elections.get(election) else panic("only an election has minutes")
+  record(edit db, tx, election, "{signature(db, held, tx.user_id)} {act}")
+}
+
+const unnamed = "A secretary"
+
+fn signature(db: State, held: Election, user_id: Str) -> Text {
+  // Someone who has a part in the election acts under the name that was frozen with his account.
+  claim if held.involves(user_id) {
+    (any it in held.charter.electors { it.account == user_id and it.name == result })
+      or any it in held.charter.candidates { it.account == user_id and it.name == result }
+  }
+
+  // Nobody else acts under one of those names, whatever has been done to the roll.
+  claim if not held.involves(user_id) and result != unnamed {
+    (every it in held.charter.electors { it.name != result })
+      and every it in held.charter.candidates { it.name != result }
+  }
+
+  account.name_of(db, user_id)
 }
 
 pub fn record(edit db: State, tx: Tx, election: Int, text: Str) {
