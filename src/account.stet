@@ -8,7 +8,11 @@ import ./state { database, State }
 
 pub type UserName = state.UserName
 
-pub fn name_of(db: State, user_id: Str) -> Text { db.names.get(user_id) else "" }
+// An account goes by its monk's name for as long as it's his, and otherwise by its own.
+pub fn name_of(db: State, user_id: Str) -> Text {
+  if db.monks.find(it => it.account, user_id) is some((_, monk)) { return monk.particulars.name }
+  db.names.get(user_id) else ""
+}
 
 export query my_name(user: User, db: State) -> Text { name_of(db, user.id) }
 

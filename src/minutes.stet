@@ -1,4 +1,5 @@
 // The minutes say who did what in an election, apart from voting.
+import unicode
 import server/backend { Tx }
 import ./account
 import ./election { Election }
@@ -25,7 +26,15 @@ fn signature(db: State, held: Election, user_id: Str) -> Text {
       and every it in held.charter.candidates { it.name != result }
   }
 
-  account.name_of(db, user_id)
+  (electors, candidates) = (held.charter.electors, held.charter.candidates)
+  if electors.first_where(it => it.account == user_id) is some(own) { return own.name }
+  if candidates.first_where(it => it.account == user_id) is some(own) { return own.name }
+
+  name = account.name_of(db, user_id)
+  key = unicode.name_key(name)
+  is_taken = electors.any(it => unicode.name_key(it.name) == key)
+    or candidates.any(it => unicode.name_key(it.name) == key)
+  if is_taken { unnamed } else { name }
 }
 
 pub fn record(edit db: State, tx: Tx, election: Int, text: Str) {

@@ -1,3 +1,4 @@
+import calls { Edit }
 import test_tabs { css }
 import server/scenarios { anonymous, wait }
 import ../share/house_rules { Rules }
@@ -5,8 +6,9 @@ import ./account
 import ./answering
 import ./house { at_first_scrutiny, founded, scrutiny_number }
 import ./main { play }
+import ./people { id_of }
 import ./presiding
-import ./roll
+import ./roll { entry_for, particulars }
 import ./tellers
 
 test "the record has every announced count, and minutes that name no voter"
@@ -75,6 +77,23 @@ test "a secretary who gave a monk his own address by mistake isn't minuted as th
     expect abbey.bede.send(Server.records.one(1)).minutes[0].text
       == "The secretary froze the rules. The tellers are Dunstan, Egbert."
     expect abbey.secretary.send(Server.account.my_name()) == "The secretary"
+  })
+}
+
+test "a change to the roll during an election doesn't change whose acts the minutes record"
+    with scenarios {
+  play(() => {
+    abbey = at_first_scrutiny()
+    (office, bede) = (abbey.secretary, entry_for(abbey.secretary, "Bede"))
+    office.send(Server.people.set_role(id_of(office, "bede"), :secretary))
+    _ = office.send(Server.roll.update(bede.id, Edit.of(bede.particulars, particulars("Odo"))))
+    office.send(Server.roll.add(particulars("Bede")))
+    office.send(Server.roll.give_account(abbey.id_of("Bede"), "admin@example.com"))
+
+    abbey.bede.send(Server.presiding.appoint_teller(1, "Anselm"))
+    office.send(Server.presiding.appoint_teller(1, "Cuthbert"))
+    expect office.send(Server.records.one(1)).minutes[2..].map(line => line.text)
+      == ["Bede appointed Anselm as a teller.", "A secretary appointed Cuthbert as a teller."]
   })
 }
 

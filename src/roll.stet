@@ -56,7 +56,7 @@ export mutation update(
   monk = monk_with_id(db, id)
   particulars = change.over(monk.particulars)
   check_particulars(db, id, particulars, now)
-  save_monk(edit db, id, Monk { ..monk, particulars })
+  db.monks.put(id, Monk { ..monk, particulars })
   particulars
 }
 
@@ -89,7 +89,8 @@ NewAccount is backend.Change {
       fail calls.invalid("{holder.particulars.name} signs in with that address.", field: "email")
     }
 
-    save_monk(edit db, @monk_id, Monk { ..monk, account: member.id })
+    if not db.names.has(member.id) { db.names.insert(member.id, monk.particulars.name) }
+    db.monks.put(@monk_id, Monk { ..monk, account: member.id })
   }
 }
 
@@ -98,11 +99,6 @@ NewAccount is backend.Change {
 pub fn release_account(edit db: State, account: Str) {
   (id, monk) = db.monks.find(it => it.account, account) else return
   db.monks.put(id, Monk { ..monk, account: none })
-}
-
-fn save_monk(edit db: State, id: Str, monk: Monk) {
-  db.monks.put(id, monk)
-  if monk.account is some(account) { db.names.put(account, monk.particulars.name) }
 }
 
 fn check_particulars(db: State, id: Str, particulars: Particulars, now: Moment) {

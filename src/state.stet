@@ -37,7 +37,7 @@ pub data Upcoming { setup: Setup }
 pub data Minute { at: Moment, text: Text }
 
 pub type State {
-  // By user id. Show these to others, and not email addresses.
+  // By user id, the name that each account was invited under. Show `account.name_of` to others.
   pub names: store.Table<Text, UserName> = store.Table(),
 
   // By id, which is the order that they were added in.
