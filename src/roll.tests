@@ -108,6 +108,21 @@ test "an account belongs to one monk, however its address is typed" with scenari
   })
 }
 
+test "correcting a monk's address ends the invitation that went to the wrong one" with scenarios {
+  play(() => {
+    (secretary, since) = (signed_in("admin"), checkpoint())
+    secretary.send(Server.roll.add(particulars("Bede")))
+    bede = entry_for(secretary, "Bede").id
+    secretary.send(Server.roll.give_account(bede, "stranger@example.com"))
+    stray_code = mailed_code("stranger", since)
+    secretary.send(Server.roll.give_account(bede, "bede@example.com"))
+
+    expect anonymous().send(Server.reset.set_password(stray_code, "a-password")) fails _
+    anonymous().send(Server.reset.set_password(mailed_code("bede", since), "a-password"))
+    expect signed_in("bede").send(Server.account.my_name()) == "Bede"
+  })
+}
+
 test "a monk whose account is disabled is shown as having none" with scenarios {
   play(() => {
     secretary = signed_in("admin")
