@@ -123,6 +123,43 @@ test "correcting a monk's address ends the invitation that went to the wrong one
   })
 }
 
+type Brother = bede | odo
+type Mailbox = first | second | third
+data Addressing { monk: Brother, mailbox: Mailbox, is_accepted: Bool }
+
+test "whatever addresses are tried, the invitations that stand are just those on the roll" (
+  steps: [Addressing; 6],
+) with scenarios {
+  set_time_limit(3m)
+  play(() => {
+    secretary = signed_in("admin")
+    for monk in Brother.all { secretary.send(Server.roll.add(particulars(monk.name))) }
+    var addresses = Map<Brother, Text>(), accepted = Set.of([Text("admin@example.com")])
+    for step in steps {
+      (email, since) = (Text("{step.mailbox.name}@example.com"), checkpoint())
+      giving = Server.roll.give_account(entry_for(secretary, step.monk.name).id, email)
+      if addresses.any((monk, his) => monk != step.monk and his == email) {
+        expect secretary.send(giving) fails _
+      } else {
+        secretary.send(giving)
+        addresses[step.monk] = email
+        if not accepted.has(email) {
+          code = mailed_code(step.mailbox.name, since)
+          if step.is_accepted {
+            anonymous().send(Server.reset.set_password(code, "a-password"))
+            accepted.add(email)
+          }
+        }
+      }
+
+      (everyone, on_roll) = (secretary.send(Server.people.list()), addresses.values())
+      expect everyone.filter(it => it.is_invited).map(it => it.email).sorted()
+        == on_roll.filter(it => not accepted.has(it)).sorted()
+      expect everyone.count(it => not it.is_invited and not it.is_disabled) == accepted.size
+    }
+  })
+}
+
 test "a monk whose account is disabled is shown as having none" with scenarios {
   play(() => {
     secretary = signed_in("admin")
