@@ -87,9 +87,13 @@ pub fn election_to_answer(db: State, tx: Tx, id: ScrutinyId) -> (Election, Scrut
 pub fn check_may_shut_out(db: State, account: Str) {
   claim fails == has_part(db, account)
 
-  if db.under_way() is some(held) and held.involves(account) {
+  if takes_part(db, account) {
     fail calls.invalid("He has a part in the election, so his account stays until it has ended.")
   }
+}
+
+pub fn takes_part(db: State, account: Str) -> Bool {
+  db.under_way() is some(held) and held.involves(account)
 }
 
 pub spec fn has_part(db: State, account: Str) -> Bool {

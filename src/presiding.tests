@@ -149,3 +149,17 @@ test "an eligible monk's invitation can't be withdrawn until the election has en
     expect entry_for(abbey.secretary, "Wilfrid").account is :missing
   })
 }
+
+test "a new address doesn't end an invitation that was frozen into the election" with scenarios {
+  play(() => {
+    abbey = founded()
+    abbey.secretary.send(Server.roll.give_account(abbey.id_of("Wilfrid"), "wilfrid@example.com"))
+    abbey.propose(rules: Rules { other_houses: true })
+    abbey.freeze()
+    abbey.secretary.send(Server.roll.give_account(abbey.id_of("Wilfrid"), "ripon@example.com"))
+    expect abbey.secretary.send(Server.people.list())
+        .filter(it => it.is_invited)
+        .map(it => it.email)
+      == ["wilfrid@example.com", "ripon@example.com"]
+  })
+}

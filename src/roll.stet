@@ -5,8 +5,10 @@ import server/backend { After, Now, Staff, Tx, User }
 import server/members
 import server/password_reset
 import ../share/monks { Particulars }
+import ./access
 import ./account_mail
 import ./days
+import ./people
 import ./state { database, Monk, State }
 
 pub type Account = missing | invited | active
@@ -91,6 +93,13 @@ NewAccount is backend.Change {
 
     if not db.names.has(member.id) { db.names.insert(member.id, monk.particulars.name) }
     db.monks.put(@monk_id, Monk { ..monk, account: member.id })
+
+    // The address that this replaces may have been mistyped, and its link would let a stranger in.
+    replaced = monk.account else return
+    is_unused = replaced != member.id and tx.members.get(replaced)?.invited == true
+    if is_unused and not access.takes_part(db, replaced) {
+      people.withdraw(staff, edit db, edit tx, replaced)
+    }
   }
 }
 

@@ -73,6 +73,11 @@ pub view AccountDialog(entry: Entry, on.close) {
       <p class="muted">
         "He's mailed a link to choose a password, unless that address already has one. An election that has begun keeps the account that he had then."
       </p>
+      if entry.account is :invited {
+        <p class="muted">"His earlier invitation ends, unless that election needs it."</p>
+      } else if entry.account is :active {
+        <p class="muted">"His present account can still sign in, until you disable it in Accounts."</p>
+      }
       <DialogButtons on.cancel={on.close()}/>
     </form>
   </Dialog>
