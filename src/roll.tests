@@ -67,6 +67,15 @@ test "a name that's taken, or a date that can't be right, is explained" with sce
   })
 }
 
+test "a name that's typed again with two spaces in it is still taken" with scenarios {
+  play(() => {
+    secretary = signed_in("admin")
+    secretary.send(Server.roll.add(particulars("Bede Smith")))
+    expect secretary.send(Server.roll.add(particulars("Bede  Smith"))) fails e
+      and e.message.contains("has that name")
+  })
+}
+
 test "the secretary invites a monk, corrects his name, and removes him" with scenarios, test_tabs {
   play(() => {
     (secretary, since) = (signed_in("admin"), checkpoint())
