@@ -76,6 +76,54 @@ test "a name that's typed again with two spaces in it is still taken" with scena
   })
 }
 
+type Word = bede | de | odo
+
+table Gap  | text: Str {
+  space    | " "
+  doubled  | "  "
+  no_break | "\u{a0}"
+  tab      | "\t"
+  new_line | "\n"
+  thin     | "\u{2009}"
+}
+
+table Unseen  | text: Str {
+  nothing     | ""
+  zero_width  | "\u{200b}"
+  soft_hyphen | "\u{ad}"
+  direction   | "\u{200e}"
+}
+
+data Typed { word: Word, is_in_capitals: Bool, unseen: Unseen, gap: Gap }
+
+fn spelling(name: [Typed]) -> Text {
+  name
+    .map(typed => {
+      word = if typed.is_in_capitals {
+        typed.word.name.upper_ascii()
+      } else {
+        Text(typed.word.name)
+      }
+
+      "{word.first_bytes(1)}{typed.unseen.text}{word[1..]}{typed.gap.text}{typed.unseen.text}"
+    })
+    .join("")
+}
+
+test "a name is taken exactly when it reads the same as one on the roll" (
+  first: [Typed; 2],
+  second: [Typed; 2],
+) {
+  var db = State {}
+  db.monks.put("1", Monk { particulars: particulars(spelling(first)) })
+  (newcomer, now) = (particulars(spelling(second)), Moment.epoch() + 500_000h)
+  if first.map(it => it.word) == second.map(it => it.word) {
+    expect check_particulars(db, "2", newcomer, now) fails e and e.message.contains("has that name")
+  } else {
+    check_particulars(db, "2", newcomer, now)
+  }
+}
+
 test "the secretary invites a monk, corrects his name, and removes him" with scenarios, test_tabs {
   play(() => {
     (secretary, since) = (signed_in("admin"), checkpoint())
