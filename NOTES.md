@@ -46,4 +46,4 @@
 - During an election, the account of an elector or an eligible name can't be disabled or withdrawn.
 - Giving a monk another address withdraws his earlier invitation, unless it has been accepted or has a part in the election under way. An accepted account stays until the secretary disables it.
 - An account goes by its monk's name while it's his, and otherwise by the name that it was invited under. The minutes call an elector or an eligible monk by his frozen name, and anyone else who bears one of those names "A secretary".
-- No two monks on the roll share a name or an account. A monk whose account is disabled or withdrawn has none, until the secretary gives him one again.
+- No two monks on the roll share a name or an account. Names that differ only in case, spacing or invisible characters count as the same. A monk whose account is disabled or withdrawn has none, until the secretary gives him one again.

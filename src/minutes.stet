@@ -1,8 +1,8 @@
 // The minutes say who did what in an election, apart from voting.
-import unicode
 import server/backend { Tx }
 import ./account
 import ./election { Election }
+import ./names
 import ./state { Minute, State }
 
 // Adds a line that begins with the secretary's name, as in "Bede opened scrutiny 2."
@@ -31,9 +31,9 @@ fn signature(db: State, held: Election, user_id: Str) -> Text {
   if candidates.first_where(it => it.account == user_id) is some(own) { return own.name }
 
   name = account.name_of(db, user_id)
-  key = unicode.name_key(name)
-  is_taken = electors.any(it => unicode.name_key(it.name) == key)
-    or candidates.any(it => unicode.name_key(it.name) == key)
+  key = names.key(name)
+  is_taken = electors.any(it => names.key(it.name) == key)
+    or candidates.any(it => names.key(it.name) == key)
   if is_taken { unnamed } else { name }
 }
 

@@ -1,6 +1,5 @@
 // The roll of the community, from which the electors and the eligible names are drawn.
 import calls { Edit, Seen }
-import unicode
 import server/backend { After, Now, Staff, Tx, User }
 import server/members
 import server/password_reset
@@ -8,6 +7,7 @@ import ../share/monks { Particulars }
 import ./access
 import ./account_mail
 import ./days
+import ./names
 import ./people
 import ./state { database, Monk, State }
 
@@ -126,9 +126,9 @@ fn check_particulars(db: State, id: Str, particulars: Particulars, now: Moment) 
   }
 
   // A ballot shows only names, so two that are alike couldn't be told apart.
-  name = unicode.name_key(particulars.name)
+  name = names.key(particulars.name)
   for row in db.monks.all() {
-    if row.key() != id and unicode.name_key(row.value().particulars.name) == name {
+    if row.key() != id and names.key(row.value().particulars.name) == name {
       fail calls.invalid("Someone on the roll has that name. Add a surname.", field: "name")
     }
   }
