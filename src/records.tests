@@ -1,10 +1,10 @@
 import calls { Edit }
-import test_tabs { css }
+import test_tabs { BrowserTab, css }
 import server/scenarios { anonymous, wait }
-import ../share/house_rules { Rules }
+import ../share/house_rules { Round, Rules }
 import ./account
 import ./answering
-import ./house { at_first_scrutiny, founded, scrutiny_number }
+import ./house { at_first_scrutiny, founded, House, scrutiny_number }
 import ./main { play }
 import ./people { id_of }
 import ./presiding
@@ -94,6 +94,36 @@ test "a change to the roll during an election doesn't change whose acts the minu
     office.send(Server.presiding.appoint_teller(1, "Cuthbert"))
     expect office.send(Server.records.one(1)).minutes[2..].map(line => line.text)
       == ["Bede appointed Anselm as a teller.", "A secretary appointed Cuthbert as a teller."]
+  })
+}
+
+// Nobody has two thirds until the last of these scrutinies, which elects Egbert.
+fn elected_in(scrutinies: Int) -> House {
+  abbey = at_first_scrutiny(rules: Rules { rounds: [Round { majority: :two_thirds }] })
+  for _ in 1..scrutinies {
+    abbey.vote(["Egbert", "Egbert", "Bede", "Cuthbert", ""])
+    abbey.confirm()
+  }
+
+  abbey.vote(["Egbert", "Egbert", "Egbert", "Egbert", ""])
+  abbey.confirm()
+  abbey
+}
+
+// This is about the width of A4 inside its margins.
+fn printed_record(abbey: House) -> BrowserTab {
+  tab = abbey.anselm.open_tab("/records/1")
+  tab.resize(680, 1000)
+  tab.set_printing(true)
+  tab
+}
+
+test "the record of an election that took fourteen scrutinies fits the paper"
+    with scenarios, test_tabs {
+  set_time_limit(3m)
+  play(() => {
+    tab = printed_record(elected_in(14))
+    expect not tab.overflows_horizontally(css("html, .votes-table"))
   })
 }
 
