@@ -127,6 +127,30 @@ test "the record of an election that took fourteen scrutinies fits the paper"
   })
 }
 
+test "a printed record has each scrutiny's own count, however many there are and however long a name"
+    with scenarios, test_tabs {
+  set_time_limit(3m)
+  (scrutinies, name) = (each(1, 6, 7, 13), each(Text("Odo of Cluny"), "W".repeat(100)))
+  play(() => {
+    abbey = founded()
+    abbey.secretary.send(Server.roll.add(particulars(name, standing: :not_voting)))
+    abbey.propose(rules: Rules { rounds: [Round { majority: :two_thirds }] })
+    abbey.freeze()
+    numbers = List.filled_by(scrutinies, i => i + 1)
+    for number in numbers {
+      abbey.vote(List.filled_by(5, i => if i < number % 4 { name[..] } else { "" }))
+      abbey.confirm()
+    }
+
+    tab = printed_record(abbey)
+    expect not tab.overflows_horizontally(css("html, .votes-table"))
+    expect tab.texts(css("th")).filter(text => text != "Name")
+      == numbers.map(number => "Scrutiny {number}")
+    expect tab.texts(css("tbody tr:nth-last-child(3) td")).filter(text => text != "Blank")
+      == numbers.map(number => "{5 - number % 4}")
+  })
+}
+
 test "there's no record before an election, or for a visitor" with scenarios, test_tabs {
   play(() => {
     tab = founded().bede.open_tab("/records")
