@@ -32,8 +32,8 @@ fn signature(db: State, held: Election, user_id: Str) -> Text {
 
   name = account.name_of(db, user_id)
   key = names.key(name)
-  is_taken = electors.any(it => names.key(it.name) == key)
-    or candidates.any(it => names.key(it.name) == key)
+  is_taken =
+    electors.any(it => names.key(it.name) == key) or candidates.any(it => names.key(it.name) == key)
   if is_taken { unnamed } else { name }
 }
 

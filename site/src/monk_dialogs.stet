@@ -76,7 +76,9 @@ pub view AccountDialog(entry: Entry, on.close) {
       if entry.account is :invited {
         <p class="muted">"His earlier invitation ends, unless that election needs it."</p>
       } else if entry.account is :active {
-        <p class="muted">"His present account can still sign in, until you disable it in Accounts."</p>
+        <p class="muted">
+          "His present account can still sign in, until you disable it in Accounts."
+        </p>
       }
       <DialogButtons on.cancel={on.close()}/>
     </form>
