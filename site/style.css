@@ -125,6 +125,8 @@ fieldset[name=code] { display: contents }
 }
 @media print {
   .screen-only, .shell > header { display: none }
+  main, .votes-table td:first-child { overflow-wrap: anywhere }
+  .votes-table { break-inside: avoid }
   .signatures { display: grid; grid-template-columns: repeat(3, 1fr); gap: 0 2rem; break-inside: avoid }
   .signatures p { margin-top: 4rem; border-top: 1px solid }
 }

@@ -151,6 +151,21 @@ test "a printed record has each scrutiny's own count, however many there are and
   })
 }
 
+test "a record that's open follows the election into a second table" with scenarios, test_tabs {
+  play(() => {
+    abbey = at_first_scrutiny(rules: Rules { rounds: [Round { majority: :two_thirds }] })
+    tab = abbey.anselm.open_tab("/records/1")
+    for number in 1..=8 {
+      abbey.vote(["", "", "", "", if number == 8 { "Bede" } else { "" }])
+      abbey.confirm()
+      wait(2s)
+    }
+
+    expect tab.texts(css("tbody tr:first-child td"))
+      == ["Bede", "0", "0", "0", "0", "0", "0", "Bede", "0", "1"]
+  })
+}
+
 test "there's no record before an election, or for a visitor" with scenarios, test_tabs {
   play(() => {
     tab = founded().bede.open_tab("/records")

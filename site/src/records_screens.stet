@@ -4,7 +4,7 @@ import locale
 import ../../src/records { MinuteLine }
 import ./layout { Shell }
 import ./rules_sheet { RulesSheet }
-import ./votes_table { VotesTable }
+import ./votes_table { VotesTables }
 
 view RecordsScreen() at "/records" in Shell {
   live elections = await Server.records.list()
@@ -41,7 +41,7 @@ view RecordScreen(id: Int) at "/records/{id}" in Shell {
   </header>
   <p class="record-outcome">"{@record.outcome}."</p>
   if not @record.results.is_empty() {
-    <section><h2>"The votes in each scrutiny"</h2><VotesTable results={@record.results}/></section>
+    <section><h2>"The votes in each scrutiny"</h2><VotesTables results={@record.results}/></section>
   }
   <RulesSheet sheet={@record.sheet}/>
   <Minutes lines={@record.minutes}/>
