@@ -1,9 +1,11 @@
 import test_tabs { css }
 import server/scenarios
+import ../share/house_rules { Round }
+import ../share/monks { Particulars }
 import ./account { signed_in }
-import ./house { founded }
+import ./house { founded, House }
 import ./main { play }
-import ./roll { particulars }
+import ./roll { entry_for, particulars }
 
 test "the secretary enters the rules, and a brother reads them back" with scenarios, test_tabs {
   play(() => {
@@ -120,5 +122,32 @@ test "of those who were professed together, the older is senior, and then the fi
 
     abbey.propose()
     expect abbey.proposal().sheet.eligible[..4] == ["Remi", "Paul", "Odo", "Anselm"]
+  })
+}
+
+// Leaves this many electors, and sets up a runoff between Anselm and Bede.
+// Returns the provisions as a brother reads them.
+fn reach_runoff(abbey: House, electors: Int, rules: Rules) -> List<Text> {
+  for name in ["Cuthbert", "Anselm"][..5 - electors] {
+    monk = entry_for(abbey.secretary, name)
+    retired = Particulars { ..monk.particulars, standing: :not_voting }
+    _ = abbey.secretary.send(Server.roll.update(monk.id, Edit.of(monk.particulars, retired)))
+  }
+
+  rounds = [Round { majority: :two_thirds }, Round { majority: :two_thirds, narrowing: :two }]
+  abbey.propose(rules: Rules { ..rules, rounds, may_vote_for_self: true })
+  abbey.freeze()
+  abbey.vote(["Anselm", "Bede", "", "", ""][..electors])
+  abbey.confirm()
+  abbey.egbert.open_tab("/rules").texts(css(".provisions li"))
+}
+
+test "a house of four isn't told that the last two don't vote, when they do"
+    with scenarios, test_tabs {
+  play(() => {
+    abbey = founded()
+    provisions = reach_runoff(abbey, 4, Rules {})
+    expect abbey.sitting().names.size == 2 and abbey.sitting().standing_aside.is_empty()
+    expect not provisions.has("In a runoff between two, those two don't vote.")
   })
 }
