@@ -1,6 +1,6 @@
 import test_tabs { css }
 import server/scenarios
-import ../share/house_rules { Round }
+import ../share/house_rules { Quorum, Round }
 import ../share/monks { Particulars }
 import ./account { signed_in }
 import ./house { founded, House }
@@ -149,5 +149,33 @@ test "a house of four isn't told that the last two don't vote, when they do"
     provisions = reach_runoff(abbey, 4, Rules {})
     expect abbey.sitting().names.size == 2 and abbey.sitting().standing_aside.is_empty()
     expect not provisions.has("In a runoff between two, those two don't vote.")
+  })
+}
+
+test "who votes in a runoff, and how many have to, is what the house was told"
+    with scenarios, test_tabs {
+  set_time_limit(3m)
+  (electors, quorum, finalists_vote) = (each(3, 4, 5), each(Quorum.all), each(false, true))
+  play(() => {
+    abbey = founded()
+    told = reach_runoff(abbey, electors, Rules { quorum, finalists_vote })
+    (on_quorum, on_runoff) = (told[2], told[5])
+    is_excepted = on_runoff.contains("fewer than three") and electors - 2 < 3
+    voters = if on_runoff.contains("don't vote") and not is_excepted {
+      electors - 2
+    } else {
+      electors
+    }
+
+    share = if on_quorum.starts_with("More than half") {
+      voters / 2 + 1
+    } else if on_quorum.starts_with("Two thirds") {
+      (2 * voters).ceil_div(3)
+    } else {
+      voters
+    }
+
+    expect abbey.sitting().stalls.size == voters
+    expect abbey.sitting().quorum == max(share, if on_quorum.contains("three") { 3 } else { 0 })
   })
 }
