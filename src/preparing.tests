@@ -38,10 +38,10 @@ test "the secretary enters the rules, and a brother reads them back" with scenar
     expect reader.texts(css(".provisions li")) == [
       "The abbot is a priest of this house, at least 30 years old and 33 years professed.",
       "A majority is a share of the ballots cast, blank ones included.",
-      "Two thirds of the voters have to vote before a scrutiny closes.",
+      "Two thirds of the voters, and at least three, have to vote before a scrutiny closes.",
       "A tie for a place among the leaders goes to the senior by age.",
       "Nobody votes for himself.",
-      "In a runoff between two, those two don't vote.",
+      "In a runoff between two, those two don't vote, unless fewer than three voters would be left.",
     ]
     expect reader.texts(css(`[aria-label="May be chosen"] li`)) == ["Cuthbert", "Bede", "Anselm"]
     expect reader.texts(css("[aria-label=Electors] li"))

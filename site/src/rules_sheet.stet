@@ -77,7 +77,7 @@ fn provisions(rules: Rules) -> List<Text> {
   [
     "The abbot is {who} of {house}, at least {rules.least_age} years old and {years} professed.",
     "A majority is a share of {rules.basis.label}.",
-    "{rules.quorum.label} of the voters have to vote before a scrutiny closes.",
+    "{rules.quorum.label} of the voters, and at least three, have to vote before a scrutiny closes.",
     "A tie for a place among the leaders goes to the senior by {rules.seniority.name}.",
     if rules.may_vote_for_self {
       "An elector may vote for himself."
@@ -87,7 +87,7 @@ fn provisions(rules: Rules) -> List<Text> {
     if rules.finalists_vote {
       "In a runoff between two, those two still vote."
     } else {
-      "In a runoff between two, those two don't vote."
+      "In a runoff between two, those two don't vote, unless fewer than three voters would be left."
     },
   ]
 }
