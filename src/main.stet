@@ -11,6 +11,7 @@ import server/config
 import server/earlier_pages
 import server/http
 import server/members
+import server/password_reset
 import server/private_rows
 import server/saved_state
 import ./access
@@ -29,9 +30,13 @@ claim never uses private_rows.read_as except [
   state.State.rules,
 ]
 
+// An index's keys are open to any query.
+claim never uses private_rows.Private.read_for_index
+
 // Only these two are given a count before it's announced. secrecy.stet proves what they do with it.
 claim never uses access.unannounced_count except [tellers.confirm, room.latest]
 claim never uses room.latest except [room.add_routes]
+claim never uses tellers.confirm except [tellers.add_routes]
 
 // Nothing else can fill an urn, so `cast`'s claims cover every ballot.
 claim never uses private_rows.Private.new except [voting.drop_in_urn]
@@ -40,6 +45,14 @@ claim never uses voting.drop_in_urn except [voting.cast]
 // Only these two can take away an account, and each claims to spare those in the election.
 claim never uses members.disable except [people.set_disabled]
 claim never uses members.withdraw_invitation except [people.withdraw]
+claim never uses members.remove_account
+claim never uses members.delete_account
+
+// Any of these would let a secretary sign in as an elector, and vote for him.
+claim never uses members.set_password
+claim never uses members.set_name
+claim never uses password_reset.send_codes
+claim never uses password_reset.invite_by_hand
 
 fn main() {
   system.private_file_modes()  // so that this machine's other users can't read what it saves
