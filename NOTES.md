@@ -2,9 +2,14 @@
 
 ## Open questions about the spec
 1. **What happens after a refusal?** The brief says only that voting resumes. Here it starts again from the rule of the first scrutiny, with every eligible name except those who have declined. Some houses may prefer to go on from where they were.
-2. **Who may stop an election?** Something has to, if the one elected dies or can't be reached. Here the secretary may dissolve it at any time, with a reason that stays in the minutes. That could be misused against a result, so a house may want a second signature.
-3. **What if a teller won't confirm?** Here one teller can't block a count, and two who object set it aside. If two disagree, one changes his mind or the secretary appoints another.
-4. **Is a count that gives itself away acceptable?** If a scrutiny is unanimous, everyone knows how each voter voted, as they would on paper. The same goes for a man who gets every vote but one, where nobody may vote for himself. Here such a count is announced like any other.
+2. **Who may stop an election?** Something has to, if the one elected dies or can't be reached. Here the secretary may dissolve it at any time, with a reason that stays in the minutes. That can be misused against a result: he may dissolve it after a winner is announced, or, if he's an elector, appoint himself a teller, read the count and dissolve it unannounced. A house may want a second signature.
+3. **What if a teller won't confirm?** Here one teller can't block a count, and two who object set it aside. If two disagree, one changes his mind or the secretary appoints another. So two tellers, who may be on the ballot themselves, can set aside every count that they dislike, and nobody else sees it. One teller can also change his verdict without end, and each change stays in the minutes: a script added 6 MB in three seconds. The alternative is a limit on each.
+4. **Is a count that gives itself away acceptable?** If a scrutiny is unanimous, everyone knows how each voter voted, as they would on paper. The same goes for a man who gets every vote but one, where nobody may vote for himself. Under that rule, two finalists who vote can only name each other or nobody, so their ballots hide nothing: in a house of three, a runoff with no blank shows all three votes, and in a house of four it shows the other two voters each other's. Here such a count is announced like any other. The alternative is to announce only its outcome, or to hold no runoff in so small a house.
+5. **Must a vote be secret from whoever runs the server?** The brief speaks only of screens. The store's journal has the urn's totals after each ballot, beside the voter's account, so anyone who can read the data folder can read off every vote. The store erases old totals within a day, but not from a backup that was made meanwhile. Hiding them would take ballots that are encrypted in the browser.
+6. **May the rules be frozen before each elector has accepted his invitation?** Here they may, and only the roll shows who hasn't. If an address was mistyped, whoever gets that mail has the monk's vote, and once the rules are frozen the only remedy is to dissolve the election. The alternative is to refuse to freeze, and then one absent brother would hold everyone up.
+7. **May the secretary alone answer for a monk who had no account at the freezing?** Here he may, and so can decline in that monk's name, even if the monk has been given an account since. The alternative is to have a teller witness the answer.
+8. **Should rules that can elect nobody be refused?** With three electors and no vote for oneself, an elector can get only two votes, and three quarters or more than two thirds of three ballots is three. Here such rules can be frozen, and if they never ease, the election has to be dissolved.
+9. **Should "Canon 119" set more than the scrutinies?** That canon gives a tie to the senior by age. The button leaves seniority, the quorum and the finalists' votes as they were, and seniority starts as by profession, so a tie may elect another man than the canon would.
 
 ## Rules that must always hold
 
@@ -19,7 +24,7 @@
 ### The election
 - Each elector votes at most once in a scrutiny, in person, and only while it's open. A vote is never changed or taken back.
 - The urn holds exactly one ballot for each elector who has voted, and it counts for the name that he chose.
-- No screen links a name to a vote. Nobody sees a count while its scrutiny is open, and a closed scrutiny never opens again.
+- No screen links a name to a vote, not even the voter's own once his ballot paper has gone. Nobody sees a count while its scrutiny is open, and a closed scrutiny never opens again.
 - A result stands only after two different tellers have confirmed it. Until then only tellers see it, and afterwards it never changes. The house reads it as it was announced.
 - Majorities are computed exactly, in whole votes. Nobody is elected with fewer than the rule asks, and nobody who has enough is passed over.
 - The rules, the electors and the eligible names are frozen before the first scrutiny, from what was proposed and the roll, and never change afterwards. Each elector has an account of his own.
@@ -42,6 +47,7 @@
 - If the rules say so, the last two in a narrowed field don't vote, unless that would leave fewer than three voters.
 - A teller can change his verdict until the count is settled. An objection needs a reason, which goes in the minutes.
 - A count that's set aside is never announced, and its scrutiny is held again under the same rule.
+- A record has one table of votes for every six scrutinies, so that it fits on paper.
 - If everyone eligible declines, the election ends with no abbot.
 - During an election, the account of an elector or an eligible name can't be disabled or withdrawn.
 - Giving a monk another address withdraws his earlier invitation, unless it has been accepted or has a part in the election under way. An accepted account stays until the secretary disables it.

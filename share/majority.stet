@@ -31,7 +31,7 @@ pub spec fn Majority.is_reached(self, votes: Int, out_of: Int) -> Bool {
 pub fn Majority.votes_needed(self, out_of: Size) -> Int {
   claim every votes: Int { (votes >= result) == @is_reached(votes, out_of) }
 
-  // No house is asked for more votes than it has.
+  // It never takes more than the whole, though that may have to include the winner's own vote.
   claim result <= max(out_of, 1)
 
   least = match self {

@@ -65,7 +65,8 @@ pub fn Charter.next_plan(self, last: Plan, tally: Tally) -> Plan {
       and result.voters == @voters_among(result.field)
   }
 
-  // Whatever the rules say, narrowing leaves a choice, and enough voters to keep it secret.
+  // Whatever the rules say, narrowing leaves a choice, and three voters. If two of them are the
+  // finalists, that may not keep the count secret (NOTES.md, question 4).
   claim narrowing is :everyone or result.field.size >= min(last.field.size, 2)
   claim result.voters.size >= min(@electors.size, 3)
 
