@@ -3,6 +3,7 @@ import test_tabs { css }
 import server/scenarios { wait }
 import ../share/house_rules { Rules, Setup }
 import ./house { at_first_scrutiny, founded, scrutiny_number }
+import ./jarrow { bede_by_four_to_two, with_rules_frozen }
 import ./main { play }
 import ./people { id_of }
 import ./preparing
@@ -114,6 +115,21 @@ test "an election isn't dissolved by a brother, or over a result that the secret
     abbey.vote(["Bede", "", "Bede", "Bede", "Bede"])
     abbey.confirm()
     expect abbey.secretary.send(dissolving) fails e and e.code == "changed_elsewhere"
+  })
+}
+
+test "the secretary can't throw away a result that he has read, or that has been announced"
+    with scenarios {
+  is_announced = each(false, true)
+  play(() => {
+    abbey = with_rules_frozen()
+    abbey.vote(bede_by_four_to_two)
+    abbey.felix.send(Server.presiding.appoint_teller(1, "Felix"))
+    if is_announced { abbey.confirm() }
+    progress = Seen.of(Progress { election: 1, results: abbey.room().results.size })
+    expect abbey.felix.send(Server.presiding.dissolve(progress, "I don't care for it.")) fails e
+      and e.kind is :forbidden
+    expect abbey.room().status is not :ended(_)
   })
 }
 
