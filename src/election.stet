@@ -6,7 +6,19 @@ pub type Reason = Text
 
 pub type Ending = accepted(abbot: Text) | all_declined | dissolved(reason: Text)
 
-pub data Election { charter: Charter, tellers: List<Elector>, ending: Ending? = none }
+// `name` is what the minutes called him when he acted.
+pub data Secretary { account: Text, name: Text }
+
+// A proposal to dissolve, until a teller agrees to it. Each has a new `id`, even if it reads the
+// same as one that was withdrawn.
+pub data Motion { id: Text, by: Secretary, reason: Text }
+
+pub data Election {
+  charter: Charter,
+  tellers: List<Elector>,
+  ending: Ending? = none,
+  motion: Motion? = none,
+}
 
 // Elections are numbered from 1, and so are the scrutinies in each.
 pub data ScrutinyId { election: Int, number: Int } where number >= 1

@@ -95,11 +95,11 @@ pub fn ended_elections_stay(before: State, after: State) -> Bool {
     })
 }
 
-// All that anyone else may do to an election's row is end it by his answer.
+// Who may end an election is left to `elect_answers` and signatures.stet.
 pub fn members_do_not_preside(before: State, after: State) -> Bool {
   after.elections.all_changes(before.elections, (_, was, now) => {
     (some(earlier), some(later)) = (was, now) else return false
-    later.tellers == earlier.tellers and later.ending is not some(:dissolved(_))
+    later.tellers == earlier.tellers
   })
     and after.scrutinies.all_changes(before.scrutinies, (_, was, now) => {
       (some(earlier), some(later)) = (was, now) else return true

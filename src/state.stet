@@ -10,6 +10,7 @@ import ./election { Election }
 import ./roles { Role }
 import ./safeguards
 import ./scrutiny { Scrutiny }
+import ./signatures
 import ./tally { Tally }
 
 // A form shows the message that follows each `where`.
@@ -59,6 +60,10 @@ pub State is store.Tables
 pub fn State.under_way(self) -> Election? {
   latest = try @elections.get(@elections.size())
   if latest.ending is none { latest } else { none }
+}
+
+pub fn State.has_voting_begun(self, election: Int) -> Bool {
+  @scrutinies.get((election, 1))?.stage is not some(:ready)
 }
 
 // `State.invariants` proves this of every saved State, so other proofs can rest on it.
@@ -131,6 +136,7 @@ pub State is saved_state.Stored {
     proved require kept_chair
 
     election_rules(before, after, edit tx)
+    signing_rules(before, after, edit tx)
     freezing_rules(before, after, edit tx)
     scrutiny_rules(before, after, edit tx)
     counting_rules(before, after, edit tx, private_rows.read_as(urn_owner))
@@ -172,6 +178,22 @@ fn election_rules(before: State, after: State, edit tx: saved_state.Tx) {
   minutes_stay = after.minutes.all_old_rows(before.minutes, _ => false)
   kept_minutes = tx.keeps_rule("a line of the minutes never changes", minutes_stay)
   proved require kept_minutes
+}
+
+fn signing_rules(before: State, after: State, edit tx: saved_state.Tx) {
+  takes_two = signatures.dissolving_takes_two(before, after, tx.user_id, tx.role)
+  kept_dissolving =
+    tx.keeps_rule("once voting has begun, a secretary and another teller dissolve", takes_two)
+  proved require kept_dissolving
+
+  is_own_motion = signatures.secretaries_make_motions(before, after, tx.user_id, tx.role)
+  kept_motions =
+    tx.keeps_rule("a proposal to dissolve is a secretary's own, one at a time", is_own_motion)
+  proved require kept_motions
+
+  have_lapsed = signatures.motions_lapse(before, after)
+  kept_lapsing = tx.keeps_rule("a proposal to dissolve lapses with a result", have_lapsed)
+  proved require kept_lapsing
 }
 
 fn freezing_rules(before: State, after: State, edit tx: saved_state.Tx) {

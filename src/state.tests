@@ -1,7 +1,7 @@
 // These tests break each rule in `State.rules` on purpose. The mutations never do, so nothing else
 // would notice if a rule were weakened or removed.
 import ./charter { charter_of, Elector }
-import ./election { Ending }
+import ./election { Ending, Motion, Secretary }
 import ./roll { day, particulars }
 import ./scrutiny { Announcement, Review, Stage }
 
@@ -20,6 +20,10 @@ fn at_stage(stage: Stage) -> State {
 // Returns the name of a rule that this edit breaks, or "" if it's allowed.
 fn broken_by(user_id: Str, before: State, make_edit: fn(edit State)) -> Text {
   role = if user_id == "secretary" { Role.secretary } else { Role.member }
+  broken_as(role, user_id, before, make_edit)
+}
+
+fn broken_as(role: Role, user_id: Str, before: State, make_edit: fn(edit State)) -> Text {
   var after = copy before, tx = saved_state.fake_tx(user_id, Moment.epoch(), role.rank())
   make_edit(edit after)
   saved_state.run_rules(before, after, edit tx)
@@ -357,7 +361,6 @@ test "only the secretary presides" {
   expect broken_by("secretary", ready, db => set_stage(edit db, :open)) == ""
   expect broken_by("a", ready, db => set_stage(edit db, :open)) == rule
   expect broken_by("a", ready, db => edit_election(edit db, it => it.tellers.clear())) == rule
-  expect broken_by("a", ready, db => end_with(edit db, :dissolved("Why not?"))) == rule
   expect broken_by("a", ready, db => db.elections.put(2, ready.elections.get(1) else never)) == rule
 
   var open = at_stage(:open)
@@ -366,6 +369,69 @@ test "only the secretary presides" {
 }
 
 fn end_with(edit db: State, ending: Ending) { edit_election(edit db, it => it.ending = ending) }
+
+fn motion_by(account: Str) -> Motion {
+  Motion { id: "1", by: Secretary { account, name: account }, reason: "We're stuck." }
+}
+
+fn set_motion(edit db: State, motion: Motion?) { edit_election(edit db, it => it.motion = motion) }
+
+fn dissolve(edit db: State, reason: Str = "We're stuck.") {
+  set_motion(edit db, none)
+  end_with(edit db, :dissolved(reason))
+}
+
+test "once voting has begun, a secretary and another teller dissolve" {
+  rule = "once voting has begun, a secretary and another teller dissolve"
+  expect broken_by("secretary", at_stage(:ready), db => dissolve(edit db)) == ""
+  expect broken_by(each("a", "d"), at_stage(:ready), db => dissolve(edit db)) == rule
+
+  var begun = at_stage(each(Stage.open, Stage.counting(Review {}), Stage.set_aside))
+  expect broken_as(:secretary, "d", begun, db => dissolve(edit db)) == rule
+
+  set_motion(edit begun, motion_by("d"))
+  expect broken_by("e", begun, db => dissolve(edit db)) == ""
+  expect broken_by("e", begun, db => dissolve(edit db, reason: "He isn't fit.")) == rule
+  for signer in ["a", "d", "secretary"] {
+    expect broken_as(:secretary, signer, begun, db => dissolve(edit db)) == rule
+  }
+}
+
+test "a proposal to dissolve is a secretary's own, one at a time" {
+  var open = at_stage(:open)
+  (own, rule) =
+    (motion_by("secretary"), "a proposal to dissolve is a secretary's own, one at a time")
+  expect broken_by("secretary", open, db => set_motion(edit db, own)) == ""
+  expect broken_by("secretary", open, db => set_motion(edit db, motion_by("a"))) == rule
+  expect broken_by("a", open, db => set_motion(edit db, motion_by("a"))) == rule
+  expect broken_by_freezing(proposed(), it => it.motion = motion_by("a")) == rule
+
+  set_motion(edit open, own)
+  expect broken_by("secretary", open, db => set_motion(edit db, none)) == ""
+  expect broken_by("secretary", open, db => set_motion(edit db, Motion { ..own, reason: "No." }))
+    == rule
+}
+
+test "a proposal to dissolve lapses with a result" {
+  var split = being_counted(Review { confirmed_by: "d", objected_by: "e" })
+  rule = "a proposal to dissolve lapses with a result"
+  set_motion(edit split, motion_by("secretary"))
+  expect broken_by("e", split, db => announce(edit db, "e")) == rule
+  expect broken_by("d", split, db => hold_again(edit db)) == rule
+  expect broken_by("d", split, db => {
+    hold_again(edit db)
+    set_motion(edit db, none)
+  }) == ""
+
+  announce(edit split, "e")
+  expect broken_by("b", split, db => end_with(edit db, :accepted("b"))) == rule
+  expect broken_by("b", split, db => go_on_without_b(edit db)) == rule
+}
+
+fn go_on_without_b(edit db: State) {
+  plan = (db.elections.get(1) else never).charter.first_plan(["b"])
+  db.scrutinies.put((1, 2), Scrutiny { plan })
+}
 
 test "the one elected answers for himself" {
   var won = being_counted(Review {})
@@ -376,9 +442,8 @@ test "the one elected answers for himself" {
   expect broken_by("secretary", won, db => end_with(edit db, :accepted("b"))) == rule
   expect broken_by("b", at_stage(:open), db => end_with(edit db, :accepted("b"))) == rule
 
-  without_him = Scrutiny { plan: (won.elections.get(1) else never).charter.first_plan(["b"]) }
-  expect broken_by("b", won, db => db.scrutinies.put((1, 2), without_him)) == ""
-  expect broken_by("secretary", won, db => db.scrutinies.put((1, 2), without_him)) == rule
+  expect broken_by("b", won, db => go_on_without_b(edit db)) == ""
+  expect broken_by("secretary", won, db => go_on_without_b(edit db)) == rule
 }
 
 test "an election that has ended never changes" {
