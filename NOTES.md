@@ -2,7 +2,6 @@
 
 ## Open questions about the spec
 1. **What happens after a refusal?** The brief says only that voting resumes. Here it starts again from the rule of the first scrutiny, with every eligible name except those who have declined. Some houses may prefer to go on from where they were.
-2. **Who may stop an election?** Something has to, if the one elected dies or can't be reached. Here the secretary may dissolve it at any time, with a reason that stays in the minutes. That can be misused against a result: he may dissolve it after a winner is announced, or, if he's an elector, appoint himself a teller, read the count and dissolve it unannounced. A house may want a second signature.
 3. **What if a teller won't confirm?** Here one teller can't block a count, and two who object set it aside. If two disagree, one changes his mind or the secretary appoints another. So two tellers, who may be on the ballot themselves, can set aside every count that they dislike, and nobody else sees it. One teller can also change his verdict without end, and each change stays in the minutes: a script added 6 MB in three seconds. The alternative is a limit on each.
 4. **Is a count that gives itself away acceptable?** If a scrutiny is unanimous, everyone knows how each voter voted, as they would on paper. The same goes for a man who gets every vote but one, where nobody may vote for himself. Under that rule, two finalists who vote can only name each other or nobody, so their ballots hide nothing: in a house of three, a runoff with no blank shows all three votes, and in a house of four it shows the other two voters each other's. Here such a count is announced like any other. The alternative is to announce only its outcome, or to hold no runoff in so small a house.
 5. **Must a vote be secret from whoever runs the server?** The brief speaks only of screens. The store's journal has the urn's totals after each ballot, beside the voter's account, so anyone who can read the data folder can read off every vote. The store erases old totals within a day, but not from a backup that was made meanwhile. Hiding them would take ballots that are encrypted in the browser.
@@ -16,9 +15,9 @@
 ### Who may see and do what
 - **A visitor** can only sign in or choose a password. Nobody gets an account without the secretary's invitation.
 - **Anyone with an account** sees the roll, the rules, who has voted so far, every announced result and the minutes.
-- **The secretary** keeps the roll and the accounts, enters and freezes the rules, appoints tellers, opens and closes scrutinies, and may dissolve an election. He votes only if he's an elector, and sees a count early only if he's a teller.
+- **The secretary** keeps the roll and the accounts, enters and freezes the rules, appoints tellers, and opens and closes scrutinies. He may dissolve an election until its first scrutiny opens, and after that only proposes it. He votes only if he's an elector, and sees a count early only if he's a teller.
 - **An elector** votes in each scrutiny that he's called to.
-- **A teller** is an elector who also sees a count once its scrutiny has closed, and confirms it or objects to it.
+- **A teller** is an elector who also sees a count once its scrutiny has closed, and confirms it or objects to it. He may agree to a proposal to dissolve that isn't his own.
 - **The one elected** accepts or declines. The secretary records the answer only for someone who had no account when the rules were frozen.
 
 ### The election
@@ -31,6 +30,8 @@
 - Only one election is under way at a time. Its tellers are electors, and can be added but not removed.
 - Each scrutiny's majority and names follow from the frozen rules and the scrutiny before it. Voting goes on until someone accepts, everyone eligible has declined, or the election is dissolved.
 - Someone who has declined isn't on a later ballot of that election.
+- Once voting has begun, no election is dissolved without two different people: a secretary and a teller.
+- A teller signs just what he was shown. If it has since lapsed, or been withdrawn or replaced, he's refused.
 - An election that has ended never changes, and nor does a line of the minutes.
 
 ## Other rules
@@ -47,6 +48,9 @@
 - If the rules say so, the last two in a narrowed field don't vote, unless that would leave fewer than three voters.
 - A teller can change his verdict until the count is settled. An objection needs a reason, which goes in the minutes.
 - A count that's set aside is never announced, and its scrutiny is held again under the same rule.
+- A proposal to dissolve needs a reason, which the chapter room shows to everyone. The election goes on as usual until a teller agrees, and is then dissolved with that reason.
+- One proposal stands at a time, and a second is refused. Any secretary may withdraw it. It lapses when a count is announced or set aside, or an answer takes effect.
+- The minutes give each proposal, withdrawal and signature, with who made it, and say when a proposal lapses.
 - A record has one table of votes for every six scrutinies, so that it fits on paper.
 - If everyone eligible declines, the election ends with no abbot.
 - During an election, the account of an elector or an eligible name can't be disabled or withdrawn.

@@ -3,7 +3,7 @@ import calls
 import server/backend { Tx }
 import server/private_rows
 import ./charter { Candidate, Elector }
-import ./election { Election, ScrutinyId }
+import ./election { Election, ScrutinyId, Secretary }
 import ./roles { Role }
 import ./scrutiny { Scrutiny }
 import ./state { State, urn_owner }
@@ -35,6 +35,19 @@ pub fn may_name(held: Election, account: Str, candidate: Candidate) -> Bool {
 pub fn teller(held: Election, account: Str) -> Elector {
   copy (held.tellers.first_where(it => it.account == account)
     else fail calls.forbidden("Only a teller can confirm a count or object to it."))
+}
+
+// What a secretary has set down takes effect only when a teller who isn't he signs it too.
+pub fn may_countersign(held: Election, account: Str, first: Secretary) -> Bool {
+  held.has_teller(account) and account != first.account
+}
+
+pub fn second_signer(held: Election, account: Str, first: Secretary) -> Elector {
+  if not may_countersign(held, account, first) {
+    fail calls.forbidden("That takes a teller other than {first.name}.")
+  }
+
+  teller(held, account)
 }
 
 // This is the only way that a count leaves its urn.

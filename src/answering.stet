@@ -4,6 +4,7 @@ import ./access
 import ./charter { Candidate }
 import ./election { Election, ScrutinyId }
 import ./minutes
+import ./motions
 import ./scrutiny { Scrutiny }
 import ./state { State }
 
@@ -14,6 +15,7 @@ export mutation accept(_user: User, edit db: State, edit tx: Tx, id: ScrutinyId)
   (held_in, _, elect) = access.election_to_answer(db, tx, id)
   db.elections.put(id.election, Election { ..held_in, ending: :accepted(elect.name) })
   record_answer(edit db, tx, id, elect, "accepted")
+  motions.let_lapse(edit db, tx, id.election)
 }
 
 // Voting starts again from the first rule, without his name.
@@ -21,7 +23,8 @@ export mutation decline(_user: User, edit db: State, edit tx: Tx, id: ScrutinyId
   claim succeeds == old access.awaits_answer_from(db, tx, id)
   claim if succeeds {
     db.elections.row(id.election)?.ending is some(:all_declined)
-      or (db.elections.row(id.election) == old db.elections.row(id.election)
+      or (old db.elections.row(id.election) is some(held)
+        and db.elections.row(id.election) == Election { ..held, motion: none }
         and db.scrutinies.row((id.election, id.number + 1)) is some(next)
         and not next.plan.field.is_empty())
   }
@@ -35,6 +38,8 @@ export mutation decline(_user: User, edit db: State, edit tx: Tx, id: ScrutinyId
   } else {
     db.scrutinies.insert((id.election, id.number + 1), Scrutiny { plan })
   }
+
+  motions.let_lapse(edit db, tx, id.election)
 }
 
 fn record_answer(edit db: State, tx: Tx, id: ScrutinyId, elect: Candidate, answer: Str) {

@@ -8,14 +8,16 @@ import ./people { id_of }
 import ./preparing
 import ./presiding
 import ./proposal { Proposal }
+import ./records
 import ./roll { day, enrolled, entry_for, particulars }
 import ./room { Room }
 import ./tellers
 import ./voting
 
 // Felix is the secretary. Aelred is the oldest, and Bede was professed first. Gregory is of another
-// house, and has no account.
+// house, and has no account. `admin` is a second secretary, who isn't a monk.
 pub data Jarrow {
+  admin: TestClient,
   aelred: TestClient,
   bede: TestClient,
   cuthbert: TestClient,
@@ -35,9 +37,10 @@ pub fn with_rules_entered() -> Jarrow {
     dunstan: enrolled(admin, particulars("Dunstan")),
     egbert: enrolled(admin, particulars("Egbert")),
     felix: enrolled(admin, particulars("Felix")),
+    admin,
   }
 
-  admin.send(Server.people.set_role(id_of(admin, "felix"), :secretary))
+  abbey.admin.send(Server.people.set_role(id_of(abbey.admin, "felix"), :secretary))
   setup = Setup {
     house: "Jarrow",
     day: day("2027-03-01"),
@@ -65,6 +68,10 @@ pub fn Jarrow.proposal(self) -> Proposal {
 pub fn Jarrow.freeze(self) { @felix.send(Server.presiding.freeze(Seen.of(@proposal()))) }
 
 pub fn Jarrow.room(self) -> Room { room_for(@felix) }
+
+pub fn Jarrow.minutes(self) -> List<Text> {
+  @egbert.send(Server.records.one(1)).minutes.map(line => line.text)
+}
 
 pub fn Jarrow.electors(self) -> List<TestClient> {
   [@aelred, @bede, @cuthbert, @dunstan, @egbert, @felix]

@@ -1,7 +1,7 @@
 // The minutes say who did what in an election, apart from voting.
 import server/backend { Tx }
 import ./account
-import ./election { Election }
+import ./election { Election, Secretary }
 import ./names
 import ./state { Minute, State }
 
@@ -9,6 +9,10 @@ import ./state { Minute, State }
 pub fn record_act(edit db: State, tx: Tx, election: Int, act: Str) {
   held = db.elections.get(election) else panic("only an election has minutes")
   record(edit db, tx, election, "{signature(db, held, tx.user_id)} {act}")
+}
+
+pub fn secretary(db: State, held: Election, user_id: Str) -> Secretary {
+  Secretary { account: user_id, name: signature(db, held, user_id) }
 }
 
 const unnamed = "A secretary"

@@ -78,9 +78,17 @@ export mutation appoint_teller(
   minutes.record_act(edit db, tx, election_id, "appointed {name} as a teller.")
 }
 
-// How far an election had got when the secretary chose to dissolve it.
+// How far an election had got when the secretary chose to dissolve it, or to propose that.
 pub data Progress { election: Int, results: Int }
 
+pub fn election_as_seen(db: State, seen: Seen<Progress>) -> (Int, Election) {
+  id = seen.value.election
+  held = access.election(db, id)
+  seen.check_unchanged(Progress { election: id, results: counts.results(db, id, held).size })
+  (id, held)
+}
+
+// Once voting has begun, this takes a teller too (motions.stet).
 export mutation dissolve(
   _staff: Staff,
   edit db: State,
@@ -88,9 +96,11 @@ export mutation dissolve(
   seen: Seen<Progress>,
   reason: Reason,
 ) {
-  id = seen.value.election
-  held = access.election(db, id)
-  seen.check_unchanged(Progress { election: id, results: counts.results(db, id, held).size })
-  db.elections.put(id, Election { ..held, ending: :dissolved(reason) })
+  (id, held) = election_as_seen(db, seen)
+  if db.has_voting_begun(id) {
+    fail calls.forbidden("Voting has begun, so you can only propose to dissolve it.")
+  }
+
+  db.elections.put(id, Election { ..held, ending: :dissolved(reason), motion: none })
   minutes.record_act(edit db, tx, id, "dissolved the election: {reason}")
 }

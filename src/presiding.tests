@@ -5,6 +5,7 @@ import ../share/house_rules { Rules, Setup }
 import ./house { at_first_scrutiny, founded, scrutiny_number }
 import ./jarrow { bede_by_four_to_two, with_rules_frozen }
 import ./main { play }
+import ./motions { proposed_by }
 import ./people { id_of }
 import ./preparing
 import ./roll { entry_for, particulars }
@@ -84,15 +85,25 @@ test "rules aren't frozen once their day has passed" with scenarios {
   })
 }
 
-test "the secretary dissolves an election, and nothing more can be done in it"
-    with scenarios, test_tabs {
+test "until the first scrutiny opens, the secretary dissolves alone" with scenarios, test_tabs {
   play(() => {
-    abbey = at_first_scrutiny()
-    abbey.vote(["Bede", "", "Bede", "Bede", "Bede"])
-    office = abbey.secretary.open_tab("/")
+    abbey = with_rules_frozen()
+    expect proposed_by(abbey.felix) fails e and e.message.contains("dissolve it yourself")
+    office = abbey.felix.open_tab("/")
     office.click("Dissolve the election")
     office.type("Reason", "The notice was sent late.")
     office.click("Dissolve it")
+    expect abbey.room().status == :ended(:dissolved("The notice was sent late."))
+    expect abbey.minutes().last() == "Felix dissolved the election: The notice was sent late."
+  })
+}
+
+test "nothing more can be done in an election that's dissolved" with scenarios, test_tabs {
+  play(() => {
+    abbey = at_first_scrutiny()
+    abbey.vote(["Bede", "", "Bede", "Bede", "Bede"])
+    seen = proposed_by(abbey.secretary, reason: "The notice was sent late.")
+    abbey.egbert.send(Server.motions.agree(seen))
 
     tab = abbey.dunstan.open_tab("/")
     expect tab.is_visible("The notice was sent late.") and tab.count(css(".bars")) == 0
@@ -109,12 +120,20 @@ test "an election isn't dissolved by a brother, or over a result that the secret
     with scenarios {
   play(() => {
     abbey = at_first_scrutiny()
-    dissolving =
-      Server.presiding.dissolve(Seen.of(Progress { election: 1, results: 0 }), "We're stuck.")
-    expect abbey.bede.send(dissolving) fails e and e.kind is :forbidden
+    progress = Seen.of(Progress { election: 1, results: 0 })
+    attempts = [
+      Server.presiding.dissolve(progress, "We're stuck."),
+      Server.motions.propose(progress, "We're stuck."),
+    ]
+    for call in attempts {
+      expect abbey.bede.send(call) fails e and e.kind is :forbidden
+    }
+
     abbey.vote(["Bede", "", "Bede", "Bede", "Bede"])
     abbey.confirm()
-    expect abbey.secretary.send(dissolving) fails e and e.code == "changed_elsewhere"
+    for call in attempts {
+      expect abbey.secretary.send(call) fails e and e.code == "changed_elsewhere"
+    }
   })
 }
 

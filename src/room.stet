@@ -7,12 +7,23 @@ import ./access
 import ./charter { Candidate }
 import ./counts { Count, Result }
 import ./election { Election, ScrutinyId }
+import ./motions { ShownMotion }
 import ./proposal { Sheet }
 import ./scrutiny { Review, Scrutiny }
 import ./state { State, urn_owner }
 import ./tally { Tally }
 
-pub data Room { id: Int, sheet: Sheet, status: Status, results: List<Result> }
+pub data Room {
+  id: Int,
+  sheet: Sheet,
+  status: Status,
+  results: List<Result>,
+  has_voting_begun: Bool,
+  motion: Unsigned<ShownMotion>?,
+}
+
+// What a secretary has set down, while it waits for a teller's signature.
+pub data Unsigned<T> { shown: T, reader_may_sign: Bool }
 
 pub type Status = sitting(Sitting) | awaiting(Elect) | ended(Outcome)
 
@@ -59,6 +70,8 @@ export query latest(user: User, db: State) -> Room? {
   claim if succeeds and result is some(shown) and db.elections.row(newest) is some(current) {
     counts.are_results(shown.results, db, newest, current, so_far)
       and shows_status(shown.status, db, current, newest, so_far, user.id)
+      and shown.motion?.shown.id == current.motion?.id
+      and shown.motion?.shown.reason == current.motion?.reason
   }
 
   id = db.elections.size()
@@ -71,6 +84,11 @@ export query latest(user: User, db: State) -> Room? {
     sheet: Sheet(held.charter, held.tellers),
     status,
     results: counts.results(db, id, held),
+    has_voting_begun: db.has_voting_begun(id),
+    motion: held.motion.map(motion => Unsigned {
+      shown: ShownMotion(id, motion),
+      reader_may_sign: access.may_countersign(held, user.id, motion.by),
+    }),
   }
 }
 

@@ -1,13 +1,13 @@
 // Each of these plays a scene twice, changing only how someone voted. The outsiders then try every
 // route, including any that's added later, and the test fails if they're sent anything different.
-import calls { Seen }
 import server/scenarios { Reply, TestClient, anonymous }
 import server/two_worlds { Worlds }
 import ./account { signed_in }
 import ./answering
 import ./house { at_first_scrutiny, House, scrutiny_number }
 import ./main { play }
-import ./presiding { Progress }
+import ./motions { proposed_by }
+import ./presiding
 import ./tellers
 
 // `two_worlds` checks that the secret's owner can tell the worlds apart, and not even a voter can
@@ -129,8 +129,7 @@ test "the ballots of an election that's dissolved are never given away" with sce
     abbey = with_deciding_vote(edit worlds)
     abbey.vote(["", "Bede", "Bede"])
     if is_closed { abbey.vote(["Bede"]) }
-    progress = Seen.of(Progress { election: 1, results: 0 })
-    abbey.secretary.send(Server.presiding.dissolve(progress, "The notice was sent late."))
+    abbey.egbert.send(Server.motions.agree(proposed_by(abbey.secretary)))
     expect abbey.dunstan.send(Server.tellers.confirm(scrutiny_number(1))) fails _
     for outsider in [copy abbey.secretary, copy abbey.dunstan] { try_to_settle(outsider) }
   })

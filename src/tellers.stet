@@ -3,6 +3,7 @@ import server/backend { Tx, User }
 import ./access
 import ./election { Election, ScrutinyId }
 import ./minutes
+import ./motions
 import ./scrutiny { Review, Scrutiny }
 import ./state { State }
 
@@ -71,6 +72,7 @@ fn settle(edit db: State, tx: Tx, held_in: Election, id: ScrutinyId, current: Sc
   if current.stage is :counting(_) { return }
 
   minutes.record(edit db, tx, id.election, "Scrutiny {id.number} {outcome(current)}.")
+  motions.let_lapse(edit db, tx, id.election)
   if current.elected() is none and current.sequel(held_in.charter) is some(plan) {
     db.scrutinies.insert((id.election, id.number + 1), Scrutiny { plan })
   }

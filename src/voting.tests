@@ -1,11 +1,11 @@
-import calls { Seen }
 import tasks
 import test_tabs { css }
 import server/scenarios { anonymous, wait }
 import ../share/house_rules { Round, Rules }
 import ./house { at_first_scrutiny, founded, House, scrutiny_number }
 import ./main { play }
-import ./presiding { Progress }
+import ./motions { proposed_by }
+import ./presiding
 import ./tellers
 
 test "an elector votes, and his screen keeps no trace of his choice" with scenarios, test_tabs {
@@ -83,9 +83,7 @@ fn interrupt(abbey: House, interruption: Interruption) {
   id = scrutiny_number(1)
   match interruption {
     :voted_elsewhere => abbey.bede.send(abbey.ballot("Anselm"))
-    :dissolved => abbey.secretary.send(
-      Server.presiding.dissolve(Seen.of(Progress { election: 1, results: 0 }), "It's late.")
-    )
+    :dissolved => abbey.egbert.send(Server.motions.agree(proposed_by(abbey.secretary)))
     :closed | :announced | :held_again => abbey.secretary.send(Server.presiding.close(id))
   }
 

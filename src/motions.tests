@@ -1,0 +1,98 @@
+import tasks
+import server/scenarios { TestClient, kill, start }
+import ./answering
+import ./house { room_for, scrutiny_number }
+import ./jarrow { bede_by_four_to_two, Jarrow, with_rules_frozen }
+import ./main { play }
+import ./motions
+import ./tellers
+
+// Returns the proposal as everyone is then shown it.
+pub fn proposed_by(
+  secretary: TestClient,
+  reason: Str = "The notice was late.",
+) -> Seen<ShownMotion> {
+  progress = Seen.of(Progress { election: 1, results: room_for(secretary).results.size })
+  secretary.send(Server.motions.propose(progress, Reason.of(reason) else panic("give a reason")))
+  Seen.of(room_for(secretary).motion?.shown else panic("no proposal stands"))
+}
+
+// Felix reads that Bede has won, and proposes to dissolve.
+fn with_unwelcome_count() -> (Jarrow, Seen<ShownMotion>) {
+  abbey = with_rules_frozen()
+  abbey.vote(bede_by_four_to_two)
+  abbey.felix.send(Server.presiding.appoint_teller(1, "Felix"))
+  (abbey, proposed_by(abbey.felix))
+}
+
+test "a proposal dissolves the election only when another teller agrees" with scenarios {
+  play(() => {
+    (abbey, seen) = with_unwelcome_count()
+    kill()
+    start([])
+    stall = room_for(abbey.egbert)
+    expect stall.motion?.shown.reason == "The notice was late." and stall.results.is_empty()
+    expect stall.status is :sitting(sitting) and sitting.count_to_check is none
+    for brother in [copy abbey.felix, copy abbey.egbert] {
+      expect brother.send(Server.motions.agree(seen)) fails e and e.kind is :forbidden
+    }
+
+    abbey.cuthbert.send(Server.motions.agree(seen))
+    expect abbey.confirm() fails e and e.message == "That election has ended."
+    ended = room_for(abbey.dunstan)
+    expect ended.status == :ended(:dissolved("The notice was late."))
+    expect ended.results.is_empty() and ended.motion is none
+    expect abbey.minutes()[4..] == [
+      "Felix proposed to dissolve the election: The notice was late.",
+      "Cuthbert agreed with Felix, and the election was dissolved: The notice was late.",
+    ]
+  })
+}
+
+test "a proposal lapses when the count is announced, and the election goes on" with scenarios {
+  play(() => {
+    (abbey, seen) = with_unwelcome_count()
+    abbey.confirm()
+    expect abbey.room().motion is none
+    expect abbey.dunstan.send(Server.motions.agree(seen)) fails e and e.message.contains("lapsed")
+    abbey.bede.send(Server.answering.accept(scrutiny_number(1)))
+    expect abbey.room().status == :ended(:accepted("Bede"))
+    expect abbey.minutes()[7..] == [
+      "Scrutiny 1 elected Bede.",
+      "The proposal to dissolve the election lapsed.",
+      "Bede accepted.",
+    ]
+  })
+}
+
+test "one proposal stands at a time, and one that's made again is another" with scenarios {
+  play(() => {
+    (abbey, first) = with_unwelcome_count()
+    expect proposed_by(abbey.felix, reason: "We're tired.") fails e
+      and e.message == "Felix has already proposed to dissolve it."
+    expect abbey.cuthbert.send(Server.motions.withdraw(first)) fails e and e.kind is :forbidden
+    abbey.admin.send(Server.motions.withdraw(first))
+    expect abbey.minutes().last() == "The secretary withdrew the proposal to dissolve the election."
+
+    second = proposed_by(abbey.felix)
+    expect abbey.cuthbert.send(Server.motions.agree(first)) fails e
+      and e.code == "changed_elsewhere"
+    expect abbey.felix.send(Server.motions.withdraw(first)) fails e
+      and e.code == "changed_elsewhere"
+    expect abbey.room().motion?.shown == second.value
+  })
+}
+
+test "of an agreement and a second confirmation at the same moment, one counts" with scenarios {
+  play(() => {
+    (abbey, seen) = with_unwelcome_count()
+    abbey.cuthbert.send(Server.tellers.confirm(scrutiny_number(1)))
+    acts = [Server.motions.agree(seen), Server.tellers.confirm(scrutiny_number(1))]
+    simulate(only: [], () => {
+      replies = tasks.map_index(2, i => abbey.electors()[2 + i].post_call(acts[i]))
+      is_dissolved = abbey.room().status is :ended(_)
+      expect replies.map(reply => reply.status() == 200) == [is_dissolved, not is_dissolved]
+      expect abbey.room().results.is_empty() == is_dissolved
+    })
+  })
+}
