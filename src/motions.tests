@@ -1,5 +1,6 @@
 import tasks
-import server/scenarios { TestClient, kill, start }
+import test_tabs { css }
+import server/scenarios { TestClient, kill, start, wait }
 import ./answering
 import ./house { room_for, scrutiny_number }
 import ./jarrow { bede_by_four_to_two, Jarrow, with_rules_frozen }
@@ -94,5 +95,74 @@ test "of an agreement and a second confirmation at the same moment, one counts" 
       expect replies.map(reply => reply.status() == 200) == [is_dissolved, not is_dissolved]
       expect abbey.room().results.is_empty() == is_dissolved
     })
+  })
+}
+
+test "the chapter room shows a proposal to everyone, and offers it to the other tellers"
+    with scenarios, test_tabs {
+  play(() => {
+    abbey = with_rules_frozen()
+    abbey.vote(bede_by_four_to_two)
+    (office, stall) = (abbey.felix.open_tab("/"), abbey.egbert.open_tab("/"))
+    office.click("Appoint another teller")
+    office.type("New teller", "Felix")
+    office.click("Appoint")
+    office.click("Propose to dissolve")
+    office.type("Reason", "The notice was late.")
+    office.click("Propose it")
+    wait(2s)
+    for tab in [copy office, copy stall] {
+      expect tab.is_visible("Felix proposes to dissolve the election")
+      expect tab.is_visible("The notice was late.") and tab.is_visible("With the tellers")
+      expect not tab.is_visible("Agree to dissolve") and not tab.is_visible("Propose to dissolve")
+    }
+
+    expect stall.count(css(".bars")) == 0 and not stall.is_visible("Withdraw the proposal")
+
+    desk = abbey.cuthbert.open_tab("/")
+    desk.click("Agree to dissolve")
+    desk.click("Dissolve it")
+    wait(2s)
+    expect stall.is_visible("The election was dissolved")
+      and stall.is_visible("The notice was late.")
+    expect stall.count(css(".bars, .motion")) == 0
+  })
+}
+
+test "a teller who's appointed while a scrutiny is open can agree" with scenarios, test_tabs {
+  play(() => {
+    abbey = with_rules_frozen()
+    abbey.vote(["Bede"])
+    office = abbey.felix.open_tab("/")
+    expect not office.is_visible("Appoint another teller")
+    seen = proposed_by(abbey.felix)
+    wait(2s)
+    office.click("Appoint another teller")
+    expect office.texts(css("option")) == ["Bede", "Aelred", "Egbert", "Felix"]
+    office.type("New teller", "Egbert")
+    office.click("Appoint")
+    abbey.egbert.send(Server.motions.agree(seen))
+    expect abbey.room().status is :ended(:dissolved(_))
+  })
+}
+
+test "a teller who was asked about one proposal doesn't sign the next" with scenarios, test_tabs {
+  (is_sent, pause) = (each(false, true), each(0s, 5s))
+  play(() => {
+    (abbey, _) = with_unwelcome_count()
+    (office, desk) = (abbey.felix.open_tab("/"), abbey.dunstan.open_tab("/"))
+    desk.click("Agree to dissolve")
+    if is_sent {
+      desk.set_network(:late_request(20s))
+      desk.click("Dissolve it")
+    }
+
+    office.click("Withdraw the proposal")
+    wait(pause)
+    second = proposed_by(abbey.felix, reason: "Bede isn't fit.")
+    wait(2s)
+    if not is_sent and desk.is_visible("Dissolve it") { desk.click("Dissolve it") }
+    wait(1m)
+    expect abbey.room().motion?.shown == second.value
   })
 }

@@ -59,7 +59,6 @@ pub data Sitting {
   standing_aside: List<Text>,
   own_vote: OwnVote,
   tellers: List<Teller>,
-  possible_tellers: List<Text>,
   count_to_check: Count?,
 }
 
@@ -145,9 +144,6 @@ fn Sitting.new(
       verdict: verdict_of(review, teller.account),
       is_reader: teller.account == account,
     }),
-    possible_tellers: held.charter.electors
-      .filter(it => not held.has_teller(it.account))
-      .map(it => it.name),
     count_to_check: tally.map(counted => Count(current, counted, held.charter.rules.basis)),
   }
 }

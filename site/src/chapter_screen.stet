@@ -2,15 +2,18 @@
 import calls
 import locale
 import ../../src/account
+import ../../src/motions
 import ../../src/preparing
 import ../../src/presiding
 import ../../src/room { Room }
 import ./choir { Choir }
 import ./count_chart { ResultCard }
+import ./countersigning { MotionNotice }
 import ./layout { ReasonDialog, Shell }
 import ./outcome_panels { ElectPanel, OutcomePanel }
 import ./preparation { NoElection, Preparation }
 import ./sitting_panel { SittingPanel }
+import ./tellers_desk { Appointment }
 
 view ChapterScreen() at "/" in Shell {
   live is_secretary = await Server.account.is_secretary()
@@ -44,10 +47,11 @@ view ElectionRoom(shown: Room, is_secretary: Bool) {
     </hgroup>
     if is_secretary and shown.status is :ended(_) {
       <a class="button" href="/rules/edit">"Prepare another election"</a>
-    } else if is_secretary {
+    } else if is_secretary and shown.motion is none {
       <DissolveButton shown={shown}/>
     }
   </header>
+  if shown.motion is some(motion) { <MotionNotice motion={motion} is_secretary={is_secretary}/> }
   match shown.status {
     :sitting(sitting) => <div class="chapter">
       <SittingPanel sitting={sitting} is_secretary={is_secretary} key={sitting.id.number}/>
@@ -56,6 +60,7 @@ view ElectionRoom(shown: Room, is_secretary: Bool) {
     :awaiting(elect) => <ElectPanel elect={elect} key={elect.won.number}/>
     :ended(outcome) => <OutcomePanel outcome={outcome} election={shown.id}/>
   }
+  if is_secretary and needs_teller(shown) { <Appointment shown={shown}/> }
   if not @earlier.is_empty() {
     <section>
       <h2>"Results"</h2>
@@ -66,20 +71,35 @@ view ElectionRoom(shown: Room, is_secretary: Bool) {
   }
 }
 
+fn needs_teller(shown: Room) -> Bool {
+  shown.motion is not none or (shown.status is :sitting(sitting) and sitting.phase is :counting)
+}
+
 view DissolveButton(shown: Room) {
   live decision =
     calls.deciding_on(presiding.Progress { election: shown.id, results: shown.results.size })
   var is_asking = false
 
-  <button class="ghost" on.click={@is_asking = true}>"Dissolve the election"</button>
-  if @is_asking {
+  <button class="ghost" on.click={@is_asking = true}>
+    if shown.has_voting_begun { "Propose to dissolve" } else { "Dissolve the election" }
+  </button>
+  if @is_asking and shown.has_voting_begun {
+    <ReasonDialog
+      title="Propose to dissolve the election?"
+      accept="Propose it"
+      on.accept={await Server.motions.propose(@decision.seen, value)}
+      on.close={@is_asking = false}
+    >
+      "Voting has begun, so a teller other than you has to agree. Everyone can read your reason at once, so leave any count out of it."
+    </ReasonDialog>
+  } else if @is_asking {
     <ReasonDialog
       title="Dissolve the election?"
       accept="Dissolve it"
       on.accept={await Server.presiding.dissolve(@decision.seen, value)}
       on.close={@is_asking = false}
     >
-      "It ends with no abbot, and can't be resumed. What has been announced stays on record, with your reason."
+      "It ends with no abbot, and can't be resumed. Your reason stays on record."
     </ReasonDialog>
   }
 }

@@ -29,7 +29,7 @@ pub view SittingPanel(sitting: Sitting, is_secretary: Bool) {
         <OwnVote sitting={sitting}/>
         if is_secretary { <Closing sitting={sitting}/> }
       }
-      :counting => <Counting sitting={sitting} is_secretary={is_secretary}/>
+      :counting => <Counting sitting={sitting}/>
     }
   </div>
 }

@@ -2,12 +2,12 @@
 import icons
 import ../../src/counts { Count }
 import ../../src/presiding
-import ../../src/room { Sitting, Teller, Verdict }
+import ../../src/room { Room, Sitting, Teller, Verdict }
 import ../../src/tellers
 import ./count_chart { CountChart, verdict }
 import ./layout { Notice, ReasonDialog }
 
-pub view Counting(sitting: Sitting, is_secretary: Bool) {
+pub view Counting(sitting: Sitting) {
   if sitting.count_to_check is some(count) {
     <Desk sitting={sitting} count={count}/>
   } else {
@@ -18,7 +18,6 @@ pub view Counting(sitting: Sitting, is_secretary: Bool) {
   <ul class="list tellers">
     for teller in sitting.tellers { <TellerLine teller={teller}/> }
   </ul>
-  if is_secretary and not sitting.possible_tellers.is_empty() { <Appointment sitting={sitting}/> }
 }
 
 view Desk(sitting: Sitting, count: Count) {
@@ -62,13 +61,16 @@ view TellerLine(teller: Teller) {
   </li>
 }
 
-view Appointment(sitting: Sitting) {
+pub view Appointment(shown: Room) {
+  live others = shown.sheet.electors.filter(name => not shown.sheet.tellers.has(name))
+
+  if @others.is_empty() { return }
   <details>
     <summary>"Appoint another teller"</summary>
-    <form class="row" on.submit={await Server.presiding.appoint_teller(sitting.id.election, form)}>
+    <form class="row" on.submit={await Server.presiding.appoint_teller(shown.id, form)}>
       <div>
         <select name="name" aria-label="New teller">
-          for name in sitting.possible_tellers { <option value={name}>{name}</option> }
+          for name in @others { <option value={name}>{name}</option> }
         </select>
       </div>
       <button>"Appoint"</button>
