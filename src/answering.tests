@@ -3,6 +3,7 @@ import test_tabs { css }
 import server/scenarios { wait }
 import ../share/house_rules { Rules }
 import ./house { at_first_scrutiny, House, scrutiny_number }
+import ./jarrow { with_rules_frozen }
 import ./main { play }
 
 // Everyone else votes for him, and he casts a blank ballot.
@@ -110,6 +111,19 @@ test "the secretary records the answer of a monk from another house" with scenar
     office.click("Prepare another election")
     expect office.value("House") == "Wearmouth Abbey"
       and office.is_checked("He may be of another house")
+  })
+}
+
+test "the secretary alone can't answer for a monk who has no account" with scenarios {
+  id = scrutiny_number(1)
+  play(() => {
+    abbey = with_rules_frozen()
+    abbey.elect_gregory()
+    for answer in [Server.answering.decline(id), Server.answering.accept(id)] {
+      expect abbey.felix.send(answer) fails e and e.kind is :forbidden
+    }
+
+    expect abbey.room().status is :awaiting(elect) and elect.name == "Gregory"
   })
 }
 

@@ -90,3 +90,8 @@ pub fn Jarrow.confirm(self, number: Int = 1) {
   @cuthbert.send(Server.tellers.confirm(scrutiny_number(number)))
   @dunstan.send(Server.tellers.confirm(scrutiny_number(number)))
 }
+
+pub fn Jarrow.elect_gregory(self) {
+  @vote(["Bede", "Gregory", "Gregory", "Gregory", "Gregory", "Bede"])
+  @confirm()
+}
