@@ -13,11 +13,17 @@ pub data Secretary { account: Text, name: Text }
 // same as one that was withdrawn.
 pub data Motion { id: Text, by: Secretary, reason: Text }
 
+pub type Answer = accepted | declined
+
+// The answer of the one whom that scrutiny elected, until a teller witnesses it.
+pub data RecordedAnswer { id: Text, by: Secretary, scrutiny: Int, answer: Answer }
+
 pub data Election {
   charter: Charter,
   tellers: List<Elector>,
   ending: Ending? = none,
   motion: Motion? = none,
+  recorded: RecordedAnswer? = none,
 }
 
 // Elections are numbered from 1, and so are the scrutinies in each.

@@ -1,7 +1,6 @@
 // The tests behind `State.rules`. Each is given the State as it was before a change and after it,
 // and looks only at the rows that differ. A row is none before it's added, and after it's removed.
 import server/private_rows { Reader }
-import ./access
 import ./charter { Plan }
 import ./freezing
 import ./scrutiny { Announcement, Review, Stage }
@@ -95,7 +94,7 @@ pub fn ended_elections_stay(before: State, after: State) -> Bool {
     })
 }
 
-// Who may end an election is left to `elect_answers` and signatures.stet.
+// Who may end an election is left to signatures.stet.
 pub fn members_do_not_preside(before: State, after: State) -> Bool {
   after.elections.all_changes(before.elections, (_, was, now) => {
     (some(earlier), some(later)) = (was, now) else return false
@@ -108,23 +107,6 @@ pub fn members_do_not_preside(before: State, after: State) -> Bool {
         :open => later.stage is :open or later.has_every_vote()
         else => true
       }
-    })
-}
-
-// He accepts by ending the election. He declines by adding a scrutiny, unless he was the last name.
-pub fn elect_answers(before: State, after: State, user_id: Str, rank: Int) -> Bool {
-  after.elections.all_changes(before.elections, (id, _, now) => {
-    ending = now?.ending else return true
-    if ending is :dissolved(_) { return true }
-    elect =
-      before.scrutinies.get((id, before.scrutinies.count_under(id)))?.elected() else return false
-    access.may_answer(user_id, rank, elect)
-      and (ending is :all_declined or ending == :accepted(elect.name))
-  })
-    and after.scrutinies.all_changes(before.scrutinies, (key, was, _) => {
-      if was is not none or key.1 <= 1 { return true }
-      elect = after.scrutinies.get((key.0, key.1 - 1))?.elected() else return true
-      access.may_answer(user_id, rank, elect)
     })
 }
 

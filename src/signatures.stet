@@ -1,5 +1,7 @@
 // The tests behind the rules in `State.rules` that keep one man from acting alone. They're written
 // as those in safeguards.stet are.
+import ./charter { Candidate }
+import ./election { Answer }
 import ./roles
 import ./state { State }
 
@@ -33,4 +35,51 @@ pub fn motions_lapse(before: State, after: State) -> Bool {
       has_moved_on = was is none or now?.stage is some(:announced(_) | :set_aside)
       not has_moved_on or after.elections.get(key.0)?.motion is none
     })
+}
+
+// ## Answering
+
+// He accepts by ending the election. He declines by adding a scrutiny, unless he was the last name.
+pub fn elect_answers(before: State, after: State, user_id: Str) -> Bool {
+  after.elections.all_changes(before.elections, (id, _, now) => {
+    ending = now?.ending else return true
+    if ending is :dissolved(_) { return true }
+    won = (id, before.scrutinies.count_under(id))
+    elect = before.scrutinies.get(won)?.elected() else return false
+    if ending is :all_declined { return is_his_answer(before, won, elect, :declined, user_id) }
+    ending == :accepted(elect.name) and is_his_answer(before, won, elect, :accepted, user_id)
+  })
+    and after.scrutinies.all_changes(before.scrutinies, (key, was, _) => {
+      if was is not none or key.1 <= 1 { return true }
+      won = (key.0, key.1 - 1)
+      elect = after.scrutinies.get(won)?.elected() else return true
+      is_his_answer(before, won, elect, :declined, user_id)
+    })
+}
+
+// It comes from his own account. If he has none, it's what someone else recorded, and comes from a
+// teller.
+fn is_his_answer(
+  db: State,
+  won: (Int, Int),
+  elect: Candidate,
+  answer: Answer,
+  user_id: Str,
+) -> Bool {
+  if elect.account is some(his_own) { return user_id == his_own }
+  held = db.elections.get(won.0) else return false
+  recorded = held.recorded else return false
+  recorded.scrutiny == won.1
+    and recorded.answer == answer
+    and recorded.by.account != user_id
+    and held.has_teller(user_id)
+}
+
+pub fn secretaries_record_answers(before: State, after: State, user_id: Str, rank: Int) -> Bool {
+  after.elections.all_changes(before.elections, (id, was, now) => {
+    recorded = now?.recorded else return true
+    if was?.recorded is some(waiting) { return recorded == waiting }
+    elect = before.scrutinies.get((id, recorded.scrutiny))?.elected() else return false
+    elect.account is none and roles.with_rank(rank) is :secretary and recorded.by.account == user_id
+  })
 }

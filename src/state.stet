@@ -167,10 +167,6 @@ fn election_rules(before: State, after: State, edit tx: saved_state.Tx) {
   kept_desk = tx.keeps_rule("tellers are electors, and are never removed", tellers_stay)
   proved require kept_desk
 
-  is_own_answer = safeguards.elect_answers(before, after, tx.user_id, tx.role)
-  kept_answer = tx.keeps_rule("the one elected answers for himself", is_own_answer)
-  proved require kept_answer
-
   endings_stay = safeguards.ended_elections_stay(before, after)
   kept_endings = tx.keeps_rule("an election that has ended never changes", endings_stay)
   proved require kept_endings
@@ -194,6 +190,15 @@ fn signing_rules(before: State, after: State, edit tx: saved_state.Tx) {
   have_lapsed = signatures.motions_lapse(before, after)
   kept_lapsing = tx.keeps_rule("a proposal to dissolve lapses with a result", have_lapsed)
   proved require kept_lapsing
+
+  is_his_answer = signatures.elect_answers(before, after, tx.user_id)
+  kept_answer = tx.keeps_rule("the one elected answers for himself, or two do", is_his_answer)
+  proved require kept_answer
+
+  is_own_record = signatures.secretaries_record_answers(before, after, tx.user_id, tx.role)
+  kept_records =
+    tx.keeps_rule("a recorded answer is a secretary's own, one at a time", is_own_record)
+  proved require kept_records
 }
 
 fn freezing_rules(before: State, after: State, edit tx: saved_state.Tx) {

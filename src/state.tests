@@ -1,7 +1,7 @@
 // These tests break each rule in `State.rules` on purpose. The mutations never do, so nothing else
 // would notice if a rule were weakened or removed.
 import ./charter { charter_of, Elector }
-import ./election { Ending, Motion, Secretary }
+import ./election { Answer, Ending, Motion, RecordedAnswer, Secretary }
 import ./roll { day, particulars }
 import ./scrutiny { Announcement, Review, Stage }
 
@@ -436,7 +436,7 @@ fn go_on_without_b(edit db: State) {
 test "the one elected answers for himself" {
   var won = being_counted(Review {})
   announce(edit won, "e")
-  rule = "the one elected answers for himself"
+  rule = "the one elected answers for himself, or two do"
   expect broken_by("b", won, db => end_with(edit db, :accepted("b"))) == ""
   expect broken_by("b", won, db => end_with(edit db, :accepted("a"))) == rule
   expect broken_by("secretary", won, db => end_with(edit db, :accepted("b"))) == rule
@@ -444,6 +444,54 @@ test "the one elected answers for himself" {
 
   expect broken_by("b", won, db => go_on_without_b(edit db)) == ""
   expect broken_by("secretary", won, db => go_on_without_b(edit db)) == rule
+}
+
+// "b" has been elected, and had no account at the freezing.
+fn won_by_stranger() -> State {
+  var won = being_counted(Review {})
+  announce(edit won, "e")
+  edit_scrutiny(edit won, it => it.plan.field[1].account = none)
+  won
+}
+
+fn record_as(edit db: State, account: Str, answer: Answer, scrutiny: Int = 1) {
+  by = Secretary { account, name: account }
+  edit_election(edit db, it => it.recorded = RecordedAnswer { id: "1", by, scrutiny, answer })
+}
+
+fn give_answer(edit db: State, answer: Answer) {
+  if answer is :accepted { end_with(edit db, :accepted("b")) } else { go_on_without_b(edit db) }
+}
+
+test "an answer in another's name takes a secretary and another teller" {
+  var won = won_by_stranger()
+  (answer, other) = each((Answer.accepted, Answer.declined), (Answer.declined, Answer.accepted))
+  rule = "the one elected answers for himself, or two do"
+  expect broken_as(:secretary, "d", won, db => give_answer(edit db, answer)) == rule
+
+  record_as(edit won, "d", answer)
+  expect broken_by("e", won, db => give_answer(edit db, answer)) == ""
+  expect broken_by("e", won, db => give_answer(edit db, other)) == rule
+  for signer in ["b", "d", "secretary"] {
+    expect broken_as(:secretary, signer, won, db => give_answer(edit db, answer)) == rule
+  }
+
+  record_as(edit won, "d", answer, scrutiny: 2)
+  expect broken_by("e", won, db => give_answer(edit db, answer)) == rule
+}
+
+test "a recorded answer is a secretary's own, one at a time" {
+  var won = won_by_stranger(), won_by_brother = being_counted(Review {})
+  announce(edit won_by_brother, "e")
+  rule = "a recorded answer is a secretary's own, one at a time"
+  expect broken_by("secretary", won, db => record_as(edit db, "secretary", :declined)) == ""
+  expect broken_by(each("secretary", "a"), won, db => record_as(edit db, "a", :declined)) == rule
+  for before in [won_by_brother, at_stage(:open)] {
+    expect broken_by("secretary", before, db => record_as(edit db, "secretary", :declined)) == rule
+  }
+
+  record_as(edit won, "secretary", :accepted)
+  expect broken_by("secretary", won, db => record_as(edit db, "secretary", :declined)) == rule
 }
 
 test "an election that has ended never changes" {
