@@ -6,7 +6,6 @@
 4. **Is a count that gives itself away acceptable?** If a scrutiny is unanimous, everyone knows how each voter voted, as they would on paper. The same goes for a man who gets every vote but one, where nobody may vote for himself. Under that rule, two finalists who vote can only name each other or nobody, so their ballots hide nothing: in a house of three, a runoff with no blank shows all three votes, and in a house of four it shows the other two voters each other's. Here such a count is announced like any other. The alternative is to announce only its outcome, or to hold no runoff in so small a house.
 5. **Must a vote be secret from whoever runs the server?** The brief speaks only of screens. The store's journal has the urn's totals after each ballot, beside the voter's account, so anyone who can read the data folder can read off every vote. The store erases old totals within a day, but not from a backup that was made meanwhile. Hiding them would take ballots that are encrypted in the browser.
 6. **May the rules be frozen before each elector has accepted his invitation?** Here they may, and only the roll shows who hasn't. If an address was mistyped, whoever gets that mail has the monk's vote, and once the rules are frozen the only remedy is to dissolve the election. The alternative is to refuse to freeze, and then one absent brother would hold everyone up.
-7. **May the secretary alone answer for a monk who had no account at the freezing?** Here he may, and so can decline in that monk's name, even if the monk has been given an account since. The alternative is to have a teller witness the answer.
 8. **Should rules that can elect nobody be refused?** With three electors and no vote for oneself, an elector can get only two votes, and three quarters or more than two thirds of three ballots is three. Here such rules can be frozen, and if they never ease, the election has to be dissolved.
 9. **Should "Canon 119" set more than the scrutinies?** That canon gives a tie to the senior by age. The button leaves seniority, the quorum and the finalists' votes as they were, and seniority starts as by profession, so a tie may elect another man than the canon would.
 
@@ -17,8 +16,8 @@
 - **Anyone with an account** sees the roll, the rules, who has voted so far, every announced result and the minutes.
 - **The secretary** keeps the roll and the accounts, enters and freezes the rules, appoints tellers, and opens and closes scrutinies. He may dissolve an election until its first scrutiny opens, and after that only proposes it. He votes only if he's an elector, and sees a count early only if he's a teller.
 - **An elector** votes in each scrutiny that he's called to.
-- **A teller** is an elector who also sees a count once its scrutiny has closed, and confirms it or objects to it. He may agree to a proposal to dissolve that isn't his own.
-- **The one elected** accepts or declines. The secretary records the answer only for someone who had no account when the rules were frozen.
+- **A teller** is an elector who also sees a count once its scrutiny has closed, and confirms it or objects to it. He may agree to a proposal to dissolve, or witness a recorded answer, that isn't his own.
+- **The one elected** accepts or declines, and needs no witness. If he had no account when the rules were frozen, a secretary records his answer and a teller witnesses it. An account that he's given later can't answer.
 
 ### The election
 - Each elector votes at most once in a scrutiny, in person, and only while it's open. A vote is never changed or taken back.
@@ -30,7 +29,7 @@
 - Only one election is under way at a time. Its tellers are electors, and can be added but not removed.
 - Each scrutiny's majority and names follow from the frozen rules and the scrutiny before it. Voting goes on until someone accepts, everyone eligible has declined, or the election is dissolved.
 - Someone who has declined isn't on a later ballot of that election.
-- Once voting has begun, no election is dissolved without two different people: a secretary and a teller.
+- Once voting has begun, no election is dissolved, and no answer is given in another monk's name, without two different people: a secretary and a teller.
 - A teller signs just what he was shown. If it has since lapsed, or been withdrawn or replaced, he's refused.
 - An election that has ended never changes, and nor does a line of the minutes.
 
@@ -50,7 +49,8 @@
 - A count that's set aside is never announced, and its scrutiny is held again under the same rule.
 - A proposal to dissolve needs a reason, which the chapter room shows to everyone. The election goes on as usual until a teller agrees, and is then dissolved with that reason.
 - One proposal stands at a time, and a second is refused. Any secretary may withdraw it. It lapses when a count is announced or set aside, or an answer takes effect.
-- The minutes give each proposal, withdrawal and signature, with who made it, and say when a proposal lapses.
+- A recorded answer is shown as waiting until it's witnessed, and no scrutiny follows meanwhile. Any secretary may withdraw it, and has to before another is recorded.
+- The minutes give each proposal, recorded answer, withdrawal and signature, with who made it, and say when a proposal lapses.
 - A record has one table of votes for every six scrutinies, so that it fits on paper.
 - If everyone eligible declines, the election ends with no abbot.
 - During an election, the account of an elector or an eligible name can't be disabled or withdrawn.

@@ -1,10 +1,9 @@
 // Who may see and do what in an election. Mutations get their rows from these functions.
 import calls
-import server/backend { Tx }
 import server/private_rows
 import ./charter { Candidate, Elector }
 import ./election { Election, ScrutinyId, Secretary }
-import ./roles { Role }
+import ./roles
 import ./scrutiny { Scrutiny }
 import ./state { State, urn_owner }
 import ./tally { Tally }
@@ -66,29 +65,18 @@ pub fn unannounced_count(db: State, account: Str, id: ScrutinyId) -> Tally? {
   db.urn(id.key(), private_rows.read_as(urn_owner))
 }
 
-pub fn may_answer(account: Str, rank: Int, elect: Candidate) -> Bool {
-  // Nobody can decline in the name of someone who could answer for himself.
-  claim if elect.account is some(his_own) { result == (account == his_own) }
-  claim if elect.account is none { result == (roles.with_rank(rank) is :secretary) }
+// An account that he was given after the freezing doesn't count, since the secretary chose its
+// address.
+pub fn may_answer(account: Str, elect: Candidate) -> Bool { elect.account == account }
 
-  if elect.account is some(his_own) { account == his_own } else { rank >= Role.secretary.rank() }
-}
-
-pub spec fn awaits_answer_from(db: State, tx: Tx, id: ScrutinyId) -> Bool {
-  current(db, id) is some((_, won))
-    and id.number == db.scrutinies.count_under(id.election)
-    and won.elected() is some(elect)
-    and may_answer(tx.user_id, tx.role, elect)
+pub fn may_record_answer(rank: Int, elect: Candidate) -> Bool {
+  elect.account is none and roles.with_rank(rank) is :secretary
 }
 
 // Returns the election, the scrutiny that was won, and who won it.
-pub fn election_to_answer(db: State, tx: Tx, id: ScrutinyId) -> (Election, Scrutiny, Candidate) {
+pub fn election_to_answer(db: State, id: ScrutinyId) -> (Election, Scrutiny, Candidate) {
   (held_in, won) = scrutiny(db, id)
   elect = won.elected() else fail calls.invalid("That scrutiny hasn't elected anyone.")
-  if not may_answer(tx.user_id, tx.role, elect) {
-    fail calls.forbidden("You can't answer for {elect.name}.")
-  }
-
   if id.number != db.scrutinies.count_under(id.election) {
     fail calls.invalid("He has already declined.")
   }

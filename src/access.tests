@@ -20,6 +20,7 @@ test "each route keeps users apart" with scenarios {
     // These take a part in an election, and not a role, so their own scenes try everyone else.
     :untested("POST /_calls/answering/accept"),
     :untested("POST /_calls/answering/decline"),
+    :untested("POST /_calls/answering/witness"),
     :untested("POST /_calls/motions/agree"),
     :untested("POST /_calls/tellers/confirm"),
     :untested("POST /_calls/tellers/object"),
@@ -56,7 +57,8 @@ fn set_up_users(name: Str) -> Customer {
       "/_calls/people/*", "/_calls/presiding/*", "/_calls/preparing/setup",
       "/_calls/preparing/save", "/_calls/preparing/discard", "/_calls/roll/add",
       "/_calls/roll/update", "/_calls/roll/remove", "/_calls/roll/give_account",
-      "/_calls/motions/propose", "/_calls/motions/withdraw",
+      "/_calls/motions/propose", "/_calls/motions/withdraw", "/_calls/answering/record",
+      "/_calls/answering/withdraw",
     ],
     refused: [(signed_out, "/_calls/account/my_name")],
     leavers: [(leaver, admin.new_call(Server.people.set_disabled(leaver_id, true)))],

@@ -1,10 +1,11 @@
 import tasks
 import test_tabs { css }
-import server/scenarios { wait }
+import server/scenarios { TestClient, kill, start, wait }
 import ../share/house_rules { Rules }
-import ./house { at_first_scrutiny, House, scrutiny_number }
-import ./jarrow { with_rules_frozen }
+import ./house { at_first_scrutiny, House, room_for, scrutiny_number }
+import ./jarrow { accept_invitation, Jarrow, with_rules_frozen }
 import ./main { play }
+import ./presiding
 
 // Everyone else votes for him, and he casts a blank ballot.
 fn elect(abbey: House, name: Str) {
@@ -15,6 +16,14 @@ fn elect(abbey: House, name: Str) {
   }))
 
   abbey.confirm()
+}
+
+// Returns the answer as everyone is then shown it.
+pub fn recorded_by(secretary: TestClient, answer: Answer) -> Seen<ShownAnswer> {
+  :awaiting(before) = room_for(secretary).status else panic("nobody has been elected")
+  secretary.send(Server.answering.record(before.won, answer))
+  :awaiting(after) = room_for(secretary).status else panic("that answer didn't wait")
+  Seen.of(after.recorded?.shown else panic("no answer is waiting"))
 }
 
 test "the field narrows to a runoff, whose winner accepts" with scenarios, test_tabs {
@@ -94,6 +103,9 @@ test "nobody answers for a monk who has an account, or before he's elected" with
       expect abbey.secretary.send(answer) fails e and e.kind is :forbidden
       expect abbey.dunstan.send(answer) fails e and e.kind is :forbidden
     }
+
+    expect recorded_by(abbey.secretary, :declined) fails e
+      and e.message == "Bede answers for himself."
   })
 }
 
@@ -104,10 +116,10 @@ test "the secretary records the answer of a monk from another house" with scenar
     expect abbey.bede.send(Server.answering.accept(scrutiny_number(1))) fails e
       and e.kind is :forbidden
     office = abbey.secretary.open_tab("/")
-    office.click("He accepts")
-    office.click("Accept")
+    abbey.egbert.send(Server.answering.witness(recorded_by(abbey.secretary, :accepted)))
     expect abbey.room().status == :ended(:accepted("Wilfrid"))
 
+    wait(2s)
     office.click("Prepare another election")
     expect office.value("House") == "Wearmouth Abbey"
       and office.is_checked("He may be of another house")
@@ -124,6 +136,82 @@ test "the secretary alone can't answer for a monk who has no account" with scena
     }
 
     expect abbey.room().status is :awaiting(elect) and elect.name == "Gregory"
+  })
+}
+
+// Gregory is given an account after the freezing, and is elected. Felix records that he declines.
+fn with_refusal_waiting() -> (Jarrow, Seen<ShownAnswer>) {
+  abbey = with_rules_frozen()
+  gregory = accept_invitation("gregory", abbey.invite("Gregory", "gregory"))
+  abbey.elect_gregory()
+  id = scrutiny_number(1)
+  for answer in [Server.answering.accept(id), Server.answering.decline(id)] {
+    expect gregory.send(answer) fails e and e.kind is :forbidden
+  }
+
+  (abbey, recorded_by(abbey.felix, :declined))
+}
+
+test "a recorded refusal waits until another teller witnesses it" with scenarios {
+  play(() => {
+    (abbey, seen) = with_refusal_waiting()
+    kill()
+    start([])
+    expect room_for(abbey.egbert).status is :awaiting(elect) and elect.recorded?.shown == seen.value
+    expect abbey.felix.send(Server.presiding.open(scrutiny_number(2))) fails e
+      and e.kind is :not_found
+    abbey.felix.send(Server.presiding.appoint_teller(1, "Felix"))
+    for brother in [copy abbey.felix, copy abbey.egbert] {
+      expect brother.send(Server.answering.witness(seen)) fails e and e.kind is :forbidden
+    }
+
+    abbey.dunstan.send(Server.answering.witness(seen))
+    :sitting(next) = abbey.room().status else panic("no scrutiny has followed")
+    expect next.id.number == 2 and next.phase is :ready
+    expect next.names.map(it => it.name)
+      == ["Bede", "Aelred", "Cuthbert", "Dunstan", "Egbert", "Felix"]
+    expect abbey.minutes()[6..] == [
+      "Felix recorded that Gregory declined.",
+      "Felix appointed Felix as a teller.",
+      "Dunstan witnessed that Gregory declined.",
+    ]
+  })
+}
+
+test "a signature on a withdrawn refusal doesn't witness the acceptance that replaced it"
+    with scenarios {
+  play(() => {
+    (abbey, refusal) = with_refusal_waiting()
+    expect recorded_by(abbey.felix, :accepted) fails e and e.message.contains("already recorded")
+    expect abbey.cuthbert.send(Server.answering.withdraw(refusal)) fails e and e.kind is :forbidden
+    abbey.felix.send(Server.answering.withdraw(refusal))
+    acceptance = recorded_by(abbey.felix, :accepted)
+    expect abbey.cuthbert.send(Server.answering.witness(refusal)) fails e
+      and e.code == "changed_elsewhere"
+    expect abbey.room().status is :awaiting(elect) and elect.recorded?.shown == acceptance.value
+
+    abbey.cuthbert.send(Server.answering.witness(acceptance))
+    expect abbey.room().status == :ended(:accepted("Gregory"))
+    expect abbey.minutes()[7..] == [
+      "Felix withdrew the record that Gregory declined.",
+      "Felix recorded that Gregory accepted.",
+      "Cuthbert witnessed that Gregory accepted.",
+    ]
+  })
+}
+
+test "of a witness and a withdrawal at the same moment, one counts" with scenarios {
+  play(() => {
+    (abbey, seen) = with_refusal_waiting()
+    (people, acts) = (
+      [copy abbey.cuthbert, copy abbey.felix],
+      [Server.answering.witness(seen), Server.answering.withdraw(seen)],
+    )
+    simulate(only: [], () => {
+      replies = tasks.map_index(2, i => people[i].post_call(acts[i]))
+      has_declined = abbey.room().status is :sitting(_)
+      expect replies.map(reply => reply.status() == 200) == [has_declined, not has_declined]
+    })
   })
 }
 

@@ -31,6 +31,11 @@ pub data ScrutinyId { election: Int, number: Int } where number >= 1
 
 pub fn ScrutinyId.key(self) -> (Int, Int) { (@election, @number) }
 
+// Nothing waits for a signature in an election that has ended.
+pub fn Election.dissolved(self, reason: Str) -> Election {
+  Election { ..self, ending: :dissolved(reason), motion: none, recorded: none }
+}
+
 pub fn Election.involves(self, account: Str) -> Bool {
   @charter.electors.any(elector => elector.account == account)
     or @charter.candidates.any(candidate => candidate.account == account)

@@ -1,14 +1,15 @@
 // A second community for the scenes, whose secretary is one of its electors.
 import calls { Edit, Seen }
-import server/scenarios { TestClient }
+import server/scenarios { TestClient, anonymous, checkpoint }
 import ../share/house_rules { Rules, Setup }
-import ./account { signed_in }
+import ./account { mailed_code, signed_in }
 import ./house { room_for, scrutiny_number }
 import ./people { id_of }
 import ./preparing
 import ./presiding
 import ./proposal { Proposal }
 import ./records
+import ./reset
 import ./roll { day, enrolled, entry_for, particulars }
 import ./room { Room }
 import ./tellers
@@ -89,6 +90,18 @@ pub const bede_by_four_to_two: [Str] = ["Bede", "Aelred", "Bede", "Bede", "Bede"
 pub fn Jarrow.confirm(self, number: Int = 1) {
   @cuthbert.send(Server.tellers.confirm(scrutiny_number(number)))
   @dunstan.send(Server.tellers.confirm(scrutiny_number(number)))
+}
+
+// Mails a monk an invitation, and returns its code.
+pub fn Jarrow.invite(self, name: Str, login: Str) -> Text {
+  since = checkpoint()
+  @felix.send(Server.roll.give_account(@id_of(name), "{login}@example.com"))
+  mailed_code(login, since)
+}
+
+pub fn accept_invitation(login: Str, code: Str) -> TestClient {
+  anonymous().send(Server.reset.set_password(code, "a-password"))
+  signed_in(login)
 }
 
 pub fn Jarrow.elect_gregory(self) {

@@ -66,7 +66,7 @@ export mutation agree(_user: User, edit db: State, edit tx: Tx, seen: Seen<Shown
   id = seen.value.election
   (held, motion) = motion_as_seen(db, seen)
   teller = access.second_signer(held, tx.user_id, motion.by)
-  db.elections.put(id, Election { ..held, ending: :dissolved(motion.reason), motion: none })
+  db.elections.put(id, held.dissolved(motion.reason))
   agreement = "{teller.name} agreed with {motion.by.name}"
   minutes.record(edit db, tx, id, "{agreement}, and the election was dissolved: {motion.reason}")
 }

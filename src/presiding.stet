@@ -101,6 +101,6 @@ export mutation dissolve(
     fail calls.forbidden("Voting has begun, so you can only propose to dissolve it.")
   }
 
-  db.elections.put(id, Election { ..held, ending: :dissolved(reason), motion: none })
+  db.elections.put(id, held.dissolved(reason))
   minutes.record_act(edit db, tx, id, "dissolved the election: {reason}")
 }

@@ -3,7 +3,7 @@ import test_tabs { BrowserTab, css }
 import server/scenarios { anonymous, wait }
 import ../share/house_rules { Round, Rules }
 import ./account
-import ./answering
+import ./answering { recorded_by }
 import ./house { at_first_scrutiny, founded, House, scrutiny_number }
 import ./main { play }
 import ./people { id_of }
@@ -182,13 +182,16 @@ test "each election has its own record, and the latest is listed first" with sce
     tab = abbey.bede.open_tab("/records/1")
     abbey.vote(["Wilfrid", "Wilfrid", "Wilfrid", "Wilfrid", "Bede"])
     abbey.confirm()
-    abbey.secretary.send(Server.answering.accept(scrutiny_number(1)))
+    abbey.egbert.send(Server.answering.witness(recorded_by(abbey.secretary, :accepted)))
     abbey.propose(on: "2027-04-05")
     abbey.freeze()
 
     wait(2s)
     expect tab.texts(css("tbody td"))[..4] == ["Wilfrid", "4", "Bede", "1"]
-    expect tab.texts(css(".minutes p")).last() == "The secretary recorded that Wilfrid accepted."
+    expect tab.texts(css(".minutes p"))[6..] == [
+      "The secretary recorded that Wilfrid accepted.",
+      "Egbert witnessed that Wilfrid accepted.",
+    ]
     tab.click("Records")
     expect tab.texts(css("main li a")) == ["Under way", "Wilfrid was elected, and accepted"]
     tab.click("Under way")

@@ -4,6 +4,7 @@ import server/private_rows
 import ../share/house_rules { Round }
 import ../share/majority { Majority }
 import ./access
+import ./answering { ShownAnswer }
 import ./charter { Candidate }
 import ./counts { Count, Result }
 import ./election { Election, ScrutinyId }
@@ -27,8 +28,8 @@ pub data Unsigned<T> { shown: T, reader_may_sign: Bool }
 
 pub type Status = sitting(Sitting) | awaiting(Elect) | ended(Outcome)
 
-// The one who has been elected, and hasn't answered yet.
-pub data Elect { name: Text, won: ScrutinyId, answerer: Answerer }
+// The one who has been elected, until his answer takes effect.
+pub data Elect { name: Text, won: ScrutinyId, answerer: Answerer, recorded: Unsigned<ShownAnswer>? }
 
 pub type Answerer = reader | reader_as_secretary | someone_else
 
@@ -97,15 +98,20 @@ fn status_of(db: State, held: Election, id: ScrutinyId, last: Scrutiny, user: Us
 
   if held.ending is some(ending) { return :ended(ending) }
   if last.elected() is some(elect) {
-    return :awaiting(Elect { name: elect.name, won: id, answerer: answerer(user, elect) })
+    recorded = held.recorded.map(waiting => Unsigned {
+      shown: ShownAnswer(id, waiting),
+      reader_may_sign: access.may_countersign(held, user.id, waiting.by),
+    })
+
+    return :awaiting(Elect { name: elect.name, won: id, answerer: answerer(user, elect), recorded })
   }
 
   :sitting(Sitting(held, id, last, user.id, access.unannounced_count(db, user.id, id)))
 }
 
 fn answerer(user: User, elect: Candidate) -> Answerer {
-  if not access.may_answer(user.id, user.role, elect) { return :someone_else }
-  if elect.account is none { :reader_as_secretary } else { :reader }
+  if access.may_answer(user.id, elect) { return :reader }
+  if access.may_record_answer(user.role, elect) { :reader_as_secretary } else { :someone_else }
 }
 
 fn Sitting.new(
@@ -171,7 +177,10 @@ spec fn shows_status(
   last = db.scrutinies.row((election, number)) else return false
   match status {
     :ended(outcome) => held.ending == outcome
-    :awaiting(elect) => held.ending is none and last.elected()?.name == elect.name
+    :awaiting(elect) => held.ending is none
+      and last.elected()?.name == elect.name
+      and elect.recorded?.shown.id == held.recorded?.id
+      and elect.recorded?.shown.answer == held.recorded?.answer
     :sitting(sitting) => held.ending is none
       and last.elected() is none
       and sitting.id.key() == (election, number)
