@@ -116,7 +116,11 @@ test "the secretary records the answer of a monk from another house" with scenar
     expect abbey.bede.send(Server.answering.accept(scrutiny_number(1))) fails e
       and e.kind is :forbidden
     office = abbey.secretary.open_tab("/")
-    abbey.egbert.send(Server.answering.witness(recorded_by(abbey.secretary, :accepted)))
+    office.click("He accepts")
+    desk = abbey.egbert.open_tab("/")
+    desk.click("Witness his answer")
+    expect desk.has_text(css("dialog"), "Witness that Wilfrid accepted?")
+    desk.click("Witness it")
     expect abbey.room().status == :ended(:accepted("Wilfrid"))
 
     wait(2s)
@@ -197,6 +201,57 @@ test "a signature on a withdrawn refusal doesn't witness the acceptance that rep
       "Felix recorded that Gregory accepted.",
       "Cuthbert witnessed that Gregory accepted.",
     ]
+  })
+}
+
+test "the chapter room shows a recorded answer as waiting, and offers it to the other tellers"
+    with scenarios, test_tabs {
+  play(() => {
+    abbey = with_rules_frozen()
+    abbey.elect_gregory()
+    (office, stall) = (abbey.felix.open_tab("/"), abbey.egbert.open_tab("/"))
+    expect not stall.is_visible("He declines")
+    office.click("He declines")
+    office.click("Appoint another teller")
+    office.type("New teller", "Felix")
+    office.click("Appoint")
+    wait(2s)
+    for tab in [copy office, copy stall] {
+      expect tab.texts(css(".proclamation [role=status]")) == [
+        "Felix has recorded that Gregory declined. That's waiting for a teller other than Felix to witness it.",
+      ]
+      expect tab.texts(css(".result h3")) == ["Gregory is elected"]
+    }
+
+    expect office.texts(css(".proclamation button")) == ["Withdraw the answer"]
+    expect stall.count(css(".proclamation button")) == 0
+
+    desk = abbey.dunstan.open_tab("/")
+    desk.click("Witness his answer")
+    desk.click("Witness it")
+    wait(2s)
+    expect stall.is_visible("Scrutiny 2") and stall.is_visible("Gregory was elected, and declined")
+  })
+}
+
+test "a teller who was asked about one answer doesn't witness the next" with scenarios, test_tabs {
+  (is_sent, pause) = (each(false, true), each(0s, 5s))
+  play(() => {
+    (abbey, _) = with_refusal_waiting()
+    (office, desk) = (abbey.felix.open_tab("/"), abbey.cuthbert.open_tab("/"))
+    desk.click("Witness his answer")
+    if is_sent {
+      desk.set_network(:late_request(20s))
+      desk.click("Witness it")
+    }
+
+    office.click("Withdraw the answer")
+    wait(pause)
+    acceptance = recorded_by(abbey.felix, :accepted)
+    wait(2s)
+    if not is_sent and desk.is_visible("Witness it") { desk.click("Witness it") }
+    wait(1m)
+    expect abbey.room().status is :awaiting(elect) and elect.recorded?.shown == acceptance.value
   })
 }
 

@@ -57,7 +57,7 @@ view ElectionRoom(shown: Room, is_secretary: Bool) {
       <SittingPanel sitting={sitting} is_secretary={is_secretary} key={sitting.id.number}/>
       if @fresh is some(past) { <ResultCard past={past}/> } else { <Choir sitting={sitting}/> }
     </div>
-    :awaiting(elect) => <ElectPanel elect={elect} key={elect.won.number}/>
+    :awaiting(elect) => <ElectPanel elect={elect} is_secretary={is_secretary} key={elect.won.number}/>
     :ended(outcome) => <OutcomePanel outcome={outcome} election={shown.id}/>
   }
   if is_secretary and needs_teller(shown) { <Appointment shown={shown}/> }
@@ -72,7 +72,11 @@ view ElectionRoom(shown: Room, is_secretary: Bool) {
 }
 
 fn needs_teller(shown: Room) -> Bool {
-  shown.motion is not none or (shown.status is :sitting(sitting) and sitting.phase is :counting)
+  match shown.status {
+    :sitting(sitting) => shown.motion is not none or sitting.phase is :counting
+    :awaiting(elect) => shown.motion is not none or elect.recorded is not none
+    :ended(_) => false
+  }
 }
 
 view DissolveButton(shown: Room) {

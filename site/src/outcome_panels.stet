@@ -3,44 +3,44 @@ import icons { Icon }
 import widgets/dialog
 import ../../src/answering
 import ../../src/room { Elect, Outcome }
+import ./countersigning { consequence, WaitingAnswer }
 
-pub view ElectPanel(elect: Elect) {
+pub view ElectPanel(elect: Elect, is_secretary: Bool) {
   <div class="card proclamation">
     <Icon name={icons.bell_ring}/>
     <p>"Elected in scrutiny {elect.won.number}"</p>
     <h2>{elect.name}</h2>
-    match elect.answerer {
-      :reader => <Question elect={elect} yes="I accept" no="I decline">
-        "The chapter has chosen you. Do you accept?"
-      </Question>
-      :reader_as_secretary => <Question elect={elect} yes="He accepts" no="He declines">
-        "He has no account, so ask him, and record his answer here."
-      </Question>
-      :someone_else => <p>"The chapter is waiting for his answer."</p>
+    if elect.recorded is some(recorded) {
+      <WaitingAnswer name={elect.name} recorded={recorded} is_secretary={is_secretary}/>
+    } else {
+      match elect.answerer {
+        :reader => <Question elect={elect}/>
+        :reader_as_secretary => <Recording elect={elect}/>
+        :someone_else => <p>"The chapter is waiting for his answer."</p>
+      }
     }
   </div>
 }
 
-view Question(elect: Elect, yes: Str, no: Str, children: view()) {
-  <p>children()</p>
+view Question(elect: Elect) {
+  <p>"The chapter has chosen you. Do you accept?"</p>
   <div class="row">
     <button
       class="primary"
       on.click={
-        detail = "This ends the election, and can't be taken back."
+        detail = consequence(elect.name, :accepted)
         if await dialog.confirm("Accept the election?", detail: detail, accept: "Accept") {
           await Server.answering.accept(elect.won)
         }
       }
     >
-      {yes}
+      "I accept"
     </button>
     <button
       on.click={
-        detail = "Voting starts again without the name of {elect.name}. This can't be taken back."
         if await dialog.confirm(
           "Decline the election?",
-          detail: detail,
+          detail: consequence(elect.name, :declined),
           accept: "Decline",
           is_destructive: true,
         ) {
@@ -48,8 +48,21 @@ view Question(elect: Elect, yes: Str, no: Str, children: view()) {
         }
       }
     >
-      {no}
+      "I decline"
     </button>
+  </div>
+}
+
+// These don't ask first, since a recorded answer can be withdrawn until it's witnessed.
+view Recording(elect: Elect) {
+  <p>
+    "He had no account when the rules were frozen, so ask him, and record his answer for a teller to witness."
+  </p>
+  <div class="row">
+    <button class="primary" on.click={await Server.answering.record(elect.won, :accepted)}>
+      "He accepts"
+    </button>
+    <button on.click={await Server.answering.record(elect.won, :declined)}>"He declines"</button>
   </div>
 }
 
