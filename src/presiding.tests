@@ -3,7 +3,7 @@ import test_tabs { css }
 import server/scenarios { wait }
 import ../share/house_rules { Rules, Setup }
 import ./house { at_first_scrutiny, founded, scrutiny_number }
-import ./jarrow { bede_by_four_to_two, with_rules_frozen }
+import ./jarrow { bede_by_four_to_two, with_rules_entered, with_rules_frozen }
 import ./main { play }
 import ./motions { proposed_by }
 import ./people { id_of }
@@ -71,6 +71,14 @@ test "rules aren't frozen by a brother, twice, or after an unseen change to the 
     fresh = Server.presiding.freeze(Seen.of(abbey.proposal()))
     abbey.secretary.send(fresh)
     expect abbey.secretary.send(fresh) fails e and e.message.contains("no rules waiting")
+  })
+}
+
+test "rules aren't frozen while an elector's invitation lies at a mistyped address" with scenarios {
+  play(() => {
+    abbey = with_rules_entered()
+    _ = abbey.invite("Egbert", "egbret")
+    expect abbey.freeze() fails e and e.message == "Egbert hasn't accepted his invitation."
   })
 }
 
