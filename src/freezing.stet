@@ -2,6 +2,7 @@
 // written apart from proposal.stet, which draws the election up. Both call `impediment`, which has
 // a claim.
 import time
+import server/members { Members }
 import ../share/house_rules { Rules, Seniority, Setup }
 import ./charter { Candidate, Charter, Elector }
 import ./election { Election }
@@ -23,6 +24,18 @@ pub fn can_be_held(frozen: Election) -> Bool {
   frozen.charter.electors.size >= 3
     and frozen.charter.candidates.size >= 1
     and frozen.tellers.size >= 2
+}
+
+// An invitation may have gone astray, and a frozen account can't be corrected.
+pub fn has_only_accepted_accounts(charter: Charter, accounts: Members) -> Bool {
+  charter.electors.all(elector => is_accepted(accounts, elector.account))
+    and charter.candidates.all(candidate => {
+      is_accepted(accounts, candidate.account else return true)
+    })
+}
+
+pub fn is_accepted(accounts: Members, account: Str) -> Bool {
+  accounts.get(account) is some(member) and not member.invited
 }
 
 // Each elector is on the roll as one, with that name and that account, and none is left out.

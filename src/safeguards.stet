@@ -1,5 +1,6 @@
 // The tests behind `State.rules`. Each is given the State as it was before a change and after it,
 // and looks only at the rows that differ. A row is none before it's added, and after it's removed.
+import server/members { Members }
 import server/private_rows { Reader }
 import ./charter { Plan }
 import ./freezing
@@ -57,6 +58,13 @@ pub fn new_electors_have_own_accounts(before: State, after: State) -> Bool {
   after.elections.all_changes(before.elections, (_, was, now) => {
     (none, some(frozen)) = (was, now) else return true
     freezing.has_distinct_electors(frozen.charter.electors)
+  })
+}
+
+pub fn new_accounts_are_accepted(before: State, after: State, accounts: Members) -> Bool {
+  after.elections.all_changes(before.elections, (_, was, now) => {
+    (none, some(frozen)) = (was, now) else return true
+    freezing.has_only_accepted_accounts(frozen.charter, accounts)
   })
 }
 

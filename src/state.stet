@@ -211,6 +211,10 @@ fn freezing_rules(before: State, after: State, edit tx: saved_state.Tx) {
   kept_enough = tx.keeps_rule("an election has three electors, two tellers and a name", has_enough)
   proved require kept_enough
 
+  are_accepted = safeguards.new_accounts_are_accepted(before, after, tx.members)
+  kept_accounts = tx.keeps_rule("only an account that's been accepted is frozen", are_accepted)
+  proved require kept_accounts
+
   are_own = safeguards.new_electors_have_own_accounts(before, after)
   tx.guard_rule("each elector has an account and a name of his own", are_own)
   if not tx.skips_proof {

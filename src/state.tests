@@ -1,9 +1,12 @@
 // These tests break each rule in `State.rules` on purpose. The mutations never do, so nothing else
 // would notice if a rule were weakened or removed.
+import system { FakeDisk }
 import ./charter { charter_of, Elector }
 import ./election { Answer, Ending, Motion, RecordedAnswer, Secretary }
 import ./roll { day, particulars }
 import ./scrutiny { Announcement, Review, Stage }
+
+with Fs, Disk, FileInfo, FileControl = FakeDisk.new()
 
 const first = (1, 1)
 
@@ -26,6 +29,10 @@ fn broken_by(user_id: Str, before: State, make_edit: fn(edit State)) -> Text {
 fn broken_as(role: Role, user_id: Str, before: State, make_edit: fn(edit State)) -> Text {
   var after = copy before, tx = saved_state.fake_tx(user_id, Moment.epoch(), role.rank())
   make_edit(edit after)
+  broken_rule(before, after, edit tx)
+}
+
+fn broken_rule(before: State, after: State, edit tx: saved_state.Tx) -> Text {
   saved_state.run_rules(before, after, edit tx)
   if tx.broken_rule is some(rule) { "{rule.text()}" } else { "" }
 }
@@ -88,16 +95,44 @@ fn proposed() -> State {
   db
 }
 
-// Freezes the election that `propose` asks for, after making this change to it.
-fn freeze(edit db: State, id: Int, change: fn(edit Election)) {
-  var frozen = at_stage(:ready).elections.get(1) else never
-  change(edit frozen)
-  db.scrutinies.put((id, 1), Scrutiny { plan: frozen.charter.first_plan([]) })
-  db.elections.put(id, frozen)
+// Makes an account for each name that these tests use, and returns their ids.
+fn add_accounts(edit tx: saved_state.Tx, only_invited: Str) -> Map<Text, Text> {
+  var ids = Map<Text, Text>()
+  with saved_state.Store = database.open_in("/{tx.new_id()}", store_options) {
+    chosen = members.hash_password("a-password", database)
+    for name in ["a", "b", "c", "d", "e", "secretary"] {
+      password = if name == only_invited { members.no_password() } else { copy chosen }
+      ids[name] = members.add_account(edit tx, "{name}@example.com", password, database).id
+    }
+  }
+
+  ids
 }
 
-fn broken_by_freezing(before: State, change: fn(edit Election)) -> Text {
-  broken_by("secretary", before, db => freeze(edit db, 1, change))
+// Freezes the election that `propose` asks for, after making this change to it. The rules ask the
+// store about its accounts, so each is given the id of a real one.
+fn broken_by_freezing(
+  db: State,
+  change: fn(edit Election),
+  id: Int = 1,
+  only_invited: Str = "",
+) -> Text {
+  var tx = saved_state.fake_tx("secretary", Moment.epoch(), Role.secretary.rank())
+  ids = add_accounts(edit tx, only_invited)
+  var before = copy db, frozen = at_stage(:ready).elections.get(1) else never
+  change(edit frozen)
+  for monk_id in db.monks.all().keys() {
+    edit_monk(edit before, monk_id, it => it.account = it.account.map(name => copy ids[name]))
+  }
+
+  for edit it in frozen.tellers { it.account = ids[it.account] }
+  for edit it in frozen.charter.electors { it.account = ids[it.account] }
+  for edit it in frozen.charter.candidates { it.account = it.account.map(name => copy ids[name]) }
+
+  var after = copy before
+  after.scrutinies.put((id, 1), Scrutiny { plan: frozen.charter.first_plan([]) })
+  after.elections.put(id, frozen)
+  broken_rule(before, after, edit tx)
 }
 
 fn edit_monk(edit db: State, id: Str, change: fn(edit Monk)) { _ = db.monks.update(id, change) }
@@ -199,15 +234,27 @@ test "each elector has an account and a name of his own" {
   }) == rule
 }
 
+test "only an account that's been accepted is frozen" {
+  var db = proposed()
+  rule = "only an account that's been accepted is frozen"
+  edit_monk(edit db, "e", it => it.particulars.is_priest = false)
+  expect broken_by_freezing(db, it => it.charter.candidates.truncate(4), only_invited: "e") == rule
+
+  var with_guest = proposed()
+  edit_monk(edit with_guest, "a", it => it.particulars.standing = :not_voting)
+  expect broken_by_freezing(with_guest, it => _ = it.charter.electors.remove(0), only_invited: "a")
+    == rule
+}
+
 test "only one election is under way" {
   var db = at_stage(:open)
   propose(edit db)
   rule = "only one election is under way"
-  expect broken_by("secretary", db, it => freeze(edit it, 2, _ => {})) == rule
+  expect broken_by_freezing(db, _ => {}, id: 2) == rule
 
   end_with(edit db, :all_declined)
-  expect broken_by("secretary", db, it => freeze(edit it, 2, _ => {})) == ""
-  expect broken_by("secretary", db, it => freeze(edit it, each(0, 3), _ => {})) == rule
+  expect broken_by_freezing(db, _ => {}, id: 2) == ""
+  expect broken_by_freezing(db, _ => {}, id: each(0, 3)) == rule
 }
 
 test "tellers are electors, and are never removed" {
