@@ -5,7 +5,6 @@
 3. **What if a teller won't confirm?** Here one teller can't block a count, and two who object set it aside. If two disagree, one changes his mind or the secretary appoints another. So two tellers, who may be on the ballot themselves, can set aside every count that they dislike, and nobody else sees it. One teller can also change his verdict without end, and each change stays in the minutes: a script added 6 MB in three seconds. The alternative is a limit on each.
 4. **Is a count that gives itself away acceptable?** If a scrutiny is unanimous, everyone knows how each voter voted, as they would on paper. The same goes for a man who gets every vote but one, where nobody may vote for himself. Under that rule, two finalists who vote can only name each other or nobody, so their ballots hide nothing: in a house of three, a runoff with no blank shows all three votes, and in a house of four it shows the other two voters each other's. Here such a count is announced like any other. The alternative is to announce only its outcome, or to hold no runoff in so small a house.
 5. **Must a vote be secret from whoever runs the server?** The brief speaks only of screens. The store's journal has the urn's totals after each ballot, beside the voter's account, so anyone who can read the data folder can read off every vote. The store erases old totals within a day, but not from a backup that was made meanwhile. Hiding them would take ballots that are encrypted in the browser.
-6. **May the rules be frozen before each elector has accepted his invitation?** Here they may, and only the roll shows who hasn't. If an address was mistyped, whoever gets that mail has the monk's vote, and once the rules are frozen the only remedy is to dissolve the election. The alternative is to refuse to freeze, and then one absent brother would hold everyone up.
 8. **Should rules that can elect nobody be refused?** With three electors and no vote for oneself, an elector can get only two votes, and three quarters or more than two thirds of three ballots is three. Here such rules can be frozen, and if they never ease, the election has to be dissolved.
 9. **Should "Canon 119" set more than the scrutinies?** That canon gives a tie to the senior by age. The button leaves seniority, the quorum and the finalists' votes as they were, and seniority starts as by profession, so a tie may elect another man than the canon would.
 
@@ -25,7 +24,8 @@
 - No screen links a name to a vote, not even the voter's own once his ballot paper has gone. Nobody sees a count while its scrutiny is open, and a closed scrutiny never opens again.
 - A result stands only after two different tellers have confirmed it. Until then only tellers see it, and afterwards it never changes. The house reads it as it was announced.
 - Majorities are computed exactly, in whole votes. Nobody is elected with fewer than the rule asks, and nobody who has enough is passed over.
-- The rules, the electors and the eligible names are frozen before the first scrutiny, from what was proposed and the roll, and never change afterwards. Each elector has an account of his own.
+- The rules, the electors and the eligible names are frozen before the first scrutiny, from what was proposed and the roll, and never change afterwards.
+- When rules are frozen, every elector has accepted an account of his own.
 - Only one election is under way at a time. Its tellers are electors, and can be added but not removed.
 - Each scrutiny's majority and names follow from the frozen rules and the scrutiny before it. Voting goes on until someone accepts, everyone eligible has declined, or the election is dissolved.
 - Someone who has declined isn't on a later ballot of that election.
@@ -38,7 +38,9 @@
 - The next election's rules start as a copy of the last one's.
 - Ages and years of profession are whole years on the day of the election. Someone born on 29 February turns a year older on 1 March in a common year.
 - The rules can't be frozen for a day that has passed, and no scrutiny opens before that day. The server has no time zone, so a day counts while it's that day anywhere on Earth.
-- Freezing needs at least three electors, each with an account, at least one eligible name, and at least two tellers.
+- Freezing needs at least three electors, at least one eligible name, and at least two tellers. Each elector who has no account, or hasn't accepted his invitation, is listed by name as an obstacle.
+- An eligible monk who isn't an elector holds nothing up. If he hasn't accepted his invitation by the freezing, he has no account for that election.
+- An election that was frozen with an unaccepted invitation, by an earlier release, keeps that account. It needs the second signatures like any other.
 - The last rule in the list is repeated until someone is elected.
 - A scrutiny closes by itself when everyone has voted. The secretary may close it sooner once the quorum has voted, but never with fewer than three ballots in the urn.
 - A ballot may be left blank. Nobody is elected with no votes.
@@ -53,7 +55,7 @@
 - The minutes give each proposal, recorded answer, withdrawal and signature, with who made it, and say when a proposal lapses.
 - A record has one table of votes for every six scrutinies, so that it fits on paper.
 - If everyone eligible declines, the election ends with no abbot.
-- During an election, the account of an elector or an eligible name can't be disabled or withdrawn.
+- During an election, an account that was frozen with an elector or an eligible name can't be disabled or withdrawn.
 - Giving a monk another address withdraws his earlier invitation, unless it has been accepted or has a part in the election under way. An accepted account stays until the secretary disables it.
 - An account goes by its monk's name while it's his, and otherwise by the name that it was invited under. The minutes call an elector or an eligible monk by his frozen name, and anyone else who bears one of those names "A secretary".
 - No two monks on the roll share a name or an account. Names that differ only in case, spacing or invisible characters count as the same. A monk whose account is disabled or withdrawn has none, until the secretary gives him one again.

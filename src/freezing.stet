@@ -61,8 +61,9 @@ pub fn is_elector(db: State, elector: Elector) -> Bool {
     and monk.account == elector.account
 }
 
-// The same goes for those whom the rules allow to be chosen.
-pub fn has_roll_candidates(charter: Charter, db: State) -> Bool {
+// The same goes for those whom the rules allow to be chosen, but one who is only invited has no
+// account.
+pub fn has_roll_candidates(charter: Charter, db: State, accounts: Members) -> Bool {
   spec has_all = every (id, monk) in db.monks.entries() {
     if charter.rules.admits(monk.particulars, charter.day) {
       any candidate in charter.candidates { candidate.id == id }
@@ -71,21 +72,30 @@ pub fn has_roll_candidates(charter: Charter, db: State) -> Bool {
 
   claim result
     == (has_all and every candidate in charter.candidates {
-      is_candidate(db, charter.rules, charter.day, candidate)
+      is_candidate(db, accounts, charter.rules, charter.day, candidate)
     })
 
-  charter.candidates.all(candidate => is_candidate(db, charter.rules, charter.day, candidate))
+  charter.candidates.all(
+    candidate => is_candidate(db, accounts, charter.rules, charter.day, candidate)
+  )
     and db.monks.all().to_list().all(((id, monk)) => {
       charter.rules.impediment(monk.particulars, charter.day) is not none
         or charter.candidates.any(candidate => candidate.id == id)
     })
 }
 
-pub fn is_candidate(db: State, rules: Rules, day: time.Date, candidate: Candidate) -> Bool {
+pub fn is_candidate(
+  db: State,
+  accounts: Members,
+  rules: Rules,
+  day: time.Date,
+  candidate: Candidate,
+) -> Bool {
   monk = db.monks.get(candidate.id) else return false
+  has_account = monk.account is some(account) and is_accepted(accounts, account)
   rules.impediment(monk.particulars, day) is none
     and monk.particulars.name == candidate.name
-    and monk.account == candidate.account
+    and if has_account { candidate.account == monk.account } else { candidate.account is none }
 }
 
 pub fn is_in_order_of_seniority(charter: Charter, db: State) -> Bool {

@@ -1,13 +1,14 @@
 // Entering the rules for the next election.
 import calls { Edit, Seen }
 import time
-import server/backend { Now, Staff, User }
+import server/backend { Now, Staff, Tx, User }
 import ../share/house_rules { Rules, Setup }
 import ./proposal { Proposal }
-import ./state { State, Upcoming }
+import ./state { database, State, Upcoming }
 
-export query proposed(_user: User, db: State, now: Now) -> Proposal? {
-  Proposal(db, try db.upcoming?.setup, now)
+export query proposed(_user: User, now: Now) -> Proposal? {
+  db = database.state()
+  Proposal(db, database.members(), try db.upcoming?.setup, now)
 }
 
 // Gives what the secretary's form starts from.
@@ -19,10 +20,16 @@ export mutation save(_staff: Staff, edit db: State, now: Now, change: Edit<Setup
   saved
 }
 
-export mutation discard(_staff: Staff, edit db: State, now: Now, seen: Seen<Proposal>) {
+export mutation discard(
+  _staff: Staff,
+  edit db: State,
+  edit tx: Tx,
+  now: Now,
+  seen: Seen<Proposal>,
+) {
   upcoming =
     db.upcoming else fail calls.invalid("Those rules have already been frozen or discarded.")
-  seen.check_unchanged(Proposal(db, upcoming.setup, now))
+  seen.check_unchanged(Proposal(db, tx.members, upcoming.setup, now))
   db.upcoming = none
 }
 

@@ -15,11 +15,11 @@ export mutation freeze(_staff: Staff, edit db: State, edit tx: Tx, now: Now, see
   setup =
     copy (db.upcoming?.setup else fail calls.invalid("There are no rules waiting to be frozen."))
   if db.under_way() is not none { fail calls.invalid("Another election is still under way.") }
-  proposed = Proposal(db, setup, now)
+  proposed = Proposal(db, tx.members, setup, now)
   seen.check_unchanged(proposed)
   if proposed.obstacles.first() is some(obstacle) { fail calls.invalid(obstacle) }
 
-  charter = proposal.draw_up(db, setup)
+  charter = proposal.draw_up(db, tx.members, setup)
   id = db.elections.size() + 1
   db.scrutinies.insert((id, 1), Scrutiny { plan: charter.first_plan([]) })
   db.elections.insert(id, Election { tellers: proposal.tellers(charter, setup), charter })

@@ -2,8 +2,11 @@ import calls { Edit }
 import test_tabs { css }
 import server/scenarios { wait }
 import ../share/house_rules { Rules, Setup }
+import ./answering { recorded_by }
 import ./house { at_first_scrutiny, founded, scrutiny_number }
-import ./jarrow { bede_by_four_to_two, with_rules_entered, with_rules_frozen }
+import ./jarrow {
+  accept_invitation, bede_by_four_to_two, Jarrow, with_rules_entered, with_rules_frozen,
+}
 import ./main { play }
 import ./motions { proposed_by }
 import ./people { id_of }
@@ -176,33 +179,67 @@ test "only the secretary opens a scrutiny, once, and not before its day" with sc
   })
 }
 
-test "an eligible monk's invitation can't be withdrawn until the election has ended"
-    with scenarios {
+test "only an elector's invitation holds up the freezing, and a late account can't answer"
+    with scenarios, test_tabs {
   play(() => {
-    abbey = founded()
-    abbey.secretary.send(Server.roll.give_account(abbey.id_of("Wilfrid"), "wilfrid@example.com"))
-    abbey.propose(rules: Rules { other_houses: true })
-    abbey.freeze()
-    withdrawing = Server.people.withdraw(id_of(abbey.secretary, "wilfrid"))
-    expect abbey.secretary.send(withdrawing) fails e and e.message.contains("has a part")
+    abbey = with_rules_entered()
+    (egberts, gregorys) = (abbey.invite("Egbert", "egbert2"), abbey.invite("Gregory", "gregory"))
+    office = abbey.felix.open_tab("/")
+    expect office.texts(css(".obstacles li")) == ["Egbert hasn't accepted his invitation."]
+    expect office.is_disabled("Freeze the rules")
+    expect abbey.freeze() fails e and e.kind is :invalid
 
-    progress = Seen.of(Progress { election: 1, results: 0 })
-    abbey.secretary.send(Server.presiding.dissolve(progress, "The notice was sent late."))
-    abbey.secretary.send(withdrawing)
-    expect entry_for(abbey.secretary, "Wilfrid").account is :missing
+    signed_up = Jarrow { ..abbey, egbert: accept_invitation("egbert2", egberts) }
+    wait(2s)
+    office.click("Freeze the rules")
+    office.click("Freeze")
+    gregory = accept_invitation("gregory", gregorys)
+    signed_up.elect_gregory()
+    expect gregory.send(Server.answering.accept(scrutiny_number(1))) fails e
+      and e.kind is :forbidden
+    abbey.cuthbert.send(Server.answering.witness(recorded_by(abbey.felix, :accepted)))
+    expect abbey.room().status == :ended(:accepted("Gregory"))
   })
 }
 
-test "a new address doesn't end an invitation that was frozen into the election" with scenarios {
+test "each elector who is only invited is named, beside the other obstacles" with scenarios {
   play(() => {
-    abbey = founded()
-    abbey.secretary.send(Server.roll.give_account(abbey.id_of("Wilfrid"), "wilfrid@example.com"))
-    abbey.propose(rules: Rules { other_houses: true })
+    abbey = with_rules_entered()
+    for name in ["Cuthbert", "Aelred"] { _ = abbey.invite(name, "{name.lower_ascii()}2") }
+    abbey.felix.send(Server.roll.add(particulars("Odo")))
+    expect abbey.proposal().obstacles == [
+      "Aelred hasn't accepted his invitation.",
+      "Cuthbert hasn't accepted his invitation.",
+      "Odo needs an account to vote.",
+    ]
+  })
+}
+
+test "an eligible monk who accepted before the freezing keeps his account, and answers by it"
+    with scenarios {
+  play(() => {
+    abbey = with_rules_entered()
+    gregory = accept_invitation("gregory", abbey.invite("Gregory", "gregory"))
     abbey.freeze()
-    abbey.secretary.send(Server.roll.give_account(abbey.id_of("Wilfrid"), "ripon@example.com"))
-    expect abbey.secretary.send(Server.people.list())
-        .filter(it => it.is_invited)
-        .map(it => it.email)
-      == ["wilfrid@example.com", "ripon@example.com"]
+    _ = abbey.invite("Gregory", "ripon")
+    disabling = Server.people.set_disabled(id_of(abbey.felix, "gregory"), true)
+    expect abbey.felix.send(disabling) fails e and e.message.contains("has a part")
+
+    abbey.elect_gregory()
+    expect recorded_by(abbey.felix, :declined) fails e and e.kind is :forbidden
+    gregory.send(Server.answering.accept(scrutiny_number(1)))
+    abbey.felix.send(disabling)
+  })
+}
+
+test "an invitation that wasn't accepted by the freezing has no part in the election"
+    with scenarios {
+  play(() => {
+    abbey = with_rules_entered()
+    _ = abbey.invite("Gregory", "gregory")
+    abbey.freeze()
+    _ = abbey.invite("Gregory", "ripon")
+    expect abbey.felix.send(Server.people.list()).filter(it => it.is_invited).map(it => it.email)
+      == ["ripon@example.com"]
   })
 }

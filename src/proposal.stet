@@ -1,10 +1,12 @@
 // What the next election would be held under, if its rules were frozen now.
 import time
+import server/members { Members }
 import ../share/house_rules { fewest_ballots, Rules, Seniority, Setup }
 import ../share/monks { Particulars }
 import ./charter { Candidate, Charter, Elector }
 import ./days
 import ./freezing
+import ./roll { account_of }
 import ./state { Monk, State }
 
 // An election's rules and the names that they give, as the whole house reads them.
@@ -22,20 +24,30 @@ pub data Ineligible { key name: Text, reason: Text }
 // `obstacles` says what has to be put right before the rules can be frozen.
 pub data Proposal { sheet: Sheet, ineligible: List<Ineligible>, obstacles: List<Text> }
 
-pub fn Proposal.new(db: State, setup: Setup, now: Moment) -> Proposal {
+pub fn Proposal.new(db: State, accounts: Members, setup: Setup, now: Moment) -> Proposal {
   // Rules that have no obstacle can be frozen and held.
   claim if result.obstacles.is_empty() {
-    drawn = draw_up(db, setup)
-    all_electors_have_accounts(db)
+    drawn = draw_up(db, accounts, setup)
+    all_electors_have_accepted(db, accounts)
       and not days.has_passed(setup.day, now)
       and drawn.electors.size >= 3
       and drawn.candidates.size >= 1
       and tellers(drawn, setup).size >= 2
   }
 
-  charter = draw_up(db, setup)
+  charter = draw_up(db, accounts, setup)
   monks = by_seniority(db, setup.rules.seniority).map(((_, monk)) => copy monk)
   electors = monks.filter(monk => monk.particulars.standing is :elector)
+
+  // If each has an account, `draw_up` has left none of these out.
+  spec roll = by_seniority(db, setup.rules.seniority)
+  prove electors.size == roll.count(line => line.1.particulars.standing is :elector)
+  prove if every monk in electors { monk.account is not none } {
+    every line in roll {
+      can_vote(line.1) == (line.1.particulars.standing is :elector)
+    }
+  }
+
   sheet = Sheet {
     ..Sheet(charter, tellers(charter, setup)),
     electors: electors.map(monk => Text(monk.particulars.name)),
@@ -46,7 +58,7 @@ pub fn Proposal.new(db: State, setup: Setup, now: Moment) -> Proposal {
     some(Ineligible { name: monk.particulars.name, reason })
   })
 
-  Proposal { sheet, ineligible, obstacles: obstacles(sheet, electors, now) }
+  Proposal { sheet, ineligible, obstacles: obstacles(sheet, electors, accounts, now) }
 }
 
 pub fn Sheet.new(charter: Charter, tellers: [Elector]) -> Sheet {
@@ -61,10 +73,13 @@ pub fn Sheet.new(charter: Charter, tellers: [Elector]) -> Sheet {
 }
 
 // An elector with no account is left out here, and is one of the proposal's obstacles.
-pub fn draw_up(db: State, setup: Setup) -> Charter {
+pub fn draw_up(db: State, accounts: Members, setup: Setup) -> Charter {
   claim result.house == setup.house and result.day == setup.day and result.rules == setup.rules
-  claim if all_electors_have_accounts(db) { freezing.has_roll_electors(result, db) }
-  claim freezing.has_roll_candidates(result, db)
+  claim if all_electors_have_accepted(db, accounts) {
+    freezing.has_roll_electors(result, db) and freezing.has_only_accepted_accounts(result, accounts)
+  }
+
+  claim freezing.has_roll_candidates(result, db, accounts)
   claim freezing.is_in_order_of_seniority(result, db)
   claim if db.has_distinct_monks() { freezing.has_distinct_electors(result.electors) }
   claim result.electors.size
@@ -74,7 +89,7 @@ pub fn draw_up(db: State, setup: Setup) -> Charter {
   roll = by_seniority(db, setup.rules.seniority)
   for done, (id, monk) in roll {
     invariant electors_so_far(electors, db, roll, done)
-    invariant candidates_so_far(candidates, db, setup, roll, done)
+    invariant candidates_so_far(candidates, db, accounts, setup, roll, done)
 
     name = monk.particulars.name
     if monk.particulars.standing is :elector and monk.account is some(account) {
@@ -82,7 +97,8 @@ pub fn draw_up(db: State, setup: Setup) -> Charter {
     }
 
     if setup.rules.impediment(monk.particulars, setup.day) is none {
-      candidates.push(Candidate { id, name, account: monk.account })
+      is_active = account_of(monk, accounts) is :active
+      candidates.push(Candidate { id, name, account: if is_active { monk.account } else { none } })
     }
   }
 
@@ -115,10 +131,10 @@ fn rank(monk: Particulars, seniority: Seniority) -> (Int, Int) {
   if seniority is :age { (born, professed) } else { (professed, born) }
 }
 
-fn obstacles(sheet: Sheet, electors: [Monk], now: Moment) -> List<Text> {
+fn obstacles(sheet: Sheet, electors: [Monk], accounts: Members, now: Moment) -> List<Text> {
   claim result.is_empty()
     == (electors.size >= 3
-      and (every monk in electors { monk.account is not none })
+      and (every monk in electors { has_accepted(monk, accounts) })
       and sheet.eligible.size >= 1
       and sheet.tellers.size >= 2
       and not days.has_passed(sheet.day, now))
@@ -126,8 +142,10 @@ fn obstacles(sheet: Sheet, electors: [Monk], now: Moment) -> List<Text> {
   var found = List<Text>()
   if electors.size < fewest_ballots { found.push("A secret ballot needs at least three electors.") }
   for monk in electors {
-    if monk.account is none {
-      found.push("{monk.particulars.name} needs an account to vote.")
+    match account_of(monk, accounts) {
+      :missing => found.push("{monk.particulars.name} needs an account to vote.")
+      :invited => found.push("{monk.particulars.name} hasn't accepted his invitation.")
+      :active => {}
     }
   }
 
@@ -162,6 +180,7 @@ spec fn electors_so_far(electors: [Elector], db: State, roll: [(Text, Monk)], do
 spec fn candidates_so_far(
   names: [Candidate],
   db: State,
+  accounts: Members,
   setup: Setup,
   roll: [(Text, Monk)],
   done: Int,
@@ -169,7 +188,7 @@ spec fn candidates_so_far(
   require 0 <= done <= roll.size
 
   (rules, day) = (setup.rules, setup.day)
-  (every name in names { freezing.is_candidate(db, rules, day, name) })
+  (every name in names { freezing.is_candidate(db, accounts, rules, day, name) })
     and (every (id, monk) in roll[..done] {
       not rules.admits(monk.particulars, day) or names.any(it => it.id == id)
     })
@@ -183,10 +202,14 @@ spec fn candidates_so_far(
     }
 }
 
-spec fn all_electors_have_accounts(db: State) -> Bool {
+spec fn has_accepted(monk: Monk, accounts: Members) -> Bool {
+  monk.account is some(account) and freezing.is_accepted(accounts, account)
+}
+
+spec fn all_electors_have_accepted(db: State, accounts: Members) -> Bool {
   every id: Text {
     if db.monks.row(id) is some(monk) and monk.particulars.standing is :elector {
-      monk.account is not none
+      has_accepted(monk, accounts)
     }
   }
 }

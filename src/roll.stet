@@ -1,7 +1,7 @@
 // The roll of the community, from which the electors and the eligible names are drawn.
 import calls { Edit, Seen }
 import server/backend { After, Now, Staff, Tx, User }
-import server/members
+import server/members { Members }
 import server/password_reset
 import ../share/monks { Particulars }
 import ./access
@@ -16,12 +16,13 @@ pub type Account = missing | invited | active
 pub data Entry { key id: Text, particulars: Particulars, account: Account }
 
 fn Entry.new(id: Str, monk: Monk) -> Entry {
-  Entry { id, particulars: monk.particulars, account: account_of(monk) }
+  Entry { id, particulars: monk.particulars, account: account_of(monk, database.members()) }
 }
 
-fn account_of(monk: Monk) -> Account {
+pub fn account_of(monk: Monk, accounts: Members) -> Account {
   id = monk.account else return :missing
-  if database.members().get(id)?.invited == true { :invited } else { :active }
+  member = accounts.get(id) else return :missing
+  if member.invited { :invited } else { :active }
 }
 
 fn monk_with_id(db: State, id: Str) -> Monk {

@@ -36,13 +36,13 @@ pub fn monks_are_distinct(db: State) -> Bool {
 
 // ## Elections
 
-pub fn new_elections_follow_roll(before: State, after: State) -> Bool {
+pub fn new_elections_follow_roll(before: State, after: State, accounts: Members) -> Bool {
   after.elections.all_changes(before.elections, (_, was, now) => {
     (none, some(frozen)) = (was, now) else return true
     before.upcoming is some(upcoming)
       and freezing.is_as_proposed(frozen, upcoming.setup)
       and freezing.has_roll_electors(frozen.charter, before)
-      and freezing.has_roll_candidates(frozen.charter, before)
+      and freezing.has_roll_candidates(frozen.charter, before, accounts)
       and freezing.is_in_order_of_seniority(frozen.charter, before)
   })
 }

@@ -202,7 +202,7 @@ fn signing_rules(before: State, after: State, edit tx: saved_state.Tx) {
 }
 
 fn freezing_rules(before: State, after: State, edit tx: saved_state.Tx) {
-  is_drawn_up = safeguards.new_elections_follow_roll(before, after)
+  is_drawn_up = safeguards.new_elections_follow_roll(before, after, tx.members)
   kept_names =
     tx.keeps_rule("an election is drawn from the roll and the proposed rules", is_drawn_up)
   proved require kept_names

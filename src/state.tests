@@ -243,7 +243,11 @@ test "only an account that's been accepted is frozen" {
   var with_guest = proposed()
   edit_monk(edit with_guest, "a", it => it.particulars.standing = :not_voting)
   expect broken_by_freezing(with_guest, it => _ = it.charter.electors.remove(0), only_invited: "a")
-    == rule
+    == follows_roll
+  expect broken_by_freezing(with_guest, it => {
+    _ = it.charter.electors.remove(0)
+    it.charter.candidates[0].account = none
+  }, only_invited: "a") == ""
 }
 
 test "only one election is under way" {

@@ -51,13 +51,19 @@ view ElectionRoom(shown: Room, is_secretary: Bool) {
       <DissolveButton shown={shown}/>
     }
   </header>
-  if shown.motion is some(motion) { <MotionNotice motion={motion} is_secretary={is_secretary}/> }
+  if shown.motion is some(motion) {
+    <MotionNotice motion={motion} is_secretary={is_secretary}/>
+  }
   match shown.status {
     :sitting(sitting) => <div class="chapter">
       <SittingPanel sitting={sitting} is_secretary={is_secretary} key={sitting.id.number}/>
       if @fresh is some(past) { <ResultCard past={past}/> } else { <Choir sitting={sitting}/> }
     </div>
-    :awaiting(elect) => <ElectPanel elect={elect} is_secretary={is_secretary} key={elect.won.number}/>
+    :awaiting(elect) => <ElectPanel
+      elect={elect}
+      is_secretary={is_secretary}
+      key={elect.won.number}
+    />
     :ended(outcome) => <OutcomePanel outcome={outcome} election={shown.id}/>
   }
   if is_secretary and needs_teller(shown) { <Appointment shown={shown}/> }

@@ -66,7 +66,8 @@ pub view Preparation(proposal: Proposal, is_secretary: Bool) {
 }
 
 view FreezeButton(proposal: Proposal) {
-  live decision = calls.deciding_on(proposal)
+  // An elector who accepts his invitation meanwhile changes nothing that has to be read again.
+  live decision = calls.deciding_on(Proposal { ..proposal, obstacles: [] })
 
   <button
     class="primary"
