@@ -4,6 +4,7 @@ import ../share/house_rules { Quorum, Round }
 import ../share/monks { Particulars }
 import ./account { signed_in }
 import ./house { founded, House }
+import ./jarrow { with_rules_entered }
 import ./main { play }
 import ./roll { entry_for, particulars }
 
@@ -122,6 +123,30 @@ test "of those who were professed together, the older is senior, and then the fi
 
     abbey.propose()
     expect abbey.proposal().sheet.eligible[..4] == ["Remi", "Paul", "Odo", "Anselm"]
+  })
+}
+
+test "under Canon 119, a tied runoff goes to the older, and all six vote in it"
+    with scenarios, test_tabs {
+  play(() => {
+    abbey = with_rules_entered()
+    office = abbey.felix.open_tab("/rules/edit")
+    office.click("Canon 119")
+    office.click("Save the rules")
+    abbey.freeze()
+    for number in 1..=3 {
+      abbey.vote(["Bede", "Aelred", "Aelred", "Aelred", "Bede", "Bede"], number: number)
+      abbey.confirm(number: number)
+    }
+
+    counts = abbey.room().results.map(past => copy (past.count else never))
+    expect counts.map(count => count.winner else "") == ["", "", "Aelred"]
+    expect counts[..2].all(count => count.needed == 4)
+    expect counts[2].lines.map(line => line.votes) == [3, 3]
+
+    record = abbey.egbert.open_tab("/records/1")
+    expect record.has_text(css(".rounds li:nth-child(3)"), "a tie to the senior by age")
+    expect record.has_text(css(".provisions"), "at least 30 years old")
   })
 }
 
