@@ -1,6 +1,7 @@
 import test_tabs { css }
 import server/scenarios
-import ../share/house_rules { Quorum, Round }
+import ../share/house_rules { Quorum, Round, Seniority }
+import ../share/majority { Majority }
 import ../share/monks { Particulars }
 import ./account { signed_in }
 import ./house { founded, House }
@@ -147,6 +148,62 @@ test "under Canon 119, a tied runoff goes to the older, and all six vote in it"
     record = abbey.egbert.open_tab("/records/1")
     expect record.has_text(css(".rounds li:nth-child(3)"), "a tie to the senior by age")
     expect record.has_text(css(".provisions"), "at least 30 years old")
+  })
+}
+
+test "whatever the rules were, each button sets what it stands for, and nothing else" (
+  earlier: Rules,
+) with scenarios, test_tabs {
+  set_time_limit(3m)
+  play(() => {
+    abbey = founded()
+    abbey.propose(rules: earlier)
+    office = abbey.secretary.open_tab("/rules/edit")
+    office.click("Two thirds, then a runoff")
+    office.click("Save the rules")
+    expect abbey.proposal().sheet.rules
+      == Rules { ..earlier, rounds: house_rules.two_thirds_then_runoff }
+
+    office.visit("/rules/edit")
+    office.click("Canon 119")
+    office.click("Save the rules")
+    expect abbey.proposal().sheet.rules == Rules {
+      ..earlier,
+      rounds: [
+        Round { majority: :over_half },
+        Round { majority: :over_half },
+        Round { majority: :most_votes_or_senior, narrowing: :two },
+      ],
+      basis: :ballots,
+      quorum: :over_half,
+      seniority: :age,
+      finalists_vote: true,
+    }
+  })
+}
+
+test "every screen that gives a tie to the senior says by what, and he's the one who wins it"
+    with scenarios, test_tabs {
+  set_time_limit(3m)
+  (seniority, second) = (each(Seniority.all), each(Majority.most_votes_or_senior, :two_thirds))
+  play(() => {
+    abbey = founded()
+    rounds = [Round { majority: :most_votes_or_senior }, Round { majority: second }]
+    abbey.propose(rules: Rules { rounds, seniority })
+    var screens = ["/", "/rules"].map(path => abbey.bede.open_tab(path).screen())
+    abbey.freeze()
+    for path in ["/", "/rules", "/records/1"] { screens.push(abbey.bede.open_tab(path).screen()) }
+    for screen in screens {
+      mentions = screen.split_text("the senior").list()[1..].list()
+      expect not mentions.is_empty()
+      expect mentions.all(rest => rest.starts_with(" by {seniority.name}"))
+    }
+
+    // Anselm was professed first, and Egbert is the oldest.
+    abbey.vote(["Egbert", "Egbert", "Anselm", "Anselm", ""])
+    abbey.confirm()
+    expect abbey.room().status is :awaiting(elect)
+      and elect.name == if seniority is :age { "Egbert" } else { "Anselm" }
   })
 }
 
