@@ -6,7 +6,6 @@
 4. **Is a count that gives itself away acceptable?** If a scrutiny is unanimous, everyone knows how each voter voted, as they would on paper. The same goes for a man who gets every vote but one, where nobody may vote for himself. Under that rule, two finalists who vote can only name each other or nobody, so their ballots hide nothing: in a house of three, a runoff with no blank shows all three votes, and in a house of four it shows the other two voters each other's. Here such a count is announced like any other. The alternative is to announce only its outcome, or to hold no runoff in so small a house.
 5. **Must a vote be secret from whoever runs the server?** The brief speaks only of screens. The store's journal has the urn's totals after each ballot, beside the voter's account, so anyone who can read the data folder can read off every vote. The store erases old totals within a day, but not from a backup that was made meanwhile. Hiding them would take ballots that are encrypted in the browser.
 8. **Should rules that can elect nobody be refused?** With three electors and no vote for oneself, an elector can get only two votes, and three quarters or more than two thirds of three ballots is three. Here such rules can be frozen, and if they never ease, the election has to be dissolved.
-9. **Should "Canon 119" set more than the scrutinies?** That canon gives a tie to the senior by age. The button leaves seniority, the quorum and the finalists' votes as they were, and seniority starts as by profession, so a tie may elect another man than the canon would.
 
 ## Rules that must always hold
 
@@ -36,6 +35,8 @@
 ## Other rules
 - The electors are the monks whose standing on the roll is Elector. One who is in chapter but not voting may still be chosen, and one in temporary vows may not.
 - The next election's rules start as a copy of the last one's.
+- The "Canon 119" button sets that canon's scrutinies, seniority by age, a quorum of more than half, a majority of the ballots cast with blanks included, and that the last two vote. The secretary may change those afterwards. The other button sets only its scrutinies.
+- Wherever a scrutiny gives a tie to the senior, the rules, the chapter room and the record say whether that's by age or by profession.
 - Ages and years of profession are whole years on the day of the election. Someone born on 29 February turns a year older on 1 March in a common year.
 - The rules can't be frozen for a day that has passed, and no scrutiny opens before that day. The server has no time zone, so a day counts while it's that day anywhere on Earth.
 - Freezing needs at least three electors, at least one eligible name, and at least two tellers. Each elector who has no account, or hasn't accepted his invitation, is listed by name as an obstacle.

@@ -59,7 +59,8 @@ pub const two_thirds_then_runoff: List<Round> = [
   Round { majority: :most_votes_or_senior, narrowing: :two },
 ]
 
-// This is what canon 119 provides for a body that has no rule of its own.
+// These are the scrutinies that canon 119 provides for a body that has no rule of its own. The
+// form's button sets the rest of its terms.
 pub const canon_119: List<Round> = [
   Round { majority: :over_half },
   Round { majority: :over_half },

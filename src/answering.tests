@@ -38,7 +38,7 @@ test "the field narrows to a runoff, whose winner accepts" with scenarios, test_
     tab = abbey.bede.open_tab("/")
     expect tab.texts(css(".field-names li")) == ["Bede", "Egbert"]
     expect tab.is_visible(
-      "The most votes elect. A tie goes to the senior. Bede and Egbert don't vote in this runoff."
+      "The most votes elect. A tie goes to the senior by profession. Bede and Egbert don't vote in this runoff."
     )
     abbey.vote(["Egbert", "Bede"])
     expect abbey.bede.send(abbey.ballot("", number: 3)) fails e and e.message.contains("no vote in")

@@ -22,11 +22,15 @@ test "the secretary enters the rules, and a brother reads them back" with scenar
 
     tab.type("Minimum years professed", "33")
     tab.click("Canon 119")
+    expect tab.value("Seniority goes by") == "age"
+      and tab.value("How many have to vote") == "over_half"
+    expect tab.value("A majority is a share of") == "ballots"
+    tab.type("How many have to vote", "two_thirds")
+    tab.click("In a runoff between two, those two vote")
     tab.type("Majority in scrutiny 1", "two_thirds")
     tab.click("Remove the last")
     tab.click("Add a scrutiny")
     tab.type("Names in scrutiny 3", "three")
-    tab.type("Seniority goes by", "age")
     tab.click("Save the rules")
 
     reader = abbey.anselm.open_tab("/")
@@ -193,15 +197,18 @@ test "every screen that gives a tie to the senior says by what, and he's the one
     var screens = ["/", "/rules"].map(path => abbey.bede.open_tab(path).screen())
     abbey.freeze()
     for path in ["/", "/rules", "/records/1"] { screens.push(abbey.bede.open_tab(path).screen()) }
+
+    // Anselm was professed first, and Egbert is the oldest.
+    abbey.vote(["Egbert", "Egbert", "Anselm", "Anselm", ""])
+    screens.push(abbey.dunstan.open_tab("/").screen())
+    abbey.confirm()
+    screens.push(abbey.bede.open_tab("/").screen())
     for screen in screens {
       mentions = screen.split_text("the senior").list()[1..].list()
       expect not mentions.is_empty()
       expect mentions.all(rest => rest.starts_with(" by {seniority.name}"))
     }
 
-    // Anselm was professed first, and Egbert is the oldest.
-    abbey.vote(["Egbert", "Egbert", "Anselm", "Anselm", ""])
-    abbey.confirm()
     expect abbey.room().status is :awaiting(elect)
       and elect.name == if seniority is :age { "Egbert" } else { "Anselm" }
   })

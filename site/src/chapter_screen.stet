@@ -39,6 +39,7 @@ view ElectionRoom(shown: Room, is_secretary: Bool) {
   }
 
   live earlier = shown.results.filter(past => past != @fresh).reversed()
+  live seniority = shown.sheet.rules.seniority
 
   <header>
     <hgroup>
@@ -56,8 +57,17 @@ view ElectionRoom(shown: Room, is_secretary: Bool) {
   }
   match shown.status {
     :sitting(sitting) => <div class="chapter">
-      <SittingPanel sitting={sitting} is_secretary={is_secretary} key={sitting.id.number}/>
-      if @fresh is some(past) { <ResultCard past={past}/> } else { <Choir sitting={sitting}/> }
+      <SittingPanel
+        sitting={sitting}
+        seniority={@seniority}
+        is_secretary={is_secretary}
+        key={sitting.id.number}
+      />
+      if @fresh is some(past) {
+        <ResultCard past={past} seniority={@seniority}/>
+      } else {
+        <Choir sitting={sitting}/>
+      }
     </div>
     :awaiting(elect) => <ElectPanel
       elect={elect}
@@ -71,7 +81,7 @@ view ElectionRoom(shown: Room, is_secretary: Bool) {
     <section>
       <h2>"Results"</h2>
       <div class="results">
-        for past in @earlier { <ResultCard past={past}/> }
+        for past in @earlier { <ResultCard past={past} seniority={@seniority}/> }
       </div>
     </section>
   }

@@ -1,7 +1,9 @@
 // A count as bars, with a line at the number of votes that elects.
+import ../../share/house_rules { Seniority }
 import ../../src/counts { Count, Result }
+import ./rules_sheet { in_words }
 
-pub view CountChart(count: Count) {
+pub view CountChart(count: Count, seniority: Seniority) {
   live unnamed = count.lines.filter(line => line.votes == 0).map(line => line.name)
 
   <div class="count">
@@ -21,7 +23,7 @@ pub view CountChart(count: Count) {
         </li>
       }
     </ul>
-    <p class="muted arithmetic">{arithmetic(count)}</p>
+    <p class="muted arithmetic">{arithmetic(count, seniority)}</p>
     if not @unnamed.is_empty() and count.lines.size <= 5 {
       <p class="muted">"No votes for {@unnamed.join(", ")}."</p>
     }
@@ -40,10 +42,10 @@ view Bar(votes: Int, count: Count) {
 
 fn percent(part: Int, whole: Int) -> Int { 100 * part / max(whole, 1) }
 
-fn arithmetic(count: Count) -> Text {
+fn arithmetic(count: Count, seniority: Seniority) -> Text {
   turnout = "{count.ballots} of {count.voters} voted."
   if not count.majority.is_a_share {
-    return "{turnout} The rule was: {count.majority.label.lower_ascii()}."
+    return "{turnout} The rule was: {in_words(count.majority, seniority).lower_ascii()}."
   }
 
   "{turnout} {count.majority.label} of {count.out_of} takes {count.needed.with_noun("vote", "votes")}, where the line is."
@@ -62,14 +64,14 @@ pub fn headline(past: Result) -> Text {
   }
 }
 
-pub view ResultCard(past: Result) {
+pub view ResultCard(past: Result, seniority: Seniority) {
   <div class="card stack result">
     <header>
       <small class="muted">"Result of scrutiny {past.number}"</small>
       <h3>{headline(past)}</h3>
     </header>
     if past.count is some(count) {
-      <CountChart count={count}/>
+      <CountChart count={count} seniority={seniority}/>
       <small class="muted">"Confirmed by {past.confirmed_by.join(" and ")}"</small>
     } else {
       <p class="muted">"Two tellers objected, so its count was never announced."</p>

@@ -88,6 +88,14 @@ view EligibilityFields(edit rules: Draft<Rules>) {
 view RoundFields(edit rules: Draft<Rules>) {
   live count = @rules.rounds.size
 
+  fn follow_canon_119() {
+    @rules.rounds.set(house_rules.canon_119)
+    @rules.basis.set(:ballots)
+    @rules.quorum.set(:over_half)
+    @rules.seniority.set(:age)
+    @rules.finalists_vote.set(true)
+  }
+
   <div class="stack">
     <div class="row">
       <span class="muted">"Start from"</span>
@@ -98,9 +106,7 @@ view RoundFields(edit rules: Draft<Rules>) {
       >
         "Two thirds, then a runoff"
       </button>
-      <button type="button" class="small" on.click={@rules.rounds.set(house_rules.canon_119)}>
-        "Canon 119"
-      </button>
+      <button type="button" class="small" on.click={follow_canon_119()}>"Canon 119"</button>
     </div>
     for i, _ in @rules.rounds key i { <RoundRow number={i + 1} round={edit @rules.rounds[i]}/> }
     <div class="row">

@@ -1,5 +1,6 @@
 // An election's rules in words, with the names that they give.
-import ../../share/house_rules { Round, Rules }
+import ../../share/house_rules { Round, Rules, Seniority }
+import ../../share/majority { Majority }
 import ../../src/proposal { Ineligible, Sheet }
 
 pub view RulesSheet(sheet: Sheet, ineligible: List<Ineligible> = []) {
@@ -13,6 +14,7 @@ pub view RulesSheet(sheet: Sheet, ineligible: List<Ineligible> = []) {
           <RoundLine
             number={i + 1}
             round={round}
+            seniority={@rules.seniority}
             is_last={i + 1 == @rules.rounds.size}
             electors={sheet.electors.size}
           />
@@ -43,11 +45,11 @@ pub view RulesSheet(sheet: Sheet, ineligible: List<Ineligible> = []) {
   </div>
 }
 
-view RoundLine(number: Int, round: Round, is_last: Bool, electors: Size) {
+view RoundLine(number: Int, round: Round, seniority: Seniority, is_last: Bool, electors: Size) {
   <li>
     <span class="numeral">"{number}"</span>
     <div>
-      {round.majority.label}
+      {in_words(round.majority, seniority)}
       <small>
         {round.narrowing.label}
         if is_last { ", repeated until someone is elected" }
@@ -58,6 +60,14 @@ view RoundLine(number: Int, round: Round, is_last: Bool, electors: Size) {
       <span class="muted">"{round.majority.votes_needed(electors)} of {electors}"</span>
     }
   </li>
+}
+
+pub fn in_words(majority: Majority, seniority: Seniority) -> Text {
+  if majority is :most_votes_or_senior {
+    "{majority.label} by {seniority.name}"
+  } else {
+    majority.label
+  }
 }
 
 view Names(title: Str, names: List<Text>) {

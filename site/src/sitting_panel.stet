@@ -1,14 +1,15 @@
 // The scrutiny that's being held.
 import icons
 import widgets/dialog
-import ../../share/house_rules { Round }
+import ../../share/house_rules { Round, Seniority }
 import ../../src/presiding
 import ../../src/room { Sitting }
 import ./ballot { Ballot }
 import ./layout { Notice }
+import ./rules_sheet { in_words }
 import ./tellers_desk { Counting }
 
-pub view SittingPanel(sitting: Sitting, is_secretary: Bool) {
+pub view SittingPanel(sitting: Sitting, seniority: Seniority, is_secretary: Bool) {
   <div class="card stack panel">
     <header>
       <h2>"Scrutiny {sitting.id.number}"</h2>
@@ -20,7 +21,8 @@ pub view SittingPanel(sitting: Sitting, is_secretary: Bool) {
     </header>
     if sitting.phase is not :counting {
       <div class="terms">
-        <p>{terms(sitting)}</p><p class="muted">{outlook(sitting.next_round)}</p>
+        <p>{terms(sitting, seniority)}</p>
+        <p class="muted">{outlook(sitting.next_round, seniority)}</p>
       </div>
     }
     match sitting.phase {
@@ -29,15 +31,15 @@ pub view SittingPanel(sitting: Sitting, is_secretary: Bool) {
         <OwnVote sitting={sitting}/>
         if is_secretary { <Closing sitting={sitting}/> }
       }
-      :counting => <Counting sitting={sitting}/>
+      :counting => <Counting sitting={sitting} seniority={seniority}/>
     }
   </div>
 }
 
-fn terms(sitting: Sitting) -> Text {
+fn terms(sitting: Sitting, seniority: Seniority) -> Text {
   rule = match sitting.majority {
     :most_votes => "The most votes elect. A tie elects nobody."
-    :most_votes_or_senior => "The most votes elect. A tie goes to the senior."
+    :most_votes_or_senior => "The most votes elect. A tie goes to the senior by {seniority.name}."
     else =>
       "{sitting.majority.label} elects. That's {sitting.needed} votes if every voter names someone."
   }
@@ -47,8 +49,9 @@ fn terms(sitting: Sitting) -> Text {
   "{rule} {sitting.standing_aside.join(" and ")} {verb} vote in this runoff."
 }
 
-fn outlook(next: Round) -> Text {
-  (names, majority) = (next.narrowing.label.lower_ascii(), next.majority.label.lower_ascii())
+fn outlook(next: Round, seniority: Seniority) -> Text {
+  names = next.narrowing.label.lower_ascii()
+  majority = in_words(next.majority, seniority).lower_ascii()
   "If nobody is elected, the next is among {names}, by {majority}."
 }
 

@@ -1,5 +1,6 @@
 // A closed scrutiny, while the tellers check its count.
 import icons
+import ../../share/house_rules { Seniority }
 import ../../src/counts { Count }
 import ../../src/presiding
 import ../../src/room { Room, Sitting, Teller, Verdict }
@@ -7,9 +8,9 @@ import ../../src/tellers
 import ./count_chart { CountChart, verdict }
 import ./layout { Notice, ReasonDialog }
 
-pub view Counting(sitting: Sitting) {
+pub view Counting(sitting: Sitting, seniority: Seniority) {
   if sitting.count_to_check is some(count) {
-    <Desk sitting={sitting} count={count}/>
+    <Desk sitting={sitting} count={count} seniority={seniority}/>
   } else {
     <Notice icon={icons.scale} title="The tellers are checking the count.">
       "It's announced here as soon as two of them have confirmed it."
@@ -20,7 +21,7 @@ pub view Counting(sitting: Sitting) {
   </ul>
 }
 
-view Desk(sitting: Sitting, count: Count) {
+view Desk(sitting: Sitting, count: Count, seniority: Seniority) {
   live own = sitting.tellers.first_where(teller => teller.is_reader)?.verdict else Verdict.undecided
   live marked = sitting.stalls.count(stall => stall.has_voted)
   var is_objecting = false
@@ -28,7 +29,7 @@ view Desk(sitting: Sitting, count: Count) {
   <p class="alert warning desk">
     "Only the tellers can see this. The urn holds {count.ballots} ballots, and {@marked} in the choir are marked as having voted."
   </p>
-  <CountChart count={count}/>
+  <CountChart count={count} seniority={seniority}/>
   <p><strong>"If it's confirmed: {verdict(count)}."</strong></p>
   <div class="row">
     if @own is not :confirmed {
