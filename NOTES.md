@@ -1,11 +1,7 @@
 # Notes
 
 ## Open questions about the spec
-1. **What happens after a refusal?** The brief says only that voting resumes. Here it starts again from the rule of the first scrutiny, with every eligible name except those who have declined. Some houses may prefer to go on from where they were.
-3. **What if a teller won't confirm?** Here one teller can't block a count, and two who object set it aside. If two disagree, one changes his mind or the secretary appoints another. So two tellers, who may be on the ballot themselves, can set aside every count that they dislike, and nobody else sees it. One teller can also change his verdict without end, and each change stays in the minutes: a script added 6 MB in three seconds. The alternative is a limit on each.
-4. **Is a count that gives itself away acceptable?** If a scrutiny is unanimous, everyone knows how each voter voted, as they would on paper. The same goes for a man who gets every vote but one, where nobody may vote for himself. Under that rule, two finalists who vote can only name each other or nobody, so their ballots hide nothing: in a house of three, a runoff with no blank shows all three votes, and in a house of four it shows the other two voters each other's. Here such a count is announced like any other. The alternative is to announce only its outcome, or to hold no runoff in so small a house.
-5. **Must a vote be secret from whoever runs the server?** The brief speaks only of screens. The store's journal has the urn's totals after each ballot, beside the voter's account, so anyone who can read the data folder can read off every vote. The store erases old totals within a day, but not from a backup that was made meanwhile. Hiding them would take ballots that are encrypted in the browser.
-8. **Should rules that can elect nobody be refused?** With three electors and no vote for oneself, an elector can get only two votes, and three quarters or more than two thirds of three ballots is three. Here such rules can be frozen, and if they never ease, the election has to be dissolved.
+None.
 
 ## Rules that must always hold
 
@@ -42,19 +38,25 @@
 - Freezing needs at least three electors, at least one eligible name, and at least two tellers. Each elector who has no account, or hasn't accepted his invitation, is listed by name as an obstacle.
 - An eligible monk who isn't an elector holds nothing up. If he hasn't accepted his invitation by the freezing, he has no account for that election.
 - An election that was frozen with an unaccepted invitation, by an earlier release, keeps that account. It needs the second signatures like any other.
+- Rules that can elect nobody may be frozen. If they never ease, the election has to be dissolved.
 - The last rule in the list is repeated until someone is elected.
 - A scrutiny closes by itself when everyone has voted. The secretary may close it sooner once the quorum has voted, but never with fewer than three ballots in the urn.
 - A ballot may be left blank. Nobody is elected with no votes.
 - Only a name that got a vote can be a leader. If fewer than two did, the field stays as it was.
 - Seniority settles a tie for the last place among the leaders. It goes by profession or by age, as the rules say, then by the other, and then by who was put on the roll first.
 - If the rules say so, the last two in a narrowed field don't vote, unless that would leave fewer than three voters.
-- A teller can change his verdict until the count is settled. An objection needs a reason, which goes in the minutes.
+- One teller can't block a count, and two who object set it aside. If two disagree, one changes his mind or the secretary appoints another. There's no limit on how many counts are set aside.
+- A teller can change his verdict until the count is settled, as often as he likes. An objection needs a reason, which goes in the minutes.
+- A count is announced in full even if it shows how someone voted, and a runoff is held however small the house.
+- A vote is secret from every screen, but not from whoever can read the server's data folder or a backup.
 - A count that's set aside is never announced, and its scrutiny is held again under the same rule.
 - A proposal to dissolve needs a reason, which the chapter room shows to everyone. The election goes on as usual until a teller agrees, and is then dissolved with that reason.
 - One proposal stands at a time, and a second is refused. Any secretary may withdraw it. It lapses when a count is announced or set aside, or an answer takes effect.
 - A recorded answer is shown as waiting until it's witnessed, and no scrutiny follows meanwhile. Any secretary may withdraw it, and has to before another is recorded.
+- People are told apart by their accounts, so the secretary and the teller who sign are two different accounts.
 - The minutes give each proposal, recorded answer, withdrawal and signature, with who made it, and say when a proposal lapses.
 - A record has one table of votes for every six scrutinies, so that it fits on paper.
+- After a refusal, voting starts again from the rule of the first scrutiny, with every eligible name except those who have declined.
 - If everyone eligible declines, the election ends with no abbot.
 - During an election, an account that was frozen with an elector or an eligible name can't be disabled or withdrawn.
 - Giving a monk another address withdraws his earlier invitation, unless it has been accepted or has a part in the election under way. An accepted account stays until the secretary disables it.

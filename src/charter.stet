@@ -66,7 +66,7 @@ pub fn Charter.next_plan(self, last: Plan, tally: Tally) -> Plan {
   }
 
   // Whatever the rules say, narrowing leaves a choice, and three voters. If two of them are the
-  // finalists, that may not keep the count secret (NOTES.md, question 4).
+  // finalists, that may not keep the count secret (README.md, Limits).
   claim narrowing is :everyone or result.field.size >= min(last.field.size, 2)
   claim result.voters.size >= min(@electors.size, 3)
 

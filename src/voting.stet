@@ -1,5 +1,5 @@
 // Casting a ballot. Nothing here puts who chose whom in a table, the log or a reply. The store's
-// journal does show it (NOTES.md, question 5).
+// journal does show it (README.md, Limits).
 import calls
 import server/backend { Tx, User }
 import server/private_rows { Private }
