@@ -85,10 +85,7 @@ export query latest(user: User, db: State) -> Room? {
     status,
     results: counts.results(db, id, held),
     has_voting_begun: db.has_voting_begun(id),
-    motion: held.motion.map(motion => Unsigned {
-      shown: ShownMotion(id, motion),
-      reader_may_sign: access.may_countersign(held, user.id, motion.by),
-    }),
+    motion: motion_for(user.id, id, held),
   }
 }
 
@@ -98,15 +95,23 @@ fn status_of(db: State, held: Election, id: ScrutinyId, last: Scrutiny, user: Us
 
   if held.ending is some(ending) { return :ended(ending) }
   if last.elected() is some(elect) {
-    recorded = held.recorded.map(waiting => Unsigned {
-      shown: ShownAnswer(id, waiting),
-      reader_may_sign: access.may_countersign(held, user.id, waiting.by),
-    })
-
+    recorded = recorded_answer_for(user.id, id, held)
     return :awaiting(Elect { name: elect.name, won: id, answerer: answerer(user, elect), recorded })
   }
 
   :sitting(Sitting(held, id, last, user.id, access.unannounced_count(db, user.id, id)))
+}
+
+fn motion_for(reader: Str, id: Int, held: Election) -> Unsigned<ShownMotion>? {
+  motion = try held.motion
+  reader_may_sign = access.may_countersign(held, reader, motion.by)
+  Unsigned { shown: ShownMotion(id, motion), reader_may_sign }
+}
+
+fn recorded_answer_for(reader: Str, won: ScrutinyId, held: Election) -> Unsigned<ShownAnswer>? {
+  recorded = try held.recorded
+  reader_may_sign = access.may_countersign(held, reader, recorded.by)
+  Unsigned { shown: ShownAnswer(won, recorded), reader_may_sign }
 }
 
 fn answerer(user: User, elect: Candidate) -> Answerer {
