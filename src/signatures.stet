@@ -12,7 +12,8 @@ pub fn dissolving_takes_two(before: State, after: State, user_id: Str, rank: Int
   after.elections.all_changes(before.elections, (id, was, now) => {
     some(:dissolved(reason)) = now?.ending else return true
     earlier = was else return false
-    if not before.has_voting_begun(id) and roles.with_rank(rank) is :secretary { return true }
+    is_before_voting = before.scrutinies.get((id, 1))?.stage is some(:ready)
+    if is_before_voting and roles.with_rank(rank) is :secretary { return true }
     motion = earlier.motion else return false
     earlier.has_teller(user_id) and motion.by.account != user_id and motion.reason == reason
   })
