@@ -1,12 +1,13 @@
 // Each of these plays a scene twice, changing only how someone voted. The outsiders then try every
 // route, including any that's added later, and the test fails if they're sent anything different.
+import calls { Seen }
 import server/scenarios { Reply, TestClient, anonymous }
 import server/two_worlds { Worlds }
 import ./account { signed_in }
-import ./answering
+import ./answering { ShownAnswer }
 import ./house { at_first_scrutiny, House, scrutiny_number }
 import ./main { play }
-import ./motions { proposed_by }
+import ./motions { proposed_by, ShownMotion }
 import ./presiding
 import ./tellers
 
@@ -17,9 +18,16 @@ fn sign_out(tablet: TestClient) -> Reply { tablet.post("/_calls/sign_out", "") }
 // `two_worlds` can't make up these calls by itself. Their refusals are compared like any reply.
 fn try_to_settle(outsider: TestClient) {
   id = scrutiny_number(1)
+  answer = Seen.of(ShownAnswer { won: id, id: "", recorder: "", answer: :declined })
+  motion = Seen.of(ShownMotion { election: 1, id: "", proposer: "", reason: "" })
   attempts = [
     Server.answering.accept(id),
     Server.answering.decline(id),
+    Server.answering.record(id, :declined),
+    Server.answering.withdraw(answer),
+    Server.answering.witness(answer),
+    Server.motions.agree(motion),
+    Server.motions.withdraw(motion),
     Server.presiding.close(id),
     Server.tellers.object(id, "I doubt it."),
   ]
