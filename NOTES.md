@@ -9,19 +9,23 @@ None.
 - **A visitor** can only sign in or choose a password. Nobody gets an account without the secretary's invitation.
 - **Anyone with an account** sees the roll, the rules, who has voted so far, every announced result and the minutes.
 - **The secretary** keeps the roll and the accounts, enters and freezes the rules, appoints tellers, and opens and closes scrutinies. He may dissolve an election until its first scrutiny opens, and after that only proposes it. He votes only if he's an elector, and sees a count early only if he's a teller.
-- **An elector** votes in each scrutiny that he's called to.
-- **A teller** is an elector who also sees a count once its scrutiny has closed, and confirms it or objects to it. He may agree to a proposal to dissolve, or witness a recorded answer, that isn't his own.
+- **An elector** votes in each scrutiny that he's called to. One whom the frozen rules name votes before the tellers, and an account that he accepts later can't vote.
+- **A teller** is an elector who also sees a count once its scrutiny has closed, and confirms it or objects to it. He may agree to a proposal to dissolve, or witness a recorded answer, that isn't his own. He may offer to carry a paper to a named elector, join another teller's offer, or call either off.
 - **The one elected** accepts or declines, and needs no witness. If he had no account when the rules were frozen, a secretary records his answer and a teller witnesses it. An account that he's given later can't answer.
 
 ### The election
 - Each elector votes at most once in a scrutiny, in person, and only while it's open. A vote is never changed or taken back.
+- A ballot is cast for an elector from another man's account only if the frozen rules name him, and two different tellers have signed for that one ballot in that scrutiny. Only the first teller's account can cast it.
+- Carrying a ballot neither uses a teller's vote nor gives him another.
+- A carried ballot is as secret as any other, from both of its tellers too. Once it's cast, the first teller's chapter room shows no count until he takes his screen back.
+- The secretary can't close a scrutiny while a paper is out.
 - The urn holds exactly one ballot for each elector who has voted, and it counts for the name that he chose.
 - No screen links a name to a vote, not even the voter's own once his ballot paper has gone. Nobody sees a count while its scrutiny is open, and a closed scrutiny never opens again.
 - A result stands only after two different tellers have confirmed it. Until then only tellers see it, and afterwards it never changes. The house reads it as it was announced.
 - Majorities are computed exactly, in whole votes. Nobody is elected with fewer than the rule asks, and nobody who has enough is passed over.
 - The rules, the electors and the eligible names are frozen before the first scrutiny, from what was proposed and the roll, and never change afterwards.
-- When rules are frozen, every elector has accepted an account of his own.
-- Only one election is under way at a time. Its tellers are electors, and can be added but not removed.
+- When rules are frozen, every elector has accepted an account of his own, but for those who are named to vote before the tellers, who haven't.
+- Only one election is under way at a time. Its tellers are electors who have accounts, and can be added but not removed.
 - Each scrutiny's majority and names follow from the frozen rules and the scrutiny before it. Voting goes on until someone accepts, everyone eligible has declined, or the election is dissolved.
 - Someone who has declined isn't on a later ballot of that election.
 - Once voting has begun, no election is dissolved, and no answer is given in another monk's name, without two different people: a secretary and a teller.
@@ -30,17 +34,26 @@ None.
 
 ## Other rules
 - The electors are the monks whose standing on the roll is Elector. One who is in chapter but not voting may still be chosen, and one in temporary vows may not.
-- The next election's rules start as a copy of the last one's.
+- The next election's rules start as a copy of the last one's, with the electors who voted before the tellers still named.
 - The "Canon 119" button sets that canon's scrutinies, seniority by age, a quorum of more than half, a majority of the ballots cast with blanks included, and that the last two vote. The secretary may change those afterwards. The other button sets only its scrutinies.
 - Wherever a scrutiny gives a tie to the senior, the rules, the chapter room and the record say whether that's by age or by profession.
 - Ages and years of profession are whole years on the day of the election. Someone born on 29 February turns a year older on 1 March in a common year.
 - The rules can't be frozen for a day that has passed, and no scrutiny opens before that day. The server has no time zone, so a day counts while it's that day anywhere on Earth.
-- Freezing needs at least three electors, at least one eligible name, and at least two tellers. Each elector who has no account, or hasn't accepted his invitation, is listed by name as an obstacle.
+- Freezing needs at least three electors, at least one eligible name, and at least two tellers. Each elector who has no account, or hasn't accepted his invitation, is listed by name as an obstacle, unless he's named to vote before the tellers.
+- A named elector counts in the three electors, the quorum and the majority. He's listed as an obstacle if he has accepted an account, or is proposed as a teller. A named monk who isn't an elector is ignored, and isn't copied to the next election's rules.
 - An eligible monk who isn't an elector holds nothing up. If he hasn't accepted his invitation by the freezing, he has no account for that election.
 - An election that was frozen with an unaccepted invitation, by an earlier release, keeps that account. It needs the second signatures like any other.
 - Rules that can elect nobody may be frozen. If they never ease, the election has to be dissolved.
 - The last rule in the list is repeated until someone is elected.
 - A scrutiny closes by itself when everyone has voted. The secretary may close it sooner once the quorum has voted, but never with fewer than three ballots in the urn.
+- While a scrutiny is open, a teller may offer to carry the paper to a named elector who's called and hasn't voted. It's out once a different teller joins him. Either may have voted, or be standing aside.
+- One paper is offered or out at a time, and the chapter room shows everyone whose it is and who carries it. While an offer waits, the secretary may appoint another teller there.
+- A paper that's out appears wherever the first teller has the chapter room open, which then offers none of his own acts, as a teller or a secretary, but calling it off. The elector may name either teller, and himself only if the rules allow.
+- A paper that's called off can be offered afresh, and that's a new offer. One that nobody has joined lapses at the closing, and any lapses if the election is dissolved.
+- After a carried ballot, the first teller's chapter room only asks for the screen to be handed back. That lasts until he takes it back, even through a reload or the end of the election.
+- It asks the same if another teller calls off a paper that's out, so that the elector isn't left holding the teller's own ballot. A fresh offer from that teller ends this too.
+- The minutes give each offer, joining, calling off and carried ballot, with who took part.
+- For each scrutiny that's announced or set aside, the record names those who were called and didn't vote, and each whose ballot was carried, with his two tellers. That goes for earlier elections too.
 - A ballot may be left blank. Nobody is elected with no votes.
 - Only a name that got a vote can be a leader. If fewer than two did, the field stays as it was.
 - Seniority settles a tie for the last place among the leaders. It goes by profession or by age, as the rules say, then by the other, and then by who was put on the roll first.
