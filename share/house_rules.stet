@@ -48,8 +48,15 @@ pub data Rules {
   finalists_vote: Bool = false,
 }
 
-// All that the secretary enters for one election. `tellers` has their ids on the roll.
-pub data Setup { house: Name, day: time.Date, rules: Rules, tellers: List<Text> = [] }
+// All that the secretary enters for one election. Both lists have ids on the roll, and
+// `before_tellers` names the electors to whom the tellers carry the ballot.
+pub data Setup {
+  house: Name,
+  day: time.Date,
+  rules: Rules,
+  tellers: List<Text> = [],
+  before_tellers: List<Text> = [],
+}
 
 pub const two_thirds_then_runoff: List<Round> = [
   Round { majority: :two_thirds },

@@ -6,8 +6,11 @@ import ../share/monks { Name }
 import ./tally { Tally }
 
 // Each `id` is a monk's id on the roll.
-pub data Elector { id: Text, name: Text, account: Text }
+pub data Elector { id: Text, name: Text, account: Text? }
 pub data Candidate { id: Text, name: Text, account: Text? }
+
+// An elector is frozen with no account exactly when the rules name him.
+pub fn Elector.votes_before_tellers(self) -> Bool { @account is none }
 
 // This has its own copy of each name, so a later change to the roll doesn't reach it. The
 // candidates are in order of seniority.

@@ -92,8 +92,11 @@ fn result_of(past: Scrutiny, number: Int, held: Election, was_followed: Bool) ->
 }
 
 fn signatures(held: Election, announcement: Announcement) -> List<Text> {
-  accounts = [copy announcement.first_teller, copy announcement.second_teller]
-  held.tellers.filter(teller => accounts.has(teller.account)).map(teller => teller.name)
+  held.tellers
+    .filter(
+      it => it.account == announcement.first_teller or it.account == announcement.second_teller
+    )
+    .map(teller => teller.name)
 }
 
 // ## What the claims above ask for

@@ -17,7 +17,13 @@ pub fn is_as_proposed(frozen: Election, setup: Setup) -> Bool {
     and charter.electors.all(
       elector => frozen.tellers.has(elector) or not setup.tellers.has(elector.id)
     )
+    and names_as_proposed(charter.electors, setup)
     and frozen.ending is none
+}
+
+// Those who were named to vote before the tellers have no account, and every other elector has one.
+pub fn names_as_proposed(electors: [Elector], setup: Setup) -> Bool {
+  electors.all(elector => (elector.account is none) == setup.before_tellers.has(elector.id))
 }
 
 pub fn can_be_held(frozen: Election) -> Bool {
@@ -28,17 +34,26 @@ pub fn can_be_held(frozen: Election) -> Bool {
 
 // An invitation may have gone astray, and a frozen account can't be corrected.
 pub fn has_only_accepted_accounts(charter: Charter, accounts: Members) -> Bool {
-  charter.electors.all(elector => is_accepted(accounts, elector.account))
+  charter.electors.all(elector => is_accepted(accounts, elector.account else return true))
     and charter.candidates.all(candidate => {
       is_accepted(accounts, candidate.account else return true)
     })
+}
+
+// The tellers are never given the ballot of a man who could cast it from his own account.
+pub fn leaves_out_no_account(charter: Charter, db: State, accounts: Members) -> Bool {
+  charter.electors.all(elector => {
+    his_own = db.monks.get(elector.id)?.account else return true
+    elector.account is not none or not is_accepted(accounts, his_own)
+  })
 }
 
 pub fn is_accepted(accounts: Members, account: Str) -> Bool {
   accounts.get(account) is some(member) and not member.invited
 }
 
-// Each elector is on the roll as one, with that name and that account, and none is left out.
+// Each elector is on the roll as one, with that name and any account that he's frozen with, and
+// none is left out.
 pub fn has_roll_electors(charter: Charter, db: State) -> Bool {
   spec has_all = every (id, monk) in db.monks.entries() {
     if monk.particulars.standing is :elector {
@@ -58,7 +73,7 @@ pub fn is_elector(db: State, elector: Elector) -> Bool {
   monk = db.monks.get(elector.id) else return false
   monk.particulars.standing is :elector
     and monk.particulars.name == elector.name
-    and monk.account == elector.account
+    and (elector.account is none or monk.account == elector.account)
 }
 
 // The same goes for those whom the rules allow to be chosen, but one who is only invited has no
@@ -124,10 +139,17 @@ pub fn is_senior(db: State, seniority: Seniority, id: Str, other_id: Str) -> Boo
 
 // Votes and confirmations are counted by account, and a teller is appointed by name.
 pub fn has_distinct_electors(electors: [Elector]) -> Bool {
-  claim result == (electors.all_distinct(it => it.account) and electors.all_distinct(it => it.name))
+  claim result == every j in 0..electors.size {
+    every i in 0..j {
+      electors[i].name != electors[j].name
+        and (electors[j].account is none or electors[i].account != electors[j].account)
+    }
+  }
 
   for i, elector in electors {
-    if electors[..i].any(it => it.account == elector.account or it.name == elector.name) {
+    if electors[..i].any(
+      it => it.name == elector.name or (it.account is not none and it.account == elector.account)
+    ) {
       return false
     }
   }

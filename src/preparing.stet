@@ -45,5 +45,8 @@ fn setup_to_edit(db: State, now: Moment) -> Setup {
     house: last?.house else "Our abbey",
     day: time.date(now),
     rules: last?.rules else Rules {},
+    before_tellers: (last?.electors else [])
+      .filter(it => it.votes_before_tellers())
+      .map(it => it.id),
   }
 }

@@ -72,7 +72,8 @@ export mutation appoint_teller(
   var held = access.election(db, election_id)
   elector = copy (held.charter.electors.first_where(it => it.name == name)
     else fail calls.invalid("A teller has to be one of the electors."))
-  if held.has_teller(elector.account) { fail calls.invalid("{name} is already a teller.") }
+  account = elector.account else fail calls.invalid(proposal.cannot_be_teller(name))
+  if held.has_teller(account) { fail calls.invalid("{name} is already a teller.") }
   held.tellers.push(elector)
   db.elections.put(election_id, held)
   minutes.record_act(edit db, tx, election_id, "appointed {name} as a teller.")

@@ -17,6 +17,7 @@ pub data Sheet {
   electors: List<Text>,
   eligible: List<Text>,
   tellers: List<Text>,
+  before_tellers: List<Text>,
 }
 
 pub data Ineligible { key name: Text, reason: Text }
@@ -28,7 +29,7 @@ pub fn Proposal.new(db: State, accounts: Members, setup: Setup, now: Moment) -> 
   // Rules that have no obstacle can be frozen and held.
   claim if result.obstacles.is_empty() {
     drawn = draw_up(db, accounts, setup)
-    all_electors_have_accepted(db, accounts)
+    all_electors_are_ready(db, accounts, setup)
       and not days.has_passed(setup.day, now)
       and drawn.electors.size >= 3
       and drawn.candidates.size >= 1
@@ -36,29 +37,28 @@ pub fn Proposal.new(db: State, accounts: Members, setup: Setup, now: Moment) -> 
   }
 
   charter = draw_up(db, accounts, setup)
-  monks = by_seniority(db, setup.rules.seniority).map(((_, monk)) => copy monk)
-  electors = monks.filter(monk => monk.particulars.standing is :elector)
+  roll = by_seniority(db, setup.rules.seniority)
+  electors = roll.filter(line => line.1.particulars.standing is :elector)
 
-  // If each has an account, `draw_up` has left none of these out.
-  spec roll = by_seniority(db, setup.rules.seniority)
+  // If each has a way to vote, `draw_up` has left none of these out.
   prove electors.size == roll.count(line => line.1.particulars.standing is :elector)
-  prove if every monk in electors { monk.account is not none } {
+  prove if every (id, monk) in electors { can_vote(id, monk, setup) } {
     every line in roll {
-      can_vote(line.1) == (line.1.particulars.standing is :elector)
+      can_vote(line.0, line.1, setup) == (line.1.particulars.standing is :elector)
     }
   }
 
   sheet = Sheet {
     ..Sheet(charter, tellers(charter, setup)),
-    electors: electors.map(monk => Text(monk.particulars.name)),
+    electors: electors.map(((_, monk)) => Text(monk.particulars.name)),
   }
 
-  ineligible = monks.filter_map(monk => {
+  ineligible = roll.filter_map(((_, monk)) => {
     reason = try setup.rules.impediment(monk.particulars, setup.day)
     some(Ineligible { name: monk.particulars.name, reason })
   })
 
-  Proposal { sheet, ineligible, obstacles: obstacles(sheet, electors, accounts, now) }
+  Proposal { sheet, ineligible, obstacles: obstacles(sheet, setup, electors, accounts, now) }
 }
 
 pub fn Sheet.new(charter: Charter, tellers: [Elector]) -> Sheet {
@@ -69,31 +69,36 @@ pub fn Sheet.new(charter: Charter, tellers: [Elector]) -> Sheet {
     electors: charter.electors.map(elector => elector.name),
     eligible: charter.candidates.map(candidate => candidate.name),
     tellers: tellers.map(teller => teller.name),
+    before_tellers: charter.electors.filter(it => it.votes_before_tellers()).map(it => it.name),
   }
 }
 
-// An elector with no account is left out here, and is one of the proposal's obstacles.
+// An elector who has no account and isn't named is left out here, and is one of the obstacles.
 pub fn draw_up(db: State, accounts: Members, setup: Setup) -> Charter {
   claim result.house == setup.house and result.day == setup.day and result.rules == setup.rules
-  claim if all_electors_have_accepted(db, accounts) {
-    freezing.has_roll_electors(result, db) and freezing.has_only_accepted_accounts(result, accounts)
+  claim if all_electors_are_ready(db, accounts, setup) {
+    freezing.has_roll_electors(result, db)
+      and freezing.has_only_accepted_accounts(result, accounts)
+      and freezing.leaves_out_no_account(result, db, accounts)
   }
 
+  claim freezing.names_as_proposed(result.electors, setup)
   claim freezing.has_roll_candidates(result, db, accounts)
   claim freezing.is_in_order_of_seniority(result, db)
   claim if db.has_distinct_monks() { freezing.has_distinct_electors(result.electors) }
   claim result.electors.size
-    == by_seniority(db, setup.rules.seniority).count(line => can_vote(line.1))
+    == by_seniority(db, setup.rules.seniority).count(line => can_vote(line.0, line.1, setup))
 
   var electors = List<Elector>(), candidates = List<Candidate>()
   roll = by_seniority(db, setup.rules.seniority)
   for done, (id, monk) in roll {
-    invariant electors_so_far(electors, db, roll, done)
+    invariant electors_so_far(electors, db, setup, roll, done)
     invariant candidates_so_far(candidates, db, accounts, setup, roll, done)
 
     name = monk.particulars.name
-    if monk.particulars.standing is :elector and monk.account is some(account) {
-      electors.push(Elector { id, name, account })
+    is_named = setup.before_tellers.has(id)
+    if monk.particulars.standing is :elector and (is_named or monk.account is not none) {
+      electors.push(Elector { id, name, account: if is_named { none } else { monk.account } })
     }
 
     if setup.rules.impediment(monk.particulars, setup.day) is none {
@@ -131,22 +136,34 @@ fn rank(monk: Particulars, seniority: Seniority) -> (Int, Int) {
   if seniority is :age { (born, professed) } else { (professed, born) }
 }
 
-fn obstacles(sheet: Sheet, electors: [Monk], accounts: Members, now: Moment) -> List<Text> {
+fn obstacles(
+  sheet: Sheet,
+  setup: Setup,
+  electors: [(Text, Monk)],
+  accounts: Members,
+  now: Moment,
+) -> List<Text> {
   claim result.is_empty()
     == (electors.size >= 3
-      and (every monk in electors { has_accepted(monk, accounts) })
+      and (every (id, monk) in electors { is_ready(id, monk, accounts, setup) })
       and sheet.eligible.size >= 1
       and sheet.tellers.size >= 2
       and not days.has_passed(sheet.day, now))
 
   var found = List<Text>()
   if electors.size < fewest_ballots { found.push("A secret ballot needs at least three electors.") }
-  for monk in electors {
+  for (id, monk) in electors {
+    name = monk.particulars.name
+    is_named = setup.before_tellers.has(id)
     match account_of(monk, accounts) {
-      :missing => found.push("{monk.particulars.name} needs an account to vote.")
-      :invited => found.push("{monk.particulars.name} hasn't accepted his invitation.")
-      :active => {}
+      :missing if not is_named => found.push("{name} needs an account to vote.")
+      :invited if not is_named => found.push("{name} hasn't accepted his invitation.")
+      :active if is_named =>
+        found.push("{name} has an account, so he can't vote before the tellers.")
+      else => {}
     }
+
+    if is_named and setup.tellers.has(id) { found.push(cannot_be_teller(name)) }
   }
 
   if sheet.eligible.is_empty() {
@@ -158,20 +175,34 @@ fn obstacles(sheet: Sheet, electors: [Monk], accounts: Members, now: Moment) -> 
   found
 }
 
+pub fn cannot_be_teller(name: Str) -> Text {
+  "{name} votes before the tellers, so he can't be one."
+}
+
 // ## What the claims above ask for
 
-spec fn can_vote(monk: Monk) -> Bool {
-  monk.particulars.standing is :elector and monk.account is not none
+spec fn can_vote(id: Text, monk: Monk, setup: Setup) -> Bool {
+  monk.particulars.standing is :elector
+    and (monk.account is not none or setup.before_tellers.has(id))
 }
 
 // These two say what `draw_up` has collected from the first `done` monks of the roll.
-spec fn electors_so_far(electors: [Elector], db: State, roll: [(Text, Monk)], done: Int) -> Bool {
+spec fn electors_so_far(
+  electors: [Elector],
+  db: State,
+  setup: Setup,
+  roll: [(Text, Monk)],
+  done: Int,
+) -> Bool {
   require 0 <= done <= roll.size
 
-  electors.size == roll[..done].count(line => can_vote(line.1))
+  electors.size == roll[..done].count(line => can_vote(line.0, line.1, setup))
+    and freezing.names_as_proposed(electors, setup)
     and electors.all_distinct(it => it.id)
     and (every elector in electors { freezing.is_elector(db, elector) })
-    and (every (id, monk) in roll[..done] { not can_vote(monk) or electors.any(it => it.id == id) })
+    and (every (id, monk) in roll[..done] {
+      not can_vote(id, monk, setup) or electors.any(it => it.id == id)
+    })
     and every elector in electors {
       every later in done..roll.size { elector.id != roll[later].0 }
     }
@@ -202,14 +233,19 @@ spec fn candidates_so_far(
     }
 }
 
-spec fn has_accepted(monk: Monk, accounts: Members) -> Bool {
-  monk.account is some(account) and freezing.is_accepted(accounts, account)
+spec fn is_ready(id: Text, monk: Monk, accounts: Members, setup: Setup) -> Bool {
+  has_accepted = monk.account is some(account) and freezing.is_accepted(accounts, account)
+  if setup.before_tellers.has(id) {
+    not has_accepted and not setup.tellers.has(id)
+  } else {
+    has_accepted
+  }
 }
 
-spec fn all_electors_have_accepted(db: State, accounts: Members) -> Bool {
+spec fn all_electors_are_ready(db: State, accounts: Members, setup: Setup) -> Bool {
   every id: Text {
     if db.monks.row(id) is some(monk) and monk.particulars.standing is :elector {
-      has_accepted(monk, accounts)
+      is_ready(id, monk, accounts, setup)
     }
   }
 }

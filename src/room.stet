@@ -146,13 +146,13 @@ fn Sitting.new(
     }),
     stalls: plan.voters.map(voter => Stall {
       name: voter.name,
-      has_voted: current.voted.has(voter.account),
+      has_voted: current.has_vote_of(voter),
     }),
     standing_aside: held.charter.electors.filter(it => not plan.voters.has(it)).map(it => it.name),
     own_vote: own_vote(current, account),
     tellers: held.tellers.map(teller => Teller {
       name: teller.name,
-      verdict: verdict_of(review, teller.account),
+      verdict: verdict_of(review, teller.account else panic("a teller has an account")),
       is_reader: teller.account == account,
     }),
     count_to_check: tally.map(counted => Count(current, counted, held.charter.rules.basis)),

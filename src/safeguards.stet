@@ -42,6 +42,7 @@ pub fn new_elections_follow_roll(before: State, after: State, accounts: Members)
     before.upcoming is some(upcoming)
       and freezing.is_as_proposed(frozen, upcoming.setup)
       and freezing.has_roll_electors(frozen.charter, before)
+      and freezing.leaves_out_no_account(frozen.charter, before, accounts)
       and freezing.has_roll_candidates(frozen.charter, before, accounts)
       and freezing.is_in_order_of_seniority(frozen.charter, before)
   })
@@ -89,6 +90,13 @@ pub fn tellers_are_electors_and_stay(before: State, after: State) -> Bool {
     earlier = was?.tellers else []
     earlier.all(teller => later.tellers.has(teller))
       and later.tellers.all(teller => earlier.has(teller) or later.charter.electors.has(teller))
+  })
+}
+
+pub fn new_tellers_have_accounts(before: State, after: State) -> Bool {
+  after.elections.all_changes(before.elections, (_, was, now) => {
+    earlier = was?.tellers else []
+    (now?.tellers else []).all(teller => earlier.has(teller) or teller.account is not none)
   })
 }
 

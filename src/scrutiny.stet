@@ -2,7 +2,7 @@
 import calls
 import ../share/house_rules { Quorum }
 import ../share/majority { Basis }
-import ./charter { Candidate, Charter, Plan }
+import ./charter { Candidate, Charter, Elector, Plan }
 import ./tally { Tally }
 
 // The first teller to confirm and the first to object. A second of either kind settles the count.
@@ -23,10 +23,14 @@ pub fn Scrutiny.calls_on(self, account: Str) -> Bool {
   @plan.voters.any(voter => voter.account == account)
 }
 
-pub fn Scrutiny.has_every_vote(self) -> Bool {
-  claim result == every voter in @plan.voters { @voted.has(voter.account) }
+pub fn Scrutiny.has_vote_of(self, voter: Elector) -> Bool {
+  voter.account is some(account) and @voted.has(account)
+}
 
-  @plan.voters.all(voter => @voted.has(voter.account))
+pub fn Scrutiny.has_every_vote(self) -> Bool {
+  claim result == every voter in @plan.voters { @has_vote_of(voter) }
+
+  @plan.voters.all(voter => @has_vote_of(voter))
 }
 
 // Returns the place of the name that this count would elect.

@@ -167,6 +167,10 @@ fn election_rules(before: State, after: State, edit tx: saved_state.Tx) {
   kept_desk = tx.keeps_rule("tellers are electors, and are never removed", tellers_stay)
   proved require kept_desk
 
+  can_sign = safeguards.new_tellers_have_accounts(before, after)
+  kept_signing = tx.keeps_rule("no teller votes before the tellers", can_sign)
+  proved require kept_signing
+
   endings_stay = safeguards.ended_elections_stay(before, after)
   kept_endings = tx.keeps_rule("an election that has ended never changes", endings_stay)
   proved require kept_endings
@@ -216,7 +220,7 @@ fn freezing_rules(before: State, after: State, edit tx: saved_state.Tx) {
   proved require kept_accounts
 
   are_own = safeguards.new_electors_have_own_accounts(before, after)
-  tx.guard_rule("each elector has an account and a name of his own", are_own)
+  tx.guard_rule("no two electors share an account or a name", are_own)
   if not tx.skips_proof {
     proved require if before.has_distinct_monks() { are_own }
   }

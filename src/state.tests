@@ -125,8 +125,8 @@ fn broken_by_freezing(
     edit_monk(edit before, monk_id, it => it.account = it.account.map(name => copy ids[name]))
   }
 
-  for edit it in frozen.tellers { it.account = ids[it.account] }
-  for edit it in frozen.charter.electors { it.account = ids[it.account] }
+  for edit it in frozen.tellers { it.account = it.account.map(name => copy ids[name]) }
+  for edit it in frozen.charter.electors { it.account = it.account.map(name => copy ids[name]) }
   for edit it in frozen.charter.candidates { it.account = it.account.map(name => copy ids[name]) }
 
   var after = copy before
@@ -222,9 +222,9 @@ test "no two monks share a name or an account" {
   ) == ""
 }
 
-test "each elector has an account and a name of his own" {
+test "no two electors share an account or a name" {
   var db = proposed()
-  rule = "each elector has an account and a name of his own"
+  rule = "no two electors share an account or a name"
   expect broken_by_freezing(db, it => it.charter.electors.push(copy it.charter.electors[0])) == rule
 
   edit_monk(edit db, "a", it => it.account = "b")
@@ -248,6 +248,34 @@ test "only an account that's been accepted is frozen" {
     _ = it.charter.electors.remove(0)
     it.charter.candidates[0].account = none
   }, only_invited: "a") == ""
+}
+
+// Has "a" and "b" vote before the tellers.
+fn name_two(edit held: Election) {
+  for i in 0..2 {
+    held.charter.electors[i].account = none
+    held.charter.candidates[i].account = none
+  }
+}
+
+test "an elector is frozen with no account only if he was named, and has accepted none" {
+  var named = proposed(), unnamed = proposed()
+  if edit named.upcoming is some(upcoming) { upcoming.setup.before_tellers = ["a", "b"] }
+  expect broken_by_freezing(named, _ => {}) == follows_roll
+  expect broken_by_freezing(named, name_two) == follows_roll
+
+  edit_monk(edit named, "a", it => it.account = none)
+  edit_monk(edit unnamed, "a", it => it.account = none)
+  expect broken_by_freezing(named, name_two, only_invited: "b") == ""
+  expect broken_by_freezing(unnamed, name_two, only_invited: "b") == follows_roll
+}
+
+test "no teller votes before the tellers" {
+  var open = at_stage(:open)
+  edit_election(edit open, name_two)
+  named = Elector { id: "a", name: "a", account: none }
+  expect broken_by("secretary", open, db => edit_election(edit db, it => it.tellers.push(named)))
+    == "no teller votes before the tellers"
 }
 
 test "only one election is under way" {
