@@ -5,6 +5,7 @@ import ../share/majority { Majority }
 import ../share/monks { Particulars }
 import ./account { signed_in }
 import ./house { founded, House }
+import ./infirmary { with_roll_made_up }
 import ./jarrow { with_rules_entered }
 import ./main { play }
 import ./roll { entry_for, particulars }
@@ -59,6 +60,32 @@ test "the secretary enters the rules, and a brother reads them back" with scenar
       "Wilfrid Of another house",
     ]
     expect not reader.is_visible("Change the rules")
+  })
+}
+
+test "the secretary names who votes before the tellers, and the rules say so"
+    with scenarios, test_tabs {
+  play(() => {
+    abbey = with_roll_made_up()
+    abbey.propose([])
+    office = abbey.felix.open_tab("/rules/edit")
+    for name in ["Egbert", "Felix", "Aelred"] {
+      office.type("Voting before the tellers", name)
+      office.click(css("[role=option]", text: name))
+    }
+
+    office.click("Save the rules")
+    expect office.texts(css(".obstacles li"))
+      == ["Felix has an account, so he can't vote before the tellers."]
+    office.click("Change the rules")
+    office.press_in("Voting before the tellers", "backspace")
+    office.click("Save the rules")
+    office.click("Freeze the rules")
+    office.click("Freeze")
+    for path in ["/rules", "/records/1"] {
+      expect abbey.bede.open_tab(path).texts(css(".provisions li"))[6..]
+        == ["Aelred votes before the tellers.", "Egbert votes before the tellers."]
+    }
   })
 }
 

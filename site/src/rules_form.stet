@@ -32,7 +32,17 @@ view RulesForm() at "/rules/edit" in Shell {
           <Field label="House" value={edit @draft.house} required/>
           <Field label="Day of the election" type="date" value={edit @draft.day} required/>
         </div>
-        <TellersField monks={@monks} tellers={edit @draft.tellers}/>
+        <ElectorsField id="tellers" label="Tellers" monks={@monks} ids={edit @draft.tellers}>
+          "Name at least two electors. Any two of them can confirm a count."
+        </ElectorsField>
+        <ElectorsField
+          id="before-tellers"
+          label="Voting before the tellers"
+          monks={@monks}
+          ids={edit @draft.before_tellers}
+        >
+          "Name any elector who has no account. Two tellers will carry the ballot to him."
+        </ElectorsField>
       </div>
     </section>
     <section><h2>"Who may be chosen"</h2><EligibilityFields rules={edit @draft.rules}/></section>
@@ -45,23 +55,29 @@ view RulesForm() at "/rules/edit" in Shell {
   </form>
 }
 
-view TellersField(monks: List<Entry>, edit tellers: Draft<List<Text>>) {
+view ElectorsField(
+  id: Literal,
+  label: Str,
+  monks: List<Entry>,
+  edit ids: Draft<List<Text>>,
+  children: view(),
+) {
   var search = ""
   live electors = monks
     .filter(monk => monk.particulars.standing is :elector)
     .map(monk => combobox.Option { value: monk.id, label: monk.particulars.name })
-  live chosen = @electors.filter(elector => (@tellers.value() else []).has(elector.value))
+  live chosen = @electors.filter(elector => (@ids.value() else []).has(elector.value))
 
   <div class="labeled">
-    <label for="tellers">"Tellers"</label>
+    <label for={id}>{label}</label>
     <MultiSelect
-      id="tellers"
+      id={id}
       chosen={@chosen}
       options={@electors.filter(elector => text_search.contains(elector.label, @search))}
       on.search={@search = value}
-      on.change={@tellers.set(value.map(option => option.value))}
+      on.change={@ids.set(value.map(option => option.value))}
     />
-    <small class="muted">"Name at least two electors. Any two of them can confirm a count."</small>
+    <small class="muted">children()</small>
   </div>
 }
 

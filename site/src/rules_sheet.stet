@@ -25,6 +25,7 @@ pub view RulesSheet(sheet: Sheet, ineligible: List<Ineligible> = []) {
       <h2>"The provisions"</h2>
       <ul class="provisions">
         for sentence in provisions(@rules) { <li>{sentence}</li> }
+        for name in sheet.before_tellers { <li>"{name} votes before the tellers."</li> }
       </ul>
     </section>
   </div>

@@ -63,7 +63,9 @@ view TellerLine(teller: Teller) {
 }
 
 pub view Appointment(shown: Room) {
-  live others = shown.sheet.electors.filter(name => not shown.sheet.tellers.has(name))
+  live others = shown.sheet.electors.filter(
+    name => not shown.sheet.tellers.has(name) and not shown.sheet.before_tellers.has(name)
+  )
 
   if @others.is_empty() { return }
   <details>
