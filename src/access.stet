@@ -4,7 +4,7 @@ import server/private_rows
 import ./charter { Candidate, Elector }
 import ./election { Election, ScrutinyId, Secretary }
 import ./roles
-import ./scrutiny { Scrutiny }
+import ./scrutiny { Carrier, Paper, Scrutiny }
 import ./state { State, urn_owner }
 import ./tally { Tally }
 
@@ -47,6 +47,18 @@ pub fn second_signer(held: Election, account: Str, first: Secretary) -> Elector 
   }
 
   teller(held, account)
+}
+
+pub fn carrier(held: Election, account: Str) -> Carrier {
+  if not held.has_teller(account) {
+    fail calls.forbidden("Only a teller can carry a paper or call it off.")
+  }
+
+  Carrier { account, name: teller(held, account).name }
+}
+
+pub fn may_join(held: Election, account: Str, paper: Paper) -> Bool {
+  held.has_teller(account) and account != paper.first.account and paper.second is none
 }
 
 // This is the only way that a count leaves its urn.

@@ -21,6 +21,9 @@ test "each route keeps users apart" with scenarios {
     :untested("POST /_calls/answering/accept"),
     :untested("POST /_calls/answering/decline"),
     :untested("POST /_calls/answering/witness"),
+    :untested("POST /_calls/carrying/call_off"),
+    :untested("POST /_calls/carrying/join"),
+    :untested("POST /_calls/carrying/offer"),
     :untested("POST /_calls/motions/agree"),
     :untested("POST /_calls/tellers/confirm"),
     :untested("POST /_calls/tellers/object"),

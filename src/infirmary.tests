@@ -3,13 +3,17 @@ import calls { Edit, Seen }
 import server/scenarios { TestClient, checkpoint }
 import ../share/house_rules { Rules, Setup }
 import ./account { mailed_code, signed_in }
+import ./carrying { ShownOffer }
 import ./house { room_for, scrutiny_number }
+import ./jarrow { accept_invitation }
 import ./people { id_of }
 import ./preparing
 import ./presiding
 import ./proposal { Proposal }
+import ./records
 import ./roll { day, enrolled, entry_for, particulars }
 import ./room { Sitting }
+import ./voting
 
 // Felix is the secretary. Aelred and Egbert are electors too, and start with no account.
 pub data Infirmary {
@@ -70,4 +74,53 @@ pub fn Infirmary.open(self, number: Int = 1) {
 pub fn sitting_for(reader: TestClient) -> Sitting {
   :sitting(sitting) = room_for(reader).status else panic("no scrutiny is being held")
   sitting
+}
+
+// Only Aelred is named. This also returns Egbert, who has accepted an account.
+pub fn with_aelred_named(rules: Rules = Rules {}) -> (Infirmary, TestClient) {
+  abbey = with_roll_made_up()
+  egbert = accept_invitation("egbert", abbey.invite("Egbert"))
+  abbey.propose(["Aelred"], rules: rules)
+  abbey.freeze()
+  (abbey, egbert)
+}
+
+// Egbert is named too, and the first scrutiny is open.
+pub fn with_two_named() -> Infirmary {
+  abbey = with_roll_made_up()
+  abbey.propose(["Aelred", "Egbert"])
+  abbey.freeze()
+  abbey.open()
+  abbey
+}
+
+// Bede has three votes and Cuthbert two, and only Aelred hasn't voted.
+pub fn waiting_for_aelred() -> (Infirmary, TestClient) {
+  (abbey, egbert) = with_aelred_named()
+  abbey.open()
+  abbey.vote([abbey.cuthbert, abbey.dunstan, egbert], "Bede")
+  abbey.vote([abbey.bede, abbey.felix], "Cuthbert")
+  (abbey, egbert)
+}
+
+pub fn Infirmary.vote(self, voters: List<TestClient>, name: Str) {
+  ballot = Server.voting.cast(sitting_for(@felix).id, @id_of(name))
+  for voter in voters { voter.send(ballot) }
+}
+
+// Returns the offer as everyone is then shown it.
+pub fn offered_by(teller: TestClient, elector: Str = "Aelred") -> Seen<ShownOffer> {
+  teller.send(Server.carrying.offer(sitting_for(teller).id, elector))
+  Seen.of(sitting_for(teller).errand?.offer else panic("no paper is offered"))
+}
+
+// Cuthbert offers, and Dunstan joins.
+pub fn Infirmary.send_out(self, elector: Str = "Aelred") -> Seen<ShownOffer> {
+  seen = offered_by(@cuthbert, elector: elector)
+  @dunstan.send(Server.carrying.join(seen))
+  seen
+}
+
+pub fn Infirmary.minutes(self) -> List<Text> {
+  @bede.send(Server.records.one(1)).minutes.map(line => line.text)
 }

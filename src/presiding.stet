@@ -50,8 +50,10 @@ export mutation close(_staff: Staff, edit db: State, edit tx: Tx, id: ScrutinyId
   claim succeeds
     == (old access.current(db, id) is some((held, sitting))
       and sitting.stage is :open
+      and sitting.paper?.second is none
       and sitting.voted.size >= held.charter.rules.quorum.ballots_needed(sitting.plan.voters.size))
   claim if succeeds { db.scrutinies.row(id.key())?.stage is some(:counting(_)) }
+  claim if succeeds { db.scrutinies.row(id.key())?.paper is none }
 
   (held_in, found) = access.scrutiny(db, id)
   var closed = found

@@ -5,6 +5,7 @@ import ../share/house_rules { Round }
 import ../share/majority { Majority }
 import ./access
 import ./answering { ShownAnswer }
+import ./carrying { ShownOffer }
 import ./charter { Candidate }
 import ./counts { Count, Result }
 import ./election { Election, ScrutinyId }
@@ -47,6 +48,14 @@ pub type Verdict = undecided | confirmed | objected
 
 pub data Teller { key name: Text, verdict: Verdict, is_reader: Bool }
 
+// The paper that's offered, or that's out once someone has joined.
+pub data Errand {
+  offer: ShownOffer,
+  joined_by: Text?,
+  reader_may_join: Bool,
+  reader_may_call_off: Bool,
+}
+
 // The scrutiny that's being held. `needed` is how many votes elect if every voter names someone.
 pub data Sitting {
   id: ScrutinyId,
@@ -61,6 +70,8 @@ pub data Sitting {
   own_vote: OwnVote,
   tellers: List<Teller>,
   count_to_check: Count?,
+  errand: Errand?,
+  reader_may_carry_to: List<Text>,
 }
 
 export query latest(user: User, db: State) -> Room? {
@@ -156,7 +167,21 @@ fn Sitting.new(
       is_reader: teller.account == account,
     }),
     count_to_check: tally.map(counted => Count(current, counted, held.charter.rules.basis)),
+    errand: current.paper.map(paper => Errand {
+      offer: ShownOffer(id, paper),
+      joined_by: paper.second?.name,
+      reader_may_join: access.may_join(held, account, paper),
+      reader_may_call_off: held.has_teller(account),
+    }),
+    reader_may_carry_to: if held.has_teller(account) { waiting_for_paper(current) } else { [] },
   }
+}
+
+fn waiting_for_paper(current: Scrutiny) -> List<Text> {
+  if current.stage is not :open or current.paper is not none { return [] }
+  current.plan.voters
+    .filter(it => it.votes_before_tellers() and not current.has_vote_of(it))
+    .map(it => it.name)
 }
 
 fn own_vote(current: Scrutiny, account: Str) -> OwnVote {

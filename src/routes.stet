@@ -4,6 +4,7 @@ import server/http
 import ./account
 import ./account_mail
 import ./answering
+import ./carrying
 import ./motions
 import ./people
 import ./preparing
@@ -27,6 +28,7 @@ pub fn config() -> http.Config {
 pub fn add(edit router: backend.Router) {
   account.add_routes(edit router)
   answering.add_routes(edit router)
+  carrying.add_routes(edit router)
   motions.add_routes(edit router)
   people.add_routes(edit router)
   preparing.add_routes(edit router)

@@ -14,8 +14,19 @@ pub data Announcement { tally: Tally, winner: Size?, first_teller: Text, second_
 
 pub type Stage = ready | open | counting(Review) | announced(Announcement) | set_aside
 
+pub data Carrier { account: Text, name: Text }
+
+// A teller's offer to carry the ballot to an elector. It's out once a second has joined him. Each
+// has a new `id`, even if it reads the same as one that was called off.
+pub data Paper { id: Text, elector: Elector, first: Carrier, second: Carrier? = none }
+
 // `voted` says who has voted. How they voted is added up in the urn, which is saved apart.
-pub data Scrutiny { plan: Plan, stage: Stage = :ready, voted: List<Text> = [] }
+pub data Scrutiny {
+  plan: Plan,
+  stage: Stage = :ready,
+  voted: List<Text> = [],
+  paper: Paper? = none,
+}
 
 pub fn Scrutiny.calls_on(self, account: Str) -> Bool {
   claim result == any voter in @plan.voters { voter.account == account }
@@ -134,11 +145,44 @@ pub fn Scrutiny.mark_voted(edit self, account: Str) {
   if @has_every_vote() { @stage = :counting(Review {}) }
 }
 
+pub fn Scrutiny.offer(edit self, paper: Paper) {
+  @check_may_carry_to(paper.elector)
+  if @paper is some(standing) {
+    fail calls.invalid(
+      "{standing.first.name} has the paper for {standing.elector.name}, and only one goes at a time."
+    )
+  }
+
+  @paper = paper
+}
+
+fn Scrutiny.check_may_carry_to(self, elector: Elector) {
+  @check_open()
+  if not elector.votes_before_tellers() {
+    fail calls.invalid("{elector.name} votes from his own account.")
+  }
+
+  if not @plan.voters.has(elector) {
+    fail calls.invalid("{elector.name} has no vote in this scrutiny.")
+  }
+
+  if @has_vote_of(elector) { fail calls.invalid("{elector.name} has already voted.") }
+}
+
+pub fn Scrutiny.standing_paper(self) -> Paper {
+  @check_open()
+  @paper else fail calls.invalid("That paper has been cast or called off.")
+}
+
 pub fn Scrutiny.close(edit self, quorum: Quorum) {
   // The secretary can't expose a voter by closing an urn that's nearly empty.
   claim if succeeds { @voted.size >= 3 and 2 * @voted.size > @plan.voters.size }
 
   @check_open()
+  if @paper is some(paper) and paper.second is not none {
+    fail calls.invalid("It can't close while the paper for {paper.elector.name} is out.")
+  }
+
   needed = quorum.ballots_needed(@plan.voters.size)
   if @voted.size < needed {
     fail calls.invalid(
@@ -146,6 +190,7 @@ pub fn Scrutiny.close(edit self, quorum: Quorum) {
     )
   }
 
+  @paper = none
   @stage = :counting(Review {})
 }
 

@@ -3,6 +3,7 @@
 import ./charter { Candidate }
 import ./election { Answer }
 import ./roles
+import ./scrutiny { Paper }
 import ./state { State }
 
 // ## Dissolving
@@ -82,5 +83,43 @@ pub fn secretaries_record_answers(before: State, after: State, user_id: Str, ran
     if was?.recorded is some(waiting) { return recorded == waiting }
     elect = before.scrutinies.get((id, recorded.scrutiny))?.elected() else return false
     elect.account is none and roles.with_rank(rank) is :secretary and recorded.by.account == user_id
+  })
+}
+
+// ## Carrying a ballot
+
+// A teller offers a paper in his own name, to a named elector. All that can change in it afterwards
+// is that a different teller adds his own.
+pub fn tellers_sign_papers(before: State, after: State, user_id: Str) -> Bool {
+  after.scrutinies.all_changes(before.scrutinies, (key, was, now) => {
+    paper = now?.paper else return true
+    (some(earlier), some(held)) = (was, before.elections.get(key.0)) else return false
+    if earlier.paper == paper { return true }
+    if earlier.stage is not :open or not held.has_teller(user_id) { return false }
+    if earlier.paper is some(offered) {
+      offered == Paper { ..paper, second: none }
+        and paper.second?.account == user_id
+        and paper.first.account != user_id
+    } else {
+      paper.first.account == user_id
+        and paper.second is none
+        and paper.elector.account is none
+        and held.charter.electors.has(paper.elector)
+    }
+  })
+}
+
+// A paper goes by a teller's act, or lapses at the closing if nobody has joined. While one is out,
+// its scrutiny closes only when everyone has voted.
+pub fn papers_are_waited_for(before: State, after: State, user_id: Str) -> Bool {
+  after.scrutinies.all_changes(before.scrutinies, (key, was, now) => {
+    (some(earlier), some(later)) = (was, now) else return true
+    paper = earlier.paper else return true
+    if earlier.stage is :open and later.stage is not :open {
+      return paper.second is none or later.has_every_vote()
+    }
+
+    is_teller = before.elections.get(key.0) is some(held) and held.has_teller(user_id)
+    later.paper is not none or is_teller or paper.first.account == user_id
   })
 }

@@ -137,6 +137,7 @@ pub State is saved_state.Stored {
 
     election_rules(before, after, edit tx)
     signing_rules(before, after, edit tx)
+    carrying_rules(before, after, edit tx)
     freezing_rules(before, after, edit tx)
     scrutiny_rules(before, after, edit tx)
     counting_rules(before, after, edit tx, private_rows.read_as(urn_owner))
@@ -203,6 +204,16 @@ fn signing_rules(before: State, after: State, edit tx: saved_state.Tx) {
   kept_records =
     tx.keeps_rule("a recorded answer is a secretary's own, one at a time", is_own_record)
   proved require kept_records
+}
+
+fn carrying_rules(before: State, after: State, edit tx: saved_state.Tx) {
+  is_signed = signatures.tellers_sign_papers(before, after, tx.user_id)
+  kept_papers = tx.keeps_rule("two different tellers sign for a named elector's paper", is_signed)
+  proved require kept_papers
+
+  is_waited_for = signatures.papers_are_waited_for(before, after, tx.user_id)
+  kept_waiting = tx.keeps_rule("only a teller stops a paper that's out", is_waited_for)
+  proved require kept_waiting
 }
 
 fn freezing_rules(before: State, after: State, edit tx: saved_state.Tx) {

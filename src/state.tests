@@ -4,7 +4,7 @@ import system { FakeDisk }
 import ./charter { charter_of, Elector }
 import ./election { Answer, Ending, Motion, RecordedAnswer, Secretary }
 import ./roll { day, particulars }
-import ./scrutiny { Announcement, Review, Stage }
+import ./scrutiny { Announcement, Carrier, Paper, Review, Stage }
 
 with Fs, Disk, FileInfo, FileControl = FakeDisk.new()
 
@@ -571,6 +571,61 @@ test "a recorded answer is a secretary's own, one at a time" {
 
   record_as(edit won, "secretary", :accepted)
   expect broken_by("secretary", won, db => record_as(edit db, "secretary", :declined)) == rule
+}
+
+// "a" and "b" vote before the tellers.
+fn with_paper(paper: Paper?, stage: Stage = :open) -> State {
+  var sample = at_stage(stage)
+  edit_election(edit sample, name_two)
+  plan = (sample.elections.get(1) else never).charter.first_plan([])
+  sample.scrutinies.put(first, Scrutiny { plan, stage, paper })
+  sample
+}
+
+fn carrier(account: Str) -> Carrier { Carrier { account, name: account } }
+
+fn paper_for(name: Str, tellers: [Str]) -> Paper {
+  Paper {
+    id: "1",
+    elector: Elector { id: name, name, account: none },
+    first: carrier(tellers[0]),
+    second: tellers.get(1).map(account => carrier(account)),
+  }
+}
+
+fn set_paper(edit db: State, paper: Paper?) { edit_scrutiny(edit db, it => it.paper = paper) }
+
+test "two different tellers sign for a named elector's paper" {
+  rule = "two different tellers sign for a named elector's paper"
+  (offer, joined) = (paper_for("a", ["d"]), paper_for("a", ["d", "e"]))
+  (open, offered, out) = (with_paper(none), with_paper(offer), with_paper(joined))
+  unnamed = Paper { ..offer, elector: Elector { id: "c", name: "c", account: "c" } }
+  expect broken_by("d", open, db => set_paper(edit db, offer)) == ""
+  expect broken_by("e", open, db => set_paper(edit db, offer)) == rule
+  expect broken_by("c", open, db => set_paper(edit db, paper_for("a", ["c"]))) == rule
+  expect broken_by("d", with_paper(none, stage: :ready), db => set_paper(edit db, offer)) == rule
+  for wrong in [unnamed, paper_for("c", ["d"]), copy joined] {
+    expect broken_by("d", open, db => set_paper(edit db, wrong)) == rule
+  }
+
+  expect broken_by("e", offered, db => set_paper(edit db, joined)) == ""
+  expect broken_by("d", offered, db => set_paper(edit db, joined)) == rule
+  for second in ["c", "d"] {
+    expect broken_by(second, offered, db => set_paper(edit db, paper_for("a", ["d", second])))
+      == rule
+  }
+
+  for before in [offered, out] {
+    expect broken_by("e", before, db => set_paper(edit db, paper_for("b", ["d", "e"]))) == rule
+  }
+}
+
+test "only a teller stops a paper that's out" {
+  rule = "only a teller stops a paper that's out"
+  out = with_paper(paper_for("a", ["d", "e"]))
+  expect broken_by("e", out, db => set_paper(edit db, none)) == ""
+  expect broken_by("secretary", out, db => set_paper(edit db, none)) == rule
+  expect broken_as(:secretary, "d", out, db => set_stage(edit db, :counting(Review {}))) == rule
 }
 
 test "an election that has ended never changes" {

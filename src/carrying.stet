@@ -1,0 +1,102 @@
+// Two tellers carry the paper to an elector who has no account. voting.stet casts it.
+import calls { Seen }
+import server/backend { Tx, User }
+import ./access
+import ./election { Election, ScrutinyId }
+import ./minutes
+import ./scrutiny { Paper, Scrutiny }
+import ./state { State }
+
+// An offer as the chapter room shows it. It stays the same when a second teller joins.
+pub data ShownOffer { scrutiny: ScrutinyId, id: Text, elector: Text, teller: Text }
+
+pub fn ShownOffer.new(scrutiny: ScrutinyId, paper: Paper) -> ShownOffer {
+  ShownOffer { scrutiny, id: paper.id, elector: paper.elector.name, teller: paper.first.name }
+}
+
+// No two electors share a name.
+export mutation offer(_user: User, edit db: State, edit tx: Tx, id: ScrutinyId, name: Text) {
+  claim succeeds
+    == old (access.current(db, id) is some((current, called))
+      and current.has_teller(tx.user_id)
+      and called.stage is :open
+      and called.paper is none
+      and current.charter.electors.first_where(it => it.name == name) is some(named)
+      and named.account is none
+      and called.plan.voters.has(named)
+      and not called.has_vote_of(named))
+  claim if succeeds { db.scrutinies.row(id.key())?.paper?.elector.name == name }
+
+  (held, found) = access.scrutiny(db, id)
+  first = access.carrier(held, tx.user_id)
+  elector = held.charter.electors.first_where(it => it.name == name)
+    else fail calls.invalid("A paper is carried only to an elector.")
+  var offered = found
+  offered.offer(Paper { id: tx.new_id(), elector, first })
+  db.scrutinies.put(id.key(), offered)
+  minutes.record(edit db, tx, id.election, "{first.name} offered to carry the paper to {name}.")
+}
+
+export mutation join(_user: User, edit db: State, edit tx: Tx, seen: Seen<ShownOffer>) {
+  // Any other teller can join, and just the offer that he was shown.
+  claim succeeds
+    == old (standing_as_shown(db, seen.value) is some((current, standing))
+      and current.has_teller(tx.user_id)
+      and standing.first.account != tx.user_id
+      and standing.second is none)
+
+  id = seen.value.scrutiny
+  (held, found) = access.scrutiny(db, id)
+  second = access.carrier(held, tx.user_id)
+  paper = paper_as_seen(found, seen)
+  if paper.second is not none { fail calls.invalid("That paper is already out.") }
+  if not access.may_join(held, tx.user_id, paper) {
+    fail calls.forbidden("That takes a teller other than {paper.first.name}.")
+  }
+
+  db.scrutinies.put(id.key(), Scrutiny { ..found, paper: Paper { ..paper, second } })
+  act = "joined {paper.first.name} in carrying the paper to {paper.elector.name}"
+  minutes.record(edit db, tx, id.election, "{second.name} {act}.")
+}
+
+export mutation call_off(_user: User, edit db: State, edit tx: Tx, seen: Seen<ShownOffer>) {
+  claim succeeds
+    == old (standing_as_shown(db, seen.value) is some((current, _))
+      and current.has_teller(tx.user_id))
+
+  // Nothing is cast, and the scrutiny is as it was before the offer.
+  spec key = seen.value.scrutiny.key()
+  claim if succeeds {
+    identical(db.urns, old db.urns)
+      and old db.scrutinies.row(key) is some(was)
+      and db.scrutinies.row(key) == Scrutiny { ..was, paper: none }
+  }
+
+  id = seen.value.scrutiny
+  (held, found) = access.scrutiny(db, id)
+  teller = access.carrier(held, tx.user_id)
+  paper = paper_as_seen(found, seen)
+  db.scrutinies.put(id.key(), Scrutiny { ..found, paper: none })
+  errand = if paper.second is some(second) {
+    "{paper.first.name} and {second.name} were carrying"
+  } else {
+    "{paper.first.name} had offered to carry"
+  }
+
+  act = "called off the paper that {errand} to {paper.elector.name}"
+  minutes.record(edit db, tx, id.election, "{teller.name} {act}.")
+}
+
+fn paper_as_seen(current: Scrutiny, seen: Seen<ShownOffer>) -> Paper {
+  paper = current.standing_paper()
+  seen.check_unchanged(ShownOffer(seen.value.scrutiny, paper))
+  paper
+}
+
+spec fn standing_as_shown(db: State, shown: ShownOffer) -> (Election, Paper)? {
+  (held, called) = try access.current(db, shown.scrutiny)
+  paper = try called.paper
+  is_same =
+    (paper.id, paper.elector.name, paper.first.name) == (shown.id, shown.elector, shown.teller)
+  if called.stage is :open and is_same { (held, paper) } else { none }
+}
