@@ -27,8 +27,15 @@ pub spec fn current(db: State, id: ScrutinyId) -> (Election, Scrutiny)? {
   if held.ending is none { (held, try db.scrutinies.row(id.key())) } else { none }
 }
 
-pub fn may_name(held: Election, account: Str, candidate: Candidate) -> Bool {
-  held.charter.rules.may_vote_for_self or candidate.account != account
+// The ballot is that account's own, unless it has been carried to an elector.
+pub fn may_name(held: Election, account: Str, carried_to: Elector?, candidate: Candidate) -> Bool {
+  is_self = if carried_to is some(elector) {
+    candidate.id == elector.id
+  } else {
+    candidate.account == account
+  }
+
+  held.charter.rules.may_vote_for_self or not is_self
 }
 
 pub fn teller(held: Election, account: Str) -> Elector {
@@ -59,6 +66,12 @@ pub fn carrier(held: Election, account: Str) -> Carrier {
 
 pub fn may_join(held: Election, account: Str, paper: Paper) -> Bool {
   held.has_teller(account) and account != paper.first.account and paper.second is none
+}
+
+// A paper that's out is on the first teller's screen alone.
+pub fn elector_at_screen(current: Scrutiny, account: Str) -> Elector? {
+  paper = try current.paper
+  if paper.first.account == account and paper.second is not none { paper.elector } else { none }
 }
 
 // This is the only way that a count leaves its urn.

@@ -1,10 +1,16 @@
 import tasks
 import server/scenarios { kill, start }
-import ./house { scrutiny_number }
+import ../share/house_rules { Round, Rules }
+import ./answering
+import ./counts { Count }
+import ./house { room_for, scrutiny_number }
 import ./infirmary {
   offered_by, sitting_for, waiting_for_aelred, with_aelred_named, with_two_named,
 }
+import ./jarrow { accept_invitation }
 import ./main { play }
+import ./motions { proposed_by }
+import ./preparing
 import ./presiding
 
 test "a teller offers a named elector's paper in an open scrutiny, and another joins him"
@@ -96,5 +102,163 @@ test "of a joining and a closing at the same moment, one counts" with scenarios 
       expect replies.map(reply => reply.status() == 200) == [is_out, not is_out]
       expect (sitting.phase is :open) == is_out
     })
+  })
+}
+
+fn who_voted(abbey: infirmary.Infirmary) -> List<Text> {
+  sitting_for(abbey.bede).stalls.filter(stall => stall.has_voted).map(stall => stall.name)
+}
+
+fn votes_in(count: Count) -> List<Text> {
+  count.lines.filter(line => line.votes > 0).map(line => "{line.name} {line.votes}")
+}
+
+test "only the first teller's account casts a paper, and it's the elector's ballot" with scenarios {
+  play(() => {
+    (abbey, _) = with_aelred_named()
+    abbey.open()
+    seen = offered_by(abbey.cuthbert)
+    ballot = abbey.marked(seen, each("Cuthbert", "Dunstan"))
+    expect abbey.cuthbert.send(ballot) fails e and e.message.contains("second teller")
+    abbey.dunstan.send(Server.carrying.join(seen))
+    expect abbey.dunstan.send(ballot) fails e and e.kind is :forbidden
+    expect abbey.cuthbert.send(abbey.marked(seen, "Aelred")) fails e
+      and e.message.contains("for yourself")
+
+    abbey.cuthbert.send(ballot)
+    expect who_voted(abbey) == ["Aelred"]
+    expect abbey.minutes().last() == "Aelred voted before Cuthbert and Dunstan."
+    expect offered_by(abbey.dunstan) fails e and e.message == "Aelred has already voted."
+    abbey.vote([abbey.cuthbert], "Bede")
+    expect who_voted(abbey) == ["Aelred", "Cuthbert"]
+  })
+}
+
+test "a carried ballot counts toward the quorum, and names its voter if the rules allow"
+    with scenarios {
+  play(() => {
+    (abbey, egbert) = with_aelred_named(rules: Rules { may_vote_for_self: true })
+    abbey.open()
+    abbey.vote([abbey.bede, abbey.felix, egbert], "Bede")
+    abbey.cuthbert.send(abbey.marked(abbey.send_out(), "Aelred"))
+    abbey.felix.send(Server.presiding.close(scrutiny_number(1)))
+    expect abbey.minutes().last() == "Felix closed scrutiny 1, when 4 of 6 had voted."
+    expect votes_in(abbey.confirm()) == ["Bede 3", "Aelred 1"]
+  })
+}
+
+test "a ballot on a paper that was called off is refused, even when another is out" with scenarios {
+  play(() => {
+    abbey = with_two_named()
+    earlier = abbey.send_out()
+    abbey.dunstan.send(Server.carrying.call_off(earlier))
+    expect abbey.cuthbert.send(abbey.marked(earlier, "Bede")) fails e
+      and e.message.contains("called off")
+    _ = abbey.send_out(elector: each("Aelred", "Egbert"))
+    expect abbey.cuthbert.send(abbey.marked(earlier, "Bede")) fails e
+      and e.message.contains("called off")
+    expect who_voted(abbey).is_empty()
+  })
+}
+
+test "a paper outlasts a restart, and a ballot that's sent twice goes in once" with scenarios {
+  play(() => {
+    abbey = with_two_named()
+    blank = abbey.marked(abbey.send_out(elector: "Egbert"), "")
+    kill()
+    start([])
+    abbey.cuthbert.send(blank)
+    expect abbey.cuthbert.send(blank) fails e and e.kind is :invalid
+    expect who_voted(abbey) == ["Egbert"]
+
+    abbey.vote([abbey.cuthbert, abbey.dunstan, abbey.felix], "Bede")
+    abbey.felix.send(Server.presiding.close(scrutiny_number(1)))
+    count = abbey.confirm()
+    expect (count.blank, count.ballots) == (1, 4)
+  })
+}
+
+test "of two ballots and a calling off at the same moment, one counts" with scenarios {
+  play(() => {
+    abbey = with_two_named()
+    seen = abbey.send_out()
+    people = [copy abbey.cuthbert, copy abbey.cuthbert, copy abbey.dunstan]
+    acts = [abbey.marked(seen, ""), abbey.marked(seen, "Bede"), Server.carrying.call_off(seen)]
+    simulate(only: [], () => {
+      replies = tasks.map_index(3, i => people[i].post_call(acts[i]))
+      expect replies.count(reply => reply.status() == 200) == 1
+      expect who_voted(abbey).join("") == if replies[2].status() == 200 { "" } else { "Aelred" }
+    })
+  })
+}
+
+const then_runoff = Rules {
+  rounds: [Round { majority: :two_thirds }, Round { majority: :most_votes, narrowing: :two }],
+}
+
+test "a named elector stands aside in his runoff, and his answer is recorded and witnessed"
+    with scenarios {
+  play(() => {
+    (abbey, egbert) = with_aelred_named(rules: then_runoff)
+    abbey.open()
+    abbey.cuthbert.send(abbey.marked(abbey.send_out(), "Bede"))
+    abbey.vote([egbert, abbey.felix], "Bede")
+    abbey.vote([abbey.bede, abbey.cuthbert, abbey.dunstan], "Aelred")
+    expect abbey.confirm().winner is none
+
+    abbey.open(number: 2)
+    expect sitting_for(abbey.cuthbert).reader_may_carry_to.is_empty()
+    expect offered_by(abbey.cuthbert) fails e
+      and e.message == "Aelred has no vote in this scrutiny."
+    abbey.vote([abbey.felix], "Bede")
+    abbey.vote([abbey.cuthbert, abbey.dunstan, egbert], "Aelred")
+    expect votes_in(abbey.confirm()) == ["Aelred 3", "Bede 1"]
+
+    aelred = accept_invitation("aelred", abbey.invite("Aelred"))
+    expect aelred.send(Server.answering.decline(scrutiny_number(2))) fails e
+      and e.kind is :forbidden
+    abbey.felix.send(Server.answering.record(scrutiny_number(2), :accepted))
+    :awaiting(elect) = room_for(abbey.cuthbert).status else never
+    abbey.cuthbert.send(Server.answering.witness(Seen.of(elect.recorded?.shown else never)))
+    expect room_for(aelred).status == :ended(:accepted("Aelred"))
+  })
+}
+
+test "two tellers who stand aside can carry a paper, and that gives them no vote" with scenarios {
+  play(() => {
+    (abbey, egbert) = with_aelred_named(rules: then_runoff)
+    abbey.open()
+    abbey.vote([abbey.bede, abbey.cuthbert], "Dunstan")
+    abbey.vote([abbey.dunstan, egbert], "Cuthbert")
+    abbey.felix.send(Server.presiding.close(scrutiny_number(1)))
+    _ = abbey.confirm()
+    abbey.open(number: 2)
+    abbey.cuthbert.send(abbey.marked(abbey.send_out(), "Cuthbert"))
+    expect abbey.vote([abbey.cuthbert], "Dunstan") fails e and e.kind is :forbidden
+    expect who_voted(abbey) == ["Aelred"]
+  })
+}
+
+test "a paper lapses with its election, and a later account is an obstacle to the next"
+    with scenarios {
+  play(() => {
+    (abbey, _) = with_aelred_named()
+    aelred = accept_invitation("aelred", abbey.invite("Aelred"))
+    abbey.open()
+    expect abbey.vote([aelred], "Bede") fails e and e.kind is :forbidden
+    seen = abbey.send_out()
+    abbey.dunstan.send(Server.motions.agree(proposed_by(abbey.felix)))
+    expect abbey.cuthbert.send(abbey.marked(seen, "Bede")) fails e
+      and e.message == "That election has ended."
+
+    copied = abbey.felix.send(Server.preparing.setup())
+    next = house_rules.Setup {
+      ..copied,
+      tellers: [abbey.id_of("Cuthbert"), abbey.id_of("Dunstan")],
+    }
+
+    _ = abbey.felix.send(Server.preparing.save(calls.Edit.of(copied, next)))
+    expect abbey.proposal().obstacles
+      == ["Aelred has an account, so he can't vote before the tellers."]
   })
 }

@@ -1,9 +1,10 @@
 // A third community for the scenes, in which Aelred has no account.
-import calls { Edit, Seen }
+import calls { Edit, ExportCall, Seen }
 import server/scenarios { TestClient, checkpoint }
 import ../share/house_rules { Rules, Setup }
 import ./account { mailed_code, signed_in }
 import ./carrying { ShownOffer }
+import ./counts { Count }
 import ./house { room_for, scrutiny_number }
 import ./jarrow { accept_invitation }
 import ./people { id_of }
@@ -13,6 +14,7 @@ import ./proposal { Proposal }
 import ./records
 import ./roll { day, enrolled, entry_for, particulars }
 import ./room { Sitting }
+import ./tellers
 import ./voting
 
 // Felix is the secretary. Aelred and Egbert are electors too, and start with no account.
@@ -119,6 +121,20 @@ pub fn Infirmary.send_out(self, elector: Str = "Aelred") -> Seen<ShownOffer> {
   seen = offered_by(@cuthbert, elector: elector)
   @dunstan.send(Server.carrying.join(seen))
   seen
+}
+
+// Returns the call that casts that paper for this name, or blank if it's "".
+pub fn Infirmary.marked(self, seen: Seen<ShownOffer>, name: Str) -> ExportCall<()> {
+  candidate = if name.is_empty() { none } else { some(@id_of(name)) }
+  Server.voting.cast(seen.value.scrutiny, candidate, paper: seen.value.id)
+}
+
+// Returns the count that's then announced.
+pub fn Infirmary.confirm(self) -> Count {
+  confirming = Server.tellers.confirm(sitting_for(@felix).id)
+  @cuthbert.send(confirming)
+  @dunstan.send(confirming)
+  room_for(@felix).results.last()?.count else panic("no count was announced")
 }
 
 pub fn Infirmary.minutes(self) -> List<Text> {

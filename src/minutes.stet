@@ -1,4 +1,4 @@
-// The minutes say who did what in an election, apart from voting.
+// The minutes say who did what in an election, apart from voting from his own account.
 import server/backend { Tx }
 import ./account
 import ./election { Election, Secretary }

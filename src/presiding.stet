@@ -51,7 +51,8 @@ export mutation close(_staff: Staff, edit db: State, edit tx: Tx, id: ScrutinyId
     == (old access.current(db, id) is some((held, sitting))
       and sitting.stage is :open
       and sitting.paper?.second is none
-      and sitting.voted.size >= held.charter.rules.quorum.ballots_needed(sitting.plan.voters.size))
+      and sitting.voted.size + sitting.carried.size
+        >= held.charter.rules.quorum.ballots_needed(sitting.plan.voters.size))
   claim if succeeds { db.scrutinies.row(id.key())?.stage is some(:counting(_)) }
   claim if succeeds { db.scrutinies.row(id.key())?.paper is none }
 
@@ -59,7 +60,7 @@ export mutation close(_staff: Staff, edit db: State, edit tx: Tx, id: ScrutinyId
   var closed = found
   closed.close(held_in.charter.rules.quorum)
   db.scrutinies.put(id.key(), closed)
-  turnout = "{closed.voted.size} of {closed.plan.voters.size} had voted"
+  turnout = "{closed.turnout()} of {closed.plan.voters.size} had voted"
   minutes.record_act(edit db, tx, id.election, "closed scrutiny {id.number}, when {turnout}.")
 }
 

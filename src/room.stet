@@ -52,11 +52,13 @@ pub data Teller { key name: Text, verdict: Verdict, is_reader: Bool }
 pub data Errand {
   offer: ShownOffer,
   joined_by: Text?,
+  is_on_readers_screen: Bool,
   reader_may_join: Bool,
   reader_may_call_off: Bool,
 }
 
 // The scrutiny that's being held. `needed` is how many votes elect if every voter names someone.
+// While a paper is out on the reader's screen, `names` is that elector's ballot.
 pub data Sitting {
   id: ScrutinyId,
   phase: Phase,
@@ -139,6 +141,7 @@ fn Sitting.new(
 ) -> Sitting {
   review = if current.stage is :counting(so_far) { copy so_far } else { Review {} }
   plan = current.plan
+  carried_to = access.elector_at_screen(current, account)
   Sitting {
     id,
     phase: match current.stage {
@@ -153,7 +156,7 @@ fn Sitting.new(
     names: plan.field.map(candidate => BallotName {
       id: candidate.id,
       name: candidate.name,
-      may_be_named: access.may_name(held, account, candidate),
+      may_be_named: access.may_name(held, account, carried_to, candidate),
     }),
     stalls: plan.voters.map(voter => Stall {
       name: voter.name,
@@ -170,6 +173,7 @@ fn Sitting.new(
     errand: current.paper.map(paper => Errand {
       offer: ShownOffer(id, paper),
       joined_by: paper.second?.name,
+      is_on_readers_screen: carried_to is not none,
       reader_may_join: access.may_join(held, account, paper),
       reader_may_call_off: held.has_teller(account),
     }),

@@ -132,7 +132,10 @@ pub fn plans_follow_charter(before: State, after: State) -> Bool {
   after.scrutinies.all_changes(before.scrutinies, (key, was, now) => {
     later = now else return false
     if was is some(earlier) { return later.plan == earlier.plan }
-    later.stage is :ready and later.voted.is_empty() and plan_for(after, key) == later.plan
+    later.stage is :ready
+      and later.voted.is_empty()
+      and later.carried.is_empty()
+      and plan_for(after, key) == later.plan
   })
 }
 
@@ -179,7 +182,8 @@ pub fn closing_has_quorum(before: State, after: State) -> Bool {
     (some(earlier), some(later)) = (was, now) else return true
     if earlier.stage is not :open or later.stage is :open or later.has_every_vote() { return true }
     held_in = before.elections.get(key.0) else return false
-    later.voted.size >= held_in.charter.rules.quorum.ballots_needed(later.plan.voters.size)
+    later.voted.size + later.carried.size
+      >= held_in.charter.rules.quorum.ballots_needed(later.plan.voters.size)
   })
 }
 
@@ -212,8 +216,8 @@ fn urn_matches(before: State, after: State, key: (Int, Int), reader: Reader) -> 
   later.ballots() == earlier.ballots() + 1 and later.has_all_of(earlier)
 }
 
-fn turnout(db: State, key: (Int, Int)) -> Size {
-  if db.scrutinies.get(key) is some(found) { found.voted.size } else { 0 }
+fn turnout(db: State, key: (Int, Int)) -> Int {
+  if db.scrutinies.get(key) is some(found) { found.voted.size + found.carried.size } else { 0 }
 }
 
 // ## Counts

@@ -1,4 +1,5 @@
-// One secret ballot, from its opening to its announcement. People are known here by their accounts.
+// One secret ballot, from its opening to its announcement. Those who act are known by their
+// accounts.
 import calls
 import ../share/house_rules { Quorum }
 import ../share/majority { Basis }
@@ -20,12 +21,16 @@ pub data Carrier { account: Text, name: Text }
 // has a new `id`, even if it reads the same as one that was called off.
 pub data Paper { id: Text, elector: Elector, first: Carrier, second: Carrier? = none }
 
-// `voted` says who has voted. How they voted is added up in the urn, which is saved apart.
+pub data CarriedBallot { elector: Elector, first: Carrier, second: Carrier }
+
+// `voted` has the accounts that have cast their own ballots, and `carried` those who have voted
+// before the tellers. How they voted is added up in the urn, which is saved apart.
 pub data Scrutiny {
   plan: Plan,
   stage: Stage = :ready,
   voted: List<Text> = [],
   paper: Paper? = none,
+  carried: List<CarriedBallot> = [],
 }
 
 pub fn Scrutiny.calls_on(self, account: Str) -> Bool {
@@ -35,8 +40,11 @@ pub fn Scrutiny.calls_on(self, account: Str) -> Bool {
 }
 
 pub fn Scrutiny.has_vote_of(self, voter: Elector) -> Bool {
-  voter.account is some(account) and @voted.has(account)
+  account = voter.account else return @carried.any(ballot => ballot.elector.id == voter.id)
+  @voted.has(account)
 }
+
+pub fn Scrutiny.turnout(self) -> Int { @voted.size + @carried.size }
 
 pub fn Scrutiny.has_every_vote(self) -> Bool {
   claim result == every voter in @plan.voters { @has_vote_of(voter) }
@@ -145,6 +153,23 @@ pub fn Scrutiny.mark_voted(edit self, account: Str) {
   if @has_every_vote() { @stage = :counting(Review {}) }
 }
 
+// Does the same for the elector whose paper is out, when its first teller's account casts it.
+pub fn Scrutiny.mark_carried(edit self, account: Str, paper_id: Str) -> CarriedBallot {
+  paper = @standing_paper()
+  if paper.id != paper_id { fail calls.invalid(paper_is_gone) }
+  if paper.first.account != account {
+    fail calls.forbidden("That paper is on the screen of {paper.first.name}.")
+  }
+
+  second = paper.second else fail calls.invalid("A second teller has to join you first.")
+  @check_may_carry_to(paper.elector)
+  ballot = CarriedBallot { elector: paper.elector, first: paper.first, second }
+  @carried.push(ballot)
+  @paper = none
+  if @has_every_vote() { @stage = :counting(Review {}) }
+  ballot
+}
+
 pub fn Scrutiny.offer(edit self, paper: Paper) {
   @check_may_carry_to(paper.elector)
   if @paper is some(standing) {
@@ -169,14 +194,16 @@ fn Scrutiny.check_may_carry_to(self, elector: Elector) {
   if @has_vote_of(elector) { fail calls.invalid("{elector.name} has already voted.") }
 }
 
+const paper_is_gone = "That paper has been cast or called off."
+
 pub fn Scrutiny.standing_paper(self) -> Paper {
   @check_open()
-  @paper else fail calls.invalid("That paper has been cast or called off.")
+  @paper else fail calls.invalid(paper_is_gone)
 }
 
 pub fn Scrutiny.close(edit self, quorum: Quorum) {
   // The secretary can't expose a voter by closing an urn that's nearly empty.
-  claim if succeeds { @voted.size >= 3 and 2 * @voted.size > @plan.voters.size }
+  claim if succeeds { @turnout() >= 3 and 2 * @turnout() > @plan.voters.size }
 
   @check_open()
   if @paper is some(paper) and paper.second is not none {
@@ -184,10 +211,8 @@ pub fn Scrutiny.close(edit self, quorum: Quorum) {
   }
 
   needed = quorum.ballots_needed(@plan.voters.size)
-  if @voted.size < needed {
-    fail calls.invalid(
-      "It can't close until {needed} have voted. The urn has {@voted.size} so far."
-    )
+  if @turnout() < needed {
+    fail calls.invalid("It can't close until {needed} have voted. The urn has {@turnout()} so far.")
   }
 
   @paper = none

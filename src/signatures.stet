@@ -3,7 +3,7 @@
 import ./charter { Candidate }
 import ./election { Answer }
 import ./roles
-import ./scrutiny { Paper }
+import ./scrutiny { CarriedBallot, Paper }
 import ./state { State }
 
 // ## Dissolving
@@ -106,6 +106,24 @@ pub fn tellers_sign_papers(before: State, after: State, user_id: Str) -> Bool {
         and paper.elector.account is none
         and held.charter.electors.has(paper.elector)
     }
+  })
+}
+
+// It's the one paper that both tellers signed, cast by the first, and it uses that paper up. It's
+// for an elector who's called and hasn't voted, and nobody else's vote is used or given back.
+pub fn carried_ballots_use_papers(before: State, after: State, user_id: Str) -> Bool {
+  after.scrutinies.all_changes(before.scrutinies, (_, was, now) => {
+    (some(earlier), some(later)) = (was, now) else return true
+    if later.carried == earlier.carried { return true }
+    some(Paper { elector, first, second: some(second), .. }) = earlier.paper else return false
+    earlier.stage is :open
+      and first.account == user_id
+      and elector.account is none
+      and earlier.plan.voters.has(elector)
+      and earlier.carried.all(ballot => ballot.elector.id != elector.id)
+      and later.carried == earlier.carried + [CarriedBallot { elector, first, second }]
+      and later.paper is none
+      and later.voted == earlier.voted
   })
 }
 

@@ -211,6 +211,11 @@ fn carrying_rules(before: State, after: State, edit tx: saved_state.Tx) {
   kept_papers = tx.keeps_rule("two different tellers sign for a named elector's paper", is_signed)
   proved require kept_papers
 
+  is_from_paper = signatures.carried_ballots_use_papers(before, after, tx.user_id)
+  kept_ballots =
+    tx.keeps_rule("a carried ballot is cast once, on the paper that's out", is_from_paper)
+  proved require kept_ballots
+
   is_waited_for = signatures.papers_are_waited_for(before, after, tx.user_id)
   kept_waiting = tx.keeps_rule("only a teller stops a paper that's out", is_waited_for)
   proved require kept_waiting

@@ -4,7 +4,7 @@ import system { FakeDisk }
 import ./charter { charter_of, Elector }
 import ./election { Answer, Ending, Motion, RecordedAnswer, Secretary }
 import ./roll { day, particulars }
-import ./scrutiny { Announcement, Carrier, Paper, Review, Stage }
+import ./scrutiny { Announcement, CarriedBallot, Carrier, Paper, Review, Stage }
 
 with Fs, Disk, FileInfo, FileControl = FakeDisk.new()
 
@@ -617,6 +617,54 @@ test "two different tellers sign for a named elector's paper" {
 
   for before in [offered, out] {
     expect broken_by("e", before, db => set_paper(edit db, paper_for("b", ["d", "e"]))) == rule
+  }
+}
+
+// Casts a ballot that "d" and "e" have carried to this elector, and leaves the urn with these
+// totals.
+fn carry(edit db: State, name: Str, votes: List<Size> = [1]) {
+  ballot = CarriedBallot {
+    elector: paper_for(name, ["d"]).elector,
+    first: carrier("d"),
+    second: carrier("e"),
+  }
+
+  edit_scrutiny(edit db, it => it.carried.push(ballot))
+  set_paper(edit db, none)
+  fill_urn(edit db, votes)
+}
+
+test "a carried ballot is cast once, on the paper that's out" {
+  (joined, rule) =
+    (paper_for("a", ["d", "e"]), "a carried ballot is cast once, on the paper that's out")
+  out = with_paper(joined)
+  expect broken_by("d", out, db => carry(edit db, "a")) == ""
+  expect broken_by("e", out, db => carry(edit db, "a")) == rule
+  expect broken_by("d", out, db => carry(edit db, "b")) == rule
+  expect broken_by("d", out, db => carry(edit db, "a", votes: [2])).contains("one ballot for each")
+  expect broken_by("d", out, db => {
+    carry(edit db, "a")
+    set_paper(edit db, joined)
+  }) == rule
+
+  expect broken_by("d", out, db => {
+    carry(edit db, "a")
+    vote(edit db, "d", [1])
+  }) == rule
+
+  var has_voted = copy out, stands_aside = copy out
+  carry(edit has_voted, "a")
+  set_paper(edit has_voted, joined)
+  edit_scrutiny(edit stands_aside, it => _ = it.plan.voters.remove(0))
+  unjoined = with_paper(paper_for("a", ["d"]))
+  for before in [
+    with_paper(none),
+    unjoined,
+    with_paper(joined, stage: :ready),
+    has_voted,
+    stands_aside,
+  ] {
+    expect broken_by("d", before, db => carry(edit db, "a")) == rule
   }
 }
 

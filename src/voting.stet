@@ -4,25 +4,43 @@ import calls
 import server/backend { Tx, User }
 import server/private_rows { Private }
 import ./access
+import ./charter { Elector }
 import ./election { Election, ScrutinyId }
 import ./minutes
-import ./scrutiny { Scrutiny }
+import ./scrutiny { CarriedBallot, Scrutiny }
 import ./state { State, urn_owner }
 import ./tally { Choice, Tally }
 
-// `candidate` is an id on the roll, or none for a blank ballot.
-export mutation cast(_user: User, edit db: State, edit tx: Tx, id: ScrutinyId, candidate: Text?) {
+// `candidate` is an id on the roll, or none for a blank ballot. The ballot is the caller's own,
+// unless `paper` is the id of one that he's carrying.
+export mutation cast(
+  _user: User,
+  edit db: State,
+  edit tx: Tx,
+  id: ScrutinyId,
+  candidate: Text?,
+  paper: Text? = none,
+) {
   spec key = id.key()
 
   // An elector who is called can always cast a ballot that the rules allow, and nobody else can.
   claim succeeds
     == old (access.current(db, id) is some((held, called))
-      and may_cast(held, called, tx.user_id, candidate))
+      and if paper is some(paper_id) {
+        may_cast_carried(held, called, tx.user_id, paper_id, candidate)
+      } else {
+        may_cast(held, called, tx.user_id, candidate)
+      })
 
   // It goes to the name that he chose, in that scrutiny's urn, and he's marked as having voted.
   claim if succeeds {
     old db.scrutinies.row(key) is some(called)
-      and db.scrutinies.row(key)?.voted == called.voted + [Text(old tx.user_id)]
+      and db.scrutinies.row(key) is some(saved)
+      and (if paper is none {
+        saved.voted == called.voted + [Text(old tx.user_id)]
+      } else {
+        saved.voted == called.voted and called.paper is some(out) and saved.has_vote_of(out.elector)
+      })
       and db.urns.differs_only_at(old db.urns, key)
       and blanks_in(db, key) == blanks_in(old db, key) + Int(candidate is none)
       and every place in 0..called.plan.field.size {
@@ -33,15 +51,26 @@ export mutation cast(_user: User, edit db: State, edit tx: Tx, id: ScrutinyId, c
 
   (held_in, found) = access.scrutiny(db, id)
   var current = found
-  current.mark_voted(tx.user_id)
+  var carried: CarriedBallot? = none
+  if paper is some(paper_id) {
+    carried = current.mark_carried(tx.user_id, paper_id)
+  } else {
+    current.mark_voted(tx.user_id)
+  }
+
   choice = if candidate is some(chosen) {
-    named(held_in, current, tx.user_id, chosen)
+    named(held_in, current, tx.user_id, carried?.elector, chosen)
   } else {
     Choice.blank
   }
 
   drop_in_urn(edit db, id, current.plan.field.size, choice)
   db.scrutinies.put(id.key(), current)
+  if carried is some(ballot) {
+    tellers = "{ballot.first.name} and {ballot.second.name}"
+    minutes.record(edit db, tx, id.election, "{ballot.elector.name} voted before {tellers}.")
+  }
+
   if current.stage is not :open {
     minutes.record(
       edit db,
@@ -62,6 +91,27 @@ spec fn may_cast(held: Election, called: Scrutiny, account: Str, candidate: Text
     })
 }
 
+spec fn may_cast_carried(
+  held: Election,
+  called: Scrutiny,
+  account: Str,
+  paper_id: Str,
+  candidate: Text?,
+) -> Bool {
+  out = called.paper else return false
+  called.stage is :open
+    and out.id == paper_id
+    and out.first.account == account
+    and out.second is not none
+    and out.elector.account is none
+    and called.plan.voters.has(out.elector)
+    and (every ballot in called.carried { ballot.elector.id != out.elector.id })
+    and (candidate is none or any place, name in called.plan.field {
+      is_chosen(called, place, candidate)
+        and (held.charter.rules.may_vote_for_self or name.id != out.elector.id)
+    })
+}
+
 // A ballot lists each monk once. If one were listed twice, only the first would get his vote.
 spec fn is_chosen(called: Scrutiny, place: Int, candidate: Text?) -> Bool {
   called.plan.field.find_where(name => name.id == candidate) == place
@@ -75,17 +125,28 @@ spec fn blanks_in(db: State, key: (Int, Int)) -> Int {
   db.urn(key, private_rows.read_as(urn_owner))?.blank else 0
 }
 
-fn named(held_in: Election, current: Scrutiny, account: Str, candidate: Str) -> Choice {
+fn named(
+  held_in: Election,
+  current: Scrutiny,
+  account: Str,
+  carried_to: Elector?,
+  candidate: Str,
+) -> Choice {
   claim if succeeds {
     result is :name(place)
       and current.plan.field.get(place) is some(chosen)
       and chosen.id == candidate
-      and (held_in.charter.rules.may_vote_for_self or chosen.account != account)
+      and (held_in.charter.rules.may_vote_for_self
+        or if carried_to is some(elector) {
+          chosen.id != elector.id
+        } else {
+          chosen.account != account
+        })
   }
 
   place = current.plan.field.find_where(it => it.id == candidate)
     else fail calls.invalid("That name isn't on this ballot.")
-  if not access.may_name(held_in, account, current.plan.field[place]) {
+  if not access.may_name(held_in, account, carried_to, current.plan.field[place]) {
     fail calls.invalid("The rules don't let you vote for yourself.")
   }
 
