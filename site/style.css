@@ -61,8 +61,11 @@ fieldset[name=code] { display: contents }
 .notice > svg { width: 2.5rem; height: 2.5rem; color: var(--primary-text); stroke-width: 1.25 }
 .notice > * { margin: 0 }
 .terms p { margin: 0 }
-.motion .stack { --gap: .5rem; min-width: 0; overflow-wrap: anywhere }
-.motion .stack > * { margin: 0 }
+:is(.motion, .errand) .stack { --gap: .5rem; min-width: 0; overflow-wrap: anywhere }
+:is(.motion, .errand) .stack > * { margin: 0 }
+.offers button { height: auto; white-space: normal; overflow-wrap: anywhere }
+.carried { overflow-wrap: anywhere }
+.carried h3 { font-size: 1.75rem; color: var(--primary-text) }
 @media (max-width: 55rem) {
   .chapter { grid-template-columns: minmax(0, 1fr) }
 }

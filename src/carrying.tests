@@ -105,11 +105,7 @@ test "of a joining and a closing at the same moment, one counts" with scenarios 
   })
 }
 
-fn who_voted(abbey: infirmary.Infirmary) -> List<Text> {
-  sitting_for(abbey.bede).stalls.filter(stall => stall.has_voted).map(stall => stall.name)
-}
-
-fn votes_in(count: Count) -> List<Text> {
+pub fn votes_in(count: Count) -> List<Text> {
   count.lines.filter(line => line.votes > 0).map(line => "{line.name} {line.votes}")
 }
 
@@ -126,11 +122,11 @@ test "only the first teller's account casts a paper, and it's the elector's ball
       and e.message.contains("for yourself")
 
     abbey.cuthbert.send(ballot)
-    expect who_voted(abbey) == ["Aelred"]
+    expect abbey.who_voted() == ["Aelred"]
     expect abbey.minutes().last() == "Aelred voted before Cuthbert and Dunstan."
     expect offered_by(abbey.dunstan) fails e and e.message == "Aelred has already voted."
     abbey.vote([abbey.cuthbert], "Bede")
-    expect who_voted(abbey) == ["Aelred", "Cuthbert"]
+    expect abbey.who_voted() == ["Aelred", "Cuthbert"]
   })
 }
 
@@ -157,7 +153,7 @@ test "a ballot on a paper that was called off is refused, even when another is o
     _ = abbey.send_out(elector: each("Aelred", "Egbert"))
     expect abbey.cuthbert.send(abbey.marked(earlier, "Bede")) fails e
       and e.message.contains("called off")
-    expect who_voted(abbey).is_empty()
+    expect abbey.who_voted().is_empty()
   })
 }
 
@@ -169,7 +165,7 @@ test "a paper outlasts a restart, and a ballot that's sent twice goes in once" w
     start([])
     abbey.cuthbert.send(blank)
     expect abbey.cuthbert.send(blank) fails e and e.kind is :invalid
-    expect who_voted(abbey) == ["Egbert"]
+    expect abbey.who_voted() == ["Egbert"]
 
     abbey.vote([abbey.cuthbert, abbey.dunstan, abbey.felix], "Bede")
     abbey.felix.send(Server.presiding.close(scrutiny_number(1)))
@@ -187,7 +183,7 @@ test "of two ballots and a calling off at the same moment, one counts" with scen
     simulate(only: [], () => {
       replies = tasks.map_index(3, i => people[i].post_call(acts[i]))
       expect replies.count(reply => reply.status() == 200) == 1
-      expect who_voted(abbey).join("") == if replies[2].status() == 200 { "" } else { "Aelred" }
+      expect abbey.who_voted().join("") == if replies[2].status() == 200 { "" } else { "Aelred" }
     })
   })
 }
@@ -235,7 +231,7 @@ test "two tellers who stand aside can carry a paper, and that gives them no vote
     abbey.open(number: 2)
     abbey.cuthbert.send(abbey.marked(abbey.send_out(), "Cuthbert"))
     expect abbey.vote([abbey.cuthbert], "Dunstan") fails e and e.kind is :forbidden
-    expect who_voted(abbey) == ["Aelred"]
+    expect abbey.who_voted() == ["Aelred"]
   })
 }
 

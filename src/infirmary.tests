@@ -140,3 +140,7 @@ pub fn Infirmary.confirm(self) -> Count {
 pub fn Infirmary.minutes(self) -> List<Text> {
   @bede.send(Server.records.one(1)).minutes.map(line => line.text)
 }
+
+pub fn Infirmary.who_voted(self) -> List<Text> {
+  sitting_for(@bede).stalls.filter(stall => stall.has_voted).map(stall => stall.name)
+}

@@ -3,9 +3,20 @@ import widgets/dialog
 import ../../src/room { Sitting }
 import ../../src/voting
 
-pub view Ballot(sitting: Sitting) {
+// `paper` is given if the reader is a teller who has carried this ballot to someone else.
+pub view Ballot(sitting: Sitting, paper: Text? = none) {
   // The choice isn't kept on the device either, where the next to use it could find it.
-  <form class="ballot" data-never-store="" on.submit={await cast(sitting, form)}>
+  <form
+    class="ballot"
+    data-never-store=""
+    on.submit={
+      choice = (await confirmed(sitting, form)) else return
+
+      // The tellers may see the screen while a ballot is on its way, or after it has failed.
+      if paper is not none { form.reset() }
+      await Server.voting.cast(sitting.id, choice.candidate, paper: paper)
+    }
+  >
     <fieldset name="choice">
       <legend>"I choose as abbot"</legend>
       <div class="ballot-names">
@@ -35,13 +46,15 @@ pub view Ballot(sitting: Sitting) {
   </form>
 }
 
-fn cast(sitting: Sitting, choice: Text) {
+data Choice { candidate: Text? }
+
+// Returns none if he thinks better of it.
+fn confirmed(sitting: Sitting, choice: Text) -> Choice? {
   chosen = sitting.names.first_where(candidate => candidate.id == choice)
   ballot = if chosen is some(candidate) { "It's for {candidate.name}." } else { "It's blank." }
 
   // If the paper goes before he answers, a notice quotes the question. So that mustn't name anyone.
   detail = "{ballot} Once it's in the urn, it can't be changed or shown again."
-  if await dialog.confirm("Cast this ballot?", detail: detail, accept: "Put it in the urn") {
-    await Server.voting.cast(sitting.id, chosen?.id)
-  }
+  is_sure = await dialog.confirm("Cast this ballot?", detail: detail, accept: "Put it in the urn")
+  if is_sure { Choice { candidate: chosen?.id } } else { none }
 }

@@ -5,7 +5,7 @@ import ../../src/account
 import ../../src/motions
 import ../../src/preparing
 import ../../src/presiding
-import ../../src/room { Room }
+import ../../src/room { Room, Unsigned }
 import ./choir { Choir }
 import ./count_chart { ResultCard }
 import ./countersigning { MotionNotice }
@@ -41,6 +41,10 @@ view ElectionRoom(shown: Room, is_secretary: Bool) {
   live earlier = shown.results.filter(past => past != @fresh).reversed()
   live seniority = shown.sheet.rules.seniority
 
+  // An elector who holds a teller's screen is offered none of that teller's acts.
+  live is_lent = shown.status is :sitting(sitting) and sitting.errand?.is_on_readers_screen == true
+  live presides = is_secretary and not @is_lent
+
   <header>
     <hgroup>
       <h1>{shown.sheet.house}</h1>
@@ -48,12 +52,15 @@ view ElectionRoom(shown: Room, is_secretary: Bool) {
     </hgroup>
     if is_secretary and shown.status is :ended(_) {
       <a class="button" href="/rules/edit">"Prepare another election"</a>
-    } else if is_secretary and shown.motion is none {
+    } else if @presides and shown.motion is none {
       <DissolveButton shown={shown}/>
     }
   </header>
   if shown.motion is some(motion) {
-    <MotionNotice motion={motion} is_secretary={is_secretary}/>
+    <MotionNotice
+      motion={Unsigned { ..motion, reader_may_sign: motion.reader_may_sign and not @is_lent }}
+      is_secretary={@presides}
+    />
   }
   match shown.status {
     :sitting(sitting) => <div class="chapter">
@@ -76,7 +83,7 @@ view ElectionRoom(shown: Room, is_secretary: Bool) {
     />
     :ended(outcome) => <OutcomePanel outcome={outcome} election={shown.id}/>
   }
-  if is_secretary and needs_teller(shown) { <Appointment shown={shown}/> }
+  if @presides and needs_teller(shown) { <Appointment shown={shown}/> }
   if not @earlier.is_empty() {
     <section>
       <h2>"Results"</h2>
@@ -89,7 +96,9 @@ view ElectionRoom(shown: Room, is_secretary: Bool) {
 
 fn needs_teller(shown: Room) -> Bool {
   match shown.status {
-    :sitting(sitting) => shown.motion is not none or sitting.phase is :counting
+    :sitting(sitting) => shown.motion is not none
+      or sitting.phase is :counting
+      or (sitting.errand is some(errand) and errand.joined_by is none)
     :awaiting(elect) => shown.motion is not none or elect.recorded is not none
     :ended(_) => false
   }

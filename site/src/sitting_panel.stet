@@ -5,6 +5,7 @@ import ../../share/house_rules { Round, Seniority }
 import ../../src/presiding
 import ../../src/room { Sitting }
 import ./ballot { Ballot }
+import ./carried_paper { CarriedPaper, ErrandNotice, OfferButtons }
 import ./layout { Notice }
 import ./rules_sheet { in_words }
 import ./tellers_desk { Counting }
@@ -27,8 +28,19 @@ pub view SittingPanel(sitting: Sitting, seniority: Seniority, is_secretary: Bool
     }
     match sitting.phase {
       :ready => <Ready sitting={sitting} is_secretary={is_secretary}/>
+      :open
+        if sitting.errand is some(errand)
+          and errand.is_on_readers_screen
+          and errand.joined_by is some(second) => <CarriedPaper
+            sitting={sitting}
+            offer={errand.offer}
+            second={second}
+            key={errand.offer.id}
+          />
       :open => {
+        if sitting.errand is some(errand) { <ErrandNotice errand={errand}/> }
         <OwnVote sitting={sitting}/>
+        <OfferButtons sitting={sitting}/>
         if is_secretary { <Closing sitting={sitting}/> }
       }
       :counting => <Counting sitting={sitting} seniority={seniority}/>
@@ -88,7 +100,9 @@ view Closing(sitting: Sitting) {
 
   <div class="row closing">
     <button
-      disabled={sitting.stalls.size - @absent.size < sitting.quorum}
+      disabled={
+        sitting.stalls.size - @absent.size < sitting.quorum or sitting.errand?.joined_by is not none
+      }
       on.click={
         verb = if @absent.size == 1 { "hasn't" } else { "haven't" }
         detail = "{@absent.join(", ")} {verb} voted, and a scrutiny can't be opened again."

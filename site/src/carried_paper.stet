@@ -1,0 +1,58 @@
+// The paper that two tellers carry to an elector who has no account.
+import calls
+import ../../src/carrying { ShownOffer }
+import ../../src/room { Errand, Sitting }
+import ./ballot { Ballot }
+
+pub view OfferButtons(sitting: Sitting) {
+  if sitting.reader_may_carry_to.is_empty() { return }
+  <div class="row offers">
+    for name in sitting.reader_may_carry_to {
+      <button on.click={await Server.carrying.offer(sitting.id, name)}>
+        "Offer to carry the paper to {name}"
+      </button>
+    }
+  </div>
+}
+
+pub view ErrandNotice(errand: Errand) {
+  live offer = errand.offer
+  live decision = calls.deciding_on(errand.offer)
+
+  <div class="alert errand" role="status">
+    <div class="stack">
+      if errand.joined_by is some(second) {
+        <strong>"{@offer.teller} and {second} are carrying the paper to {@offer.elector}"</strong>
+        <p>"The scrutiny can't close until it's cast or called off."</p>
+      } else {
+        <strong>"{@offer.teller} offers to carry the paper to {@offer.elector}"</strong>
+        <p>"It goes out when another teller joins him."</p>
+      }
+      if errand.reader_may_call_off {
+        <div class="row">
+          if errand.reader_may_join {
+            <button class="primary" on.click={await Server.carrying.join(@decision.seen)}>
+              "Join him"
+            </button>
+          }
+          <button on.click={await Server.carrying.call_off(@decision.seen)}>"Call it off"</button>
+        </div>
+      }
+    </div>
+  </div>
+}
+
+// The first teller's screen, while the elector holds it.
+pub view CarriedPaper(sitting: Sitting, offer: ShownOffer, second: Str) {
+  live decision = calls.deciding_on(offer)
+
+  <hgroup class="carried">
+    <h3>"The ballot of {offer.elector}"</h3>
+    <p>"Carried by {offer.teller} and {second}. Mark it yourself, where they can't see."</p>
+  </hgroup>
+  <Ballot sitting={sitting} paper={offer.id}/>
+  <div class="row closing">
+    <button on.click={await Server.carrying.call_off(@decision.seen)}>"Call it off"</button>
+    <small class="muted">"For the teller, if no ballot is to be cast."</small>
+  </div>
+}
