@@ -5,13 +5,20 @@ import ./access
 import ./election { Election, ScrutinyId }
 import ./minutes
 import ./scrutiny { Paper, Scrutiny }
-import ./state { State }
+import ./state { LentScreen, State }
 
 // An offer as the chapter room shows it. It stays the same when a second teller joins.
 pub data ShownOffer { scrutiny: ScrutinyId, id: Text, elector: Text, teller: Text }
 
 pub fn ShownOffer.new(scrutiny: ScrutinyId, paper: Paper) -> ShownOffer {
   ShownOffer { scrutiny, id: paper.id, elector: paper.elector.name, teller: paper.first.name }
+}
+
+// A lent screen as the chapter room shows it.
+pub data HandBack { paper: Text, elector: Text, was_cast: Bool }
+
+pub fn HandBack.new(lent: LentScreen) -> HandBack {
+  HandBack { paper: lent.paper, elector: lent.elector, was_cast: lent.was_cast }
 }
 
 // No two electors share a name.
@@ -34,6 +41,7 @@ export mutation offer(_user: User, edit db: State, edit tx: Tx, id: ScrutinyId, 
   var offered = found
   offered.offer(Paper { id: tx.new_id(), elector, first })
   db.scrutinies.put(id.key(), offered)
+  if db.lent_screens.get(tx.user_id)?.was_cast == false { db.lent_screens.remove(tx.user_id) }
   minutes.record(edit db, tx, id.election, "{first.name} offered to carry the paper to {name}.")
 }
 
@@ -77,6 +85,13 @@ export mutation call_off(_user: User, edit db: State, edit tx: Tx, seen: Seen<Sh
   teller = access.carrier(held, tx.user_id)
   paper = paper_as_seen(found, seen)
   db.scrutinies.put(id.key(), Scrutiny { ..found, paper: none })
+
+  // The elector would otherwise find the teller's own ballot where his had been.
+  if paper.second is not none and paper.first.account != tx.user_id {
+    lent = LentScreen { paper: paper.id, elector: paper.elector.name, was_cast: false }
+    db.lent_screens.put(paper.first.account, lent)
+  }
+
   errand = if paper.second is some(second) {
     "{paper.first.name} and {second.name} were carrying"
   } else {
@@ -85,6 +100,12 @@ export mutation call_off(_user: User, edit db: State, edit tx: Tx, seen: Seen<Sh
 
   act = "called off the paper that {errand} to {paper.elector.name}"
   minutes.record(edit db, tx, id.election, "{teller.name} {act}.")
+}
+
+export mutation take_back(_user: User, edit db: State, edit tx: Tx, seen: Seen<HandBack>) {
+  lent = db.lent_screens.get(tx.user_id) else return
+  seen.check_unchanged(HandBack(lent))
+  db.lent_screens.remove(tx.user_id)
 }
 
 fn paper_as_seen(current: Scrutiny, seen: Seen<ShownOffer>) -> Paper {

@@ -77,6 +77,7 @@ test "a paper that's out holds up the closing, and a mere offer lapses with it" 
     expect abbey.dunstan.send(Server.carrying.join(unjoined)) fails e
       and e.message == "That scrutiny has closed."
     expect sitting_for(abbey.bede).errand is none
+      and sitting_for(abbey.cuthbert).count_to_check is not none
     expect abbey.minutes()[2..] == [
       "Cuthbert offered to carry the paper to Aelred.",
       "Dunstan joined Cuthbert in carrying the paper to Aelred.",
@@ -105,7 +106,7 @@ test "of a joining and a closing at the same moment, one counts" with scenarios 
   })
 }
 
-pub fn votes_in(count: Count) -> List<Text> {
+fn votes_in(count: Count) -> List<Text> {
   count.lines.filter(line => line.votes > 0).map(line => "{line.name} {line.votes}")
 }
 

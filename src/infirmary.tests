@@ -129,8 +129,13 @@ pub fn Infirmary.marked(self, seen: Seen<ShownOffer>, name: Str) -> ExportCall<(
   Server.voting.cast(seen.value.scrutiny, candidate, paper: seen.value.id)
 }
 
+pub fn Infirmary.take_back(self) {
+  @cuthbert.send(Server.carrying.take_back(Seen.of(room_for(@cuthbert).hand_back else return)))
+}
+
 // Returns the count that's then announced.
 pub fn Infirmary.confirm(self) -> Count {
+  @take_back()
   confirming = Server.tellers.confirm(sitting_for(@felix).id)
   @cuthbert.send(confirming)
   @dunstan.send(confirming)

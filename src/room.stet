@@ -5,7 +5,7 @@ import ../share/house_rules { Round }
 import ../share/majority { Majority }
 import ./access
 import ./answering { ShownAnswer }
-import ./carrying { ShownOffer }
+import ./carrying { HandBack, ShownOffer }
 import ./charter { Candidate }
 import ./counts { Count, Result }
 import ./election { Election, ScrutinyId }
@@ -22,6 +22,7 @@ pub data Room {
   results: List<Result>,
   has_voting_begun: Bool,
   motion: Unsigned<ShownMotion>?,
+  hand_back: HandBack?,
 }
 
 // What a secretary has set down, while it waits for a teller's signature.
@@ -85,6 +86,7 @@ export query latest(user: User, db: State) -> Room? {
       and shows_status(shown.status, db, current, newest, so_far, user.id)
       and shown.motion?.shown.id == current.motion?.id
       and shown.motion?.shown.reason == current.motion?.reason
+      and (shown.hand_back is not none) == db.lent_screens.has(user.id)
   }
 
   id = db.elections.size()
@@ -99,6 +101,7 @@ export query latest(user: User, db: State) -> Room? {
     results: counts.results(db, id, held),
     has_voting_begun: db.has_voting_begun(id),
     motion: motion_for(user.id, id, held),
+    hand_back: db.lent_screens.get(user.id).map(lent => HandBack(lent)),
   }
 }
 
@@ -112,7 +115,13 @@ fn status_of(db: State, held: Election, id: ScrutinyId, last: Scrutiny, user: Us
     return :awaiting(Elect { name: elect.name, won: id, answerer: answerer(user, elect), recorded })
   }
 
-  :sitting(Sitting(held, id, last, user.id, access.unannounced_count(db, user.id, id)))
+  tally = if db.lent_screens.has(user.id) {
+    none
+  } else {
+    access.unannounced_count(db, user.id, id)
+  }
+
+  :sitting(Sitting(held, id, last, user.id, tally))
 }
 
 fn motion_for(reader: Str, id: Int, held: Election) -> Unsigned<ShownMotion>? {
@@ -219,12 +228,16 @@ spec fn shows_status(
       and last.elected() is none
       and sitting.id.key() == (election, number)
       and sitting.has_ballot_of(last)
-      and sitting.has_count_for(
-        reader,
-        held,
-        last,
-        db.urn((election, number), private_rows.read_as(urn_owner)),
-      )
+      and if db.lent_screens.has(reader) {
+        sitting.count_to_check is none
+      } else {
+        sitting.has_count_for(
+          reader,
+          held,
+          last,
+          db.urn((election, number), private_rows.read_as(urn_owner)),
+        )
+      }
   }
 }
 

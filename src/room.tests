@@ -1,12 +1,15 @@
 // What the chapter room shows while the tellers carry a paper.
 import test_tabs { BrowserTab, css }
-import server/scenarios { wait }
-import ./carrying { votes_in }
+import server/scenarios { kill, start, wait }
+import ./house { scrutiny_number }
 import ./infirmary { offered_by, waiting_for_aelred, with_aelred_named, with_two_named }
 import ./main { play }
 import ./motions { proposed_by }
 import ./presiding
+import ./tellers
 import ./account
+
+const take_back = "I'm the teller: take it back"
 
 fn cast_for(tab: BrowserTab, choice: Str) {
   tab.click(css(".ballot label", text: choice))
@@ -47,6 +50,7 @@ test "everyone sees who carries a paper, and it's on the first teller's screen a
     wait(2s)
     expect stall.texts(css(".stalls .voted span:not(.sr-only)")) == ["Aelred"]
 
+    tablet.click(take_back)
     expect tablet.texts(css("label:has(:disabled)")) == ["Cuthbert"]
     cast_for(tablet, "Bede")
     expect abbey.who_voted() == ["Aelred", "Cuthbert"] and buttons(tablet).is_empty()
@@ -99,5 +103,112 @@ test "a teller's screen doesn't show the choice while it's on its way, or once i
     cast_for(tablet, "Bede")
     wait(each(1s, 2m))
     expect not tablet.is_checked("Bede") and not tablet.screen().contains("for Bede")
+  })
+}
+
+test "a carried ballot that closes the scrutiny shows no count until the screen is taken back"
+    with scenarios, test_tabs {
+  play(() => {
+    (abbey, _) = waiting_for_aelred()
+    _ = abbey.send_out()
+    tablet = abbey.cuthbert.open_tab("/")
+    tablet.set_network(each(:ok, :lost_request(1), :lost_reply(1), :repeat(5s)))
+    cast_for(tablet, "Bede")
+    wait(45s)
+    asking = tablet.screen()
+    expect tablet.is_visible("The ballot of Aelred is in the urn.")
+      and buttons(tablet) == [take_back]
+    expect not asking.contains("Bede")
+    kill()
+    start([])
+    tablet.reload()
+    expect tablet.screen() == asking
+
+    tablet.click(take_back)
+    for desk in [tablet, abbey.dunstan.open_tab("/")] {
+      expect desk.texts(css(".bars .name, .bars .votes")) == ["Bede", "4", "Cuthbert", "2"]
+      desk.click("Confirm the count")
+    }
+
+    expect house.room_for(abbey.felix).status is :awaiting(elect) and elect.name == "Bede"
+  })
+}
+
+test "a lent screen shows no count even if others announce it and the election ends"
+    with scenarios, test_tabs {
+  play(() => {
+    (abbey, egbert) = waiting_for_aelred()
+    abbey.felix.send(Server.presiding.appoint_teller(1, "Egbert"))
+    abbey.cuthbert.send(abbey.marked(abbey.send_out(), "Bede"))
+    expect infirmary.sitting_for(abbey.cuthbert).count_to_check is none
+    for teller in [copy abbey.dunstan, egbert] {
+      teller.send(Server.tellers.confirm(scrutiny_number(1)))
+    }
+
+    abbey.bede.send(Server.answering.accept(scrutiny_number(1)))
+
+    tablet = abbey.cuthbert.open_tab("/")
+    expect not tablet.screen().contains("Bede")
+    tablet.click(take_back)
+    expect tablet.is_visible("Habemus abbatem")
+  })
+}
+
+test "a paper that another teller calls off doesn't turn into the first teller's own ballot"
+    with scenarios, test_tabs {
+  play(() => {
+    abbey = with_two_named()
+    _ = abbey.send_out()
+    tablet = abbey.cuthbert.open_tab("/")
+    abbey.dunstan.open_tab("/").click("Call it off")
+    wait(2s)
+    expect tablet.is_visible("The paper for Aelred was called off, and nothing was cast.")
+    expect buttons(tablet) == [take_back]
+    tablet.click(take_back)
+    expect buttons(tablet) == [
+      "Cast my ballot",
+      "Offer to carry the paper to Aelred",
+      "Offer to carry the paper to Egbert",
+    ]
+  })
+}
+
+type Reached = ticked | asked | sent
+type Interruption = cast_elsewhere | called_off | out_again | dissolved
+
+test "however a carried paper goes, the teller's screen is the same whatever was chosen"
+    with scenarios, test_tabs {
+  set_time_limit(3m)
+  (reached, interruption) = (each(Reached.all), each(Interruption.all))
+  play(() => {
+    abbey = with_two_named()
+    seen = abbey.send_out()
+    tablets = ["Bede", "A blank ballot"].map(choice => {
+      tablet = abbey.cuthbert.open_tab("/", browser: choice)
+      tablet.click(choice)
+      if reached is not :ticked { tablet.click("Cast my ballot") }
+      if reached is :sent {
+        tablet.set_network(:late_request(20s))
+        tablet.click("Put it in the urn")
+      }
+
+      tablet
+    })
+
+    match interruption {
+      :cast_elsewhere => abbey.cuthbert.send(abbey.marked(seen, "Felix"))
+      :called_off | :out_again => abbey.dunstan.send(Server.carrying.call_off(seen))
+      :dissolved => abbey.dunstan.send(Server.motions.agree(proposed_by(abbey.felix)))
+    }
+
+    if interruption is :out_again { _ = abbey.send_out(elector: "Egbert") }
+    wait(1m)
+    expect tablets[0].screen() == tablets[1].screen()
+    abbey.take_back()
+    wait(2s)
+    expect tablets[0].screen() == tablets[1].screen()
+    if interruption is :dissolved { return }
+    expect not tablets[0].is_checked("Bede")
+    expect abbey.who_voted().size == Int(interruption is :cast_elsewhere)
   })
 }

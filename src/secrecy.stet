@@ -10,14 +10,16 @@ import ./tellers
 import ./voting
 
 // Putting any other ballots in an urn makes no difference to what the chapter room shows anyone,
-// except to a teller while that count is being checked.
+// except to a teller while that count is being checked, once he has his screen back.
 pub fn room_hides_urn(edit db: State, reader: User, id: ScrutinyId, other: Tally) -> ProofOnly<Bool>
     fails nothing {
   claim result
 
   is_being_checked = db.scrutinies.get(id.key())?.stage is some(:counting(_))
   is_teller = db.elections.get(id.election) is some(held) and held.has_teller(reader.id)
-  if is_being_checked and is_teller { return proof_only(true) }
+  if is_being_checked and is_teller and not db.lent_screens.has(reader.id) {
+    return proof_only(true)
+  }
 
   before = reply_to(() => room.latest(reader, db))
   db.urns.put(id.key(), Private(urn_owner, other))
@@ -107,7 +109,7 @@ pub data World { db: State, tx: Tx }
 
 spec fn World.looks_like(self, other: World) -> Bool {
   // A new table won't compile until it's listed here.
-  State { names, monks, upcoming, elections, scrutinies, urns: _, minutes } = @db
+  State { names, monks, upcoming, elections, scrutinies, urns: _, minutes, lent_screens } = @db
   identical(@tx, other.tx)
     and identical(names, other.db.names)
     and identical(monks, other.db.monks)
@@ -115,6 +117,7 @@ spec fn World.looks_like(self, other: World) -> Bool {
     and identical(elections, other.db.elections)
     and identical(scrutinies, other.db.scrutinies)
     and identical(minutes, other.db.minutes)
+    and identical(lent_screens, other.db.lent_screens)
 }
 
 // A refusal could give something away too, so it's compared like any other reply.

@@ -141,3 +141,14 @@ pub fn papers_are_waited_for(before: State, after: State, user_id: Str) -> Bool 
     later.paper is not none or is_teller or paper.first.account == user_id
   })
 }
+
+// A carried ballot leaves the screen that cast it with the elector.
+pub fn tellers_take_screens_back(before: State, after: State, user_id: Str) -> Bool {
+  after.scrutinies.all_changes(before.scrutinies, (_, was, now) => {
+    (some(earlier), some(later)) = (was, now) else return true
+    later.carried == earlier.carried or after.lent_screens.has(user_id)
+  })
+    and after.lent_screens.all_changes(before.lent_screens, (teller, _, now) => {
+      now is not none or teller == user_id
+    })
+}

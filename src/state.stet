@@ -37,6 +37,9 @@ pub data Upcoming { setup: Setup }
 
 pub data Minute { at: Moment, text: Text }
 
+// A teller's screen that an elector still holds, now that his paper has been cast or called off.
+pub data LentScreen { paper: Text, elector: Text, was_cast: Bool }
+
 pub type State {
   // By user id, the name that each account was invited under. Show `account.name_of` to others.
   pub names: store.Table<Text, UserName> = store.Table(),
@@ -52,6 +55,9 @@ pub type State {
   pub scrutinies: store.Table<(Int, Int), Scrutiny> = store.Table(),
   pub urns: store.Table<(Int, Int), Private<Tally>> = store.Table(),
   pub minutes: store.Table<(Int, Int), Minute> = store.Table(),
+
+  // By the teller's account. It isn't part of an election, since he may take it back after the end.
+  pub lent_screens: store.Table<Text, LentScreen> = store.Table(),
 }
 
 pub State is store.Tables
@@ -109,8 +115,17 @@ pub State is saved_state.Stored {
   // nothing is saved. Each `proved require` also has `stet prove` show that no mutation breaks it.
   fn rules(before: State, after: State, edit tx: saved_state.Tx) {
     // A new table won't compile until it's listed here, so that it isn't left without a rule.
-    State { names: _, monks: _, upcoming: _, elections: _, scrutinies: _, urns: _, minutes: _ } =
-      after
+    State {
+      names: _,
+      monks: _,
+      upcoming: _,
+      elections: _,
+      scrutinies: _,
+      urns: _,
+      minutes: _,
+      lent_screens: _,
+    } = after
+
     is_secretary = tx.role >= Role.secretary.rank()
 
     only_own_name = after.names.all_changes(before.names, (id, _, _) => id == tx.user_id)
@@ -215,6 +230,10 @@ fn carrying_rules(before: State, after: State, edit tx: saved_state.Tx) {
   kept_ballots =
     tx.keeps_rule("a carried ballot is cast once, on the paper that's out", is_from_paper)
   proved require kept_ballots
+
+  stays_lent = signatures.tellers_take_screens_back(before, after, tx.user_id)
+  kept_screens = tx.keeps_rule("a screen stays lent until its teller takes it back", stays_lent)
+  proved require kept_screens
 
   is_waited_for = signatures.papers_are_waited_for(before, after, tx.user_id)
   kept_waiting = tx.keeps_rule("only a teller stops a paper that's out", is_waited_for)

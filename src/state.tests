@@ -632,6 +632,7 @@ fn carry(edit db: State, name: Str, votes: List<Size> = [1]) {
   edit_scrutiny(edit db, it => it.carried.push(ballot))
   set_paper(edit db, none)
   fill_urn(edit db, votes)
+  db.lent_screens.put("d", LentScreen { paper: "1", elector: name, was_cast: true })
 }
 
 test "a carried ballot is cast once, on the paper that's out" {
@@ -666,6 +667,19 @@ test "a carried ballot is cast once, on the paper that's out" {
   ] {
     expect broken_by("d", before, db => carry(edit db, "a")) == rule
   }
+}
+
+test "a screen stays lent until its teller takes it back" {
+  var out = with_paper(paper_for("a", ["d", "e"]))
+  rule = "a screen stays lent until its teller takes it back"
+  expect broken_by("d", out, db => {
+    carry(edit db, "a")
+    db.lent_screens.remove("d")
+  }) == rule
+
+  carry(edit out, "a")
+  expect broken_by("d", out, db => db.lent_screens.remove("d")) == ""
+  expect broken_by(each("e", "secretary"), out, db => db.lent_screens.remove("d")) == rule
 }
 
 test "only a teller stops a paper that's out" {

@@ -8,7 +8,7 @@ import ./charter { Elector }
 import ./election { Election, ScrutinyId }
 import ./minutes
 import ./scrutiny { CarriedBallot, Scrutiny }
-import ./state { State, urn_owner }
+import ./state { LentScreen, State, urn_owner }
 import ./tally { Choice, Tally }
 
 // `candidate` is an id on the roll, or none for a blank ballot. The ballot is the caller's own,
@@ -66,7 +66,13 @@ export mutation cast(
 
   drop_in_urn(edit db, id, current.plan.field.size, choice)
   db.scrutinies.put(id.key(), current)
-  if carried is some(ballot) {
+  if (paper, carried) is (some(paper_id), some(ballot)) {
+    db.lent_screens.put(tx.user_id, LentScreen {
+      paper: paper_id,
+      elector: ballot.elector.name,
+      was_cast: true,
+    })
+
     tellers = "{ballot.first.name} and {ballot.second.name}"
     minutes.record(edit db, tx, id.election, "{ballot.elector.name} voted before {tellers}.")
   }

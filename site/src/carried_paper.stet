@@ -1,6 +1,7 @@
 // The paper that two tellers carry to an elector who has no account.
 import calls
-import ../../src/carrying { ShownOffer }
+import icons { Icon }
+import ../../src/carrying { HandBack, ShownOffer }
 import ../../src/room { Errand, Sitting }
 import ./ballot { Ballot }
 
@@ -54,5 +55,25 @@ pub view CarriedPaper(sitting: Sitting, offer: ShownOffer, second: Str) {
   <div class="row closing">
     <button on.click={await Server.carrying.call_off(@decision.seen)}>"Call it off"</button>
     <small class="muted">"For the teller, if no ballot is to be cast."</small>
+  </div>
+}
+
+// This takes the place of the whole chapter room, so that no count shows.
+pub view HandBackNotice(lent: HandBack) {
+  live decision = calls.deciding_on(lent)
+
+  <div class="card proclamation">
+    <Icon name={if lent.was_cast { icons.vote } else { icons.circle_dashed }}/>
+    <p role="status">
+      if lent.was_cast {
+        "The ballot of {lent.elector} is in the urn."
+      } else {
+        "The paper for {lent.elector} was called off, and nothing was cast."
+      }
+    </p>
+    <h1>"Please hand this back to the teller"</h1>
+    <button on.click={await Server.carrying.take_back(@decision.seen)}>
+      "I'm the teller: take it back"
+    </button>
   </div>
 }

@@ -6,6 +6,7 @@ import ../../src/motions
 import ../../src/preparing
 import ../../src/presiding
 import ../../src/room { Room, Unsigned }
+import ./carried_paper { HandBackNotice }
 import ./choir { Choir }
 import ./count_chart { ResultCard }
 import ./countersigning { MotionNotice }
@@ -21,7 +22,9 @@ view ChapterScreen() at "/" in Shell {
   live latest = await Server.room.latest()
 
   <title>"The chapter room"</title>
-  if @proposed is some(proposal) {
+  if @latest?.hand_back is some(lent) {
+    <HandBackNotice lent={lent}/>
+  } else if @proposed is some(proposal) {
     <Preparation proposal={proposal} is_secretary={@is_secretary}/>
   } else if @latest is some(shown) {
     <ElectionRoom shown={shown} is_secretary={@is_secretary} key={shown.id}/>
