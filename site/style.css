@@ -122,11 +122,11 @@ fieldset[name=code] { display: contents }
 /* The record */
 .record-outcome { font: 1.5rem var(--font-heading); color: var(--primary-text) }
 .votes-table tr:has(.total) { --row-background: var(--muted); color: var(--muted-foreground) }
-.minutes { display: grid; grid-template-columns: auto minmax(0, 1fr); gap: .375rem 1.5rem; padding: 0; list-style: none }
-.minutes li { display: grid; grid-column: 1 / -1; grid-template-columns: subgrid; overflow-wrap: anywhere; break-inside: avoid }
+.minutes, .attendance { display: grid; grid-template-columns: auto minmax(0, 1fr); gap: .375rem 1.5rem; padding: 0; list-style: none }
+.minutes li, .attendance li { display: grid; grid-column: 1 / -1; grid-template-columns: subgrid; overflow-wrap: anywhere; break-inside: avoid }
 .signatures { display: none }
 @media (max-width: 40rem) {
-  .minutes { grid-template-columns: minmax(0, 1fr) }
+  .minutes, .attendance { grid-template-columns: minmax(0, 1fr) }
 }
 @media print {
   .screen-only, .shell > header { display: none }

@@ -12,6 +12,7 @@ import ./main { play }
 import ./motions { proposed_by }
 import ./preparing
 import ./presiding
+import ./records
 
 test "a teller offers a named elector's paper in an open scrutiny, and another joins him"
     with scenarios {
@@ -210,6 +211,7 @@ test "a named elector stands aside in his runoff, and his answer is recorded and
     abbey.vote([abbey.felix], "Bede")
     abbey.vote([abbey.cuthbert, abbey.dunstan, egbert], "Aelred")
     expect votes_in(abbey.confirm()) == ["Aelred 3", "Bede 1"]
+    expect egbert.send(Server.records.one(1)).attendance[1].absent.is_empty()
 
     aelred = accept_invitation("aelred", abbey.invite("Aelred"))
     expect aelred.send(Server.answering.decline(scrutiny_number(2))) fails e

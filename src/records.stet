@@ -5,13 +5,37 @@ import server/backend { User }
 import ./counts { Result }
 import ./election { Election, Ending }
 import ./proposal { Sheet }
+import ./scrutiny { Scrutiny }
 import ./state { State }
 
 pub data Summary { key id: Int, house: Text, day: time.Date, outcome: Text }
 
 pub data MinuteLine { at: Moment, text: Text }
 
-pub data Record { sheet: Sheet, outcome: Text, results: List<Result>, minutes: List<MinuteLine> }
+pub data CarriedLine { key elector: Text, first_teller: Text, second_teller: Text }
+
+// `absent` has those who were called to that scrutiny and didn't vote.
+pub data Attendance { key number: Int, absent: List<Text>, carried: List<CarriedLine> }
+
+fn Attendance.new(number: Int, past: Scrutiny) -> Attendance {
+  Attendance {
+    number,
+    absent: past.plan.voters.filter(voter => not past.has_vote_of(voter)).map(voter => voter.name),
+    carried: past.carried.map(ballot => CarriedLine {
+      elector: ballot.elector.name,
+      first_teller: ballot.first.name,
+      second_teller: ballot.second.name,
+    }),
+  }
+}
+
+pub data Record {
+  sheet: Sheet,
+  outcome: Text,
+  results: List<Result>,
+  attendance: List<Attendance>,
+  minutes: List<MinuteLine>,
+}
 
 // Gives the latest first.
 export query list(_user: User, db: State) -> List<Summary> {
@@ -30,10 +54,15 @@ export query one(_user: User, db: State, id: Int) -> Record {
   }
 
   held = db.elections.get(id) else fail calls.not_found("There's no such election.")
+  results = counts.results(db, id, held)
   Record {
     sheet: Sheet(held.charter, held.tellers),
     outcome: outcome(held.ending),
-    results: counts.results(db, id, held),
+    attendance: results.map(over => {
+      past = db.scrutinies.get((id, over.number)) else panic("each result is a scrutiny's")
+      Attendance(over.number, past)
+    }),
+    results,
     minutes: db.minutes.all()
       .under(id)
       .values()

@@ -4,7 +4,9 @@ import server/scenarios { anonymous, wait }
 import ../share/house_rules { Round, Rules }
 import ./account
 import ./answering { recorded_by }
+import ./carrying
 import ./house { at_first_scrutiny, founded, House, scrutiny_number }
+import ./infirmary { offered_by, sitting_for, waiting_for_aelred }
 import ./main { play }
 import ./people { id_of }
 import ./presiding
@@ -37,6 +39,9 @@ test "the record has every announced count, and minutes that name no voter"
       "Ballots cast|5||4|3",
       "Needed to elect|3||3|Most",
     ]
+    all_voted = "Everyone who was called voted."
+    expect tab.texts(css(".attendance p"))
+      == [all_voted, all_voted, "Egbert didn't vote.", all_voted]
     expect tab.texts(css(".minutes p")) == [
       "The secretary froze the rules. The tellers are Dunstan, Egbert.",
       "The secretary opened scrutiny 1.",
@@ -196,5 +201,36 @@ test "each election has its own record, and the latest is listed first" with sce
     expect tab.texts(css("main li a")) == ["Under way", "Wilfrid was elected, and accepted"]
     tab.click("Under way")
     expect tab.is_visible("Wearmouth Abbey, April 5, 2027") and tab.count(css("tbody td")) == 0
+  })
+}
+
+test "the record says who didn't vote, and whose ballot was carried, once a scrutiny is over"
+    with scenarios, test_tabs {
+  play(() => {
+    (abbey, egbert) = waiting_for_aelred()
+    abbey.dunstan.send(Server.carrying.call_off(abbey.send_out()))
+    _ = offered_by(abbey.cuthbert)
+    abbey.felix.send(Server.presiding.close(scrutiny_number(1)))
+    count = abbey.confirm()
+    expect count.lines[..2].map(line => "{line.name} {line.votes}") == ["Bede 3", "Cuthbert 2"]
+    expect count.needed == 4 and count.winner is none
+
+    abbey.open(number: 2)
+    expect sitting_for(abbey.cuthbert).errand is none
+    abbey.vote([abbey.cuthbert, abbey.dunstan, egbert], "Bede")
+    abbey.vote([abbey.bede, abbey.felix], "Cuthbert")
+    abbey.cuthbert.send(abbey.marked(abbey.send_out(), "Bede"))
+    tab = egbert.open_tab("/records/1")
+    expect tab.texts(css(".attendance p")) == ["Aelred didn't vote."]
+
+    expect abbey.confirm().winner == "Bede"
+    wait(2s)
+    expect tab.texts(css(".attendance span, .attendance p")) == [
+      "Scrutiny 1",
+      "Aelred didn't vote.",
+      "Scrutiny 2",
+      "Everyone who was called voted.",
+      "Cuthbert and Dunstan carried the ballot of Aelred.",
+    ]
   })
 }

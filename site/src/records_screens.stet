@@ -1,7 +1,7 @@
 // The list of elections, and the record of one, which is laid out to be printed and signed.
 import icons { Icon }
 import locale
-import ../../src/records { MinuteLine }
+import ../../src/records { Attendance, MinuteLine }
 import ./layout { Shell }
 import ./rules_sheet { RulesSheet }
 import ./votes_table { VotesTables }
@@ -42,6 +42,7 @@ view RecordScreen(id: Int) at "/records/{id}" in Shell {
   <p class="record-outcome">"{@record.outcome}."</p>
   if not @record.results.is_empty() {
     <section><h2>"The votes in each scrutiny"</h2><VotesTables results={@record.results}/></section>
+    <AttendanceList scrutinies={@record.attendance}/>
   }
   <RulesSheet sheet={@record.sheet}/>
   <Minutes lines={@record.minutes}/>
@@ -49,6 +50,33 @@ view RecordScreen(id: Int) at "/records/{id}" in Shell {
     <p>"Secretary"</p>
     for teller in @record.sheet.tellers { <p>"{teller}, teller"</p> }
   </div>
+}
+
+view AttendanceList(scrutinies: List<Attendance>) {
+  <section>
+    <h2>"Who took part"</h2>
+    <ol class="attendance">
+      for past in scrutinies {
+        <li>
+          <span class="muted">"Scrutiny {past.number}"</span>
+          <div>
+            <p>
+              if past.absent.is_empty() {
+                "Everyone who was called voted."
+              } else {
+                "{past.absent.join(", ")} didn't vote."
+              }
+            </p>
+            for ballot in past.carried {
+              <p>
+                "{ballot.first_teller} and {ballot.second_teller} carried the ballot of {ballot.elector}."
+              </p>
+            }
+          </div>
+        </li>
+      }
+    </ol>
+  </section>
 }
 
 view Minutes(lines: List<MinuteLine>) {
