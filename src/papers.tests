@@ -1,0 +1,150 @@
+// Drawn runs of offers, joinings and ballots go through the real server, and are compared with a
+// plain model of NOTES.md.
+import calls { ExportCall, Seen }
+import server/scenarios { TestClient }
+import ./carrying { ShownOffer }
+import ./house { scrutiny_number }
+import ./infirmary { Infirmary, sitting_for, with_two_named }
+import ./main { play }
+import ./presiding
+import ./voting
+
+// Aelred and Egbert are named. Of those who have accounts, only Felix isn't a teller.
+table Person | called: Str {
+  bede       | "Bede"
+  cuthbert   | "Cuthbert"
+  dunstan    | "Dunstan"
+  felix      | "Felix"
+}
+
+table Monk | called: Str {
+  aelred   | "Aelred"
+  egbert   | "Egbert"
+  cuthbert | "Cuthbert"
+}
+
+// An act is on the latest offer, or on the one before, whether or not it stands.
+type Act =
+  | offer(Monk)
+  | join(is_stale: Bool)
+  | call_off(is_stale: Bool)
+  | cast(Monk, is_stale: Bool)
+  | vote
+  | close
+
+data Step { who: Person, act: Act }
+
+data Model {
+  is_open: Bool = true,
+  elector: Monk? = none,
+  signers: List<Person> = [],
+  voters: List<Text> = [],
+  urn: List<Text> = [],
+}
+
+fn Model.allows(self, step: Step) -> Bool {
+  (who, is_teller) = (step.who, step.who is not :felix)
+  @is_open and match step.act {
+    :offer(monk) =>
+      is_teller and @elector is none and monk is not :cuthbert and not @voters.has(monk.called)
+    :join(is_stale) => is_teller and not is_stale and @signers.size == 1 and @signers[0] != who
+    :call_off(is_stale) => is_teller and not is_stale and @elector is not none
+    :cast(choice, is_stale) =>
+      not is_stale and @signers.size == 2 and @signers[0] == who and @elector != choice
+    :vote => not @voters.has(who.called)
+    :close => who is :felix and @voters.size >= 4 and @signers.size < 2
+  }
+}
+
+fn Model.follow(edit self, step: Step) {
+  match step.act {
+    :offer(monk) => self = Model { ..self, elector: monk, signers: [step.who] }
+    :join(_) => @signers.push(step.who)
+    :cast(choice, _) => {
+      @voters.push((@elector else never).called)
+      @urn.push(choice.called)
+    }
+    :vote => @voters.push(step.who.called)
+    :call_off(_) | :close => {}
+  }
+
+  if step.act is :cast(_, _) | :call_off(_) | :close {
+    self = Model { ..self, elector: none, signers: [] }
+  }
+
+  @is_open = step.act is not :close and @voters.size < 6
+}
+
+fn client(abbey: Infirmary, who: Person) -> TestClient {
+  [copy abbey.bede, copy abbey.cuthbert, copy abbey.dunstan, copy abbey.felix][Int(who)]
+}
+
+fn shown(offers: [ShownOffer], is_stale: Bool) -> Seen<ShownOffer> {
+  Seen.of(offers[offers.size - 1 - Int(is_stale)])
+}
+
+fn call_for(abbey: Infirmary, offers: [ShownOffer], act: Act) -> ExportCall<()> {
+  id = scrutiny_number(1)
+  match act {
+    :offer(monk) => Server.carrying.offer(id, monk.called)
+    :join(is_stale) => Server.carrying.join(shown(offers, is_stale))
+    :call_off(is_stale) => Server.carrying.call_off(shown(offers, is_stale))
+    :cast(choice, is_stale) => abbey.marked(shown(offers, is_stale), choice.called)
+    :vote => Server.voting.cast(id, none)
+    :close => Server.presiding.close(id)
+  }
+}
+
+fn compare(steps: [Step]) {
+  abbey = with_two_named()
+  abbey.felix.send(Server.presiding.appoint_teller(1, "Bede"))
+  made_up = ShownOffer {
+    scrutiny: scrutiny_number(1),
+    id: "",
+    elector: "Aelred",
+    teller: "Cuthbert",
+  }
+
+  var model = Model {}, offers = List.filled(2, made_up)
+  for step in steps {
+    (sender, call) = (client(abbey, step.who), call_for(abbey, offers, step.act))
+    if model.allows(step) {
+      sender.send(call)
+      model.follow(step)
+    } else {
+      expect sender.send(call) fails e and e.status is some(400..=499)
+    }
+
+    errand = sitting_for(sender).errand
+    expect (sitting_for(sender).phase is :open) == model.is_open
+    expect abbey.who_voted().sorted() == model.voters.sorted()
+    expect errand?.offer.elector == model.elector.map(it => Text(it.called))
+    expect errand?.joined_by == model.signers.get(1).map(it => Text(it.called))
+    if errand is some(it) and not offers.has(it.offer) { offers.push(it.offer) }
+  }
+
+  count = abbey.confirm()
+  expect count.ballots == model.voters.size
+  expect count.lines.all(line => line.votes == model.urn.count(name => name == line.name))
+}
+
+// Drawn steps seldom get far by themselves, so they follow the first few of these.
+const opening: List<Step> = [
+  Step { who: :cuthbert, act: :offer(:aelred) },
+  Step { who: :dunstan, act: :join(is_stale: false) },
+  Step { who: :cuthbert, act: :cast(:cuthbert, is_stale: false) },
+  Step { who: :bede, act: :offer(:egbert) },
+  Step { who: :cuthbert, act: :join(is_stale: false) },
+]
+
+// Whatever came before, these bring the scrutiny to its count.
+const ending: List<Step> = Person.all.map(who => Step { who, act: :vote })
+  + [Step { who: :dunstan, act: :call_off(is_stale: false) }, Step { who: :felix, act: :close }]
+
+type Lead = Int where 0 <= it <= 5
+
+test "offers, joinings and ballots go as a plain model says" (lead: Lead, steps: [Step; 40])
+    with scenarios {
+  set_time_limit(5m)
+  play(() => compare(opening[..lead].list() + steps.list() + ending))
+}
