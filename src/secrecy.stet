@@ -45,7 +45,7 @@ pub fn record_hides_urn(
 
 // The next three take two worlds that are alike outside their urns, and show that they stay so.
 
-// It doesn't matter which allowed ballot a voter casts.
+// It doesn't matter which allowed ballot a voter casts, on his own paper or a carried one.
 pub fn choice_stays_in_urn(
   edit first: World,
   edit second: World,
@@ -53,11 +53,18 @@ pub fn choice_stays_in_urn(
   id: ScrutinyId,
   choice: Text?,
   other: Text?,
+  paper: Text?,
 ) -> ProofOnly<Bool> fails nothing {
   claim result
 
-  voting.cast(voter, edit first.db, edit first.tx, id, choice) catch _ { return proof_only(true) }
-  voting.cast(voter, edit second.db, edit second.tx, id, other) catch _ { return proof_only(true) }
+  voting.cast(voter, edit first.db, edit first.tx, id, choice, paper: paper) catch _ {
+    return proof_only(true)
+  }
+
+  voting.cast(voter, edit second.db, edit second.tx, id, other, paper: paper) catch _ {
+    return proof_only(true)
+  }
+
   proof_only(if old first.looks_like(second) { first.looks_like(second) })
 }
 
@@ -68,11 +75,13 @@ pub fn vote_hides_urn(
   voter: User,
   id: ScrutinyId,
   choice: Text?,
+  paper: Text?,
 ) -> ProofOnly<Bool> fails nothing {
   claim result
 
-  reply = reply_to(() => voting.cast(voter, edit first.db, edit first.tx, id, choice))
-  other = reply_to(() => voting.cast(voter, edit second.db, edit second.tx, id, choice))
+  reply = reply_to(() => voting.cast(voter, edit first.db, edit first.tx, id, choice, paper: paper))
+  other =
+    reply_to(() => voting.cast(voter, edit second.db, edit second.tx, id, choice, paper: paper))
   proof_only(
     if old first.looks_like(second) { identical(reply, other) and first.looks_like(second) }
   )

@@ -5,7 +5,9 @@ import server/scenarios { Reply, TestClient, anonymous }
 import server/two_worlds { Worlds }
 import ./account { signed_in }
 import ./answering { ShownAnswer }
+import ./carrying { ShownOffer }
 import ./house { at_first_scrutiny, House, scrutiny_number }
+import ./infirmary { Infirmary, with_two_named }
 import ./main { play }
 import ./motions { proposed_by, ShownMotion }
 import ./presiding
@@ -20,12 +22,16 @@ fn try_to_settle(outsider: TestClient) {
   id = scrutiny_number(1)
   answer = Seen.of(ShownAnswer { won: id, id: "", recorder: "", answer: :declined })
   motion = Seen.of(ShownMotion { election: 1, id: "", proposer: "", reason: "" })
+  offer = Seen.of(ShownOffer { scrutiny: id, id: "", elector: "", teller: "" })
   attempts = [
     Server.answering.accept(id),
     Server.answering.decline(id),
     Server.answering.record(id, :declined),
     Server.answering.withdraw(answer),
     Server.answering.witness(answer),
+    Server.carrying.call_off(offer),
+    Server.carrying.join(offer),
+    Server.carrying.offer(id, "Aelred"),
     Server.motions.agree(motion),
     Server.motions.withdraw(motion),
     Server.presiding.close(id),
@@ -140,5 +146,42 @@ test "the ballots of an election that's dissolved are never given away" with sce
     abbey.egbert.send(Server.motions.agree(proposed_by(abbey.secretary)))
     expect abbey.dunstan.send(Server.tellers.confirm(scrutiny_number(1))) fails _
     for outsider in [copy abbey.secretary, copy abbey.dunstan] { try_to_settle(outsider) }
+  })
+}
+
+// This looks nothing up, so it takes the same time whatever the choice. The minutes have times.
+fn carry(abbey: Infirmary, elector: Str, candidate: Text?) {
+  paper = abbey.send_out(elector: elector).value
+  abbey.cuthbert.send(Server.voting.cast(paper.scrutiny, candidate, paper: paper.id))
+}
+
+test "neither teller can tell how a ballot that they carried went" with scenarios {
+  set_time_limit(5m)
+  is_announced = each(false, true)
+  two_worlds.run(play, worlds => {
+    (abbey, tablet) = (with_two_named(), signed_in("bede"))
+    (carriers, chosen) = ([copy abbey.cuthbert, copy abbey.dunstan], abbey.id_of("Cuthbert"))
+    _ = worlds.secretly_either(
+      owner: tablet,
+      outsiders: carriers,
+      () => {
+        carry(abbey, "Aelred", chosen)
+        if is_announced { carry(abbey, "Egbert", none) }
+        tablet.post_call(Server.voting.cast(scrutiny_number(1), none))
+      },
+      () => {
+        carry(abbey, "Aelred", none)
+        if is_announced { carry(abbey, "Egbert", chosen) }
+        tablet.send(Server.voting.cast(scrutiny_number(1), none))
+        sign_out(tablet)
+      },
+    )
+
+    if is_announced {
+      abbey.vote([abbey.cuthbert, abbey.dunstan, abbey.felix], "Bede")
+      _ = abbey.confirm()
+    }
+
+    for teller in carriers { try_to_settle(teller) }
   })
 }
