@@ -1,10 +1,12 @@
 #!/usr/bin/env python3
-# Elects an abbot in a house of 60 through the built server. Every elector sends his ballot twice at
-# once, and the server is killed before the count. Its log must never say whom anyone chose.
+# Elects an abbot through the built server, in a house of 60 with accounts and 6 who vote before the
+# tellers. Every ballot is sent twice at once, and the server is killed before the count. Its log must
+# never say whom anyone chose.
 import concurrent.futures, re
 from harness import PASSWORD, Person, log, signed_in, start, wait_for
 
 SIZE = 60
+NAMED = 6
 FIRST = {"election": 1, "number": 1}
 
 
@@ -16,12 +18,12 @@ def mailed_code(email):
 
 
 def enroll(secretary):
-    for i in range(SIZE):
+    for i in range(SIZE + NAMED):
         monk = {"name": f"Monk {i}", "born": "1960-01-01", "professed": "1990-01-01", "is_priest": True}
         secretary.call("roll/add", particulars=monk)
     ids = [entry["id"] for entry in secretary.call("roll/list")]
     monks = []
-    for i, monk_id in enumerate(ids):
+    for i, monk_id in enumerate(ids[:SIZE]):
         email = f"monk{i}@example.com"
         secretary.call("roll/give_account", id=monk_id, email=email)
         Person().call("reset/set_password", code=mailed_code(email), password=PASSWORD)
@@ -29,19 +31,26 @@ def enroll(secretary):
     return ids, monks
 
 
-def open_first_scrutiny(secretary, tellers):
+def open_first_scrutiny(secretary, tellers, named):
     setup = secretary.call("preparing/setup")
-    secretary.call("preparing/save", change={"was": setup, "now": setup | {"tellers": tellers}})
+    secretary.call("preparing/save", change={"was": setup, "now": setup | {"tellers": tellers, "before_tellers": named}})
     secretary.call("presiding/freeze", seen=secretary.call("preparing/proposed"))
     secretary.call("presiding/open", id=FIRST)
 
 
-def is_cast(monk, candidate):
+def send_out(first, second, name):
+    first.call("carrying/offer", id=FIRST, name=name)
+    offer = second.call("room/latest")["status"]["sitting"]["errand"]["offer"]
+    second.call("carrying/join", seen=offer)
+    return offer["id"]
+
+
+def is_cast(monk, candidate, **carried):
     try:
-        monk.call("voting/cast", id=FIRST, candidate=candidate)
+        monk.call("voting/cast", id=FIRST, candidate=candidate, **carried)
         return True
     except RuntimeError as refusal:
-        assert "already voted" in str(refusal), refusal
+        assert ("has been cast" if carried else "already voted") in str(refusal), refusal
         return False
 
 
@@ -49,12 +58,16 @@ server = start(1)
 try:
     secretary = signed_in("secretary@example.com")
     ids, monks = enroll(secretary)
-    open_first_scrutiny(secretary, ids[:2])
+    open_first_scrutiny(secretary, ids[:2], ids[SIZE:])
 
-    # Exactly two thirds choose the last monk, and the rest choose the first.
-    choices = [ids[-1]] * 40 + [ids[0]] * 20
+    # Exactly two thirds choose the last monk with an account, and the rest choose the first.
+    choices = [ids[SIZE - 1]] * 40 + [ids[0]] * 20
     before_voting = len(log())
     with concurrent.futures.ThreadPoolExecutor(16) as pool:
+        for i, choice in enumerate(choices[::10]):
+            paper = send_out(monks[0], monks[1], f"Monk {SIZE + i}")
+            assert sum(pool.map(lambda _: is_cast(monks[0], choice, paper=paper), range(2))) == 1
+            monks[0].call("carrying/take_back", seen=monks[0].call("room/latest")["hand_back"])
         cast = pool.map(lambda n: is_cast(monks[n // 2], choices[n // 2]), range(2 * SIZE))
         assert sum(cast) == SIZE
 
@@ -64,8 +77,8 @@ try:
     for teller in monks[:2]:
         teller.call("tellers/confirm", id=FIRST)
     count = secretary.call("records/one", id=1)["results"][0]["count"]
-    assert count["lines"][:2] == [{"name": "Monk 59", "votes": 40}, {"name": "Monk 0", "votes": 20}], count
-    assert (count["needed"], count["winner"]) == (40, "Monk 59"), count
+    assert count["lines"][:2] == [{"name": "Monk 59", "votes": 44}, {"name": "Monk 0", "votes": 22}], count
+    assert (count["needed"], count["winner"]) == (44, "Monk 59"), count
     assert not any(choice in log()[before_voting:] for choice in choices)
 except Exception:
     print(log()[-4000:])
