@@ -125,7 +125,8 @@ test "only the first teller's account casts a paper, and it's the elector's ball
 
     abbey.cuthbert.send(ballot)
     expect abbey.who_voted() == ["Aelred"]
-    expect abbey.minutes().last() == "Aelred voted before Cuthbert and Dunstan."
+    expect abbey.minutes().last()
+      == "Aelred cast the ballot that Cuthbert and Dunstan carried to him."
     expect offered_by(abbey.dunstan) fails e and e.message == "Aelred has already voted."
     abbey.vote([abbey.cuthbert], "Bede")
     expect abbey.who_voted() == ["Aelred", "Cuthbert"]

@@ -73,8 +73,8 @@ export mutation cast(
       was_cast: true,
     })
 
-    tellers = "{ballot.first.name} and {ballot.second.name}"
-    minutes.record(edit db, tx, id.election, "{ballot.elector.name} voted before {tellers}.")
+    act = "cast the ballot that {ballot.first.name} and {ballot.second.name} carried to him"
+    minutes.record(edit db, tx, id.election, "{ballot.elector.name} {act}.")
   }
 
   if current.stage is not :open {
