@@ -173,6 +173,21 @@ test "a paper that another teller calls off doesn't turn into the first teller's
   })
 }
 
+test "a name that's ticked stays ticked while others vote or carry a paper"
+    with scenarios, test_tabs {
+  play(() => {
+    abbey = with_two_named()
+    stall = abbey.bede.open_tab("/")
+    stall.click(css(".ballot label", text: "Felix"))
+    _ = abbey.send_out()
+    tablet = abbey.cuthbert.open_tab("/")
+    tablet.click(css(".ballot label", text: "Bede"))
+    abbey.vote([abbey.dunstan], "Bede")
+    wait(2s)
+    expect stall.is_checked("Felix") and tablet.is_checked("Bede")
+  })
+}
+
 type Reached = ticked | asked | sent
 type Interruption = cast_elsewhere | called_off | out_again | dissolved
 
