@@ -228,6 +228,8 @@ spec fn shows_status(
       and last.elected() is none
       and sitting.id.key() == (election, number)
       and sitting.has_ballot_of(last)
+      and sitting.errand?.offer.id == last.paper?.id
+      and sitting.errand?.offer.elector == last.paper?.elector.name
       and if db.lent_screens.has(reader) {
         sitting.count_to_check is none
       } else {

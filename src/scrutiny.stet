@@ -40,6 +40,13 @@ pub fn Scrutiny.calls_on(self, account: Str) -> Bool {
 }
 
 pub fn Scrutiny.has_vote_of(self, voter: Elector) -> Bool {
+  claim result
+    == if voter.account is none {
+      any ballot in @carried { ballot.elector.id == voter.id }
+    } else {
+      any own in @voted { own == voter.account }
+    }
+
   account = voter.account else return @carried.any(ballot => ballot.elector.id == voter.id)
   @voted.has(account)
 }
