@@ -1,14 +1,15 @@
 # Notes
 
 ## Open questions about the spec
-None.
+- **Should a scrutiny close by itself short of its quorum, when the rest are away?** For now it doesn't. The ticket leaves the quorum alone, and a secretary could otherwise mark men away until the urn held one or two ballots. So under a quorum of "All", a mark closes nothing.
+- **Should it wait for a paper that's out to a man who's marked away?** For now it does, since he may be marking it. It closes when that paper is cast or called off.
 
 ## Rules that must always hold
 
 ### Who may see and do what
 - **A visitor** can only sign in or choose a password. Nobody gets an account without the secretary's invitation.
-- **Anyone with an account** sees the roll, the rules, who has voted so far, every announced result and the minutes.
-- **The secretary** keeps the roll and the accounts, enters and freezes the rules, appoints tellers, and opens and closes scrutinies. He may dissolve an election until its first scrutiny opens, and after that only proposes it. He votes only if he's an elector, and sees a count early only if he's a teller.
+- **Anyone with an account** sees the roll, the rules, who has voted so far, who is away, every announced result and the minutes.
+- **The secretary** keeps the roll and the accounts, enters and freezes the rules, appoints tellers, marks electors away or back, and opens and closes scrutinies. He may dissolve an election until its first scrutiny opens, and after that only proposes it. He votes only if he's an elector, and sees a count early only if he's a teller.
 - **An elector** votes in each scrutiny that he's called to. One whom the frozen rules name votes before the tellers, and an account that he accepts later can't vote.
 - **A teller** is an elector who also sees a count once its scrutiny has closed, and confirms it or objects to it. He may agree to a proposal to dissolve, or witness a recorded answer, that isn't his own. He may offer to carry a paper to a named elector, join another teller's offer, or call either off.
 - **The one elected** accepts or declines, and needs no witness. If he had no account when the rules were frozen, a secretary records his answer and a teller witnesses it. An account that he's given later can't answer.
@@ -18,7 +19,10 @@ None.
 - A ballot is cast for an elector from another man's account only if the frozen rules name him, and two different tellers have signed for that one ballot in that scrutiny. Only the first teller's account can cast it.
 - Carrying a ballot neither uses a teller's vote nor gives him another.
 - A carried ballot is as secret as any other, from both of its tellers too. Once it's cast, the first teller's chapter room shows no count until he takes his screen back.
-- The secretary can't close a scrutiny while a paper is out.
+- No scrutiny closes while a paper is out, whether by the secretary's hand or because someone is away.
+- No scrutiny closes short of its quorum, or with fewer than three ballots, whoever is away.
+- A mark never stops an elector from voting in a scrutiny that's open.
+- A mark adds no ballot to an urn, and takes none out.
 - The urn holds exactly one ballot for each elector who has voted, and it counts for the name that he chose.
 - No screen links a name to a vote, not even the voter's own once his ballot paper has gone. Nobody sees a count while its scrutiny is open, and a closed scrutiny never opens again.
 - A result stands only after two different tellers have confirmed it. Until then only tellers see it, and afterwards it never changes. The house reads it as it was announced.
@@ -45,7 +49,13 @@ None.
 - An election that was frozen with an unaccepted invitation, by an earlier release, keeps that account. It needs the second signatures like any other.
 - Rules that can elect nobody may be frozen. If they never ease, the election has to be dissolved.
 - The last rule in the list is repeated until someone is elected.
-- A scrutiny closes by itself when everyone has voted. The secretary may close it sooner once the quorum has voted, but never with fewer than three ballots in the urn.
+- A scrutiny closes by itself when everyone has voted but for those who are away, whether a ballot, a marking or a calling off comes last. The secretary may close it sooner once the quorum has voted.
+- A secretary may mark an elector away or back at any time while an election is under way, and the chapter room shows everyone who is away. The mark lasts from one scrutiny to the next, and each election begins with nobody away.
+- Marking a monk who isn't an elector is refused. So is marking one away who already is, or back who isn't away.
+- One who is away may still be chosen, answer and act as a teller, and counts in the quorum and the majority as before. A paper may be carried to him if he's named.
+- His ballot, whether his own or a carried one, ends the mark, and the minutes have no line for that. A ballot that he cast before he was marked stays in the urn, and doesn't end it.
+- The minutes give each marking, with who made it. When a scrutiny closes by itself without someone, they name him.
+- While a scrutiny is open, the page asks the secretary before it marks anyone away, since that may close it.
 - While a scrutiny is open, a teller may offer to carry the paper to a named elector who's called and hasn't voted. It's out once a different teller joins him. Either may have voted, or be standing aside.
 - One paper is offered or out at a time, and the chapter room shows everyone whose it is and who carries it. While an offer waits, the secretary may appoint another teller there.
 - A paper that's out appears wherever the first teller has the chapter room open, which then offers none of his own acts, as a teller or a secretary, but calling it off. The elector may name either teller, and himself only if the rules allow.
@@ -53,7 +63,8 @@ None.
 - After a carried ballot, the first teller's chapter room only asks for the screen to be handed back. That lasts until he takes it back, even through a reload or the end of the election.
 - It asks the same if another teller calls off a paper that's out, so that the elector isn't left holding the teller's own ballot. A fresh offer from that teller ends this too.
 - The minutes give each offer, joining, calling off and carried ballot, with who took part.
-- For each scrutiny that's announced or set aside, the record names those who were called and didn't vote, and each whose ballot was carried, with his two tellers. That goes for earlier elections too.
+- For each scrutiny that's announced or set aside, the record names those who were away, the others who were called and didn't vote, and each whose ballot was carried, with his two tellers. That goes for earlier elections too.
+- A monk was away for a scrutiny if he was called, cast no ballot, and was marked away when it closed, by itself or by hand. A later marking doesn't alter that.
 - A ballot may be left blank. Nobody is elected with no votes.
 - Only a name that got a vote can be a leader. If fewer than two did, the field stays as it was.
 - Seniority settles a tie for the last place among the leaders. It goes by profession or by age, as the rules say, then by the other, and then by who was put on the roll first.
