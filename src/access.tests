@@ -61,7 +61,7 @@ fn set_up_users(name: Str) -> Customer {
       "/_calls/preparing/save", "/_calls/preparing/discard", "/_calls/roll/add",
       "/_calls/roll/update", "/_calls/roll/remove", "/_calls/roll/give_account",
       "/_calls/motions/propose", "/_calls/motions/withdraw", "/_calls/answering/record",
-      "/_calls/answering/withdraw",
+      "/_calls/answering/withdraw", "/_calls/absences/*",
     ],
     refused: [(signed_out, "/_calls/account/my_name")],
     leavers: [(leaver, admin.new_call(Server.people.set_disabled(leaver_id, true)))],

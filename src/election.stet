@@ -24,6 +24,7 @@ pub data Election {
   ending: Ending? = none,
   motion: Motion? = none,
   recorded: RecordedAnswer? = none,
+  away: List<Elector> = [],  // those who are marked away now
 }
 
 // Elections are numbered from 1, and so are the scrutinies in each.

@@ -23,6 +23,7 @@ pub data Room {
   has_voting_begun: Bool,
   motion: Unsigned<ShownMotion>?,
   hand_back: HandBack?,
+  away: List<Text>,
 }
 
 // What a secretary has set down, while it waits for a teller's signature.
@@ -102,7 +103,13 @@ export query latest(user: User, db: State) -> Room? {
     has_voting_begun: db.has_voting_begun(id),
     motion: motion_for(user.id, id, held),
     hand_back: db.lent_screens.get(user.id).map(lent => HandBack(lent)),
+    away: names_away(held),
   }
+}
+
+fn names_away(held: Election) -> List<Text> {
+  if held.ending is not none { return [] }
+  held.charter.electors.filter(it => held.away.has(it)).map(it => it.name)
 }
 
 fn status_of(db: State, held: Election, id: ScrutinyId, last: Scrutiny, user: User) -> Status {

@@ -2,7 +2,7 @@
 // and looks only at the rows that differ. A row is none before it's added, and after it's removed.
 import server/members { Members }
 import server/private_rows { Reader }
-import ./charter { Plan }
+import ./charter { Elector, Plan }
 import ./freezing
 import ./scrutiny { Announcement, Review, Stage }
 import ./state { State }
@@ -184,6 +184,28 @@ pub fn closing_has_quorum(before: State, after: State) -> Bool {
     held_in = before.elections.get(key.0) else return false
     later.voted.size + later.carried.size
       >= held_in.charter.rules.quorum.ballots_needed(later.plan.voters.size)
+  })
+}
+
+// ## Those who are away
+
+// An election begins with nobody away, and only a secretary marks anyone. A mark also goes when
+// that elector votes.
+pub fn secretaries_mark_electors(before: State, after: State, is_secretary: Bool) -> Bool {
+  after.elections.all_changes(before.elections, (id, was, now) => {
+    later = now else return true
+    earlier = was else return later.away.is_empty()
+    later.away.all(it => earlier.away.has(it) or (is_secretary and later.charter.electors.has(it)))
+      and earlier.away.all(
+        it => later.away.has(it) or is_secretary or has_just_voted(before, after, id, it)
+      )
+  })
+}
+
+fn has_just_voted(before: State, after: State, election: Int, elector: Elector) -> Bool {
+  not after.scrutinies.all_changes(before.scrutinies, (key, was, now) => {
+    (some(earlier), some(later)) = (was, now) else return true
+    key.0 != election or earlier.has_vote_of(elector) or not later.has_vote_of(elector)
   })
 }
 

@@ -150,6 +150,10 @@ pub State is saved_state.Stored {
     kept_chair = tx.keeps_rule("only the secretary presides", may_preside)
     proved require kept_chair
 
+    may_mark = safeguards.secretaries_mark_electors(before, after, is_secretary)
+    kept_marks = tx.keeps_rule("only the secretary marks an elector away or back", may_mark)
+    proved require kept_marks
+
     election_rules(before, after, edit tx)
     signing_rules(before, after, edit tx)
     carrying_rules(before, after, edit tx)

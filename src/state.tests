@@ -690,6 +690,31 @@ test "only a teller stops a paper that's out" {
   expect broken_as(:secretary, "d", out, db => set_stage(edit db, :counting(Review {}))) == rule
 }
 
+fn elector(name: Str) -> Elector { Elector { id: name, name, account: Text(name) } }
+
+fn set_away(edit db: State, names: [Str]) {
+  edit_election(edit db, it => it.away = names.map(name => elector(name)))
+}
+
+test "only the secretary marks an elector away or back" {
+  var open = at_stage(:open)
+  rule = "only the secretary marks an elector away or back"
+  expect broken_by("secretary", open, db => set_away(edit db, ["a"])) == ""
+  expect broken_by("secretary", open, db => set_away(edit db, ["z"])) == rule
+  expect broken_by("a", open, db => set_away(edit db, ["a"])) == rule
+  expect broken_by_freezing(proposed(), it => it.away.push(it.tellers[0])) == rule
+
+  set_away(edit open, ["a", "b"])
+  expect broken_by("secretary", open, db => set_away(edit db, [])) == ""
+  expect broken_by("a", open, db => set_away(edit db, ["b"])) == rule
+  for (left, broken) in [("b", ""), ("a", rule)] {
+    expect broken_by("a", open, db => {
+      vote(edit db, "a", [1])
+      set_away(edit db, [left])
+    }) == broken
+  }
+}
+
 test "an election that has ended never changes" {
   var ended = at_stage(:open)
   end_with(edit ended, :dissolved("The notice was late."))

@@ -49,8 +49,7 @@ export mutation cast(
       }
   }
 
-  (held_in, found) = access.scrutiny(db, id)
-  var current = found
+  var (held_in, current) = access.scrutiny(db, id)
   var carried: CarriedBallot? = none
   if paper is some(paper_id) {
     carried = current.mark_carried(tx.user_id, paper_id)
@@ -66,6 +65,11 @@ export mutation cast(
 
   drop_in_urn(edit db, id, current.plan.field.size, choice)
   db.scrutinies.put(id.key(), current)
+  if held_in.away.any(it => is_voter(it, tx.user_id, carried)) {
+    held_in.away.retain(it => not is_voter(it, tx.user_id, carried))
+    db.elections.put(id.election, held_in)
+  }
+
   if (paper, carried) is (some(paper_id), some(ballot)) {
     db.lent_screens.put(tx.user_id, LentScreen {
       paper: paper_id,
@@ -85,6 +89,10 @@ export mutation cast(
       "Scrutiny {id.number} closed, since everyone had voted.",
     )
   }
+}
+
+fn is_voter(elector: Elector, account: Str, carried: CarriedBallot?) -> Bool {
+  if carried is some(ballot) { elector == ballot.elector } else { elector.account == account }
 }
 
 spec fn may_cast(held: Election, called: Scrutiny, account: Str, candidate: Text?) -> Bool {
