@@ -19,3 +19,12 @@ pub data Particulars {
   professed: time.Date,
   is_priest: Bool = false,
 }
+
+// Gives the names as they're read out in a sentence.
+pub fn listed(names: [Text]) -> Text {
+  if names.size < 2 { return names.join("") }
+  "{names[..names.size - 1].join(", ")} and {names[names.size - 1]}"
+}
+
+expect listed([]) == "" and listed(["Odo"]) == "Odo"
+expect listed(["Aelred", "Bede", "Odo"]) == "Aelred, Bede and Odo"

@@ -1,10 +1,12 @@
 // The secretary marks an elector as away, so that no scrutiny waits for him.
 import calls
 import server/backend { Staff, Tx }
+import ../share/monks
 import ./access
 import ./charter { Elector }
-import ./election { Election }
+import ./election { Election, ScrutinyId }
 import ./minutes
+import ./scrutiny { Scrutiny }
 import ./state { State }
 
 export mutation mark_away(
@@ -20,6 +22,10 @@ export mutation mark_away(
   held.away.push(elector)
   db.elections.put(election_id, held)
   minutes.record_act(edit db, tx, election_id, "marked {name} away.")
+
+  id = ScrutinyId { election: election_id, number: db.scrutinies.count_under(election_id) }
+  latest = db.scrutinies.get(id.key()) else panic("an election begins with a scrutiny")
+  close_if_due(edit db, tx, held, id, latest)
 }
 
 export mutation mark_back(
@@ -35,6 +41,22 @@ export mutation mark_back(
   held.away.retain(it => it != elector)
   db.elections.put(election_id, held)
   minutes.record_act(edit db, tx, election_id, "marked {name} back.")
+}
+
+// Call this after a ballot, a marking or a calling off, with the rows as they've just been saved.
+pub fn close_if_due(edit db: State, tx: Tx, held: Election, id: ScrutinyId, current: Scrutiny) {
+  if not current.is_due_to_close(held.away, held.charter.rules.quorum) { return }
+  var closed = copy current
+  closed.pass_to_tellers()
+  db.scrutinies.put(id.key(), closed)
+  minutes.record(edit db, tx, id.election, closing_minute(id.number, closed))
+}
+
+fn closing_minute(number: Int, closed: Scrutiny) -> Text {
+  missing = closed.plan.voters.filter(it => not closed.has_vote_of(it)).map(it => it.name)
+  if missing.is_empty() { return "Scrutiny {number} closed, since everyone had voted." }
+  verb = if missing.size == 1 { "was" } else { "were" }
+  "Scrutiny {number} closed without {monks.listed(missing)}, who {verb} away."
 }
 
 // No two electors share a name.

@@ -1,9 +1,14 @@
 import calls { Edit, ExportCall }
-import server/scenarios { kill, start }
-import ../share/house_rules { Setup }
+import tasks
+import server/scenarios { TestClient, kill, start }
+import ../share/house_rules { Rules, Setup }
+import ./answering
+import ./carrying
 import ./house { room_for, scrutiny_number }
-import ./infirmary { with_two_named }
-import ./jarrow { with_rules_frozen }
+import ./infirmary {
+  offered_by, sitting_for, waiting_for_aelred, with_aelred_named, with_two_named,
+}
+import ./jarrow { Jarrow, with_rules_frozen }
 import ./main { play }
 import ./preparing
 import ./presiding { Progress }
@@ -74,5 +79,177 @@ test "a ballot ends its voter's mark and no other, and one that's refused ends n
     abbey.felix.send(away("Aelred"))
     abbey.vote([abbey.cuthbert], "Bede")
     expect room_for(abbey.bede).away.sorted() == ["Aelred", "Egbert"]
+  })
+}
+
+fn opened(marked: [Str], rules: Rules = Rules {}) -> Jarrow {
+  abbey = with_rules_frozen(rules: rules)
+  for name in marked { abbey.felix.send(away(name)) }
+  abbey.felix.send(Server.presiding.open(scrutiny_number(1)))
+  abbey
+}
+
+fn cast(abbey: Jarrow, voters: List<TestClient>, name: Str) {
+  ballot = Server.voting.cast(sitting_for(abbey.felix).id, abbey.id_of(name))
+  for voter in voters { voter.send(ballot) }
+}
+
+fn is_open(reader: TestClient) -> Bool { sitting_for(reader).phase is :open }
+
+// Confirms the count, and returns it in words.
+fn announced(abbey: Jarrow) -> Text {
+  abbey.confirm(number: sitting_for(abbey.felix).id.number)
+  count = abbey.room().results.last()?.count else panic("no count was announced")
+  votes = count.lines.filter(line => line.votes > 0).map(line => "{line.name} {line.votes}")
+  "{votes.join(", ")}, with {count.needed} needed, elects {count.winner else "nobody"}"
+}
+
+test "a scrutiny closes with the last ballot of those who aren't away" with scenarios {
+  play(() => {
+    abbey = opened(["Egbert"])
+    expect room_for(abbey.aelred).away == ["Egbert"]
+    cast(abbey, [abbey.aelred, abbey.cuthbert, abbey.dunstan], "Bede")
+    cast(abbey, [abbey.bede], "Cuthbert")
+    expect is_open(abbey.felix)
+    cast(abbey, [abbey.felix], "Bede")
+    expect abbey.minutes()[3..] == ["Scrutiny 1 closed without Egbert, who was away."]
+    expect cast(abbey, [abbey.egbert], "Bede") fails e and e.message == "That scrutiny has closed."
+    expect announced(abbey) == "Bede 4, Cuthbert 1, with 4 needed, elects Bede"
+  })
+}
+
+fn vote_without_egbert(abbey: Jarrow) {
+  cast(abbey, [abbey.aelred, abbey.cuthbert, abbey.dunstan], "Bede")
+  cast(abbey, [abbey.bede, abbey.felix], "Cuthbert")
+}
+
+test "a marking can close a scrutiny, and the next waits for him once he's back" with scenarios {
+  play(() => {
+    abbey = opened([])
+    vote_without_egbert(abbey)
+    abbey.felix.send(away("Egbert"))
+    expect abbey.minutes()[2..]
+      == ["Felix marked Egbert away.", "Scrutiny 1 closed without Egbert, who was away."]
+    expect announced(abbey) == "Bede 3, Cuthbert 2, with 4 needed, elects nobody"
+
+    abbey.felix.send(Server.presiding.open(scrutiny_number(2)))
+    expect abbey.room().away == ["Egbert"]
+    abbey.felix.send(back("Egbert"))
+    vote_without_egbert(abbey)
+    expect is_open(abbey.felix)
+    abbey.felix.send(Server.presiding.close(scrutiny_number(2)))
+    abbey.confirm(number: 2)
+  })
+}
+
+test "one who is marked away keeps his vote" with scenarios {
+  play(() => {
+    abbey = opened(["Egbert"])
+    cast(abbey, [abbey.egbert], "Bede")
+    expect abbey.room().away.is_empty()
+    vote_without_egbert(abbey)
+    expect abbey.minutes().last() == "Scrutiny 1 closed, since everyone had voted."
+    expect announced(abbey) == "Bede 4, Cuthbert 2, with 4 needed, elects Bede"
+  })
+}
+
+test "a ballot from before the mark stays in the urn, and its voter can be elected" with scenarios {
+  play(() => {
+    abbey = opened([])
+    cast(abbey, [abbey.bede], "Cuthbert")
+    abbey.felix.send(away("Bede"))
+    cast(abbey, [abbey.aelred, abbey.cuthbert, abbey.dunstan, abbey.egbert, abbey.felix], "Bede")
+    expect abbey.minutes().last() == "Scrutiny 1 closed, since everyone had voted."
+    expect announced(abbey) == "Bede 5, Cuthbert 1, with 4 needed, elects Bede"
+    abbey.bede.send(Server.answering.accept(scrutiny_number(1)))
+    expect abbey.room().status == :ended(:accepted("Bede"))
+  })
+}
+
+test "those who are away still count in a majority of all who are called" with scenarios {
+  play(() => {
+    abbey = opened(["Egbert", "Aelred"], rules: Rules { basis: :voters })
+    cast(abbey, [abbey.cuthbert, abbey.dunstan, abbey.felix], "Bede")
+    cast(abbey, [abbey.bede], "Cuthbert")
+    expect abbey.minutes().last() == "Scrutiny 1 closed without Aelred and Egbert, who were away."
+    expect announced(abbey) == "Bede 3, Cuthbert 1, with 4 needed, elects nobody"
+  })
+}
+
+test "a scrutiny stays open until it has its quorum, though everyone is away" with scenarios {
+  play(() => {
+    abbey = opened(["Aelred", "Bede", "Cuthbert", "Dunstan", "Egbert", "Felix"])
+    for voter in [copy abbey.aelred, copy abbey.egbert, copy abbey.felix, copy abbey.bede] {
+      expect is_open(abbey.felix)
+      cast(abbey, [voter], "Cuthbert")
+    }
+
+    // The two who are still away are the tellers.
+    expect abbey.minutes().last()
+      == "Scrutiny 1 closed without Cuthbert and Dunstan, who were away."
+    expect announced(abbey) == "Cuthbert 4, with 3 needed, elects Cuthbert"
+  })
+}
+
+test "a marking closes nothing where all have to vote" with scenarios {
+  play(() => {
+    abbey = opened([], rules: Rules { quorum: :everyone })
+    vote_without_egbert(abbey)
+    abbey.felix.send(away("Egbert"))
+    expect is_open(abbey.felix)
+  })
+}
+
+test "a paper that's out is waited for, until it's cast or called off" with scenarios {
+  is_cast = each(true, false)
+  play(() => {
+    (abbey, _) = waiting_for_aelred()
+    out = abbey.send_out()
+    abbey.felix.send(away("Aelred"))
+    expect is_open(abbey.felix)
+    if is_cast {
+      abbey.cuthbert.send(abbey.marked(out, "Bede"))
+      expect abbey.minutes().last() == "Scrutiny 1 closed, since everyone had voted."
+    } else {
+      abbey.dunstan.send(Server.carrying.call_off(out))
+      expect abbey.minutes().last() == "Scrutiny 1 closed without Aelred, who was away."
+    }
+
+    // Aelred still holds Cuthbert's screen.
+    expect sitting_for(abbey.cuthbert).count_to_check is none
+    expect abbey.confirm().ballots == 5 + Int(is_cast)
+  })
+}
+
+test "an offer that nobody has joined lapses when a marking closes the scrutiny" with scenarios {
+  play(() => {
+    (abbey, _) = waiting_for_aelred()
+    unjoined = offered_by(abbey.cuthbert)
+    abbey.felix.send(away("Aelred"))
+    expect sitting_for(abbey.bede).errand is none
+    expect abbey.dunstan.send(Server.carrying.join(unjoined)) fails e
+      and e.message == "That scrutiny has closed."
+  })
+}
+
+test "of a marking and his ballot at the same moment, the first closes the scrutiny"
+    with scenarios {
+  play(() => {
+    abbey = opened([])
+    vote_without_egbert(abbey)
+    people = [copy abbey.egbert, copy abbey.felix, copy abbey.admin]
+    acts = [Server.voting.cast(scrutiny_number(1), none), away("Egbert"), away("Egbert")]
+    simulate(only: [], () => {
+      are_taken = tasks.map_index(3, i => people[i].post_call(acts[i]).status() == 200)
+      expect are_taken[1] != are_taken[2] and abbey.room().away == ["Egbert"]
+      expect sitting_for(abbey.cuthbert).count_to_check?.ballots == 5 + Int(are_taken[0])
+      how = if are_taken[0] {
+        ", since everyone had voted"
+      } else {
+        " without Egbert, who was away"
+      }
+
+      expect abbey.minutes().filter(line => line.contains("closed")) == ["Scrutiny 1 closed{how}."]
+    })
   })
 }

@@ -1,6 +1,7 @@
 // Two tellers carry the paper to an elector who has no account. voting.stet casts it.
 import calls { Seen }
 import server/backend { Tx, User }
+import ./absences
 import ./access
 import ./election { Election, ScrutinyId }
 import ./minutes
@@ -72,19 +73,22 @@ export mutation call_off(_user: User, edit db: State, edit tx: Tx, seen: Seen<Sh
     == old (standing_as_shown(db, seen.value) is some((current, _))
       and current.has_teller(tx.user_id))
 
-  // Nothing is cast, and the scrutiny is as it was before the offer.
+  // Nothing is cast, and the scrutiny is as it was before the offer, unless it was only waiting for
+  // that paper.
   spec key = seen.value.scrutiny.key()
   claim if succeeds {
     identical(db.urns, old db.urns)
       and old db.scrutinies.row(key) is some(was)
-      and db.scrutinies.row(key) == Scrutiny { ..was, paper: none }
+      and db.scrutinies.row(key) is some(saved)
+      and saved == Scrutiny { ..was, paper: none, stage: saved.stage }
   }
 
   id = seen.value.scrutiny
   (held, found) = access.scrutiny(db, id)
   teller = access.carrier(held, tx.user_id)
   paper = paper_as_seen(found, seen)
-  db.scrutinies.put(id.key(), Scrutiny { ..found, paper: none })
+  current = Scrutiny { ..found, paper: none }
+  db.scrutinies.put(id.key(), current)
 
   // The elector would otherwise find the teller's own ballot where his had been.
   if paper.second is not none and paper.first.account != tx.user_id {
@@ -100,6 +104,7 @@ export mutation call_off(_user: User, edit db: State, edit tx: Tx, seen: Seen<Sh
 
   act = "called off the paper that {errand} to {paper.elector.name}"
   minutes.record(edit db, tx, id.election, "{teller.name} {act}.")
+  absences.close_if_due(edit db, tx, held, id, current)
 }
 
 export mutation take_back(_user: User, edit db: State, edit tx: Tx, seen: Seen<HandBack>) {

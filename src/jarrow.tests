@@ -28,7 +28,7 @@ pub data Jarrow {
 }
 
 // The rules have been entered, with Cuthbert and Dunstan as tellers.
-pub fn with_rules_entered() -> Jarrow {
+pub fn with_rules_entered(rules: Rules = Rules { other_houses: true }) -> Jarrow {
   admin = signed_in("admin")
   admin.send(Server.roll.add(particulars("Gregory", standing: :other_house)))
   abbey = Jarrow {
@@ -45,7 +45,7 @@ pub fn with_rules_entered() -> Jarrow {
   setup = Setup {
     house: "Jarrow",
     day: day("2027-03-01"),
-    rules: Rules { other_houses: true },
+    rules,
     tellers: [abbey.id_of("Cuthbert"), abbey.id_of("Dunstan")],
   }
 
@@ -54,8 +54,8 @@ pub fn with_rules_entered() -> Jarrow {
   abbey
 }
 
-pub fn with_rules_frozen() -> Jarrow {
-  abbey = with_rules_entered()
+pub fn with_rules_frozen(rules: Rules = Rules { other_houses: true }) -> Jarrow {
+  abbey = with_rules_entered(rules: rules)
   abbey.freeze()
   abbey
 }

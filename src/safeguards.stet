@@ -4,7 +4,7 @@ import server/members { Members }
 import server/private_rows { Reader }
 import ./charter { Elector, Plan }
 import ./freezing
-import ./scrutiny { Announcement, Review, Stage }
+import ./scrutiny { Announcement, Review, Scrutiny, Stage }
 import ./state { State }
 
 // ## The roll
@@ -116,11 +116,11 @@ pub fn members_do_not_preside(before: State, after: State) -> Bool {
     (some(earlier), some(later)) = (was, now) else return false
     later.tellers == earlier.tellers
   })
-    and after.scrutinies.all_changes(before.scrutinies, (_, was, now) => {
+    and after.scrutinies.all_changes(before.scrutinies, (key, was, now) => {
       (some(earlier), some(later)) = (was, now) else return true
       match earlier.stage {
         :ready => later.stage is :ready
-        :open => later.stage is :open or later.has_every_vote()
+        :open => later.stage is :open or lacks_only_those_away(before, key.0, later)
         else => true
       }
     })
@@ -207,6 +207,11 @@ fn has_just_voted(before: State, after: State, election: Int, elector: Elector) 
     (some(earlier), some(later)) = (was, now) else return true
     key.0 != election or earlier.has_vote_of(elector) or not later.has_vote_of(elector)
   })
+}
+
+pub fn lacks_only_those_away(db: State, election: Int, closed: Scrutiny) -> Bool {
+  away = db.elections.get(election)?.away else []
+  closed.plan.voters.all(voter => closed.has_vote_of(voter) or away.has(voter))
 }
 
 // ## Votes

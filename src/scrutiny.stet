@@ -144,7 +144,6 @@ pub fn Scrutiny.open(edit self) {
   @stage = :open
 }
 
-// The scrutiny closes by itself when the last voter has voted.
 pub fn Scrutiny.mark_voted(edit self, account: Str) {
   // An elector who is called can always vote once, and never twice.
   claim succeeds == old (@stage is :open and @calls_on(account) and not @voted.has(account))
@@ -157,7 +156,6 @@ pub fn Scrutiny.mark_voted(edit self, account: Str) {
 
   @check_open()
   @voted.push(account)
-  if @has_every_vote() { @stage = :counting(Review {}) }
 }
 
 // Does the same for the elector whose paper is out, when its first teller's account casts it.
@@ -173,7 +171,6 @@ pub fn Scrutiny.mark_carried(edit self, account: Str, paper_id: Str) -> CarriedB
   ballot = CarriedBallot { elector: paper.elector, first: paper.first, second }
   @carried.push(ballot)
   @paper = none
-  if @has_every_vote() { @stage = :counting(Review {}) }
   ballot
 }
 
@@ -208,6 +205,16 @@ pub fn Scrutiny.standing_paper(self) -> Paper {
   @paper else fail calls.invalid(paper_is_gone)
 }
 
+// Returns whether it should close by itself. It doesn't wait for those who are away, but it still
+// needs its quorum, and waits for a paper that's out.
+pub fn Scrutiny.is_due_to_close(self, away: [Elector], quorum: Quorum) -> Bool {
+  if @stage is not :open { return false }
+  if @has_every_vote() { return true }
+  @paper?.second is none
+    and @turnout() >= quorum.ballots_needed(@plan.voters.size)
+    and @plan.voters.all(voter => @has_vote_of(voter) or away.has(voter))
+}
+
 pub fn Scrutiny.close(edit self, quorum: Quorum) {
   // The secretary can't expose a voter by closing an urn that's nearly empty.
   claim if succeeds { @turnout() >= 3 and 2 * @turnout() > @plan.voters.size }
@@ -222,6 +229,10 @@ pub fn Scrutiny.close(edit self, quorum: Quorum) {
     fail calls.invalid("It can't close until {needed} have voted. The urn has {@turnout()} so far.")
   }
 
+  @pass_to_tellers()
+}
+
+pub fn Scrutiny.pass_to_tellers(edit self) {
   @paper = none
   @stage = :counting(Review {})
 }

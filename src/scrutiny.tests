@@ -6,6 +6,7 @@ fn voted_in_by(voters: [Str]) -> Scrutiny {
   var scrutiny = Scrutiny { plan: of_five().first_plan([]) }
   scrutiny.open()
   for voter in voters { scrutiny.mark_voted(voter) }
+  if scrutiny.is_due_to_close([], :two_thirds) { scrutiny.pass_to_tellers() }
   scrutiny
 }
 

@@ -3,6 +3,7 @@
 import ./charter { Candidate }
 import ./election { Answer }
 import ./roles
+import ./safeguards
 import ./scrutiny { CarriedBallot, Paper }
 import ./state { State }
 
@@ -128,17 +129,22 @@ pub fn carried_ballots_use_papers(before: State, after: State, user_id: Str) -> 
 }
 
 // A paper goes by a teller's act, or lapses at the closing if nobody has joined. While one is out,
-// its scrutiny closes only when everyone has voted.
+// its scrutiny closes only as it's cast or called off, and only if all who haven't voted were already
+// marked away.
 pub fn papers_are_waited_for(before: State, after: State, user_id: Str) -> Bool {
   after.scrutinies.all_changes(before.scrutinies, (key, was, now) => {
     (some(earlier), some(later)) = (was, now) else return true
     paper = earlier.paper else return true
+    is_teller = before.elections.get(key.0) is some(held) and held.has_teller(user_id)
+    may_end_it = is_teller or paper.first.account == user_id
     if earlier.stage is :open and later.stage is not :open {
-      return paper.second is none or later.has_every_vote()
+      if paper.second is none or later.has_every_vote() { return true }
+      return later.paper is none
+        and may_end_it
+        and safeguards.lacks_only_those_away(before, key.0, later)
     }
 
-    is_teller = before.elections.get(key.0) is some(held) and held.has_teller(user_id)
-    later.paper is not none or is_teller or paper.first.account == user_id
+    later.paper is not none or may_end_it
   })
 }
 

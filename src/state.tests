@@ -715,6 +715,43 @@ test "only the secretary marks an elector away or back" {
   }
 }
 
+fn close(edit db: State) { set_stage(edit db, :counting(Review {})) }
+
+test "an elector's act closes a scrutiny only with its quorum, and only if the rest are away" {
+  var open = at_stage(:open)
+  for voter in ["a", "b", "c"] { vote(edit open, voter, [1]) }
+  set_away(edit open, ["d", "e"])
+  expect broken_by("a", open, close) == "a scrutiny closes only with its quorum"
+  vote(edit open, "d", [1])
+  expect broken_by("a", open, close) == ""
+  set_away(edit open, ["d"])
+  expect broken_by("a", open, close) == "only the secretary presides"
+}
+
+test "a mark doesn't stop a paper that's out" {
+  rule = "only a teller stops a paper that's out"
+  paper = paper_for("a", ["d", "e"])
+  var out = with_paper(paper)
+  carry(edit out, "b")
+  for voter in ["c", "d", "e"] { vote(edit out, voter, [1]) }
+  set_paper(edit out, paper)
+
+  var marked = copy out
+  edit_election(edit marked, it => it.away = [copy paper.elector])
+  expect broken_by("d", marked, close) == rule
+  for (user, before, broken) in [
+    ("e", copy marked, ""),
+    ("secretary", marked, rule),
+    ("e", out, rule),
+  ] {
+    expect broken_as(:secretary, user, before, db => {
+      edit_election(edit db, it => it.away = [copy paper.elector])
+      set_paper(edit db, none)
+      close(edit db)
+    }) == broken
+  }
+}
+
 test "an election that has ended never changes" {
   var ended = at_stage(:open)
   end_with(edit ended, :dissolved("The notice was late."))

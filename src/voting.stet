@@ -3,6 +3,7 @@
 import calls
 import server/backend { Tx, User }
 import server/private_rows { Private }
+import ./absences
 import ./access
 import ./charter { Elector }
 import ./election { Election, ScrutinyId }
@@ -81,14 +82,7 @@ export mutation cast(
     minutes.record(edit db, tx, id.election, "{ballot.elector.name} {act}.")
   }
 
-  if current.stage is not :open {
-    minutes.record(
-      edit db,
-      tx,
-      id.election,
-      "Scrutiny {id.number} closed, since everyone had voted.",
-    )
-  }
+  absences.close_if_due(edit db, tx, held_in, id, current)
 }
 
 fn is_voter(elector: Elector, account: Str, carried: CarriedBallot?) -> Bool {
