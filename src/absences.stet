@@ -47,16 +47,15 @@ export mutation mark_back(
 pub fn close_if_due(edit db: State, tx: Tx, held: Election, id: ScrutinyId, current: Scrutiny) {
   if not current.is_due_to_close(held.away, held.charter.rules.quorum) { return }
   var closed = copy current
-  closed.pass_to_tellers()
+  closed.pass_to_tellers(held.away)
   db.scrutinies.put(id.key(), closed)
-  minutes.record(edit db, tx, id.election, closing_minute(id.number, closed))
+  minutes.record(edit db, tx, id.election, closing_minute(id.number, closed.away))
 }
 
-fn closing_minute(number: Int, closed: Scrutiny) -> Text {
-  missing = closed.plan.voters.filter(it => not closed.has_vote_of(it)).map(it => it.name)
-  if missing.is_empty() { return "Scrutiny {number} closed, since everyone had voted." }
-  verb = if missing.size == 1 { "was" } else { "were" }
-  "Scrutiny {number} closed without {monks.listed(missing)}, who {verb} away."
+fn closing_minute(number: Int, away: [Elector]) -> Text {
+  if away.is_empty() { return "Scrutiny {number} closed, since everyone had voted." }
+  verb = if away.size == 1 { "was" } else { "were" }
+  "Scrutiny {number} closed without {monks.listed(away.map(it => it.name))}, who {verb} away."
 }
 
 // No two electors share a name.

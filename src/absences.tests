@@ -1,7 +1,8 @@
 import calls { Edit, ExportCall }
 import tasks
+import test_tabs { css }
 import server/scenarios { TestClient, kill, start }
-import ../share/house_rules { Rules, Setup }
+import ../share/house_rules { Round, Rules, Setup }
 import ./answering
 import ./carrying
 import ./house { room_for, scrutiny_number }
@@ -104,7 +105,11 @@ fn announced(abbey: Jarrow) -> Text {
   "{votes.join(", ")}, with {count.needed} needed, elects {count.winner else "nobody"}"
 }
 
-test "a scrutiny closes with the last ballot of those who aren't away" with scenarios {
+fn attendance(abbey: Jarrow) -> List<Text> {
+  abbey.aelred.open_tab("/records/1").texts(css(".attendance p"))
+}
+
+test "a scrutiny closes with the last ballot of those who aren't away" with scenarios, test_tabs {
   play(() => {
     abbey = opened(["Egbert"])
     expect room_for(abbey.aelred).away == ["Egbert"]
@@ -115,6 +120,7 @@ test "a scrutiny closes with the last ballot of those who aren't away" with scen
     expect abbey.minutes()[3..] == ["Scrutiny 1 closed without Egbert, who was away."]
     expect cast(abbey, [abbey.egbert], "Bede") fails e and e.message == "That scrutiny has closed."
     expect announced(abbey) == "Bede 4, Cuthbert 1, with 4 needed, elects Bede"
+    expect attendance(abbey) == ["Egbert was away."]
   })
 }
 
@@ -123,7 +129,8 @@ fn vote_without_egbert(abbey: Jarrow) {
   cast(abbey, [abbey.bede, abbey.felix], "Cuthbert")
 }
 
-test "a marking can close a scrutiny, and the next waits for him once he's back" with scenarios {
+test "a marking can close a scrutiny, and the next waits for him once he's back"
+    with scenarios, test_tabs {
   play(() => {
     abbey = opened([])
     vote_without_egbert(abbey)
@@ -139,10 +146,11 @@ test "a marking can close a scrutiny, and the next waits for him once he's back"
     expect is_open(abbey.felix)
     abbey.felix.send(Server.presiding.close(scrutiny_number(2)))
     abbey.confirm(number: 2)
+    expect attendance(abbey) == ["Egbert was away.", "Egbert didn't vote."]
   })
 }
 
-test "one who is marked away keeps his vote" with scenarios {
+test "one who is marked away keeps his vote" with scenarios, test_tabs {
   play(() => {
     abbey = opened(["Egbert"])
     cast(abbey, [abbey.egbert], "Bede")
@@ -150,10 +158,12 @@ test "one who is marked away keeps his vote" with scenarios {
     vote_without_egbert(abbey)
     expect abbey.minutes().last() == "Scrutiny 1 closed, since everyone had voted."
     expect announced(abbey) == "Bede 4, Cuthbert 2, with 4 needed, elects Bede"
+    expect attendance(abbey) == ["Everyone who was called voted."]
   })
 }
 
-test "a ballot from before the mark stays in the urn, and its voter can be elected" with scenarios {
+test "a ballot from before the mark stays in the urn, and its voter can be elected"
+    with scenarios, test_tabs {
   play(() => {
     abbey = opened([])
     cast(abbey, [abbey.bede], "Cuthbert")
@@ -161,18 +171,42 @@ test "a ballot from before the mark stays in the urn, and its voter can be elect
     cast(abbey, [abbey.aelred, abbey.cuthbert, abbey.dunstan, abbey.egbert, abbey.felix], "Bede")
     expect abbey.minutes().last() == "Scrutiny 1 closed, since everyone had voted."
     expect announced(abbey) == "Bede 5, Cuthbert 1, with 4 needed, elects Bede"
+    expect attendance(abbey) == ["Everyone who was called voted."]
     abbey.bede.send(Server.answering.accept(scrutiny_number(1)))
     expect abbey.room().status == :ended(:accepted("Bede"))
   })
 }
 
-test "those who are away still count in a majority of all who are called" with scenarios {
+test "those who are away still count in a majority of all who are called"
+    with scenarios, test_tabs {
   play(() => {
     abbey = opened(["Egbert", "Aelred"], rules: Rules { basis: :voters })
     cast(abbey, [abbey.cuthbert, abbey.dunstan, abbey.felix], "Bede")
     cast(abbey, [abbey.bede], "Cuthbert")
     expect abbey.minutes().last() == "Scrutiny 1 closed without Aelred and Egbert, who were away."
     expect announced(abbey) == "Bede 3, Cuthbert 1, with 4 needed, elects nobody"
+    expect attendance(abbey) == ["Aelred and Egbert were away."]
+  })
+}
+
+test "the record goes by the marks at the closing, and leaves out one who wasn't called"
+    with scenarios, test_tabs {
+  play(() => {
+    rounds = [Round { majority: :two_thirds }, Round { majority: :most_votes, narrowing: :two }]
+    abbey = opened(["Egbert"], rules: Rules { rounds })
+    cast(abbey, [abbey.cuthbert, abbey.dunstan], "Bede")
+    cast(abbey, [abbey.bede, abbey.felix], "Aelred")
+    abbey.felix.send(Server.presiding.close(scrutiny_number(1)))
+    abbey.felix.send(back("Egbert"))
+    abbey.felix.send(away("Aelred"))
+    abbey.confirm()
+
+    // Aelred stands aside in the runoff.
+    abbey.felix.send(Server.presiding.open(scrutiny_number(2)))
+    cast(abbey, [abbey.cuthbert, abbey.dunstan, abbey.egbert, abbey.felix], "Bede")
+    abbey.confirm(number: 2)
+    expect attendance(abbey)
+      == ["Egbert was away.", "Aelred didn't vote.", "Everyone who was called voted."]
   })
 }
 

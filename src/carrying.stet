@@ -80,7 +80,7 @@ export mutation call_off(_user: User, edit db: State, edit tx: Tx, seen: Seen<Sh
     identical(db.urns, old db.urns)
       and old db.scrutinies.row(key) is some(was)
       and db.scrutinies.row(key) is some(saved)
-      and saved == Scrutiny { ..was, paper: none, stage: saved.stage }
+      and saved == Scrutiny { ..was, paper: none, stage: saved.stage, away: saved.away }
   }
 
   id = seen.value.scrutiny

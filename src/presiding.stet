@@ -58,7 +58,7 @@ export mutation close(_staff: Staff, edit db: State, edit tx: Tx, id: ScrutinyId
 
   (held_in, found) = access.scrutiny(db, id)
   var closed = found
-  closed.close(held_in.charter.rules.quorum)
+  closed.close(held_in.away, held_in.charter.rules.quorum)
   db.scrutinies.put(id.key(), closed)
   turnout = "{closed.turnout()} of {closed.plan.voters.size} had voted"
   minutes.record_act(edit db, tx, id.election, "closed scrutiny {id.number}, when {turnout}.")

@@ -14,13 +14,21 @@ pub data MinuteLine { at: Moment, text: Text }
 
 pub data CarriedLine { key elector: Text, first_teller: Text, second_teller: Text }
 
-// `absent` has those who were called to that scrutiny and didn't vote.
-pub data Attendance { key number: Int, absent: List<Text>, carried: List<CarriedLine> }
+// `absent` has those who were called to that scrutiny and didn't vote, apart from any in `away`.
+pub data Attendance {
+  key number: Int,
+  away: List<Text>,
+  absent: List<Text>,
+  carried: List<CarriedLine>,
+}
 
 fn Attendance.new(number: Int, past: Scrutiny) -> Attendance {
   Attendance {
     number,
-    absent: past.plan.voters.filter(voter => not past.has_vote_of(voter)).map(voter => voter.name),
+    away: past.away.map(voter => voter.name),
+    absent: past.plan.voters
+      .filter(voter => not past.has_vote_of(voter) and not past.away.has(voter))
+      .map(voter => voter.name),
     carried: past.carried.map(ballot => CarriedLine {
       elector: ballot.elector.name,
       first_teller: ballot.first.name,

@@ -209,6 +209,17 @@ fn has_just_voted(before: State, after: State, election: Int, elector: Elector) 
   })
 }
 
+// Who was away is set down as a scrutiny closes, and at no other time.
+pub fn closings_record_who_was_away(before: State, after: State) -> Bool {
+  after.scrutinies.all_changes(before.scrutinies, (key, was, now) => {
+    later = now else return true
+    earlier = was else return later.away.is_empty()
+    if earlier.stage is not :open or later.stage is :open { return later.away == earlier.away }
+    marked = after.elections.get(key.0)?.away else []
+    later.away == later.plan.voters.filter(it => marked.has(it) and not later.has_vote_of(it))
+  })
+}
+
 pub fn lacks_only_those_away(db: State, election: Int, closed: Scrutiny) -> Bool {
   away = db.elections.get(election)?.away else []
   closed.plan.voters.all(voter => closed.has_vote_of(voter) or away.has(voter))

@@ -24,13 +24,15 @@ pub data Paper { id: Text, elector: Elector, first: Carrier, second: Carrier? = 
 pub data CarriedBallot { elector: Elector, first: Carrier, second: Carrier }
 
 // `voted` has the accounts that have cast their own ballots, and `carried` those who have voted
-// before the tellers. How they voted is added up in the urn, which is saved apart.
+// before the tellers. How they voted is added up in the urn, which is saved apart. `away` has those
+// who hadn't voted and were marked away when it closed.
 pub data Scrutiny {
   plan: Plan,
   stage: Stage = :ready,
   voted: List<Text> = [],
   paper: Paper? = none,
   carried: List<CarriedBallot> = [],
+  away: List<Elector> = [],
 }
 
 pub fn Scrutiny.calls_on(self, account: Str) -> Bool {
@@ -215,7 +217,7 @@ pub fn Scrutiny.is_due_to_close(self, away: [Elector], quorum: Quorum) -> Bool {
     and @plan.voters.all(voter => @has_vote_of(voter) or away.has(voter))
 }
 
-pub fn Scrutiny.close(edit self, quorum: Quorum) {
+pub fn Scrutiny.close(edit self, away: [Elector], quorum: Quorum) {
   // The secretary can't expose a voter by closing an urn that's nearly empty.
   claim if succeeds { @turnout() >= 3 and 2 * @turnout() > @plan.voters.size }
 
@@ -229,10 +231,11 @@ pub fn Scrutiny.close(edit self, quorum: Quorum) {
     fail calls.invalid("It can't close until {needed} have voted. The urn has {@turnout()} so far.")
   }
 
-  @pass_to_tellers()
+  @pass_to_tellers(away)
 }
 
-pub fn Scrutiny.pass_to_tellers(edit self) {
+pub fn Scrutiny.pass_to_tellers(edit self, away: [Elector]) {
+  @away = @plan.voters.filter(voter => away.has(voter) and not @has_vote_of(voter))
   @paper = none
   @stage = :counting(Review {})
 }

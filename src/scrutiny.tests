@@ -6,7 +6,7 @@ fn voted_in_by(voters: [Str]) -> Scrutiny {
   var scrutiny = Scrutiny { plan: of_five().first_plan([]) }
   scrutiny.open()
   for voter in voters { scrutiny.mark_voted(voter) }
-  if scrutiny.is_due_to_close([], :two_thirds) { scrutiny.pass_to_tellers() }
+  if scrutiny.is_due_to_close([], :two_thirds) { scrutiny.pass_to_tellers([]) }
   scrutiny
 }
 
@@ -23,8 +23,8 @@ test "it closes when the last voter has voted, and never opens again" {
 
 test "it can be closed sooner once the quorum has voted" {
   var scrutiny = voted_in_by(["a", "b", "c"])
-  expect scrutiny.close(:two_thirds) fails e and e.message.contains("until 4 have voted")
-  scrutiny.close(:over_half)
+  expect scrutiny.close([], :two_thirds) fails e and e.message.contains("until 4 have voted")
+  scrutiny.close([], :over_half)
   expect scrutiny.mark_voted("d") fails e and e.message == "That scrutiny has closed."
 }
 

@@ -281,6 +281,10 @@ fn scrutiny_rules(before: State, after: State, edit tx: saved_state.Tx) {
   once = safeguards.electors_vote_once(before, after, tx.user_id)
   kept_votes = tx.keeps_rule("an elector votes once, in person, while the scrutiny is open", once)
   proved require kept_votes
+
+  is_set_down = safeguards.closings_record_who_was_away(before, after)
+  kept_away = tx.keeps_rule("who was away is fixed when a scrutiny closes", is_set_down)
+  proved require kept_away
 }
 
 fn counting_rules(before: State, after: State, edit tx: saved_state.Tx, reader: Reader) {

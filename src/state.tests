@@ -715,7 +715,34 @@ test "only the secretary marks an elector away or back" {
   }
 }
 
-fn close(edit db: State) { set_stage(edit db, :counting(Review {})) }
+fn close(edit db: State) {
+  marked = copy (db.elections.get(1) else never).away
+  edit_scrutiny(edit db, it => {
+    it.stage = :counting(Review {})
+    it.away = marked.filter(monk => not it.has_vote_of(monk))
+  })
+}
+
+test "who was away is fixed when a scrutiny closes" {
+  var open = at_stage(:open)
+  rule = "who was away is fixed when a scrutiny closes"
+  for voter in ["a", "b", "c", "d"] { vote(edit open, voter, [1]) }
+  set_away(edit open, ["d", "e"])
+  expect broken_by("secretary", open, close) == ""
+  expect broken_by("secretary", open, db => set_stage(edit db, :counting(Review {}))) == rule
+  expect broken_by("secretary", open, db => {
+    close(edit db)
+    edit_scrutiny(edit db, it => it.away.insert(0, elector("d")))
+  }) == rule
+
+  var closed = copy open
+  close(edit closed)
+  for before in [open, closed] {
+    expect broken_as(:secretary, "d", before, db => {
+      edit_scrutiny(edit db, it => it.away = [elector("a")])
+    }) == rule
+  }
+}
 
 test "an elector's act closes a scrutiny only with its quorum, and only if the rest are away" {
   var open = at_stage(:open)

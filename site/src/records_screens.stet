@@ -1,6 +1,7 @@
 // The list of elections, and the record of one, which is laid out to be printed and signed.
 import icons { Icon }
 import locale
+import ../../share/monks
 import ../../src/records { Attendance, MinuteLine }
 import ./layout { Shell }
 import ./rules_sheet { RulesSheet }
@@ -60,13 +61,15 @@ view AttendanceList(scrutinies: List<Attendance>) {
         <li>
           <span class="muted">"Scrutiny {past.number}"</span>
           <div>
-            <p>
-              if past.absent.is_empty() {
-                "Everyone who was called voted."
-              } else {
-                "{past.absent.join(", ")} didn't vote."
-              }
-            </p>
+            if not past.away.is_empty() {
+              verb = if past.away.size == 1 { "was" } else { "were" }
+              <p>"{monks.listed(past.away)} {verb} away."</p>
+            }
+            if not past.absent.is_empty() {
+              <p>"{past.absent.join(", ")} didn't vote."</p>
+            } else if past.away.is_empty() {
+              <p>"Everyone who was called voted."</p>
+            }
             for ballot in past.carried {
               <p>
                 "{ballot.first_teller} and {ballot.second_teller} carried the ballot of {ballot.elector}."
