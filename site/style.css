@@ -64,7 +64,7 @@ fieldset[name=code] { display: contents }
 :is(.motion, .errand) .stack { --gap: .5rem; min-width: 0; overflow-wrap: anywhere }
 :is(.motion, .errand) .stack > * { margin: 0 }
 .offers button { height: auto; white-space: normal; overflow-wrap: anywhere }
-.carried { overflow-wrap: anywhere }
+.carried, .away { overflow-wrap: anywhere }
 .carried h3 { font-size: 1.75rem; color: var(--primary-text) }
 @media (max-width: 55rem) {
   .chapter { grid-template-columns: minmax(0, 1fr) }
@@ -92,7 +92,7 @@ fieldset[name=code] { display: contents }
   transition: background .4s, color .4s;
 }
 .stalls li:nth-child(even) { flex-direction: row-reverse; text-align: end; border-radius: 3px 1.25rem 1.25rem 3px }
-.stalls svg { flex: none }
+.stalls svg, .stalls em { flex: none }
 .stalls .voted { border-color: transparent; background: color-mix(in srgb, var(--primary) 12%, transparent); color: var(--primary-text) }
 
 /* Counts */

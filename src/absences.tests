@@ -1,7 +1,7 @@
 import calls { Edit, ExportCall }
 import tasks
-import test_tabs { css }
-import server/scenarios { TestClient, kill, start }
+import test_tabs { BrowserTab, css }
+import server/scenarios { TestClient, kill, start, wait }
 import ../share/house_rules { Round, Rules, Setup }
 import ./answering
 import ./carrying
@@ -285,5 +285,98 @@ test "of a marking and his ballot at the same moment, the first closes the scrut
 
       expect abbey.minutes().filter(line => line.contains("closed")) == ["Scrutiny 1 closed{how}."]
     })
+  })
+}
+
+fn mark_on_page(tab: BrowserTab, name: Str) {
+  if not tab.is_visible("Mark away") { tab.click("Mark an elector away") }
+  tab.type("Elector who is away", name)
+  tab.click("Mark away")
+}
+
+fn shown_away(tab: BrowserTab) -> List<Text> { tab.texts(css(".away li div")) }
+
+test "the secretary marks in the chapter room, and everyone sees there who is away"
+    with scenarios, test_tabs {
+  play(() => {
+    abbey = with_rules_frozen()
+    (desk, stall) = (abbey.felix.open_tab("/"), abbey.aelred.open_tab("/"))
+    expect not stall.is_visible("Away")
+    for name in ["Egbert", "Bede"] { mark_on_page(desk, name) }
+    wait(2s)
+    expect shown_away(stall) == ["Bede is away.", "Egbert is away."]
+    expect not stall.is_visible("Mark an elector away") and not stall.is_visible("Mark back Bede")
+    expect desk.texts(css("option"))
+      == ["Choose an elector", "Aelred", "Cuthbert", "Dunstan", "Felix"]
+
+    desk.click("Open scrutiny 1")
+    wait(2s)
+    stall.click("Cuthbert")
+    desk.click("Mark back Bede")
+    wait(2s)
+    expect shown_away(stall) == ["Egbert is away."] and stall.is_checked("Cuthbert")
+    expect stall.texts(css(".stalls li")).filter(text => text.contains("away"))
+      == ["Egbert away hasn't voted"]
+    expect desk.is_visible(
+      "It closes by itself when all who aren't away have voted, and the quorum of 4 is met."
+    )
+
+    own = abbey.egbert.open_tab("/")
+    for step in ["Bede", "Cast my ballot", "Put it in the urn"] { own.click(step) }
+    wait(2s)
+    expect shown_away(stall).is_empty()
+  })
+}
+
+test "the page asks before a marking that may close the scrutiny" with scenarios, test_tabs {
+  play(() => {
+    abbey = opened([])
+    vote_without_egbert(abbey)
+    desk = abbey.felix.open_tab("/")
+    mark_on_page(desk, "Egbert")
+    desk.click("Cancel")
+    expect is_open(abbey.felix) and shown_away(desk).is_empty()
+
+    desk.set_network(:lost_reply(1))
+    desk.click("Mark away")
+    desk.click("Mark him away")
+    wait(1m)
+    expect desk.is_visible("With the tellers") and shown_away(desk) == ["Egbert is away."]
+    expect abbey.minutes().count(line => line.contains("marked")) == 1
+  })
+}
+
+test "marks can be seen and changed between scrutinies, and until the election ends"
+    with scenarios, test_tabs {
+  play(() => {
+    abbey = opened(["Egbert"])
+    vote_without_egbert(abbey)
+    abbey.confirm()
+    desk = abbey.felix.open_tab("/")
+    expect shown_away(desk) == ["Egbert is away."]
+
+    desk.click("Open scrutiny 2")
+    cast(abbey, [abbey.aelred, abbey.cuthbert, abbey.dunstan, abbey.felix], "Bede")
+    cast(abbey, [abbey.bede], "Cuthbert")
+    abbey.confirm(number: 2)
+    wait(2s)
+    mark_on_page(desk, "Bede")
+    expect shown_away(desk) == ["Bede is away.", "Egbert is away."]
+
+    abbey.bede.send(Server.answering.accept(scrutiny_number(2)))
+    wait(2s)
+    expect shown_away(desk).is_empty() and not desk.is_visible("Mark an elector away")
+  })
+}
+
+test "an elector who holds a secretary's screen can't mark anyone on it" with scenarios, test_tabs {
+  play(() => {
+    abbey = with_two_named()
+    abbey.felix.send(Server.presiding.appoint_teller(1, "Felix"))
+    abbey.felix.send(away("Egbert"))
+    abbey.dunstan.send(Server.carrying.join(offered_by(abbey.felix)))
+    lent = abbey.felix.open_tab("/")
+    expect lent.is_visible("The ballot of Aelred") and shown_away(lent) == ["Egbert is away."]
+    expect not lent.is_visible("Mark an elector away") and not lent.is_visible("Mark back Egbert")
   })
 }

@@ -42,7 +42,7 @@ pub type Phase = ready | open | counting
 
 pub data BallotName { key id: Text, name: Text, may_be_named: Bool }
 
-pub data Stall { key name: Text, has_voted: Bool }
+pub data Stall { key name: Text, has_voted: Bool, is_away: Bool }
 
 pub type OwnVote = not_called | to_cast | cast
 
@@ -177,6 +177,7 @@ fn Sitting.new(
     stalls: plan.voters.map(voter => Stall {
       name: voter.name,
       has_voted: current.has_vote_of(voter),
+      is_away: held.away.has(voter),
     }),
     standing_aside: held.charter.electors.filter(it => not plan.voters.has(it)).map(it => it.name),
     own_vote: own_vote(current, account),

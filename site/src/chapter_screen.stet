@@ -6,6 +6,7 @@ import ../../src/motions
 import ../../src/preparing
 import ../../src/presiding
 import ../../src/room { Room, Unsigned }
+import ./away_list { AwayForm, AwayList }
 import ./carried_paper { HandBackNotice }
 import ./choir { Choir }
 import ./count_chart { ResultCard }
@@ -87,6 +88,8 @@ view ElectionRoom(shown: Room, is_secretary: Bool) {
     :ended(outcome) => <OutcomePanel outcome={outcome} election={shown.id}/>
   }
   if @presides and needs_teller(shown) { <Appointment shown={shown}/> }
+  <AwayList shown={shown} may_mark={@presides}/>
+  if @presides and shown.status is not :ended(_) { <AwayForm shown={shown}/> }
   if not @earlier.is_empty() {
     <section>
       <h2>"Results"</h2>

@@ -15,6 +15,7 @@ pub view Choir(sitting: Sitting) {
         <li class.voted={stall.has_voted}>
           <Icon name={if stall.has_voted { icons.circle_check } else { icons.circle_dashed }}/>
           <span>{stall.name}</span>
+          if stall.is_away { <em>" away"</em> }
           <span class="sr-only">
             if stall.has_voted { " has voted" } else { " hasn't voted" }
           </span>

@@ -114,7 +114,11 @@ view Closing(sitting: Sitting) {
       "Close the scrutiny"
     </button>
     <small class="muted">
-      "It closes by itself when all have voted. The quorum is {sitting.quorum}."
+      if sitting.stalls.any(stall => stall.is_away and not stall.has_voted) {
+        "It closes by itself when all who aren't away have voted, and the quorum of {sitting.quorum} is met."
+      } else {
+        "It closes by itself when all have voted. The quorum is {sitting.quorum}."
+      }
     </small>
   </div>
 }
