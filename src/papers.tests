@@ -1,12 +1,14 @@
-// Drawn runs of offers, joinings and ballots go through the real server, and are compared with a
-// plain model of NOTES.md.
+// Drawn runs of offers, joinings, ballots and markings go through the real server, and are compared
+// with a plain model of NOTES.md.
 import calls { ExportCall, Seen }
 import server/scenarios { TestClient }
+import ./absences { away, back }
 import ./carrying { ShownOffer }
-import ./house { scrutiny_number }
+import ./house { room_for, scrutiny_number }
 import ./infirmary { Infirmary, sitting_for, with_two_named }
 import ./main { play }
 import ./presiding
+import ./records
 import ./voting
 
 // Aelred and Egbert are named. Of those who have accounts, only Felix isn't a teller.
@@ -23,6 +25,10 @@ table Monk | called: Str {
   cuthbert | "Cuthbert"
 }
 
+const electors: List<Text> = ["Aelred", "Bede", "Cuthbert", "Dunstan", "Egbert", "Felix"]
+
+type Place = Int where 0 <= it <= 5
+
 // An act is on the latest offer, or on the one before, whether or not it stands.
 type Act =
   | offer(Monk)
@@ -31,6 +37,7 @@ type Act =
   | cast(Monk, is_stale: Bool)
   | vote
   | close
+  | mark(Place, is_away: Bool)
 
 data Step { who: Person, act: Act }
 
@@ -40,11 +47,13 @@ data Model {
   signers: List<Person> = [],
   voters: List<Text> = [],
   urn: List<Text> = [],
+  marked: List<Text> = [],
+  were_away: List<Text> = [],
 }
 
 fn Model.allows(self, step: Step) -> Bool {
   (who, is_teller) = (step.who, step.who is not :felix)
-  @is_open and match step.act {
+  (@is_open or step.act is :mark(_, _)) and match step.act {
     :offer(monk) =>
       is_teller and @elector is none and monk is not :cuthbert and not @voters.has(monk.called)
     :join(is_stale) => is_teller and not is_stale and @signers.size == 1 and @signers[0] != who
@@ -53,6 +62,7 @@ fn Model.allows(self, step: Step) -> Bool {
       not is_stale and @signers.size == 2 and @signers[0] == who and @elector != choice
     :vote => not @voters.has(who.called)
     :close => who is :felix and @voters.size >= 4 and @signers.size < 2
+    :mark(place, is_away) => who is :felix and @marked.has(electors[place]) != is_away
   }
 }
 
@@ -65,14 +75,20 @@ fn Model.follow(edit self, step: Step) {
       @urn.push(choice.called)
     }
     :vote => @voters.push(step.who.called)
+    :mark(place, true) => @marked.push(electors[place])
+    :mark(place, false) => @marked.retain(name => name != electors[place])
     :call_off(_) | :close => {}
   }
 
-  if step.act is :cast(_, _) | :call_off(_) | :close {
-    self = Model { ..self, elector: none, signers: [] }
-  }
+  if step.act is :cast(_, _) | :vote { @marked = @marked.filter(name => name != @voters.last()) }
+  if step.act is :cast(_, _) | :call_off(_) { self = Model { ..self, elector: none, signers: [] } }
 
-  @is_open = step.act is not :close and @voters.size < 6
+  awaited = electors.count(name => not @voters.has(name) and not @marked.has(name))
+  is_done = awaited == 0 and @voters.size >= 4 and @signers.size < 2
+  if @is_open and (is_done or step.act is :close) {
+    were_away = @marked.filter(name => not @voters.has(name))
+    self = Model { ..self, is_open: false, elector: none, signers: [], were_away }
+  }
 }
 
 fn client(abbey: Infirmary, who: Person) -> TestClient {
@@ -92,6 +108,7 @@ fn call_for(abbey: Infirmary, offers: [ShownOffer], act: Act) -> ExportCall<()> 
     :cast(choice, is_stale) => abbey.marked(shown(offers, is_stale), choice.called)
     :vote => Server.voting.cast(id, none)
     :close => Server.presiding.close(id)
+    :mark(place, is_away) => if is_away { away(electors[place]) } else { back(electors[place]) }
   }
 }
 
@@ -118,6 +135,7 @@ fn compare(steps: [Step]) {
     errand = sitting_for(sender).errand
     expect (sitting_for(sender).phase is :open) == model.is_open
     expect abbey.who_voted().sorted() == model.voters.sorted()
+    expect room_for(sender).away.sorted() == model.marked.sorted()
     expect errand?.offer.elector == model.elector.map(it => Text(it.called))
     expect errand?.joined_by == model.signers.get(1).map(it => Text(it.called))
     if errand is some(it) and not offers.has(it.offer) { offers.push(it.offer) }
@@ -126,6 +144,11 @@ fn compare(steps: [Step]) {
   count = abbey.confirm()
   expect count.ballots == model.voters.size
   expect count.lines.all(line => line.votes == model.urn.count(name => name == line.name))
+
+  attendance = abbey.bede.send(Server.records.one(1)).attendance[0]
+  expect attendance.away.sorted() == model.were_away.sorted()
+  expect attendance.absent.sorted()
+    == electors.filter(name => not model.voters.has(name) and not model.were_away.has(name))
 }
 
 // Drawn steps seldom get far by themselves, so they follow the first few of these.
@@ -147,4 +170,20 @@ test "offers, joinings and ballots go as a plain model says" (lead: Lead, steps:
     with scenarios {
   set_time_limit(5m)
   play(() => compare(opening[..lead].list() + steps.list() + ending))
+}
+
+test "a scrutiny that begins with electors away goes as a plain model says" (
+  are_away: [Bool; 6],
+  lead: Lead,
+  steps: [Step; 20],
+) with scenarios {
+  set_time_limit(5m)
+  var marks = List<Step>()
+  for place in 0..6 {
+    if are_away[place] {
+      marks.push(Step { who: :felix, act: :mark(place, is_away: true) })
+    }
+  }
+
+  play(() => compare(marks + opening[..lead].list() + steps.list() + ending))
 }

@@ -3,6 +3,7 @@
 import calls { Seen }
 import server/scenarios { Reply, TestClient, anonymous }
 import server/two_worlds { Worlds }
+import ./absences { away, back }
 import ./account { signed_in }
 import ./answering { ShownAnswer }
 import ./carrying { ShownOffer }
@@ -24,6 +25,8 @@ fn try_to_settle(outsider: TestClient) {
   motion = Seen.of(ShownMotion { election: 1, id: "", proposer: "", reason: "" })
   offer = Seen.of(ShownOffer { scrutiny: id, id: "", elector: "", teller: "" })
   attempts = [
+    away("Odo"),
+    back("Bede"),
     Server.answering.accept(id),
     Server.answering.decline(id),
     Server.answering.record(id, :declined),
@@ -145,6 +148,22 @@ test "the ballots of an election that's dissolved are never given away" with sce
     if is_closed { abbey.vote(["Bede"]) }
     abbey.egbert.send(Server.motions.agree(proposed_by(abbey.secretary)))
     expect abbey.dunstan.send(Server.tellers.confirm(scrutiny_number(1))) fails _
+    for outsider in [copy abbey.secretary, copy abbey.dunstan] { try_to_settle(outsider) }
+  })
+}
+
+test "a marking that closes a scrutiny gives no vote away" with scenarios {
+  set_time_limit(5m)
+  two_worlds.run(play, worlds => {
+    abbey = with_deciding_vote(edit worlds)
+    abbey.secretary.send(away("Anselm"))
+    abbey.vote(["", "Bede", "Bede"])
+    abbey.secretary.send(away("Egbert"))
+    expect abbey.sitting().phase is :counting
+    for teller in abbey.electors()[3..] {
+      teller.send(Server.tellers.object(scrutiny_number(1), "Egbert was at the door."))
+    }
+
     for outsider in [copy abbey.secretary, copy abbey.dunstan] { try_to_settle(outsider) }
   })
 }
