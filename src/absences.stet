@@ -16,6 +16,16 @@ export mutation mark_away(
   election_id: Int,
   name: Text,
 ) {
+  claim succeeds == (old is_marked(db, election_id, name) == false)
+  claim if succeeds { changes_only_mark(old db, db, election_id, name, true) }
+
+  // It casts no ballot and takes none back. All that it can do to a scrutiny is close it.
+  spec key = (election_id, old db.scrutinies.count_under(election_id))
+  claim identical(db.urns, old db.urns) and db.scrutinies.differs_only_at(old db.scrutinies, key)
+  claim if succeeds {
+    old db.scrutinies.row(key) is some(was) and is_closed_if_due(db, key, was)
+  }
+
   var held = access.election(db, election_id)
   elector = elector_named(held, name)
   if held.away.has(elector) { fail calls.invalid("{name} is already marked away.") }
@@ -35,6 +45,10 @@ export mutation mark_back(
   election_id: Int,
   name: Text,
 ) {
+  claim succeeds == (old is_marked(db, election_id, name) == true)
+  claim if succeeds { changes_only_mark(old db, db, election_id, name, false) }
+  claim identical(db.urns, old db.urns) and identical(db.scrutinies, old db.scrutinies)
+
   var held = access.election(db, election_id)
   elector = elector_named(held, name)
   if not held.away.has(elector) { fail calls.invalid("{name} isn't marked away.") }
@@ -62,4 +76,38 @@ fn closing_minute(number: Int, away: [Elector]) -> Text {
 fn elector_named(held: Election, name: Str) -> Elector {
   held.charter.electors.first_where(it => it.name == name)
     else fail calls.invalid("Only an elector can be marked away or back.")
+}
+
+// ## What the claims ask for, here and on a ballot or a calling off
+
+// This is none unless he's an elector, and that election is under way.
+spec fn is_marked(db: State, election: Int, name: Str) -> Bool? {
+  held = try db.elections.row(election)
+  elector = try held.charter.electors.first_where(it => it.name == name)
+  if held.ending is none { held.away.has(elector) } else { none }
+}
+
+spec fn changes_only_mark(before: State, after: State, id: Int, name: Str, is_away: Bool) -> Bool {
+  (some(was), some(now)) = (before.elections.row(id), after.elections.row(id)) else return false
+  named = was.charter.electors.first_where(it => it.name == name)
+  now == Election { ..was, away: now.away } and every elector: Elector {
+    now.away.has(elector) == if named == elector { is_away } else { was.away.has(elector) }
+  }
+}
+
+// Someone hasn't voted, and he isn't away, or a paper is out, or the quorum hasn't been reached.
+pub spec fn is_waiting(held: Election, open: Scrutiny) -> Bool {
+  quorum = held.charter.rules.quorum.ballots_needed(open.plan.voters.size)
+  is_held_up = open.paper?.second is not none or open.voted.size + open.carried.size < quorum
+  any voter in open.plan.voters {
+    not open.has_vote_of(voter) and (is_held_up or not held.away.has(voter))
+  }
+}
+
+// The saved scrutiny is `was`, or has closed if that was open with nothing to wait for.
+pub spec fn is_closed_if_due(db: State, key: (Int, Int), was: Scrutiny) -> Bool {
+  (some(held), some(saved)) = (db.elections.row(key.0), db.scrutinies.row(key)) else return false
+  if was.stage is not :open or is_waiting(held, was) { return saved == was }
+  saved.stage is :counting(_)
+    and saved == Scrutiny { ..was, stage: saved.stage, away: saved.away, paper: none }
 }

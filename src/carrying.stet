@@ -79,8 +79,7 @@ export mutation call_off(_user: User, edit db: State, edit tx: Tx, seen: Seen<Sh
   claim if succeeds {
     identical(db.urns, old db.urns)
       and old db.scrutinies.row(key) is some(was)
-      and db.scrutinies.row(key) is some(saved)
-      and saved == Scrutiny { ..was, paper: none, stage: saved.stage, away: saved.away }
+      and absences.is_closed_if_due(db, key, Scrutiny { ..was, paper: none })
   }
 
   id = seen.value.scrutiny

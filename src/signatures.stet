@@ -129,8 +129,8 @@ pub fn carried_ballots_use_papers(before: State, after: State, user_id: Str) -> 
 }
 
 // A paper goes by a teller's act, or lapses at the closing if nobody has joined. While one is out,
-// its scrutiny closes only as it's cast or called off, and only if all who haven't voted were already
-// marked away.
+// its scrutiny closes only as it's cast or called off, and only if all who haven't voted were
+// already marked away.
 pub fn papers_are_waited_for(before: State, after: State, user_id: Str) -> Bool {
   after.scrutinies.all_changes(before.scrutinies, (key, was, now) => {
     (some(earlier), some(later)) = (was, now) else return true

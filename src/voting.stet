@@ -50,6 +50,25 @@ export mutation cast(
       }
   }
 
+  // It ends his mark and no other, and closes the scrutiny unless there's more to wait for.
+  claim if succeeds {
+    old access.current(db, id) is some((held, called))
+      and access.current(db, id) is some((later, saved))
+      and (every elector: Elector {
+        is_his = if paper is none {
+          elector.account == old tx.user_id
+        } else {
+          called.paper?.elector == elector
+        }
+
+        later.away.has(elector) == (held.away.has(elector) and not is_his)
+      })
+      and (saved.stage is :open) == absences.is_waiting(later, Scrutiny {
+        ..saved,
+        paper: if paper is none { called.paper } else { none },
+      })
+  }
+
   var (held_in, current) = access.scrutiny(db, id)
   var carried: CarriedBallot? = none
   if paper is some(paper_id) {
