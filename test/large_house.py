@@ -1,12 +1,13 @@
 #!/usr/bin/env python3
-# Elects an abbot through the built server, in a house of 60 with accounts and 6 who vote before the
-# tellers. Every ballot is sent twice at once, and the server is killed before the count. Its log must
-# never say whom anyone chose.
+# Elects an abbot through the built server, in a house of 60 with accounts, 6 who vote before the
+# tellers and 4 who are away. Every ballot is sent twice at once, and the server is killed before the
+# count. Its log must never say whom anyone chose.
 import concurrent.futures, re
 from harness import PASSWORD, Person, log, signed_in, start, wait_for
 
 SIZE = 60
 NAMED = 6
+AWAY = [f"Monk {SIZE + NAMED + i}" for i in range(4)]
 FIRST = {"election": 1, "number": 1}
 
 
@@ -18,7 +19,7 @@ def mailed_code(email):
 
 
 def enroll(secretary):
-    for i in range(SIZE + NAMED):
+    for i in range(SIZE + NAMED + len(AWAY)):
         monk = {"name": f"Monk {i}", "born": "1960-01-01", "professed": "1990-01-01", "is_priest": True}
         secretary.call("roll/add", particulars=monk)
     ids = [entry["id"] for entry in secretary.call("roll/list")]
@@ -69,6 +70,8 @@ try:
             assert sum(pool.map(lambda _: is_cast(monks[0], choice, paper=paper), range(2))) == 1
             monks[0].call("carrying/take_back", seen=monks[0].call("room/latest")["hand_back"])
         cast = pool.map(lambda n: is_cast(monks[n // 2], choices[n // 2]), range(2 * SIZE))
+        for name in AWAY:
+            secretary.call("absences/mark_away", election_id=1, name=name)
         assert sum(cast) == SIZE
 
     server.kill()
@@ -76,7 +79,9 @@ try:
     server = start(2)
     for teller in monks[:2]:
         teller.call("tellers/confirm", id=FIRST)
-    count = secretary.call("records/one", id=1)["results"][0]["count"]
+    record = secretary.call("records/one", id=1)
+    assert (record["attendance"][0]["away"], record["attendance"][0]["absent"]) == (AWAY, []), record
+    count = record["results"][0]["count"]
     assert count["lines"][:2] == [{"name": "Monk 59", "votes": 44}, {"name": "Monk 0", "votes": 22}], count
     assert (count["needed"], count["winner"]) == (44, "Monk 59"), count
     assert not any(choice in log()[before_voting:] for choice in choices)
