@@ -18,66 +18,84 @@ Open http://127.0.0.1:8081 and sign in with those, as the secretary. Everyone el
 In src/, start at state.stet, which has the data and its rules, with their tests in safeguards, signatures and freezing.stet. tally, charter and scrutiny.stet are the election itself, with no server in them. site/ is the page, and share/ has what both use.
 
 ## What's proved
-For every mutation, including any that's added later, and checked again as each is saved:
-- An election is frozen with the rules that were proposed, and with just the roll's electors and eligible names. Those names are in order of seniority, and its tellers are the electors who were proposed. It has at least three electors, two tellers and one name.
-- Every elector has accepted his invitation by the freezing, but for just those who were named to vote before the tellers. They have accepted none, and are frozen with no account. An eligible monk is frozen with his account if he has accepted it, and otherwise with none.
+The proofs are about the server, and don't cover the page. An *urn* holds a scrutiny's totals. A *named* elector has no account, and two tellers carry a *paper* to him. It's *out* once the second has joined the first. The first teller's screen counts as *lent* only after that paper has been cast, or called off by another teller, and until he takes the screen back.
+
+### Of every change to the data
+These hold for any mutation that's added later too, and are checked again as each change is saved.
+
+Freezing:
+- An election is frozen with the rules and tellers that were proposed, and with just the roll's electors and eligible names. The names are in order of seniority. It has at least three electors, two tellers and one name.
+- By the freezing, every elector has accepted his invitation, unless he's named. A named elector has accepted none. An eligible monk is frozen with an account only if he has accepted it, and then always is.
 - No two monks on the roll have the same account or exactly the same name, and nor do two electors. So one account is one elector.
 - Frozen rules, electors and eligible names never change. Tellers are electors who have accounts, and are never removed. No election begins while the last is under way.
-- An elector votes at most once in a scrutiny, while it's open, and from his own account unless the frozen rules name him. Each vote adds one ballot to the urn, and nothing else changes an urn.
-- A named elector's ballot is cast only on a paper that one teller offered and a different one joined, each from his own account, in that scrutiny. Only the first teller's account casts it. That uses the paper up, and changes nobody else's vote.
-- While a paper is out, its scrutiny can't close with anyone yet to vote, unless a teller casts it or calls it off and they were all marked away already. Only a teller can call it off. Casting it marks that teller's screen as lent, and only he can end that.
+
+Voting:
+- An elector votes at most once in a scrutiny, while it's open, and from his own account unless he's named. Each vote adds one ballot to the urn, and nothing else changes an urn.
+- A named elector's ballot is cast only on a paper that two different tellers signed for in that scrutiny, and only from the first one's account. That uses the paper up, and changes nobody else's vote. It leaves his screen lent, until his own account takes it back.
+- Only a teller can call off a paper that's out. Until it's cast or called off, its scrutiny can't close with anyone yet to vote.
 - A scrutiny closes only with its quorum or with every vote, whoever is away, and never opens again.
 - An election begins with nobody away. Only a secretary marks anyone away, and only an elector. A mark ends only by a secretary's act, or with that elector's ballot.
-- As a scrutiny closes, it saves just those who were called, hadn't voted and were marked away. That list never changes afterwards.
-- A count is announced only when a teller confirms what a different teller has confirmed. It's the urn's count, with that count's winner, and it never changes afterwards.
-- Each scrutiny's majority, names and voters follow from the frozen rules and the scrutiny before it. A count that elects nobody or is set aside is followed by another scrutiny, and a refusal ends the election only if no eligible name is left.
-- Only the secretary keeps the roll, enters and freezes rules, appoints tellers, opens a scrutiny, or closes it without a voter who isn't marked away.
-- A secretary dissolves an election alone only until its first scrutiny opens. After that it's dissolved only by a teller, on a proposal from another account, and with that proposal's reason.
-- Only the one elected answers, unless he had no account when the rules were frozen. Then his answer takes effect only by a teller's act, and is the one that another account recorded for that scrutiny.
-- Only a secretary proposes to dissolve or records an answer, under his own account, and neither is altered or replaced while it stands. No proposal outlasts a count that's announced or set aside, or an answer that takes effect.
+- As a scrutiny closes, it lists as away just those who were called, hadn't voted and were marked away. That list never changes.
+
+Results:
+- A count is announced only when two different tellers have confirmed it. It's the urn's count, with that count's winner, and it never changes afterwards.
+- Each scrutiny's majority, names and voters follow from the frozen rules and the scrutiny before it. A count that elects nobody or is set aside is followed by another scrutiny. A refusal ends the election only if no eligible name is left.
 - An election that has ended never changes, and its minutes aren't added to. No line of the minutes ever changes.
 
-Those rules call the code that counts and plans, so that has its own proofs, for every count and every set of rules:
+Who may act:
+- Only a secretary keeps the roll, enters and freezes rules, appoints tellers or opens a scrutiny. Only he can close one early, unless all who haven't voted are marked away.
+- A secretary dissolves an election alone only until its first scrutiny opens. After that he proposes it, and a different person, who is a teller, has to agree. It's dissolved with the reason that was proposed.
+- Only the one elected answers, unless he had no account at the freezing. Then a secretary records his answer, and it takes effect only when a different person, who is a teller, witnesses it.
+- A proposal to dissolve or a recorded answer is under the secretary's own account, and can't be altered or replaced while it stands. No proposal outlasts a count that's announced or set aside, or an answer that takes effect.
+
+### Of every count and every set of rules
 - A monk may be chosen exactly when his standing, orders, age and years of profession meet the rules.
 - Each majority is exact in whole votes, and so is the quorum, which is never under three. A name is elected exactly when it has the majority and more votes than any other, or wins a tie as the senior where the rule allows that.
-- A narrowed field is the leaders, in the order that they had. There are as many as the rule says, unless fewer got a vote, and each is ahead of everyone who's dropped. If fewer than two got a vote, the field stays as it was.
-- Nobody who has declined is on a later ballot. Every elector votes, but for the last two where the rules say so and three others are left.
+- A narrowed field is the leaders, still in order of seniority. There are as many as the rule says, unless fewer got a vote, and each is ahead of everyone who's dropped. If fewer than two got a vote, the field stays as it was.
+- Nobody who has declined is on a later ballot.
+- Every elector is called to vote, but for one case. Whenever a field is narrowed to two names, those two stand aside if the rules say so and three others are left.
 
-For today's mutations and queries:
+### Of the acts that the app has today
 - A ballot goes to the name that was chosen, or counts as blank, and no other total moves.
-- Opening, voting, offering a paper, joining, calling off, casting a carried ballot, closing, confirming, objecting, accepting, declining and recording an answer are each refused exactly when the rules say so. A proposal or a recorded answer by itself ends nothing and changes no scrutiny.
-- Whether a ballot, an offer or a joining is taken doesn't depend on who is marked away. A ballot ends its voter's mark, and no other.
-- A secretary's marking is refused exactly when the election isn't under way, the monk isn't an elector, or he's already marked that way. It changes nobody else's mark, no urn and nobody's vote, and all that it can do to a scrutiny is close it.
-- A ballot, a marking away or a calling off closes an open scrutiny exactly when everyone has voted, or else the rest are all away, the quorum has voted and no paper is out.
-- A joining, a calling off or a carried ballot is taken only for the offer that stands, by its id, and the chapter room's data has that offer. Calling off casts nothing, and no offer outlasts the secretary's closing. That a fresh offer gets a new id is only tested.
-- A teller's agreement or witness is taken exactly when what he sent back is what stands, by its id and its words, and isn't his own. The reason or the answer that takes effect is the one that he sent back, and the chapter room's data has the one that stands. That one which is made again gets a new id is only tested.
-- The data for the chapter room and a record has one result for each scrutiny that's over. It gives each name its own votes, with the votes that were needed and the winner that was announced. A teller whose screen isn't lent is shown the urn's count and its winner, and each name on the ballot paper has the id that a vote for it is sent with.
-- An account that was frozen with an elector or an eligible name can't be disabled or withdrawn during the election. The compiler checks that no route removes an account in another way, or sets someone else's password or address.
-- The name that the minutes give a secretary is his frozen one if he's an elector or eligible, and otherwise isn't exactly the name of anyone who is, unless a monk is called "A secretary". Putting it in the line is only tested.
+- These are each refused exactly when the rules say so: opening, voting, closing, confirming, objecting, accepting, declining and recording an answer, and offering, joining, casting or calling off a paper.
+- A mark never stops a ballot or a paper while the scrutiny is open, but it may close the scrutiny. It changes no urn, nobody's vote and nobody else's mark. A ballot ends its own voter's mark, and no other.
+- A secretary's marking is refused exactly when the election isn't under way, the monk isn't an elector, or he's already marked that way.
+- A ballot, a marking away or a calling off closes an open scrutiny in just two cases. Either everyone has voted, or the rest are all away, the quorum has voted and no paper is out.
+- A teller can join, cast or call off only the paper that stands, which is the one that the chapter room is sent. Calling off casts nothing, and no offer outlasts the secretary's closing.
+- A proposal to dissolve or a recorded answer does nothing until a teller signs it. He can sign exactly when what he was shown still stands and isn't his own, and that's what takes effect.
+- The chapter room and the record are sent one result for each scrutiny that's over. An announced one has each name's own votes, the votes that were needed and the winner.
+- A teller who is checking a count is sent the urn's totals and their winner, unless his screen is lent. Each name on the ballot paper is sent with the id that votes for it.
+- The account of an elector or an eligible monk can't be disabled or withdrawn during his election. The compiler checks that no route removes an account in another way, or lets a secretary set someone's password or address.
+- The name chosen for a secretary in the minutes is his frozen one, if he's an elector or eligible. Otherwise it isn't exactly the name of anyone who is, unless a monk is called "A secretary".
 
-About secrecy:
-- Whichever allowed ballot a voter casts, on his own paper or a carried one, all that the app's tables hold outside the urns is the same, including the minutes. That leaves out the store's journal, and its record of requests.
-- What's in an urn makes no difference to a vote's or a confirmation's reply, or to what it saves outside the urns, until the second confirmation announces that count.
-- It makes no difference to the data for the chapter room or a record, except for a teller while he checks that count, if his screen isn't lent. After that they show the announced copy.
+### About secrecy
+- Whichever allowed ballot a voter casts, on his own paper or a carried one, everything in the app's tables outside the urns is the same, including the minutes. That leaves out the store's journal, which does show each vote (see Limits), and its record of requests.
+- The reply to a vote or a confirmation gives away nothing about what's in an urn. Nor does anything that it saves outside the urns, until the second confirmation announces the count.
+- Nothing about an unannounced count is sent for the chapter room or a record, except to a teller's account while he checks it and his screen isn't lent. The server can't tell who is holding that screen.
 - The compiler checks that an urn is read only by a vote, a confirmation, the chapter room and `State.rules`, and made only by a vote. So objecting, dissolving and any route that's added later can't read its totals, though one could ask whether two urns are equal.
 
 ### Where the proofs stop
-- They take Stet's store, accounts and calendar on trust, including that the caller is who the server says. Two people means two accounts. They stop at what a query returns, and don't cover the page.
+- They don't say that the page has a button for each act that the server allows, or that it hides a choice once it's made.
+- They take Stet's store, accounts and calendar on trust, including that the caller is who the server says. Two people means two accounts.
 - They don't say that a count hides each vote, or that frozen rules can elect anyone. Limits, below, has the cases where they don't.
+- They don't say that a scrutiny can always close. Those who are away still count toward its quorum, so a runoff in a small house may never reach it.
 - They say nothing about a call that panics, or about how long one takes.
-- They're about this release's changes. Of the rows that another release saved, only the roll's names and accounts are checked, at the first start.
+- They're about changes that this release makes. Of the rows that another release saved, only the roll's names and accounts are checked, at the first start.
 
 ## What's only tested
 - That the secretary can keep the roll, enter and freeze sound rules, appoint a teller, and dissolve an election or propose to. That only a secretary withdraws a proposal or an answer, and that a proposal lapses no sooner than it should. That two names which differ only in case, spacing or invisible characters count as the same, and that correcting an address ends the earlier invitation.
-- Whom a record names as away, as not voting or as having had his ballot carried, and that the next election's rules name the same electors.
-- That a paper shows on the first teller's screen alone, without his own acts, and that a lent screen hides the counts that have been announced too.
+- That each act is put in the minutes, and under whose name.
+- A record's line that says who became abbot, and whom it names as away, as not voting or as having had his ballot carried. That the next election's rules name the same electors.
+- That an offer, a proposal or an answer which is made again counts as a new one, so that a signature meant for the old one is refused.
+- That joining sends a paper out, and that it shows on the first teller's screen alone, without his own acts. That another teller's calling off leaves that screen lent, that a lent screen hides the announced counts too, and that he can take it back.
 - When a day begins and ends, which decides whether rules may be frozen or a scrutiny opened.
-- The rest of the chapter room's data, such as who has voted, who is away and the quorum, and the lists of names beside the rules.
+- The rest of the chapter room's data, such as who has voted, who is away and the quorum, and the rules and lists of names that it and a record show, with their figures for what each scrutiny needs.
 - That no step panics. Whole elections under generated rules go through the server, and are compared with a plain model. So are drawn runs of proposals, answers and signatures, and of offers, joinings, ballots and markings.
 - That no route or refusal gives a vote away while a scrutiny is open, being checked, announced, set aside or dissolved, and that the log doesn't.
-- Who may sign in, and that a visitor sees nothing.
+- Who may sign in, that a visitor sees nothing, and that only a secretary invites anyone or makes another secretary.
 - That an election which the first release froze still opens, keeps its accounts and needs the second signatures.
-- Everything on the page, including what "Canon 119" sets, that it keeps no trace of a choice and that the rules it reads out are those that are applied. The wording of the minutes and of the obstacles to freezing, lost replies, races, crashes and restarts.
+- Everything on the page, including what "Canon 119" sets, that it keeps no trace of a choice and that the rules it reads out are those that are applied. REVIEWS.md has the cases that a review found those tests to miss.
+- The wording of the minutes and of the obstacles to freezing, lost replies, races, crashes and restarts.
 - That a printed record fits the width of A4. Its page breaks haven't been tested.
 
 ## Limits
