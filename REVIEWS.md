@@ -33,3 +33,29 @@ I tried each of these. The first two aren't in README.md's Limits.
 - **A secretary's second account counts as a second man.** One that was invited during the election could propose to dissolve it, and disable the first secretary. The roll also took a second "Bede" with a Cyrillic letter.
 - **Two tellers can bury a count,** which nobody else then sees. One alone added 400 lines to the minutes in under a second.
 - **Three electors who need three quarters can't elect one of themselves,** and such rules were frozen. Their count of 2 to 1 also showed how two of them had voted.
+
+## 2027-01-09, a second review, at af7572c
+The program hasn't changed since the review above, so I looked where that one didn't. With the built server and Chromium, I tried a phone's screen, a session that ends over a ballot, Back to an earlier ballot or after a sign-out, a page whose script doesn't load, leaving the rules form, and the record after a refusal or a set-aside count. I also tried odd dates and addresses, another time zone, two secretaries demoting each other at once, a new ADMIN_EMAIL, a stopped server, a journal cut short, two servers on one folder, and 300 electors through five scrutinies. I saw no miscount and no panic.
+
+### Bugs, worst first
+The rules are as the form starts them, and the tellers are Cuthbert and Dunstan.
+
+1. **A teller who is casting his own ballot can cast a named elector's instead, with no warning.**
+   - Input: twenty electors, of whom Aelred votes before the tellers. In an open scrutiny, on a screen of 390 by 800, Cuthbert presses "Offer to carry the paper to Aelred", which is just under his own ballot. While he waits, he looks through the last names on that ballot, and Dunstan joins from another device. Cuthbert ticks Thomas, and presses "Cast my ballot" and "Put it in the urn".
+   - Right: he's told whose ballot it is before it goes in the urn. NOTES.md says that carrying a ballot doesn't give a teller another vote, and a vote is never taken back. README.md allows for a teller who marks the paper on purpose, but Cuthbert means only to cast his own.
+   - Seen: as Dunstan joined, the names moved up a little, and "Call it off" appeared below them. "The ballot of Aelred" was 790 pixels above the top of the screen. The button still said "Cast my ballot", and the question named only Thomas. Cuthbert first learned of it from "The ballot of Aelred is in the urn", and a new offer was refused with "Aelred has already voted". He then cast his own, and Thomas was announced with 2 votes, both Cuthbert's. The record says that Aelred's ballot was carried.
+2. **If the first teller's session ends while the elector is marking a carried paper, the teller is shown the choice when he signs in again.**
+   - Input: six electors, and Aelred's paper is out on Cuthbert's tablet. Aelred ticks Felix. Cuthbert's session then ends, which I brought about by changing his password from another device. The tablet shows only "Your session has ended" and the sign-in form, so Aelred has to hand it back, and Cuthbert signs in.
+   - Right: the paper comes back unmarked. SPEC.md says that no screen links a name to a vote, and NOTES.md that a carried ballot is secret from both of its tellers. Aelred can neither see the tick nor clear it.
+   - Seen: "The ballot of Aelred", with Felix ticked. If Aelred had pressed "Cast my ballot", the question came back too, with "It's for Felix" and "Put it in the urn".
+3. **After a refusal or a count that's set aside, the rules and the signed record give the wrong majority for the later scrutinies.** This isn't bug 4 above, since everyone votes.
+   - Input: seven electors, all with accounts. Scrutiny 1 elects Bede, who declines. In each of scrutinies 2 to 4, Felix gets 4 votes, Aelred 2 and Egbert 1.
+   - Right: the rules that are read out agree with what scrutiny 4 was held under. README.md says that they're those that are applied. NOTES.md has voting start again from the first rule, so nobody is elected.
+   - Seen: nobody is elected, rightly. But under "What each scrutiny needs", the Rules screen and the record both say that number 4 takes "More than half", "4 of 7", among the three leaders. The record's table has Felix with 4 of 7 in scrutiny 4, and 5 needed. Neither screen says that the rules start again after a refusal, so by the record's own rules Felix was passed over. The figures are the same if scrutiny 1 is set aside instead.
+
+### For the owner to decide
+I tried each of these. The gaps in the review above still stand.
+- **Stopping the server after an election keeps every vote readable.** README.md says that the store erases old totals within a day, but only a running server does that. After Bede had accepted and the server was stopped cleanly, the folder still had the totals after each of the six ballots, beside the voters' accounts. Starting it again erased them. A house that needs the app for one day may well never do so.
+- **The rules form can drop what was entered, and not say so.** I named the tellers and pressed "Canon 119", and then looked at the roll and went Back. The form had its starting rules and no tellers, with no notice. A reload did the same. Changes to plain fields alone did come back, so the secretary may expect these to.
+- **Two secretaries can have one name.** The one whom a new ADMIN_EMAIL adds is also called "The secretary". README.md relies on the minutes' names to tell secretaries apart.
+- **Two flaws of layout.** On a phone, the button that offers a paper runs off the screen if the name is long (42 characters). A printed table of votes that's longer than a page leaves the first page with only its headings.
