@@ -87,6 +87,18 @@ pub fn with_aelred_named(rules: Rules = Rules {}) -> (Infirmary, TestClient) {
   (abbey, egbert)
 }
 
+// Thomas is the last of twenty names. Only Aelred is named, and the first scrutiny is open.
+pub fn with_twenty_electors() -> Infirmary {
+  abbey = with_roll_made_up()
+  _ = accept_invitation("egbert", abbey.invite("Egbert"))
+  juniors = "Gregory Hugh Ivo John Kevin Leo Mark Ninian Odo Paul Quentin Robert Simon Thomas"
+  for name in juniors.words() { _ = enrolled(abbey.felix, particulars(name)) }
+  abbey.propose(["Aelred"])
+  abbey.freeze()
+  abbey.open()
+  abbey
+}
+
 // Egbert is named too, and the first scrutiny is open.
 pub fn with_two_named() -> Infirmary {
   abbey = with_roll_made_up()

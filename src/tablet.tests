@@ -1,0 +1,46 @@
+// The first teller's screen, at the size of a phone, while a carried paper is on it.
+import test_tabs { BrowserTab, css }
+import server/scenarios { TestClient, wait }
+import ./carrying
+import ./infirmary { offered_by, with_twenty_electors }
+import ./main { play }
+
+const window_height = 800
+const cast_button = css(".ballot button")
+
+fn small_screen(teller: TestClient, browser: Str = "tablet") -> BrowserTab {
+  tab = teller.open_tab("/", browser: browser)
+  tab.resize(390, window_height)
+  tab
+}
+
+fn name_on_ballot(name: Str) -> Text { css(".ballot label", text: name) }
+
+// It's in the window, and isn't under the page's header.
+fn is_in_sight(tab: BrowserTab, target: Str) -> Bool {
+  (box, header) = (tab.bounding_box(target), tab.bounding_box(css(".shell > header")))
+  box.y >= 0.0 and box.y + box.height <= F64(window_height) and not box.overlaps(header)
+}
+
+test "a teller who is looking at the last names is told that the ballot is now Aelred's"
+    with scenarios, test_tabs {
+  set_time_limit(3m)
+  play(() => {
+    abbey = with_twenty_electors()
+    (tablet, desk) = (small_screen(abbey.cuthbert), abbey.dunstan.open_tab("/"))
+    tablet.click("Offer to carry the paper to Aelred")
+    tablet.hover(name_on_ballot("Thomas"))
+    wait(2s)
+    desk.click("Join him")
+    wait(2s)
+    expect is_in_sight(tablet, css("h3", text: "The ballot of Aelred"))
+
+    tablet.click(name_on_ballot("Thomas"))
+    tablet.click("Cast the ballot of Aelred")
+    expect tablet.has_text(css("dialog"), "Cast the ballot of Aelred?")
+      and tablet.has_text(css("dialog"), "It's for Thomas.")
+    tablet.click("Cancel")
+    expect abbey.who_voted().is_empty()
+    expect desk.texts(cast_button) == ["Cast my ballot"]
+  })
+}
