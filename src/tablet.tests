@@ -2,7 +2,7 @@
 import test_tabs { BrowserTab, css }
 import server/scenarios { TestClient, wait }
 import ./carrying
-import ./infirmary { offered_by, with_twenty_electors }
+import ./infirmary { offered_by, with_twenty_electors, with_two_named }
 import ./main { play }
 
 const window_height = 800
@@ -42,5 +42,42 @@ test "a teller who is looking at the last names is told that the ballot is now A
     tablet.click("Cancel")
     expect abbey.who_voted().is_empty()
     expect desk.texts(cast_button) == ["Cast my ballot"]
+  })
+}
+
+// What the teller is doing with his own ballot as the paper goes out.
+type Doing = reading | ticking | answering | finished
+type Scroll = Int where 0 <= it <= 1_000
+
+test "whatever the teller was doing, a paper that goes out says whose it is at each step" (
+  doing: Doing,
+  scroll: Scroll,
+  is_for_egbert: Bool,
+  is_blank: Bool,
+) with scenarios, test_tabs {
+  set_time_limit(5m)
+  (elector, choice) = (
+    if is_for_egbert { "Egbert" } else { "Aelred" },
+    if is_blank { "A blank ballot" } else { "Bede" },
+  )
+  play(() => {
+    abbey = with_two_named()
+    if doing is :finished { abbey.vote([abbey.cuthbert], "Felix") }
+    seen = offered_by(abbey.cuthbert, elector: elector)
+    tablet = small_screen(abbey.cuthbert)
+    if doing is :ticking | :answering { tablet.click(name_on_ballot("Felix")) }
+    tablet.scroll_by(css(".panel"), 0.0, F64(scroll))
+    if doing is :answering { tablet.click(cast_button) }
+    abbey.dunstan.send(Server.carrying.join(seen))
+    wait(2s)
+    expect is_in_sight(tablet, css("h3", text: "The ballot of {elector}"))
+    expect tablet.count(css("dialog, :checked")) == 0 and not tablet.screen().contains("for Felix")
+
+    tablet.click(name_on_ballot(choice))
+    expect tablet.has_text(cast_button, elector)
+    tablet.click(cast_button)
+    expect tablet.has_text(css("dialog"), elector)
+    tablet.click("Put it in the urn")
+    expect abbey.who_voted().filter(name => name != "Cuthbert") == [Text(elector)]
   })
 }
