@@ -63,8 +63,9 @@ fieldset[name=code] { display: contents }
 .terms p { margin: 0 }
 :is(.motion, .errand) .stack { --gap: .5rem; min-width: 0; overflow-wrap: anywhere }
 :is(.motion, .errand) .stack > * { margin: 0 }
-.offers button { height: auto; white-space: normal; overflow-wrap: anywhere }
+.offers button, .ballot button { height: auto; white-space: normal; overflow-wrap: anywhere }
 .carried, .away { overflow-wrap: anywhere }
+.carried { scroll-margin-top: 5rem } /* to clear the page's header */
 .carried h3 { font-size: 1.75rem; color: var(--primary-text) }
 @media (max-width: 55rem) {
   .chapter { grid-template-columns: minmax(0, 1fr) }

@@ -13,7 +13,7 @@ const take_back = "I'm the teller: take it back"
 
 fn cast_for(tab: BrowserTab, choice: Str) {
   tab.click(css(".ballot label", text: choice))
-  tab.click("Cast my ballot")
+  tab.click(css(".ballot button"))
   tab.click("Put it in the urn")
 }
 
@@ -64,10 +64,10 @@ test "a screen that has an elector's paper offers none of a teller's or a secret
     abbey.felix.send(Server.presiding.appoint_teller(1, "Felix"))
     abbey.dunstan.send(Server.carrying.join(offered_by(abbey.felix)))
     tablet = abbey.felix.open_tab("/")
-    expect buttons(tablet) == ["Cast my ballot", "Call it off"]
+    expect buttons(tablet) == ["Cast the ballot of Aelred", "Call it off"]
     _ = proposed_by(account.signed_in("admin"))
     wait(2s)
-    expect buttons(tablet) == ["Cast my ballot", "Call it off"]
+    expect buttons(tablet) == ["Cast the ballot of Aelred", "Call it off"]
     expect tablet.is_visible("The notice was late.")
       and not tablet.is_visible("Appoint another teller")
 
@@ -201,7 +201,7 @@ test "however a carried paper goes, the teller's screen is the same whatever was
     tablets = ["Bede", "A blank ballot"].map(choice => {
       tablet = abbey.cuthbert.open_tab("/", browser: choice)
       tablet.click(choice)
-      if reached is not :ticked { tablet.click("Cast my ballot") }
+      if reached is not :ticked { tablet.click("Cast the ballot of Aelred") }
       if reached is :sent {
         tablet.set_network(:late_request(20s))
         tablet.click("Put it in the urn")

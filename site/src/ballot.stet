@@ -1,20 +1,21 @@
 // An elector's ballot paper. It's only drawn until he has voted, so no screen keeps his choice.
 import widgets/dialog
+import ../../src/carrying { ShownOffer }
 import ../../src/room { Sitting }
 import ../../src/voting
 
 // `paper` is given if the reader is a teller who has carried this ballot to someone else.
-pub view Ballot(sitting: Sitting, paper: Text? = none) {
+pub view Ballot(sitting: Sitting, paper: ShownOffer? = none) {
   // The choice isn't kept on the device either, where the next to use it could find it.
   <form
     class="ballot"
     data-never-store=""
     on.submit={
-      choice = (await confirmed(sitting, form)) else return
+      choice = (await confirmed(sitting, paper, form)) else return
 
       // The tellers may see the screen while a ballot is on its way, or after it has failed.
       if paper is not none { form.reset() }
-      await Server.voting.cast(sitting.id, choice.candidate, paper: paper)
+      await Server.voting.cast(sitting.id, choice.candidate, paper: paper?.id)
     }
   >
     <fieldset name="choice">
@@ -38,7 +39,9 @@ pub view Ballot(sitting: Sitting, paper: Text? = none) {
       </div>
     </fieldset>
     <div class="row">
-      <button class="primary">"Cast my ballot"</button>
+      <button class="primary">
+        if paper is some(carried) { "Cast the ballot of {carried.elector}" } else { "Cast my ballot" }
+      </button>
       if sitting.names.any(candidate => not candidate.may_be_named) {
         <small class="muted">"You can't vote for yourself."</small>
       }
@@ -49,12 +52,13 @@ pub view Ballot(sitting: Sitting, paper: Text? = none) {
 data Choice { candidate: Text? }
 
 // Returns none if he thinks better of it.
-fn confirmed(sitting: Sitting, choice: Text) -> Choice? {
+fn confirmed(sitting: Sitting, paper: ShownOffer?, choice: Text) -> Choice? {
   chosen = sitting.names.first_where(candidate => candidate.id == choice)
   ballot = if chosen is some(candidate) { "It's for {candidate.name}." } else { "It's blank." }
 
-  // If the paper goes before he answers, a notice quotes the question. So that mustn't name anyone.
+  // If the paper goes before he answers, a notice quotes the question. So that mustn't give his choice.
+  question = if paper is some(carried) { "Cast the ballot of {carried.elector}?" } else { "Cast this ballot?" }
   detail = "{ballot} Once it's in the urn, it can't be changed or shown again."
-  is_sure = await dialog.confirm("Cast this ballot?", detail: detail, accept: "Put it in the urn")
+  is_sure = await dialog.confirm(question, detail: detail, accept: "Put it in the urn")
   if is_sure { Choice { candidate: chosen?.id } } else { none }
 }

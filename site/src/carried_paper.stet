@@ -47,11 +47,14 @@ pub view ErrandNotice(errand: Errand) {
 pub view CarriedPaper(sitting: Sitting, offer: ShownOffer, second: Str) {
   live decision = calls.deciding_on(offer)
 
-  <hgroup class="carried">
+  // The teller may be far down his own ballot, which this replaces.
+  task show_heading { Window.scroll_to("carried") }
+
+  <hgroup id="carried" class="carried">
     <h3>"The ballot of {offer.elector}"</h3>
     <p>"Carried by {offer.teller} and {second}. Mark it yourself, where they can't see."</p>
   </hgroup>
-  <Ballot sitting={sitting} paper={offer.id}/>
+  <Ballot sitting={sitting} paper={offer}/>
   <div class="row closing">
     <button on.click={await Server.carrying.call_off(@decision.seen)}>"Call it off"</button>
     <small class="muted">"For the teller, if no ballot is to be cast."</small>
