@@ -1,8 +1,8 @@
 // The first teller's screen, at the size of a phone, while a carried paper is on it.
-import test_tabs { BrowserTab, css }
+import test_tabs { BrowserTab, css, role }
 import server/scenarios { TestClient, wait }
 import ./carrying
-import ./infirmary { offered_by, with_twenty_electors, with_two_named }
+import ./infirmary { offered_by, waiting_for_aelred, with_twenty_electors, with_two_named }
 import ./main { play }
 
 const window_height = 800
@@ -79,5 +79,26 @@ test "whatever the teller was doing, a paper that goes out says whose it is at e
     expect tablet.has_text(css("dialog"), elector)
     tablet.click("Put it in the urn")
     expect abbey.who_voted().filter(name => name != "Cuthbert") == [Text(elector)]
+  })
+}
+
+// He ticks a name, presses Enter, and answers the question with Tab and Enter.
+fn cast_by_keyboard(tab: BrowserTab, choice: Str) {
+  tab.press_in(role(:radio, choice), "space")
+  for key in ["enter", "tab", "enter"] { tab.press(key) }
+}
+
+test "a ballot that's cast by keyboard leaves no ring round its name, and counts if it arrives"
+    with scenarios, test_tabs {
+  play(() => {
+    (abbey, _) = waiting_for_aelred()
+    _ = abbey.send_out()
+    tablet = abbey.cuthbert.open_tab("/")
+    tablet.set_network(:late_request(20s))
+    cast_by_keyboard(tablet, "Felix")
+    expect not tablet.is_checked("Felix") and not tablet.is_focused("Felix")
+    wait(1m)
+    expect abbey.confirm().lines[..3].map(line => "{line.name} {line.votes}")
+      == ["Bede 3", "Cuthbert 2", "Felix 1"]
   })
 }
