@@ -102,3 +102,61 @@ test "a ballot that's cast by keyboard leaves no ring round its name, and counts
       == ["Bede 3", "Cuthbert 2", "Felix 1"]
   })
 }
+
+// All that a teller could learn by looking: the words, how far the page is scrolled, and which
+// names are ticked, ringed or under the pointer.
+data Appearance { words: Text, scrolled_to: F64, marked: List<List<Text>> }
+
+fn Appearance.new(tab: BrowserTab) -> Appearance {
+  Appearance {
+    words: tab.screen(),
+    scrolled_to: tab.bounding_box(css("main")).y,
+    marked: [
+      tab.texts(css("label:has(:checked)")),
+      tab.texts(css("label:has(:focus)")),
+      tab.texts(css("label:hover")),
+    ],
+  }
+}
+
+fn expect_alike(tablets: [BrowserTab]) {
+  for tablet in tablets[1..] { expect Appearance(tablet) == Appearance(tablets[0]) }
+}
+
+// The first name, two others and the last.
+const choices: List<Text> = ["Bede", "Felix", "Thomas", "A blank ballot"]
+
+type Hand = keyboard | finger | mouse
+
+fn cast_by(hand: Hand, tab: BrowserTab, choice: Str) {
+  if hand is :keyboard { return cast_by_keyboard(tab, choice) }
+  for target in [name_on_ballot(choice), cast_button, "Put it in the urn"] {
+    if hand is :finger { tab.tap(target) } else { tab.click(target) }
+  }
+}
+
+test "once he has said to put it in the urn, the screen looks the same whatever he chose"
+    with scenarios, test_tabs {
+  set_time_limit(5m)
+  (hand, is_offline) = (each(Hand.all), each(true, false))
+  play(() => {
+    abbey = with_twenty_electors()
+    _ = abbey.send_out()
+    tablets = choices.map(choice => small_screen(abbey.cuthbert, browser: choice))
+    for i, tablet in tablets {
+      tablet.set_network(if is_offline { :offline } else { :late_request(5m) })
+      cast_by(hand, tablet, choices[i])
+    }
+
+    for pause in [1s, 10s, 2m] {
+      wait(pause)
+      expect_alike(tablets)
+    }
+
+    // The browser may remember where the focus was, and go on from there.
+    for key in ["shift+tab", "tab", "tab", "tab"] {
+      for tablet in tablets { tablet.press(key) }
+      expect_alike(tablets)
+    }
+  })
+}
