@@ -17,7 +17,7 @@
 ### The election
 - Each elector votes at most once in a scrutiny, in person, and only while it's open. A vote is never changed or taken back.
 - A ballot is cast for an elector from another man's account only if the frozen rules name him, and two different tellers have signed for that one ballot in that scrutiny. Only the first teller's account can cast it.
-- Nobody casts a carried ballot without being told whose it is.
+- Nobody casts a carried ballot without being told whose it is, and a teller's screen keeps no trace of how it was marked.
 - Carrying a ballot neither uses a teller's vote nor gives him another.
 - A carried ballot is as secret as any other, from both of its tellers too. Once it's cast, the first teller's chapter room shows no count until he takes his screen back.
 - No scrutiny closes while a paper is out, whether by the secretary's hand or because someone is away.
@@ -61,6 +61,7 @@
 - One paper is offered or out at a time, and the chapter room shows everyone whose it is and who carries it. While an offer waits, the secretary may appoint another teller there.
 - A paper that's out appears wherever the first teller has the chapter room open, which then offers none of his own acts, as a teller or a secretary, but calling it off. The elector may name either teller, and himself only if the rules allow.
 - As a paper goes out, its heading comes into view. Its button and its question both name the elector.
+- Once he has said to put it in the urn, the paper is shown unmarked from its heading, whatever he chose. If the call fails, he has to mark it again.
 - A paper that's called off can be offered afresh, and that's a new offer. One that nobody has joined lapses at the closing, and any lapses if the election is dissolved.
 - After a carried ballot, the first teller's chapter room only asks for the screen to be handed back. That lasts until he takes it back, even through a reload or the end of the election.
 - It asks the same if another teller calls off a paper that's out, so that the elector isn't left holding the teller's own ballot. A fresh offer from that teller ends this too.

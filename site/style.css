@@ -72,6 +72,7 @@ fieldset[name=code] { display: contents }
 }
 
 .ballot { max-width: none }
+.ballot [role=alert] { scroll-margin-bottom: 10rem } /* to clear a phone's menu and any notice */
 .ballot fieldset { border: 0; padding: 0 }
 .ballot legend { margin-bottom: .75rem; padding: 0; font: italic 1.25rem var(--font-heading) }
 .ballot-names { display: grid; grid-template-columns: repeat(auto-fill, minmax(15rem, 1fr)); gap: .5rem }

@@ -16,10 +16,11 @@ fn small_screen(teller: TestClient, browser: Str = "tablet") -> BrowserTab {
 
 fn name_on_ballot(name: Str) -> Text { css(".ballot label", text: name) }
 
-// It's in the window, and isn't under the page's header.
+// It's in the window, and isn't under the bar at the top or the one at the bottom.
 fn is_in_sight(tab: BrowserTab, target: Str) -> Bool {
-  (box, header) = (tab.bounding_box(target), tab.bounding_box(css(".shell > header")))
-  box.y >= 0.0 and box.y + box.height <= F64(window_height) and not box.overlaps(header)
+  (box, bars) = (tab.bounding_box(target), tab.bounding_boxes(css(".shell > header, nav")))
+  is_in_window = box.y >= 0.0 and box.y + box.height <= F64(window_height)
+  is_in_window and not bars.any(bar => box.overlaps(bar))
 }
 
 test "a teller who is looking at the last names is told that the ballot is now Aelred's"
@@ -144,7 +145,7 @@ test "once he has said to put it in the urn, the screen looks the same whatever 
     _ = abbey.send_out()
     tablets = choices.map(choice => small_screen(abbey.cuthbert, browser: choice))
     for i, tablet in tablets {
-      tablet.set_network(if is_offline { :offline } else { :late_request(5m) })
+      tablet.set_network(if is_offline { :offline } else { :lost_request(100) })
       cast_by(hand, tablet, choices[i])
     }
 
@@ -152,6 +153,8 @@ test "once he has said to put it in the urn, the screen looks the same whatever 
       wait(pause)
       expect_alike(tablets)
     }
+
+    if is_offline { expect is_in_sight(tablets[0], css(".ballot [role=alert]")) }
 
     // The browser may remember where the focus was, and go on from there.
     for key in ["shift+tab", "tab", "tab", "tab"] {

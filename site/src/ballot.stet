@@ -5,7 +5,10 @@ import ../../src/room { Sitting }
 import ../../src/voting
 
 // `paper` is given if the reader is a teller who has carried this ballot to someone else.
-pub view Ballot(sitting: Sitting, paper: ShownOffer? = none) {
+pub view Ballot(sitting: Sitting, paper: ShownOffer? = none, on.wipe) {
+  // The names are drawn afresh each time, since a browser remembers which of them had the focus.
+  var times_wiped = 0
+
   // The choice isn't kept on the device either, where the next to use it could find it.
   <form
     class="ballot"
@@ -14,11 +17,14 @@ pub view Ballot(sitting: Sitting, paper: ShownOffer? = none) {
       choice = (await confirmed(sitting, paper, form)) else return
 
       // The tellers may see the screen while a ballot is on its way, or after it has failed.
-      if paper is not none { form.reset() }
+      if paper is not none {
+        @times_wiped += 1
+        on.wipe()
+      }
       await Server.voting.cast(sitting.id, choice.candidate, paper: paper?.id)
     }
   >
-    <fieldset name="choice">
+    <fieldset name="choice" key={@times_wiped}>
       <legend>"I choose as abbot"</legend>
       <div class="ballot-names">
         for candidate in sitting.names {
@@ -40,7 +46,11 @@ pub view Ballot(sitting: Sitting, paper: ShownOffer? = none) {
     </fieldset>
     <div class="row">
       <button class="primary">
-        if paper is some(carried) { "Cast the ballot of {carried.elector}" } else { "Cast my ballot" }
+        if paper is some(carried) {
+          "Cast the ballot of {carried.elector}"
+        } else {
+          "Cast my ballot"
+        }
       </button>
       if sitting.names.any(candidate => not candidate.may_be_named) {
         <small class="muted">"You can't vote for yourself."</small>
@@ -56,8 +66,14 @@ fn confirmed(sitting: Sitting, paper: ShownOffer?, choice: Text) -> Choice? {
   chosen = sitting.names.first_where(candidate => candidate.id == choice)
   ballot = if chosen is some(candidate) { "It's for {candidate.name}." } else { "It's blank." }
 
-  // If the paper goes before he answers, a notice quotes the question. So that mustn't give his choice.
-  question = if paper is some(carried) { "Cast the ballot of {carried.elector}?" } else { "Cast this ballot?" }
+  // If the paper goes before he answers, a notice quotes the question. So that mustn't give his
+  // choice.
+  question = if paper is some(carried) {
+    "Cast the ballot of {carried.elector}?"
+  } else {
+    "Cast this ballot?"
+  }
+
   detail = "{ballot} Once it's in the urn, it can't be changed or shown again."
   is_sure = await dialog.confirm(question, detail: detail, accept: "Put it in the urn")
   if is_sure { Choice { candidate: chosen?.id } } else { none }

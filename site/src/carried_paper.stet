@@ -47,14 +47,20 @@ pub view ErrandNotice(errand: Errand) {
 pub view CarriedPaper(sitting: Sitting, offer: ShownOffer, second: Str) {
   live decision = calls.deciding_on(offer)
 
-  // The teller may be far down his own ballot, which this replaces.
-  task show_heading { Window.scroll_to("carried") }
+  // This always ends in the same place, since the focus or the scrolling could give a choice away.
+  fn go_to_heading() {
+    Window.focus("carried")
+    Window.scroll_to("carried")
+  }
 
-  <hgroup id="carried" class="carried">
+  // The teller may be far down his own ballot, which this replaces.
+  task show_heading { go_to_heading() }
+
+  <hgroup id="carried" class="carried" tabindex="-1">
     <h3>"The ballot of {offer.elector}"</h3>
     <p>"Carried by {offer.teller} and {second}. Mark it yourself, where they can't see."</p>
   </hgroup>
-  <Ballot sitting={sitting} paper={offer}/>
+  <Ballot sitting={sitting} paper={offer} on.wipe={go_to_heading()}/>
   <div class="row closing">
     <button on.click={await Server.carrying.call_off(@decision.seen)}>"Call it off"</button>
     <small class="muted">"For the teller, if no ballot is to be cast."</small>
