@@ -1,8 +1,11 @@
 // The first teller's screen, at the size of a phone, while a carried paper is on it.
 import test_tabs { BrowserTab, css, role }
 import server/scenarios { TestClient, wait }
+import ./account { sign_in_by_form, signed_in }
 import ./carrying
-import ./infirmary { offered_by, waiting_for_aelred, with_twenty_electors, with_two_named }
+import ./infirmary {
+  Infirmary, offered_by, waiting_for_aelred, with_twenty_electors, with_two_named,
+}
 import ./main { play }
 
 const window_height = 800
@@ -161,5 +164,34 @@ test "once he has said to put it in the urn, the screen looks the same whatever 
       for tablet in tablets { tablet.press(key) }
       expect_alike(tablets)
     }
+  })
+}
+
+// Cuthbert changes his password on another device, which is returned.
+fn end_other_sessions() -> TestClient {
+  phone = signed_in("cuthbert")
+  changing = Server.account.change_password("a-password", "another-password")
+  phone.with_login(phone.post_call(changing))
+}
+
+test "a paper comes back unmarked when its teller signs in again" with scenarios, test_tabs {
+  is_asking = each(false, true)
+  play(() => {
+    (abbey, _) = waiting_for_aelred()
+    _ = abbey.send_out()
+    tablet = abbey.cuthbert.open_tab("/")
+    tablet.click(name_on_ballot("Felix"))
+    if is_asking { tablet.click(cast_button) }
+    phone = end_other_sessions()
+    wait(1m)
+    sign_in_by_form(tablet, "cuthbert", "another-password")
+    wait(2s)
+    expect tablet.is_visible("The ballot of Aelred") and tablet.count(css(":checked, dialog")) == 0
+    expect not tablet.screen().contains("for Felix") and not tablet.screen().contains("Aelred?")
+
+    cast_by(:mouse, tablet, "Bede")
+    count = Infirmary { ..abbey, cuthbert: phone }.confirm()
+    expect count.lines.filter(line => line.votes > 0).map(line => "{line.name} {line.votes}")
+      == ["Bede 4", "Cuthbert 2"]
   })
 }
