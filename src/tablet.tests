@@ -195,3 +195,48 @@ test "a paper comes back unmarked when its teller signs in again" with scenarios
       == ["Bede 4", "Cuthbert 2"]
   })
 }
+
+type Reached = ticked | asked | sent
+type Interruption = session_ended | reloaded | went_back
+
+test "a paper that leaves the screen and comes back looks the same however it was marked"
+    with scenarios, test_tabs {
+  set_time_limit(5m)
+  (reached, interruption) = (each(Reached.all), each(Interruption.all))
+  play(() => {
+    abbey = with_twenty_electors()
+    _ = abbey.send_out()
+    tablets = ["Bede", "Thomas"].map(choice => {
+      tablet = signed_in("cuthbert").open_tab("/rules", browser: choice)
+      tablet.resize(390, window_height)
+      tablet.click("Chapter")
+      tablet.press_in(role(:radio, choice), "space")
+      if reached is not :ticked { tablet.press("enter") }
+      if reached is :sent {
+        tablet.set_network(:lost_request(100))
+        tablet.click("Put it in the urn")
+      }
+
+      tablet
+    })
+
+    if interruption is :session_ended { _ = end_other_sessions() }
+    wait(1m)
+    for tablet in tablets {
+      tablet.set_network(:ok)
+      match interruption {
+        :session_ended => sign_in_by_form(tablet, "cuthbert", "another-password")
+        :reloaded => tablet.reload()
+        :went_back => {
+          tablet.back()
+          tablet.forward()
+        }
+      }
+    }
+
+    wait(1m)
+    expect_alike(tablets)
+    expect is_in_sight(tablets[0], css("h3", text: "The ballot of Aelred"))
+    expect tablets[0].count(css(":checked, dialog")) == 0 and abbey.who_voted().is_empty()
+  })
+}
