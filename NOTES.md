@@ -62,6 +62,7 @@
 - A paper that's out appears wherever the first teller has the chapter room open, which then offers none of his own acts, as a teller or a secretary, but calling it off. The elector may name either teller, and himself only if the rules allow.
 - As a paper goes out, its heading comes into view. Its button and its question both name the elector.
 - Once he has said to put it in the urn, the paper is shown unmarked from its heading, whatever he chose. If the call fails, he has to mark it again.
+- A paper that's out comes back unmarked, with no question, after its teller signs in again, or after a reload or Back.
 - A paper that's called off can be offered afresh, and that's a new offer. One that nobody has joined lapses at the closing, and any lapses if the election is dissolved.
 - After a carried ballot, the first teller's chapter room only asks for the screen to be handed back. That lasts until he takes it back, even through a reload or the end of the election.
 - It asks the same if another teller calls off a paper that's out, so that the elector isn't left holding the teller's own ballot. A fresh offer from that teller ends this too.

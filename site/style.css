@@ -65,7 +65,7 @@ fieldset[name=code] { display: contents }
 :is(.motion, .errand) .stack > * { margin: 0 }
 .offers button, .ballot button { height: auto; white-space: normal; overflow-wrap: anywhere }
 .carried, .away { overflow-wrap: anywhere }
-.carried { scroll-margin-top: 5rem } /* to clear the page's header */
+.carried { outline: none; scroll-margin-top: 5rem } /* The margin clears the page's header. */
 .carried h3 { font-size: 1.75rem; color: var(--primary-text) }
 @media (max-width: 55rem) {
   .chapter { grid-template-columns: minmax(0, 1fr) }

@@ -4,26 +4,40 @@ import ../../src/carrying { ShownOffer }
 import ../../src/room { Sitting }
 import ../../src/voting
 
-// `paper` is given if the reader is a teller who has carried this ballot to someone else.
+// `paper` is given if the reader is a teller who has carried this ballot to someone else. Only such
+// a ballot is wiped.
 pub view Ballot(sitting: Sitting, paper: ShownOffer? = none, on.wipe) {
   // The names are drawn afresh each time, since a browser remembers which of them had the focus.
   var times_wiped = 0
 
-  // The choice isn't kept on the device either, where the next to use it could find it.
-  <form
-    class="ballot"
-    data-never-store=""
-    on.submit={
-      choice = (await confirmed(sitting, paper, form)) else return
+  fn wipe() {
+    @times_wiped += 1
+    on.wipe()
+  }
 
-      // The tellers may see the screen while a ballot is on its way, or after it has failed.
-      if paper is not none {
-        @times_wiped += 1
-        on.wipe()
-      }
-      await Server.voting.cast(sitting.id, choice.candidate, paper: paper?.id)
-    }
-  >
+  action cast(choice: Text) {
+    skip if running
+
+    chosen = (await confirmed(sitting, paper, choice)) else return
+
+    // The tellers may see the screen while a ballot is on its way, or after it has failed.
+    if paper is not none { wipe() }
+    await Server.voting.cast(sitting.id, chosen.candidate, paper: paper?.id)
+  }
+
+  // It may be the teller who signs in again, reloads or goes Back, and the page would show him the
+  // paper as it was left.
+  task start_afresh {
+    run while paper is not none
+    restart on Server.session_ended
+
+    cast.stop()  // This takes its question away too.
+    _ = await Window.next_frame()  // By then the page has put back its scrolling.
+    wipe()
+  }
+
+  // The choice isn't kept on the device either, where the next to use it could find it.
+  <form class="ballot" data-never-store="" on.submit={cast(form)}>
     <fieldset name="choice" key={@times_wiped}>
       <legend>"I choose as abbot"</legend>
       <div class="ballot-names">

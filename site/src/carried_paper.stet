@@ -1,6 +1,7 @@
 // The paper that two tellers carry to an elector who has no account.
 import calls
 import icons { Icon }
+import page
 import ../../src/carrying { HandBack, ShownOffer }
 import ../../src/room { Errand, Sitting }
 import ./ballot { Ballot }
@@ -47,20 +48,21 @@ pub view ErrandNotice(errand: Errand) {
 pub view CarriedPaper(sitting: Sitting, offer: ShownOffer, second: Str) {
   live decision = calls.deciding_on(offer)
 
-  // This always ends in the same place, since the focus or the scrolling could give a choice away.
+  // After Back, the page would put a tick back in a ballot that had the same key.
+  var showing = page.uuid()
+
+  // A paper is wiped as it appears too, when the teller may be far down his own ballot. This always
+  // ends in the same place, since the focus or the scrolling could give a choice away.
   fn go_to_heading() {
     Window.focus("carried")
     Window.scroll_to("carried")
   }
 
-  // The teller may be far down his own ballot, which this replaces.
-  task show_heading { go_to_heading() }
-
   <hgroup id="carried" class="carried" tabindex="-1">
     <h3>"The ballot of {offer.elector}"</h3>
     <p>"Carried by {offer.teller} and {second}. Mark it yourself, where they can't see."</p>
   </hgroup>
-  <Ballot sitting={sitting} paper={offer} on.wipe={go_to_heading()}/>
+  <Ballot sitting={sitting} paper={offer} on.wipe={go_to_heading()} key={@showing}/>
   <div class="row closing">
     <button on.click={await Server.carrying.call_off(@decision.seen)}>"Call it off"</button>
     <small class="muted">"For the teller, if no ballot is to be cast."</small>
