@@ -1,6 +1,7 @@
 // What the chapter room shows while the tellers carry a paper.
 import test_tabs { BrowserTab, css }
 import server/scenarios { kill, start, wait }
+import ./absences { away }
 import ./house { scrutiny_number }
 import ./infirmary { offered_by, waiting_for_aelred, with_aelred_named, with_two_named }
 import ./main { play }
@@ -170,6 +171,65 @@ test "a paper that another teller calls off doesn't turn into the first teller's
       "Offer to carry the paper to Aelred",
       "Offer to carry the paper to Egbert",
     ]
+  })
+}
+
+test "a teller who calls off his own paper doesn't leave the count in the elector's hands"
+    with scenarios, test_tabs {
+  is_from_phone = each(true, false)
+  play(() => {
+    (abbey, _) = waiting_for_aelred()
+    _ = abbey.send_out()
+    abbey.felix.send(away("Aelred"))
+    (tablet, phone) = (abbey.cuthbert.open_tab("/"), abbey.cuthbert.open_tab("/", browser: "phone"))
+    (if is_from_phone { phone } else { copy tablet }).click("Call it off")
+    wait(2s)
+    expect abbey.minutes().last() == "Scrutiny 1 closed without Aelred, who was away."
+    expect tablet.is_visible("The paper for Aelred was called off, and nothing was cast.")
+    asking = tablet.screen()
+    expect buttons(tablet) == [take_back] and not asking.contains("Bede")
+    tablet.reload()
+    expect tablet.screen() == asking
+
+    tablet.click(take_back)
+    expect tablet.texts(css(".bars .name, .bars .votes")) == ["Bede", "3", "Cuthbert", "2"]
+    expect tablet.has_text(css(".arithmetic"), "takes 4 votes")
+  })
+}
+
+test "a teller who calls off his own paper has to take his screen back only if it was out"
+    with scenarios, test_tabs {
+  play(() => {
+    (abbey, _) = with_aelred_named()
+    abbey.open()
+    _ = abbey.send_out()
+    tablet = abbey.cuthbert.open_tab("/")
+    tablet.click("Call it off")
+    expect buttons(tablet) == [take_back]
+
+    own: List<Text> = ["Cast my ballot", "Offer to carry the paper to Aelred"]
+    tablet.click(take_back)
+    expect buttons(tablet) == own
+    tablet.click("Offer to carry the paper to Aelred")
+    tablet.click("Call it off")
+    expect buttons(tablet) == own
+  })
+}
+
+test "a paper that's dissolved with its election doesn't turn into the teller's ballot in the next"
+    with scenarios, test_tabs {
+  play(() => {
+    abbey = with_two_named()
+    _ = abbey.send_out()
+    tablet = abbey.cuthbert.open_tab("/")
+    abbey.dunstan.send(Server.motions.agree(proposed_by(abbey.felix)))
+    abbey.propose(["Aelred", "Egbert"])
+    abbey.freeze()
+    abbey.felix.send(Server.presiding.open(infirmary.sitting_for(abbey.felix).id))
+    wait(2s)
+    expect buttons(tablet) == [take_back]
+    tablet.click(take_back)
+    expect tablet.is_visible("Cast my ballot")
   })
 }
 
