@@ -49,6 +49,7 @@ data Model {
   urn: List<Text> = [],
   marked: List<Text> = [],
   were_away: List<Text> = [],
+  lent: Map<Person, Bool> = Map(),  // whose screens an elector holds, and whether he cast a ballot
 }
 
 fn Model.allows(self, step: Step) -> Bool {
@@ -67,6 +68,11 @@ fn Model.allows(self, step: Step) -> Bool {
 }
 
 fn Model.follow(edit self, step: Step) {
+  if step.act is :offer(_) and @lent.get(step.who) == false { _ = @lent.swap_remove(step.who) }
+  if step.act is :cast(_, _) | :call_off(_) and @signers.size == 2 {
+    @lent[@signers[0]] = step.act is :cast(_, _)
+  }
+
   match step.act {
     :offer(monk) => self = Model { ..self, elector: monk, signers: [step.who] }
     :join(_) => @signers.push(step.who)
@@ -138,6 +144,7 @@ fn compare(steps: [Step]) {
     expect room_for(sender).away.sorted() == model.marked.sorted()
     expect errand?.offer.elector == model.elector.map(it => Text(it.called))
     expect errand?.joined_by == model.signers.get(1).map(it => Text(it.called))
+    expect room_for(sender).hand_back?.was_cast == model.lent.get(step.who)
     if errand is some(it) and not offers.has(it.offer) { offers.push(it.offer) }
   }
 

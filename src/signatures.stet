@@ -158,3 +158,23 @@ pub fn tellers_take_screens_back(before: State, after: State, user_id: Str) -> B
       now is not none or teller == user_id
     })
 }
+
+// However a paper that's out ends, and whoever ends it, the elector may still hold the first
+// teller's screen.
+pub fn ended_papers_leave_screens_lent(before: State, after: State) -> Bool {
+  after.scrutinies.all_changes(before.scrutinies, (_, was, now) => {
+    (some(earlier), some(later)) = (was, now) else return true
+
+    // If everyone has voted, the paper was cast, and the test above covers that.
+    later.paper == earlier.paper or later.has_every_vote() or is_lent_if_out(after, earlier.paper)
+  })
+    and after.elections.all_changes(before.elections, (id, _, now) => {
+      if now?.ending is not some(:dissolved(_)) or not before.has_voting_begun(id) { return true }
+      is_lent_if_out(after, before.scrutinies.get((id, before.scrutinies.count_under(id)))?.paper)
+    })
+}
+
+fn is_lent_if_out(db: State, paper: Paper?) -> Bool {
+  some(Paper { first, second: some(_), .. }) = paper else return true
+  db.lent_screens.has(first.account)
+}

@@ -242,6 +242,10 @@ fn carrying_rules(before: State, after: State, edit tx: saved_state.Tx) {
   is_waited_for = signatures.papers_are_waited_for(before, after, tx.user_id)
   kept_waiting = tx.keeps_rule("only a teller stops a paper that's out", is_waited_for)
   proved require kept_waiting
+
+  is_lent = signatures.ended_papers_leave_screens_lent(before, after)
+  kept_lent = tx.keeps_rule("however a paper that's out ends, its screen is left lent", is_lent)
+  proved require kept_lent
 }
 
 fn freezing_rules(before: State, after: State, edit tx: saved_state.Tx) {

@@ -682,11 +682,33 @@ test "a screen stays lent until its teller takes it back" {
   expect broken_by(each("e", "secretary"), out, db => db.lent_screens.remove("d")) == rule
 }
 
+fn lend_screen(edit db: State, teller: Str = "d") {
+  db.lent_screens.put(teller, LentScreen { paper: "1", elector: "a", was_cast: false })
+}
+
+fn call_off(edit db: State) {
+  set_paper(edit db, none)
+  lend_screen(edit db)
+}
+
+test "however a paper that's out ends, its screen is left lent" {
+  rule = "however a paper that's out ends, its screen is left lent"
+  (teller, is_dissolved) = (each("d", "e"), each(false, true))
+  for (tellers, lent, broken) in [(2, "d", ""), (2, "e", rule), (2, "", rule), (1, "", "")] {
+    var before = with_paper(paper_for("a", ["d", "e"][..tellers]))
+    set_motion(edit before, motion_by("secretary"))
+    expect broken_by(teller, before, db => {
+      if is_dissolved { dissolve(edit db) } else { set_paper(edit db, none) }
+      if not lent.is_empty() { lend_screen(edit db, teller: lent) }
+    }) == broken
+  }
+}
+
 test "only a teller stops a paper that's out" {
   rule = "only a teller stops a paper that's out"
   out = with_paper(paper_for("a", ["d", "e"]))
-  expect broken_by("e", out, db => set_paper(edit db, none)) == ""
-  expect broken_by("secretary", out, db => set_paper(edit db, none)) == rule
+  expect broken_by("e", out, call_off) == ""
+  expect broken_by("secretary", out, call_off) == rule
   expect broken_as(:secretary, "d", out, db => set_stage(edit db, :counting(Review {}))) == rule
 }
 
@@ -773,7 +795,7 @@ test "a mark doesn't stop a paper that's out" {
   ] {
     expect broken_as(:secretary, user, before, db => {
       edit_election(edit db, it => it.away = [copy paper.elector])
-      set_paper(edit db, none)
+      call_off(edit db)
       close(edit db)
     }) == broken
   }
