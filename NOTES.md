@@ -20,6 +20,7 @@
 - Nobody casts a carried ballot without being told whose it is, and a teller's screen keeps no trace of how it was marked.
 - Carrying a ballot neither uses a teller's vote nor gives him another.
 - A carried ballot is as secret as any other, from both of its tellers too. Once it's cast, the first teller's chapter room shows no count until he takes his screen back.
+- However his paper ends, an elector isn't left holding an unannounced count or the teller's own ballot.
 - No scrutiny closes while a paper is out, whether by the secretary's hand or because someone is away.
 - No scrutiny closes short of its quorum, or with fewer than three ballots, whoever is away.
 - A mark never stops an elector from voting in a scrutiny that's open.
@@ -65,7 +66,8 @@
 - A paper that's out comes back unmarked, with no question, after its teller signs in again, or after a reload or Back.
 - A paper that's called off can be offered afresh, and that's a new offer. One that nobody has joined lapses at the closing, and any lapses if the election is dissolved.
 - After a carried ballot, the first teller's chapter room only asks for the screen to be handed back. That lasts until he takes it back, even through a reload or the end of the election.
-- It asks the same if another teller calls off a paper that's out, so that the elector isn't left holding the teller's own ballot. A fresh offer from that teller ends this too.
+- It asks the same, and says that nothing was cast, if a paper that's out is called off by any teller, or its election is dissolved. A fresh offer from that teller ends this too. An offer that nobody has joined asks for nothing.
+- It asks on every device of his, and taking it back on one does so on all.
 - The minutes give each offer, joining, calling off and carried ballot, with who took part.
 - For each scrutiny that's announced or set aside, the record names those who were away, the others who were called and didn't vote, and each whose ballot was carried, with his two tellers. That goes for earlier elections too.
 - A monk was away for a scrutiny if he was called, cast no ballot, and was marked away when it closed, by itself or by hand. A later marking doesn't alter that.

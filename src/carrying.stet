@@ -88,12 +88,7 @@ export mutation call_off(_user: User, edit db: State, edit tx: Tx, seen: Seen<Sh
   paper = paper_as_seen(found, seen)
   current = Scrutiny { ..found, paper: none }
   db.scrutinies.put(id.key(), current)
-
-  // The elector would otherwise find the teller's own ballot where his had been.
-  if paper.second is not none and paper.first.account != tx.user_id {
-    lent = LentScreen { paper: paper.id, elector: paper.elector.name, was_cast: false }
-    db.lent_screens.put(paper.first.account, lent)
-  }
+  leave_screen_lent(edit db, paper)
 
   errand = if paper.second is some(second) {
     "{paper.first.name} and {second.name} were carrying"
@@ -104,6 +99,14 @@ export mutation call_off(_user: User, edit db: State, edit tx: Tx, seen: Seen<Sh
   act = "called off the paper that {errand} to {paper.elector.name}"
   minutes.record(edit db, tx, id.election, "{teller.name} {act}.")
   absences.close_if_due(edit db, tx, held, id, current)
+}
+
+// Call this when a paper ends with nothing cast. If it was out, the elector would otherwise find a
+// count or the teller's own ballot where his had been. Even that teller may be at another device.
+pub fn leave_screen_lent(edit db: State, paper: Paper) {
+  if paper.second is none { return }
+  lent = LentScreen { paper: paper.id, elector: paper.elector.name, was_cast: false }
+  db.lent_screens.put(paper.first.account, lent)
 }
 
 export mutation take_back(_user: User, edit db: State, edit tx: Tx, seen: Seen<HandBack>) {

@@ -73,6 +73,7 @@ test "a screen that has an elector's paper offers none of a teller's or a secret
       and not tablet.is_visible("Appoint another teller")
 
     tablet.click("Call it off")
+    tablet.click(take_back)
     expect tablet.is_visible("Agree to dissolve") and not tablet.is_disabled("Close the scrutiny")
   })
 }
