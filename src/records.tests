@@ -7,11 +7,13 @@ import ./answering { recorded_by }
 import ./carrying
 import ./house { at_first_scrutiny, founded, House, scrutiny_number }
 import ./infirmary { offered_by, sitting_for, waiting_for_aelred }
+import ./jarrow { with_rules_entered }
 import ./main { play }
 import ./people { id_of }
 import ./presiding
-import ./roll { entry_for, particulars }
+import ./roll { enrolled, entry_for, particulars }
 import ./tellers
+import ./voting
 
 test "the record has every announced count, and minutes that name no voter"
     with scenarios, test_tabs {
@@ -232,5 +234,77 @@ test "the record says who didn't vote, and whose ballot was carried, once a scru
       "Everyone who was called voted.",
       "Cuthbert and Dunstan carried the ballot of Aelred.",
     ]
+  })
+}
+
+const after_a_refusal = "Voting starts again from the first rule after a refusal."
+const after_setting_aside = "A scrutiny which is set aside is held again under the same rule."
+
+test "after a refusal or a count that's set aside, the record doesn't have Felix passed over"
+    with scenarios, test_tabs {
+  is_set_aside = each(false, true)
+  play(() => {
+    abbey = with_rules_entered(rules: Rules {})
+    hugh = enrolled(abbey.felix, particulars("Hugh"))
+    abbey.freeze()
+    abbey.vote(["Bede", "Aelred", "Bede", "Bede", "Bede", "Bede"])
+    hugh.send(Server.voting.cast(scrutiny_number(1), abbey.id_of("Bede")))
+    if is_set_aside {
+      objection = Server.tellers.object(scrutiny_number(1), "The door was open.")
+      for teller in abbey.electors()[2..4] { teller.send(objection) }
+    } else {
+      abbey.confirm()
+      abbey.bede.send(Server.answering.decline(scrutiny_number(1)))
+    }
+
+    for number in 2..=5 {
+      abbey.vote(["Felix", "Felix", "Felix", "Felix", "Aelred", "Aelred"], number: number)
+      hugh.send(Server.voting.cast(scrutiny_number(number), abbey.id_of("Egbert")))
+      abbey.confirm(number: number)
+    }
+
+    expect abbey.room().status is :awaiting(elect) and elect.name == "Felix"
+    record = hugh.open_tab("/records/1")
+    (two_thirds, first_ending) = (
+      "by two thirds among all who were eligible",
+      if is_set_aside { "and set aside" } else { "with 5 needed" },
+    )
+    expect record.texts(css(".held-under li")) == [
+      "Scrutiny 1 Held under rule 1, {two_thirds}, {first_ending}.",
+      "Scrutiny 2 Held under rule 1, {two_thirds}, with 5 needed.",
+      "Scrutiny 3 Held under rule 2, {two_thirds}, with 5 needed.",
+      "Scrutiny 4 Held under rule 3, {two_thirds}, with 5 needed.",
+      "Scrutiny 5 Held under rule 4, by more than half among the three leaders, with 4 needed.",
+    ]
+    expect record.texts(css("tbody td"))[..6]
+      == ["Felix", if is_set_aside { "" } else { "0" }, "4", "4", "4", "4"]
+
+    for tab in [record, hugh.open_tab("/rules")] {
+      expect tab.has_text(css("main"), after_a_refusal)
+        and tab.has_text(css("main"), after_setting_aside)
+      expect tab.texts(css(".rounds > li > :first-child"))
+        == ["Rule 1", "Rule 2", "Rule 3", "Rule 4", "Rule 5"]
+      expect not tab.screen().contains("each scrutiny needs")
+    }
+  })
+}
+
+test "the rules don't ask for three of five where the last two stand aside, and two elect"
+    with scenarios, test_tabs {
+  play(() => {
+    abbey = at_first_scrutiny()
+    for _ in 1..=3 {
+      abbey.vote(["Bede", "Anselm", "Bede", "Bede", "Anselm"])
+      abbey.confirm()
+    }
+
+    abbey.vote(["Bede", "Bede", "Anselm"])
+    abbey.confirm()
+    expect abbey.room().status is :awaiting(elect) and elect.name == "Bede"
+    record = abbey.egbert.open_tab("/records/1")
+    expect record.texts(css(".rounds > li > .muted"))
+      == ["4 of 5", "4 of 5", "4 of 5", "3 of 5, or fewer in a runoff"]
+    expect record.texts(css(".held-under p")).last()
+      == "Held under rule 4, by more than half among the three leaders, with 2 needed."
   })
 }
