@@ -1,5 +1,6 @@
 // Whole elections go through the real server, under generated rules, and are compared with a plain
 // model of NOTES.md. The proofs say nothing of a call that panics, so this is what would find one.
+import test_tabs { BrowserTab, css }
 import server/scenarios { kill, start }
 import ../share/house_rules { Round, Rules }
 import ../share/majority { Basis, Majority }
@@ -30,26 +31,31 @@ fn ranked(model: Model, ballots: [Text]) -> List<Text> {
   model.field.filter(name => ballots.has(name)).sorted_by(name => -ballots.count(it => it == name))
 }
 
-fn winner(model: Model, ballots: [Text], majority: Majority, basis: Basis) -> Text? {
-  order = ranked(model, ballots)
-  top = try order.first()
-  votes = ballots.count(it => it == top)
-  whole = match basis {
+fn whole(model: Model, ballots: [Text], basis: Basis) -> Int {
+  match basis {
     :ballots => ballots.size
     :named_ballots => ballots.count(it => it != "")
     :voters => model.voters.size
   }
+}
 
-  is_enough = match majority {
-    :three_quarters => votes * 4 >= whole * 3
-    :over_two_thirds => votes * 3 > whole * 2
-    :two_thirds => votes * 3 >= whole * 2
-    :over_half => votes * 2 > whole
-    :most_votes => order.size == 1 or ballots.count(it => it == order[1]) < votes
-    :most_votes_or_senior => true
-  }
+fn fewest_to_elect(majority: Majority, out_of: Int) -> Int {
+  [1, 2, 3, 4, 5].first_where(votes => match majority {
+    :three_quarters => votes * 4 >= out_of * 3
+    :over_two_thirds => votes * 3 > out_of * 2
+    :two_thirds => votes * 3 >= out_of * 2
+    :over_half => votes * 2 > out_of
+    :most_votes | :most_votes_or_senior => true
+  }) else never
+}
 
-  if is_enough { top } else { none }
+fn winner(model: Model, ballots: [Text], majority: Majority, basis: Basis) -> Text? {
+  order = ranked(model, ballots)
+  top = try order.first()
+  votes = ballots.count(it => it == top)
+  is_tied = order.size > 1 and ballots.count(it => it == order[1]) == votes
+  if majority is :most_votes and is_tied { return none }
+  if votes >= fewest_to_elect(majority, whole(model, ballots, basis)) { top } else { none }
 }
 
 fn after_no_winner(model: Model, ballots: [Text], next: Round, finalists_vote: Bool) -> Model {
@@ -83,6 +89,32 @@ fn vote(abbey: House, model: Model, turn: Turn, number: Int) -> List<Text> {
   ballots
 }
 
+// The record has a line for the latest scrutiny, which leads to a rule in its list. Both have to
+// agree with what the model applied. `out_of` is none if the count was set aside.
+fn check_record(record: BrowserTab, model: Model, rounds: [Round], number: Int, out_of: Int?) {
+  place = min(model.step, 2)
+  Round { majority, narrowing } = rounds[place]
+  lines = record.texts(css(".held-under li"))
+  expect lines.size == number
+  line = lines[number - 1].replace("were", "are")
+  expect line.starts_with(
+    "Scrutiny {number} Held under rule {place + 1}, by {majority.label.lower_ascii()}"
+  )
+  expect line.contains("among {narrowing.label.lower_ascii()}")
+  expect line.contains("set aside") == (out_of is none)
+  if majority.is_a_share and out_of is some(ballots) {
+    expect line.ends_with("with {fewest_to_elect(majority, ballots)} needed.")
+  } else {
+    expect not line.contains("needed")
+  }
+
+  rule = record.texts(css(".rounds li"))[place]
+  expect rule.starts_with("Rule {place + 1} {majority.label}")
+  if rule.ends_with("of 5") {
+    expect model.voters.size == 5 and rule.ends_with("{fewest_to_elect(majority, 5)} of 5")
+  }
+}
+
 // Whoever is elected declines, so that the election goes on.
 fn compare(terms: Terms, turns: [Turn]) {
   rounds = [Round { majority: terms.first }, terms.second, terms.third]
@@ -94,6 +126,7 @@ fn compare(terms: Terms, turns: [Turn]) {
   }
 
   abbey = at_first_scrutiny(rules: rules)
+  record = abbey.anselm.open_tab("/records/1")
   var model = fresh([])
   for i, turn in turns {
     (id, majority) = (scrutiny_number(i + 1), rounds[min(model.step, 2)].majority)
@@ -106,6 +139,8 @@ fn compare(terms: Terms, turns: [Turn]) {
     if turn.sequel is :set_aside {
       for teller in abbey.electors()[3..] { teller.send(Server.tellers.object(id, "I doubt it.")) }
       expect abbey.room().results[i].count is none
+      record.reload()
+      check_record(record, model, rounds, id.number, none)
       continue
     }
 
@@ -119,6 +154,8 @@ fn compare(terms: Terms, turns: [Turn]) {
     expect count.lines.all(line => line.votes == ballots.count(it => it == line.name))
     expect count.lines.size == model.field.size and count.ballots == ballots.size
     expect count.winner == winner(model, ballots, majority, terms.basis)
+    record.reload()
+    check_record(record, model, rounds, id.number, whole(model, ballots, terms.basis))
     if count.winner is some(elect) {
       abbey.electors()[choir.find(elect) else never].send(Server.answering.decline(id))
       model = fresh(model.declined + [copy elect])
@@ -131,7 +168,8 @@ fn compare(terms: Terms, turns: [Turn]) {
   }
 }
 
-test "an election goes as a plain model says" (terms: Terms, turns: [Turn; 8]) with scenarios {
+test "an election and its record go as a plain model says" (terms: Terms, turns: [Turn; 8])
+    with scenarios, test_tabs {
   set_time_limit(5m)
   play(() => compare(terms, turns))
 }
