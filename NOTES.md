@@ -29,6 +29,7 @@
 - No screen links a name to a vote, not even the voter's own once his ballot paper has gone. Nobody sees a count while its scrutiny is open, and a closed scrutiny never opens again.
 - A result stands only after two different tellers have confirmed it. Until then only tellers see it, and afterwards it never changes. The house reads it as it was announced.
 - Majorities are computed exactly, in whole votes. Nobody is elected with fewer than the rule asks, and nobody who has enough is passed over.
+- Neither the rules as they're read out nor the record give a scrutiny another majority than the one applied.
 - The rules, the electors and the eligible names are frozen before the first scrutiny, from what was proposed and the roll, and never change afterwards.
 - When rules are frozen, every elector has accepted an account of his own, but for those who are named to vote before the tellers, who haven't.
 - Only one election is under way at a time. Its tellers are electors who have accounts, and can be added but not removed.
@@ -51,6 +52,9 @@
 - An election that was frozen with an unaccepted invitation, by an earlier release, keeps that account. It needs the second signatures like any other.
 - Rules that can elect nobody may be frozen. If they never ease, the election has to be dissolved.
 - The last rule in the list is repeated until someone is elected.
+- Wherever the rules are read out, each goes by its place, as in "Rule 4", which needn't be a scrutiny's number. They say that voting starts again from the first after a refusal, and that a scrutiny which is set aside is held again under the same one.
+- A rule's figure, such as "5 of 7", is for when every elector names someone. It adds "or fewer in a runoff" if the rule could leave two names who stand aside.
+- The record gives the rule of each scrutiny that has been opened, in earlier elections too. It adds the votes that were needed only once the count is announced.
 - A scrutiny closes by itself when everyone has voted but for those who are away, whether a ballot, a marking or a calling off comes last. The secretary may close it sooner once the quorum has voted.
 - A secretary may mark an elector away or back at any time while an election is under way, and the chapter room shows everyone who is away. The mark lasts from one scrutiny to the next, and each election begins with nobody away.
 - Marking a monk who isn't an elector is refused. So is marking one away who already is, or back who isn't away.

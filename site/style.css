@@ -41,6 +41,8 @@ fieldset[name=code] { display: contents }
 .labeled { display: grid; gap: .375rem }
 .round-row { display: grid; grid-template-columns: auto 1fr 1fr; gap: .5rem; align-items: center }
 .round-row select { min-width: 0 }
+.rule-place { flex: none; font-family: var(--font-heading); font-weight: 600; color: var(--primary-text) }
+.rounds .figure { max-width: 7rem; text-align: end }
 .provisions { display: grid; gap: .375rem; padding-inline-start: 1.25rem }
 .name-lists { --column-width: 13rem }
 .names, .ineligible { display: grid; gap: .25rem; padding: 0; list-style: none }
@@ -124,11 +126,11 @@ fieldset[name=code] { display: contents }
 /* The record */
 .record-outcome { font: 1.5rem var(--font-heading); color: var(--primary-text) }
 .votes-table tr:has(.total) { --row-background: var(--muted); color: var(--muted-foreground) }
-.minutes, .attendance { display: grid; grid-template-columns: auto minmax(0, 1fr); gap: .375rem 1.5rem; padding: 0; list-style: none }
-.minutes li, .attendance li { display: grid; grid-column: 1 / -1; grid-template-columns: subgrid; overflow-wrap: anywhere; break-inside: avoid }
+.minutes, .attendance, .held-under { display: grid; grid-template-columns: auto minmax(0, 1fr); gap: .375rem 1.5rem; padding: 0; list-style: none }
+.minutes li, .attendance li, .held-under li { display: grid; grid-column: 1 / -1; grid-template-columns: subgrid; overflow-wrap: anywhere; break-inside: avoid }
 .signatures { display: none }
 @media (max-width: 40rem) {
-  .minutes, .attendance { grid-template-columns: minmax(0, 1fr) }
+  .minutes, .attendance, .held-under { grid-template-columns: minmax(0, 1fr) }
 }
 @media print {
   .screen-only, .shell > header { display: none }

@@ -36,7 +36,8 @@ test "the secretary enters the rules, and a brother reads them back" with scenar
 
     reader = abbey.anselm.open_tab("/")
     expect reader.is_visible("Rules proposed for the election of March 1, 2027")
-    expect reader.texts(css(".rounds > li > .muted")) == ["4 of 5", "3 of 5", "3 of 5"]
+    expect reader.texts(css(".rounds > li > .muted"))
+      == ["4 of 5", "3 of 5", "3 of 5, or fewer in a runoff"]
     expect reader.texts(css(".rounds small")) == [
       "All who are eligible",
       "All who are eligible",

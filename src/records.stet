@@ -2,6 +2,7 @@
 import calls
 import time
 import server/backend { User }
+import ../share/house_rules { Round, Rules }
 import ./counts { Result }
 import ./election { Election, Ending }
 import ./proposal { Sheet }
@@ -37,10 +38,35 @@ fn Attendance.new(number: Int, past: Scrutiny) -> Attendance {
   }
 }
 
+// The rule that a scrutiny was held under. `place` is where that is in the rules' list, from 1. It
+// falls behind the scrutiny's `number` after a refusal, or a count that's set aside.
+pub data HeldUnder { key number: Int, place: Int, rule: Round }
+
+// Gives each scrutiny that has been opened, in order.
+fn rules_applied(db: State, id: Int, rules: Rules) -> List<HeldUnder> {
+  claim are_rules_applied(result, db, id, db.scrutinies.count_under(id))
+
+  var found = List<HeldUnder>()
+  for done in 0..db.scrutinies.count_under(id) {
+    invariant are_rules_applied(found, db, id, done)
+
+    number = done + 1
+    past = db.scrutinies.get((id, number)) else panic("scrutinies are numbered without a gap")
+    if past.stage is :ready { continue }
+
+    // The majority is the one that was saved with the scrutiny, which its count went by.
+    rule = Round { ..rules.round(past.plan.step), majority: past.plan.majority }
+    found.push(HeldUnder { number, place: min(past.plan.step + 1, rules.rounds.size), rule })
+  }
+
+  found
+}
+
 pub data Record {
   sheet: Sheet,
   outcome: Text,
   results: List<Result>,
+  held_under: List<HeldUnder>,
   attendance: List<Attendance>,
   minutes: List<MinuteLine>,
 }
@@ -58,7 +84,9 @@ export query list(_user: User, db: State) -> List<Summary> {
 export query one(_user: User, db: State, id: Int) -> Record {
   claim succeeds == (db.elections.row(id) is not none)
   claim if succeeds and db.elections.row(id) is some(asked_for) {
-    counts.are_results(result.results, db, id, asked_for, db.scrutinies.count_under(id))
+    so_far = db.scrutinies.count_under(id)
+    counts.are_results(result.results, db, id, asked_for, so_far)
+      and are_rules_applied(result.held_under, db, id, so_far)
   }
 
   held = db.elections.get(id) else fail calls.not_found("There's no such election.")
@@ -71,6 +99,7 @@ export query one(_user: User, db: State, id: Int) -> Record {
       Attendance(over.number, past)
     }),
     results,
+    held_under: rules_applied(db, id, held.charter.rules),
     minutes: db.minutes.all()
       .under(id)
       .values()
@@ -85,4 +114,20 @@ fn outcome(ending: Ending?) -> Text {
     some(:all_declined) => "Everyone who was eligible declined"
     some(:dissolved(_)) => "Dissolved with no abbot"
   }
+}
+
+// ## What the claims above ask for
+
+// Every scrutiny that has been opened is listed, and none with another majority than its own.
+spec fn are_rules_applied(shown: [HeldUnder], db: State, id: Int, up_to: Int) -> Bool {
+  (every line in shown {
+    db.scrutinies.row((id, line.number)) is some(past) and line.rule.majority == past.plan.majority
+  })
+    and every number: Int {
+      if 1 <= number <= up_to
+          and db.scrutinies.row((id, number)) is some(past)
+          and past.stage is not :ready {
+        any line in shown { line.number == number }
+      }
+    }
 }

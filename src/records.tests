@@ -41,6 +41,12 @@ test "the record has every announced count, and minutes that name no voter"
       "Ballots cast|5||4|3",
       "Needed to elect|3||3|Most",
     ]
+    expect tab.texts(css(".held-under p")) == [
+      "Held under rule 1, by more than half among all who were eligible, with 3 needed.",
+      "Held under rule 2, by more than half among all who were eligible, and set aside.",
+      "Held under rule 2, by more than half among all who were eligible, with 3 needed.",
+      "Held under rule 3, by most votes, a tie to the senior by profession, among the two leaders.",
+    ]
     all_voted = "Everyone who was called voted."
     expect tab.texts(css(".attendance p"))
       == [all_voted, all_voted, "Egbert didn't vote.", all_voted]
@@ -224,6 +230,8 @@ test "the record says who didn't vote, and whose ballot was carried, once a scru
     abbey.cuthbert.send(abbey.marked(abbey.send_out(), "Bede"))
     tab = egbert.open_tab("/records/1")
     expect tab.texts(css(".attendance p")) == ["Aelred didn't vote."]
+    expect tab.texts(css(".held-under p")).last()
+      == "Held under rule 2, by two thirds among all who were eligible."
 
     expect abbey.confirm().winner == "Bede"
     wait(2s)

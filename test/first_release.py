@@ -24,6 +24,11 @@ try:
     secretary, teller = signed_in("secretary@example.com"), signed_in("cuthbert@example.com")
     ended = teller.call("records/one", id=1)
     assert ended["outcome"] == "Dissolved with no abbot" and ended["results"][0]["was_declined"], ended
+    assert ended["held_under"][0] == {
+        "number": 1,
+        "place": 1,
+        "rule": {"majority": "two_thirds", "narrowing": "everyone"},
+    }, ended
     assert [line["text"] for line in ended["minutes"][-2:]] == [
         "The secretary recorded that Gregory declined.",
         "The secretary dissolved the election: The notice was late.",

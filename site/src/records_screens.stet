@@ -1,10 +1,12 @@
 // The list of elections, and the record of one, which is laid out to be printed and signed.
 import icons { Icon }
 import locale
+import ../../share/house_rules { Round, Seniority }
 import ../../share/monks
-import ../../src/records { Attendance, MinuteLine }
+import ../../src/counts { Result }
+import ../../src/records { Attendance, HeldUnder, MinuteLine, Record }
 import ./layout { Shell }
-import ./rules_sheet { RulesSheet }
+import ./rules_sheet { in_words, RulesSheet }
 import ./votes_table { VotesTables }
 
 view RecordsScreen() at "/records" in Shell {
@@ -45,12 +47,42 @@ view RecordScreen(id: Int) at "/records/{id}" in Shell {
     <section><h2>"The votes in each scrutiny"</h2><VotesTables results={@record.results}/></section>
     <AttendanceList scrutinies={@record.attendance}/>
   }
+  if not @record.held_under.is_empty() { <RulesApplied record={@record}/> }
   <RulesSheet sheet={@record.sheet}/>
   <Minutes lines={@record.minutes}/>
   <div class="signatures">
     <p>"Secretary"</p>
     for teller in @record.sheet.tellers { <p>"{teller}, teller"</p> }
   </div>
+}
+
+view RulesApplied(record: Record) {
+  <section>
+    <h2>"The rule for each scrutiny"</h2>
+    <ol class="held-under">
+      for held in record.held_under {
+        terms = how_held(held, record.sheet.rules.seniority)
+        <li>
+          <span class="muted">"Scrutiny {held.number}"</span>
+          <p>"{terms}{what_it_needed(record.results, held.number)}."</p>
+        </li>
+      }
+    </ol>
+  </section>
+}
+
+fn how_held(held: HeldUnder, seniority: Seniority) -> Text {
+  Round { majority, narrowing } = held.rule
+  names = if narrowing is :everyone { "all who were eligible" } else { narrowing.label.lower_ascii() }
+  pause = if majority.is_a_share { "" } else { "," }
+  "Held under rule {held.place}, by {in_words(majority, seniority).lower_ascii()}{pause} among {names}"
+}
+
+// Only an announced count has a figure, which can depend on how many ballots were blank.
+fn what_it_needed(results: [Result], number: Int) -> Text {
+  past = results.first_where(it => it.number == number) else return ""
+  count = past.count else return ", and set aside"
+  if count.majority.is_a_share { ", with {count.needed} needed" } else { "" }
 }
 
 view AttendanceList(scrutinies: List<Attendance>) {

@@ -8,18 +8,18 @@ pub view RulesSheet(sheet: Sheet, ineligible: List<Ineligible> = []) {
 
   <div class="columns">
     <section>
-      <h2>"What each scrutiny needs"</h2>
+      <h2>"The order of voting"</h2>
       <ol class="list rounds">
         for i, round in @rules.rounds key i {
-          <RoundLine
-            number={i + 1}
-            round={round}
-            seniority={@rules.seniority}
-            is_last={i + 1 == @rules.rounds.size}
-            electors={sheet.electors.size}
-          />
+          <RoundLine place={i + 1} round={round} rules={@rules} electors={sheet.electors.size}/>
         }
       </ol>
+      <p>
+        "A count that elects nobody moves voting on to the next rule. "
+        "Voting starts again from the first rule after a refusal. "
+        "A scrutiny which is set aside is held again under the same rule."
+      </p>
+      <p class="muted">"Any figure above is for when every elector votes, and names someone."</p>
     </section>
     <section>
       <h2>"The provisions"</h2>
@@ -46,19 +46,22 @@ pub view RulesSheet(sheet: Sheet, ineligible: List<Ineligible> = []) {
   </div>
 }
 
-view RoundLine(number: Int, round: Round, seniority: Seniority, is_last: Bool, electors: Size) {
+view RoundLine(place: Int, round: Round, rules: Rules, electors: Size) {
   <li>
-    <span class="numeral">"{number}"</span>
+    <span class="rule-place">"Rule {place}"</span>
     <div>
-      {in_words(round.majority, seniority)}
+      {in_words(round.majority, rules.seniority)}
       <small>
         {round.narrowing.label}
-        if is_last { ", repeated until someone is elected" }
+        if place == rules.rounds.size { ", repeated until someone is elected" }
       </small>
     </div>
-    // With two names left, those two may not be voting.
+    // With two names left, those two may not be voting. Any narrowing can leave just two.
     if round.majority.is_a_share and round.narrowing is not :two and electors > 0 {
-      <span class="muted">"{round.majority.votes_needed(electors)} of {electors}"</span>
+      <span class="muted figure">
+        "{round.majority.votes_needed(electors)} of {electors}"
+        if round.narrowing is not :everyone and not rules.finalists_vote { ", or fewer in a runoff" }
+      </span>
     }
   </li>
 }
