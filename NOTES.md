@@ -1,8 +1,7 @@
 # Notes
 
 ## Open questions about the spec
-- **Should a scrutiny close by itself short of its quorum, when the rest are away?** For now it doesn't. The ticket leaves the quorum alone, and a secretary could otherwise mark men away until the urn held one or two ballots. So under a quorum of "All", a mark closes nothing.
-- **Should it wait for a paper that's out to a man who's marked away?** For now it does, since he may be marking it. It closes when that paper is cast or called off.
+None.
 
 ## Rules that must always hold
 
@@ -56,6 +55,7 @@
 - A rule's figure, such as "5 of 7", is for when every elector names someone. It adds "or fewer in a runoff" if the rule could leave two names who stand aside.
 - The record gives the rule of each scrutiny that has been opened, in earlier elections too. It adds the votes that were needed only once the count is announced.
 - A scrutiny closes by itself when everyone has voted but for those who are away, whether a ballot, a marking or a calling off comes last. The secretary may close it sooner once the quorum has voted.
+- It needs its quorum to close by itself, so under a quorum of "All" a mark closes nothing. It also waits for a paper that's out to a man who's away.
 - A secretary may mark an elector away or back at any time while an election is under way, and the chapter room shows everyone who is away. The mark lasts from one scrutiny to the next, and each election begins with nobody away.
 - Marking a monk who isn't an elector is refused. So is marking one away who already is, or back who isn't away.
 - One who is away may still be chosen, answer and act as a teller, and counts in the quorum and the majority as before. A paper may be carried to him if he's named.
@@ -78,7 +78,7 @@
 - A ballot may be left blank. Nobody is elected with no votes.
 - Only a name that got a vote can be a leader. If fewer than two did, the field stays as it was.
 - Seniority settles a tie for the last place among the leaders. It goes by profession or by age, as the rules say, then by the other, and then by who was put on the roll first.
-- If the rules say so, the last two in a narrowed field don't vote, unless that would leave fewer than three voters.
+- If the rules say so, the last two in a narrowed field don't vote, unless that would leave fewer than three voters. Those who are away count among the three.
 - One teller can't block a count, and two who object set it aside. If two disagree, one changes his mind or the secretary appoints another. There's no limit on how many counts are set aside.
 - A teller can change his verdict until the count is settled, as often as he likes. An objection needs a reason, which goes in the minutes.
 - A count is announced in full even if it shows how someone voted, and a runoff is held however small the house.

@@ -225,6 +225,18 @@ test "a scrutiny stays open until it has its quorum, though everyone is away" wi
   })
 }
 
+test "the last two stand aside in a runoff, though that leaves too few who aren't away"
+    with scenarios {
+  play(() => {
+    rounds = [Round { majority: :two_thirds }, Round { majority: :most_votes, narrowing: :two }]
+    abbey = opened(["Dunstan", "Egbert"], rules: Rules { rounds })
+    cast(abbey, [abbey.aelred, abbey.cuthbert], "Bede")
+    cast(abbey, [abbey.bede, abbey.felix], "Aelred")
+    abbey.confirm()
+    expect sitting_for(abbey.felix).standing_aside.sorted() == ["Aelred", "Bede"]
+  })
+}
+
 test "a marking closes nothing where all have to vote" with scenarios {
   play(() => {
     abbey = opened([], rules: Rules { quorum: :everyone })
