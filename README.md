@@ -5,7 +5,7 @@ A web app in which a monastic community elects its abbot by successive secret ba
 The secretary keeps the roll and enters the house's rules: who may be chosen, what majority each scrutiny needs, and when the field narrows to the leaders. Once those are frozen, the electors vote, and two tellers confirm each count. The app then declares a winner or sets up the next scrutiny, and voting resumes if the winner declines. Two tellers carry the ballot to an elector who has no account, if the rules name him. A scrutiny doesn't wait for an elector whom the secretary has marked away. Once voting has begun, it takes a secretary and a teller to dissolve an election, or to answer for a monk who has no account. Each election leaves a record to print and sign. NOTES.md has the rules in full.
 
 ## Starting it
-It's written in Stet, and its tests and `stet run --watch` need Node 22.15 or later. The tests of the printed record need Chromium, or else pass `--skip-without-chromium`.
+It's written in Stet, and its tests and `stet run --watch` need Node 22.15 or later. The tests of the printed record and of a teller's screen need Chromium, or else pass `--skip-without-chromium`.
 
     ADMIN_EMAIL=you@example.com ADMIN_PASSWORD=a-long-password stet run --watch
 
@@ -18,7 +18,7 @@ Open http://127.0.0.1:8081 and sign in with those, as the secretary. Everyone el
 In src/, start at state.stet, which has the data and its rules, with their tests in safeguards, signatures and freezing.stet. tally, charter and scrutiny.stet are the election itself, with no server in them. site/ is the page, and share/ has what both use.
 
 ## What's proved
-The proofs are about the server, and don't cover the page. An *urn* holds a scrutiny's totals. A *named* elector has no account, and two tellers carry a *paper* to him. It's *out* once the second has joined the first. The first teller's screen counts as *lent* only after that paper has been cast, or called off by another teller, and until he takes the screen back.
+The proofs are about the server, and don't cover the page. An *urn* holds a scrutiny's totals. A *named* elector has no account, and two tellers carry a *paper* to him. It's *out* once the second has joined the first. The first teller's screen counts as *lent* only after that paper has ended, and until he takes the screen back. Offering another paper takes it back too, if nothing was cast.
 
 ### Of every change to the data
 These hold for any mutation that's added later too, and are checked again as each change is saved.
@@ -32,6 +32,7 @@ Freezing:
 Voting:
 - An elector votes at most once in a scrutiny, while it's open, and from his own account unless he's named. Each vote adds one ballot to the urn, and nothing else changes an urn.
 - A named elector's ballot is cast only on a paper that two different tellers signed for in that scrutiny, and only from the first one's account. That uses the paper up, and changes nobody else's vote. It leaves his screen lent, until his own account takes it back.
+- A paper that's out leaves that screen lent if it's called off, by whichever teller, or if its election is dissolved. This leaves out a scrutiny in which everyone has voted, where no paper is left to end.
 - Only a teller can call off a paper that's out. Until it's cast or called off, its scrutiny can't close with anyone yet to vote.
 - A scrutiny closes only with its quorum or with every vote, whoever is away, and never opens again.
 - An election begins with nobody away. Only a secretary marks anyone away, and only an elector. A mark ends only by a secretary's act, or with that elector's ballot.
@@ -64,6 +65,7 @@ Who may act:
 - A teller can join, cast or call off only the paper that stands, which is the one that the chapter room is sent. Calling off casts nothing, and no offer outlasts the secretary's closing.
 - A proposal to dissolve or a recorded answer does nothing until a teller signs it. He can sign exactly when what he was shown still stands and isn't his own, and that's what takes effect.
 - The chapter room and the record are sent one result for each scrutiny that's over. An announced one has each name's own votes, the votes that were needed and the winner.
+- A record is sent every scrutiny that has been opened, each with the majority that it was held under. That rule's place in the list and its names are only tested.
 - A teller who is checking a count is sent the urn's totals and their winner, unless his screen is lent. Each name on the ballot paper is sent with the id that votes for it.
 - The account of an elector or an eligible monk can't be disabled or withdrawn during his election. The compiler checks that no route removes an account in another way, or lets a secretary set someone's password or address.
 - The name chosen for a secretary in the minutes is his frozen one, if he's an elector or eligible. Otherwise it isn't exactly the name of anyone who is, unless a monk is called "A secretary".
@@ -87,22 +89,23 @@ Who may act:
 - That each act is put in the minutes, and under whose name.
 - A record's line that says who became abbot, and whom it names as away, as not voting or as having had his ballot carried. That the next election's rules name the same electors.
 - That an offer, a proposal or an answer which is made again counts as a new one, so that a signature meant for the old one is refused.
-- That joining sends a paper out, and that it shows on the first teller's screen alone, without his own acts. That another teller's calling off leaves that screen lent, that a lent screen hides the announced counts too, and that he can take it back.
+- That joining sends a paper out, and that it shows on the first teller's screen alone, without his own acts. That an offer which nobody has joined lends no screen, that a lent screen hides his own ballot and the announced counts too, and that he can take it back.
 - When a day begins and ends, which decides whether rules may be frozen or a scrutiny opened.
 - The rest of the chapter room's data, such as who has voted, who is away and the quorum, and the rules and lists of names that it and a record show, with their figures for what each scrutiny needs.
-- That no step panics. Whole elections under generated rules go through the server, and are compared with a plain model. So are drawn runs of proposals, answers and signatures, and of offers, joinings, ballots and markings.
+- That no step panics. Whole elections under generated rules go through the server, and are compared with a plain model, as are the rules that their records give. So are drawn runs of proposals, answers and signatures, and of offers, joinings, ballots and markings.
 - That no route or refusal gives a vote away while a scrutiny is open, being checked, announced, set aside or dissolved, and that the log doesn't.
 - Who may sign in, that a visitor sees nothing, and that only a secretary invites anyone or makes another secretary.
 - That an election which the first release froze still opens, keeps its accounts and needs the second signatures.
-- Everything on the page, including what "Canon 119" sets, that it keeps no trace of a choice and that the rules it reads out are those that are applied. REVIEWS.md has the cases that a review found those tests to miss.
+- Everything on the page, including what "Canon 119" sets, that it keeps no trace of a choice and that the rules it reads out are those that are applied.
+- That a carried paper says whose it is. That its screen has the same words, ticks, focus and scrolling whatever was chosen, once it's sent, and after a sign-in, a reload or Back. Those are tried in Chromium alone.
 - The wording of the minutes and of the obstacles to freezing, lost replies, races, crashes and restarts.
 - That a printed record fits the width of A4. Its page breaks haven't been tested.
 
 ## Limits
 - **You have to trust whoever runs the server.** No screen links a name to a vote. But the store's journal has the totals after each ballot, and who cast it, so anyone who can read the data folder can read off every vote. The store erases old totals within a day, but not from a backup that was made meanwhile.
 - **You have to trust the secretary for the roll and the accounts.** He types each address, and the app knows only that someone has accepted it. So before the rules are frozen, each elector should check that he can sign in, and the house should check who is named to vote before the tellers. He also types each name, and nothing stops two that look alike in different alphabets. One secretary can demote or disable another.
-- **The app can't see whose hand marks a carried paper.** It knows only that two tellers signed for it. The first could mark it himself, watch it being marked, or bring a device that records it, so the second should go with him. The elector holds that teller's session meanwhile: he could press the teller's button himself, or leave the chapter room for the other screens.
-- **One teller can keep a named elector from voting,** by calling off each paper before it's cast. Two can hold a scrutiny open by leaving one out, until the secretary appoints a third who calls it off. The minutes show both.
+- **The app can't see whose hand marks a carried paper.** It knows only that two tellers signed for it. The first could mark it himself, watch it being marked, or bring a device that records it, so the second should go with him. The elector holds that teller's session meanwhile: he could press the teller's button himself, or leave the chapter room for the other screens. The server can't tell a teller's devices apart, so he should take the screen back only once it's in his hands. Doing so on his phone does it on the tablet too.
+- **One teller can keep a named elector from voting,** by calling off each paper before it's cast. Two can hold a scrutiny open by leaving one out, until the secretary appoints a third who calls it off. The minutes show both. While a paper is out, the page offers that appointment only once the secretary has proposed to dissolve (REVIEWS.md).
 - **A mark is the secretary's word.** He can mark a man away who is in the room, and the scrutiny then closes without him once the others have voted, as he could have closed it by hand. The chapter room shows the mark, and the minutes say who made it.
 - **One man with two accounts counts as two.** A secretary can invite another at any time, at an address of his choosing. If he's an elector too, he could propose or record from that account, and sign as a teller from his own. The chapter room and the minutes name both, so the house should know who each secretary is. A secretary who is on the roll should have just one account.
 - **Two tellers can set aside every count that they dislike,** without anyone else seeing it, and they may be on the ballot themselves. The minutes have their reasons.

@@ -31,7 +31,7 @@ pub view Ballot(sitting: Sitting, paper: ShownOffer? = none, on.wipe) {
     run while paper is not none
     restart on Server.session_ended
 
-    cast.stop()  // This takes its question away too.
+    cast.stop()                    // This takes its question away too.
     _ = await Window.next_frame()  // By then the page has put back its scrolling.
     wipe()
   }

@@ -73,7 +73,12 @@ view RulesApplied(record: Record) {
 
 fn how_held(held: HeldUnder, seniority: Seniority) -> Text {
   Round { majority, narrowing } = held.rule
-  names = if narrowing is :everyone { "all who were eligible" } else { narrowing.label.lower_ascii() }
+  names = if narrowing is :everyone {
+    "all who were eligible"
+  } else {
+    narrowing.label.lower_ascii()
+  }
+
   pause = if majority.is_a_share { "" } else { "," }
   "Held under rule {held.place}, by {in_words(majority, seniority).lower_ascii()}{pause} among {names}"
 }

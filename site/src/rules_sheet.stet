@@ -60,7 +60,9 @@ view RoundLine(place: Int, round: Round, rules: Rules, electors: Size) {
     if round.majority.is_a_share and round.narrowing is not :two and electors > 0 {
       <span class="muted figure">
         "{round.majority.votes_needed(electors)} of {electors}"
-        if round.narrowing is not :everyone and not rules.finalists_vote { ", or fewer in a runoff" }
+        if round.narrowing is not :everyone and not rules.finalists_vote {
+          ", or fewer in a runoff"
+        }
       </span>
     }
   </li>
