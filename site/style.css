@@ -65,7 +65,7 @@ fieldset[name=code] { display: contents }
 .terms p { margin: 0 }
 :is(.motion, .errand) .stack { --gap: .5rem; min-width: 0; overflow-wrap: anywhere }
 :is(.motion, .errand) .stack > * { margin: 0 }
-.offers button, .ballot button { height: auto; white-space: normal; overflow-wrap: anywhere }
+.offers button, .ballot button { max-width: 100%; height: auto; white-space: normal; overflow-wrap: anywhere }
 .carried, .away { overflow-wrap: anywhere }
 .carried { outline: none; scroll-margin-top: 5rem } /* The margin clears the page's header. */
 .carried h3 { font-size: 1.75rem; color: var(--primary-text) }

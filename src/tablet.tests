@@ -4,9 +4,11 @@ import server/scenarios { TestClient, wait }
 import ./account { sign_in_by_form, signed_in }
 import ./carrying
 import ./infirmary {
-  Infirmary, offered_by, waiting_for_aelred, with_twenty_electors, with_two_named,
+  Infirmary, offered_by, waiting_for_aelred, with_roll_made_up, with_twenty_electors,
+  with_two_named,
 }
 import ./main { play }
+import ./roll { particulars }
 
 const window_height = 800
 const cast_button = css(".ballot button")
@@ -238,5 +240,23 @@ test "a paper that leaves the screen and comes back looks the same however it wa
     expect_alike(tablets)
     expect is_in_sight(tablets[0], css("h3", text: "The ballot of Aelred"))
     expect tablets[0].count(css(":checked, dialog")) == 0 and abbey.who_voted().is_empty()
+  })
+}
+
+test "a paper's button and its question fit the screen, however long the elector's name"
+    with scenarios, test_tabs {
+  play(() => {
+    abbey = with_roll_made_up()
+    name = "Aelred of Rievaulx ".repeat(5) + "OSB"
+    abbey.felix.send(Server.roll.add(particulars(name)))
+    abbey.propose(["Aelred", "Egbert", name])
+    abbey.freeze()
+    abbey.open()
+    _ = abbey.send_out(elector: name)
+    tablet = small_screen(abbey.cuthbert)
+    wait(1s)
+    tablet.click(name_on_ballot("Felix"))
+    tablet.click(cast_button)
+    expect not tablet.overflows_horizontally(css("html, dialog"))
   })
 }
