@@ -35,14 +35,15 @@ test "the field narrows to a runoff, whose winner accepts" with scenarios, test_
     }
 
     // Bede and Cuthbert had one vote each, and Bede is the senior.
-    tab = abbey.bede.open_tab("/")
+    tab = abbey.monk("Bede").open_tab("/")
     expect tab.texts(css(".field-names li")) == ["Bede", "Egbert"]
     expect tab.is_visible(
       "The most votes elect. A tie goes to the senior by profession. Bede and Egbert don't vote in this runoff."
     )
     abbey.vote(["Egbert", "Bede"])
-    expect abbey.bede.send(abbey.ballot("", number: 3)) fails e and e.message.contains("no vote in")
-    expect abbey.dunstan.send(abbey.ballot("", number: 2)) fails e
+    expect abbey.monk("Bede").send(abbey.ballot("", number: 3)) fails e
+      and e.message.contains("no vote in")
+    expect abbey.monk("Dunstan").send(abbey.ballot("", number: 2)) fails e
       and e.message.contains("already voted")
     abbey.vote([""])
     abbey.confirm()
@@ -50,7 +51,7 @@ test "the field narrows to a runoff, whose winner accepts" with scenarios, test_
     wait(2s)
     expect tab.texts(css(".result h3"))
       == ["Bede is elected", "Nobody is elected", "Nobody is elected"]
-    other = abbey.egbert.open_tab("/")
+    other = abbey.monk("Egbert").open_tab("/")
     expect other.is_visible("The chapter is waiting for his answer.")
       and not other.is_visible("I accept")
     tab.click("I accept")
@@ -73,7 +74,7 @@ test "when the winner declines, voting starts again from the first rule without 
 
     abbey.vote(["Egbert", "Egbert", "Bede"])
     abbey.confirm()
-    tab = abbey.egbert.open_tab("/")
+    tab = abbey.monk("Egbert").open_tab("/")
     tab.click("I decline")
     tab.click("Decline")
     expect tab.is_visible("Scrutiny 4") and tab.is_visible("Egbert was elected, and declined")
@@ -82,7 +83,7 @@ test "when the winner declines, voting starts again from the first rule without 
       "If nobody is elected, the next is among all who are eligible, by more than half."
     )
     expect tab.texts(css(".field-names li")) == ["Anselm", "Bede", "Cuthbert"]
-    expect abbey.egbert.send(Server.answering.accept(scrutiny_number(3))) fails e
+    expect abbey.monk("Egbert").send(Server.answering.accept(scrutiny_number(3))) fails e
       and e.message == "He has already declined."
   })
 }
@@ -95,13 +96,13 @@ test "nobody answers for a monk who has an account, or before he's elected" with
       Server.answering.decline(scrutiny_number(1)),
     ]
     for answer in answers {
-      expect abbey.bede.send(answer) fails e and e.message.contains("hasn't elected")
+      expect abbey.monk("Bede").send(answer) fails e and e.message.contains("hasn't elected")
     }
 
     elect(abbey, "Bede")
     for answer in answers {
       expect abbey.secretary.send(answer) fails e and e.kind is :forbidden
-      expect abbey.dunstan.send(answer) fails e and e.kind is :forbidden
+      expect abbey.monk("Dunstan").send(answer) fails e and e.kind is :forbidden
     }
 
     expect recorded_by(abbey.secretary, :declined) fails e
@@ -113,11 +114,11 @@ test "the secretary records the answer of a monk from another house" with scenar
   play(() => {
     abbey = at_first_scrutiny(rules: Rules { other_houses: true })
     elect(abbey, "Wilfrid")
-    expect abbey.bede.send(Server.answering.accept(scrutiny_number(1))) fails e
+    expect abbey.monk("Bede").send(Server.answering.accept(scrutiny_number(1))) fails e
       and e.kind is :forbidden
     office = abbey.secretary.open_tab("/")
     office.click("He accepts")
-    desk = abbey.egbert.open_tab("/")
+    desk = abbey.monk("Egbert").open_tab("/")
     desk.click("Witness his answer")
     expect desk.has_text(css("dialog"), "Witness that Wilfrid accepted?")
     desk.click("Witness it")
@@ -274,10 +275,10 @@ test "if everyone declines, the election ends with no abbot" with scenarios, tes
   play(() => {
     abbey = at_first_scrutiny(rules: Rules { least_years_professed: 35 })
     elect(abbey, "Bede")
-    abbey.bede.send(Server.answering.decline(scrutiny_number(1)))
+    abbey.monk("Bede").send(Server.answering.decline(scrutiny_number(1)))
     elect(abbey, "Anselm")
-    abbey.anselm.send(Server.answering.decline(scrutiny_number(2)))
-    tab = abbey.egbert.open_tab("/")
+    abbey.monk("Anselm").send(Server.answering.decline(scrutiny_number(2)))
+    tab = abbey.monk("Egbert").open_tab("/")
     expect tab.is_visible("No abbot was chosen")
     expect tab.texts(css(".result h3"))
       == ["Anselm was elected, and declined", "Bede was elected, and declined"]
@@ -293,7 +294,7 @@ test "of two answers that are given at the same moment, one counts" with scenari
       Server.answering.decline(scrutiny_number(1)),
     ]
     simulate(only: [], () => {
-      replies = tasks.map_index(2, i => abbey.bede.post_call(answers[i]))
+      replies = tasks.map_index(2, i => abbey.monk("Bede").post_call(answers[i]))
       has_accepted = abbey.room().status is :ended(_)
       expect replies.map(reply => reply.status() == 200) == [has_accepted, not has_accepted]
     })

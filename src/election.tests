@@ -7,8 +7,6 @@ import ../share/majority { Basis, Majority }
 import ./answering
 import ./house { at_first_scrutiny, House, scrutiny_number }
 import ./main { play }
-import ./presiding
-import ./tellers
 
 const choir: List<Text> = ["Anselm", "Bede", "Cuthbert", "Dunstan", "Egbert"]
 
@@ -73,7 +71,7 @@ fn after_no_winner(model: Model, ballots: [Text], next: Round, finalists_vote: B
 }
 
 // Holds one scrutiny up to its count, and returns its ballots.
-fn vote(abbey: House, model: Model, turn: Turn, number: Int) -> List<Text> {
+fn hold(abbey: House, model: Model, turn: Turn) -> List<Text> {
   turnout = if turn.is_closed_early and model.voters.size == 5 { 4 } else { model.voters.size }
   ballots = turn.picks[..turnout].map(pick => if pick == 5 {
     ""
@@ -82,10 +80,7 @@ fn vote(abbey: House, model: Model, turn: Turn, number: Int) -> List<Text> {
   })
 
   abbey.vote(ballots.map(name => name[..]))
-  if turnout < model.voters.size {
-    abbey.secretary.send(Server.presiding.close(scrutiny_number(number)))
-  }
-
+  if turnout < model.voters.size { abbey.close() }
   ballots
 }
 
@@ -126,7 +121,7 @@ fn compare(terms: Terms, turns: [Turn]) {
   }
 
   abbey = at_first_scrutiny(rules: rules)
-  record = abbey.anselm.open_tab("/records/1")
+  record = abbey.monk("Anselm").open_tab("/records/1")
   var model = fresh([])
   for i, turn in turns {
     (id, majority) = (scrutiny_number(i + 1), rounds[min(model.step, 2)].majority)
@@ -135,9 +130,9 @@ fn compare(terms: Terms, turns: [Turn]) {
     expect sitting.names.map(it => it.name) == model.field
     expect sitting.stalls.map(it => it.name) == model.voters
 
-    ballots = vote(abbey, model, turn, id.number)
+    ballots = hold(abbey, model, turn)
     if turn.sequel is :set_aside {
-      for teller in abbey.electors()[3..] { teller.send(Server.tellers.object(id, "I doubt it.")) }
+      abbey.set_aside()
       expect abbey.room().results[i].count is none
       record.reload()
       check_record(record, model, rounds, id.number, none)
@@ -157,7 +152,7 @@ fn compare(terms: Terms, turns: [Turn]) {
     record.reload()
     check_record(record, model, rounds, id.number, whole(model, ballots, terms.basis))
     if count.winner is some(elect) {
-      abbey.electors()[choir.find(elect) else never].send(Server.answering.decline(id))
+      abbey.monk(elect).send(Server.answering.decline(id))
       model = fresh(model.declined + [copy elect])
     } else {
       model = after_no_winner(model, ballots, rounds[min(model.step + 1, 2)], terms.finalists_vote)

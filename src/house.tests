@@ -1,108 +1,156 @@
-// The community that the scenes share.
+// The community that the scenes share, and the steps that they take in it.
 import calls { Edit, ExportCall, Seen }
 import server/scenarios { TestClient }
 import ../share/house_rules { Rules, Setup }
+import ../share/monks { Particulars }
 import ./account { signed_in }
+import ./counts { Count }
 import ./election { ScrutinyId }
 import ./preparing
 import ./presiding
 import ./proposal { Proposal }
+import ./records
 import ./roll { day, enrolled, entry_for, particulars }
 import ./room { Room, Sitting }
 import ./tellers
 import ./voting
 
-// The secretary isn't a monk. Five electors are listed by profession, and by age it's the reverse.
-// Dunstan isn't a priest, so there are four eligible names, and Wilfrid if other houses count.
+// `tellers` are the two whom its rules will name. `accounts` has each monk who is signed in.
 pub data House {
+  name: Text,
   secretary: TestClient,
-  anselm: TestClient,
-  bede: TestClient,
-  cuthbert: TestClient,
-  dunstan: TestClient,
-  egbert: TestClient,
+  tellers: List<Text>,
+  accounts: Map<Text, TestClient> = Map(),
 }
 
-pub fn founded() -> House {
-  secretary = signed_in("admin")
-  secretary.send(Server.roll.add(particulars("Wilfrid", standing: :other_house)))
+// ## Where a scene starts
+
+// The secretary isn't a monk. The five electors, from Anselm to Egbert, are in order of profession,
+// and by age it's the reverse. Dunstan isn't a priest, so there are four eligible names, and
+// Wilfrid if other houses count.
+pub fn wearmouth() -> House {
+  var abbey = House {
+    name: "Wearmouth Abbey",
+    secretary: signed_in("admin"),
+    tellers: ["Dunstan", "Egbert"],
+  }
+
+  abbey.add(particulars("Wilfrid", standing: :other_house))
 
   // They aren't added in order of seniority, so that a missing sort would show.
-  House {
-    egbert: enrolled(secretary, particulars("Egbert", "1951-01-01", "1995-01-01")),
-    bede: enrolled(secretary, particulars("Bede", "1954-01-01", "1992-01-01")),
-    anselm: enrolled(secretary, particulars("Anselm", "1955-01-01", "1991-01-01")),
-    dunstan: enrolled(
-      secretary,
-      particulars("Dunstan", "1952-01-01", "1994-01-01", is_priest: false),
-    ),
-    cuthbert: enrolled(secretary, particulars("Cuthbert", "1953-01-01", "1993-01-01")),
-    secretary,
-  }
+  abbey.enroll(particulars("Egbert", "1951-01-01", "1995-01-01"))
+  abbey.enroll(particulars("Bede", "1954-01-01", "1992-01-01"))
+  abbey.enroll(particulars("Anselm", "1955-01-01", "1991-01-01"))
+  abbey.enroll(particulars("Dunstan", "1952-01-01", "1994-01-01", is_priest: false))
+  abbey.enroll(particulars("Cuthbert", "1953-01-01", "1993-01-01"))
+  abbey
 }
+
+pub fn at_first_scrutiny(rules: Rules = Rules {}) -> House {
+  abbey = wearmouth()
+  abbey.propose(rules: rules)
+  abbey.freeze()
+  abbey.open()
+  abbey
+}
+
+// ## The monks
+
+// Puts a monk on the roll, with no account.
+pub fn House.add(self, monk: Particulars) { @secretary.send(Server.roll.add(monk)) }
+
+pub fn House.enroll(edit self, monk: Particulars) {
+  @accounts[monk.name] = enrolled(@secretary, monk)
+}
+
+pub fn House.monk(self, name: Str) -> TestClient {
+  copy (@accounts.get(name) else panic("he isn't signed in"))
+}
+
+// Those who are signed in, in alphabetical order.
+pub fn House.monks(self) -> List<TestClient> { @accounts.keys().sorted().map(name => @monk(name)) }
 
 pub fn House.id_of(self, name: Str) -> Text { copy entry_for(@secretary, name).id }
 
-// Enters the rules, with Dunstan and Egbert as tellers.
-pub fn House.propose(self, rules: Rules = Rules {}, on: Str = "2027-03-01") {
-  tellers = [@id_of("Dunstan"), @id_of("Egbert")]
-  setup = Setup { house: "Wearmouth Abbey", day: day(on), rules, tellers }
-  _ = @secretary.send(
-    Server.preparing.save(Edit.of(@secretary.send(Server.preparing.setup()), setup))
-  )
-}
+// ## What they're shown
 
 pub fn House.proposal(self) -> Proposal {
   @secretary.send(Server.preparing.proposed()) else panic("no rules have been entered")
+}
+
+pub fn room_for(reader: TestClient) -> Room {
+  reader.send(Server.room.latest()) else panic("no rules have been frozen")
+}
+
+pub fn sitting_for(reader: TestClient) -> Sitting {
+  :sitting(sitting) = room_for(reader).status else panic("no scrutiny is being held")
+  sitting
+}
+
+pub fn House.room(self) -> Room { room_for(@secretary) }
+
+pub fn House.sitting(self) -> Sitting { sitting_for(@secretary) }
+
+pub fn House.who_voted(self) -> List<Text> {
+  sitting_for(@monk("Bede")).stalls.filter(stall => stall.has_voted).map(stall => stall.name)
+}
+
+pub fn House.turnout(self) -> Int { @who_voted().size }
+
+pub fn House.last_count(self) -> Count {
+  @room().results.last()?.count else panic("no count was announced")
+}
+
+pub fn House.minutes(self) -> List<Text> {
+  @monk("Bede").send(Server.records.one(1)).minutes.map(line => line.text)
+}
+
+// ## Holding an election
+
+pub fn scrutiny_number(number: Int) -> ScrutinyId { ScrutinyId { election: 1, number } }
+
+// Enters the rules. `named` has those who vote before the tellers.
+pub fn House.propose(self, rules: Rules = Rules {}, named: [Str] = [], on: Str = "2027-03-01") {
+  setup = Setup {
+    house: @name,
+    day: day(on),
+    rules,
+    tellers: @tellers.map(name => @id_of(name)),
+    before_tellers: named.map(name => @id_of(name)),
+  }
+
+  earlier = @secretary.send(Server.preparing.setup())
+  _ = @secretary.send(Server.preparing.save(Edit.of(earlier, setup)))
 }
 
 pub fn House.freeze(self) {
   @secretary.send(Server.presiding.freeze(Seen.of(@proposal())))
 }
 
-pub fn House.room(self) -> Room { room_for(@secretary) }
+pub fn House.open(self) { @secretary.send(Server.presiding.open(@sitting().id)) }
 
-pub fn room_for(reader: TestClient) -> Room {
-  reader.send(Server.room.latest()) else panic("no rules have been frozen")
-}
-
-pub fn scrutiny_number(number: Int) -> ScrutinyId { ScrutinyId { election: 1, number } }
-
-pub fn at_first_scrutiny(rules: Rules = Rules {}) -> House {
-  abbey = founded()
-  abbey.propose(rules: rules)
-  abbey.freeze()
-  abbey.secretary.send(Server.presiding.open(scrutiny_number(1)))
-  abbey
-}
-
-pub fn House.electors(self) -> List<TestClient> { [@anselm, @bede, @cuthbert, @dunstan, @egbert] }
-
-pub fn House.sitting(self) -> Sitting {
-  :sitting(sitting) = @room().status else panic("no scrutiny is being held")
-  sitting
-}
-
-pub fn House.turnout(self) -> Int { @sitting().stalls.count(stall => stall.has_voted) }
+pub fn House.close(self) { @secretary.send(Server.presiding.close(@sitting().id)) }
 
 // Returns the call that votes for this name, or casts a blank ballot if it's "".
 pub fn House.ballot(self, name: Str, number: Int = 1) -> ExportCall<()> {
   Server.voting.cast(scrutiny_number(number), if name.is_empty() { none } else { @id_of(name) })
 }
 
-// Has those who are called to the current scrutiny vote for these names, in order of profession.
+// Opens the scrutiny if need be, and has those who are still to vote choose these names, in the
+// order of `monks`.
 pub fn House.vote(self, names: [Str]) {
-  current = @sitting()
-  if current.phase is :ready { @secretary.send(Server.presiding.open(current.id)) }
-  called = @electors().filter(elector => {
-    room_for(elector).status is :sitting(own) and own.own_vote is :to_cast
-  })
-
-  for i, name in names { called[i].send(@ballot(name, number: current.id.number)) }
+  sitting = @sitting()
+  if sitting.phase is :ready { @open() }
+  called = @monks().filter(monk => sitting_for(monk).own_vote is :to_cast)
+  for i, name in names { called[i].send(@ballot(name, number: sitting.id.number)) }
 }
 
 pub fn House.confirm(self) {
   confirming = Server.tellers.confirm(@sitting().id)
-  @dunstan.send(confirming)
-  @egbert.send(confirming)
+  for teller in @tellers { @monk(teller).send(confirming) }
+}
+
+pub fn House.set_aside(self) {
+  objecting = Server.tellers.object(@sitting().id, "I doubt it.")
+  for teller in @tellers { @monk(teller).send(objecting) }
 }

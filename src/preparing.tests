@@ -4,7 +4,7 @@ import ../share/house_rules { Quorum, Round, Seniority }
 import ../share/majority { Majority }
 import ../share/monks { Particulars }
 import ./account { signed_in }
-import ./house { founded, House }
+import ./house { wearmouth, House }
 import ./infirmary { with_roll_made_up }
 import ./jarrow { with_rules_entered }
 import ./main { play }
@@ -12,7 +12,7 @@ import ./roll { entry_for, particulars }
 
 test "the secretary enters the rules, and a brother reads them back" with scenarios, test_tabs {
   play(() => {
-    abbey = founded()
+    abbey = wearmouth()
     tab = abbey.secretary.open_tab("/")
     tab.click("Enter the rules")
     tab.type("House", "Wearmouth Abbey")
@@ -34,7 +34,7 @@ test "the secretary enters the rules, and a brother reads them back" with scenar
     tab.type("Names in scrutiny 3", "three")
     tab.click("Save the rules")
 
-    reader = abbey.anselm.open_tab("/")
+    reader = abbey.monk("Anselm").open_tab("/")
     expect reader.is_visible("Rules proposed for the election of March 1, 2027")
     expect reader.texts(css(".rounds > li > .muted"))
       == ["4 of 5", "3 of 5", "3 of 5, or fewer in a runoff"]
@@ -113,10 +113,10 @@ test "the secretary is told what's missing, and what doesn't fit" with scenarios
 
 test "only the secretary enters rules, and not over a change that he hasn't seen" with scenarios {
   play(() => {
-    abbey = founded()
+    abbey = wearmouth()
     blank = abbey.secretary.send(Server.preparing.setup())
     saving = Server.preparing.save(Edit.of(blank, Setup { ..blank, house: "Jarrow" }))
-    expect abbey.bede.send(saving) fails e and e.kind is :forbidden
+    expect abbey.monk("Bede").send(saving) fails e and e.kind is :forbidden
     abbey.propose()
     expect abbey.secretary.send(saving) fails e and e.code == "changed_elsewhere"
   })
@@ -124,10 +124,10 @@ test "only the secretary enters rules, and not over a change that he hasn't seen
 
 test "the secretary can discard rules that haven't been frozen" with scenarios, test_tabs {
   play(() => {
-    abbey = founded()
+    abbey = wearmouth()
     abbey.propose()
     discarding = Server.preparing.discard(Seen.of(abbey.proposal()))
-    expect abbey.bede.send(discarding) fails e and e.kind is :forbidden
+    expect abbey.monk("Bede").send(discarding) fails e and e.kind is :forbidden
     tab = abbey.secretary.open_tab("/")
     tab.click("Discard")
     tab.click("Discard them")
@@ -147,7 +147,7 @@ test "the secretary can discard rules that haven't been frozen" with scenarios, 
 test "of those who were professed together, the older is senior, and then the first enrolled"
     with scenarios {
   play(() => {
-    abbey = founded()
+    abbey = wearmouth()
     for (name, born) in [("Paul", "1962-01-01"), ("Odo", "1962-01-01"), ("Remi", "1961-01-01")] {
       abbey.secretary.send(
         Server.roll.add(particulars(name, born, "1980-01-01", standing: :not_voting))
@@ -188,7 +188,7 @@ test "whatever the rules were, each button sets what it stands for, and nothing 
 ) with scenarios, test_tabs {
   set_time_limit(3m)
   play(() => {
-    abbey = founded()
+    abbey = wearmouth()
     abbey.propose(rules: earlier)
     office = abbey.secretary.open_tab("/rules/edit")
     office.click("Two thirds, then a runoff")
@@ -219,18 +219,20 @@ test "every screen that gives a tie to the senior says by what, and he's the one
   set_time_limit(3m)
   (seniority, second) = (each(Seniority.all), each(Majority.most_votes_or_senior, :two_thirds))
   play(() => {
-    abbey = founded()
+    abbey = wearmouth()
     rounds = [Round { majority: :most_votes_or_senior }, Round { majority: second }]
     abbey.propose(rules: Rules { rounds, seniority })
-    var screens = ["/", "/rules"].map(path => abbey.bede.open_tab(path).screen())
+    var screens = ["/", "/rules"].map(path => abbey.monk("Bede").open_tab(path).screen())
     abbey.freeze()
-    for path in ["/", "/rules", "/records/1"] { screens.push(abbey.bede.open_tab(path).screen()) }
+    for path in ["/", "/rules", "/records/1"] {
+      screens.push(abbey.monk("Bede").open_tab(path).screen())
+    }
 
     // Anselm was professed first, and Egbert is the oldest.
     abbey.vote(["Egbert", "Egbert", "Anselm", "Anselm", ""])
-    screens.push(abbey.dunstan.open_tab("/").screen())
+    screens.push(abbey.monk("Dunstan").open_tab("/").screen())
     abbey.confirm()
-    screens.push(abbey.bede.open_tab("/").screen())
+    screens.push(abbey.monk("Bede").open_tab("/").screen())
     for screen in screens {
       mentions = screen.split_text("the senior").list()[1..].list()
       expect not mentions.is_empty()
@@ -256,13 +258,13 @@ fn reach_runoff(abbey: House, electors: Int, rules: Rules) -> List<Text> {
   abbey.freeze()
   abbey.vote(["Anselm", "Bede", "", "", ""][..electors])
   abbey.confirm()
-  abbey.egbert.open_tab("/rules").texts(css(".provisions li"))
+  abbey.monk("Egbert").open_tab("/rules").texts(css(".provisions li"))
 }
 
 test "a house of four isn't told that the last two don't vote, when they do"
     with scenarios, test_tabs {
   play(() => {
-    abbey = founded()
+    abbey = wearmouth()
     provisions = reach_runoff(abbey, 4, Rules {})
     expect abbey.sitting().names.size == 2 and abbey.sitting().standing_aside.is_empty()
     expect not provisions.has("In a runoff between two, those two don't vote.")
@@ -274,7 +276,7 @@ test "who votes in a runoff, and how many have to, is what the house was told"
   set_time_limit(3m)
   (electors, quorum, finalists_vote) = (each(3, 4, 5), each(Quorum.all), each(false, true))
   play(() => {
-    abbey = founded()
+    abbey = wearmouth()
     told = reach_runoff(abbey, electors, Rules { quorum, finalists_vote })
     (on_quorum, on_runoff) = (told[2], told[5])
     is_excepted = on_runoff.contains("fewer than three") and electors - 2 < 3

@@ -3,7 +3,7 @@ import test_tabs { css }
 import server/scenarios { wait }
 import ../share/house_rules { Rules, Setup }
 import ./answering { recorded_by }
-import ./house { at_first_scrutiny, founded, scrutiny_number }
+import ./house { at_first_scrutiny, wearmouth, scrutiny_number }
 import ./jarrow {
   accept_invitation, bede_by_four_to_two, Jarrow, with_rules_entered, with_rules_frozen,
 }
@@ -16,9 +16,9 @@ import ./tellers
 
 test "the secretary freezes the rules and opens the first scrutiny" with scenarios, test_tabs {
   play(() => {
-    abbey = founded()
+    abbey = wearmouth()
     abbey.propose()
-    (office, stall) = (abbey.secretary.open_tab("/"), abbey.bede.open_tab("/"))
+    (office, stall) = (abbey.secretary.open_tab("/"), abbey.monk("Bede").open_tab("/"))
     expect not stall.is_visible("Freeze the rules")
     office.click("Freeze the rules")
     office.click("Freeze")
@@ -34,14 +34,16 @@ test "the secretary freezes the rules and opens the first scrutiny" with scenari
 
 test "the electors are told when the field is about to narrow" with scenarios, test_tabs {
   play(() => {
-    tab = at_first_scrutiny(rules: Rules { rounds: house_rules.canon_119[1..] }).bede.open_tab("/")
+    tab = at_first_scrutiny(rules: Rules { rounds: house_rules.canon_119[1..] })
+      .monk("Bede")
+      .open_tab("/")
     expect tab.has_text(css(".terms"), "the next is among the two leaders, by most votes")
   })
 }
 
 test "once frozen, neither the rules nor the names can be changed" with scenarios {
   play(() => {
-    abbey = founded()
+    abbey = wearmouth()
     abbey.propose()
     (secretary, setup) = (abbey.secretary, abbey.secretary.send(Server.preparing.setup()))
     abbey.freeze()
@@ -64,10 +66,10 @@ test "once frozen, neither the rules nor the names can be changed" with scenario
 test "rules aren't frozen by a brother, twice, or after an unseen change to the roll"
     with scenarios {
   play(() => {
-    abbey = founded()
+    abbey = wearmouth()
     abbey.propose()
     stale = Server.presiding.freeze(Seen.of(abbey.proposal()))
-    expect abbey.bede.send(stale) fails e and e.kind is :forbidden
+    expect abbey.monk("Bede").send(stale) fails e and e.kind is :forbidden
     abbey.secretary.send(Server.roll.add(particulars("Odo", standing: :not_voting)))
     expect abbey.secretary.send(stale) fails e and e.code == "changed_elsewhere"
 
@@ -87,7 +89,7 @@ test "rules aren't frozen while an elector's invitation lies at a mistyped addre
 
 test "rules aren't frozen once their day has passed" with scenarios {
   play(() => {
-    abbey = founded()
+    abbey = wearmouth()
     abbey.propose()
     wait(26h)
     expect abbey.proposal().obstacles.is_empty()  // It's still Monday in Pago Pago.
@@ -114,11 +116,11 @@ test "nothing more can be done in an election that's dissolved" with scenarios, 
     abbey = at_first_scrutiny()
     abbey.vote(["Bede", "", "Bede", "Bede", "Bede"])
     seen = proposed_by(abbey.secretary, reason: "The notice was sent late.")
-    abbey.egbert.send(Server.motions.agree(seen))
+    abbey.monk("Egbert").send(Server.motions.agree(seen))
 
-    tab = abbey.dunstan.open_tab("/")
+    tab = abbey.monk("Dunstan").open_tab("/")
     expect tab.is_visible("The notice was sent late.") and tab.count(css(".bars")) == 0
-    expect abbey.dunstan.send(Server.tellers.confirm(scrutiny_number(1))) fails e
+    expect abbey.monk("Dunstan").send(Server.tellers.confirm(scrutiny_number(1))) fails e
       and e.message == "That election has ended."
 
     abbey.propose()
@@ -137,7 +139,7 @@ test "an election isn't dissolved by a brother, or over a result that the secret
       Server.motions.propose(progress, "We're stuck."),
     ]
     for call in attempts {
-      expect abbey.bede.send(call) fails e and e.kind is :forbidden
+      expect abbey.monk("Bede").send(call) fails e and e.kind is :forbidden
     }
 
     abbey.vote(["Bede", "", "Bede", "Bede", "Bede"])
@@ -165,13 +167,13 @@ test "the secretary can't throw away a result that he has read, or that has been
 
 test "only the secretary opens a scrutiny, once, and not before its day" with scenarios {
   play(() => {
-    abbey = founded()
+    abbey = wearmouth()
     abbey.propose(on: "2027-03-03")
     abbey.freeze()
     opening = Server.presiding.open(scrutiny_number(1))
     expect abbey.secretary.send(opening) fails e and e.message.contains("hasn't come yet")
     wait(48h)
-    expect abbey.bede.send(opening) fails e and e.kind is :forbidden
+    expect abbey.monk("Bede").send(opening) fails e and e.kind is :forbidden
     abbey.secretary.send(opening)
     expect abbey.secretary.send(opening) fails e and e.message.contains("already been opened")
     expect abbey.secretary.send(Server.presiding.open(scrutiny_number(2))) fails e

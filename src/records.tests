@@ -5,7 +5,7 @@ import ../share/house_rules { Round, Rules }
 import ./account
 import ./answering { recorded_by }
 import ./carrying
-import ./house { at_first_scrutiny, founded, House, scrutiny_number }
+import ./house { at_first_scrutiny, wearmouth, House, scrutiny_number }
 import ./infirmary { offered_by, sitting_for, waiting_for_aelred }
 import ./jarrow { with_rules_entered }
 import ./main { play }
@@ -22,16 +22,16 @@ test "the record has every announced count, and minutes that name no voter"
     abbey.vote(["Egbert", "Egbert", "Bede", "Cuthbert", ""])
     abbey.confirm()
     abbey.vote(["Bede", "Anselm", "Anselm", "Anselm", "Anselm"])
-    abbey.dunstan.send(Server.tellers.object(scrutiny_number(2), "The door was open."))
-    abbey.egbert.send(Server.tellers.object(scrutiny_number(2), "So it was."))
+    abbey.monk("Dunstan").send(Server.tellers.object(scrutiny_number(2), "The door was open."))
+    abbey.monk("Egbert").send(Server.tellers.object(scrutiny_number(2), "So it was."))
     abbey.vote(["Egbert", "Egbert", "Bede", "Bede"])
-    abbey.secretary.send(Server.presiding.close(scrutiny_number(3)))
+    abbey.close()
     abbey.confirm()
     abbey.vote(["Egbert", "Egbert", "Bede"])
     abbey.confirm()
-    abbey.egbert.send(Server.answering.accept(scrutiny_number(4)))
+    abbey.monk("Egbert").send(Server.answering.accept(scrutiny_number(4)))
 
-    tab = abbey.anselm.open_tab("/records")
+    tab = abbey.monk("Anselm").open_tab("/records")
     tab.click("Egbert was elected, and accepted")
     expect tab.texts(css("tbody td")).chunks(5).map(row => row.join("|")) == [
       "Egbert|2||2|2",
@@ -80,14 +80,14 @@ test "the record has every announced count, and minutes that name no voter"
 test "a secretary who gave a monk his own address by mistake isn't minuted as that monk"
     with scenarios {
   play(() => {
-    abbey = founded()
+    abbey = wearmouth()
     for email in ["admin@example.com", "bede@example.com"] {
       abbey.secretary.send(Server.roll.give_account(abbey.id_of("Bede"), email))
     }
 
     abbey.propose()
     abbey.freeze()
-    expect abbey.bede.send(Server.records.one(1)).minutes[0].text
+    expect abbey.monk("Bede").send(Server.records.one(1)).minutes[0].text
       == "The secretary froze the rules. The tellers are Dunstan, Egbert."
     expect abbey.secretary.send(Server.account.my_name()) == "The secretary"
   })
@@ -103,7 +103,7 @@ test "a change to the roll during an election doesn't change whose acts the minu
     office.send(Server.roll.add(particulars("Bede")))
     office.send(Server.roll.give_account(abbey.id_of("Bede"), "admin@example.com"))
 
-    abbey.bede.send(Server.presiding.appoint_teller(1, "Anselm"))
+    abbey.monk("Bede").send(Server.presiding.appoint_teller(1, "Anselm"))
     office.send(Server.presiding.appoint_teller(1, "Cuthbert"))
     expect office.send(Server.records.one(1)).minutes[2..].map(line => line.text)
       == ["Bede appointed Anselm as a teller.", "A secretary appointed Cuthbert as a teller."]
@@ -125,7 +125,7 @@ fn elected_in(scrutinies: Int) -> House {
 
 // This is about the width of A4 inside its margins.
 fn printed_record(abbey: House) -> BrowserTab {
-  tab = abbey.anselm.open_tab("/records/1")
+  tab = abbey.monk("Anselm").open_tab("/records/1")
   tab.resize(680, 1000)
   tab.set_printing(true)
   tab
@@ -145,7 +145,7 @@ test "a printed record has each scrutiny's own count, however many there are and
   set_time_limit(3m)
   (scrutinies, name) = (each(1, 6, 7, 13), each(Text("Odo of Cluny"), "W".repeat(100)))
   play(() => {
-    abbey = founded()
+    abbey = wearmouth()
     abbey.secretary.send(Server.roll.add(particulars(name, standing: :not_voting)))
     abbey.propose(rules: Rules { rounds: [Round { majority: :two_thirds }] })
     abbey.freeze()
@@ -167,7 +167,7 @@ test "a printed record has each scrutiny's own count, however many there are and
 test "a record that's open follows the election into a second table" with scenarios, test_tabs {
   play(() => {
     abbey = at_first_scrutiny(rules: Rules { rounds: [Round { majority: :two_thirds }] })
-    tab = abbey.anselm.open_tab("/records/1")
+    tab = abbey.monk("Anselm").open_tab("/records/1")
     for number in 1..=8 {
       abbey.vote(["", "", "", "", if number == 8 { "Bede" } else { "" }])
       abbey.confirm()
@@ -181,7 +181,7 @@ test "a record that's open follows the election into a second table" with scenar
 
 test "there's no record before an election, or for a visitor" with scenarios, test_tabs {
   play(() => {
-    tab = founded().bede.open_tab("/records")
+    tab = wearmouth().monk("Bede").open_tab("/records")
     expect tab.is_visible("A record begins when an election's rules are frozen.")
     tab.visit("/records/1")
     expect tab.is_visible("There's no such election.")
@@ -192,10 +192,10 @@ test "there's no record before an election, or for a visitor" with scenarios, te
 test "each election has its own record, and the latest is listed first" with scenarios, test_tabs {
   play(() => {
     abbey = at_first_scrutiny(rules: Rules { other_houses: true })
-    tab = abbey.bede.open_tab("/records/1")
+    tab = abbey.monk("Bede").open_tab("/records/1")
     abbey.vote(["Wilfrid", "Wilfrid", "Wilfrid", "Wilfrid", "Bede"])
     abbey.confirm()
-    abbey.egbert.send(Server.answering.witness(recorded_by(abbey.secretary, :accepted)))
+    abbey.monk("Egbert").send(Server.answering.witness(recorded_by(abbey.secretary, :accepted)))
     abbey.propose(on: "2027-04-05")
     abbey.freeze()
 
@@ -309,7 +309,7 @@ test "the rules don't ask for three of five where the last two stand aside, and 
     abbey.vote(["Bede", "Bede", "Anselm"])
     abbey.confirm()
     expect abbey.room().status is :awaiting(elect) and elect.name == "Bede"
-    record = abbey.egbert.open_tab("/records/1")
+    record = abbey.monk("Egbert").open_tab("/records/1")
     expect record.texts(css(".rounds > li > .muted"))
       == ["4 of 5", "4 of 5", "4 of 5", "3 of 5, or fewer in a runoff"]
     expect record.texts(css(".held-under p")).last()

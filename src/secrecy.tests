@@ -50,7 +50,7 @@ test "while a scrutiny is open, neither the secretary nor a teller can tell how 
     (abbey, tablet) = (at_first_scrutiny(), signed_in("anselm"))
     _ = worlds.secretly_either(
       owner: tablet,
-      outsiders: [copy abbey.secretary, copy abbey.dunstan, anonymous()],
+      outsiders: [copy abbey.secretary, abbey.monk("Dunstan"), anonymous()],
       () => tablet.post_call(abbey.ballot("Bede")),
       () => {
         tablet.send(abbey.ballot(""))
@@ -58,7 +58,7 @@ test "while a scrutiny is open, neither the secretary nor a teller can tell how 
       },
     )
 
-    for outsider in [copy abbey.secretary, copy abbey.dunstan] { try_to_settle(outsider) }
+    for outsider in [copy abbey.secretary, abbey.monk("Dunstan")] { try_to_settle(outsider) }
   })
 }
 
@@ -68,15 +68,15 @@ test "until two tellers have confirmed a count, another elector can't tell what 
   two_worlds.run(play, worlds => {
     abbey = at_first_scrutiny()
     _ = worlds.secretly_either(
-      owner: abbey.dunstan,
-      outsiders: [copy abbey.bede],
-      () => abbey.dunstan.post_call(abbey.ballot("Bede")),
-      () => abbey.dunstan.post_call(abbey.ballot("")),
+      owner: abbey.monk("Dunstan"),
+      outsiders: [abbey.monk("Bede")],
+      () => abbey.monk("Dunstan").post_call(abbey.ballot("Bede")),
+      () => abbey.monk("Dunstan").post_call(abbey.ballot("")),
     )
 
     abbey.vote(["Bede", "", "Bede", "Bede"])
-    abbey.dunstan.send(Server.tellers.confirm(abbey.sitting().id))
-    try_to_settle(abbey.bede)
+    abbey.monk("Dunstan").send(Server.tellers.confirm(abbey.sitting().id))
+    try_to_settle(abbey.monk("Bede"))
   })
 }
 
@@ -87,13 +87,13 @@ test "once a count is announced, nobody can tell which of two voters chose which
     (abbey, tablet) = (at_first_scrutiny(), signed_in("anselm"))
     _ = worlds.secretly_either(
       owner: tablet,
-      outsiders: [copy abbey.secretary, copy abbey.dunstan],
+      outsiders: [copy abbey.secretary, abbey.monk("Dunstan")],
       () => {
-        abbey.bede.send(abbey.ballot("Egbert"))
+        abbey.monk("Bede").send(abbey.ballot("Egbert"))
         tablet.post_call(abbey.ballot("Cuthbert"))
       },
       () => {
-        abbey.bede.send(abbey.ballot("Cuthbert"))
+        abbey.monk("Bede").send(abbey.ballot("Cuthbert"))
         tablet.send(abbey.ballot("Egbert"))
         sign_out(tablet)
       },
@@ -101,7 +101,7 @@ test "once a count is announced, nobody can tell which of two voters chose which
 
     abbey.vote(["Bede", "Bede", ""])
     abbey.confirm()
-    for outsider in [copy abbey.secretary, copy abbey.dunstan] { try_to_settle(outsider) }
+    for outsider in [copy abbey.secretary, abbey.monk("Dunstan")] { try_to_settle(outsider) }
   })
 }
 
@@ -111,7 +111,7 @@ fn with_deciding_vote(edit worlds: Worlds) -> House {
   (abbey, tablet) = (at_first_scrutiny(), signed_in("anselm"))
   _ = worlds.secretly_either(
     owner: tablet,
-    outsiders: [copy abbey.secretary, copy abbey.dunstan],
+    outsiders: [copy abbey.secretary, abbey.monk("Dunstan")],
     () => tablet.post_call(abbey.ballot("Bede")),
     () => {
       tablet.send(abbey.ballot(""))
@@ -128,14 +128,14 @@ test "a count that's set aside is never given away, even by the scrutiny that re
   two_worlds.run(play, worlds => {
     abbey = with_deciding_vote(edit worlds)
     abbey.vote(["", "Bede", "Bede", "Bede"])
-    abbey.dunstan.send(Server.tellers.confirm(scrutiny_number(1)))
-    for teller in [copy abbey.egbert, copy abbey.dunstan] {
+    abbey.monk("Dunstan").send(Server.tellers.confirm(scrutiny_number(1)))
+    for teller in [abbey.monk("Egbert"), abbey.monk("Dunstan")] {
       teller.send(Server.tellers.object(scrutiny_number(1), "The door was open."))
     }
 
     abbey.vote(["Egbert", "Egbert", "Bede", "Cuthbert", ""])
     abbey.confirm()
-    for outsider in [copy abbey.secretary, copy abbey.dunstan] { try_to_settle(outsider) }
+    for outsider in [copy abbey.secretary, abbey.monk("Dunstan")] { try_to_settle(outsider) }
   })
 }
 
@@ -146,9 +146,9 @@ test "the ballots of an election that's dissolved are never given away" with sce
     abbey = with_deciding_vote(edit worlds)
     abbey.vote(["", "Bede", "Bede"])
     if is_closed { abbey.vote(["Bede"]) }
-    abbey.egbert.send(Server.motions.agree(proposed_by(abbey.secretary)))
-    expect abbey.dunstan.send(Server.tellers.confirm(scrutiny_number(1))) fails _
-    for outsider in [copy abbey.secretary, copy abbey.dunstan] { try_to_settle(outsider) }
+    abbey.monk("Egbert").send(Server.motions.agree(proposed_by(abbey.secretary)))
+    expect abbey.monk("Dunstan").send(Server.tellers.confirm(scrutiny_number(1))) fails _
+    for outsider in [copy abbey.secretary, abbey.monk("Dunstan")] { try_to_settle(outsider) }
   })
 }
 
@@ -160,11 +160,11 @@ test "a marking that closes a scrutiny gives no vote away" with scenarios {
     abbey.vote(["", "Bede", "Bede"])
     abbey.secretary.send(away("Egbert"))
     expect abbey.sitting().phase is :counting
-    for teller in abbey.electors()[3..] {
+    for teller in abbey.monks()[3..] {
       teller.send(Server.tellers.object(scrutiny_number(1), "Egbert was at the door."))
     }
 
-    for outsider in [copy abbey.secretary, copy abbey.dunstan] { try_to_settle(outsider) }
+    for outsider in [copy abbey.secretary, abbey.monk("Dunstan")] { try_to_settle(outsider) }
   })
 }
 

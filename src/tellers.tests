@@ -12,8 +12,8 @@ test "a count is shown to the tellers, and to the house once two have confirmed 
   play(() => {
     abbey = at_first_scrutiny()
     abbey.vote(["Cuthbert", "Cuthbert", "Anselm", "", "Cuthbert"])
-    (first, second) = (abbey.dunstan.open_tab("/"), abbey.egbert.open_tab("/"))
-    (stall, office) = (abbey.bede.open_tab("/"), abbey.secretary.open_tab("/"))
+    (first, second) = (abbey.monk("Dunstan").open_tab("/"), abbey.monk("Egbert").open_tab("/"))
+    (stall, office) = (abbey.monk("Bede").open_tab("/"), abbey.secretary.open_tab("/"))
     expect first.texts(css(".bars .name")) == ["Cuthbert", "Anselm", "Blank"]
     expect first.texts(css(".bars .votes")) == ["3", "1", "1"]
     expect first.has_text(css(".desk"), "The urn holds 5 ballots, and 5 in the choir")
@@ -46,7 +46,7 @@ test "the majority is a share of what the rules say" with scenarios {
   play(() => {
     abbey = at_first_scrutiny(rules: Rules { basis })
     abbey.vote(["Cuthbert", "Cuthbert", "Anselm", ""])
-    abbey.secretary.send(Server.presiding.close(scrutiny_number(1)))
+    abbey.close()
     abbey.confirm()
     count = abbey.room().results[0].count else never
     expect (count.ballots, count.voters, count.out_of, count.needed) == (4, 5, out_of, needed)
@@ -60,19 +60,19 @@ test "only a teller confirms or objects, once, and only a closed scrutiny" with 
     confirming = Server.tellers.confirm(scrutiny_number(1))
     objecting = Server.tellers.object(scrutiny_number(1), "I doubt it.")
     for call in [copy confirming, copy objecting] {
-      expect abbey.dunstan.send(call) fails e
+      expect abbey.monk("Dunstan").send(call) fails e
         and e.message.contains("until the scrutiny has closed")
     }
 
     abbey.vote(["Bede", "", "Bede", "Bede", "Bede"])
     for call in [copy confirming, objecting] {
       expect anonymous().send(call) fails e and e.kind is :signed_out
-      expect abbey.bede.send(call) fails e and e.kind is :forbidden
+      expect abbey.monk("Bede").send(call) fails e and e.kind is :forbidden
       expect abbey.secretary.send(call) fails e and e.kind is :forbidden
     }
 
-    abbey.dunstan.send(confirming)
-    expect abbey.dunstan.send(confirming) fails e and e.message.contains("A second teller")
+    abbey.monk("Dunstan").send(confirming)
+    expect abbey.monk("Dunstan").send(confirming) fails e and e.message.contains("A second teller")
     expect abbey.room().results.is_empty()
   })
 }
@@ -82,14 +82,14 @@ test "two objections set a count aside unseen, and the scrutiny is held again"
   play(() => {
     abbey = at_first_scrutiny()
     abbey.vote(["Bede", "", "Bede", "Bede", "Bede"])
-    for teller in [copy abbey.dunstan, copy abbey.egbert] {
+    for teller in [abbey.monk("Dunstan"), abbey.monk("Egbert")] {
       tab = teller.open_tab("/")
       tab.click("Object")
       tab.type("Reason", "Anselm voted from Bede's tablet.")
       tab.click("Record my objection")
     }
 
-    stall = abbey.bede.open_tab("/")
+    stall = abbey.monk("Bede").open_tab("/")
     expect stall.is_visible("Set aside") and stall.count(css(".bars")) == 0
     expect stall.is_visible("Scrutiny 2") and abbey.sitting().names.size == 4
   })
@@ -99,9 +99,9 @@ test "when the tellers disagree, the secretary appoints a third" with scenarios,
   play(() => {
     abbey = at_first_scrutiny()
     abbey.vote(["Bede", "", "Bede", "Bede", "Bede"])
-    abbey.dunstan.send(Server.tellers.confirm(scrutiny_number(1)))
-    abbey.egbert.send(Server.tellers.object(scrutiny_number(1), "I doubt it."))
-    expect abbey.bede.send(Server.presiding.appoint_teller(1, "Bede")) fails e
+    abbey.monk("Dunstan").send(Server.tellers.confirm(scrutiny_number(1)))
+    abbey.monk("Egbert").send(Server.tellers.object(scrutiny_number(1), "I doubt it."))
+    expect abbey.monk("Bede").send(Server.presiding.appoint_teller(1, "Bede")) fails e
       and e.kind is :forbidden
     for name in ["Wilfrid", "Egbert"] {
       expect abbey.secretary.send(Server.presiding.appoint_teller(1, name)) fails e
@@ -113,8 +113,8 @@ test "when the tellers disagree, the secretary appoints a third" with scenarios,
     office.type("New teller", "Cuthbert")
     office.click("Appoint")
     expect office.texts(css(".tellers .status")) == ["Confirmed", "Objected", "Checking"]
-    abbey.cuthbert.send(Server.tellers.confirm(scrutiny_number(1)))
-    expect room_for(abbey.bede).results[0].confirmed_by == ["Dunstan", "Cuthbert"]
+    abbey.monk("Cuthbert").send(Server.tellers.confirm(scrutiny_number(1)))
+    expect room_for(abbey.monk("Bede")).results[0].confirmed_by == ["Dunstan", "Cuthbert"]
   })
 }
 
@@ -123,7 +123,7 @@ test "three tellers who confirm at the same moment announce it once" with scenar
     abbey = at_first_scrutiny()
     abbey.secretary.send(Server.presiding.appoint_teller(1, "Cuthbert"))
     abbey.vote(["Bede", "Anselm", "", "", ""])
-    three = abbey.electors()[2..].list()
+    three = abbey.monks()[2..].list()
     simulate(only: [], () => {
       replies =
         tasks.map_index(3, i => three[i].post_call(Server.tellers.confirm(scrutiny_number(1))))
@@ -139,12 +139,13 @@ test "votes and a first confirmation last through a restart" with scenarios {
     abbey.vote(["Bede", ""])
     kill()
     start([])
-    expect abbey.anselm.send(abbey.ballot("Bede")) fails e and e.message.contains("already voted")
+    expect abbey.monk("Anselm").send(abbey.ballot("Bede")) fails e
+      and e.message.contains("already voted")
     abbey.vote(["Bede", "Bede", "Bede"])
-    abbey.dunstan.send(Server.tellers.confirm(scrutiny_number(1)))
+    abbey.monk("Dunstan").send(Server.tellers.confirm(scrutiny_number(1)))
     kill()
     start([])
-    abbey.egbert.send(Server.tellers.confirm(scrutiny_number(1)))
+    abbey.monk("Egbert").send(Server.tellers.confirm(scrutiny_number(1)))
     expect abbey.room().status is :awaiting(elect) and elect.name == "Bede"
   })
 }
@@ -154,8 +155,8 @@ test "with a voter absent and a ballot blank, each figure is of the right whole"
   play(() => {
     abbey = at_first_scrutiny(rules: Rules { basis: :named_ballots })
     abbey.vote(["Cuthbert", "Cuthbert", "Anselm", ""])
-    abbey.secretary.send(Server.presiding.close(scrutiny_number(1)))
-    tab = abbey.egbert.open_tab("/")
+    abbey.close()
+    tab = abbey.monk("Egbert").open_tab("/")
     expect tab.has_text(css(".desk"), "The urn holds 4 ballots, and 4 in the choir")
     expect tab.is_visible("4 of 5 voted. Two thirds of 3 takes 2 votes, where the line is.")
     expect tab.texts(css(".winner .name")) == ["Cuthbert"]

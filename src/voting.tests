@@ -2,16 +2,15 @@ import tasks
 import test_tabs { css }
 import server/scenarios { anonymous, wait }
 import ../share/house_rules { Round, Rules }
-import ./house { at_first_scrutiny, founded, House, scrutiny_number }
+import ./house { at_first_scrutiny, wearmouth, House, scrutiny_number }
 import ./main { play }
 import ./motions { proposed_by }
 import ./presiding
-import ./tellers
 
 test "an elector votes, and his screen keeps no trace of his choice" with scenarios, test_tabs {
   play(() => {
     abbey = at_first_scrutiny()
-    (tab, office) = (abbey.bede.open_tab("/"), abbey.secretary.open_tab("/"))
+    (tab, office) = (abbey.monk("Bede").open_tab("/"), abbey.secretary.open_tab("/"))
     expect tab.texts(css("label:has(:disabled)")) == ["Bede"]
     expect not office.is_visible("Cast my ballot")
     tab.click("Cast my ballot")
@@ -22,7 +21,7 @@ test "an elector votes, and his screen keeps no trace of his choice" with scenar
     tab.click("Put it in the urn")
     expect tab.is_visible("Your ballot is in the urn.") and not tab.is_visible("Cast my ballot")
 
-    other = abbey.anselm.open_tab("/")
+    other = abbey.monk("Anselm").open_tab("/")
     other.click("A blank ballot")
     other.click("Cast my ballot")
     expect other.has_text(css("dialog"), "It's blank.")
@@ -38,7 +37,7 @@ test "each ballot is counted for the name that was ticked on the page" with scen
   play(() => {
     abbey = at_first_scrutiny()
     for i, ticked in ["Egbert", "Egbert", "A blank ballot", "Egbert", "Bede"] {
-      tab = abbey.electors()[i].open_tab("/")
+      tab = abbey.monks()[i].open_tab("/")
       tab.click(ticked)
       tab.click("Cast my ballot")
       tab.click("Put it in the urn")
@@ -54,7 +53,7 @@ test "each ballot is counted for the name that was ticked on the page" with scen
 
 test "a choice that wasn't cast isn't kept on the device" with scenarios, test_tabs {
   play(() => {
-    tab = at_first_scrutiny().bede.open_tab("/")
+    tab = at_first_scrutiny().monk("Bede").open_tab("/")
     tab.click("Cuthbert")
     wait(5s)
     tab.reload()
@@ -66,10 +65,10 @@ test "a tablet that was left asking about a ballot doesn't go on showing whom it
     with scenarios, test_tabs {
   play(() => {
     abbey = at_first_scrutiny()
-    tablet = abbey.bede.open_tab("/")
+    tablet = abbey.monk("Bede").open_tab("/")
     tablet.click("Cuthbert")
     tablet.click("Cast my ballot")
-    abbey.bede.send(abbey.ballot("Cuthbert"))
+    abbey.monk("Bede").send(abbey.ballot("Cuthbert"))
     wait(1m)
     expect tablet.is_visible("Your ballot is in the urn.")
     expect not tablet.screen().contains("for Cuthbert")
@@ -82,15 +81,15 @@ type Interruption = voted_elsewhere | closed | announced | held_again | dissolve
 fn interrupt(abbey: House, interruption: Interruption) {
   id = scrutiny_number(1)
   match interruption {
-    :voted_elsewhere => abbey.bede.send(abbey.ballot("Anselm"))
-    :dissolved => abbey.egbert.send(Server.motions.agree(proposed_by(abbey.secretary)))
+    :voted_elsewhere => abbey.monk("Bede").send(abbey.ballot("Anselm"))
+    :dissolved => abbey.monk("Egbert").send(Server.motions.agree(proposed_by(abbey.secretary)))
     :closed | :announced | :held_again => abbey.secretary.send(Server.presiding.close(id))
   }
 
   if interruption is :announced { abbey.confirm() }
   if interruption is :held_again {
-    for teller in abbey.electors()[3..] { teller.send(Server.tellers.object(id, "I doubt it.")) }
-    abbey.secretary.send(Server.presiding.open(scrutiny_number(2)))
+    abbey.set_aside()
+    abbey.open()
   }
 }
 
@@ -100,9 +99,9 @@ test "however his ballot paper is taken away, a voter's screen is the same whate
   (reached, interruption) = (each(Reached.all), each(Interruption.all))
   play(() => {
     abbey = at_first_scrutiny()
-    for voter in [copy abbey.anselm] + abbey.electors()[2..] { voter.send(abbey.ballot("")) }
+    for voter in [abbey.monk("Anselm")] + abbey.monks()[2..] { voter.send(abbey.ballot("")) }
     tablets = ["Cuthbert", "Egbert", "A blank ballot"].map(choice => {
-      tablet = abbey.bede.open_tab("/", browser: choice)
+      tablet = abbey.monk("Bede").open_tab("/", browser: choice)
       tablet.click(choice)
       if reached is not :ticked { tablet.click("Cast my ballot") }
       if reached is :sent {
@@ -125,11 +124,13 @@ test "a ballot that isn't allowed is explained, and doesn't use up the vote" wit
     expect anonymous().send(abbey.ballot("Bede")) fails e and e.kind is :signed_out
     expect abbey.secretary.send(abbey.ballot("Bede")) fails e
       and e.message == "You have no vote in this scrutiny."
-    expect abbey.bede.send(abbey.ballot("Bede")) fails e and e.message.contains("for yourself")
-    expect abbey.bede.send(abbey.ballot("Dunstan")) fails e
+    expect abbey.monk("Bede").send(abbey.ballot("Bede")) fails e
+      and e.message.contains("for yourself")
+    expect abbey.monk("Bede").send(abbey.ballot("Dunstan")) fails e
       and e.message.contains("isn't on this ballot")
-    abbey.bede.send(abbey.ballot("Anselm"))
-    expect abbey.bede.send(abbey.ballot("Egbert")) fails e and e.message.contains("already voted")
+    abbey.monk("Bede").send(abbey.ballot("Anselm"))
+    expect abbey.monk("Bede").send(abbey.ballot("Egbert")) fails e
+      and e.message.contains("already voted")
     expect abbey.turnout() == 1
   })
 }
@@ -137,13 +138,13 @@ test "a ballot that isn't allowed is explained, and doesn't use up the vote" wit
 test "nobody votes before the scrutiny opens, and the rules may allow a vote for oneself"
     with scenarios {
   play(() => {
-    abbey = founded()
+    abbey = wearmouth()
     abbey.propose(rules: Rules { may_vote_for_self: true })
     abbey.freeze()
-    expect abbey.bede.send(abbey.ballot("Bede")) fails e
+    expect abbey.monk("Bede").send(abbey.ballot("Bede")) fails e
       and e.message.contains("hasn't been opened")
-    abbey.secretary.send(Server.presiding.open(scrutiny_number(1)))
-    abbey.bede.send(abbey.ballot("Bede"))
+    abbey.open()
+    abbey.monk("Bede").send(abbey.ballot("Bede"))
   })
 }
 
@@ -152,14 +153,14 @@ test "the secretary closes the urn once the quorum has voted, and a late ballot 
   play(() => {
     abbey = at_first_scrutiny()
     closing = Server.presiding.close(scrutiny_number(1))
-    for voter in abbey.electors()[..3] { voter.send(abbey.ballot("Egbert")) }
+    for voter in abbey.monks()[..3] { voter.send(abbey.ballot("Egbert")) }
     office = abbey.secretary.open_tab("/")
     expect office.is_disabled("Close the scrutiny")
     expect abbey.secretary.send(closing) fails e and e.message.contains("until 4 have voted")
-    abbey.dunstan.send(abbey.ballot("Egbert"))
-    expect abbey.dunstan.send(closing) fails e and e.kind is :forbidden
+    abbey.monk("Dunstan").send(abbey.ballot("Egbert"))
+    expect abbey.monk("Dunstan").send(closing) fails e and e.kind is :forbidden
 
-    late = abbey.egbert.open_tab("/")
+    late = abbey.monk("Egbert").open_tab("/")
     late.click("Bede")
     late.click("Cast my ballot")
     late.set_network(:late_request(5s))
@@ -176,7 +177,7 @@ test "the secretary closes the urn once the quorum has voted, and a late ballot 
 test "a vote is cast once, whatever the network does" with scenarios, test_tabs {
   play(() => {
     abbey = at_first_scrutiny()
-    tab = abbey.bede.open_tab("/")
+    tab = abbey.monk("Bede").open_tab("/")
     tab.click("Anselm")
     tab.click("Cast my ballot")
     tab.set_network(each(:lost_request(1), :lost_reply(1), :repeat(5s)))
@@ -190,7 +191,7 @@ test "a vote is cast once, whatever the network does" with scenarios, test_tabs 
 test "when everyone votes twice at the same moment, each is counted once" with scenarios {
   play(() => {
     abbey = at_first_scrutiny()
-    (voters, blank) = (abbey.electors(), abbey.ballot(""))
+    (voters, blank) = (abbey.monks(), abbey.ballot(""))
     simulate(only: [], () => {
       replies = tasks.map_index(10, i => voters[i % 5].post_call(blank))
       expect replies.count(reply => reply.status() == 200) == 5
@@ -204,7 +205,7 @@ test "a ballot is counted once, even if the server crashes or its disk fails" wi
   play(() => {
     abbey = at_first_scrutiny()
     (same_call, ballot) =
-      (abbey.anselm.with_header("idempotency-key", "first"), abbey.ballot("Bede"))
+      (abbey.monk("Anselm").with_header("idempotency-key", "first"), abbey.ballot("Bede"))
     _ = simulate(() => same_call.post_call(ballot))
     same_call.send(ballot)
     abbey.vote(["", "", "", ""])
