@@ -5,11 +5,10 @@ import server/scenarios { TestClient, kill, start, wait }
 import ../share/house_rules { Round, Rules, Setup }
 import ./answering
 import ./carrying
-import ./house { room_for, scrutiny_number }
+import ./house { House, room_for, scrutiny_number, with_rules_frozen }
 import ./infirmary {
   offered_by, sitting_for, waiting_for_aelred, with_aelred_named, with_two_named,
 }
-import ./jarrow { Jarrow, with_rules_frozen }
 import ./main { play }
 import ./preparing
 import ./presiding { Progress }
@@ -23,26 +22,26 @@ test "only a secretary marks an elector, and the mark lasts as long as the elect
     with scenarios {
   play(() => {
     abbey = with_rules_frozen()
-    expect abbey.cuthbert.send(away("Egbert")) fails e and e.kind is :forbidden
-    abbey.felix.send(away("Egbert"))
-    expect abbey.egbert.send(back("Egbert")) fails e and e.kind is :forbidden
-    expect abbey.felix.send(away("Egbert")) fails e
+    expect abbey.monk("Cuthbert").send(away("Egbert")) fails e and e.kind is :forbidden
+    abbey.secretary.send(away("Egbert"))
+    expect abbey.monk("Egbert").send(back("Egbert")) fails e and e.kind is :forbidden
+    expect abbey.secretary.send(away("Egbert")) fails e
       and e.message == "Egbert is already marked away."
-    expect abbey.felix.send(back("Bede")) fails e and e.message == "Bede isn't marked away."
-    expect abbey.felix.send(away("Gregory")) fails e and e.message.contains("Only an elector")
+    expect abbey.secretary.send(back("Bede")) fails e and e.message == "Bede isn't marked away."
+    expect abbey.secretary.send(away("Gregory")) fails e and e.message.contains("Only an elector")
 
     kill()
     start([])
-    expect room_for(abbey.aelred).away == ["Egbert"]
+    expect room_for(abbey.monk("Aelred")).away == ["Egbert"]
 
     progress = calls.Seen.of(Progress { election: 1, results: 0 })
-    abbey.felix.send(Server.presiding.dissolve(progress, "The notice was late."))
-    expect abbey.felix.send(back("Egbert")) fails e and e.message == "That election has ended."
+    abbey.secretary.send(Server.presiding.dissolve(progress, "The notice was late."))
+    expect abbey.secretary.send(back("Egbert")) fails e and e.message == "That election has ended."
     expect abbey.room().away.is_empty()
 
-    copied = abbey.felix.send(Server.preparing.setup())
-    next = Setup { ..copied, tellers: [abbey.id_of("Cuthbert"), abbey.id_of("Dunstan")] }
-    _ = abbey.felix.send(Server.preparing.save(Edit.of(copied, next)))
+    copied = abbey.secretary.send(Server.preparing.setup())
+    next = Setup { ..copied, tellers: abbey.tellers.map(name => abbey.id_of(name)) }
+    _ = abbey.secretary.send(Server.preparing.save(Edit.of(copied, next)))
     abbey.freeze()
     expect abbey.room().id == 2 and abbey.room().away.is_empty()
   })
@@ -51,7 +50,7 @@ test "only a secretary marks an elector, and the mark lasts as long as the elect
 test "the minutes give each marking, with who made it" with scenarios {
   play(() => {
     abbey = with_rules_frozen()
-    for name in ["Egbert", "Felix", "Aelred"] { abbey.felix.send(away(name)) }
+    for name in ["Egbert", "Felix", "Aelred"] { abbey.secretary.send(away(name)) }
     abbey.admin.send(back("Felix"))
     expect abbey.room().away == ["Aelred", "Egbert"]
     expect abbey.minutes()[1..] == [
@@ -83,50 +82,45 @@ test "a ballot ends its voter's mark and no other, and one that's refused ends n
   })
 }
 
-fn opened(marked: [Str], rules: Rules = Rules {}) -> Jarrow {
+fn opened(marked: [Str], rules: Rules = Rules {}) -> House {
   abbey = with_rules_frozen(rules: rules)
-  for name in marked { abbey.felix.send(away(name)) }
-  abbey.felix.send(Server.presiding.open(scrutiny_number(1)))
+  for name in marked { abbey.secretary.send(away(name)) }
+  abbey.open()
   abbey
-}
-
-fn cast(abbey: Jarrow, voters: List<TestClient>, name: Str) {
-  ballot = Server.voting.cast(sitting_for(abbey.felix).id, abbey.id_of(name))
-  for voter in voters { voter.send(ballot) }
 }
 
 fn is_open(reader: TestClient) -> Bool { sitting_for(reader).phase is :open }
 
 // Confirms the count, and returns it in words.
-fn announced(abbey: Jarrow) -> Text {
-  abbey.confirm(number: sitting_for(abbey.felix).id.number)
-  count = abbey.room().results.last()?.count else panic("no count was announced")
+fn announced(abbey: House) -> Text {
+  abbey.confirm()
+  count = abbey.last_count()
   votes = count.lines.filter(line => line.votes > 0).map(line => "{line.name} {line.votes}")
   "{votes.join(", ")}, with {count.needed} needed, elects {count.winner else "nobody"}"
 }
 
-fn attendance(abbey: Jarrow) -> List<Text> {
-  abbey.aelred.open_tab("/records/1").texts(css(".attendance p"))
+fn attendance(abbey: House) -> List<Text> {
+  abbey.monk("Aelred").open_tab("/records/1").texts(css(".attendance p"))
 }
 
 test "a scrutiny closes with the last ballot of those who aren't away" with scenarios, test_tabs {
   play(() => {
     abbey = opened(["Egbert"])
-    expect room_for(abbey.aelred).away == ["Egbert"]
-    cast(abbey, [abbey.aelred, abbey.cuthbert, abbey.dunstan], "Bede")
-    cast(abbey, [abbey.bede], "Cuthbert")
-    expect is_open(abbey.felix)
-    cast(abbey, [abbey.felix], "Bede")
+    expect room_for(abbey.monk("Aelred")).away == ["Egbert"]
+    abbey.vote_for("Bede", ["Aelred", "Cuthbert", "Dunstan"])
+    abbey.vote_for("Cuthbert", ["Bede"])
+    expect is_open(abbey.secretary)
+    abbey.vote_for("Bede", ["Felix"])
     expect abbey.minutes()[3..] == ["Scrutiny 1 closed without Egbert, who was away."]
-    expect cast(abbey, [abbey.egbert], "Bede") fails e and e.message == "That scrutiny has closed."
+    expect abbey.vote_for("Bede", ["Egbert"]) fails e and e.message == "That scrutiny has closed."
     expect announced(abbey) == "Bede 4, Cuthbert 1, with 4 needed, elects Bede"
     expect attendance(abbey) == ["Egbert was away."]
   })
 }
 
-fn vote_without_egbert(abbey: Jarrow) {
-  cast(abbey, [abbey.aelred, abbey.cuthbert, abbey.dunstan], "Bede")
-  cast(abbey, [abbey.bede, abbey.felix], "Cuthbert")
+fn vote_without_egbert(abbey: House) {
+  abbey.vote_for("Bede", ["Aelred", "Cuthbert", "Dunstan"])
+  abbey.vote_for("Cuthbert", ["Bede", "Felix"])
 }
 
 test "a marking can close a scrutiny, and the next waits for him once he's back"
@@ -134,18 +128,18 @@ test "a marking can close a scrutiny, and the next waits for him once he's back"
   play(() => {
     abbey = opened([])
     vote_without_egbert(abbey)
-    abbey.felix.send(away("Egbert"))
+    abbey.secretary.send(away("Egbert"))
     expect abbey.minutes()[2..]
       == ["Felix marked Egbert away.", "Scrutiny 1 closed without Egbert, who was away."]
     expect announced(abbey) == "Bede 3, Cuthbert 2, with 4 needed, elects nobody"
 
-    abbey.felix.send(Server.presiding.open(scrutiny_number(2)))
+    abbey.open()
     expect abbey.room().away == ["Egbert"]
-    abbey.felix.send(back("Egbert"))
+    abbey.secretary.send(back("Egbert"))
     vote_without_egbert(abbey)
-    expect is_open(abbey.felix)
-    abbey.felix.send(Server.presiding.close(scrutiny_number(2)))
-    abbey.confirm(number: 2)
+    expect is_open(abbey.secretary)
+    abbey.close()
+    abbey.confirm()
     expect attendance(abbey) == ["Egbert was away.", "Egbert didn't vote."]
   })
 }
@@ -153,7 +147,7 @@ test "a marking can close a scrutiny, and the next waits for him once he's back"
 test "one who is marked away keeps his vote" with scenarios, test_tabs {
   play(() => {
     abbey = opened(["Egbert"])
-    cast(abbey, [abbey.egbert], "Bede")
+    abbey.vote_for("Bede", ["Egbert"])
     expect abbey.room().away.is_empty()
     vote_without_egbert(abbey)
     expect abbey.minutes().last() == "Scrutiny 1 closed, since everyone had voted."
@@ -166,13 +160,13 @@ test "a ballot from before the mark stays in the urn, and its voter can be elect
     with scenarios, test_tabs {
   play(() => {
     abbey = opened([])
-    cast(abbey, [abbey.bede], "Cuthbert")
-    abbey.felix.send(away("Bede"))
-    cast(abbey, [abbey.aelred, abbey.cuthbert, abbey.dunstan, abbey.egbert, abbey.felix], "Bede")
+    abbey.vote_for("Cuthbert", ["Bede"])
+    abbey.secretary.send(away("Bede"))
+    abbey.vote_for("Bede", ["Aelred", "Cuthbert", "Dunstan", "Egbert", "Felix"])
     expect abbey.minutes().last() == "Scrutiny 1 closed, since everyone had voted."
     expect announced(abbey) == "Bede 5, Cuthbert 1, with 4 needed, elects Bede"
     expect attendance(abbey) == ["Everyone who was called voted."]
-    abbey.bede.send(Server.answering.accept(scrutiny_number(1)))
+    abbey.monk("Bede").send(Server.answering.accept(scrutiny_number(1)))
     expect abbey.room().status == :ended(:accepted("Bede"))
   })
 }
@@ -181,8 +175,8 @@ test "those who are away still count in a majority of all who are called"
     with scenarios, test_tabs {
   play(() => {
     abbey = opened(["Egbert", "Aelred"], rules: Rules { basis: :voters })
-    cast(abbey, [abbey.cuthbert, abbey.dunstan, abbey.felix], "Bede")
-    cast(abbey, [abbey.bede], "Cuthbert")
+    abbey.vote_for("Bede", ["Cuthbert", "Dunstan", "Felix"])
+    abbey.vote_for("Cuthbert", ["Bede"])
     expect abbey.minutes().last() == "Scrutiny 1 closed without Aelred and Egbert, who were away."
     expect announced(abbey) == "Bede 3, Cuthbert 1, with 4 needed, elects nobody"
     expect attendance(abbey) == ["Aelred and Egbert were away."]
@@ -194,17 +188,17 @@ test "the record goes by the marks at the closing, and leaves out one who wasn't
   play(() => {
     rounds = [Round { majority: :two_thirds }, Round { majority: :most_votes, narrowing: :two }]
     abbey = opened(["Egbert"], rules: Rules { rounds })
-    cast(abbey, [abbey.cuthbert, abbey.dunstan], "Bede")
-    cast(abbey, [abbey.bede, abbey.felix], "Aelred")
-    abbey.felix.send(Server.presiding.close(scrutiny_number(1)))
-    abbey.felix.send(back("Egbert"))
-    abbey.felix.send(away("Aelred"))
+    abbey.vote_for("Bede", ["Cuthbert", "Dunstan"])
+    abbey.vote_for("Aelred", ["Bede", "Felix"])
+    abbey.close()
+    abbey.secretary.send(back("Egbert"))
+    abbey.secretary.send(away("Aelred"))
     abbey.confirm()
 
     // Aelred stands aside in the runoff.
-    abbey.felix.send(Server.presiding.open(scrutiny_number(2)))
-    cast(abbey, [abbey.cuthbert, abbey.dunstan, abbey.egbert, abbey.felix], "Bede")
-    abbey.confirm(number: 2)
+    abbey.open()
+    abbey.vote_for("Bede", ["Cuthbert", "Dunstan", "Egbert", "Felix"])
+    abbey.confirm()
     expect attendance(abbey)
       == ["Egbert was away.", "Aelred didn't vote.", "Everyone who was called voted."]
   })
@@ -213,9 +207,9 @@ test "the record goes by the marks at the closing, and leaves out one who wasn't
 test "a scrutiny stays open until it has its quorum, though everyone is away" with scenarios {
   play(() => {
     abbey = opened(["Aelred", "Bede", "Cuthbert", "Dunstan", "Egbert", "Felix"])
-    for voter in [copy abbey.aelred, copy abbey.egbert, copy abbey.felix, copy abbey.bede] {
-      expect is_open(abbey.felix)
-      cast(abbey, [voter], "Cuthbert")
+    for voter in ["Aelred", "Egbert", "Felix", "Bede"] {
+      expect is_open(abbey.secretary)
+      abbey.vote_for("Cuthbert", [voter])
     }
 
     // The two who are still away are the tellers.
@@ -230,10 +224,10 @@ test "the last two stand aside in a runoff, though that leaves too few who aren'
   play(() => {
     rounds = [Round { majority: :two_thirds }, Round { majority: :most_votes, narrowing: :two }]
     abbey = opened(["Dunstan", "Egbert"], rules: Rules { rounds })
-    cast(abbey, [abbey.aelred, abbey.cuthbert], "Bede")
-    cast(abbey, [abbey.bede, abbey.felix], "Aelred")
+    abbey.vote_for("Bede", ["Aelred", "Cuthbert"])
+    abbey.vote_for("Aelred", ["Bede", "Felix"])
     abbey.confirm()
-    expect sitting_for(abbey.felix).standing_aside.sorted() == ["Aelred", "Bede"]
+    expect sitting_for(abbey.secretary).standing_aside.sorted() == ["Aelred", "Bede"]
   })
 }
 
@@ -241,8 +235,8 @@ test "a marking closes nothing where all have to vote" with scenarios {
   play(() => {
     abbey = opened([], rules: Rules { quorum: :everyone })
     vote_without_egbert(abbey)
-    abbey.felix.send(away("Egbert"))
-    expect is_open(abbey.felix)
+    abbey.secretary.send(away("Egbert"))
+    expect is_open(abbey.secretary)
   })
 }
 
@@ -283,12 +277,12 @@ test "of a marking and his ballot at the same moment, the first closes the scrut
   play(() => {
     abbey = opened([])
     vote_without_egbert(abbey)
-    people = [copy abbey.egbert, copy abbey.felix, copy abbey.admin]
+    people = [abbey.monk("Egbert"), copy abbey.secretary, copy abbey.admin]
     acts = [Server.voting.cast(scrutiny_number(1), none), away("Egbert"), away("Egbert")]
     simulate(only: [], () => {
       are_taken = tasks.map_index(3, i => people[i].post_call(acts[i]).status() == 200)
       expect are_taken[1] != are_taken[2] and abbey.room().away == ["Egbert"]
-      expect sitting_for(abbey.cuthbert).count_to_check?.ballots == 5 + Int(are_taken[0])
+      expect sitting_for(abbey.monk("Cuthbert")).count_to_check?.ballots == 5 + Int(are_taken[0])
       how = if are_taken[0] {
         ", since everyone had voted"
       } else {
@@ -312,7 +306,7 @@ test "the secretary marks in the chapter room, and everyone sees there who is aw
     with scenarios, test_tabs {
   play(() => {
     abbey = with_rules_frozen()
-    (desk, stall) = (abbey.felix.open_tab("/"), abbey.aelred.open_tab("/"))
+    (desk, stall) = (abbey.secretary.open_tab("/"), abbey.monk("Aelred").open_tab("/"))
     expect not stall.is_visible("Away")
     for name in ["Egbert", "Bede"] { mark_on_page(desk, name) }
     wait(2s)
@@ -333,7 +327,7 @@ test "the secretary marks in the chapter room, and everyone sees there who is aw
       "It closes by itself when all who aren't away have voted, and the quorum of 4 is met."
     )
 
-    own = abbey.egbert.open_tab("/")
+    own = abbey.monk("Egbert").open_tab("/")
     for step in ["Bede", "Cast my ballot", "Put it in the urn"] { own.click(step) }
     wait(2s)
     expect shown_away(stall).is_empty()
@@ -344,10 +338,10 @@ test "the page asks before a marking that may close the scrutiny" with scenarios
   play(() => {
     abbey = opened([])
     vote_without_egbert(abbey)
-    desk = abbey.felix.open_tab("/")
+    desk = abbey.secretary.open_tab("/")
     mark_on_page(desk, "Egbert")
     desk.click("Cancel")
-    expect is_open(abbey.felix) and shown_away(desk).is_empty()
+    expect is_open(abbey.secretary) and shown_away(desk).is_empty()
 
     desk.set_network(:lost_reply(1))
     desk.click("Mark away")
@@ -364,18 +358,18 @@ test "marks can be seen and changed between scrutinies, and until the election e
     abbey = opened(["Egbert"])
     vote_without_egbert(abbey)
     abbey.confirm()
-    desk = abbey.felix.open_tab("/")
+    desk = abbey.secretary.open_tab("/")
     expect shown_away(desk) == ["Egbert is away."]
 
     desk.click("Open scrutiny 2")
-    cast(abbey, [abbey.aelred, abbey.cuthbert, abbey.dunstan, abbey.felix], "Bede")
-    cast(abbey, [abbey.bede], "Cuthbert")
-    abbey.confirm(number: 2)
+    abbey.vote_for("Bede", ["Aelred", "Cuthbert", "Dunstan", "Felix"])
+    abbey.vote_for("Cuthbert", ["Bede"])
+    abbey.confirm()
     wait(2s)
     mark_on_page(desk, "Bede")
     expect shown_away(desk) == ["Bede is away.", "Egbert is away."]
 
-    abbey.bede.send(Server.answering.accept(scrutiny_number(2)))
+    abbey.monk("Bede").send(Server.answering.accept(scrutiny_number(2)))
     wait(2s)
     expect shown_away(desk).is_empty() and not desk.is_visible("Mark an elector away")
   })

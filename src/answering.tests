@@ -2,8 +2,9 @@ import tasks
 import test_tabs { css }
 import server/scenarios { TestClient, kill, start, wait }
 import ../share/house_rules { Rules }
-import ./house { at_first_scrutiny, House, room_for, scrutiny_number }
-import ./jarrow { accept_invitation, Jarrow, with_rules_frozen }
+import ./house {
+  accept_invitation, at_first_scrutiny, House, room_for, scrutiny_number, with_rules_frozen,
+}
 import ./main { play }
 import ./presiding
 
@@ -137,7 +138,7 @@ test "the secretary alone can't answer for a monk who has no account" with scena
     abbey = with_rules_frozen()
     abbey.elect_gregory()
     for answer in [Server.answering.decline(id), Server.answering.accept(id)] {
-      expect abbey.felix.send(answer) fails e and e.kind is :forbidden
+      expect abbey.secretary.send(answer) fails e and e.kind is :forbidden
     }
 
     expect abbey.room().status is :awaiting(elect) and elect.name == "Gregory"
@@ -145,7 +146,7 @@ test "the secretary alone can't answer for a monk who has no account" with scena
 }
 
 // Gregory is given an account after the freezing, and is elected. Felix records that he declines.
-fn with_refusal_waiting() -> (Jarrow, Seen<ShownAnswer>) {
+fn with_refusal_waiting() -> (House, Seen<ShownAnswer>) {
   abbey = with_rules_frozen()
   gregory = accept_invitation("gregory", abbey.invite("Gregory", "gregory"))
   abbey.elect_gregory()
@@ -154,7 +155,7 @@ fn with_refusal_waiting() -> (Jarrow, Seen<ShownAnswer>) {
     expect gregory.send(answer) fails e and e.kind is :forbidden
   }
 
-  (abbey, recorded_by(abbey.felix, :declined))
+  (abbey, recorded_by(abbey.secretary, :declined))
 }
 
 test "a recorded refusal waits until another teller witnesses it" with scenarios {
@@ -162,15 +163,16 @@ test "a recorded refusal waits until another teller witnesses it" with scenarios
     (abbey, seen) = with_refusal_waiting()
     kill()
     start([])
-    expect room_for(abbey.egbert).status is :awaiting(elect) and elect.recorded?.shown == seen.value
-    expect abbey.felix.send(Server.presiding.open(scrutiny_number(2))) fails e
+    expect room_for(abbey.monk("Egbert")).status is :awaiting(elect)
+      and elect.recorded?.shown == seen.value
+    expect abbey.secretary.send(Server.presiding.open(scrutiny_number(2))) fails e
       and e.kind is :not_found
-    abbey.felix.send(Server.presiding.appoint_teller(1, "Felix"))
-    for brother in [copy abbey.felix, copy abbey.egbert] {
+    abbey.secretary.send(Server.presiding.appoint_teller(1, "Felix"))
+    for brother in [copy abbey.secretary, abbey.monk("Egbert")] {
       expect brother.send(Server.answering.witness(seen)) fails e and e.kind is :forbidden
     }
 
-    abbey.dunstan.send(Server.answering.witness(seen))
+    abbey.monk("Dunstan").send(Server.answering.witness(seen))
     :sitting(next) = abbey.room().status else panic("no scrutiny has followed")
     expect next.id.number == 2 and next.phase is :ready
     expect next.names.map(it => it.name)
@@ -187,15 +189,17 @@ test "a signature on a withdrawn refusal doesn't witness the acceptance that rep
     with scenarios {
   play(() => {
     (abbey, refusal) = with_refusal_waiting()
-    expect recorded_by(abbey.felix, :accepted) fails e and e.message.contains("already recorded")
-    expect abbey.cuthbert.send(Server.answering.withdraw(refusal)) fails e and e.kind is :forbidden
-    abbey.felix.send(Server.answering.withdraw(refusal))
-    acceptance = recorded_by(abbey.felix, :accepted)
-    expect abbey.cuthbert.send(Server.answering.witness(refusal)) fails e
+    expect recorded_by(abbey.secretary, :accepted) fails e
+      and e.message.contains("already recorded")
+    expect abbey.monk("Cuthbert").send(Server.answering.withdraw(refusal)) fails e
+      and e.kind is :forbidden
+    abbey.secretary.send(Server.answering.withdraw(refusal))
+    acceptance = recorded_by(abbey.secretary, :accepted)
+    expect abbey.monk("Cuthbert").send(Server.answering.witness(refusal)) fails e
       and e.code == "changed_elsewhere"
     expect abbey.room().status is :awaiting(elect) and elect.recorded?.shown == acceptance.value
 
-    abbey.cuthbert.send(Server.answering.witness(acceptance))
+    abbey.monk("Cuthbert").send(Server.answering.witness(acceptance))
     expect abbey.room().status == :ended(:accepted("Gregory"))
     expect abbey.minutes()[7..] == [
       "Felix withdrew the record that Gregory declined.",
@@ -210,7 +214,7 @@ test "the chapter room shows a recorded answer as waiting, and offers it to the 
   play(() => {
     abbey = with_rules_frozen()
     abbey.elect_gregory()
-    (office, stall) = (abbey.felix.open_tab("/"), abbey.egbert.open_tab("/"))
+    (office, stall) = (abbey.secretary.open_tab("/"), abbey.monk("Egbert").open_tab("/"))
     expect not stall.is_visible("He declines")
     office.click("He declines")
     office.click("Appoint another teller")
@@ -227,7 +231,7 @@ test "the chapter room shows a recorded answer as waiting, and offers it to the 
     expect office.texts(css(".proclamation button")) == ["Withdraw the answer"]
     expect stall.count(css(".proclamation button")) == 0
 
-    desk = abbey.dunstan.open_tab("/")
+    desk = abbey.monk("Dunstan").open_tab("/")
     desk.click("Witness his answer")
     desk.click("Witness it")
     wait(2s)
@@ -239,7 +243,7 @@ test "a teller who was asked about one answer doesn't witness the next" with sce
   (is_sent, pause) = (each(false, true), each(0s, 5s))
   play(() => {
     (abbey, _) = with_refusal_waiting()
-    (office, desk) = (abbey.felix.open_tab("/"), abbey.cuthbert.open_tab("/"))
+    (office, desk) = (abbey.secretary.open_tab("/"), abbey.monk("Cuthbert").open_tab("/"))
     desk.click("Witness his answer")
     if is_sent {
       desk.set_network(:late_request(20s))
@@ -248,7 +252,7 @@ test "a teller who was asked about one answer doesn't witness the next" with sce
 
     office.click("Withdraw the answer")
     wait(pause)
-    acceptance = recorded_by(abbey.felix, :accepted)
+    acceptance = recorded_by(abbey.secretary, :accepted)
     wait(2s)
     if not is_sent and desk.is_visible("Witness it") { desk.click("Witness it") }
     wait(1m)
@@ -260,7 +264,7 @@ test "of a witness and a withdrawal at the same moment, one counts" with scenari
   play(() => {
     (abbey, seen) = with_refusal_waiting()
     (people, acts) = (
-      [copy abbey.cuthbert, copy abbey.felix],
+      [abbey.monk("Cuthbert"), copy abbey.secretary],
       [Server.answering.witness(seen), Server.answering.withdraw(seen)],
     )
     simulate(only: [], () => {

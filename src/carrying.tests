@@ -3,11 +3,10 @@ import server/scenarios { kill, start }
 import ../share/house_rules { Round, Rules }
 import ./answering
 import ./counts { Count }
-import ./house { room_for, scrutiny_number }
+import ./house { accept_invitation, room_for, scrutiny_number }
 import ./infirmary {
   offered_by, sitting_for, waiting_for_aelred, with_aelred_named, with_two_named,
 }
-import ./jarrow { accept_invitation }
 import ./main { play }
 import ./motions { proposed_by }
 import ./preparing

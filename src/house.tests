@@ -1,26 +1,33 @@
 // The community that the scenes share, and the steps that they take in it.
 import calls { Edit, ExportCall, Seen }
-import server/scenarios { TestClient }
+import server/scenarios { TestClient, anonymous, checkpoint }
 import ../share/house_rules { Rules, Setup }
 import ../share/monks { Particulars }
-import ./account { signed_in }
+import ./account { mailed_code, signed_in }
 import ./counts { Count }
 import ./election { ScrutinyId }
+import ./people
 import ./preparing
 import ./presiding
 import ./proposal { Proposal }
 import ./records
+import ./reset
 import ./roll { day, enrolled, entry_for, particulars }
 import ./room { Room, Sitting }
 import ./tellers
 import ./voting
 
-// `tellers` are the two whom its rules will name. `accounts` has each monk who is signed in.
 pub data House {
   name: Text,
-  secretary: TestClient,
-  tellers: List<Text>,
-  accounts: Map<Text, TestClient> = Map(),
+  admin: TestClient,  // the secretary whom the server starts with, who isn't a monk
+  secretary: TestClient,  // the one who presides
+  tellers: List<Text>,  // those whom `propose` names
+  accounts: Map<Text, TestClient> = Map(),  // by name, each monk who is signed in
+}
+
+fn House.new(name: Str, tellers: List<Text>) -> House {
+  admin = signed_in("admin")
+  House { name, admin, secretary: admin, tellers }
 }
 
 // ## Where a scene starts
@@ -29,12 +36,7 @@ pub data House {
 // and by age it's the reverse. Dunstan isn't a priest, so there are four eligible names, and
 // Wilfrid if other houses count.
 pub fn wearmouth() -> House {
-  var abbey = House {
-    name: "Wearmouth Abbey",
-    secretary: signed_in("admin"),
-    tellers: ["Dunstan", "Egbert"],
-  }
-
+  var abbey = House("Wearmouth Abbey", ["Dunstan", "Egbert"])
   abbey.add(particulars("Wilfrid", standing: :other_house))
 
   // They aren't added in order of seniority, so that a missing sort would show.
@@ -54,6 +56,48 @@ pub fn at_first_scrutiny(rules: Rules = Rules {}) -> House {
   abbey
 }
 
+// The six electors are Aelred to Felix, who is the secretary. Aelred is the oldest, and Bede was
+// professed first. Gregory is of another house, and has no account.
+pub fn jarrow(without_accounts: [Str] = []) -> House {
+  var abbey = House("Jarrow", ["Cuthbert", "Dunstan"])
+  abbey.add(particulars("Gregory", standing: :other_house))
+  electors = [
+    particulars("Aelred", "1950-01-01", "1990-01-01"),
+    particulars("Bede", "1960-01-01", "1980-01-01"),
+    particulars("Cuthbert"),
+    particulars("Dunstan"),
+    particulars("Egbert"),
+    particulars("Felix"),
+  ]
+  for monk in electors {
+    if without_accounts.has(monk.name) { abbey.add(monk) } else { abbey.enroll(monk) }
+  }
+
+  abbey.admin.send(Server.people.set_role(people.id_of(abbey.admin, "felix"), :secretary))
+  abbey.secretary = abbey.monk("Felix")
+  abbey
+}
+
+pub fn with_rules_entered(rules: Rules = Rules { other_houses: true }) -> House {
+  abbey = jarrow()
+  abbey.propose(rules: rules)
+  abbey
+}
+
+pub fn with_rules_frozen(rules: Rules = Rules { other_houses: true }) -> House {
+  abbey = with_rules_entered(rules: rules)
+  abbey.freeze()
+  abbey
+}
+
+// These are ballots for `vote` at Jarrow.
+pub const bede_by_four_to_two: [Str] = ["Bede", "Aelred", "Bede", "Bede", "Bede", "Aelred"]
+
+pub fn House.elect_gregory(self) {
+  @vote(["Bede", "Gregory", "Gregory", "Gregory", "Gregory", "Bede"])
+  @confirm()
+}
+
 // ## The monks
 
 // Puts a monk on the roll, with no account.
@@ -71,6 +115,18 @@ pub fn House.monk(self, name: Str) -> TestClient {
 pub fn House.monks(self) -> List<TestClient> { @accounts.keys().sorted().map(name => @monk(name)) }
 
 pub fn House.id_of(self, name: Str) -> Text { copy entry_for(@secretary, name).id }
+
+// Mails a monk an invitation, and returns its code.
+pub fn House.invite(self, name: Str, login: Str) -> Text {
+  since = checkpoint()
+  @secretary.send(Server.roll.give_account(@id_of(name), "{login}@example.com"))
+  mailed_code(login, since)
+}
+
+pub fn accept_invitation(login: Str, code: Str) -> TestClient {
+  anonymous().send(Server.reset.set_password(code, "a-password"))
+  signed_in(login)
+}
 
 // ## What they're shown
 
@@ -143,6 +199,12 @@ pub fn House.vote(self, names: [Str]) {
   if sitting.phase is :ready { @open() }
   called = @monks().filter(monk => sitting_for(monk).own_vote is :to_cast)
   for i, name in names { called[i].send(@ballot(name, number: sitting.id.number)) }
+}
+
+// Has these monks all vote for one name.
+pub fn House.vote_for(self, name: Str, voters: [Str]) {
+  ballot = @ballot(name, number: @sitting().id.number)
+  for voter in voters { @monk(voter).send(ballot) }
 }
 
 pub fn House.confirm(self) {

@@ -5,8 +5,7 @@ import ../share/house_rules { Rules, Setup }
 import ./account { mailed_code, signed_in }
 import ./carrying { ShownOffer }
 import ./counts { Count }
-import ./house { room_for, scrutiny_number }
-import ./jarrow { accept_invitation }
+import ./house { accept_invitation, room_for, scrutiny_number }
 import ./people { id_of }
 import ./preparing
 import ./presiding

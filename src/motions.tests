@@ -2,8 +2,7 @@ import tasks
 import test_tabs { css }
 import server/scenarios { TestClient, kill, start, wait }
 import ./answering
-import ./house { room_for, scrutiny_number }
-import ./jarrow { bede_by_four_to_two, Jarrow, with_rules_frozen }
+import ./house { bede_by_four_to_two, House, room_for, scrutiny_number, with_rules_frozen }
 import ./main { play }
 import ./motions
 import ./tellers
@@ -19,11 +18,11 @@ pub fn proposed_by(
 }
 
 // Felix reads that Bede has won, and proposes to dissolve.
-fn with_unwelcome_count() -> (Jarrow, Seen<ShownMotion>) {
+fn with_unwelcome_count() -> (House, Seen<ShownMotion>) {
   abbey = with_rules_frozen()
   abbey.vote(bede_by_four_to_two)
-  abbey.felix.send(Server.presiding.appoint_teller(1, "Felix"))
-  (abbey, proposed_by(abbey.felix))
+  abbey.secretary.send(Server.presiding.appoint_teller(1, "Felix"))
+  (abbey, proposed_by(abbey.secretary))
 }
 
 test "a proposal dissolves the election only when another teller agrees" with scenarios {
@@ -31,16 +30,17 @@ test "a proposal dissolves the election only when another teller agrees" with sc
     (abbey, seen) = with_unwelcome_count()
     kill()
     start([])
-    stall = room_for(abbey.egbert)
+    stall = room_for(abbey.monk("Egbert"))
     expect stall.motion?.shown.reason == "The notice was late." and stall.results.is_empty()
     expect stall.status is :sitting(sitting) and sitting.count_to_check is none
-    for brother in [copy abbey.felix, copy abbey.egbert] {
+    for brother in [copy abbey.secretary, abbey.monk("Egbert")] {
       expect brother.send(Server.motions.agree(seen)) fails e and e.kind is :forbidden
     }
 
-    abbey.cuthbert.send(Server.motions.agree(seen))
-    expect abbey.confirm() fails e and e.message == "That election has ended."
-    ended = room_for(abbey.dunstan)
+    abbey.monk("Cuthbert").send(Server.motions.agree(seen))
+    expect abbey.monk("Cuthbert").send(Server.tellers.confirm(scrutiny_number(1))) fails e
+      and e.message == "That election has ended."
+    ended = room_for(abbey.monk("Dunstan"))
     expect ended.status == :ended(:dissolved("The notice was late."))
     expect ended.results.is_empty() and ended.motion is none
     expect abbey.minutes()[4..] == [
@@ -55,8 +55,9 @@ test "a proposal lapses when the count is announced, and the election goes on" w
     (abbey, seen) = with_unwelcome_count()
     abbey.confirm()
     expect abbey.room().motion is none
-    expect abbey.dunstan.send(Server.motions.agree(seen)) fails e and e.message.contains("lapsed")
-    abbey.bede.send(Server.answering.accept(scrutiny_number(1)))
+    expect abbey.monk("Dunstan").send(Server.motions.agree(seen)) fails e
+      and e.message.contains("lapsed")
+    abbey.monk("Bede").send(Server.answering.accept(scrutiny_number(1)))
     expect abbey.room().status == :ended(:accepted("Bede"))
     expect abbey.minutes()[7..] == [
       "Scrutiny 1 elected Bede.",
@@ -69,16 +70,17 @@ test "a proposal lapses when the count is announced, and the election goes on" w
 test "one proposal stands at a time, and one that's made again is another" with scenarios {
   play(() => {
     (abbey, first) = with_unwelcome_count()
-    expect proposed_by(abbey.felix, reason: "We're tired.") fails e
+    expect proposed_by(abbey.secretary, reason: "We're tired.") fails e
       and e.message == "Felix has already proposed to dissolve it."
-    expect abbey.cuthbert.send(Server.motions.withdraw(first)) fails e and e.kind is :forbidden
+    expect abbey.monk("Cuthbert").send(Server.motions.withdraw(first)) fails e
+      and e.kind is :forbidden
     abbey.admin.send(Server.motions.withdraw(first))
     expect abbey.minutes().last() == "The secretary withdrew the proposal to dissolve the election."
 
-    second = proposed_by(abbey.felix)
-    expect abbey.cuthbert.send(Server.motions.agree(first)) fails e
+    second = proposed_by(abbey.secretary)
+    expect abbey.monk("Cuthbert").send(Server.motions.agree(first)) fails e
       and e.code == "changed_elsewhere"
-    expect abbey.felix.send(Server.motions.withdraw(first)) fails e
+    expect abbey.secretary.send(Server.motions.withdraw(first)) fails e
       and e.code == "changed_elsewhere"
     expect abbey.room().motion?.shown == second.value
   })
@@ -87,10 +89,10 @@ test "one proposal stands at a time, and one that's made again is another" with 
 test "of an agreement and a second confirmation at the same moment, one counts" with scenarios {
   play(() => {
     (abbey, seen) = with_unwelcome_count()
-    abbey.cuthbert.send(Server.tellers.confirm(scrutiny_number(1)))
+    abbey.monk("Cuthbert").send(Server.tellers.confirm(scrutiny_number(1)))
     acts = [Server.motions.agree(seen), Server.tellers.confirm(scrutiny_number(1))]
     simulate(only: [], () => {
-      replies = tasks.map_index(2, i => abbey.electors()[2 + i].post_call(acts[i]))
+      replies = tasks.map_index(2, i => abbey.monks()[2 + i].post_call(acts[i]))
       is_dissolved = abbey.room().status is :ended(_)
       expect replies.map(reply => reply.status() == 200) == [is_dissolved, not is_dissolved]
       expect abbey.room().results.is_empty() == is_dissolved
@@ -103,7 +105,7 @@ test "the chapter room shows a proposal to everyone, and offers it to the other 
   play(() => {
     abbey = with_rules_frozen()
     abbey.vote(bede_by_four_to_two)
-    (office, stall) = (abbey.felix.open_tab("/"), abbey.egbert.open_tab("/"))
+    (office, stall) = (abbey.secretary.open_tab("/"), abbey.monk("Egbert").open_tab("/"))
     office.click("Appoint another teller")
     office.type("New teller", "Felix")
     office.click("Appoint")
@@ -119,7 +121,7 @@ test "the chapter room shows a proposal to everyone, and offers it to the other 
 
     expect stall.count(css(".bars")) == 0 and not stall.is_visible("Withdraw the proposal")
 
-    desk = abbey.cuthbert.open_tab("/")
+    desk = abbey.monk("Cuthbert").open_tab("/")
     desk.click("Agree to dissolve")
     desk.click("Dissolve it")
     wait(2s)
@@ -133,15 +135,15 @@ test "a teller who's appointed while a scrutiny is open can agree" with scenario
   play(() => {
     abbey = with_rules_frozen()
     abbey.vote(["Bede"])
-    office = abbey.felix.open_tab("/")
+    office = abbey.secretary.open_tab("/")
     expect not office.is_visible("Appoint another teller")
-    seen = proposed_by(abbey.felix)
+    seen = proposed_by(abbey.secretary)
     wait(2s)
     office.click("Appoint another teller")
     expect office.texts(css("option")) == ["Bede", "Aelred", "Egbert", "Felix"]
     office.type("New teller", "Egbert")
     office.click("Appoint")
-    abbey.egbert.send(Server.motions.agree(seen))
+    abbey.monk("Egbert").send(Server.motions.agree(seen))
     expect abbey.room().status is :ended(:dissolved(_))
   })
 }
@@ -150,7 +152,7 @@ test "a teller who was asked about one proposal doesn't sign the next" with scen
   (is_sent, pause) = (each(false, true), each(0s, 5s))
   play(() => {
     (abbey, _) = with_unwelcome_count()
-    (office, desk) = (abbey.felix.open_tab("/"), abbey.dunstan.open_tab("/"))
+    (office, desk) = (abbey.secretary.open_tab("/"), abbey.monk("Dunstan").open_tab("/"))
     desk.click("Agree to dissolve")
     if is_sent {
       desk.set_network(:late_request(20s))
@@ -159,7 +161,7 @@ test "a teller who was asked about one proposal doesn't sign the next" with scen
 
     office.click("Withdraw the proposal")
     wait(pause)
-    second = proposed_by(abbey.felix, reason: "Bede isn't fit.")
+    second = proposed_by(abbey.secretary, reason: "Bede isn't fit.")
     wait(2s)
     if not is_sent and desk.is_visible("Dissolve it") { desk.click("Dissolve it") }
     wait(1m)

@@ -4,9 +4,8 @@ import ../share/house_rules { Quorum, Round, Seniority }
 import ../share/majority { Majority }
 import ../share/monks { Particulars }
 import ./account { signed_in }
-import ./house { wearmouth, House }
+import ./house { House, wearmouth, with_rules_entered }
 import ./infirmary { with_roll_made_up }
-import ./jarrow { with_rules_entered }
 import ./main { play }
 import ./roll { entry_for, particulars }
 
@@ -163,13 +162,13 @@ test "under Canon 119, a tied runoff goes to the older, and all six vote in it"
     with scenarios, test_tabs {
   play(() => {
     abbey = with_rules_entered()
-    office = abbey.felix.open_tab("/rules/edit")
+    office = abbey.secretary.open_tab("/rules/edit")
     office.click("Canon 119")
     office.click("Save the rules")
     abbey.freeze()
-    for number in 1..=3 {
-      abbey.vote(["Bede", "Aelred", "Aelred", "Aelred", "Bede", "Bede"], number: number)
-      abbey.confirm(number: number)
+    for _ in 1..=3 {
+      abbey.vote(["Bede", "Aelred", "Aelred", "Aelred", "Bede", "Bede"])
+      abbey.confirm()
     }
 
     counts = abbey.room().results.map(past => copy (past.count else never))
@@ -177,7 +176,7 @@ test "under Canon 119, a tied runoff goes to the older, and all six vote in it"
     expect counts[..2].all(count => count.needed == 4)
     expect counts[2].lines.map(line => line.votes) == [3, 3]
 
-    record = abbey.egbert.open_tab("/records/1")
+    record = abbey.monk("Egbert").open_tab("/records/1")
     expect record.has_text(css(".rounds li:nth-child(3)"), "a tie to the senior by age")
     expect record.has_text(css(".provisions"), "at least 30 years old")
   })

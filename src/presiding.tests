@@ -3,9 +3,9 @@ import test_tabs { css }
 import server/scenarios { wait }
 import ../share/house_rules { Rules, Setup }
 import ./answering { recorded_by }
-import ./house { at_first_scrutiny, wearmouth, scrutiny_number }
-import ./jarrow {
-  accept_invitation, bede_by_four_to_two, Jarrow, with_rules_entered, with_rules_frozen,
+import ./house {
+  accept_invitation, at_first_scrutiny, bede_by_four_to_two, House, scrutiny_number, wearmouth,
+  with_rules_entered, with_rules_frozen,
 }
 import ./main { play }
 import ./motions { proposed_by }
@@ -101,8 +101,8 @@ test "rules aren't frozen once their day has passed" with scenarios {
 test "until the first scrutiny opens, the secretary dissolves alone" with scenarios, test_tabs {
   play(() => {
     abbey = with_rules_frozen()
-    expect proposed_by(abbey.felix) fails e and e.message.contains("dissolve it yourself")
-    office = abbey.felix.open_tab("/")
+    expect proposed_by(abbey.secretary) fails e and e.message.contains("dissolve it yourself")
+    office = abbey.secretary.open_tab("/")
     office.click("Dissolve the election")
     office.type("Reason", "The notice was sent late.")
     office.click("Dissolve it")
@@ -156,10 +156,10 @@ test "the secretary can't throw away a result that he has read, or that has been
   play(() => {
     abbey = with_rules_frozen()
     abbey.vote(bede_by_four_to_two)
-    abbey.felix.send(Server.presiding.appoint_teller(1, "Felix"))
+    abbey.secretary.send(Server.presiding.appoint_teller(1, "Felix"))
     if is_announced { abbey.confirm() }
     progress = Seen.of(Progress { election: 1, results: abbey.room().results.size })
-    expect abbey.felix.send(Server.presiding.dissolve(progress, "I don't care for it.")) fails e
+    expect abbey.secretary.send(Server.presiding.dissolve(progress, "I don't care for it.")) fails e
       and e.kind is :forbidden
     expect abbey.room().status is not :ended(_)
   })
@@ -184,22 +184,22 @@ test "only the secretary opens a scrutiny, once, and not before its day" with sc
 test "only an elector's invitation holds up the freezing, and a late account can't answer"
     with scenarios, test_tabs {
   play(() => {
-    abbey = with_rules_entered()
+    var abbey = with_rules_entered()
     (egberts, gregorys) = (abbey.invite("Egbert", "egbert2"), abbey.invite("Gregory", "gregory"))
-    office = abbey.felix.open_tab("/")
+    office = abbey.secretary.open_tab("/")
     expect office.texts(css(".obstacles li")) == ["Egbert hasn't accepted his invitation."]
     expect office.is_disabled("Freeze the rules")
     expect abbey.freeze() fails e and e.kind is :invalid
 
-    signed_up = Jarrow { ..abbey, egbert: accept_invitation("egbert2", egberts) }
+    abbey.accounts["Egbert"] = accept_invitation("egbert2", egberts)
     wait(2s)
     office.click("Freeze the rules")
     office.click("Freeze")
     gregory = accept_invitation("gregory", gregorys)
-    signed_up.elect_gregory()
+    abbey.elect_gregory()
     expect gregory.send(Server.answering.accept(scrutiny_number(1))) fails e
       and e.kind is :forbidden
-    abbey.cuthbert.send(Server.answering.witness(recorded_by(abbey.felix, :accepted)))
+    abbey.monk("Cuthbert").send(Server.answering.witness(recorded_by(abbey.secretary, :accepted)))
     expect abbey.room().status == :ended(:accepted("Gregory"))
   })
 }
@@ -208,7 +208,7 @@ test "each elector who is only invited is named, beside the other obstacles" wit
   play(() => {
     abbey = with_rules_entered()
     for name in ["Cuthbert", "Aelred"] { _ = abbey.invite(name, "{name.lower_ascii()}2") }
-    abbey.felix.send(Server.roll.add(particulars("Odo")))
+    abbey.secretary.send(Server.roll.add(particulars("Odo")))
     expect abbey.proposal().obstacles == [
       "Aelred hasn't accepted his invitation.",
       "Cuthbert hasn't accepted his invitation.",
@@ -224,13 +224,13 @@ test "an eligible monk who accepted before the freezing keeps his account, and a
     gregory = accept_invitation("gregory", abbey.invite("Gregory", "gregory"))
     abbey.freeze()
     _ = abbey.invite("Gregory", "ripon")
-    disabling = Server.people.set_disabled(id_of(abbey.felix, "gregory"), true)
-    expect abbey.felix.send(disabling) fails e and e.message.contains("has a part")
+    disabling = Server.people.set_disabled(id_of(abbey.secretary, "gregory"), true)
+    expect abbey.secretary.send(disabling) fails e and e.message.contains("has a part")
 
     abbey.elect_gregory()
-    expect recorded_by(abbey.felix, :declined) fails e and e.kind is :forbidden
+    expect recorded_by(abbey.secretary, :declined) fails e and e.kind is :forbidden
     gregory.send(Server.answering.accept(scrutiny_number(1)))
-    abbey.felix.send(disabling)
+    abbey.secretary.send(disabling)
   })
 }
 
@@ -241,7 +241,9 @@ test "an invitation that wasn't accepted by the freezing has no part in the elec
     _ = abbey.invite("Gregory", "gregory")
     abbey.freeze()
     _ = abbey.invite("Gregory", "ripon")
-    expect abbey.felix.send(Server.people.list()).filter(it => it.is_invited).map(it => it.email)
+    expect abbey.secretary.send(Server.people.list())
+        .filter(it => it.is_invited)
+        .map(it => it.email)
       == ["ripon@example.com"]
   })
 }

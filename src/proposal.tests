@@ -1,8 +1,7 @@
 import calls { Seen }
 import server/scenarios
-import ./house { room_for, scrutiny_number }
+import ./house { accept_invitation, room_for, scrutiny_number }
 import ./infirmary { sitting_for, with_roll_made_up }
-import ./jarrow { accept_invitation }
 import ./main { play }
 import ./preparing
 import ./presiding { Progress }

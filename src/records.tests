@@ -5,15 +5,13 @@ import ../share/house_rules { Round, Rules }
 import ./account
 import ./answering { recorded_by }
 import ./carrying
-import ./house { at_first_scrutiny, wearmouth, House, scrutiny_number }
+import ./house { at_first_scrutiny, House, scrutiny_number, wearmouth, with_rules_entered }
 import ./infirmary { offered_by, sitting_for, waiting_for_aelred }
-import ./jarrow { with_rules_entered }
 import ./main { play }
 import ./people { id_of }
 import ./presiding
 import ./roll { enrolled, entry_for, particulars }
 import ./tellers
-import ./voting
 
 test "the record has every announced count, and minutes that name no voter"
     with scenarios, test_tabs {
@@ -252,27 +250,24 @@ test "after a refusal or a count that's set aside, the record doesn't have Felix
     with scenarios, test_tabs {
   is_set_aside = each(false, true)
   play(() => {
-    abbey = with_rules_entered(rules: Rules {})
-    hugh = enrolled(abbey.felix, particulars("Hugh"))
+    var abbey = with_rules_entered(rules: Rules {})
+    abbey.enroll(particulars("Hugh"))
     abbey.freeze()
-    abbey.vote(["Bede", "Aelred", "Bede", "Bede", "Bede", "Bede"])
-    hugh.send(Server.voting.cast(scrutiny_number(1), abbey.id_of("Bede")))
+    abbey.vote(["Bede", "Aelred", "Bede", "Bede", "Bede", "Bede", "Bede"])
     if is_set_aside {
-      objection = Server.tellers.object(scrutiny_number(1), "The door was open.")
-      for teller in abbey.electors()[2..4] { teller.send(objection) }
+      abbey.set_aside()
     } else {
       abbey.confirm()
-      abbey.bede.send(Server.answering.decline(scrutiny_number(1)))
+      abbey.monk("Bede").send(Server.answering.decline(scrutiny_number(1)))
     }
 
-    for number in 2..=5 {
-      abbey.vote(["Felix", "Felix", "Felix", "Felix", "Aelred", "Aelred"], number: number)
-      hugh.send(Server.voting.cast(scrutiny_number(number), abbey.id_of("Egbert")))
-      abbey.confirm(number: number)
+    for _ in 2..=5 {
+      abbey.vote(["Felix", "Felix", "Felix", "Felix", "Aelred", "Aelred", "Egbert"])
+      abbey.confirm()
     }
 
     expect abbey.room().status is :awaiting(elect) and elect.name == "Felix"
-    record = hugh.open_tab("/records/1")
+    record = abbey.monk("Hugh").open_tab("/records/1")
     (two_thirds, first_ending) = (
       "by two thirds among all who were eligible",
       if is_set_aside { "and set aside" } else { "with 5 needed" },
@@ -287,7 +282,7 @@ test "after a refusal or a count that's set aside, the record doesn't have Felix
     expect record.texts(css("tbody td"))[..6]
       == ["Felix", if is_set_aside { "" } else { "0" }, "4", "4", "4", "4"]
 
-    for tab in [record, hugh.open_tab("/rules")] {
+    for tab in [record, abbey.monk("Hugh").open_tab("/rules")] {
       expect tab.has_text(css("main"), after_a_refusal)
         and tab.has_text(css("main"), after_setting_aside)
       expect tab.texts(css(".rounds > li > :first-child"))

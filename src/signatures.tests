@@ -4,8 +4,7 @@ import calls { ExportCall, Seen }
 import server/scenarios { TestClient }
 import ./answering { ShownAnswer }
 import ./election { Ending }
-import ./house { room_for, scrutiny_number }
-import ./jarrow { bede_by_four_to_two, Jarrow, with_rules_frozen }
+import ./house { bede_by_four_to_two, House, room_for, scrutiny_number, with_rules_frozen }
 import ./main { play }
 import ./motions { ShownMotion }
 import ./presiding { Progress }
@@ -95,28 +94,28 @@ fn paper<T: Copy>(shown: [T], is_stale: Bool = false) -> Seen<T> {
   Seen.of(shown[shown.size - 1 - Int(is_stale)])
 }
 
-fn client(abbey: Jarrow, who: Person) -> TestClient {
+fn client(abbey: House, who: Person) -> TestClient {
   match who {
-    :felix => abbey.felix
+    :felix => abbey.secretary
     :admin => abbey.admin
-    :cuthbert => abbey.cuthbert
-    :egbert => abbey.egbert
+    :cuthbert => abbey.monk("Cuthbert")
+    :egbert => abbey.monk("Egbert")
   }
 }
 
-fn take_step(abbey: Jarrow, model: Model, papers: Papers, step: Step) {
+fn take_step(abbey: House, model: Model, papers: Papers, step: Step) {
   id = scrutiny_number(model.number)
   progress = Seen.of(Progress { election: 1, results: abbey.room().results.size })
   match step {
     :go_on if model.phase is :ready and model.has_gregory_declined =>
-      abbey.vote(bede_by_four_to_two, number: id.number)
-    :go_on if model.phase is :ready => abbey.vote(List.filled(6, "Gregory"), number: id.number)
-    :go_on if model.phase is :counting => abbey.cuthbert.send(Server.tellers.confirm(id))
-    :go_on => abbey.dunstan.send(Server.tellers.confirm(id))
-    :set_aside => for teller in abbey.electors()[2..4] {
-      teller.send(Server.tellers.object(id, "I doubt it."))
+      abbey.vote(bede_by_four_to_two)
+    :go_on if model.phase is :ready => abbey.vote(List.filled(6, "Gregory"))
+    :go_on if model.phase is :counting => abbey.monk("Cuthbert").send(Server.tellers.confirm(id))
+    :go_on => abbey.monk("Dunstan").send(Server.tellers.confirm(id))
+    :set_aside => for teller in abbey.tellers {
+      abbey.monk(teller).send(Server.tellers.object(id, "I doubt it."))
     }
-    :appoint_felix => abbey.felix.send(Server.presiding.appoint_teller(1, "Felix"))
+    :appoint_felix => abbey.secretary.send(Server.presiding.appoint_teller(1, "Felix"))
     :dissolve(who) => client(abbey, who).send(Server.presiding.dissolve(progress, "It's late."))
     :propose(who) => client(abbey, who).send(Server.motions.propose(progress, "It's late."))
     :withdraw_motion(who) => client(abbey, who).send(Server.motions.withdraw(paper(papers.motions)))
@@ -147,7 +146,7 @@ fn compare(steps: [Step]) {
       expect take_step(abbey, model, papers, step) fails e and e.status is some(400..=499)
     }
 
-    shown = room_for(abbey.cuthbert)
+    shown = room_for(abbey.monk("Cuthbert"))
     recorded = if shown.status is :awaiting(elect) { copy elect.recorded } else { none }
     expect (shown.motion is none) == (model.proposer is none)
     expect recorded?.shown.answer == model.recorded.map(it => it.1)
