@@ -5,9 +5,9 @@ import server/scenarios { TestClient, kill, start, wait }
 import ../share/house_rules { Round, Rules, Setup }
 import ./answering
 import ./carrying
-import ./house { House, room_for, scrutiny_number, with_rules_frozen }
-import ./infirmary {
-  offered_by, sitting_for, waiting_for_aelred, with_aelred_named, with_two_named,
+import ./house {
+  House, offered_by, room_for, scrutiny_number, sitting_for, waiting_for_aelred, with_rules_frozen,
+  with_two_named,
 }
 import ./main { play }
 import ./preparing
@@ -66,19 +66,19 @@ test "a ballot ends its voter's mark and no other, and one that's refused ends n
     with scenarios {
   play(() => {
     abbey = with_two_named()
-    for name in ["Aelred", "Bede", "Cuthbert", "Egbert"] { abbey.felix.send(away(name)) }
-    expect abbey.vote([abbey.bede], "Bede") fails e and e.message.contains("for yourself")
-    expect room_for(abbey.bede).away.size == 4
+    for name in ["Aelred", "Bede", "Cuthbert", "Egbert"] { abbey.secretary.send(away(name)) }
+    expect abbey.vote_for("Bede", ["Bede"]) fails e and e.message.contains("for yourself")
+    expect room_for(abbey.monk("Bede")).away.size == 4
 
-    abbey.vote([abbey.bede], "Cuthbert")
-    expect room_for(abbey.bede).away.sorted() == ["Aelred", "Cuthbert", "Egbert"]
-    abbey.cuthbert.send(abbey.marked(abbey.send_out(), "Bede"))
-    expect room_for(abbey.bede).away.sorted() == ["Cuthbert", "Egbert"]
+    abbey.vote_for("Cuthbert", ["Bede"])
+    expect room_for(abbey.monk("Bede")).away.sorted() == ["Aelred", "Cuthbert", "Egbert"]
+    abbey.monk("Cuthbert").send(abbey.carried_ballot(abbey.send_out(), "Bede"))
+    expect room_for(abbey.monk("Bede")).away.sorted() == ["Cuthbert", "Egbert"]
 
     // A mark that comes after his ballot outlasts the others' ballots.
-    abbey.felix.send(away("Aelred"))
-    abbey.vote([abbey.cuthbert], "Bede")
-    expect room_for(abbey.bede).away.sorted() == ["Aelred", "Egbert"]
+    abbey.secretary.send(away("Aelred"))
+    abbey.vote_for("Bede", ["Cuthbert"])
+    expect room_for(abbey.monk("Bede")).away.sorted() == ["Aelred", "Egbert"]
   })
 }
 
@@ -227,7 +227,7 @@ test "the last two stand aside in a runoff, though that leaves too few who aren'
     abbey.vote_for("Bede", ["Aelred", "Cuthbert"])
     abbey.vote_for("Aelred", ["Bede", "Felix"])
     abbey.confirm()
-    expect sitting_for(abbey.secretary).standing_aside.sorted() == ["Aelred", "Bede"]
+    expect abbey.sitting().standing_aside.sorted() == ["Aelred", "Bede"]
   })
 }
 
@@ -243,31 +243,32 @@ test "a marking closes nothing where all have to vote" with scenarios {
 test "a paper that's out is waited for, until it's cast or called off" with scenarios {
   is_cast = each(true, false)
   play(() => {
-    (abbey, _) = waiting_for_aelred()
+    abbey = waiting_for_aelred()
     out = abbey.send_out()
-    abbey.felix.send(away("Aelred"))
-    expect is_open(abbey.felix)
+    abbey.secretary.send(away("Aelred"))
+    expect is_open(abbey.secretary)
     if is_cast {
-      abbey.cuthbert.send(abbey.marked(out, "Bede"))
+      abbey.monk("Cuthbert").send(abbey.carried_ballot(out, "Bede"))
       expect abbey.minutes().last() == "Scrutiny 1 closed, since everyone had voted."
     } else {
-      abbey.dunstan.send(Server.carrying.call_off(out))
+      abbey.monk("Dunstan").send(Server.carrying.call_off(out))
       expect abbey.minutes().last() == "Scrutiny 1 closed without Aelred, who was away."
     }
 
     // Aelred still holds Cuthbert's screen.
-    expect sitting_for(abbey.cuthbert).count_to_check is none
-    expect abbey.confirm().ballots == 5 + Int(is_cast)
+    expect sitting_for(abbey.monk("Cuthbert")).count_to_check is none
+    abbey.confirm()
+    expect abbey.last_count().ballots == 5 + Int(is_cast)
   })
 }
 
 test "an offer that nobody has joined lapses when a marking closes the scrutiny" with scenarios {
   play(() => {
-    (abbey, _) = waiting_for_aelred()
-    unjoined = offered_by(abbey.cuthbert)
-    abbey.felix.send(away("Aelred"))
-    expect sitting_for(abbey.bede).errand is none
-    expect abbey.dunstan.send(Server.carrying.join(unjoined)) fails e
+    abbey = waiting_for_aelred()
+    unjoined = offered_by(abbey.monk("Cuthbert"))
+    abbey.secretary.send(away("Aelred"))
+    expect sitting_for(abbey.monk("Bede")).errand is none
+    expect abbey.monk("Dunstan").send(Server.carrying.join(unjoined)) fails e
       and e.message == "That scrutiny has closed."
   })
 }
@@ -378,10 +379,10 @@ test "marks can be seen and changed between scrutinies, and until the election e
 test "an elector who holds a secretary's screen can't mark anyone on it" with scenarios, test_tabs {
   play(() => {
     abbey = with_two_named()
-    abbey.felix.send(Server.presiding.appoint_teller(1, "Felix"))
-    abbey.felix.send(away("Egbert"))
-    abbey.dunstan.send(Server.carrying.join(offered_by(abbey.felix)))
-    lent = abbey.felix.open_tab("/")
+    abbey.secretary.send(Server.presiding.appoint_teller(1, "Felix"))
+    abbey.secretary.send(away("Egbert"))
+    abbey.monk("Dunstan").send(Server.carrying.join(offered_by(abbey.secretary)))
+    lent = abbey.secretary.open_tab("/")
     expect lent.is_visible("The ballot of Aelred") and shown_away(lent) == ["Egbert is away."]
     expect not lent.is_visible("Mark an elector away") and not lent.is_visible("Mark back Egbert")
   })

@@ -4,6 +4,7 @@ import server/scenarios { TestClient, anonymous, checkpoint }
 import ../share/house_rules { Rules, Setup }
 import ../share/monks { Particulars }
 import ./account { mailed_code, signed_in }
+import ./carrying { ShownOffer }
 import ./counts { Count }
 import ./election { ScrutinyId }
 import ./people
@@ -87,6 +88,41 @@ pub fn with_rules_entered(rules: Rules = Rules { other_houses: true }) -> House 
 pub fn with_rules_frozen(rules: Rules = Rules { other_houses: true }) -> House {
   abbey = with_rules_entered(rules: rules)
   abbey.freeze()
+  abbey
+}
+
+// These electors have no account, and vote before the tellers.
+pub fn with_named(named: [Str], rules: Rules = Rules {}) -> House {
+  abbey = jarrow(without_accounts: named)
+  abbey.propose(rules: rules, named: named)
+  abbey.freeze()
+  abbey
+}
+
+// In each of the next three, the first scrutiny is open.
+pub fn with_two_named() -> House {
+  abbey = with_named(["Aelred", "Egbert"])
+  abbey.open()
+  abbey
+}
+
+// Bede has three votes and Cuthbert two, and only Aelred, who is named, hasn't voted.
+pub fn waiting_for_aelred() -> House {
+  abbey = with_named(["Aelred"])
+  abbey.open()
+  abbey.vote_for("Bede", ["Cuthbert", "Dunstan", "Egbert"])
+  abbey.vote_for("Cuthbert", ["Bede", "Felix"])
+  abbey
+}
+
+// Aelred is named, and Thomas is the last of twenty names.
+pub fn with_twenty_electors() -> House {
+  var abbey = jarrow(without_accounts: ["Aelred"])
+  juniors = "Gilbert Hugh Ivo John Kevin Leo Mark Ninian Odo Paul Quentin Robert Simon Thomas"
+  for name in juniors.words() { abbey.enroll(particulars(name)) }
+  abbey.propose(named: ["Aelred"])
+  abbey.freeze()
+  abbey.open()
   abbey
 }
 
@@ -189,7 +225,11 @@ pub fn House.close(self) { @secretary.send(Server.presiding.close(@sitting().id)
 
 // Returns the call that votes for this name, or casts a blank ballot if it's "".
 pub fn House.ballot(self, name: Str, number: Int = 1) -> ExportCall<()> {
-  Server.voting.cast(scrutiny_number(number), if name.is_empty() { none } else { @id_of(name) })
+  Server.voting.cast(scrutiny_number(number), @choice(name))
+}
+
+fn House.choice(self, name: Str) -> Text? {
+  if name.is_empty() { none } else { @id_of(name) }
 }
 
 // Opens the scrutiny if need be, and has those who are still to vote choose these names, in the
@@ -207,7 +247,9 @@ pub fn House.vote_for(self, name: Str, voters: [Str]) {
   for voter in voters { @monk(voter).send(ballot) }
 }
 
+// Both tellers confirm the count, once the first has his screen back.
 pub fn House.confirm(self) {
+  @take_back()
   confirming = Server.tellers.confirm(@sitting().id)
   for teller in @tellers { @monk(teller).send(confirming) }
 }
@@ -215,4 +257,30 @@ pub fn House.confirm(self) {
 pub fn House.set_aside(self) {
   objecting = Server.tellers.object(@sitting().id, "I doubt it.")
   for teller in @tellers { @monk(teller).send(objecting) }
+}
+
+// ## Carrying a paper
+
+// Returns the paper as everyone is then shown it.
+pub fn offered_by(teller: TestClient, elector: Str = "Aelred") -> Seen<ShownOffer> {
+  teller.send(Server.carrying.offer(sitting_for(teller).id, elector))
+  Seen.of(sitting_for(teller).errand?.offer else panic("no paper is offered"))
+}
+
+// The first teller offers, and the second joins.
+pub fn House.send_out(self, elector: Str = "Aelred") -> Seen<ShownOffer> {
+  seen = offered_by(@monk(@tellers[0]), elector: elector)
+  @monk(@tellers[1]).send(Server.carrying.join(seen))
+  seen
+}
+
+// Returns the call that casts that paper for this name, or blank if it's "".
+pub fn House.carried_ballot(self, seen: Seen<ShownOffer>, name: Str) -> ExportCall<()> {
+  Server.voting.cast(seen.value.scrutiny, @choice(name), paper: seen.value.id)
+}
+
+// The first teller takes his screen back, if it's lent.
+pub fn House.take_back(self) {
+  teller = @monk(@tellers[0])
+  teller.send(Server.carrying.take_back(Seen.of(room_for(teller).hand_back else return)))
 }

@@ -1,11 +1,10 @@
 // Drawn runs of offers, joinings, ballots and markings go through the real server, and are compared
 // with a plain model of NOTES.md.
 import calls { ExportCall, Seen }
-import server/scenarios { TestClient }
+import server/scenarios
 import ./absences { away, back }
 import ./carrying { ShownOffer }
-import ./house { room_for, scrutiny_number }
-import ./infirmary { Infirmary, sitting_for, with_two_named }
+import ./house { House, room_for, scrutiny_number, sitting_for, with_two_named }
 import ./main { play }
 import ./presiding
 import ./records
@@ -97,21 +96,17 @@ fn Model.follow(edit self, step: Step) {
   }
 }
 
-fn client(abbey: Infirmary, who: Person) -> TestClient {
-  [copy abbey.bede, copy abbey.cuthbert, copy abbey.dunstan, copy abbey.felix][Int(who)]
-}
-
 fn shown(offers: [ShownOffer], is_stale: Bool) -> Seen<ShownOffer> {
   Seen.of(offers[offers.size - 1 - Int(is_stale)])
 }
 
-fn call_for(abbey: Infirmary, offers: [ShownOffer], act: Act) -> ExportCall<()> {
+fn call_for(abbey: House, offers: [ShownOffer], act: Act) -> ExportCall<()> {
   id = scrutiny_number(1)
   match act {
     :offer(monk) => Server.carrying.offer(id, monk.called)
     :join(is_stale) => Server.carrying.join(shown(offers, is_stale))
     :call_off(is_stale) => Server.carrying.call_off(shown(offers, is_stale))
-    :cast(choice, is_stale) => abbey.marked(shown(offers, is_stale), choice.called)
+    :cast(choice, is_stale) => abbey.carried_ballot(shown(offers, is_stale), choice.called)
     :vote => Server.voting.cast(id, none)
     :close => Server.presiding.close(id)
     :mark(place, is_away) => if is_away { away(electors[place]) } else { back(electors[place]) }
@@ -120,7 +115,7 @@ fn call_for(abbey: Infirmary, offers: [ShownOffer], act: Act) -> ExportCall<()> 
 
 fn compare(steps: [Step]) {
   abbey = with_two_named()
-  abbey.felix.send(Server.presiding.appoint_teller(1, "Bede"))
+  abbey.secretary.send(Server.presiding.appoint_teller(1, "Bede"))
   made_up = ShownOffer {
     scrutiny: scrutiny_number(1),
     id: "",
@@ -130,7 +125,7 @@ fn compare(steps: [Step]) {
 
   var model = Model {}, offers = List.filled(2, made_up)
   for step in steps {
-    (sender, call) = (client(abbey, step.who), call_for(abbey, offers, step.act))
+    (sender, call) = (abbey.monk(step.who.called), call_for(abbey, offers, step.act))
     if model.allows(step) {
       sender.send(call)
       model.follow(step)
@@ -148,11 +143,12 @@ fn compare(steps: [Step]) {
     if errand is some(it) and not offers.has(it.offer) { offers.push(it.offer) }
   }
 
-  count = abbey.confirm()
+  abbey.confirm()
+  count = abbey.last_count()
   expect count.ballots == model.voters.size
   expect count.lines.all(line => line.votes == model.urn.count(name => name == line.name))
 
-  attendance = abbey.bede.send(Server.records.one(1)).attendance[0]
+  attendance = abbey.monk("Bede").send(Server.records.one(1)).attendance[0]
   expect attendance.away.sorted() == model.were_away.sorted()
   expect attendance.absent.sorted()
     == electors.filter(name => not model.voters.has(name) and not model.were_away.has(name))

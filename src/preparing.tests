@@ -4,8 +4,7 @@ import ../share/house_rules { Quorum, Round, Seniority }
 import ../share/majority { Majority }
 import ../share/monks { Particulars }
 import ./account { signed_in }
-import ./house { House, wearmouth, with_rules_entered }
-import ./infirmary { with_roll_made_up }
+import ./house { House, jarrow, wearmouth, with_rules_entered }
 import ./main { play }
 import ./roll { entry_for, particulars }
 
@@ -66,9 +65,9 @@ test "the secretary enters the rules, and a brother reads them back" with scenar
 test "the secretary names who votes before the tellers, and the rules say so"
     with scenarios, test_tabs {
   play(() => {
-    abbey = with_roll_made_up()
-    abbey.propose([])
-    office = abbey.felix.open_tab("/rules/edit")
+    abbey = jarrow(without_accounts: ["Aelred", "Egbert"])
+    abbey.propose()
+    office = abbey.secretary.open_tab("/rules/edit")
     for name in ["Egbert", "Felix", "Aelred"] {
       office.type("Voting before the tellers", name)
       office.click(css("[role=option]", text: name))
@@ -83,7 +82,7 @@ test "the secretary names who votes before the tellers, and the rules say so"
     office.click("Freeze the rules")
     office.click("Freeze")
     for path in ["/rules", "/records/1"] {
-      expect abbey.bede.open_tab(path).texts(css(".provisions li"))[6..]
+      expect abbey.monk("Bede").open_tab(path).texts(css(".provisions li"))[6..]
         == ["Aelred votes before the tellers.", "Egbert votes before the tellers."]
     }
   })

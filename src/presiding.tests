@@ -4,7 +4,7 @@ import server/scenarios { wait }
 import ../share/house_rules { Rules, Setup }
 import ./answering { recorded_by }
 import ./house {
-  accept_invitation, at_first_scrutiny, bede_by_four_to_two, House, scrutiny_number, wearmouth,
+  accept_invitation, at_first_scrutiny, bede_by_four_to_two, scrutiny_number, wearmouth,
   with_rules_entered, with_rules_frozen,
 }
 import ./main { play }

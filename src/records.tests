@@ -5,12 +5,14 @@ import ../share/house_rules { Round, Rules }
 import ./account
 import ./answering { recorded_by }
 import ./carrying
-import ./house { at_first_scrutiny, House, scrutiny_number, wearmouth, with_rules_entered }
-import ./infirmary { offered_by, sitting_for, waiting_for_aelred }
+import ./house {
+  at_first_scrutiny, House, offered_by, scrutiny_number, sitting_for, waiting_for_aelred, wearmouth,
+  with_rules_entered,
+}
 import ./main { play }
 import ./people { id_of }
 import ./presiding
-import ./roll { enrolled, entry_for, particulars }
+import ./roll { entry_for, particulars }
 import ./tellers
 
 test "the record has every announced count, and minutes that name no voter"
@@ -213,25 +215,27 @@ test "each election has its own record, and the latest is listed first" with sce
 test "the record says who didn't vote, and whose ballot was carried, once a scrutiny is over"
     with scenarios, test_tabs {
   play(() => {
-    (abbey, egbert) = waiting_for_aelred()
-    abbey.dunstan.send(Server.carrying.call_off(abbey.send_out()))
-    _ = offered_by(abbey.cuthbert)
-    abbey.felix.send(Server.presiding.close(scrutiny_number(1)))
-    count = abbey.confirm()
+    abbey = waiting_for_aelred()
+    abbey.monk("Dunstan").send(Server.carrying.call_off(abbey.send_out()))
+    _ = offered_by(abbey.monk("Cuthbert"))
+    abbey.close()
+    abbey.confirm()
+    count = abbey.last_count()
     expect count.lines[..2].map(line => "{line.name} {line.votes}") == ["Bede 3", "Cuthbert 2"]
     expect count.needed == 4 and count.winner is none
 
-    abbey.open(number: 2)
-    expect sitting_for(abbey.cuthbert).errand is none
-    abbey.vote([abbey.cuthbert, abbey.dunstan, egbert], "Bede")
-    abbey.vote([abbey.bede, abbey.felix], "Cuthbert")
-    abbey.cuthbert.send(abbey.marked(abbey.send_out(), "Bede"))
-    tab = egbert.open_tab("/records/1")
+    abbey.open()
+    expect sitting_for(abbey.monk("Cuthbert")).errand is none
+    abbey.vote_for("Bede", ["Cuthbert", "Dunstan", "Egbert"])
+    abbey.vote_for("Cuthbert", ["Bede", "Felix"])
+    abbey.monk("Cuthbert").send(abbey.carried_ballot(abbey.send_out(), "Bede"))
+    tab = abbey.monk("Egbert").open_tab("/records/1")
     expect tab.texts(css(".attendance p")) == ["Aelred didn't vote."]
     expect tab.texts(css(".held-under p")).last()
       == "Held under rule 2, by two thirds among all who were eligible."
 
-    expect abbey.confirm().winner == "Bede"
+    abbey.confirm()
+    expect abbey.last_count().winner == "Bede"
     wait(2s)
     expect tab.texts(css(".attendance span, .attendance p")) == [
       "Scrutiny 1",

@@ -2,8 +2,7 @@
 import test_tabs { BrowserTab, css }
 import server/scenarios { kill, start, wait }
 import ./absences { away }
-import ./house { scrutiny_number }
-import ./infirmary { offered_by, waiting_for_aelred, with_aelred_named, with_two_named }
+import ./house { offered_by, scrutiny_number, waiting_for_aelred, with_named, with_two_named }
 import ./main { play }
 import ./motions { proposed_by }
 import ./presiding
@@ -23,10 +22,13 @@ fn buttons(tab: BrowserTab) -> List<Text> { tab.texts(css("main button")) }
 test "everyone sees who carries a paper, and it's on the first teller's screen alone"
     with scenarios, test_tabs {
   play(() => {
-    (abbey, egbert) = with_aelred_named()
+    abbey = with_named(["Aelred"])
     abbey.open()
-    (tablet, desk, stall) =
-      (abbey.cuthbert.open_tab("/"), abbey.dunstan.open_tab("/"), egbert.open_tab("/"))
+    (tablet, desk, stall) = (
+      abbey.monk("Cuthbert").open_tab("/"),
+      abbey.monk("Dunstan").open_tab("/"),
+      abbey.monk("Egbert").open_tab("/"),
+    )
     expect buttons(stall) == ["Cast my ballot"]
     expect buttons(desk) == ["Cast my ballot", "Offer to carry the paper to Aelred"]
     tablet.click("Felix")
@@ -61,10 +63,10 @@ test "everyone sees who carries a paper, and it's on the first teller's screen a
 test "a screen that has an elector's paper offers none of a teller's or a secretary's acts"
     with scenarios, test_tabs {
   play(() => {
-    (abbey, _) = waiting_for_aelred()
-    abbey.felix.send(Server.presiding.appoint_teller(1, "Felix"))
-    abbey.dunstan.send(Server.carrying.join(offered_by(abbey.felix)))
-    tablet = abbey.felix.open_tab("/")
+    abbey = waiting_for_aelred()
+    abbey.secretary.send(Server.presiding.appoint_teller(1, "Felix"))
+    abbey.monk("Dunstan").send(Server.carrying.join(offered_by(abbey.secretary)))
+    tablet = abbey.secretary.open_tab("/")
     expect buttons(tablet) == ["Cast the ballot of Aelred", "Call it off"]
     _ = proposed_by(account.signed_in("admin"))
     wait(2s)
@@ -81,15 +83,15 @@ test "a screen that has an elector's paper offers none of a teller's or a secret
 test "the secretary can appoint a teller to join an offer, and can't close once he has"
     with scenarios, test_tabs {
   play(() => {
-    (abbey, egbert) = waiting_for_aelred()
-    seen = offered_by(abbey.cuthbert)
-    office = abbey.felix.open_tab("/")
+    abbey = waiting_for_aelred()
+    seen = offered_by(abbey.monk("Cuthbert"))
+    office = abbey.secretary.open_tab("/")
     office.click("Appoint another teller")
     expect office.texts(css("option")) == ["Bede", "Egbert", "Felix"]
     office.type("New teller", "Egbert")
     office.click("Appoint")
     expect not office.is_disabled("Close the scrutiny")
-    egbert.send(Server.carrying.join(seen))
+    abbey.monk("Egbert").send(Server.carrying.join(seen))
     wait(2s)
     expect office.is_disabled("Close the scrutiny")
   })
@@ -100,7 +102,7 @@ test "a teller's screen doesn't show the choice while it's on its way, or once i
   play(() => {
     abbey = with_two_named()
     _ = abbey.send_out()
-    tablet = abbey.cuthbert.open_tab("/")
+    tablet = abbey.monk("Cuthbert").open_tab("/")
     tablet.set_network(:offline)
     cast_for(tablet, "Bede")
     wait(each(1s, 2m))
@@ -111,9 +113,9 @@ test "a teller's screen doesn't show the choice while it's on its way, or once i
 test "a carried ballot that closes the scrutiny shows no count until the screen is taken back"
     with scenarios, test_tabs {
   play(() => {
-    (abbey, _) = waiting_for_aelred()
+    abbey = waiting_for_aelred()
     _ = abbey.send_out()
-    tablet = abbey.cuthbert.open_tab("/")
+    tablet = abbey.monk("Cuthbert").open_tab("/")
     tablet.set_network(each(:ok, :lost_request(1), :lost_reply(1), :repeat(5s)))
     cast_for(tablet, "Bede")
     wait(45s)
@@ -127,29 +129,29 @@ test "a carried ballot that closes the scrutiny shows no count until the screen 
     expect tablet.screen() == asking
 
     tablet.click(take_back)
-    for desk in [tablet, abbey.dunstan.open_tab("/")] {
+    for desk in [tablet, abbey.monk("Dunstan").open_tab("/")] {
       expect desk.texts(css(".bars .name, .bars .votes")) == ["Bede", "4", "Cuthbert", "2"]
       desk.click("Confirm the count")
     }
 
-    expect house.room_for(abbey.felix).status is :awaiting(elect) and elect.name == "Bede"
+    expect abbey.room().status is :awaiting(elect) and elect.name == "Bede"
   })
 }
 
 test "a lent screen shows no count even if others announce it and the election ends"
     with scenarios, test_tabs {
   play(() => {
-    (abbey, egbert) = waiting_for_aelred()
-    abbey.felix.send(Server.presiding.appoint_teller(1, "Egbert"))
-    abbey.cuthbert.send(abbey.marked(abbey.send_out(), "Bede"))
-    expect infirmary.sitting_for(abbey.cuthbert).count_to_check is none
-    for teller in [copy abbey.dunstan, egbert] {
+    abbey = waiting_for_aelred()
+    abbey.secretary.send(Server.presiding.appoint_teller(1, "Egbert"))
+    abbey.monk("Cuthbert").send(abbey.carried_ballot(abbey.send_out(), "Bede"))
+    expect house.sitting_for(abbey.monk("Cuthbert")).count_to_check is none
+    for teller in [abbey.monk("Dunstan"), abbey.monk("Egbert")] {
       teller.send(Server.tellers.confirm(scrutiny_number(1)))
     }
 
-    abbey.bede.send(Server.answering.accept(scrutiny_number(1)))
+    abbey.monk("Bede").send(Server.answering.accept(scrutiny_number(1)))
 
-    tablet = abbey.cuthbert.open_tab("/")
+    tablet = abbey.monk("Cuthbert").open_tab("/")
     expect not tablet.screen().contains("Bede")
     tablet.click(take_back)
     expect tablet.is_visible("Habemus abbatem")
@@ -161,8 +163,8 @@ test "a paper that another teller calls off doesn't turn into the first teller's
   play(() => {
     abbey = with_two_named()
     _ = abbey.send_out()
-    tablet = abbey.cuthbert.open_tab("/")
-    abbey.dunstan.open_tab("/").click("Call it off")
+    tablet = abbey.monk("Cuthbert").open_tab("/")
+    abbey.monk("Dunstan").open_tab("/").click("Call it off")
     wait(2s)
     expect tablet.is_visible("The paper for Aelred was called off, and nothing was cast.")
     expect buttons(tablet) == [take_back]
@@ -179,10 +181,11 @@ test "a teller who calls off his own paper doesn't leave the count in the electo
     with scenarios, test_tabs {
   is_from_phone = each(true, false)
   play(() => {
-    (abbey, _) = waiting_for_aelred()
+    abbey = waiting_for_aelred()
     _ = abbey.send_out()
-    abbey.felix.send(away("Aelred"))
-    (tablet, phone) = (abbey.cuthbert.open_tab("/"), abbey.cuthbert.open_tab("/", browser: "phone"))
+    abbey.secretary.send(away("Aelred"))
+    (tablet, phone) =
+      (abbey.monk("Cuthbert").open_tab("/"), abbey.monk("Cuthbert").open_tab("/", browser: "phone"))
     (if is_from_phone { phone } else { copy tablet }).click("Call it off")
     wait(2s)
     expect abbey.minutes().last() == "Scrutiny 1 closed without Aelred, who was away."
@@ -201,10 +204,10 @@ test "a teller who calls off his own paper doesn't leave the count in the electo
 test "a teller who calls off his own paper has to take his screen back only if it was out"
     with scenarios, test_tabs {
   play(() => {
-    (abbey, _) = with_aelred_named()
+    abbey = with_named(["Aelred"])
     abbey.open()
     _ = abbey.send_out()
-    tablet = abbey.cuthbert.open_tab("/")
+    tablet = abbey.monk("Cuthbert").open_tab("/")
     tablet.click("Call it off")
     expect buttons(tablet) == [take_back]
 
@@ -222,11 +225,11 @@ test "a paper that's dissolved with its election doesn't turn into the teller's 
   play(() => {
     abbey = with_two_named()
     _ = abbey.send_out()
-    tablet = abbey.cuthbert.open_tab("/")
-    abbey.dunstan.send(Server.motions.agree(proposed_by(abbey.felix)))
-    abbey.propose(["Aelred", "Egbert"])
+    tablet = abbey.monk("Cuthbert").open_tab("/")
+    abbey.monk("Dunstan").send(Server.motions.agree(proposed_by(abbey.secretary)))
+    abbey.propose(named: ["Aelred", "Egbert"])
     abbey.freeze()
-    abbey.felix.send(Server.presiding.open(infirmary.sitting_for(abbey.felix).id))
+    abbey.open()
     wait(2s)
     expect buttons(tablet) == [take_back]
     tablet.click(take_back)
@@ -238,12 +241,12 @@ test "a name that's ticked stays ticked while others vote or carry a paper"
     with scenarios, test_tabs {
   play(() => {
     abbey = with_two_named()
-    stall = abbey.bede.open_tab("/")
+    stall = abbey.monk("Bede").open_tab("/")
     stall.click(css(".ballot label", text: "Felix"))
     _ = abbey.send_out()
-    tablet = abbey.cuthbert.open_tab("/")
+    tablet = abbey.monk("Cuthbert").open_tab("/")
     tablet.click(css(".ballot label", text: "Bede"))
-    abbey.vote([abbey.dunstan], "Bede")
+    abbey.vote_for("Bede", ["Dunstan"])
     wait(2s)
     expect stall.is_checked("Felix") and tablet.is_checked("Bede")
   })
@@ -260,7 +263,7 @@ test "however a carried paper goes, the teller's screen is the same whatever was
     abbey = with_two_named()
     seen = abbey.send_out()
     tablets = ["Bede", "A blank ballot"].map(choice => {
-      tablet = abbey.cuthbert.open_tab("/", browser: choice)
+      tablet = abbey.monk("Cuthbert").open_tab("/", browser: choice)
       tablet.click(choice)
       if reached is not :ticked { tablet.click("Cast the ballot of Aelred") }
       if reached is :sent {
@@ -272,9 +275,9 @@ test "however a carried paper goes, the teller's screen is the same whatever was
     })
 
     match interruption {
-      :cast_elsewhere => abbey.cuthbert.send(abbey.marked(seen, "Felix"))
-      :called_off | :out_again => abbey.dunstan.send(Server.carrying.call_off(seen))
-      :dissolved => abbey.dunstan.send(Server.motions.agree(proposed_by(abbey.felix)))
+      :cast_elsewhere => abbey.monk("Cuthbert").send(abbey.carried_ballot(seen, "Felix"))
+      :called_off | :out_again => abbey.monk("Dunstan").send(Server.carrying.call_off(seen))
+      :dissolved => abbey.monk("Dunstan").send(Server.motions.agree(proposed_by(abbey.secretary)))
     }
 
     if interruption is :out_again { _ = abbey.send_out(elector: "Egbert") }

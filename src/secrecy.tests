@@ -7,8 +7,7 @@ import ./absences { away, back }
 import ./account { signed_in }
 import ./answering { ShownAnswer }
 import ./carrying { ShownOffer }
-import ./house { at_first_scrutiny, House, scrutiny_number }
-import ./infirmary { Infirmary, with_two_named }
+import ./house { at_first_scrutiny, House, scrutiny_number, with_two_named }
 import ./main { play }
 import ./motions { proposed_by, ShownMotion }
 import ./presiding
@@ -169,9 +168,9 @@ test "a marking that closes a scrutiny gives no vote away" with scenarios {
 }
 
 // This looks nothing up, so it takes the same time whatever the choice. The minutes have times.
-fn carry(abbey: Infirmary, elector: Str, candidate: Text?) {
+fn carry(abbey: House, elector: Str, candidate: Text?) {
   paper = abbey.send_out(elector: elector).value
-  abbey.cuthbert.send(Server.voting.cast(paper.scrutiny, candidate, paper: paper.id))
+  abbey.monk("Cuthbert").send(Server.voting.cast(paper.scrutiny, candidate, paper: paper.id))
 }
 
 test "neither teller can tell how a ballot that they carried went" with scenarios {
@@ -179,7 +178,7 @@ test "neither teller can tell how a ballot that they carried went" with scenario
   is_announced = each(false, true)
   two_worlds.run(play, worlds => {
     (abbey, tablet) = (with_two_named(), signed_in("bede"))
-    (carriers, chosen) = ([copy abbey.cuthbert, copy abbey.dunstan], abbey.id_of("Cuthbert"))
+    (carriers, chosen) = ([abbey.monk("Cuthbert"), abbey.monk("Dunstan")], abbey.id_of("Cuthbert"))
     _ = worlds.secretly_either(
       owner: tablet,
       outsiders: carriers,
@@ -197,8 +196,8 @@ test "neither teller can tell how a ballot that they carried went" with scenario
     )
 
     if is_announced {
-      abbey.vote([abbey.cuthbert, abbey.dunstan, abbey.felix], "Bede")
-      _ = abbey.confirm()
+      abbey.vote_for("Bede", ["Cuthbert", "Dunstan", "Felix"])
+      abbey.confirm()
     }
 
     for teller in carriers { try_to_settle(teller) }

@@ -1,6 +1,6 @@
 // Drawn runs of proposals, answers and signatures go through the real server, and are compared with
 // a plain model of NOTES.md.
-import calls { ExportCall, Seen }
+import calls { Seen }
 import server/scenarios { TestClient }
 import ./answering { ShownAnswer }
 import ./election { Ending }

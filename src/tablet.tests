@@ -3,10 +3,7 @@ import test_tabs { BrowserTab, css, role }
 import server/scenarios { TestClient, wait }
 import ./account { sign_in_by_form, signed_in }
 import ./carrying
-import ./infirmary {
-  Infirmary, offered_by, waiting_for_aelred, with_roll_made_up, with_twenty_electors,
-  with_two_named,
-}
+import ./house { jarrow, offered_by, waiting_for_aelred, with_twenty_electors, with_two_named }
 import ./main { play }
 import ./roll { particulars }
 
@@ -33,7 +30,7 @@ test "a teller who is looking at the last names is told that the ballot is now A
   set_time_limit(3m)
   play(() => {
     abbey = with_twenty_electors()
-    (tablet, desk) = (small_screen(abbey.cuthbert), abbey.dunstan.open_tab("/"))
+    (tablet, desk) = (small_screen(abbey.monk("Cuthbert")), abbey.monk("Dunstan").open_tab("/"))
     tablet.click("Offer to carry the paper to Aelred")
     tablet.hover(name_on_ballot("Thomas"))
     wait(2s)
@@ -68,13 +65,13 @@ test "whatever the teller was doing, a paper that goes out says whose it is at e
   )
   play(() => {
     abbey = with_two_named()
-    if doing is :finished { abbey.vote([abbey.cuthbert], "Felix") }
-    seen = offered_by(abbey.cuthbert, elector: elector)
-    tablet = small_screen(abbey.cuthbert)
+    if doing is :finished { abbey.vote_for("Felix", ["Cuthbert"]) }
+    seen = offered_by(abbey.monk("Cuthbert"), elector: elector)
+    tablet = small_screen(abbey.monk("Cuthbert"))
     if doing is :ticking | :answering { tablet.click(name_on_ballot("Felix")) }
     tablet.scroll_by(css(".panel"), 0.0, F64(scroll))
     if doing is :answering { tablet.click(cast_button) }
-    abbey.dunstan.send(Server.carrying.join(seen))
+    abbey.monk("Dunstan").send(Server.carrying.join(seen))
     wait(2s)
     expect is_in_sight(tablet, css("h3", text: "The ballot of {elector}"))
     expect tablet.count(css("dialog, :checked")) == 0 and not tablet.screen().contains("for Felix")
@@ -97,14 +94,15 @@ fn cast_by_keyboard(tab: BrowserTab, choice: Str) {
 test "a ballot that's cast by keyboard leaves no ring round its name, and counts if it arrives"
     with scenarios, test_tabs {
   play(() => {
-    (abbey, _) = waiting_for_aelred()
+    abbey = waiting_for_aelred()
     _ = abbey.send_out()
-    tablet = abbey.cuthbert.open_tab("/")
+    tablet = abbey.monk("Cuthbert").open_tab("/")
     tablet.set_network(:late_request(20s))
     cast_by_keyboard(tablet, "Felix")
     expect not tablet.is_checked("Felix") and not tablet.is_focused("Felix")
     wait(1m)
-    expect abbey.confirm().lines[..3].map(line => "{line.name} {line.votes}")
+    abbey.confirm()
+    expect abbey.last_count().lines[..3].map(line => "{line.name} {line.votes}")
       == ["Bede 3", "Cuthbert 2", "Felix 1"]
   })
 }
@@ -148,7 +146,7 @@ test "once he has said to put it in the urn, the screen looks the same whatever 
   play(() => {
     abbey = with_twenty_electors()
     _ = abbey.send_out()
-    tablets = choices.map(choice => small_screen(abbey.cuthbert, browser: choice))
+    tablets = choices.map(choice => small_screen(abbey.monk("Cuthbert"), browser: choice))
     for i, tablet in tablets {
       tablet.set_network(if is_offline { :offline } else { :lost_request(100) })
       cast_by(hand, tablet, choices[i])
@@ -179,12 +177,12 @@ fn end_other_sessions() -> TestClient {
 test "a paper comes back unmarked when its teller signs in again" with scenarios, test_tabs {
   is_asking = each(false, true)
   play(() => {
-    (abbey, _) = waiting_for_aelred()
+    var abbey = waiting_for_aelred()
     _ = abbey.send_out()
-    tablet = abbey.cuthbert.open_tab("/")
+    tablet = abbey.monk("Cuthbert").open_tab("/")
     tablet.click(name_on_ballot("Felix"))
     if is_asking { tablet.click(cast_button) }
-    phone = end_other_sessions()
+    abbey.accounts["Cuthbert"] = end_other_sessions()
     wait(1m)
     sign_in_by_form(tablet, "cuthbert", "another-password")
     wait(2s)
@@ -192,7 +190,8 @@ test "a paper comes back unmarked when its teller signs in again" with scenarios
     expect not tablet.screen().contains("for Felix") and not tablet.screen().contains("Aelred?")
 
     cast_by(:mouse, tablet, "Bede")
-    count = Infirmary { ..abbey, cuthbert: phone }.confirm()
+    abbey.confirm()
+    count = abbey.last_count()
     expect count.lines.filter(line => line.votes > 0).map(line => "{line.name} {line.votes}")
       == ["Bede 4", "Cuthbert 2"]
   })
@@ -246,14 +245,14 @@ test "a paper that leaves the screen and comes back looks the same however it wa
 test "a paper's button and its question fit the screen, however long the elector's name"
     with scenarios, test_tabs {
   play(() => {
-    abbey = with_roll_made_up()
+    abbey = jarrow(without_accounts: ["Aelred", "Egbert"])
     name = "Aelred of Rievaulx ".repeat(5) + "OSB"
-    abbey.felix.send(Server.roll.add(particulars(name)))
-    abbey.propose(["Aelred", "Egbert", name])
+    abbey.add(particulars(name))
+    abbey.propose(named: ["Aelred", "Egbert", name])
     abbey.freeze()
     abbey.open()
     _ = abbey.send_out(elector: name)
-    tablet = small_screen(abbey.cuthbert)
+    tablet = small_screen(abbey.monk("Cuthbert"))
     wait(1s)
     tablet.click(name_on_ballot("Felix"))
     tablet.click(cast_button)
