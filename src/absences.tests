@@ -4,6 +4,7 @@ import test_tabs { BrowserTab, css }
 import server/scenarios { TestClient, kill, start, wait }
 import ../share/house_rules { Round, Rules, Setup }
 import ./answering
+import ./ballot_page { cast_on_page }
 import ./carrying
 import ./house {
   House, offered_by, room_for, scrutiny_number, sitting_for, waiting_for_aelred, with_rules_frozen,
@@ -91,14 +92,6 @@ fn opened(marked: [Str], rules: Rules = Rules {}) -> House {
 
 fn is_open(reader: TestClient) -> Bool { sitting_for(reader).phase is :open }
 
-// Confirms the count, and returns it in words.
-fn announced(abbey: House) -> Text {
-  abbey.confirm()
-  count = abbey.last_count()
-  votes = count.lines.filter(line => line.votes > 0).map(line => "{line.name} {line.votes}")
-  "{votes.join(", ")}, with {count.needed} needed, elects {count.winner else "nobody"}"
-}
-
 fn attendance(abbey: House) -> List<Text> {
   abbey.monk("Aelred").open_tab("/records/1").texts(css(".attendance p"))
 }
@@ -113,7 +106,7 @@ test "a scrutiny closes with the last ballot of those who aren't away" with scen
     abbey.vote_for("Bede", ["Felix"])
     expect abbey.minutes()[3..] == ["Scrutiny 1 closed without Egbert, who was away."]
     expect abbey.vote_for("Bede", ["Egbert"]) fails e and e.message == "That scrutiny has closed."
-    expect announced(abbey) == "Bede 4, Cuthbert 1, with 4 needed, elects Bede"
+    expect abbey.announce() == "Bede 4, Cuthbert 1, with 4 needed, elects Bede"
     expect attendance(abbey) == ["Egbert was away."]
   })
 }
@@ -131,7 +124,7 @@ test "a marking can close a scrutiny, and the next waits for him once he's back"
     abbey.secretary.send(away("Egbert"))
     expect abbey.minutes()[2..]
       == ["Felix marked Egbert away.", "Scrutiny 1 closed without Egbert, who was away."]
-    expect announced(abbey) == "Bede 3, Cuthbert 2, with 4 needed, elects nobody"
+    expect abbey.announce() == "Bede 3, Cuthbert 2, with 4 needed, elects nobody"
 
     abbey.open()
     expect abbey.room().away == ["Egbert"]
@@ -151,7 +144,7 @@ test "one who is marked away keeps his vote" with scenarios, test_tabs {
     expect abbey.room().away.is_empty()
     vote_without_egbert(abbey)
     expect abbey.minutes().last() == "Scrutiny 1 closed, since everyone had voted."
-    expect announced(abbey) == "Bede 4, Cuthbert 2, with 4 needed, elects Bede"
+    expect abbey.announce() == "Bede 4, Cuthbert 2, with 4 needed, elects Bede"
     expect attendance(abbey) == ["Everyone who was called voted."]
   })
 }
@@ -164,7 +157,7 @@ test "a ballot from before the mark stays in the urn, and its voter can be elect
     abbey.secretary.send(away("Bede"))
     abbey.vote_for("Bede", ["Aelred", "Cuthbert", "Dunstan", "Egbert", "Felix"])
     expect abbey.minutes().last() == "Scrutiny 1 closed, since everyone had voted."
-    expect announced(abbey) == "Bede 5, Cuthbert 1, with 4 needed, elects Bede"
+    expect abbey.announce() == "Bede 5, Cuthbert 1, with 4 needed, elects Bede"
     expect attendance(abbey) == ["Everyone who was called voted."]
     abbey.monk("Bede").send(Server.answering.accept(scrutiny_number(1)))
     expect abbey.room().status == :ended(:accepted("Bede"))
@@ -178,7 +171,7 @@ test "those who are away still count in a majority of all who are called"
     abbey.vote_for("Bede", ["Cuthbert", "Dunstan", "Felix"])
     abbey.vote_for("Cuthbert", ["Bede"])
     expect abbey.minutes().last() == "Scrutiny 1 closed without Aelred and Egbert, who were away."
-    expect announced(abbey) == "Bede 3, Cuthbert 1, with 4 needed, elects nobody"
+    expect abbey.announce() == "Bede 3, Cuthbert 1, with 4 needed, elects nobody"
     expect attendance(abbey) == ["Aelred and Egbert were away."]
   })
 }
@@ -215,7 +208,7 @@ test "a scrutiny stays open until it has its quorum, though everyone is away" wi
     // The two who are still away are the tellers.
     expect abbey.minutes().last()
       == "Scrutiny 1 closed without Cuthbert and Dunstan, who were away."
-    expect announced(abbey) == "Cuthbert 4, with 3 needed, elects Cuthbert"
+    expect abbey.announce() == "Cuthbert 4, with 3 needed, elects Cuthbert"
   })
 }
 
@@ -329,7 +322,7 @@ test "the secretary marks in the chapter room, and everyone sees there who is aw
     )
 
     own = abbey.monk("Egbert").open_tab("/")
-    for step in ["Bede", "Cast my ballot", "Put it in the urn"] { own.click(step) }
+    cast_on_page(own, "Bede")
     wait(2s)
     expect shown_away(stall).is_empty()
   })

@@ -2,7 +2,6 @@ import tasks
 import server/scenarios { kill, start }
 import ../share/house_rules { Round, Rules }
 import ./answering
-import ./counts { Count }
 import ./house {
   accept_invitation, offered_by, room_for, scrutiny_number, sitting_for, waiting_for_aelred,
   with_named, with_two_named,
@@ -107,10 +106,6 @@ test "of a joining and a closing at the same moment, one counts" with scenarios 
   })
 }
 
-fn votes_in(count: Count) -> List<Text> {
-  count.lines.filter(line => line.votes > 0).map(line => "{line.name} {line.votes}")
-}
-
 test "only the first teller's account casts a paper, and it's the elector's ballot" with scenarios {
   play(() => {
     abbey = with_named(["Aelred"])
@@ -142,8 +137,7 @@ test "a carried ballot counts toward the quorum, and names its voter if the rule
     abbey.monk("Cuthbert").send(abbey.carried_ballot(abbey.send_out(), "Aelred"))
     abbey.close()
     expect abbey.minutes().last() == "Felix closed scrutiny 1, when 4 of 6 had voted."
-    abbey.confirm()
-    expect votes_in(abbey.last_count()) == ["Bede 3", "Aelred 1"]
+    expect abbey.announce() == "Bede 3, Aelred 1, with 3 needed, elects Bede"
   })
 }
 
@@ -218,8 +212,7 @@ test "a named elector stands aside in his runoff, and his answer is recorded and
       and e.message == "Aelred has no vote in this scrutiny."
     abbey.vote_for("Bede", ["Felix"])
     abbey.vote_for("Aelred", ["Cuthbert", "Dunstan", "Egbert"])
-    abbey.confirm()
-    expect votes_in(abbey.last_count()) == ["Aelred 3", "Bede 1"]
+    expect abbey.announce() == "Aelred 3, Bede 1, with 1 needed, elects Aelred"
     expect abbey.monk("Egbert").send(Server.records.one(1)).attendance[1].absent.is_empty()
 
     aelred = accept_invitation("aelred", abbey.invite("Aelred", "aelred"))

@@ -1,5 +1,14 @@
 import ./charter { charter_of }
 
+// Each name on the ballot with its votes, as in "Bede 4".
+pub fn lines_of(count: Count) -> List<Text> { count.lines.map(line => "{line.name} {line.votes}") }
+
+// As in "Bede 4, Cuthbert 1, with 4 needed, elects Bede". It leaves out the names that got no vote.
+pub fn in_words(count: Count) -> Text {
+  voted_for = Count { ..count, lines: count.lines.filter(line => line.votes > 0) }
+  "{lines_of(voted_for).join(", ")}, with {count.needed} needed, elects {count.winner else "nobody"}"
+}
+
 test "a result has each name's own votes, and the winner that was announced" {
   charter = charter_of(["a", "b", "c", "d", "e"])
   held = Election { tellers: charter.electors[2..], charter }
@@ -14,7 +23,7 @@ test "a result has each name's own votes, and the winner that was announced" {
   shown = results(db, 1, held)
   expect shown.size == 2 and shown[0] == Result { number: 1, count: none }
   count = shown[1].count else never
-  expect count.lines.map(line => "{line.name}{line.votes}") == ["d3", "b1", "a0", "c0", "e0"]
+  expect lines_of(count) == ["d 3", "b 1", "a 0", "c 0", "e 0"]
   expect count.winner == "d" and shown[1].confirmed_by == ["c", "e"]
   expect results(db, 2, held).is_empty()
 }

@@ -5,7 +5,7 @@ import ../share/house_rules { Rules, Setup }
 import ../share/monks { Particulars }
 import ./account { mailed_code, signed_in }
 import ./carrying { ShownOffer }
-import ./counts { Count }
+import ./counts { Count, in_words }
 import ./election { ScrutinyId }
 import ./people
 import ./preparing
@@ -252,6 +252,12 @@ pub fn House.confirm(self) {
   @take_back()
   confirming = Server.tellers.confirm(@sitting().id)
   for teller in @tellers { @monk(teller).send(confirming) }
+}
+
+// Confirms the count, and returns it in words.
+pub fn House.announce(self) -> Text {
+  @confirm()
+  in_words(@last_count())
 }
 
 pub fn House.set_aside(self) {

@@ -219,10 +219,7 @@ test "the record says who didn't vote, and whose ballot was carried, once a scru
     abbey.monk("Dunstan").send(Server.carrying.call_off(abbey.send_out()))
     _ = offered_by(abbey.monk("Cuthbert"))
     abbey.close()
-    abbey.confirm()
-    count = abbey.last_count()
-    expect count.lines[..2].map(line => "{line.name} {line.votes}") == ["Bede 3", "Cuthbert 2"]
-    expect count.needed == 4 and count.winner is none
+    expect abbey.announce() == "Bede 3, Cuthbert 2, with 4 needed, elects nobody"
 
     abbey.open()
     expect sitting_for(abbey.monk("Cuthbert")).errand is none

@@ -2,6 +2,7 @@
 import test_tabs { BrowserTab, css }
 import server/scenarios { kill, start, wait }
 import ./absences { away }
+import ./ballot_page { cast_on_page, go_as_far_as, name_on_ballot, Reached }
 import ./house { offered_by, scrutiny_number, waiting_for_aelred, with_named, with_two_named }
 import ./main { play }
 import ./motions { proposed_by }
@@ -10,12 +11,6 @@ import ./tellers
 import ./account
 
 const take_back = "I'm the teller: take it back"
-
-fn cast_for(tab: BrowserTab, choice: Str) {
-  tab.click(css(".ballot label", text: choice))
-  tab.click(css(".ballot button"))
-  tab.click("Put it in the urn")
-}
 
 fn buttons(tab: BrowserTab) -> List<Text> { tab.texts(css("main button")) }
 
@@ -49,13 +44,13 @@ test "everyone sees who carries a paper, and it's on the first teller's screen a
     expect desk.texts(css("label:has(:disabled)")) == ["Dunstan"]
     expect tablet.is_visible("The ballot of Aelred") and not tablet.is_checked("Felix")
     expect tablet.texts(css("label:has(:disabled)")) == ["Aelred"]
-    cast_for(tablet, "Cuthbert")
+    cast_on_page(tablet, "Cuthbert")
     wait(2s)
     expect stall.texts(css(".stalls .voted span:not(.sr-only)")) == ["Aelred"]
 
     tablet.click(take_back)
     expect tablet.texts(css("label:has(:disabled)")) == ["Cuthbert"]
-    cast_for(tablet, "Bede")
+    cast_on_page(tablet, "Bede")
     expect abbey.who_voted() == ["Aelred", "Cuthbert"] and buttons(tablet).is_empty()
   })
 }
@@ -104,7 +99,7 @@ test "a teller's screen doesn't show the choice while it's on its way, or once i
     _ = abbey.send_out()
     tablet = abbey.monk("Cuthbert").open_tab("/")
     tablet.set_network(:offline)
-    cast_for(tablet, "Bede")
+    cast_on_page(tablet, "Bede")
     wait(each(1s, 2m))
     expect not tablet.is_checked("Bede") and not tablet.screen().contains("for Bede")
   })
@@ -117,7 +112,7 @@ test "a carried ballot that closes the scrutiny shows no count until the screen 
     _ = abbey.send_out()
     tablet = abbey.monk("Cuthbert").open_tab("/")
     tablet.set_network(each(:ok, :lost_request(1), :lost_reply(1), :repeat(5s)))
-    cast_for(tablet, "Bede")
+    cast_on_page(tablet, "Bede")
     wait(45s)
     asking = tablet.screen()
     expect tablet.is_visible("The ballot of Aelred is in the urn.")
@@ -242,17 +237,16 @@ test "a name that's ticked stays ticked while others vote or carry a paper"
   play(() => {
     abbey = with_two_named()
     stall = abbey.monk("Bede").open_tab("/")
-    stall.click(css(".ballot label", text: "Felix"))
+    stall.click(name_on_ballot("Felix"))
     _ = abbey.send_out()
     tablet = abbey.monk("Cuthbert").open_tab("/")
-    tablet.click(css(".ballot label", text: "Bede"))
+    tablet.click(name_on_ballot("Bede"))
     abbey.vote_for("Bede", ["Dunstan"])
     wait(2s)
     expect stall.is_checked("Felix") and tablet.is_checked("Bede")
   })
 }
 
-type Reached = ticked | asked | sent
 type Interruption = cast_elsewhere | called_off | out_again | dissolved
 
 test "however a carried paper goes, the teller's screen is the same whatever was chosen"
@@ -264,13 +258,7 @@ test "however a carried paper goes, the teller's screen is the same whatever was
     seen = abbey.send_out()
     tablets = ["Bede", "A blank ballot"].map(choice => {
       tablet = abbey.monk("Cuthbert").open_tab("/", browser: choice)
-      tablet.click(choice)
-      if reached is not :ticked { tablet.click("Cast the ballot of Aelred") }
-      if reached is :sent {
-        tablet.set_network(:late_request(20s))
-        tablet.click("Put it in the urn")
-      }
-
+      go_as_far_as(tablet, reached, choice)
       tablet
     })
 

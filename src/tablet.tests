@@ -2,21 +2,19 @@
 import test_tabs { BrowserTab, css, role }
 import server/scenarios { TestClient, wait }
 import ./account { sign_in_by_form, signed_in }
+import ./ballot_page { cast_button, cast_on_page, go_as_far_as, Hand, name_on_ballot, Reached }
 import ./carrying
 import ./house { jarrow, offered_by, waiting_for_aelred, with_twenty_electors, with_two_named }
 import ./main { play }
 import ./roll { particulars }
 
 const window_height = 800
-const cast_button = css(".ballot button")
 
 fn small_screen(teller: TestClient, browser: Str = "tablet") -> BrowserTab {
   tab = teller.open_tab("/", browser: browser)
   tab.resize(390, window_height)
   tab
 }
-
-fn name_on_ballot(name: Str) -> Text { css(".ballot label", text: name) }
 
 // It's in the window, and isn't under the bar at the top or the one at the bottom.
 fn is_in_sight(tab: BrowserTab, target: Str) -> Bool {
@@ -85,12 +83,6 @@ test "whatever the teller was doing, a paper that goes out says whose it is at e
   })
 }
 
-// He ticks a name, presses Enter, and answers the question with Tab and Enter.
-fn cast_by_keyboard(tab: BrowserTab, choice: Str) {
-  tab.press_in(role(:radio, choice), "space")
-  for key in ["enter", "tab", "enter"] { tab.press(key) }
-}
-
 test "a ballot that's cast by keyboard leaves no ring round its name, and counts if it arrives"
     with scenarios, test_tabs {
   play(() => {
@@ -98,12 +90,10 @@ test "a ballot that's cast by keyboard leaves no ring round its name, and counts
     _ = abbey.send_out()
     tablet = abbey.monk("Cuthbert").open_tab("/")
     tablet.set_network(:late_request(20s))
-    cast_by_keyboard(tablet, "Felix")
+    cast_on_page(tablet, "Felix", hand: :keyboard)
     expect not tablet.is_checked("Felix") and not tablet.is_focused("Felix")
     wait(1m)
-    abbey.confirm()
-    expect abbey.last_count().lines[..3].map(line => "{line.name} {line.votes}")
-      == ["Bede 3", "Cuthbert 2", "Felix 1"]
+    expect abbey.announce() == "Bede 3, Cuthbert 2, Felix 1, with 4 needed, elects nobody"
   })
 }
 
@@ -130,15 +120,6 @@ fn expect_alike(tablets: [BrowserTab]) {
 // The first name, two others and the last.
 const choices: List<Text> = ["Bede", "Felix", "Thomas", "A blank ballot"]
 
-type Hand = keyboard | finger | mouse
-
-fn cast_by(hand: Hand, tab: BrowserTab, choice: Str) {
-  if hand is :keyboard { return cast_by_keyboard(tab, choice) }
-  for target in [name_on_ballot(choice), cast_button, "Put it in the urn"] {
-    if hand is :finger { tab.tap(target) } else { tab.click(target) }
-  }
-}
-
 test "once he has said to put it in the urn, the screen looks the same whatever he chose"
     with scenarios, test_tabs {
   set_time_limit(5m)
@@ -149,7 +130,7 @@ test "once he has said to put it in the urn, the screen looks the same whatever 
     tablets = choices.map(choice => small_screen(abbey.monk("Cuthbert"), browser: choice))
     for i, tablet in tablets {
       tablet.set_network(if is_offline { :offline } else { :lost_request(100) })
-      cast_by(hand, tablet, choices[i])
+      cast_on_page(tablet, choices[i], hand: hand)
     }
 
     for pause in [1s, 10s, 2m] {
@@ -175,13 +156,12 @@ fn end_other_sessions() -> TestClient {
 }
 
 test "a paper comes back unmarked when its teller signs in again" with scenarios, test_tabs {
-  is_asking = each(false, true)
+  reached = each(Reached.ticked, :asked)
   play(() => {
     var abbey = waiting_for_aelred()
     _ = abbey.send_out()
     tablet = abbey.monk("Cuthbert").open_tab("/")
-    tablet.click(name_on_ballot("Felix"))
-    if is_asking { tablet.click(cast_button) }
+    go_as_far_as(tablet, reached, "Felix")
     abbey.accounts["Cuthbert"] = end_other_sessions()
     wait(1m)
     sign_in_by_form(tablet, "cuthbert", "another-password")
@@ -189,15 +169,11 @@ test "a paper comes back unmarked when its teller signs in again" with scenarios
     expect tablet.is_visible("The ballot of Aelred") and tablet.count(css(":checked, dialog")) == 0
     expect not tablet.screen().contains("for Felix") and not tablet.screen().contains("Aelred?")
 
-    cast_by(:mouse, tablet, "Bede")
-    abbey.confirm()
-    count = abbey.last_count()
-    expect count.lines.filter(line => line.votes > 0).map(line => "{line.name} {line.votes}")
-      == ["Bede 4", "Cuthbert 2"]
+    cast_on_page(tablet, "Bede")
+    expect abbey.announce() == "Bede 4, Cuthbert 2, with 4 needed, elects Bede"
   })
 }
 
-type Reached = ticked | asked | sent
 type Interruption = session_ended | reloaded | went_back
 
 test "a paper that leaves the screen and comes back looks the same however it was marked"
@@ -211,13 +187,7 @@ test "a paper that leaves the screen and comes back looks the same however it wa
       tablet = signed_in("cuthbert").open_tab("/rules", browser: choice)
       tablet.resize(390, window_height)
       tablet.click("Chapter")
-      tablet.press_in(role(:radio, choice), "space")
-      if reached is not :ticked { tablet.press("enter") }
-      if reached is :sent {
-        tablet.set_network(:lost_request(100))
-        tablet.click("Put it in the urn")
-      }
-
+      go_as_far_as(tablet, reached, choice, hand: :keyboard, network: :lost_request(100))
       tablet
     })
 
@@ -254,8 +224,7 @@ test "a paper's button and its question fit the screen, however long the elector
     _ = abbey.send_out(elector: name)
     tablet = small_screen(abbey.monk("Cuthbert"))
     wait(1s)
-    tablet.click(name_on_ballot("Felix"))
-    tablet.click(cast_button)
+    go_as_far_as(tablet, :asked, "Felix")
     expect not tablet.overflows_horizontally(css("html, dialog"))
   })
 }

@@ -2,6 +2,8 @@ import tasks
 import test_tabs { css }
 import server/scenarios { anonymous, wait }
 import ../share/house_rules { Round, Rules }
+import ./ballot_page { cast_on_page, go_as_far_as, Reached }
+import ./counts { lines_of }
 import ./house { at_first_scrutiny, wearmouth, House, scrutiny_number }
 import ./main { play }
 import ./motions { proposed_by }
@@ -22,8 +24,7 @@ test "an elector votes, and his screen keeps no trace of his choice" with scenar
     expect tab.is_visible("Your ballot is in the urn.") and not tab.is_visible("Cast my ballot")
 
     other = abbey.monk("Anselm").open_tab("/")
-    other.click("A blank ballot")
-    other.click("Cast my ballot")
+    go_as_far_as(other, :asked, "A blank ballot")
     expect other.has_text(css("dialog"), "It's blank.")
     other.click("Put it in the urn")
     wait(1s)
@@ -37,16 +38,12 @@ test "each ballot is counted for the name that was ticked on the page" with scen
   play(() => {
     abbey = at_first_scrutiny()
     for i, ticked in ["Egbert", "Egbert", "A blank ballot", "Egbert", "Bede"] {
-      tab = abbey.monks()[i].open_tab("/")
-      tab.click(ticked)
-      tab.click("Cast my ballot")
-      tab.click("Put it in the urn")
+      cast_on_page(abbey.monks()[i].open_tab("/"), ticked)
     }
 
     abbey.confirm()
-    count = abbey.room().results[0].count else never
-    expect count.lines.map(line => "{line.name} {line.votes}")
-      == ["Egbert 3", "Bede 1", "Anselm 0", "Cuthbert 0"]
+    count = abbey.last_count()
+    expect lines_of(count) == ["Egbert 3", "Bede 1", "Anselm 0", "Cuthbert 0"]
     expect count.blank == 1
   })
 }
@@ -66,8 +63,7 @@ test "a tablet that was left asking about a ballot doesn't go on showing whom it
   play(() => {
     abbey = at_first_scrutiny()
     tablet = abbey.monk("Bede").open_tab("/")
-    tablet.click("Cuthbert")
-    tablet.click("Cast my ballot")
+    go_as_far_as(tablet, :asked, "Cuthbert")
     abbey.monk("Bede").send(abbey.ballot("Cuthbert"))
     wait(1m)
     expect tablet.is_visible("Your ballot is in the urn.")
@@ -75,7 +71,6 @@ test "a tablet that was left asking about a ballot doesn't go on showing whom it
   })
 }
 
-type Reached = ticked | asked | sent
 type Interruption = voted_elsewhere | closed | announced | held_again | dissolved
 
 fn interrupt(abbey: House, interruption: Interruption) {
@@ -102,13 +97,7 @@ test "however his ballot paper is taken away, a voter's screen is the same whate
     for voter in [abbey.monk("Anselm")] + abbey.monks()[2..] { voter.send(abbey.ballot("")) }
     tablets = ["Cuthbert", "Egbert", "A blank ballot"].map(choice => {
       tablet = abbey.monk("Bede").open_tab("/", browser: choice)
-      tablet.click(choice)
-      if reached is not :ticked { tablet.click("Cast my ballot") }
-      if reached is :sent {
-        tablet.set_network(:late_request(20s))
-        tablet.click("Put it in the urn")
-      }
-
+      go_as_far_as(tablet, reached, choice)
       tablet
     })
 
@@ -161,10 +150,7 @@ test "the secretary closes the urn once the quorum has voted, and a late ballot 
     expect abbey.monk("Dunstan").send(closing) fails e and e.kind is :forbidden
 
     late = abbey.monk("Egbert").open_tab("/")
-    late.click("Bede")
-    late.click("Cast my ballot")
-    late.set_network(:late_request(5s))
-    late.click("Put it in the urn")
+    go_as_far_as(late, :sent, "Bede", network: :late_request(5s))
     wait(1s)
     office.click("Close the scrutiny")
     expect office.has_text(css("dialog"), "Egbert hasn't voted")
@@ -178,10 +164,7 @@ test "a vote is cast once, whatever the network does" with scenarios, test_tabs 
   play(() => {
     abbey = at_first_scrutiny()
     tab = abbey.monk("Bede").open_tab("/")
-    tab.click("Anselm")
-    tab.click("Cast my ballot")
-    tab.set_network(each(:lost_request(1), :lost_reply(1), :repeat(5s)))
-    tab.click("Put it in the urn")
+    go_as_far_as(tab, :sent, "Anselm", network: each(:lost_request(1), :lost_reply(1), :repeat(5s)))
     wait(45s)
     expect abbey.turnout() == 1 and tab.is_visible("Your ballot is in the urn.")
     expect not tab.has_text(css("body"), "already voted")
