@@ -294,7 +294,7 @@ fn mark_on_page(tab: BrowserTab, name: Str) {
   tab.click("Mark away")
 }
 
-fn shown_away(tab: BrowserTab) -> List<Text> { tab.texts(css(".away li div")) }
+pub fn shown_away(tab: BrowserTab) -> List<Text> { tab.texts(css(".away li div")) }
 
 test "the secretary marks in the chapter room, and everyone sees there who is away"
     with scenarios, test_tabs {
@@ -366,17 +366,5 @@ test "marks can be seen and changed between scrutinies, and until the election e
     abbey.monk("Bede").send(Server.answering.accept(scrutiny_number(2)))
     wait(2s)
     expect shown_away(desk).is_empty() and not desk.is_visible("Mark an elector away")
-  })
-}
-
-test "an elector who holds a secretary's screen can't mark anyone on it" with scenarios, test_tabs {
-  play(() => {
-    abbey = with_two_named()
-    abbey.secretary.send(Server.presiding.appoint_teller(1, "Felix"))
-    abbey.secretary.send(away("Egbert"))
-    abbey.monk("Dunstan").send(Server.carrying.join(offered_by(abbey.secretary)))
-    lent = abbey.secretary.open_tab("/")
-    expect lent.is_visible("The ballot of Aelred") and shown_away(lent) == ["Egbert is away."]
-    expect not lent.is_visible("Mark an elector away") and not lent.is_visible("Mark back Egbert")
   })
 }

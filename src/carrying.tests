@@ -1,5 +1,6 @@
 import tasks
-import server/scenarios { kill, start }
+import test_tabs { css }
+import server/scenarios { kill, start, wait }
 import ../share/house_rules { Round, Rules }
 import ./answering
 import ./house {
@@ -85,6 +86,23 @@ test "a paper that's out holds up the closing, and a mere offer lapses with it" 
       "Cuthbert offered to carry the paper to Aelred.",
       "Felix closed scrutiny 1, when 5 of 6 had voted.",
     ]
+  })
+}
+
+test "the secretary can appoint a teller to join an offer, and can't close once he has"
+    with scenarios, test_tabs {
+  play(() => {
+    abbey = waiting_for_aelred()
+    seen = offered_by(abbey.monk("Cuthbert"))
+    office = abbey.secretary.open_tab("/")
+    office.click("Appoint another teller")
+    expect office.texts(css("option")) == ["Bede", "Egbert", "Felix"]
+    office.type("New teller", "Egbert")
+    office.click("Appoint")
+    expect not office.is_disabled("Close the scrutiny")
+    abbey.monk("Egbert").send(Server.carrying.join(seen))
+    wait(2s)
+    expect office.is_disabled("Close the scrutiny")
   })
 }
 
