@@ -2,6 +2,7 @@ import tasks
 import test_tabs { css }
 import server/scenarios { kill, start, wait }
 import ../share/house_rules { Round, Rules }
+import ./absences { away }
 import ./answering
 import ./house {
   accept_invitation, offered_by, room_for, scrutiny_number, sitting_for, waiting_for_aelred,
@@ -38,6 +39,17 @@ test "a teller offers a named elector's paper in an open scrutiny, and another j
     expect abbey.secretary.send(Server.carrying.call_off(seen)) fails e and e.kind is :forbidden
     abbey.monk("Bede").send(Server.carrying.call_off(seen))
     expect abbey.sitting().errand is none
+  })
+}
+
+test "a monk of another house can't be carried a paper, or be made a teller" with scenarios {
+  play(() => {
+    abbey = with_named(["Aelred"])
+    abbey.open()
+    expect offered_by(abbey.monk("Cuthbert"), elector: "Gregory") fails e
+      and e.message == "A paper is carried only to an elector."
+    expect abbey.secretary.send(Server.presiding.appoint_teller(1, "Gregory")) fails e
+      and e.message == "A teller has to be one of the electors."
   })
 }
 
@@ -143,6 +155,22 @@ test "only the first teller's account casts a paper, and it's the elector's ball
     expect offered_by(abbey.monk("Dunstan")) fails e and e.message == "Aelred has already voted."
     abbey.vote_for("Bede", ["Cuthbert"])
     expect abbey.who_voted() == ["Aelred", "Cuthbert"]
+  })
+}
+
+test "a carried ballot that's refused leaves its paper out and its elector away" with scenarios {
+  play(() => {
+    abbey = with_named(["Aelred"])
+    abbey.open()
+    abbey.secretary.send(away("Aelred"))
+    for_himself = abbey.carried_ballot(abbey.send_out(), "Aelred")
+    expect abbey.monk("Dunstan").send(for_himself) fails e
+      and e.message == "That paper is on the screen of Cuthbert."
+    expect abbey.monk("Cuthbert").send(for_himself) fails e
+      and e.message == "The rules don't let you vote for yourself."
+
+    expect abbey.who_voted().is_empty() and abbey.sitting().errand?.joined_by == "Dunstan"
+    expect abbey.room().away == ["Aelred"] and room_for(abbey.monk("Cuthbert")).hand_back is none
   })
 }
 

@@ -1,5 +1,6 @@
 // The first teller's screen, while an elector holds it: first with his paper on it, and then lent,
 // until the teller takes it back.
+import calls { Seen }
 import test_tabs { BrowserTab, css }
 import server/scenarios { TestClient, kill, start, wait }
 import ./absences { away, shown_away }
@@ -8,7 +9,7 @@ import ./answering
 import ./ballot_page { cast_button, cast_on_page, go_as_far_as, Hand, name_on_ballot, Reached }
 import ./carrying
 import ./house {
-  jarrow, offered_by, scrutiny_number, sitting_for, waiting_for_aelred, with_named,
+  jarrow, offered_by, room_for, scrutiny_number, sitting_for, waiting_for_aelred, with_named,
   with_twenty_electors, with_two_named,
 }
 import ./main { play }
@@ -507,5 +508,53 @@ test "a paper that's dissolved with its election doesn't turn into the teller's 
     expect buttons(tablet) == [take_back]
     tablet.click(take_back)
     expect tablet.is_visible("Cast my ballot")
+  })
+}
+
+test "a screen is taken back only for the paper that last left it lent" with scenarios, test_tabs {
+  play(() => {
+    abbey = with_named(["Aelred"])
+    abbey.open()
+    cuthbert = abbey.monk("Cuthbert")
+    abbey.monk("Dunstan").send(Server.carrying.call_off(abbey.send_out()))
+    for_first = Server.carrying.take_back(Seen.of(room_for(cuthbert).hand_back else never))
+    cuthbert.send(abbey.carried_ballot(abbey.send_out(), ""))
+    for_second = Server.carrying.take_back(Seen.of(room_for(cuthbert).hand_back else never))
+
+    expect cuthbert.send(for_first) fails e and e.code == "changed_elsewhere"
+    tablet = cuthbert.open_tab("/")
+    expect tablet.is_visible("Please hand this back to the teller")
+      and buttons(tablet) == [take_back]
+
+    cuthbert.send(for_second)
+    wait(2s)
+    expect buttons(tablet) == ["Cast my ballot"]
+    before = (room_for(cuthbert), abbey.minutes())
+    cuthbert.send(for_second)
+    expect (room_for(cuthbert), abbey.minutes()) == before
+  })
+}
+
+test "a dissolution leaves the screen lent only if the paper was out, and minutes no calling off"
+    with scenarios, test_tabs {
+  is_out = each(true, false)
+  play(() => {
+    abbey = with_named(["Aelred"])
+    abbey.open()
+    _ = if is_out { abbey.send_out() } else { offered_by(abbey.monk("Cuthbert")) }
+    tablet = abbey.monk("Cuthbert").open_tab("/")
+    abbey.monk("Dunstan").send(Server.motions.agree(proposed_by(abbey.secretary)))
+    wait(2s)
+    if is_out {
+      expect tablet.is_visible("The paper for Aelred was called off, and nothing was cast.")
+      expect not tablet.is_visible("The election was dissolved")
+      tablet.click(take_back)
+    }
+
+    expect tablet.is_visible("The election was dissolved")
+    expect abbey.minutes()[3 + Int(is_out)..] == [
+      "Felix proposed to dissolve the election: The notice was late.",
+      "Dunstan agreed with Felix, and the election was dissolved: The notice was late.",
+    ]
   })
 }

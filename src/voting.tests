@@ -4,7 +4,9 @@ import server/scenarios { anonymous, wait }
 import ../share/house_rules { Round, Rules }
 import ./ballot_page { cast_on_page, go_as_far_as, Reached }
 import ./counts { lines_of }
-import ./house { at_first_scrutiny, wearmouth, House, scrutiny_number }
+import ./house {
+  at_first_scrutiny, wearmouth, with_named, with_rules_frozen, House, scrutiny_number,
+}
 import ./main { play }
 import ./motions { proposed_by }
 import ./presiding
@@ -160,6 +162,23 @@ test "the secretary closes the urn once the quorum has voted, and a late ballot 
   })
 }
 
+test "the secretary is told who hasn't voted before he closes, and the record names them"
+    with scenarios, test_tabs {
+  play(() => {
+    abbey = with_named(["Aelred"])
+    abbey.open()
+    abbey.vote_for("Cuthbert", ["Bede"])
+    abbey.vote_for("Bede", ["Cuthbert", "Dunstan", "Felix"])
+    office = abbey.secretary.open_tab("/")
+    office.click("Close the scrutiny")
+    expect office.is_visible("Aelred, Egbert haven't voted, and a scrutiny can't be opened again.")
+    office.click("Close it")
+    expect abbey.announce() == "Bede 3, Cuthbert 1, with 3 needed, elects Bede"
+    office.visit("/records/1")
+    expect office.texts(css(".attendance p")) == ["Aelred, Egbert didn't vote."]
+  })
+}
+
 test "a vote is cast once, whatever the network does" with scenarios, test_tabs {
   play(() => {
     abbey = at_first_scrutiny()
@@ -210,5 +229,22 @@ test "in a runoff, the majority and the quorum leave out the two who stand aside
     expect office.has_text(css(".terms"), "That's 2 votes")
       and office.is_visible("1 of 3 have voted")
     expect office.has_text(css(".closing"), "The quorum is 3.")
+  })
+}
+
+test "in a runoff against a monk of another house, only one elector stands aside"
+    with scenarios, test_tabs {
+  play(() => {
+    abbey = with_rules_frozen(rules: Rules { other_houses: true })
+    for _ in 1..=3 {
+      abbey.vote(["Bede", "Gregory", "Bede", "Bede", "Gregory", "Gregory"])
+      abbey.confirm()
+    }
+
+    tab = abbey.monk("Egbert").open_tab("/")
+    expect tab.is_visible("Scrutiny 4")
+      and tab.is_visible(
+        "More than half elects. That's 3 votes if every voter names someone. Bede doesn't vote in this runoff."
+      )
   })
 }
