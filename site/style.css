@@ -63,8 +63,8 @@ fieldset[name=code] { display: contents }
 .notice > svg { width: 2.5rem; height: 2.5rem; color: var(--primary-text); stroke-width: 1.25 }
 .notice > * { margin: 0 }
 .terms p { margin: 0 }
-:is(.motion, .errand) .stack { --gap: .5rem; min-width: 0; overflow-wrap: anywhere }
-:is(.motion, .errand) .stack > * { margin: 0 }
+:is(.motion, .paper-notice) .stack { --gap: .5rem; min-width: 0; overflow-wrap: anywhere }
+:is(.motion, .paper-notice) .stack > * { margin: 0 }
 .offers button, .ballot button { max-width: 100%; height: auto; white-space: normal; overflow-wrap: anywhere }
 .carried, .away { overflow-wrap: anywhere }
 .carried { outline: none; scroll-margin-top: 5rem } /* The margin clears the page's header. */

@@ -260,7 +260,7 @@ test "an offer that nobody has joined lapses when a marking closes the scrutiny"
     abbey = waiting_for_aelred()
     unjoined = offered_by(abbey.monk("Cuthbert"))
     abbey.secretary.send(away("Aelred"))
-    expect sitting_for(abbey.monk("Bede")).errand is none
+    expect sitting_for(abbey.monk("Bede")).paper is none
     expect abbey.monk("Dunstan").send(Server.carrying.join(unjoined)) fails e
       and e.message == "That scrutiny has closed."
   })

@@ -65,13 +65,13 @@ pub fn carrier(held: Election, account: Str) -> Carrier {
 }
 
 pub fn may_join(held: Election, account: Str, paper: Paper) -> Bool {
-  held.has_teller(account) and account != paper.first.account and paper.second is none
+  held.has_teller(account) and account != paper.first.account and not paper.is_out()
 }
 
 // A paper that's out is on the first teller's screen alone.
 pub fn elector_at_screen(current: Scrutiny, account: Str) -> Elector? {
   paper = try current.paper
-  if paper.first.account == account and paper.second is not none { paper.elector } else { none }
+  if paper.first.account == account and paper.is_out() { paper.elector } else { none }
 }
 
 // This is the only way that a count leaves its urn.

@@ -1,4 +1,9 @@
-// Two tellers carry the paper to an elector who has no account. voting.stet casts it.
+// Two tellers carry a paper to an elector who has no account.
+//
+// A paper is *offered* by the first teller, and is *out* once a second has joined him. It's then on
+// the first teller's screen, which he hands to the elector. It *ends* when it's cast (voting.stet),
+// called off, or its election is dissolved. If it was out, that screen is *lent* from then on, and
+// only asks to be handed back, until the teller takes it back.
 import calls { Seen }
 import server/backend { Tx, User }
 import ./absences
@@ -8,18 +13,18 @@ import ./minutes
 import ./scrutiny { Paper, Scrutiny }
 import ./state { LentScreen, State }
 
-// An offer as the chapter room shows it. It stays the same when a second teller joins.
-pub data ShownOffer { scrutiny: ScrutinyId, id: Text, elector: Text, teller: Text }
+// A paper as the chapter room shows it. It stays the same when a second teller joins.
+pub data ShownPaper { scrutiny: ScrutinyId, id: Text, elector: Text, teller: Text }
 
-pub fn ShownOffer.new(scrutiny: ScrutinyId, paper: Paper) -> ShownOffer {
-  ShownOffer { scrutiny, id: paper.id, elector: paper.elector.name, teller: paper.first.name }
+pub fn ShownPaper.new(scrutiny: ScrutinyId, paper: Paper) -> ShownPaper {
+  ShownPaper { scrutiny, id: paper.id, elector: paper.elector.name, teller: paper.first.name }
 }
 
 // A lent screen as the chapter room shows it.
-pub data HandBack { paper: Text, elector: Text, was_cast: Bool }
+pub data HandBack { paper_id: Text, elector: Text, was_cast: Bool }
 
 pub fn HandBack.new(lent: LentScreen) -> HandBack {
-  HandBack { paper: lent.paper, elector: lent.elector, was_cast: lent.was_cast }
+  HandBack { paper_id: lent.paper, elector: lent.elector, was_cast: lent.was_cast }
 }
 
 // No two electors share a name.
@@ -42,12 +47,16 @@ export mutation offer(_user: User, edit db: State, edit tx: Tx, id: ScrutinyId, 
   var offered = found
   offered.offer(Paper { id: tx.new_id(), elector, first })
   db.scrutinies.put(id.key(), offered)
-  if db.lent_screens.get(tx.user_id)?.was_cast == false { db.lent_screens.remove(tx.user_id) }
   minutes.record(edit db, tx, id.election, "{first.name} offered to carry the paper to {name}.")
+
+  // If his last paper was called off, he's starting again, and a lent screen would hide the new
+  // one. After a ballot, only `take_back` will do, since he's promised no count until he has called
+  // that.
+  if db.lent_screens.get(tx.user_id)?.was_cast == false { db.lent_screens.remove(tx.user_id) }
 }
 
-export mutation join(_user: User, edit db: State, edit tx: Tx, seen: Seen<ShownOffer>) {
-  // Any other teller can join, and just the offer that he was shown.
+export mutation join(_user: User, edit db: State, edit tx: Tx, seen: Seen<ShownPaper>) {
+  // Any other teller can join, and just the paper that he was shown.
   claim succeeds
     == old (standing_as_shown(db, seen.value) is some((current, standing))
       and current.has_teller(tx.user_id)
@@ -58,7 +67,7 @@ export mutation join(_user: User, edit db: State, edit tx: Tx, seen: Seen<ShownO
   (held, found) = access.scrutiny(db, id)
   second = access.carrier(held, tx.user_id)
   paper = paper_as_seen(found, seen)
-  if paper.second is not none { fail calls.invalid("That paper is already out.") }
+  if paper.is_out() { fail calls.invalid("That paper is already out.") }
   if not access.may_join(held, tx.user_id, paper) {
     fail calls.forbidden("That takes a teller other than {paper.first.name}.")
   }
@@ -68,7 +77,7 @@ export mutation join(_user: User, edit db: State, edit tx: Tx, seen: Seen<ShownO
   minutes.record(edit db, tx, id.election, "{second.name} {act}.")
 }
 
-export mutation call_off(_user: User, edit db: State, edit tx: Tx, seen: Seen<ShownOffer>) {
+export mutation call_off(_user: User, edit db: State, edit tx: Tx, seen: Seen<ShownPaper>) {
   claim succeeds
     == old (standing_as_shown(db, seen.value) is some((current, _))
       and current.has_teller(tx.user_id))
@@ -90,13 +99,13 @@ export mutation call_off(_user: User, edit db: State, edit tx: Tx, seen: Seen<Sh
   db.scrutinies.put(id.key(), current)
   leave_screen_lent(edit db, paper)
 
-  errand = if paper.second is some(second) {
+  carriers = if paper.second is some(second) {
     "{paper.first.name} and {second.name} were carrying"
   } else {
     "{paper.first.name} had offered to carry"
   }
 
-  act = "called off the paper that {errand} to {paper.elector.name}"
+  act = "called off the paper that {carriers} to {paper.elector.name}"
   minutes.record(edit db, tx, id.election, "{teller.name} {act}.")
   absences.close_if_due(edit db, tx, held, id, current)
 }
@@ -104,7 +113,7 @@ export mutation call_off(_user: User, edit db: State, edit tx: Tx, seen: Seen<Sh
 // Call this when a paper ends with nothing cast. If it was out, the elector would otherwise find a
 // count or the teller's own ballot where his had been. Even that teller may be at another device.
 pub fn leave_screen_lent(edit db: State, paper: Paper) {
-  if paper.second is none { return }
+  if not paper.is_out() { return }
   lent = LentScreen { paper: paper.id, elector: paper.elector.name, was_cast: false }
   db.lent_screens.put(paper.first.account, lent)
 }
@@ -115,13 +124,13 @@ export mutation take_back(_user: User, edit db: State, edit tx: Tx, seen: Seen<H
   db.lent_screens.remove(tx.user_id)
 }
 
-fn paper_as_seen(current: Scrutiny, seen: Seen<ShownOffer>) -> Paper {
+fn paper_as_seen(current: Scrutiny, seen: Seen<ShownPaper>) -> Paper {
   paper = current.standing_paper()
-  seen.check_unchanged(ShownOffer(seen.value.scrutiny, paper))
+  seen.check_unchanged(ShownPaper(seen.value.scrutiny, paper))
   paper
 }
 
-spec fn standing_as_shown(db: State, shown: ShownOffer) -> (Election, Paper)? {
+spec fn standing_as_shown(db: State, shown: ShownPaper) -> (Election, Paper)? {
   (held, called) = try access.current(db, shown.scrutiny)
   paper = try called.paper
   is_same =

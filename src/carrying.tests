@@ -34,11 +34,11 @@ test "a teller offers a named elector's paper in an open scrutiny, and another j
     abbey.secretary.send(Server.presiding.appoint_teller(1, "Bede"))
     expect abbey.monk("Bede").send(Server.carrying.join(seen)) fails e
       and e.message == "That paper is already out."
-    expect abbey.sitting().errand?.joined_by == "Dunstan"
+    expect abbey.sitting().paper?.progress == :out("Dunstan")
 
     expect abbey.secretary.send(Server.carrying.call_off(seen)) fails e and e.kind is :forbidden
     abbey.monk("Bede").send(Server.carrying.call_off(seen))
-    expect abbey.sitting().errand is none
+    expect abbey.sitting().paper is none
   })
 }
 
@@ -71,9 +71,9 @@ test "one paper goes at a time, and a teller joins just the offer that he saw" w
     abbey.monk("Dunstan").send(Server.carrying.join(seen))
     kill()
     start([])
-    expect sitting_for(abbey.monk("Bede")).errand is some(errand)
-      and errand.offer == seen.value
-      and errand.joined_by == "Dunstan"
+    expect sitting_for(abbey.monk("Bede")).paper is some(paper)
+      and paper.shown == seen.value
+      and paper.progress == :out("Dunstan")
   })
 }
 
@@ -89,7 +89,7 @@ test "a paper that's out holds up the closing, and a mere offer lapses with it" 
     abbey.secretary.send(closing)
     expect abbey.monk("Dunstan").send(Server.carrying.join(unjoined)) fails e
       and e.message == "That scrutiny has closed."
-    expect sitting_for(abbey.monk("Bede")).errand is none
+    expect sitting_for(abbey.monk("Bede")).paper is none
       and sitting_for(abbey.monk("Cuthbert")).count_to_check is not none
     expect abbey.minutes()[2..] == [
       "Cuthbert offered to carry the paper to Aelred.",
@@ -129,7 +129,7 @@ test "of a joining and a closing at the same moment, one counts" with scenarios 
     simulate(only: [], () => {
       replies = tasks.map_index(2, i => people[i].post_call(acts[i]))
       sitting = sitting_for(abbey.monk("Bede"))
-      is_out = sitting.errand is not none
+      is_out = sitting.paper is not none
       expect replies.map(reply => reply.status() == 200) == [is_out, not is_out]
       expect (sitting.phase is :open) == is_out
     })
@@ -169,7 +169,7 @@ test "a carried ballot that's refused leaves its paper out and its elector away"
     expect abbey.monk("Cuthbert").send(for_himself) fails e
       and e.message == "The rules don't let you vote for yourself."
 
-    expect abbey.who_voted().is_empty() and abbey.sitting().errand?.joined_by == "Dunstan"
+    expect abbey.who_voted().is_empty() and abbey.sitting().paper?.progress == :out("Dunstan")
     expect abbey.room().away == ["Aelred"] and room_for(abbey.monk("Cuthbert")).hand_back is none
   })
 }

@@ -4,7 +4,7 @@ import server/scenarios { TestClient, anonymous, checkpoint }
 import ../share/house_rules { Rules, Setup }
 import ../share/monks { Particulars }
 import ./account { mailed_code, signed_in }
-import ./carrying { ShownOffer }
+import ./carrying { ShownPaper }
 import ./counts { Count, in_words }
 import ./election { ScrutinyId }
 import ./people
@@ -268,21 +268,21 @@ pub fn House.set_aside(self) {
 // ## Carrying a paper
 
 // Returns the paper as everyone is then shown it.
-pub fn offered_by(teller: TestClient, elector: Str = "Aelred") -> Seen<ShownOffer> {
+pub fn offered_by(teller: TestClient, elector: Str = "Aelred") -> Seen<ShownPaper> {
   teller.send(Server.carrying.offer(sitting_for(teller).id, elector))
-  Seen.of(sitting_for(teller).errand?.offer else panic("no paper is offered"))
+  Seen.of(sitting_for(teller).paper?.shown else panic("no paper is offered"))
 }
 
 // The first teller offers, and the second joins.
-pub fn House.send_out(self, elector: Str = "Aelred") -> Seen<ShownOffer> {
+pub fn House.send_out(self, elector: Str = "Aelred") -> Seen<ShownPaper> {
   seen = offered_by(@monk(@tellers[0]), elector: elector)
   @monk(@tellers[1]).send(Server.carrying.join(seen))
   seen
 }
 
 // Returns the call that casts that paper for this name, or blank if it's "".
-pub fn House.carried_ballot(self, seen: Seen<ShownOffer>, name: Str) -> ExportCall<()> {
-  Server.voting.cast(seen.value.scrutiny, @choice(name), paper: seen.value.id)
+pub fn House.carried_ballot(self, seen: Seen<ShownPaper>, name: Str) -> ExportCall<()> {
+  Server.voting.cast(seen.value.scrutiny, @choice(name), paper_id: seen.value.id)
 }
 
 // The first teller takes his screen back, if it's lent.

@@ -3,7 +3,7 @@
 import calls { ExportCall, Seen }
 import server/scenarios
 import ./absences { away, back }
-import ./carrying { ShownOffer }
+import ./carrying { ShownPaper }
 import ./house { House, room_for, scrutiny_number, sitting_for, with_two_named }
 import ./main { play }
 import ./presiding
@@ -28,7 +28,7 @@ const electors: List<Text> = ["Aelred", "Bede", "Cuthbert", "Dunstan", "Egbert",
 
 type Place = Int where 0 <= it <= 5
 
-// An act is on the latest offer, or on the one before, whether or not it stands.
+// An act is on the latest paper, or on the one before, whether or not it stands.
 type Act =
   | offer(Monk)
   | join(is_stale: Bool)
@@ -96,17 +96,17 @@ fn Model.follow(edit self, step: Step) {
   }
 }
 
-fn shown(offers: [ShownOffer], is_stale: Bool) -> Seen<ShownOffer> {
-  Seen.of(offers[offers.size - 1 - Int(is_stale)])
+fn shown(papers: [ShownPaper], is_stale: Bool) -> Seen<ShownPaper> {
+  Seen.of(papers[papers.size - 1 - Int(is_stale)])
 }
 
-fn call_for(abbey: House, offers: [ShownOffer], act: Act) -> ExportCall<()> {
+fn call_for(abbey: House, papers: [ShownPaper], act: Act) -> ExportCall<()> {
   id = scrutiny_number(1)
   match act {
     :offer(monk) => Server.carrying.offer(id, monk.called)
-    :join(is_stale) => Server.carrying.join(shown(offers, is_stale))
-    :call_off(is_stale) => Server.carrying.call_off(shown(offers, is_stale))
-    :cast(choice, is_stale) => abbey.carried_ballot(shown(offers, is_stale), choice.called)
+    :join(is_stale) => Server.carrying.join(shown(papers, is_stale))
+    :call_off(is_stale) => Server.carrying.call_off(shown(papers, is_stale))
+    :cast(choice, is_stale) => abbey.carried_ballot(shown(papers, is_stale), choice.called)
     :vote => Server.voting.cast(id, none)
     :close => Server.presiding.close(id)
     :mark(place, is_away) => if is_away { away(electors[place]) } else { back(electors[place]) }
@@ -116,16 +116,16 @@ fn call_for(abbey: House, offers: [ShownOffer], act: Act) -> ExportCall<()> {
 fn compare(steps: [Step]) {
   abbey = with_two_named()
   abbey.secretary.send(Server.presiding.appoint_teller(1, "Bede"))
-  made_up = ShownOffer {
+  made_up = ShownPaper {
     scrutiny: scrutiny_number(1),
     id: "",
     elector: "Aelred",
     teller: "Cuthbert",
   }
 
-  var model = Model {}, offers = List.filled(2, made_up)
+  var model = Model {}, papers = List.filled(2, made_up)
   for step in steps {
-    (sender, call) = (abbey.monk(step.who.called), call_for(abbey, offers, step.act))
+    (sender, call) = (abbey.monk(step.who.called), call_for(abbey, papers, step.act))
     if model.allows(step) {
       sender.send(call)
       model.follow(step)
@@ -133,14 +133,15 @@ fn compare(steps: [Step]) {
       expect sender.send(call) fails e and e.status is some(400..=499)
     }
 
-    errand = sitting_for(sender).errand
+    paper = sitting_for(sender).paper
     expect (sitting_for(sender).phase is :open) == model.is_open
     expect abbey.who_voted().sorted() == model.voters.sorted()
     expect room_for(sender).away.sorted() == model.marked.sorted()
-    expect errand?.offer.elector == model.elector.map(it => Text(it.called))
-    expect errand?.joined_by == model.signers.get(1).map(it => Text(it.called))
+    expect paper?.shown.elector == model.elector.map(it => Text(it.called))
+    second = if paper?.progress is some(:out(name)) { some(copy name) } else { none }
+    expect second == model.signers.get(1).map(it => Text(it.called))
     expect room_for(sender).hand_back?.was_cast == model.lent.get(step.who)
-    if errand is some(it) and not offers.has(it.offer) { offers.push(it.offer) }
+    if paper is some(it) and not papers.has(it.shown) { papers.push(it.shown) }
   }
 
   abbey.confirm()

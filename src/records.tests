@@ -222,7 +222,7 @@ test "the record says who didn't vote, and whose ballot was carried, once a scru
     expect abbey.announce() == "Bede 3, Cuthbert 2, with 4 needed, elects nobody"
 
     abbey.open()
-    expect sitting_for(abbey.monk("Cuthbert")).errand is none
+    expect sitting_for(abbey.monk("Cuthbert")).paper is none
     abbey.vote_for("Bede", ["Cuthbert", "Dunstan", "Egbert"])
     abbey.vote_for("Cuthbert", ["Bede", "Felix"])
     abbey.monk("Cuthbert").send(abbey.carried_ballot(abbey.send_out(), "Bede"))

@@ -5,7 +5,7 @@ import ../share/house_rules { Round }
 import ../share/majority { Majority }
 import ./access
 import ./answering { ShownAnswer }
-import ./carrying { HandBack, ShownOffer }
+import ./carrying { HandBack, ShownPaper }
 import ./charter { Candidate }
 import ./counts { Count, Result }
 import ./election { Election, ScrutinyId }
@@ -50,10 +50,12 @@ pub type Verdict = undecided | confirmed | objected
 
 pub data Teller { key name: Text, verdict: Verdict, is_reader: Bool }
 
-// The paper that's offered, or that's out once someone has joined.
-pub data Errand {
-  offer: ShownOffer,
-  joined_by: Text?,
+pub type PaperProgress = offered | out(second_teller: Text)
+
+// A paper that hasn't ended.
+pub data StandingPaper {
+  shown: ShownPaper,
+  progress: PaperProgress,
   is_on_readers_screen: Bool,
   reader_may_join: Bool,
   reader_may_call_off: Bool,
@@ -74,7 +76,7 @@ pub data Sitting {
   own_vote: OwnVote,
   tellers: List<Teller>,
   count_to_check: Count?,
-  errand: Errand?,
+  paper: StandingPaper?,
   reader_may_carry_to: List<Text>,
 }
 
@@ -187,9 +189,9 @@ fn Sitting.new(
       is_reader: teller.account == account,
     }),
     count_to_check: tally.map(counted => Count(current, counted, held.charter.rules.basis)),
-    errand: current.paper.map(paper => Errand {
-      offer: ShownOffer(id, paper),
-      joined_by: paper.second?.name,
+    paper: current.paper.map(paper => StandingPaper {
+      shown: ShownPaper(id, paper),
+      progress: if paper.second is some(second) { :out(second.name) } else { :offered },
       is_on_readers_screen: carried_to is not none,
       reader_may_join: access.may_join(held, account, paper),
       reader_may_call_off: held.has_teller(account),
@@ -236,8 +238,8 @@ spec fn shows_status(
       and last.elected() is none
       and sitting.id.key() == (election, number)
       and sitting.has_ballot_of(last)
-      and sitting.errand?.offer.id == last.paper?.id
-      and sitting.errand?.offer.elector == last.paper?.elector.name
+      and sitting.paper?.shown.id == last.paper?.id
+      and sitting.paper?.shown.elector == last.paper?.elector.name
       and if db.lent_screens.has(reader) {
         sitting.count_to_check is none
       } else {

@@ -17,9 +17,11 @@ pub type Stage = ready | open | counting(Review) | announced(Announcement) | set
 
 pub data Carrier { account: Text, name: Text }
 
-// A teller's offer to carry the ballot to an elector. It's out once a second has joined him. Each
-// has a new `id`, even if it reads the same as one that was called off.
+// What two tellers carry to an elector, for him to mark. Each has a new `id`, even if it reads the
+// same as one that was called off. carrying.stet tells how one goes from its offer to its end.
 pub data Paper { id: Text, elector: Elector, first: Carrier, second: Carrier? = none }
+
+pub fn Paper.is_out(self) -> Bool { @second is not none }
 
 pub data CarriedBallot { elector: Elector, first: Carrier, second: Carrier }
 
@@ -212,7 +214,7 @@ pub fn Scrutiny.standing_paper(self) -> Paper {
 pub fn Scrutiny.is_due_to_close(self, away: [Elector], quorum: Quorum) -> Bool {
   if @stage is not :open { return false }
   if @has_every_vote() { return true }
-  @paper?.second is none
+  @paper?.is_out() != true
     and @turnout() >= quorum.ballots_needed(@plan.voters.size)
     and @plan.voters.all(voter => @has_vote_of(voter) or away.has(voter))
 }
@@ -222,7 +224,7 @@ pub fn Scrutiny.close(edit self, away: [Elector], quorum: Quorum) {
   claim if succeeds { @turnout() >= 3 and 2 * @turnout() > @plan.voters.size }
 
   @check_open()
-  if @paper is some(paper) and paper.second is not none {
+  if @paper is some(paper) and paper.is_out() {
     fail calls.invalid("It can't close while the paper for {paper.elector.name} is out.")
   }
 

@@ -53,15 +53,15 @@ pub fn choice_stays_in_urn(
   id: ScrutinyId,
   choice: Text?,
   other: Text?,
-  paper: Text?,
+  paper_id: Text?,
 ) -> ProofOnly<Bool> fails nothing {
   claim result
 
-  voting.cast(voter, edit first.db, edit first.tx, id, choice, paper: paper) catch _ {
+  voting.cast(voter, edit first.db, edit first.tx, id, choice, paper_id: paper_id) catch _ {
     return proof_only(true)
   }
 
-  voting.cast(voter, edit second.db, edit second.tx, id, other, paper: paper) catch _ {
+  voting.cast(voter, edit second.db, edit second.tx, id, other, paper_id: paper_id) catch _ {
     return proof_only(true)
   }
 
@@ -75,13 +75,15 @@ pub fn vote_hides_urn(
   voter: User,
   id: ScrutinyId,
   choice: Text?,
-  paper: Text?,
+  paper_id: Text?,
 ) -> ProofOnly<Bool> fails nothing {
   claim result
 
-  reply = reply_to(() => voting.cast(voter, edit first.db, edit first.tx, id, choice, paper: paper))
-  other =
-    reply_to(() => voting.cast(voter, edit second.db, edit second.tx, id, choice, paper: paper))
+  reply =
+    reply_to(() => voting.cast(voter, edit first.db, edit first.tx, id, choice, paper_id: paper_id))
+  other = reply_to(
+    () => voting.cast(voter, edit second.db, edit second.tx, id, choice, paper_id: paper_id)
+  )
   proof_only(
     if old first.looks_like(second) { identical(reply, other) and first.looks_like(second) }
   )

@@ -6,7 +6,7 @@ import server/two_worlds { Worlds }
 import ./absences { away, back }
 import ./account { signed_in }
 import ./answering { ShownAnswer }
-import ./carrying { ShownOffer }
+import ./carrying { ShownPaper }
 import ./house { at_first_scrutiny, House, scrutiny_number, with_two_named }
 import ./main { play }
 import ./motions { proposed_by, ShownMotion }
@@ -22,7 +22,7 @@ fn try_to_settle(outsider: TestClient) {
   id = scrutiny_number(1)
   answer = Seen.of(ShownAnswer { won: id, id: "", recorder: "", answer: :declined })
   motion = Seen.of(ShownMotion { election: 1, id: "", proposer: "", reason: "" })
-  offer = Seen.of(ShownOffer { scrutiny: id, id: "", elector: "", teller: "" })
+  paper = Seen.of(ShownPaper { scrutiny: id, id: "", elector: "", teller: "" })
   attempts = [
     away("Odo"),
     back("Bede"),
@@ -31,8 +31,8 @@ fn try_to_settle(outsider: TestClient) {
     Server.answering.record(id, :declined),
     Server.answering.withdraw(answer),
     Server.answering.witness(answer),
-    Server.carrying.call_off(offer),
-    Server.carrying.join(offer),
+    Server.carrying.call_off(paper),
+    Server.carrying.join(paper),
     Server.carrying.offer(id, "Aelred"),
     Server.motions.agree(motion),
     Server.motions.withdraw(motion),
@@ -170,7 +170,7 @@ test "a marking that closes a scrutiny gives no vote away" with scenarios {
 // This looks nothing up, so it takes the same time whatever the choice. The minutes have times.
 fn carry(abbey: House, elector: Str, candidate: Text?) {
   paper = abbey.send_out(elector: elector).value
-  abbey.monk("Cuthbert").send(Server.voting.cast(paper.scrutiny, candidate, paper: paper.id))
+  abbey.monk("Cuthbert").send(Server.voting.cast(paper.scrutiny, candidate, paper_id: paper.id))
 }
 
 test "neither teller can tell how a ballot that they carried went" with scenarios {

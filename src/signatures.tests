@@ -13,7 +13,7 @@ import ./tellers
 // Felix and the admin are secretaries, and Cuthbert is a teller.
 type Person = felix | admin | cuthbert | egbert
 
-// A signature is on the latest paper of its kind, or on the one before, whether or not it stands.
+// A signature is on the latest proposal or answer, or on the one before, whether or not it stands.
 type Step =
   | go_on
   | set_aside
@@ -88,9 +88,9 @@ fn Model.after(self, step: Step) -> Model {
 }
 
 // What the chapter room has shown, with the latest last.
-data Papers { motions: List<ShownMotion>, answers: List<ShownAnswer> }
+data History { motions: List<ShownMotion>, answers: List<ShownAnswer> }
 
-fn paper<T: Copy>(shown: [T], is_stale: Bool = false) -> Seen<T> {
+fn to_sign<T: Copy>(shown: [T], is_stale: Bool = false) -> Seen<T> {
   Seen.of(shown[shown.size - 1 - Int(is_stale)])
 }
 
@@ -103,7 +103,7 @@ fn client(abbey: House, who: Person) -> TestClient {
   }
 }
 
-fn take_step(abbey: House, model: Model, papers: Papers, step: Step) {
+fn take_step(abbey: House, model: Model, history: History, step: Step) {
   id = scrutiny_number(model.number)
   progress = Seen.of(Progress { election: 1, results: abbey.room().results.size })
   match step {
@@ -118,14 +118,15 @@ fn take_step(abbey: House, model: Model, papers: Papers, step: Step) {
     :appoint_felix => abbey.secretary.send(Server.presiding.appoint_teller(1, "Felix"))
     :dissolve(who) => client(abbey, who).send(Server.presiding.dissolve(progress, "It's late."))
     :propose(who) => client(abbey, who).send(Server.motions.propose(progress, "It's late."))
-    :withdraw_motion(who) => client(abbey, who).send(Server.motions.withdraw(paper(papers.motions)))
+    :withdraw_motion(who) =>
+      client(abbey, who).send(Server.motions.withdraw(to_sign(history.motions)))
     :agree(who, is_stale) =>
-      client(abbey, who).send(Server.motions.agree(paper(papers.motions, is_stale: is_stale)))
+      client(abbey, who).send(Server.motions.agree(to_sign(history.motions, is_stale: is_stale)))
     :record(who, answer) => client(abbey, who).send(Server.answering.record(id, answer))
     :withdraw_answer(who) =>
-      client(abbey, who).send(Server.answering.withdraw(paper(papers.answers)))
-    :witness(who, is_stale) =>
-      client(abbey, who).send(Server.answering.witness(paper(papers.answers, is_stale: is_stale)))
+      client(abbey, who).send(Server.answering.withdraw(to_sign(history.answers)))
+    :witness(who, is_stale) => client(abbey, who)
+      .send(Server.answering.witness(to_sign(history.answers, is_stale: is_stale)))
   }
 }
 
@@ -133,17 +134,17 @@ fn compare(steps: [Step]) {
   abbey = with_rules_frozen()
   made_up = ShownAnswer { won: scrutiny_number(1), id: "", recorder: "Felix", answer: :declined }
   var model = Model {}
-  var papers = Papers {
+  var history = History {
     motions: List.filled(2, ShownMotion { election: 1, id: "", proposer: "Felix", reason: "" }),
     answers: List.filled(2, made_up),
   }
 
   for step in steps {
     if model.allows(step) {
-      take_step(abbey, model, papers, step)
+      take_step(abbey, model, history, step)
       model = model.after(step)
     } else {
-      expect take_step(abbey, model, papers, step) fails e and e.status is some(400..=499)
+      expect take_step(abbey, model, history, step) fails e and e.status is some(400..=499)
     }
 
     shown = room_for(abbey.monk("Cuthbert"))
@@ -161,11 +162,11 @@ fn compare(steps: [Step]) {
       }
     }
 
-    if shown.motion is some(it) and not papers.motions.has(it.shown) {
-      papers.motions.push(it.shown)
+    if shown.motion is some(it) and not history.motions.has(it.shown) {
+      history.motions.push(it.shown)
     }
 
-    if recorded is some(it) and not papers.answers.has(it.shown) { papers.answers.push(it.shown) }
+    if recorded is some(it) and not history.answers.has(it.shown) { history.answers.push(it.shown) }
   }
 }
 

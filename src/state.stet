@@ -37,7 +37,8 @@ pub data Upcoming { setup: Setup }
 
 pub data Minute { at: Moment, text: Text }
 
-// A teller's screen that an elector still holds, now that his paper has been cast or called off.
+// A teller's screen that an elector still holds, now that his paper has ended. `paper` is its id,
+// and keeps that name because it's saved.
 pub data LentScreen { paper: Text, elector: Text, was_cast: Bool }
 
 pub type State {

@@ -13,22 +13,22 @@ import ./state { LentScreen, State, urn_owner }
 import ./tally { Choice, Tally }
 
 // `candidate` is an id on the roll, or none for a blank ballot. The ballot is the caller's own,
-// unless `paper` is the id of one that he's carrying.
+// unless `paper_id` names a paper that he's carrying.
 export mutation cast(
   _user: User,
   edit db: State,
   edit tx: Tx,
   id: ScrutinyId,
   candidate: Text?,
-  paper: Text? = none,
+  paper_id: Text? = none,
 ) {
   spec key = id.key()
 
   // An elector who is called can always cast a ballot that the rules allow, and nobody else can.
   claim succeeds
     == old (access.current(db, id) is some((held, called))
-      and if paper is some(paper_id) {
-        may_cast_carried(held, called, tx.user_id, paper_id, candidate)
+      and if paper_id is some(asked_for) {
+        may_cast_carried(held, called, tx.user_id, asked_for, candidate)
       } else {
         may_cast(held, called, tx.user_id, candidate)
       })
@@ -37,7 +37,7 @@ export mutation cast(
   claim if succeeds {
     old db.scrutinies.row(key) is some(called)
       and db.scrutinies.row(key) is some(saved)
-      and (if paper is none {
+      and (if paper_id is none {
         saved.voted == called.voted + [Text(old tx.user_id)]
       } else {
         saved.voted == called.voted and called.paper is some(out) and saved.has_vote_of(out.elector)
@@ -55,7 +55,7 @@ export mutation cast(
     old access.current(db, id) is some((held, called))
       and access.current(db, id) is some((later, saved))
       and (every elector: Elector {
-        is_his = if paper is none {
+        is_his = if paper_id is none {
           elector.account == old tx.user_id
         } else {
           called.paper?.elector == elector
@@ -65,14 +65,14 @@ export mutation cast(
       })
       and (saved.stage is :open) == absences.is_waiting(later, Scrutiny {
         ..saved,
-        paper: if paper is none { called.paper } else { none },
+        paper: if paper_id is none { called.paper } else { none },
       })
   }
 
   var (held_in, current) = access.scrutiny(db, id)
   var carried: CarriedBallot? = none
-  if paper is some(paper_id) {
-    carried = current.mark_carried(tx.user_id, paper_id)
+  if paper_id is some(out) {
+    carried = current.mark_carried(tx.user_id, out)
   } else {
     current.mark_voted(tx.user_id)
   }
@@ -90,9 +90,9 @@ export mutation cast(
     db.elections.put(id.election, held_in)
   }
 
-  if (paper, carried) is (some(paper_id), some(ballot)) {
+  if (paper_id, carried) is (some(ended), some(ballot)) {
     db.lent_screens.put(tx.user_id, LentScreen {
-      paper: paper_id,
+      paper: ended,
       elector: ballot.elector.name,
       was_cast: true,
     })

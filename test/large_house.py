@@ -41,9 +41,9 @@ def open_first_scrutiny(secretary, tellers, named):
 
 def send_out(first, second, name):
     first.call("carrying/offer", id=FIRST, name=name)
-    offer = second.call("room/latest")["status"]["sitting"]["errand"]["offer"]
-    second.call("carrying/join", seen=offer)
-    return offer["id"]
+    paper = second.call("room/latest")["status"]["sitting"]["paper"]["shown"]
+    second.call("carrying/join", seen=paper)
+    return paper["id"]
 
 
 def is_cast(monk, candidate, **carried):
@@ -66,8 +66,8 @@ try:
     before_voting = len(log())
     with concurrent.futures.ThreadPoolExecutor(16) as pool:
         for i, choice in enumerate(choices[::10]):
-            paper = send_out(monks[0], monks[1], f"Monk {SIZE + i}")
-            assert sum(pool.map(lambda _: is_cast(monks[0], choice, paper=paper), range(2))) == 1
+            paper_id = send_out(monks[0], monks[1], f"Monk {SIZE + i}")
+            assert sum(pool.map(lambda _: is_cast(monks[0], choice, paper_id=paper_id), range(2))) == 1
             monks[0].call("carrying/take_back", seen=monks[0].call("room/latest")["hand_back"])
         cast = pool.map(lambda n: is_cast(monks[n // 2], choices[n // 2]), range(2 * SIZE))
         for name in AWAY:

@@ -1,12 +1,12 @@
 // An elector's ballot paper. It's only drawn until he has voted, so no screen keeps his choice.
 import widgets/dialog
-import ../../src/carrying { ShownOffer }
+import ../../src/carrying { ShownPaper }
 import ../../src/room { Sitting }
 import ../../src/voting
 
 // `paper` is given if the reader is a teller who has carried this ballot to someone else. Only such
 // a ballot is wiped.
-pub view Ballot(sitting: Sitting, paper: ShownOffer? = none, on.wipe) {
+pub view Ballot(sitting: Sitting, paper: ShownPaper? = none, on.wipe) {
   // The names are drawn afresh each time, since a browser remembers which of them had the focus.
   var times_wiped = 0
 
@@ -22,7 +22,7 @@ pub view Ballot(sitting: Sitting, paper: ShownOffer? = none, on.wipe) {
 
     // The tellers may see the screen while a ballot is on its way, or after it has failed.
     if paper is not none { wipe() }
-    await Server.voting.cast(sitting.id, chosen.candidate, paper: paper?.id)
+    await Server.voting.cast(sitting.id, chosen.candidate, paper_id: paper?.id)
   }
 
   // It may be the teller who signs in again, reloads or goes Back, and the page would show him the
@@ -76,7 +76,7 @@ pub view Ballot(sitting: Sitting, paper: ShownOffer? = none, on.wipe) {
 data Choice { candidate: Text? }
 
 // Returns none if he thinks better of it.
-fn confirmed(sitting: Sitting, paper: ShownOffer?, choice: Text) -> Choice? {
+fn confirmed(sitting: Sitting, paper: ShownPaper?, choice: Text) -> Choice? {
   chosen = sitting.names.first_where(candidate => candidate.id == choice)
   ballot = if chosen is some(candidate) { "It's for {candidate.name}." } else { "It's blank." }
 

@@ -2,8 +2,8 @@
 import calls
 import icons { Icon }
 import page
-import ../../src/carrying { HandBack, ShownOffer }
-import ../../src/room { Errand, Sitting }
+import ../../src/carrying { HandBack, ShownPaper }
+import ../../src/room { Sitting, StandingPaper }
 import ./ballot { Ballot }
 
 pub view OfferButtons(sitting: Sitting) {
@@ -17,22 +17,22 @@ pub view OfferButtons(sitting: Sitting) {
   </div>
 }
 
-pub view ErrandNotice(errand: Errand) {
-  live offer = errand.offer
-  live decision = calls.deciding_on(errand.offer)
+pub view PaperNotice(paper: StandingPaper) {
+  live shown = paper.shown
+  live decision = calls.deciding_on(paper.shown)
 
-  <div class="alert errand" role="status">
+  <div class="alert paper-notice" role="status">
     <div class="stack">
-      if errand.joined_by is some(second) {
-        <strong>"{@offer.teller} and {second} are carrying the paper to {@offer.elector}"</strong>
+      if paper.progress is :out(second) {
+        <strong>"{@shown.teller} and {second} are carrying the paper to {@shown.elector}"</strong>
         <p>"The scrutiny can't close until it's cast or called off."</p>
       } else {
-        <strong>"{@offer.teller} offers to carry the paper to {@offer.elector}"</strong>
+        <strong>"{@shown.teller} offers to carry the paper to {@shown.elector}"</strong>
         <p>"It goes out when another teller joins him."</p>
       }
-      if errand.reader_may_call_off {
+      if paper.reader_may_call_off {
         <div class="row">
-          if errand.reader_may_join {
+          if paper.reader_may_join {
             <button class="primary" on.click={await Server.carrying.join(@decision.seen)}>
               "Join him"
             </button>
@@ -45,8 +45,8 @@ pub view ErrandNotice(errand: Errand) {
 }
 
 // The first teller's screen, while the elector holds it.
-pub view CarriedPaper(sitting: Sitting, offer: ShownOffer, second: Str) {
-  live decision = calls.deciding_on(offer)
+pub view CarriedPaper(sitting: Sitting, paper: ShownPaper, second: Str) {
+  live decision = calls.deciding_on(paper)
 
   // After Back, the page would put a tick back in a ballot that had the same key.
   var showing = page.uuid()
@@ -59,10 +59,10 @@ pub view CarriedPaper(sitting: Sitting, offer: ShownOffer, second: Str) {
   }
 
   <hgroup id="carried" class="carried" tabindex="-1">
-    <h3>"The ballot of {offer.elector}"</h3>
-    <p>"Carried by {offer.teller} and {second}. Mark it yourself, where they can't see."</p>
+    <h3>"The ballot of {paper.elector}"</h3>
+    <p>"Carried by {paper.teller} and {second}. Mark it yourself, where they can't see."</p>
   </hgroup>
-  <Ballot sitting={sitting} paper={offer} on.wipe={go_to_heading()} key={@showing}/>
+  <Ballot sitting={sitting} paper={paper} on.wipe={go_to_heading()} key={@showing}/>
   <div class="row closing">
     <button on.click={await Server.carrying.call_off(@decision.seen)}>"Call it off"</button>
     <small class="muted">"For the teller, if no ballot is to be cast."</small>

@@ -45,9 +45,10 @@ view ElectionRoom(shown: Room, is_secretary: Bool) {
   live earlier = shown.results.filter(past => past != @fresh).reversed()
   live seniority = shown.sheet.rules.seniority
 
-  // An elector who holds a teller's screen is offered none of that teller's acts.
-  live is_lent = shown.status is :sitting(sitting) and sitting.errand?.is_on_readers_screen == true
-  live presides = is_secretary and not @is_lent
+  // An elector whose paper is on a teller's screen is offered none of that teller's acts.
+  live shows_paper =
+    shown.status is :sitting(sitting) and sitting.paper?.is_on_readers_screen == true
+  live presides = is_secretary and not @shows_paper
 
   <header>
     <hgroup>
@@ -62,7 +63,7 @@ view ElectionRoom(shown: Room, is_secretary: Bool) {
   </header>
   if shown.motion is some(motion) {
     <MotionNotice
-      motion={Unsigned { ..motion, reader_may_sign: motion.reader_may_sign and not @is_lent }}
+      motion={Unsigned { ..motion, reader_may_sign: motion.reader_may_sign and not @shows_paper }}
       is_secretary={@presides}
     />
   }
@@ -104,7 +105,7 @@ fn needs_teller(shown: Room) -> Bool {
   match shown.status {
     :sitting(sitting) => shown.motion is not none
       or sitting.phase is :counting
-      or (sitting.errand is some(errand) and errand.joined_by is none)
+      or sitting.paper?.progress is some(:offered)
     :awaiting(elect) => shown.motion is not none or elect.recorded is not none
     :ended(_) => false
   }

@@ -5,7 +5,7 @@ import ../../share/house_rules { Round, Seniority }
 import ../../src/presiding
 import ../../src/room { Sitting }
 import ./ballot { Ballot }
-import ./carried_paper { CarriedPaper, ErrandNotice, OfferButtons }
+import ./carried_paper { CarriedPaper, OfferButtons, PaperNotice }
 import ./layout { Notice }
 import ./rules_sheet { in_words }
 import ./tellers_desk { Counting }
@@ -29,16 +29,16 @@ pub view SittingPanel(sitting: Sitting, seniority: Seniority, is_secretary: Bool
     match sitting.phase {
       :ready => <Ready sitting={sitting} is_secretary={is_secretary}/>
       :open
-        if sitting.errand is some(errand)
-          and errand.is_on_readers_screen
-          and errand.joined_by is some(second) => <CarriedPaper
+        if sitting.paper is some(paper)
+          and paper.is_on_readers_screen
+          and paper.progress is :out(second) => <CarriedPaper
             sitting={sitting}
-            offer={errand.offer}
+            paper={paper.shown}
             second={second}
-            key={errand.offer.id}
+            key={paper.shown.id}
           />
       :open => {
-        if sitting.errand is some(errand) { <ErrandNotice errand={errand}/> }
+        if sitting.paper is some(paper) { <PaperNotice paper={paper}/> }
         <OwnVote sitting={sitting}/>
         <OfferButtons sitting={sitting}/>
         if is_secretary { <Closing sitting={sitting}/> }
@@ -101,7 +101,8 @@ view Closing(sitting: Sitting) {
   <div class="row closing">
     <button
       disabled={
-        sitting.stalls.size - @absent.size < sitting.quorum or sitting.errand?.joined_by is not none
+        sitting.stalls.size - @absent.size < sitting.quorum
+          or sitting.paper?.progress is some(:out(_))
       }
       on.click={
         verb = if @absent.size == 1 { "hasn't" } else { "haven't" }
