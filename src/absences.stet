@@ -6,7 +6,7 @@ import ./access
 import ./charter { Elector }
 import ./election { Election, ScrutinyId }
 import ./minutes
-import ./scrutiny { Scrutiny }
+import ./scrutiny { Scrutiny, Voter }
 import ./state { State }
 
 export mutation mark_away(
@@ -55,6 +55,13 @@ export mutation mark_back(
   held.away.retain(it => it != elector)
   db.elections.put(election_id, held)
   minutes.record_act(edit db, tx, election_id, "marked {name} back.")
+}
+
+// Call this when he has cast a ballot. The minutes have no line for it.
+pub fn end_mark(edit db: State, election_id: Int, edit held: Election, voter: Voter) {
+  if not held.away.any(it => voter.is_elector(it)) { return }
+  held.away.retain(it => not voter.is_elector(it))
+  db.elections.put(election_id, held)
 }
 
 // Call this after a ballot, a marking or a calling off, with the rows as they've just been saved.

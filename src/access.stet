@@ -4,7 +4,7 @@ import server/private_rows
 import ./charter { Candidate, Elector }
 import ./election { Election, ScrutinyId, Secretary }
 import ./roles
-import ./scrutiny { Carrier, Paper, Scrutiny }
+import ./scrutiny { Carrier, Paper, Scrutiny, Voter }
 import ./state { State, urn_owner }
 import ./tally { Tally }
 
@@ -27,15 +27,8 @@ pub spec fn current(db: State, id: ScrutinyId) -> (Election, Scrutiny)? {
   if held.ending is none { (held, try db.scrutinies.row(id.key())) } else { none }
 }
 
-// The ballot is that account's own, unless it has been carried to an elector.
-pub fn may_name(held: Election, account: Str, carried_to: Elector?, candidate: Candidate) -> Bool {
-  is_self = if carried_to is some(elector) {
-    candidate.id == elector.id
-  } else {
-    candidate.account == account
-  }
-
-  held.charter.rules.may_vote_for_self or not is_self
+pub fn may_name(held: Election, voter: Voter, candidate: Candidate) -> Bool {
+  held.charter.rules.may_vote_for_self or not voter.is_candidate(candidate)
 }
 
 pub fn teller(held: Election, account: Str) -> Elector {
@@ -69,9 +62,12 @@ pub fn may_join(held: Election, account: Str, paper: Paper) -> Bool {
 }
 
 // A paper that's out is on the first teller's screen alone.
-pub fn elector_at_screen(current: Scrutiny, account: Str) -> Elector? {
-  paper = try current.paper
-  if paper.first.account == account and paper.is_out() { paper.elector } else { none }
+pub fn voter_at_screen(current: Scrutiny, account: Str) -> Voter {
+  if current.paper is some(paper) and paper.first.account == account and paper.is_out() {
+    :carried(paper.elector)
+  } else {
+    :own(account)
+  }
 }
 
 // This is the only way that a count leaves its urn.

@@ -8,6 +8,7 @@ import calls { Seen }
 import server/backend { Tx, User }
 import ./absences
 import ./access
+import ./charter { Elector }
 import ./election { Election, ScrutinyId }
 import ./minutes
 import ./scrutiny { Paper, Scrutiny }
@@ -49,9 +50,8 @@ export mutation offer(_user: User, edit db: State, edit tx: Tx, id: ScrutinyId, 
   db.scrutinies.put(id.key(), offered)
   minutes.record(edit db, tx, id.election, "{first.name} offered to carry the paper to {name}.")
 
-  // If his last paper was called off, he's starting again, and a lent screen would hide the new
-  // one. After a ballot, only `take_back` will do, since he's promised no count until he has called
-  // that.
+  // If his last paper ended uncast, he's starting again, and a lent screen would hide the new one.
+  // After a ballot, the rule is that he's shown no count until he takes the screen back himself.
   if db.lent_screens.get(tx.user_id)?.was_cast == false { db.lent_screens.remove(tx.user_id) }
 }
 
@@ -110,11 +110,27 @@ export mutation call_off(_user: User, edit db: State, edit tx: Tx, seen: Seen<Sh
   absences.close_if_due(edit db, tx, held, id, current)
 }
 
-// Call this when a paper ends with nothing cast. If it was out, the elector would otherwise find a
-// count or the teller's own ballot where his had been. Even that teller may be at another device.
-pub fn leave_screen_lent(edit db: State, paper: Paper) {
+// Ends a paper as its ballot is cast, and returns whose that is. The caller saves the scrutiny.
+pub fn use_paper(
+  edit db: State,
+  tx: Tx,
+  election_id: Int,
+  edit current: Scrutiny,
+  paper_id: Str,
+) -> Elector {
+  paper = current.standing_paper()
+  ballot = current.mark_carried(tx.user_id, paper_id)
+  leave_screen_lent(edit db, paper, was_cast: true)
+  act = "cast the ballot that {ballot.first.name} and {ballot.second.name} carried to him"
+  minutes.record(edit db, tx, election_id, "{ballot.elector.name} {act}.")
+  ballot.elector
+}
+
+// Call this however a paper ends. If it was out, the elector would otherwise find a count or the
+// teller's own ballot where his had been. Even that teller may be at another device.
+pub fn leave_screen_lent(edit db: State, paper: Paper, was_cast: Bool = false) {
   if not paper.is_out() { return }
-  lent = LentScreen { paper: paper.id, elector: paper.elector.name, was_cast: false }
+  lent = LentScreen { paper: paper.id, elector: paper.elector.name, was_cast }
   db.lent_screens.put(paper.first.account, lent)
 }
 

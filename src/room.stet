@@ -159,7 +159,7 @@ fn Sitting.new(
 ) -> Sitting {
   review = if current.stage is :counting(so_far) { copy so_far } else { Review {} }
   plan = current.plan
-  carried_to = access.elector_at_screen(current, account)
+  at_screen = access.voter_at_screen(current, account)
   Sitting {
     id,
     phase: match current.stage {
@@ -174,7 +174,7 @@ fn Sitting.new(
     names: plan.field.map(candidate => BallotName {
       id: candidate.id,
       name: candidate.name,
-      may_be_named: access.may_name(held, account, carried_to, candidate),
+      may_be_named: access.may_name(held, at_screen, candidate),
     }),
     stalls: plan.voters.map(voter => Stall {
       name: voter.name,
@@ -192,7 +192,7 @@ fn Sitting.new(
     paper: current.paper.map(paper => StandingPaper {
       shown: ShownPaper(id, paper),
       progress: if paper.second is some(second) { :out(second.name) } else { :offered },
-      is_on_readers_screen: carried_to is not none,
+      is_on_readers_screen: at_screen is :carried(_),
       reader_may_join: access.may_join(held, account, paper),
       reader_may_call_off: held.has_teller(account),
     }),

@@ -25,6 +25,23 @@ pub fn Paper.is_out(self) -> Bool { @second is not none }
 
 pub data CarriedBallot { elector: Elector, first: Carrier, second: Carrier }
 
+// Whose ballot an account casts: its own, or that of the elector whose paper is out on its screen.
+pub type Voter = own(account: Text) | carried(Elector)
+
+pub fn Voter.is_elector(self, elector: Elector) -> Bool {
+  match self {
+    :own(account) => elector.account == account
+    :carried(carried_to) => elector == carried_to
+  }
+}
+
+pub fn Voter.is_candidate(self, candidate: Candidate) -> Bool {
+  match self {
+    :own(account) => candidate.account == account
+    :carried(elector) => candidate.id == elector.id
+  }
+}
+
 // `voted` has the accounts that have cast their own ballots, and `carried` those who have voted
 // before the tellers. How they voted is added up in the urn, which is saved apart. `away` has those
 // who hadn't voted and were marked away when it closed.

@@ -5,11 +5,11 @@ import server/backend { Tx, User }
 import server/private_rows { Private }
 import ./absences
 import ./access
+import ./carrying
 import ./charter { Elector }
 import ./election { Election, ScrutinyId }
-import ./minutes
-import ./scrutiny { CarriedBallot, Scrutiny }
-import ./state { LentScreen, State, urn_owner }
+import ./scrutiny { Scrutiny, Voter }
+import ./state { State, urn_owner }
 import ./tally { Choice, Tally }
 
 // `candidate` is an id on the roll, or none for a blank ballot. The ballot is the caller's own,
@@ -70,43 +70,61 @@ export mutation cast(
   }
 
   var (held_in, current) = access.scrutiny(db, id)
-  var carried: CarriedBallot? = none
-  if paper_id is some(out) {
-    carried = current.mark_carried(tx.user_id, out)
+  voter: Voter = if paper_id is some(out) {
+    :carried(carrying.use_paper(edit db, tx, id.election, edit current, out))
   } else {
     current.mark_voted(tx.user_id)
+    :own(tx.user_id)
   }
 
   choice = if candidate is some(chosen) {
-    named(held_in, current, tx.user_id, carried?.elector, chosen)
+    named(held_in, current, voter, chosen)
   } else {
     Choice.blank
   }
 
   drop_in_urn(edit db, id, current.plan.field.size, choice)
   db.scrutinies.put(id.key(), current)
-  if held_in.away.any(it => is_voter(it, tx.user_id, carried)) {
-    held_in.away.retain(it => not is_voter(it, tx.user_id, carried))
-    db.elections.put(id.election, held_in)
-  }
-
-  if (paper_id, carried) is (some(ended), some(ballot)) {
-    db.lent_screens.put(tx.user_id, LentScreen {
-      paper: ended,
-      elector: ballot.elector.name,
-      was_cast: true,
-    })
-
-    act = "cast the ballot that {ballot.first.name} and {ballot.second.name} carried to him"
-    minutes.record(edit db, tx, id.election, "{ballot.elector.name} {act}.")
-  }
-
+  absences.end_mark(edit db, id.election, edit held_in, voter)
   absences.close_if_due(edit db, tx, held_in, id, current)
 }
 
-fn is_voter(elector: Elector, account: Str, carried: CarriedBallot?) -> Bool {
-  if carried is some(ballot) { elector == ballot.elector } else { elector.account == account }
+fn named(held_in: Election, current: Scrutiny, voter: Voter, candidate: Str) -> Choice {
+  claim if succeeds {
+    result is :name(place)
+      and current.plan.field.get(place) is some(chosen)
+      and chosen.id == candidate
+      and (held_in.charter.rules.may_vote_for_self or match voter {
+        :own(account) => chosen.account != account
+        :carried(elector) => chosen.id != elector.id
+      })
+  }
+
+  place = current.plan.field.find_where(it => it.id == candidate)
+    else fail calls.invalid("That name isn't on this ballot.")
+  if not access.may_name(held_in, voter, current.plan.field[place]) {
+    fail calls.invalid("The rules don't let you vote for yourself.")
+  }
+
+  :name(place)
 }
+
+// This looks inside the urn, so it mustn't return anything.
+pub fn drop_in_urn(edit db: State, id: ScrutinyId, names: Size, choice: Choice) {
+  spec was = old db.urn(id.key(), private_rows.read_as(urn_owner))
+  claim db.urn(id.key(), private_rows.read_as(urn_owner)) is some(now)
+    and if was is some(earlier) {
+      now.ballots() == earlier.ballots() + 1 and now.has_all_of(earlier)
+    } else {
+      now.ballots() == 1
+    }
+
+  var tally = db.urn(id.key(), private_rows.read_as(urn_owner)) else Tally.empty(names)
+  tally.add(choice)
+  db.urns.put(id.key(), Private(urn_owner, tally))
+}
+
+// ## What the claims above ask for
 
 spec fn may_cast(held: Election, called: Scrutiny, account: Str, candidate: Text?) -> Bool {
   called.stage is :open
@@ -150,47 +168,4 @@ spec fn votes_in(db: State, key: (Int, Int), place: Int) -> Int {
 
 spec fn blanks_in(db: State, key: (Int, Int)) -> Int {
   db.urn(key, private_rows.read_as(urn_owner))?.blank else 0
-}
-
-fn named(
-  held_in: Election,
-  current: Scrutiny,
-  account: Str,
-  carried_to: Elector?,
-  candidate: Str,
-) -> Choice {
-  claim if succeeds {
-    result is :name(place)
-      and current.plan.field.get(place) is some(chosen)
-      and chosen.id == candidate
-      and (held_in.charter.rules.may_vote_for_self
-        or if carried_to is some(elector) {
-          chosen.id != elector.id
-        } else {
-          chosen.account != account
-        })
-  }
-
-  place = current.plan.field.find_where(it => it.id == candidate)
-    else fail calls.invalid("That name isn't on this ballot.")
-  if not access.may_name(held_in, account, carried_to, current.plan.field[place]) {
-    fail calls.invalid("The rules don't let you vote for yourself.")
-  }
-
-  :name(place)
-}
-
-// This looks inside the urn, so it mustn't return anything.
-pub fn drop_in_urn(edit db: State, id: ScrutinyId, names: Size, choice: Choice) {
-  spec was = old db.urn(id.key(), private_rows.read_as(urn_owner))
-  claim db.urn(id.key(), private_rows.read_as(urn_owner)) is some(now)
-    and if was is some(earlier) {
-      now.ballots() == earlier.ballots() + 1 and now.has_all_of(earlier)
-    } else {
-      now.ballots() == 1
-    }
-
-  var tally = db.urn(id.key(), private_rows.read_as(urn_owner)) else Tally.empty(names)
-  tally.add(choice)
-  db.urns.put(id.key(), Private(urn_owner, tally))
 }
