@@ -4,7 +4,8 @@ import icons { Icon }
 import page
 import ../../src/carrying { HandBack, ShownPaper }
 import ../../src/room { Sitting, StandingPaper }
-import ./ballot { Ballot }
+import ../../src/voting
+import ./ballot { BallotForm, confirmed }
 
 pub view OfferButtons(sitting: Sitting) {
   if sitting.reader_may_carry_to.is_empty() { return }
@@ -45,24 +46,51 @@ pub view PaperNotice(paper: StandingPaper) {
 }
 
 // The first teller's screen, while the elector holds it.
+//
+// The tellers get that screen back, so it mustn't show what he chose. A tick could give that away,
+// and so could the focus or the scrolling. So the paper is *wiped*, which draws its names afresh
+// and puts both the focus and the scrolling at its heading. That's done:
+// - as it appears, when the teller may be far down his own ballot, or have reloaded or gone Back
+// - when the session ends or is renewed, since it's the teller who signs in again
+// - as the ballot is sent, since the call may be slow or fail
 pub view CarriedPaper(sitting: Sitting, paper: ShownPaper, second: Str) {
   live decision = calls.deciding_on(paper)
 
-  // After Back, the page would put a tick back in a ballot that had the same key.
-  var showing = page.uuid()
+  // No key is used twice, or after Back the page would put a tick back in the names that had it.
+  var names_key = page.uuid()
 
-  // A paper is wiped as it appears too, when the teller may be far down his own ballot. This always
-  // ends in the same place, since the focus or the scrolling could give a choice away.
-  fn go_to_heading() {
+  fn wipe() {
+    @names_key = page.uuid()
     Window.focus("carried")
     Window.scroll_to("carried")
+  }
+
+  task wipe_when_shown {
+    restart on Server.session_ended
+
+    cast.stop()                    // This takes its question away too.
+    _ = await Window.next_frame()  // By then the page has put back its scrolling.
+    wipe()
+  }
+
+  action cast(choice: Text) {
+    skip if running
+
+    chosen = (await confirmed(sitting, "Cast the ballot of {paper.elector}?", choice)) else return
+    wipe()
+    await Server.voting.cast(sitting.id, chosen.candidate, paper_id: paper.id)
   }
 
   <hgroup id="carried" class="carried" tabindex="-1">
     <h3>"The ballot of {paper.elector}"</h3>
     <p>"Carried by {paper.teller} and {second}. Mark it yourself, where they can't see."</p>
   </hgroup>
-  <Ballot sitting={sitting} paper={paper} on.wipe={go_to_heading()} key={@showing}/>
+  <BallotForm
+    sitting={sitting}
+    button="Cast the ballot of {paper.elector}"
+    names_key={@names_key}
+    on.submit={cast(form)}
+  />
   <div class="row closing">
     <button on.click={await Server.carrying.call_off(@decision.seen)}>"Call it off"</button>
     <small class="muted">"For the teller, if no ballot is to be cast."</small>

@@ -4,7 +4,7 @@ import widgets/dialog
 import ../../share/house_rules { Round, Seniority }
 import ../../src/presiding
 import ../../src/room { Sitting }
-import ./ballot { Ballot }
+import ./ballot { OwnBallot }
 import ./carried_paper { CarriedPaper, OfferButtons, PaperNotice }
 import ./layout { Notice }
 import ./rules_sheet { in_words }
@@ -85,7 +85,7 @@ view Ready(sitting: Sitting, is_secretary: Bool) {
 
 view OwnVote(sitting: Sitting) {
   match sitting.own_vote {
-    :to_cast => <Ballot sitting={sitting}/>
+    :to_cast => <OwnBallot sitting={sitting}/>
     :cast => <Notice icon={icons.vote} title="Your ballot is in the urn.">
       "The result will appear here once two tellers have confirmed it."
     </Notice>
