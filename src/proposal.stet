@@ -5,7 +5,7 @@ import ../share/house_rules { fewest_ballots, Rules, Seniority, Setup }
 import ../share/monks { Particulars }
 import ./charter { Candidate, Charter, Elector }
 import ./days
-import ./freezing
+import ./safeguards/freezing
 import ./roll { account_of }
 import ./state { Monk, State }
 

@@ -2,7 +2,7 @@
 // a plain model of NOTES.md.
 import calls { Seen }
 import server/scenarios { TestClient }
-import ./answering { ShownAnswer }
+import ./answering { Answer, ShownAnswer }
 import ./election { Ending }
 import ./house { bede_by_four_to_two, House, room_for, scrutiny_number, with_rules_frozen }
 import ./main { play }

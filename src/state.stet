@@ -8,9 +8,15 @@ import ../share/house_rules { Setup }
 import ../share/monks { Particulars }
 import ./election { Election }
 import ./roles { Role }
-import ./safeguards
+import ./safeguards/countersigning
+import ./safeguards/counting
+import ./safeguards/distinct_monks
+import ./safeguards/elections
+import ./safeguards/freezing
+import ./safeguards/papers
+import ./safeguards/scrutinies
+import ./safeguards/secretary
 import ./scrutiny { Scrutiny }
-import ./signatures
 import ./tally { Tally }
 
 // A form shows the message that follows each `where`.
@@ -114,6 +120,10 @@ pub State is saved_state.Stored {
 
   // This runs after every change, whichever mutation, job or sign-up made it. If a rule is broken,
   // nothing is saved. Each `proved require` also has `stet prove` show that no mutation breaks it.
+  //
+  // The rules are in safeguards/, by subject. Each file there names its rules, and then has their
+  // checks in the same order. A check is given the State before a change and after it, and looks
+  // only at the rows that differ. A row is none before it's added, and after it's removed.
   fn rules(before: State, after: State, edit tx: saved_state.Tx) {
     // A new table won't compile until it's listed here, so that it isn't left without a rule.
     State {
@@ -127,185 +137,28 @@ pub State is saved_state.Stored {
       lent_screens: _,
     } = after
 
-    is_secretary = tx.role >= Role.secretary.rank()
-
-    only_own_name = after.names.all_changes(before.names, (id, _, _) => id == tx.user_id)
-    kept_names =
-      tx.keeps_rule("only the secretary can set someone else's name", is_secretary or only_own_name)
-    proved require kept_names
-
-    same_roll = after.monks.all_changes(before.monks, (_, _, _) => false)
-    kept_roll = tx.keeps_rule("only the secretary keeps the roll", is_secretary or same_roll)
-    proved require kept_roll
-
     // `invariants` guards this, so here it's only proved that no mutation runs into that guard.
     if not tx.skips_proof {
       proved require if before.has_distinct_monks() { after.has_distinct_monks() }
     }
 
-    same_setup = after.upcoming == before.upcoming
-    kept_setup = tx.keeps_rule("only the secretary enters the rules", is_secretary or same_setup)
-    proved require kept_setup
-
-    may_preside = is_secretary or safeguards.members_do_not_preside(before, after)
-    kept_chair = tx.keeps_rule("only the secretary presides", may_preside)
-    proved require kept_chair
-
-    may_mark = safeguards.secretaries_mark_electors(before, after, is_secretary)
-    kept_marks = tx.keeps_rule("only the secretary marks an elector away or back", may_mark)
-    proved require kept_marks
-
-    election_rules(before, after, edit tx)
-    signing_rules(before, after, edit tx)
-    carrying_rules(before, after, edit tx)
-    freezing_rules(before, after, edit tx)
-    scrutiny_rules(before, after, edit tx)
-    counting_rules(before, after, edit tx, private_rows.read_as(urn_owner))
+    secretary.rules(before, after, edit tx)
+    elections.rules(before, after, edit tx)
+    countersigning.rules(before, after, edit tx)
+    papers.rules(before, after, edit tx)
+    freezing.rules(before, after, edit tx)
+    scrutinies.rules(before, after, edit tx)
+    counting.rules(before, after, edit tx, private_rows.read_as(urn_owner))
   }
 
   // This runs after every change too, and on all the rows when a new release starts.
   fn invariants(before: State, after: State, edit checks: saved_state.Checks) {
     same_roll = after.monks.all_changes(before.monks, (_, _, _) => false)
     was_tested = same_roll and before.monks.size() > 0
-    are_distinct = was_tested or safeguards.monks_are_distinct(after)
+    are_distinct = was_tested or distinct_monks.monks_are_distinct(after)
     checks.guard_rule("no two monks share a name or an account", are_distinct)
     proved require if before.has_distinct_monks() and checks.have_passed() {
       after.has_distinct_monks()
     }
   }
-}
-
-fn election_rules(before: State, after: State, edit tx: saved_state.Tx) {
-  is_frozen = safeguards.charters_are_frozen(before, after)
-  kept_frozen = tx.keeps_rule("frozen rules and names never change", is_frozen)
-  proved require kept_frozen
-
-  is_in_turn = safeguards.elections_take_turns(before, after)
-  kept_turns = tx.keeps_rule("only one election is under way", is_in_turn)
-  proved require kept_turns
-
-  tellers_stay = safeguards.tellers_are_electors_and_stay(before, after)
-  kept_desk = tx.keeps_rule("tellers are electors, and are never removed", tellers_stay)
-  proved require kept_desk
-
-  can_sign = safeguards.new_tellers_have_accounts(before, after)
-  kept_signing = tx.keeps_rule("no teller votes before the tellers", can_sign)
-  proved require kept_signing
-
-  endings_stay = safeguards.ended_elections_stay(before, after)
-  kept_endings = tx.keeps_rule("an election that has ended never changes", endings_stay)
-  proved require kept_endings
-
-  minutes_stay = after.minutes.all_old_rows(before.minutes, _ => false)
-  kept_minutes = tx.keeps_rule("a line of the minutes never changes", minutes_stay)
-  proved require kept_minutes
-}
-
-fn signing_rules(before: State, after: State, edit tx: saved_state.Tx) {
-  takes_two = signatures.dissolving_takes_two(before, after, tx.user_id, tx.role)
-  kept_dissolving =
-    tx.keeps_rule("once voting has begun, a secretary and another teller dissolve", takes_two)
-  proved require kept_dissolving
-
-  is_own_motion = signatures.secretaries_make_motions(before, after, tx.user_id, tx.role)
-  kept_motions =
-    tx.keeps_rule("a proposal to dissolve is a secretary's own, one at a time", is_own_motion)
-  proved require kept_motions
-
-  have_lapsed = signatures.motions_lapse(before, after)
-  kept_lapsing = tx.keeps_rule("a proposal to dissolve lapses with a result", have_lapsed)
-  proved require kept_lapsing
-
-  is_his_answer = signatures.elect_answers(before, after, tx.user_id)
-  kept_answer = tx.keeps_rule("the one elected answers for himself, or two do", is_his_answer)
-  proved require kept_answer
-
-  is_own_record = signatures.secretaries_record_answers(before, after, tx.user_id, tx.role)
-  kept_records =
-    tx.keeps_rule("a recorded answer is a secretary's own, one at a time", is_own_record)
-  proved require kept_records
-}
-
-fn carrying_rules(before: State, after: State, edit tx: saved_state.Tx) {
-  is_signed = signatures.tellers_sign_papers(before, after, tx.user_id)
-  kept_papers = tx.keeps_rule("two different tellers sign for a named elector's paper", is_signed)
-  proved require kept_papers
-
-  is_from_paper = signatures.carried_ballots_use_papers(before, after, tx.user_id)
-  kept_ballots =
-    tx.keeps_rule("a carried ballot is cast once, on the paper that's out", is_from_paper)
-  proved require kept_ballots
-
-  stays_lent = signatures.tellers_take_screens_back(before, after, tx.user_id)
-  kept_screens = tx.keeps_rule("a screen stays lent until its teller takes it back", stays_lent)
-  proved require kept_screens
-
-  is_waited_for = signatures.papers_are_waited_for(before, after, tx.user_id)
-  kept_waiting = tx.keeps_rule("only a teller stops a paper that's out", is_waited_for)
-  proved require kept_waiting
-
-  is_lent = signatures.ended_papers_leave_screens_lent(before, after)
-  kept_lent = tx.keeps_rule("however a paper that's out ends, its screen is left lent", is_lent)
-  proved require kept_lent
-}
-
-fn freezing_rules(before: State, after: State, edit tx: saved_state.Tx) {
-  is_drawn_up = safeguards.new_elections_follow_roll(before, after, tx.members)
-  kept_names =
-    tx.keeps_rule("an election is drawn from the roll and the proposed rules", is_drawn_up)
-  proved require kept_names
-
-  has_enough = safeguards.new_elections_can_be_held(before, after)
-  kept_enough = tx.keeps_rule("an election has three electors, two tellers and a name", has_enough)
-  proved require kept_enough
-
-  are_accepted = safeguards.new_accounts_are_accepted(before, after, tx.members)
-  kept_accounts = tx.keeps_rule("only an account that's been accepted is frozen", are_accepted)
-  proved require kept_accounts
-
-  are_own = safeguards.new_electors_have_own_accounts(before, after)
-  tx.guard_rule("no two electors share an account or a name", are_own)
-  if not tx.skips_proof {
-    proved require if before.has_distinct_monks() { are_own }
-  }
-}
-
-fn scrutiny_rules(before: State, after: State, edit tx: saved_state.Tx) {
-  is_planned = safeguards.plans_follow_charter(before, after)
-  kept_plans = tx.keeps_rule("each scrutiny follows from the frozen rules", is_planned)
-  proved require kept_plans
-
-  is_in_order = safeguards.scrutinies_move_forward(before, after)
-  kept_order = tx.keeps_rule("a scrutiny never goes back", is_in_order)
-  proved require kept_order
-
-  has_quorum = safeguards.closing_has_quorum(before, after)
-  kept_quorum = tx.keeps_rule("a scrutiny closes only with its quorum", has_quorum)
-  proved require kept_quorum
-
-  once = safeguards.electors_vote_once(before, after, tx.user_id)
-  kept_votes = tx.keeps_rule("an elector votes once, in person, while the scrutiny is open", once)
-  proved require kept_votes
-
-  is_set_down = safeguards.closings_record_who_was_away(before, after)
-  kept_away = tx.keeps_rule("who was away is fixed when a scrutiny closes", is_set_down)
-  proved require kept_away
-}
-
-fn counting_rules(before: State, after: State, edit tx: saved_state.Tx, reader: Reader) {
-  urns_match = safeguards.urns_match_voters(before, after, reader)
-  kept_urns = tx.keeps_rule("the urn has one ballot for each who has voted", urns_match)
-  proved require kept_urns
-
-  is_confirmed = safeguards.two_tellers_settle(before, after, tx.user_id)
-  kept_tellers = tx.keeps_rule("it takes two different tellers to settle a count", is_confirmed)
-  proved require kept_tellers
-
-  is_true = safeguards.announcements_are_true(before, after, reader)
-  kept_counts = tx.keeps_rule("what's announced is the urn's count, and its winner", is_true)
-  proved require kept_counts
-
-  goes_on = safeguards.voting_goes_on(before, after)
-  kept_going = tx.keeps_rule("voting goes on while there's no abbot, and a name is left", goes_on)
-  proved require kept_going
 }

@@ -1,14 +1,68 @@
-// The tests that a newly frozen election has to pass. They're part of `State.rules`, and are
-// written apart from proposal.stet, which draws the election up. Both call `impediment`, which has
-// a claim.
+// The rules on a newly frozen election. They're written apart from proposal.stet, which draws it
+// up. Both call `impediment`, which has a claim.
 import time
 import server/members { Members }
-import ../share/house_rules { Rules, Seniority, Setup }
-import ./charter { Candidate, Charter, Elector }
-import ./election { Election }
-import ./state { State }
+import server/saved_state { Tx }
+import ../../share/house_rules { Rules, Seniority, Setup }
+import ../charter { Candidate, Charter, Elector }
+import ../election { Election }
+import ../state { State }
 
-pub fn is_as_proposed(frozen: Election, setup: Setup) -> Bool {
+pub fn rules(before: State, after: State, edit tx: Tx) {
+  is_drawn_up = new_elections_follow_roll(before, after, tx.members)
+  kept_names =
+    tx.keeps_rule("an election is drawn from the roll and the proposed rules", is_drawn_up)
+  proved require kept_names
+
+  has_enough = new_elections_can_be_held(before, after)
+  kept_enough = tx.keeps_rule("an election has three electors, two tellers and a name", has_enough)
+  proved require kept_enough
+
+  are_accepted = new_accounts_are_accepted(before, after, tx.members)
+  kept_accounts = tx.keeps_rule("only an account that's been accepted is frozen", are_accepted)
+  proved require kept_accounts
+
+  are_own = new_electors_have_own_accounts(before, after)
+  tx.guard_rule("no two electors share an account or a name", are_own)
+  if not tx.skips_proof {
+    proved require if before.has_distinct_monks() { are_own }
+  }
+}
+
+fn new_elections_follow_roll(before: State, after: State, accounts: Members) -> Bool {
+  after.elections.all_changes(before.elections, (_, was, now) => {
+    (none, some(frozen)) = (was, now) else return true
+    before.upcoming is some(upcoming)
+      and is_as_proposed(frozen, upcoming.setup)
+      and has_roll_electors(frozen.charter, before)
+      and leaves_out_no_account(frozen.charter, before, accounts)
+      and has_roll_candidates(frozen.charter, before, accounts)
+      and is_in_order_of_seniority(frozen.charter, before)
+  })
+}
+
+fn new_elections_can_be_held(before: State, after: State) -> Bool {
+  after.elections.all_changes(before.elections, (_, was, now) => {
+    (none, some(frozen)) = (was, now) else return true
+    can_be_held(frozen)
+  })
+}
+
+fn new_accounts_are_accepted(before: State, after: State, accounts: Members) -> Bool {
+  after.elections.all_changes(before.elections, (_, was, now) => {
+    (none, some(frozen)) = (was, now) else return true
+    has_only_accepted_accounts(frozen.charter, accounts)
+  })
+}
+
+fn new_electors_have_own_accounts(before: State, after: State) -> Bool {
+  after.elections.all_changes(before.elections, (_, was, now) => {
+    (none, some(frozen)) = (was, now) else return true
+    has_distinct_electors(frozen.charter.electors)
+  })
+}
+
+fn is_as_proposed(frozen: Election, setup: Setup) -> Bool {
   charter = frozen.charter
   charter.house == setup.house
     and charter.day == setup.day
@@ -26,7 +80,7 @@ pub fn names_as_proposed(electors: [Elector], setup: Setup) -> Bool {
   electors.all(elector => (elector.account is none) == setup.before_tellers.has(elector.id))
 }
 
-pub fn can_be_held(frozen: Election) -> Bool {
+fn can_be_held(frozen: Election) -> Bool {
   frozen.charter.electors.size >= 3
     and frozen.charter.candidates.size >= 1
     and frozen.tellers.size >= 2
