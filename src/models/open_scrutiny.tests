@@ -1,14 +1,14 @@
 // Drawn runs of offers, joinings, ballots and markings go through the real server, and are compared
-// with a plain model of NOTES.md.
+// with a plain model of the rules.
 import calls { ExportCall, Seen }
 import server/scenarios
-import ./absences { away, back }
-import ./carrying { ShownPaper }
-import ./house { House, room_for, scrutiny_number, sitting_for, with_two_named }
-import ./main { play }
-import ./presiding
-import ./records
-import ./voting
+import ../absences { away, back }
+import ../carrying { ShownPaper }
+import ../house { House, room_for, scrutiny_number, sitting_for, with_two_named }
+import ../main { play }
+import ../presiding
+import ../records
+import ../voting
 
 // Aelred and Egbert are named. Of those who have accounts, only Felix isn't a teller.
 table Person | called: Str {

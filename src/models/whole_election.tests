@@ -1,12 +1,12 @@
 // Whole elections go through the real server, under generated rules, and are compared with a plain
-// model of NOTES.md. The proofs say nothing of a call that panics, so this is what would find one.
+// model of the rules. The proofs say nothing of a call that panics, so this is what would find one.
 import test_tabs { BrowserTab, css }
 import server/scenarios { kill, start }
-import ../share/house_rules { Round, Rules }
-import ../share/majority { Basis, Majority }
-import ./answering
-import ./house { at_first_scrutiny, House, scrutiny_number }
-import ./main { play }
+import ../../share/house_rules { Round, Rules }
+import ../../share/majority { Basis, Majority }
+import ../answering
+import ../house { at_first_scrutiny, House, scrutiny_number }
+import ../main { play }
 
 const choir: List<Text> = ["Anselm", "Bede", "Cuthbert", "Dunstan", "Egbert"]
 

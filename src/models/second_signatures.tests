@@ -1,14 +1,14 @@
 // Drawn runs of proposals, answers and signatures go through the real server, and are compared with
-// a plain model of NOTES.md.
+// a plain model of the rules.
 import calls { Seen }
 import server/scenarios { TestClient }
-import ./answering { Answer, ShownAnswer }
-import ./election { Ending }
-import ./house { bede_by_four_to_two, House, room_for, scrutiny_number, with_rules_frozen }
-import ./main { play }
-import ./motions { ShownMotion }
-import ./presiding { Progress }
-import ./tellers
+import ../answering { Answer, ShownAnswer }
+import ../election { Ending }
+import ../house { bede_by_four_to_two, House, room_for, scrutiny_number, with_rules_frozen }
+import ../main { play }
+import ../motions { ShownMotion }
+import ../presiding { Progress }
+import ../tellers
 
 // Felix and the admin are secretaries, and Cuthbert is a teller.
 type Person = felix | admin | cuthbert | egbert
