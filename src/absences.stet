@@ -9,6 +9,8 @@ import ./minutes
 import ./scrutiny { Scrutiny, Voter }
 import ./state { State }
 
+const only_electors = "Only an elector can be marked away or back."
+
 export mutation mark_away(
   _staff: Staff,
   edit db: State,
@@ -27,14 +29,13 @@ export mutation mark_away(
   }
 
   var held = access.election(db, election_id)
-  elector = elector_named(held, name)
+  elector = held.charter.elector_named(name) else fail calls.invalid(only_electors)
   if held.away.has(elector) { fail calls.invalid("{name} is already marked away.") }
   held.away.push(elector)
   db.elections.put(election_id, held)
   minutes.record_act(edit db, tx, election_id, "marked {name} away.")
 
-  id = ScrutinyId { election: election_id, number: db.scrutinies.count_under(election_id) }
-  latest = db.scrutinies.get(id.key()) else panic("an election begins with a scrutiny")
+  (id, latest) = db.latest_scrutiny(election_id)
   close_if_due(edit db, tx, held, id, latest)
 }
 
@@ -50,7 +51,7 @@ export mutation mark_back(
   claim identical(db.urns, old db.urns) and identical(db.scrutinies, old db.scrutinies)
 
   var held = access.election(db, election_id)
-  elector = elector_named(held, name)
+  elector = held.charter.elector_named(name) else fail calls.invalid(only_electors)
   if not held.away.has(elector) { fail calls.invalid("{name} isn't marked away.") }
   held.away.retain(it => it != elector)
   db.elections.put(election_id, held)
@@ -77,12 +78,6 @@ fn closing_minute(number: Int, away: [Elector]) -> Text {
   if away.is_empty() { return "Scrutiny {number} closed, since everyone had voted." }
   verb = if away.size == 1 { "was" } else { "were" }
   "Scrutiny {number} closed without {monks.listed(away.map(it => it.name))}, who {verb} away."
-}
-
-// No two electors share a name.
-fn elector_named(held: Election, name: Str) -> Elector {
-  held.charter.electors.first_where(it => it.name == name)
-    else fail calls.invalid("Only an elector can be marked away or back.")
 }
 
 // ## What the claims ask for, here and on a ballot or a calling off

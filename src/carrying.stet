@@ -28,7 +28,6 @@ pub fn HandBack.new(lent: LentScreen) -> HandBack {
   HandBack { paper_id: lent.paper, elector: lent.elector, was_cast: lent.was_cast }
 }
 
-// No two electors share a name.
 export mutation offer(_user: User, edit db: State, edit tx: Tx, id: ScrutinyId, name: Text) {
   claim succeeds
     == old (access.current(db, id) is some((current, called))
@@ -43,7 +42,7 @@ export mutation offer(_user: User, edit db: State, edit tx: Tx, id: ScrutinyId, 
 
   (held, found) = access.scrutiny(db, id)
   first = access.carrier(held, tx.user_id)
-  elector = held.charter.electors.first_where(it => it.name == name)
+  elector = held.charter.elector_named(name)
     else fail calls.invalid("A paper is carried only to an elector.")
   var offered = found
   offered.offer(Paper { id: tx.new_id(), elector, first })

@@ -22,6 +22,11 @@ pub data Charter {
   candidates: List<Candidate>,
 }
 
+// No two electors share a name.
+pub fn Charter.elector_named(self, name: Str) -> Elector? {
+  copy try @electors.first_where(it => it.name == name)
+}
+
 // What one scrutiny is held under. `step` is its place in the rules' list of rounds, and `declined`
 // has the ids of those who were elected earlier and said no.
 pub data Plan {

@@ -68,8 +68,8 @@ export mutation agree(_user: User, edit db: State, edit tx: Tx, seen: Seen<Shown
   (held, motion) = motion_as_seen(db, seen)
   teller = access.second_signer(held, tx.user_id, motion.by)
   db.elections.put(id, held.dissolved(motion.reason))
-  latest = db.scrutinies.get((id, db.scrutinies.count_under(id)))
-  if latest?.paper is some(paper) { carrying.leave_screen_lent(edit db, paper) }
+  (_, latest) = db.latest_scrutiny(id)
+  if latest.paper is some(paper) { carrying.leave_screen_lent(edit db, paper) }
 
   agreement = "{teller.name} agreed with {motion.by.name}"
   minutes.record(edit db, tx, id, "{agreement}, and the election was dissolved: {motion.reason}")

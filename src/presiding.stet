@@ -64,7 +64,7 @@ export mutation close(_staff: Staff, edit db: State, edit tx: Tx, id: ScrutinyId
   minutes.record_act(edit db, tx, id.election, "closed scrutiny {id.number}, when {turnout}.")
 }
 
-// This is for when a teller has been called away, or two can't agree. No two electors share a name.
+// This is for when a teller has been called away, or two can't agree.
 export mutation appoint_teller(
   _staff: Staff,
   edit db: State,
@@ -73,8 +73,8 @@ export mutation appoint_teller(
   name: Text,
 ) {
   var held = access.election(db, election_id)
-  elector = copy (held.charter.electors.first_where(it => it.name == name)
-    else fail calls.invalid("A teller has to be one of the electors."))
+  elector = held.charter.elector_named(name)
+    else fail calls.invalid("A teller has to be one of the electors.")
   account = elector.account else fail calls.invalid(proposal.cannot_be_teller(name))
   if held.has_teller(account) { fail calls.invalid("{name} is already a teller.") }
   held.tellers.push(elector)

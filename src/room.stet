@@ -94,9 +94,8 @@ export query latest(user: User, db: State) -> Room? {
 
   id = db.elections.size()
   held = try db.elections.get(id)
-  number = db.scrutinies.count_under(id)
-  last = db.scrutinies.get((id, number)) else panic("an election begins with a scrutiny")
-  status = status_of(db, held, ScrutinyId { election: id, number }, last, user)
+  (last_id, last) = db.latest_scrutiny(id)
+  status = status_of(db, held, last_id, last, user)
   Room {
     id,
     sheet: Sheet(held.charter, held.tellers),

@@ -6,7 +6,7 @@ import server/saved_state
 import server/store
 import ../share/house_rules { Setup }
 import ../share/monks { Particulars }
-import ./election { Election }
+import ./election { Election, ScrutinyId }
 import ./roles { Role }
 import ./safeguards/countersigning
 import ./safeguards/counting
@@ -73,6 +73,12 @@ pub State is store.Tables
 pub fn State.under_way(self) -> Election? {
   latest = try @elections.get(@elections.size())
   if latest.ending is none { latest } else { none }
+}
+
+pub fn State.latest_scrutiny(self, election: Int) -> (ScrutinyId, Scrutiny) {
+  number = @scrutinies.count_under(election)
+  latest = @scrutinies.get((election, number)) else panic("an election begins with a scrutiny")
+  (ScrutinyId { election, number }, latest)
 }
 
 pub fn State.has_voting_begun(self, election: Int) -> Bool {
