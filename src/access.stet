@@ -10,19 +10,19 @@ import ./tally { Tally }
 
 // Refuses an election that has ended, since nobody may change that.
 pub fn election(db: State, id: Int) -> Election {
-  found = db.elections.get(id) else fail calls.not_found("There's no such election.")
-  if found.ending is not none { fail calls.invalid("That election has ended.") }
-  found
+  held = db.elections.get(id) else fail calls.not_found("There's no such election.")
+  if held.ending is not none { fail calls.invalid("That election has ended.") }
+  held
 }
 
 pub fn scrutiny(db: State, id: ScrutinyId) -> (Election, Scrutiny) {
-  held_in = election(db, id.election)
-  found = db.scrutinies.get(id.key()) else fail calls.not_found("There's no such scrutiny.")
-  (held_in, found)
+  held = election(db, id.election)
+  current = db.scrutinies.get(id.key()) else fail calls.not_found("There's no such scrutiny.")
+  (held, current)
 }
 
 // The scrutiny that a mutation may act on, for the claims that say when one succeeds.
-pub spec fn current(db: State, id: ScrutinyId) -> (Election, Scrutiny)? {
+pub spec fn in_play(db: State, id: ScrutinyId) -> (Election, Scrutiny)? {
   held = try db.elections.row(id.election)
   if held.ending is none { (held, try db.scrutinies.row(id.key())) } else { none }
 }
@@ -80,9 +80,9 @@ pub fn unannounced_count(db: State, account: Str, id: ScrutinyId) -> Tally? {
       and any appointed in held.tellers { appointed.account == account }
   }
 
-  held_in = try db.elections.get(id.election)
-  found = try db.scrutinies.get(id.key())
-  if not held_in.has_teller(account) or found.stage is not :counting(_) { return none }
+  held = try db.elections.get(id.election)
+  current = try db.scrutinies.get(id.key())
+  if not held.has_teller(account) or current.stage is not :counting(_) { return none }
   db.urn(id.key(), private_rows.read_as(urn_owner))
 }
 
@@ -96,13 +96,13 @@ pub fn may_record_answer(rank: Int, elect: Candidate) -> Bool {
 
 // Returns the election, the scrutiny that was won, and who won it.
 pub fn election_to_answer(db: State, id: ScrutinyId) -> (Election, Scrutiny, Candidate) {
-  (held_in, won) = scrutiny(db, id)
+  (held, won) = scrutiny(db, id)
   elect = won.elected() else fail calls.invalid("That scrutiny hasn't elected anyone.")
   if id.number != db.scrutinies.count_under(id.election) {
     fail calls.invalid("He has already declined.")
   }
 
-  (held_in, won, elect)
+  (held, won, elect)
 }
 
 // The secretary could otherwise take away a vote, or keep the one elected from answering.

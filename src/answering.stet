@@ -36,10 +36,10 @@ export mutation decline(_user: User, edit db: State, edit tx: Tx, id: ScrutinyId
 
 export mutation record(_staff: Staff, edit db: State, edit tx: Tx, id: ScrutinyId, answer: Answer) {
   claim succeeds
-    == old (awaited(db, id) is some((current, chosen))
+    == old (awaited(db, id) is some((held, chosen))
       and chosen.account is none
       and roles.with_rank(tx.role) is :secretary
-      and current.recorded is none)
+      and held.recorded is none)
 
   // It only waits: the election hasn't ended, and no scrutiny follows.
   claim if succeeds {
@@ -77,8 +77,8 @@ export mutation withdraw(_staff: Staff, edit db: State, edit tx: Tx, seen: Seen<
 export mutation witness(_user: User, edit db: State, edit tx: Tx, seen: Seen<ShownAnswer>) {
   // Any other teller can witness it, and what takes effect is just the answer that he was shown.
   claim succeeds
-    == old (waiting_as_shown(db, seen.value) is some((current, waiting))
-      and current.has_teller(tx.user_id)
+    == old (waiting_as_shown(db, seen.value) is some((held, waiting))
+      and held.has_teller(tx.user_id)
       and waiting.by.account != tx.user_id)
   claim if succeeds {
     has_taken_effect(old db, db, seen.value.won, seen.value.answer)
@@ -133,7 +133,7 @@ fn answer_as_seen(held: Election, seen: Seen<ShownAnswer>) -> RecordedAnswer {
 
 // The election and its winner, if that scrutiny is the latest and he hasn't answered.
 spec fn awaited(db: State, id: ScrutinyId) -> (Election, Candidate)? {
-  (held, won) = try access.current(db, id)
+  (held, won) = try access.in_play(db, id)
   if id.number == db.scrutinies.count_under(id.election) { (held, try won.elected()) } else { none }
 }
 

@@ -30,23 +30,22 @@ pub fn HandBack.new(lent: LentScreen) -> HandBack {
 
 export mutation offer(_user: User, edit db: State, edit tx: Tx, id: ScrutinyId, name: Text) {
   claim succeeds
-    == old (access.current(db, id) is some((current, called))
-      and current.has_teller(tx.user_id)
+    == old (access.in_play(db, id) is some((held, called))
+      and held.has_teller(tx.user_id)
       and called.stage is :open
       and called.paper is none
-      and current.charter.electors.first_where(it => it.name == name) is some(named)
+      and held.charter.electors.first_where(it => it.name == name) is some(named)
       and named.account is none
       and called.plan.voters.has(named)
       and not called.has_vote_of(named))
   claim if succeeds { db.scrutinies.row(id.key())?.paper?.elector.name == name }
 
-  (held, found) = access.scrutiny(db, id)
+  var (held, current) = access.scrutiny(db, id)
   first = access.carrier(held, tx.user_id)
   elector = held.charter.elector_named(name)
     else fail calls.invalid("A paper is carried only to an elector.")
-  var offered = found
-  offered.offer(Paper { id: tx.new_id(), elector, first })
-  db.scrutinies.put(id.key(), offered)
+  current.offer(Paper { id: tx.new_id(), elector, first })
+  db.scrutinies.put(id.key(), current)
   minutes.record(edit db, tx, id.election, "{first.name} offered to carry the paper to {name}.")
 
   // If his last paper ended uncast, he's starting again, and a lent screen would hide the new one.
@@ -57,29 +56,28 @@ export mutation offer(_user: User, edit db: State, edit tx: Tx, id: ScrutinyId, 
 export mutation join(_user: User, edit db: State, edit tx: Tx, seen: Seen<ShownPaper>) {
   // Any other teller can join, and just the paper that he was shown.
   claim succeeds
-    == old (standing_as_shown(db, seen.value) is some((current, standing))
-      and current.has_teller(tx.user_id)
+    == old (standing_as_shown(db, seen.value) is some((held, standing))
+      and held.has_teller(tx.user_id)
       and standing.first.account != tx.user_id
       and standing.second is none)
 
   id = seen.value.scrutiny
-  (held, found) = access.scrutiny(db, id)
+  (held, current) = access.scrutiny(db, id)
   second = access.carrier(held, tx.user_id)
-  paper = paper_as_seen(found, seen)
+  paper = paper_as_seen(current, seen)
   if paper.is_out() { fail calls.invalid("That paper is already out.") }
   if not access.may_join(held, tx.user_id, paper) {
     fail calls.forbidden("That takes a teller other than {paper.first.name}.")
   }
 
-  db.scrutinies.put(id.key(), Scrutiny { ..found, paper: Paper { ..paper, second } })
+  db.scrutinies.put(id.key(), Scrutiny { ..current, paper: Paper { ..paper, second } })
   act = "joined {paper.first.name} in carrying the paper to {paper.elector.name}"
   minutes.record(edit db, tx, id.election, "{second.name} {act}.")
 }
 
 export mutation call_off(_user: User, edit db: State, edit tx: Tx, seen: Seen<ShownPaper>) {
   claim succeeds
-    == old (standing_as_shown(db, seen.value) is some((current, _))
-      and current.has_teller(tx.user_id))
+    == old (standing_as_shown(db, seen.value) is some((held, _)) and held.has_teller(tx.user_id))
 
   // Nothing is cast, and the scrutiny is as it was before the offer, unless it was only waiting for
   // that paper.
@@ -91,10 +89,10 @@ export mutation call_off(_user: User, edit db: State, edit tx: Tx, seen: Seen<Sh
   }
 
   id = seen.value.scrutiny
-  (held, found) = access.scrutiny(db, id)
+  var (held, current) = access.scrutiny(db, id)
   teller = access.carrier(held, tx.user_id)
-  paper = paper_as_seen(found, seen)
-  current = Scrutiny { ..found, paper: none }
+  paper = paper_as_seen(current, seen)
+  current.paper = none
   db.scrutinies.put(id.key(), current)
   leave_screen_lent(edit db, paper)
 
@@ -146,7 +144,7 @@ fn paper_as_seen(current: Scrutiny, seen: Seen<ShownPaper>) -> Paper {
 }
 
 spec fn standing_as_shown(db: State, shown: ShownPaper) -> (Election, Paper)? {
-  (held, called) = try access.current(db, shown.scrutiny)
+  (held, called) = try access.in_play(db, shown.scrutiny)
   paper = try called.paper
   is_same =
     (paper.id, paper.elector.name, paper.first.name) == (shown.id, shown.elector, shown.teller)

@@ -56,8 +56,8 @@ export mutation withdraw(_staff: Staff, edit db: State, edit tx: Tx, seen: Seen<
 export mutation agree(_user: User, edit db: State, edit tx: Tx, seen: Seen<ShownMotion>) {
   // Any other teller can agree, to just the proposal that he was shown.
   claim succeeds
-    == old (standing_as_shown(db, seen.value) is some((current, standing))
-      and current.has_teller(tx.user_id)
+    == old (standing_as_shown(db, seen.value) is some((held, standing))
+      and held.has_teller(tx.user_id)
       and standing.by.account != tx.user_id)
   claim if succeeds {
     db.elections.row(seen.value.election)?.ending is some(:dissolved(reason))

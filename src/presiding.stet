@@ -30,25 +30,24 @@ export mutation freeze(_staff: Staff, edit db: State, edit tx: Tx, now: Now, see
 
 export mutation open(_staff: Staff, edit db: State, edit tx: Tx, now: Now, id: ScrutinyId) {
   claim succeeds
-    == (old access.current(db, id) is some((held, waiting))
+    == (old access.in_play(db, id) is some((held, waiting))
       and waiting.stage is :ready
       and days.has_come(held.charter.day, now))
   claim if succeeds { db.scrutinies.row(id.key())?.stage is some(:open) }
 
-  (held_in, found) = access.scrutiny(db, id)
-  if not days.has_come(held_in.charter.day, now) {
+  var (held, current) = access.scrutiny(db, id)
+  if not days.has_come(held.charter.day, now) {
     fail calls.invalid("The day of the election hasn't come yet.")
   }
 
-  var opened = found
-  opened.open()
-  db.scrutinies.put(id.key(), opened)
+  current.open()
+  db.scrutinies.put(id.key(), current)
   minutes.record_act(edit db, tx, id.election, "opened scrutiny {id.number}.")
 }
 
 export mutation close(_staff: Staff, edit db: State, edit tx: Tx, id: ScrutinyId) {
   claim succeeds
-    == (old access.current(db, id) is some((held, sitting))
+    == (old access.in_play(db, id) is some((held, sitting))
       and sitting.stage is :open
       and sitting.paper?.second is none
       and sitting.voted.size + sitting.carried.size
@@ -56,11 +55,10 @@ export mutation close(_staff: Staff, edit db: State, edit tx: Tx, id: ScrutinyId
   claim if succeeds { db.scrutinies.row(id.key())?.stage is some(:counting(_)) }
   claim if succeeds { db.scrutinies.row(id.key())?.paper is none }
 
-  (held_in, found) = access.scrutiny(db, id)
-  var closed = found
-  closed.close(held_in.away, held_in.charter.rules.quorum)
-  db.scrutinies.put(id.key(), closed)
-  turnout = "{closed.turnout()} of {closed.plan.voters.size} had voted"
+  var (held, current) = access.scrutiny(db, id)
+  current.close(held.away, held.charter.rules.quorum)
+  db.scrutinies.put(id.key(), current)
+  turnout = "{current.turnout()} of {current.plan.voters.size} had voted"
   minutes.record_act(edit db, tx, id.election, "closed scrutiny {id.number}, when {turnout}.")
 }
 

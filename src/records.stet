@@ -83,9 +83,9 @@ export query list(_user: User, db: State) -> List<Summary> {
 
 export query one(_user: User, db: State, id: Int) -> Record {
   claim succeeds == (db.elections.row(id) is not none)
-  claim if succeeds and db.elections.row(id) is some(asked_for) {
+  claim if succeeds and db.elections.row(id) is some(held) {
     so_far = db.scrutinies.count_under(id)
-    counts.are_results(result.results, db, id, asked_for, so_far)
+    counts.are_results(result.results, db, id, held, so_far)
       and are_rules_applied(result.held_under, db, id, so_far)
   }
 

@@ -84,11 +84,11 @@ export query latest(user: User, db: State) -> Room? {
   spec newest = db.elections.size()
   spec so_far = db.scrutinies.count_under(newest)
   claim succeeds and (result is none) == (db.elections.row(newest) is none)
-  claim if succeeds and result is some(shown) and db.elections.row(newest) is some(current) {
-    counts.are_results(shown.results, db, newest, current, so_far)
-      and shows_status(shown.status, db, current, newest, so_far, user.id)
-      and shown.motion?.shown.id == current.motion?.id
-      and shown.motion?.shown.reason == current.motion?.reason
+  claim if succeeds and result is some(shown) and db.elections.row(newest) is some(held) {
+    counts.are_results(shown.results, db, newest, held, so_far)
+      and shows_status(shown.status, db, held, newest, so_far, user.id)
+      and shown.motion?.shown.id == held.motion?.id
+      and shown.motion?.shown.reason == held.motion?.reason
       and (shown.hand_back is not none) == db.lent_screens.has(user.id)
   }
 

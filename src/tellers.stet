@@ -21,19 +21,18 @@ export mutation confirm(_user: User, edit db: State, edit tx: Tx, id: ScrutinyId
     }
   }
 
-  (held_in, found) = access.scrutiny(db, id)
-  teller = access.teller(held_in, tx.user_id)
-  _ = found.review()  // This says why, if there's no count to confirm.
+  var (held, current) = access.scrutiny(db, id)
+  teller = access.teller(held, tx.user_id)
+  _ = current.review()  // This says why, if there's no count to confirm.
   tally = access.unannounced_count(db, tx.user_id, id) else panic("a closed urn has ballots in it")
-  var current = found
-  current.confirm(tx.user_id, tally, held_in.charter.rules.basis)
+  current.confirm(tx.user_id, tally, held.charter.rules.basis)
   minutes.record(
     edit db,
     tx,
     id.election,
     "{teller.name} confirmed the count of scrutiny {id.number}.",
   )
-  settle(edit db, tx, held_in, id, current)
+  settle(edit db, tx, held, id, current)
 }
 
 export mutation object(_user: User, edit db: State, edit tx: Tx, id: ScrutinyId, reason: Reason) {
@@ -47,9 +46,8 @@ export mutation object(_user: User, edit db: State, edit tx: Tx, id: ScrutinyId,
     }
   }
 
-  (held_in, found) = access.scrutiny(db, id)
-  teller = access.teller(held_in, tx.user_id)
-  var current = found
+  var (held, current) = access.scrutiny(db, id)
+  teller = access.teller(held, tx.user_id)
   current.object(tx.user_id)
   minutes.record(
     edit db,
@@ -57,23 +55,23 @@ export mutation object(_user: User, edit db: State, edit tx: Tx, id: ScrutinyId,
     id.election,
     "{teller.name} objected to the count of scrutiny {id.number}: {reason}",
   )
-  settle(edit db, tx, held_in, id, current)
+  settle(edit db, tx, held, id, current)
 }
 
 // The verdicts so far, if this is a teller and that count is being checked.
 spec fn review_open_to(db: State, account: Str, id: ScrutinyId) -> Review? {
-  (held, closed) = try access.current(db, id)
+  (held, closed) = try access.in_play(db, id)
   if held.has_teller(account) and closed.stage is :counting(review) { review } else { none }
 }
 
 // Saves the scrutiny, and sets up the next one if it's over and has elected nobody.
-fn settle(edit db: State, tx: Tx, held_in: Election, id: ScrutinyId, current: Scrutiny) {
+fn settle(edit db: State, tx: Tx, held: Election, id: ScrutinyId, current: Scrutiny) {
   db.scrutinies.put(id.key(), current)
   if current.stage is :counting(_) { return }
 
   minutes.record(edit db, tx, id.election, "Scrutiny {id.number} {outcome(current)}.")
   motions.let_lapse(edit db, tx, id.election)
-  if current.elected() is none and current.sequel(held_in.charter) is some(plan) {
+  if current.elected() is none and current.sequel(held.charter) is some(plan) {
     db.scrutinies.insert((id.election, id.number + 1), Scrutiny { plan })
   }
 }

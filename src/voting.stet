@@ -26,7 +26,7 @@ export mutation cast(
 
   // An elector who is called can always cast a ballot that the rules allow, and nobody else can.
   claim succeeds
-    == old (access.current(db, id) is some((held, called))
+    == old (access.in_play(db, id) is some((held, called))
       and if paper_id is some(asked_for) {
         may_cast_carried(held, called, tx.user_id, asked_for, candidate)
       } else {
@@ -52,8 +52,8 @@ export mutation cast(
 
   // It ends his mark and no other, and closes the scrutiny unless there's more to wait for.
   claim if succeeds {
-    old access.current(db, id) is some((held, called))
-      and access.current(db, id) is some((later, saved))
+    old access.in_play(db, id) is some((held, called))
+      and access.in_play(db, id) is some((later, saved))
       and (every elector: Elector {
         is_his = if paper_id is none {
           elector.account == old tx.user_id
@@ -69,7 +69,7 @@ export mutation cast(
       })
   }
 
-  var (held_in, current) = access.scrutiny(db, id)
+  var (held, current) = access.scrutiny(db, id)
   voter: Voter = if paper_id is some(out) {
     :carried(carrying.use_paper(edit db, tx, id.election, edit current, out))
   } else {
@@ -78,23 +78,23 @@ export mutation cast(
   }
 
   choice = if candidate is some(chosen) {
-    named(held_in, current, voter, chosen)
+    named(held, current, voter, chosen)
   } else {
     Choice.blank
   }
 
   drop_in_urn(edit db, id, current.plan.field.size, choice)
   db.scrutinies.put(id.key(), current)
-  absences.end_mark(edit db, id.election, edit held_in, voter)
-  absences.close_if_due(edit db, tx, held_in, id, current)
+  absences.end_mark(edit db, id.election, edit held, voter)
+  absences.close_if_due(edit db, tx, held, id, current)
 }
 
-fn named(held_in: Election, current: Scrutiny, voter: Voter, candidate: Str) -> Choice {
+fn named(held: Election, current: Scrutiny, voter: Voter, candidate: Str) -> Choice {
   claim if succeeds {
     result is :name(place)
       and current.plan.field.get(place) is some(chosen)
       and chosen.id == candidate
-      and (held_in.charter.rules.may_vote_for_self or match voter {
+      and (held.charter.rules.may_vote_for_self or match voter {
         :own(account) => chosen.account != account
         :carried(elector) => chosen.id != elector.id
       })
@@ -102,7 +102,7 @@ fn named(held_in: Election, current: Scrutiny, voter: Voter, candidate: Str) -> 
 
   place = current.plan.field.find_where(it => it.id == candidate)
     else fail calls.invalid("That name isn't on this ballot.")
-  if not access.may_name(held_in, voter, current.plan.field[place]) {
+  if not access.may_name(held, voter, current.plan.field[place]) {
     fail calls.invalid("The rules don't let you vote for yourself.")
   }
 

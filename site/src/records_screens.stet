@@ -18,11 +18,11 @@ view RecordsScreen() at "/records" in Shell {
     <p class="empty">"A record begins when an election's rules are frozen."</p>
   }
   <ul class="list">
-    for held in @elections {
+    for summary in @elections {
       <li>
         <div>
-          <a href="/records/{held.id}">{held.outcome}</a>
-          <small>"{held.house}, {locale.date(held.day, style: :long)}"</small>
+          <a href="/records/{summary.id}">{summary.outcome}</a>
+          <small>"{summary.house}, {locale.date(summary.day, style: :long)}"</small>
         </div>
       </li>
     }
@@ -60,19 +60,19 @@ view RulesApplied(record: Record) {
   <section>
     <h2>"The rule for each scrutiny"</h2>
     <ol class="held-under">
-      for held in record.held_under {
-        terms = how_held(held, record.sheet.rules.seniority)
+      for applied in record.held_under {
+        terms = how_held(applied, record.sheet.rules.seniority)
         <li>
-          <span class="muted">"Scrutiny {held.number}"</span>
-          <p>"{terms}{what_it_needed(record.results, held.number)}."</p>
+          <span class="muted">"Scrutiny {applied.number}"</span>
+          <p>"{terms}{what_it_needed(record.results, applied.number)}."</p>
         </li>
       }
     </ol>
   </section>
 }
 
-fn how_held(held: HeldUnder, seniority: Seniority) -> Text {
-  Round { majority, narrowing } = held.rule
+fn how_held(applied: HeldUnder, seniority: Seniority) -> Text {
+  Round { majority, narrowing } = applied.rule
   names = if narrowing is :everyone {
     "all who were eligible"
   } else {
@@ -80,7 +80,7 @@ fn how_held(held: HeldUnder, seniority: Seniority) -> Text {
   }
 
   pause = if majority.is_a_share { "" } else { "," }
-  "Held under rule {held.place}, by {in_words(majority, seniority).lower_ascii()}{pause} among {names}"
+  "Held under rule {applied.place}, by {in_words(majority, seniority).lower_ascii()}{pause} among {names}"
 }
 
 // Only an announced count has a figure, which can depend on how many ballots were blank.

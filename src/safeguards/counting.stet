@@ -50,7 +50,7 @@ fn two_tellers_settle(before: State, after: State, user_id: Str) -> Bool {
     (some(earlier), some(later)) = (was, now) else return true
     :counting(review) =
       earlier.stage else return later.stage is :open or later.stage == :counting(Review {})
-    is_teller = before.elections.get(key.0) is some(held_in) and held_in.has_teller(user_id)
+    is_teller = before.elections.get(key.0) is some(held) and held.has_teller(user_id)
     is_teller and is_own_verdict(user_id, review, later.stage)
   })
 }
@@ -74,9 +74,9 @@ fn announcements_are_true(before: State, after: State, reader: Reader) -> Bool {
   after.scrutinies.all_changes(before.scrutinies, (key, _, now) => {
     later = now else return true
     :announced(announcement) = later.stage else return true
-    held_in = before.elections.get(key.0) else return false
+    held = before.elections.get(key.0) else return false
     before.urn(key, reader) == announcement.tally
-      and announcement.winner == later.winner_by(announcement.tally, held_in.charter.rules.basis)
+      and announcement.winner == later.winner_by(announcement.tally, held.charter.rules.basis)
   })
 }
 

@@ -37,11 +37,11 @@ fn plans_follow_charter(before: State, after: State) -> Bool {
 }
 
 fn plan_for(db: State, key: (Int, Int)) -> Plan? {
-  held_in = try db.elections.get(key.0)
+  held = try db.elections.get(key.0)
   if key.1 < 1 { return none }
-  if key.1 == 1 { return held_in.charter.first_plan([]) }
+  if key.1 == 1 { return held.charter.first_plan([]) }
   last = try db.scrutinies.get((key.0, key.1 - 1))
-  last.sequel(held_in.charter)
+  last.sequel(held.charter)
 }
 
 fn scrutinies_move_forward(before: State, after: State) -> Bool {
@@ -60,9 +60,9 @@ fn closing_has_quorum(before: State, after: State) -> Bool {
   after.scrutinies.all_changes(before.scrutinies, (key, was, now) => {
     (some(earlier), some(later)) = (was, now) else return true
     if earlier.stage is not :open or later.stage is :open or later.has_every_vote() { return true }
-    held_in = before.elections.get(key.0) else return false
+    held = before.elections.get(key.0) else return false
     later.voted.size + later.carried.size
-      >= held_in.charter.rules.quorum.ballots_needed(later.plan.voters.size)
+      >= held.charter.rules.quorum.ballots_needed(later.plan.voters.size)
   })
 }
 
