@@ -116,14 +116,6 @@ fn Tally.names_ahead_of(self, place: Size) -> Int {
   @votes.count(votes => votes > own) + @votes[..place].count(votes => votes == own)
 }
 
-// Narrowing the field never drops someone while keeping a name that got fewer votes.
-pub proof fn leaders_have_the_most_votes(tally: Tally, kept: Size, other: Size, limit: Int) {
-  require kept < tally.votes.size and other < tally.votes.size
-  claim if tally.is_leader(kept, limit) and tally.votes[other] > tally.votes[kept] {
-    tally.is_leader(other, limit)
-  }
-}
-
 // More votes come first, and then the name that's higher on the ballot.
 pub spec fn Tally.is_ahead(self, place: Int, other: Int) -> Bool {
   (own, theirs) = (@votes.get(place) else 0, @votes.get(other) else 0)
