@@ -37,7 +37,7 @@ None.
 ### The roll and the accounts
 - The electors are the monks whose standing on the roll is Elector. One who is in chapter but not voting may still be chosen, and one in temporary vows may not.
 - Giving a monk another address withdraws his earlier invitation, unless it has been accepted or has a part in the election under way. An accepted account stays until the secretary disables it. A monk whose account is disabled or withdrawn has none, until he's given one again.
-- An account goes by its monk's name while it's his, and otherwise by the name that it was invited under.
+- An account goes by its monk's name while it's his, and otherwise by the name that it was invited under. The minutes say "A secretary" for one who has no part in the election, but bears the name of a monk who has.
 
 ### Entering and freezing the rules
 - The next election's rules start as a copy of the last one's, with the same electors named. A named monk who isn't an elector is ignored, and isn't copied.
@@ -74,7 +74,7 @@ None.
 - Wherever the rules are read out, each goes by its place, as in "Rule 4", which needn't be a scrutiny's number, and they say what follows a refusal or a count that's set aside. A figure such as "5 of 7" is for when every elector names someone, and adds "or fewer in a runoff" if the rule could leave two names who stand aside.
 - Wherever a tie goes to the senior, the screen says whether that's by age or by profession.
 - A record gives the rule of each scrutiny that has been opened, and the votes that were needed once its count is announced. It has one table of votes for every six scrutinies, so that it fits on paper.
-- For each scrutiny that's announced or set aside, it names those who were away at the closing, the others who were called and didn't vote, and each whose ballot was carried, with his two tellers.
+- For each scrutiny that's announced or set aside, it names those who were called and didn't vote, and says which of them were marked away when it closed. It also names each whose ballot was carried, with his two tellers.
 
 ### Data from an earlier release
 - An election that was frozen with an unaccepted invitation keeps that account. It needs the second signatures, and has a full record, like any other.
